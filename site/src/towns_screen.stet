@@ -1,0 +1,29 @@
+// The list of towns, which an admin adds to.
+import ../../src/towns
+import ./layout { Layout }
+
+view TownsScreen() at "/" in Layout {
+  live all_towns = await Server.towns.list()
+
+  <header>
+    <h1>"Towns"</h1>
+    <button on.click={Server.sign_out("/")}>"Sign out"</button>
+  </header>
+  <NewTownForm/>
+  <ul class="list">
+    for town in @all_towns { <li>{town.name}</li> }
+  </ul>
+}
+
+view NewTownForm() {
+  <form
+    class="row"
+    on.submit={
+      _ = await Server.towns.add(form)
+      form.reset()
+    }
+  >
+    <div><input name="name" aria-label="New town" placeholder="A town's name" required/></div>
+    <button class="primary">"Add town"</button>
+  </form>
+}
