@@ -1,5 +1,38 @@
-// Who may see and do what. Queries and mutations ask here, and don't test the user themselves.
+// Who may see and do what. Queries get their rows from these functions, and mutations ask here
+// first. Neither tests the user itself.
+import calls
 import server/backend { User }
-import ./roles
+import ../share/roles { Role }
+import ./state { State, Town }
 
-pub fn check_admin(user: User) { roles.check_at_least(user.role, :admin) }
+// Someone who has been let in. Only this module can make one, so a query that needs a Viewer can't
+// skip the check.
+pub check Viewer { pub readonly id: Text, role: Role }
+
+pub fn viewer(user: User) -> Viewer {
+  role = roles.with_rank(user.role)
+  if role is :waiting {
+    fail calls.forbidden("An admin hasn't let you in yet.").with_code("waiting")
+  }
+
+  Viewer { id: user.id, role }
+}
+
+// ## What people may do
+
+pub fn is_admin(user: User) -> Bool { user.role >= Role.admin.rank() }
+
+pub fn check_admin(user: User) {
+  if not is_admin(user) { fail calls.forbidden("Only an admin can do that.") }
+}
+
+// ## What people may see
+
+pub fn towns(db: State, _viewer: Viewer) -> Map<Text, Town> { db.towns.all().to_map() }
+
+pub fn town(db: State, _viewer: Viewer, id: Str) -> Town {
+  db.towns.get(id) else fail calls.not_found("There's no such town.")
+}
+
+// The id of the town that the user coordinates.
+pub fn own_town_id(db: State, user: User) -> Text? { db.coordinators.get(user.id) }

@@ -3,54 +3,64 @@ import server/scenarios { anonymous }
 import server/two_worlds
 import ./account { joined, signed_in }
 import ./main { play }
-import ./people { invited }
+import ./people { Post, invited }
+import ./towns
 
-// This fails if a user can see or change what's another's, or use what's only for staff. It finds
-// each export by itself, so keep it when you replace the example. If the app is meant to share
-// something, list that here.
-test "each route keeps users apart" with scenarios {
+// This finds each export by itself, and fails if it lets in a role that `set_up_users` says it
+// shouldn't. Everyone who has been let in shares one board.
+test "each route refuses the roles that may not use it" with scenarios {
   set_time_limit(5m)
-  access_test.run(play, set_up_users, [
-    :shared("/_calls/account/join"),
-    :shared("/_calls/reset/*"),
-    :shared("/_calls/towns/list"),
-  ])
+  access_test.run(play, set_up_users, [:shared("/*")])
 }
 
-// The test above lets a `:shared` route send anything. This one plays a scene twice, changing only
-// a secret, and fails if any route then sends an outsider something different. Copy it for each
-// thing that your app hides, such as a private title or a bid.
-test "only staff can tell what a member's email address is" with scenarios {
+// This plays a scene twice, changing only a secret, and fails if any route then sends an outsider
+// something different.
+test "only an admin can tell what a member's email address is" with scenarios {
   set_time_limit(5m)
   two_worlds.run(play, worlds => {
     (admin, (bo, _)) = (signed_in("admin"), invited("bo"))
     _ = worlds.secretly_either(
       owner: admin,
       outsiders: [bo, anonymous()],
-      () => admin.post_call(Server.people.invite("Ann", "ann@example.com", :member)),
-      () => admin.post_call(Server.people.invite("Ann", "amy@example.com", :member)),
+      () => admin.post_call(Server.people.invite("Ann", "ann@example.com", Post {
+        role: :engineer,
+      })),
+      () => admin.post_call(Server.people.invite("Ann", "amy@example.com", Post {
+        role: :engineer,
+      })),
     )
   })
 }
 
-// List what a lower role may use after `except`, so that a route that's added later is refused too.
-const only_for_admins = """
-  /_calls/people/* except /_calls/people/list /_calls/people/invite /_calls/people/withdraw
-  /_calls/people/set_disabled
+// Each role's list has what it may use after `except`, so a route that's added later is refused
+// too.
+const not_if_waiting = """
+  /_calls/* except /_calls/account/join /_calls/account/sign_in /_calls/account/change_password
+  /_calls/reset/* /_calls/session /_calls/sign_out
   """
 
-// This is called for each of two users, on one server. If the test can't make an export work, it
-// prints a line to add here, and a release waits for that.
+const for_everyone = "/_calls/account/me /_calls/towns/list"
+
+// This is called for each of two names, on one server.
 fn set_up_users(name: Str) -> Customer {
-  (user, signed_out, admin) = (joined(name), joined("old-{name}"), signed_in("admin"))
+  admin = signed_in("admin")
+  town_id = admin.send(Server.towns.add(name))
+  (coordinator, _) = invited(name, :coordinator, town_id)
+  (engineer, _) = invited("engineer-{name}")
+  (leaver, leaver_id) = invited("left-{name}")
+  admin.send(Server.people.set_disabled(leaver_id, true))
+  (signed_out, _) = invited("old-{name}")
   expect signed_out.post("/_calls/sign_out", "").status() == 204
-  ((clerk, _), (leaver, leaver_id)) =
-    (invited("clerk-{name}", :staff), invited("left-{name}", :staff))
   Customer {
-    people: [user],
-    staff: [copy admin, copy clerk],  // They may see every user's data.
-    staff_only: ["/_calls/people/*", "/_calls/towns/add"],
-    refused: [(signed_out, "/_calls/account/my_name"), (clerk, only_for_admins)],
-    leavers: [(leaver, admin.new_call(Server.people.set_disabled(leaver_id, true)))],
+    people: [copy coordinator],
+    staff: [admin, copy engineer],
+    staff_only: ["/_calls/people/*"],
+    refused: [
+      (signed_out, for_everyone),
+      (leaver, not_if_waiting),
+      (joined("new-{name}"), not_if_waiting),
+      (coordinator, "{not_if_waiting} {for_everyone}"),
+      (engineer, "{not_if_waiting} {for_everyone}"),
+    ],
   }
 }

@@ -3,7 +3,7 @@
 import server/members
 import server/saved_state
 import server/store
-import ./roles { Role }
+import ../share/roles { Role }
 
 // A form shows the message that follows each `where`.
 pub type UserName = Text
@@ -18,6 +18,8 @@ pub type State {
   // By user id. Show these to others, and not email addresses.
   pub names: store.Table<Text, UserName> = store.Table(),
   pub towns: store.Table<Text, Town> = store.Table(),  // by id
+  // The id of each coordinator's town, by user id.
+  pub coordinators: store.Table<Text, Text> = store.Table(),
 }
 
 pub State is store.Tables
@@ -29,8 +31,7 @@ pub const store_options: saved_state.Options = saved_state.Options {
   members: members.Options {
     token_transport: :cookie,
     names: :confirmed_emails,
-    // So that an admin who leaves can be removed by another. Any admin can then demote or disable
-    // the rest, so say that in your README.
+    // So that an admin who leaves can be removed by another.
     top_role: Role.admin.rank(),
   },
 }
@@ -38,21 +39,22 @@ pub const store_options: saved_state.Options = saved_state.Options {
 pub State is saved_state.Stored {
   keeps_members = true
   keeps_jobs = true
-  staff_role = Role.staff.rank()  // The lowest rank for an export that takes `Staff`.
+  staff_role = Role.admin.rank()  // The lowest rank for an export that takes `Staff`.
 
-  // This runs after every change, whichever mutation, job or sign-up made it. If a rule is broken,
-  // nothing is saved. To add a rule, copy one of these, and test it in state.tests.
+  // This runs after every change. If a rule is broken, nothing is saved. A rule that has a `proved`
+  // line is also proved for every mutation.
   fn rules(before: State, after: State, edit tx: saved_state.Tx) {
-    // A new table won't compile until it's listed here. Give it a rule, or write `name: _`.
-    State { names, towns } = after
+    // A new table won't compile until it's listed here.
+    State { names, towns, coordinators } = after
+    is_admin = tx.role >= Role.admin.rank()
 
-    only_own_name = names.all_changes(before.names, (member_id, _, _) => member_id == tx.user_id)
-    tx.guard_rule(
-      "only staff can set someone else's name",
-      only_own_name or tx.role >= Role.staff.rank(),
-    )
+    only_own_name = names.all_changes(before.names, (id, _, _) => id == tx.user_id)
+    tx.guard_rule("only an admin sets someone else's name", only_own_name or is_admin)
 
-    towns_unchanged = towns.all_changes(before.towns, (_, _, _) => false)
-    tx.guard_rule("only an admin changes towns", towns_unchanged or tx.role >= Role.admin.rank())
+    same_towns = towns.all_changes(before.towns, (_, _, _) => false)
+      and coordinators.all_changes(before.coordinators, (_, _, _) => false)
+    kept_towns =
+      tx.keeps_rule("only an admin changes towns and their coordinators", same_towns or is_admin)
+    proved require kept_towns
   }
 }

@@ -10,13 +10,15 @@ fn is_allowed(user_id: Str, role: Int = 0, make_edit: fn(edit State)) -> Bool {
   tx.broken_rule is none  // It's an Error, whose text() is the rule's message, or else its name.
 }
 
-test "only staff can set someone else's name" {
+test "only an admin sets someone else's name" {
   expect is_allowed("ann", current => current.names.put("ann", "Ann"))
   expect not is_allowed("bo", current => current.names.put("ann", "Ann"))
-  expect is_allowed("bo", Role.staff.rank(), current => current.names.put("ann", "Ann"))
+  expect is_allowed("bo", Role.admin.rank(), current => current.names.put("ann", "Ann"))
 }
 
-test "only an admin changes towns" {
-  expect is_allowed("ann", Role.admin.rank(), db => db.towns.put("1", Town { name: "Bato" }))
-  expect not is_allowed("ann", db => db.towns.put("1", Town { name: "Bato" }))
+test "only an admin changes towns and their coordinators" {
+  role = each(Role.all)
+  is_admin = role is :admin
+  expect is_allowed("ann", role.rank(), db => db.towns.put("1", Town { name: "Bato" })) == is_admin
+  expect is_allowed("ann", role.rank(), db => db.coordinators.put("ann", "1")) == is_admin
 }

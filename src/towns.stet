@@ -1,5 +1,5 @@
 // The province's towns.
-import calls
+import calls { Edit }
 import unicode
 import server/backend { Tx, User }
 import ./access
@@ -9,8 +9,8 @@ pub type TownName = state.TownName
 
 pub data Town { key id: Text, name: TownName }
 
-export query list(_user: User, db: State) -> List<Town> {
-  towns = db.towns.all().map(row => Town { id: row.key(), name: row.value().name })
+export query list(user: User, db: State) -> List<Town> {
+  towns = access.towns(db, access.viewer(user)).map((id, town) => Town { id, name: town.name })
   towns.sorted_by(town => unicode.name_key(town.name))
 }
 
@@ -20,6 +20,14 @@ export mutation add(user: User, edit db: State, edit tx: Tx, name: TownName) -> 
   check_name_is_free(db, id, name)
   db.towns.insert(id, state.Town { name })
   id
+}
+
+export mutation rename(user: User, edit db: State, id: Text, name: Edit<TownName>) -> TownName {
+  access.check_admin(user)
+  new_name = name.over(access.town(db, access.viewer(user), id).name)
+  check_name_is_free(db, id, new_name)
+  db.towns.put(id, state.Town { name: new_name })
+  new_name
 }
 
 fn check_name_is_free(db: State, id: Str, name: Str) {

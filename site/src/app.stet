@@ -17,9 +17,26 @@ const config = site.Config {}
 view ErrorPage(error: CallError) at else in Layout {
   // If a session has just ended, the layout is already offering a sign-in.
   if error.kind is :signed_out and not Server.session_ended {
-    <SignInForm/>
+    <main class="gate"><SignInForm/></main>
   } else {
-    <h1>{error.message}</h1>
-    <a href="/">"Go to the board"</a>
+    <main class="gate">
+      <div class="card stack sign-in">
+        <h1>{error.message}</h1>
+        if error.code == "waiting" {
+          <Waiting/>
+        } else {
+          <a class="button" href="/">"Go to the board"</a>
+        }
+      </div>
+    </main>
   }
+}
+
+view Waiting() {
+  task live { await Server.follow_changes() }
+
+  <p>
+    "Tell the provincial office that you've joined, and which town you work for. The board will open here as soon as they let you in."
+  </p>
+  <button on.click={Server.sign_out("/")}>"Sign out"</button>
 }

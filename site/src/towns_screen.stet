@@ -1,13 +1,12 @@
 // The list of towns, which an admin adds to.
 import ../../src/towns
-import ./layout { Layout }
+import ./layout { Shell }
 
-view TownsScreen() at "/" in Layout {
+view TownsScreen() at "/" in Shell {
   live all_towns = await Server.towns.list()
 
   <header>
     <h1>"Towns"</h1>
-    <button on.click={Server.sign_out("/")}>"Sign out"</button>
   </header>
   <NewTownForm/>
   <ul class="list">
