@@ -3,7 +3,7 @@
 import calls
 import server/backend { User }
 import ../share/roles { Role }
-import ./state { State, Town }
+import ./state { Site, State, Town }
 
 // Someone who has been let in. Only this module can make one, so a query that needs a Viewer can't
 // skip the check.
@@ -26,6 +26,18 @@ pub fn check_admin(user: User) {
   if not is_admin(user) { fail calls.forbidden("Only an admin can do that.") }
 }
 
+// An admin may do all that an engineer may.
+pub fn is_engineer(user: User) -> Bool { user.role >= Role.engineer.rank() }
+
+pub fn check_engineer(user: User) {
+  if not is_engineer(user) { fail calls.forbidden("Only an engineer can do that.") }
+}
+
+pub fn site_to_manage(db: State, user: User, id: Str) -> Site {
+  check_engineer(user)
+  site(db, viewer(user), id)
+}
+
 // ## What people may see
 
 pub fn towns(db: State, _viewer: Viewer) -> Map<Text, Town> { db.towns.all().to_map() }
@@ -36,3 +48,9 @@ pub fn town(db: State, _viewer: Viewer, id: Str) -> Town {
 
 // The id of the town that the user coordinates.
 pub fn own_town_id(db: State, user: User) -> Text? { db.coordinators.get(user.id) }
+
+pub fn sites(db: State, _viewer: Viewer) -> Map<Text, Site> { db.sites.all().to_map() }
+
+pub fn site(db: State, _viewer: Viewer, id: Str) -> Site {
+  db.sites.get(id) else fail calls.not_found("There's no such site.")
+}

@@ -39,7 +39,9 @@ const not_if_waiting = """
   /_calls/reset/* /_calls/session /_calls/sign_out
   """
 
-const for_everyone = "/_calls/account/me /_calls/towns/list"
+const for_everyone = """
+  /_calls/account/me /_calls/towns/list /_calls/sites/list /_calls/sites/one
+  """
 
 // This is called for each of two names, on one server.
 fn set_up_users(name: Str) -> Customer {
@@ -60,7 +62,7 @@ fn set_up_users(name: Str) -> Customer {
       (leaver, not_if_waiting),
       (joined("new-{name}"), not_if_waiting),
       (coordinator, "{not_if_waiting} {for_everyone}"),
-      (engineer, "{not_if_waiting} {for_everyone}"),
+      (engineer, "{not_if_waiting} {for_everyone} /_calls/sites/*"),
     ],
   }
 }

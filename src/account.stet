@@ -12,7 +12,7 @@ pub type UserName = state.UserName
 pub fn name_of(db: State, user_id: Str) -> Text { db.names.get(user_id) else "" }
 
 // `town_id` is the town that they coordinate. `title` is its name, or else their role's.
-pub data Me { name: Text, title: Text, town_id: Text?, is_admin: Bool }
+pub data Me { name: Text, title: Text, town_id: Text?, is_engineer: Bool, is_admin: Bool }
 
 export query me(user: User, db: State) -> Me {
   viewer = access.viewer(user)
@@ -22,7 +22,13 @@ export query me(user: User, db: State) -> Me {
     none => roles.with_rank(user.role).label()
   }
 
-  Me { name: name_of(db, user.id), title, town_id, is_admin: access.is_admin(user) }
+  Me {
+    name: name_of(db, user.id),
+    title,
+    town_id,
+    is_engineer: access.is_engineer(user),
+    is_admin: access.is_admin(user),
+  }
 }
 
 // The page calls this twice: the first call mails a code, and the second brings it. Without that, a

@@ -4,6 +4,7 @@ import server/members
 import server/saved_state
 import server/store
 import ../share/roles { Role }
+import ../share/site_details { SiteDetails }
 
 // A form shows the message that follows each `where`.
 pub type UserName = Text
@@ -14,12 +15,15 @@ pub type TownName = Text
 
 pub data Town { name: TownName }
 
+pub data Site { details: SiteDetails, posted_by: Text, is_open: Bool = true }
+
 pub type State {
   // By user id. Show these to others, and not email addresses.
   pub names: store.Table<Text, UserName> = store.Table(),
   pub towns: store.Table<Text, Town> = store.Table(),  // by id
   // The id of each coordinator's town, by user id.
   pub coordinators: store.Table<Text, Text> = store.Table(),
+  pub sites: store.Table<Text, Site> = store.Table(),  // by id, which is the order of posting
 }
 
 pub State is store.Tables
@@ -45,8 +49,9 @@ pub State is saved_state.Stored {
   // line is also proved for every mutation.
   fn rules(before: State, after: State, edit tx: saved_state.Tx) {
     // A new table won't compile until it's listed here.
-    State { names, towns, coordinators } = after
+    State { names, towns, coordinators, sites } = after
     is_admin = tx.role >= Role.admin.rank()
+    is_engineer = tx.role >= Role.engineer.rank()
 
     only_own_name = names.all_changes(before.names, (id, _, _) => id == tx.user_id)
     tx.guard_rule("only an admin sets someone else's name", only_own_name or is_admin)
@@ -56,5 +61,9 @@ pub State is saved_state.Stored {
     kept_towns =
       tx.keeps_rule("only an admin changes towns and their coordinators", same_towns or is_admin)
     proved require kept_towns
+
+    same_sites = sites.all_changes(before.sites, (_, _, _) => false)
+    kept_sites = tx.keeps_rule("only an engineer changes sites", same_sites or is_engineer)
+    proved require kept_sites
   }
 }

@@ -1,5 +1,7 @@
 // These tests break each rule in `State.rules` on purpose. The mutations never do, so nothing else
-// would notice if a rule were weakened or removed. The same works for a rule that you add.
+// would notice if a rule were weakened or removed.
+import time
+import ./province { recipe }
 
 // Returns whether the rules let `user_id` make this edit.
 fn is_allowed(user_id: Str, role: Int = 0, make_edit: fn(edit State)) -> Bool {
@@ -21,4 +23,22 @@ test "only an admin changes towns and their coordinators" {
   is_admin = role is :admin
   expect is_allowed("ann", role.rank(), db => db.towns.put("1", Town { name: "Bato" })) == is_admin
   expect is_allowed("ann", role.rank(), db => db.coordinators.put("ann", "1")) == is_admin
+}
+
+fn bridge() -> Site {
+  details = SiteDetails {
+    name: "Bridge",
+    town_id: "bato",
+    needs: recipe([(1, :operator), (4, :laborer)]),
+    meeting_place: "The chapel",
+    meeting_time: time.TimeOfDay.from_ms_since_midnight(0),
+  }
+
+  Site { details, posted_by: "eva" }
+}
+
+test "only an engineer changes sites" {
+  role = each(Role.all)
+  expect is_allowed("eva", role.rank(), db => db.sites.put("new", bridge()))
+    == (role is :engineer | :admin)
 }

@@ -1,0 +1,26 @@
+// What an engineer says about a repair site. A form shows the message that follows each `where`.
+import time
+import ./kinds { Count, Recipe }
+
+// The most pressing comes first.
+pub table Priority | label: Str | meaning: Str {
+  urgent           | "Urgent"   | "People are cut off or in danger"
+  high             | "High"     | "A main road or service is out"
+  routine          | "Routine"  | "It can wait its turn"
+}
+
+pub type Line = Text where not it.is_blank() and it.char_count() <= 80, "Enter 1 to 80 characters."
+pub type Note = Text where it.char_count() <= 500, "Keep this to 500 characters."
+pub type CrewsADay = Int where 1 <= it <= 20, "Enter a number from 1 to 20."
+
+pub data SiteDetails {
+  name: Line,
+  town_id: Text,
+  work: Note = "",
+  priority: Priority = :high,
+  needs: Recipe,
+  crew_days: Count = 1,        // How much work there is in all, counting what's been done.
+  crews_a_day: CrewsADay = 1,  // How many crews can work there at once.
+  meeting_place: Line,
+  meeting_time: time.TimeOfDay,
+}

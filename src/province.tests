@@ -1,0 +1,50 @@
+// A small province for the scenes to share.
+import time
+import server/scenarios { TestClient }
+import ../share/kinds { Count, Kind, Need, Recipe }
+import ../share/site_details { Line, SiteDetails }
+import ./account { signed_in }
+import ./people { invited }
+import ./sites
+import ./towns
+
+// A town, and its coordinator.
+pub data Hall { id: Text, client: TestClient }
+
+// Eva is an engineer.
+pub data Province { admin: TestClient, eva: TestClient, bato: Hall, viga: Hall }
+
+pub fn Province.new() -> Province {
+  admin = signed_in("admin")
+  Province {
+    eva: invited("eva").0,
+    bato: Hall(admin, "Bato", "ben"),
+    viga: Hall(admin, "Viga", "vic"),
+    admin,
+  }
+}
+
+fn Hall.new(admin: TestClient, town: towns.TownName, coordinator: Str) -> Hall {
+  id = admin.send(Server.towns.add(town))
+  Hall { client: invited(coordinator, :coordinator, id).0, id }
+}
+
+pub fn recipe(needs: [(Count, Kind)]) -> Recipe {
+  needs.map(((count, kind)) => Need { kind, count })
+}
+
+// A site in Bato, whose crew is an excavator, an operator and four laborers.
+pub fn Province.digging(self, name: Line) -> SiteDetails {
+  SiteDetails {
+    name,
+    town_id: @bato.id,
+    needs: recipe([(1, :excavator), (1, :operator), (4, :laborer)]),
+    crew_days: 5,
+    crews_a_day: 2,
+    meeting_place: "Bato chapel",
+    meeting_time: time.TimeOfDay.of(7, 0, 0) else never,
+  }
+}
+
+pub fn Province.post(self, details: SiteDetails) -> Text { @eva.send(Server.sites.post(details)) }
+pub fn Province.site(self, id: Str) -> sites.Site { @eva.send(Server.sites.one(id)).site }
