@@ -3,10 +3,10 @@ import time
 import ./kinds { Count, Recipe }
 
 // The most pressing comes first.
-pub table Priority | label: Str | meaning: Str {
-  urgent           | "Urgent"   | "People are cut off or in danger"
-  high             | "High"     | "A main road or service is out"
-  routine          | "Routine"  | "It can wait its turn"
+pub table Priority | label: Str {
+  urgent           | "Urgent"
+  high             | "High"
+  routine          | "Routine"
 }
 
 pub type Line = Text where not it.is_blank() and it.char_count() <= 80, "Enter 1 to 80 characters."

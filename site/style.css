@@ -30,3 +30,29 @@
 .sign-in-again > .row { order: -1 }
 .sign-in-again::backdrop { background: var(--background) }
 fieldset[name=code] { display: contents }
+
+/* Shared by several screens */
+main { overflow-wrap: break-word }
+.halves, .pair { display: grid; gap: 1rem; align-items: start }
+.halves { grid-template-columns: repeat(auto-fill, minmax(min(26rem, 100%), 1fr)) }
+.pair { grid-template-columns: repeat(auto-fit, minmax(min(11rem, 100%), 1fr)) }
+.count-row > span { flex: 1 }
+.count-row > input { flex: none; width: 5rem }
+.kind-choices { --gap: 0.375rem }
+.work { white-space: pre-line }
+
+.needs { display: flex; flex-wrap: wrap; gap: 0.375rem; margin: 0; padding: 0; list-style: none }
+.needs li {
+  display: flex;
+  align-items: center;
+  gap: 0.375rem;
+  margin: 0;
+  padding: 0.2rem 0.55rem;
+  border-radius: var(--radius);
+  background: var(--muted);
+  font-weight: 500;
+}
+
+.facts { display: flex; flex-wrap: wrap; gap: 1rem 2.5rem; margin: 0 }
+.facts dt { margin-bottom: 0.25rem; color: var(--muted-foreground); font-size: 0.8125rem; font-weight: 400 }
+.facts dd { margin: 0 }

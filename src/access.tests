@@ -1,9 +1,12 @@
+import calls { Edit }
 import server/access_test { Customer }
 import server/scenarios { anonymous }
 import server/two_worlds
 import ./account { joined, signed_in }
 import ./main { play }
 import ./people { Post, invited }
+import ./province { digging_in }
+import ./sites
 import ./towns
 
 // This finds each export by itself, and fails if it lets in a role that `set_up_users` says it
@@ -49,7 +52,10 @@ fn set_up_users(name: Str) -> Customer {
   town_id = admin.send(Server.towns.add(name))
   (coordinator, _) = invited(name, :coordinator, town_id)
   (engineer, _) = invited("engineer-{name}")
+  _ = engineer.send(Server.sites.post(digging_in(town_id, name)))
   (leaver, leaver_id) = invited("left-{name}")
+  move = Edit.of(Post { role: :engineer }, Post { role: :coordinator, town_id })
+  _ = admin.send(Server.people.set_post(leaver_id, move))
   admin.send(Server.people.set_disabled(leaver_id, true))
   (signed_out, _) = invited("old-{name}")
   expect signed_out.post("/_calls/sign_out", "").status() == 204

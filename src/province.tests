@@ -33,11 +33,11 @@ pub fn recipe(needs: [(Count, Kind)]) -> Recipe {
   needs.map(((count, kind)) => Need { kind, count })
 }
 
-// A site in Bato, whose crew is an excavator, an operator and four laborers.
-pub fn Province.digging(self, name: Line) -> SiteDetails {
+// A site whose crew is an excavator, an operator and four laborers.
+pub fn digging_in(town_id: Str, name: Line) -> SiteDetails {
   SiteDetails {
     name,
-    town_id: @bato.id,
+    town_id,
     needs: recipe([(1, :excavator), (1, :operator), (4, :laborer)]),
     crew_days: 5,
     crews_a_day: 2,
@@ -46,5 +46,6 @@ pub fn Province.digging(self, name: Line) -> SiteDetails {
   }
 }
 
+pub fn Province.digging(self, name: Line) -> SiteDetails { digging_in(@bato.id, name) }
 pub fn Province.post(self, details: SiteDetails) -> Text { @eva.send(Server.sites.post(details)) }
 pub fn Province.site(self, id: Str) -> sites.Site { @eva.send(Server.sites.one(id)).site }

@@ -1,3 +1,4 @@
+import test_tabs { css }
 import server/scenarios
 import ./main { play }
 import ./province { Province }
@@ -46,5 +47,48 @@ test "a coordinator can't post, edit or close a site, even in their own town" wi
     expect ben.send(Server.sites.post(seen.details)) fails e and e.kind is :forbidden
     expect ben.send(Server.sites.update(seen.id, change)) fails e and e.kind is :forbidden
     expect ben.send(Server.sites.set_open(Seen.of(seen), false)) fails e and e.kind is :forbidden
+  })
+}
+
+// ## Through the page
+
+test "an engineer posts a site, edits its crew, and closes it" with scenarios, test_tabs {
+  play(() => {
+    tab = Province().eva.open_tab("/sites")
+    expect tab.is_visible("No engineer has posted a site yet.")
+    tab.click("Post a site")
+    tab.type("Name", "Bridge")
+    tab.type("Town", "Viga")
+    tab.type("Priority", "Urgent")
+    tab.type("Where to report", "North bank")
+    tab.click("Post site")
+    expect tab.has_text(css("form"), "Add at least one machine or person")
+    tab.click("Add excavators")
+    tab.click("Add laborers")
+    tab.type("Laborers", "4")
+    tab.click("Post site")
+    expect tab.texts(css(".facts li")) == ["1 excavator", "4 laborers"]
+    expect tab.is_visible("North bank, 7:00 AM")
+
+    tab.click("Edit")
+    tab.click("Remove excavators")
+    tab.click("Add foremen")
+    tab.click("Save")
+    tab.click("Close site")
+    tab.click("Sites")
+    expect tab.texts(css("td"))
+      == ["Bridge", "Viga", "Urgent", "4 laborers and 1 foreman", "Closed"]
+  })
+}
+
+test "a coordinator reads a site, and has no buttons for it" with scenarios, test_tabs {
+  play(() => {
+    province = Province()
+    _ = province.post(province.digging("Bridge"))
+    tab = province.viga.client.open_tab("/sites")
+    expect not tab.is_visible("Post a site")
+    tab.click("Bridge")
+    expect tab.is_visible("2 crews a day")
+    expect not tab.is_visible("Edit") and not tab.is_visible("Close site")
   })
 }

@@ -1,7 +1,6 @@
 // These tests break each rule in `State.rules` on purpose. The mutations never do, so nothing else
 // would notice if a rule were weakened or removed.
-import time
-import ./province { recipe }
+import ./province { digging_in }
 
 // Returns whether the rules let `user_id` make this edit.
 fn is_allowed(user_id: Str, role: Int = 0, make_edit: fn(edit State)) -> Bool {
@@ -26,15 +25,7 @@ test "only an admin changes towns and their coordinators" {
 }
 
 fn bridge() -> Site {
-  details = SiteDetails {
-    name: "Bridge",
-    town_id: "bato",
-    needs: recipe([(1, :operator), (4, :laborer)]),
-    meeting_place: "The chapel",
-    meeting_time: time.TimeOfDay.from_ms_since_midnight(0),
-  }
-
-  Site { details, posted_by: "eva" }
+  Site { details: digging_in("bato", "Bridge"), posted_by: "eva" }
 }
 
 test "only an engineer changes sites" {

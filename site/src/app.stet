@@ -2,12 +2,15 @@
 // import that file here.
 import calls { CallError }
 import site
-import ./layout { Layout }
 import ./account_screen
-import ./towns_screen
+import ./layout { Layout }
 import ./people_screen
 import ./reset_screens
 import ./sign_in { SignInForm }
+import ./site_form
+import ./site_screen
+import ./sites_screen
+import ./towns_screen
 
 // The page's settings, which an ordinary app leaves as they are.
 const config = site.Config {}

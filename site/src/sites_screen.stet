@@ -1,0 +1,57 @@
+// The list of every repair site.
+import fields
+import extra/data_table { DataTable }
+import ../../share/kinds
+import ../../share/site_details { Priority }
+import ../../src/account
+import ../../src/sites { ListedSite }
+import ./layout { Shell }
+import ./parts { PriorityBadge }
+
+data SiteRow { id: Text, name: Text, town: Text, priority: Priority, crew: Text, status: Text }
+
+SiteRow is fields.Fields
+
+fn SiteRow.new(listed: ListedSite) -> SiteRow {
+  details = listed.site.details
+  SiteRow {
+    id: listed.site.id,
+    name: details.name,
+    town: listed.town,
+    priority: details.priority,
+    crew: kinds.describe(details.needs),
+    status: if listed.site.is_open { "Open" } else { "Closed" },
+  }
+}
+
+view SitesScreen() at "/sites" in Shell {
+  live me = await Server.account.me()
+  live listed = await Server.sites.list()
+  live columns = [
+    data_table.column("name", "Site", cell_class: "wrap"),
+    data_table.column("town", "Town", filter: true),
+    data_table.column("priority", "Priority", filter: true),
+    data_table.column("crew", "One crew", sortable: false, cell_class: "wrap"),
+    data_table.column("status", "Status", filter: true),
+  ]
+  live table = data_table.table(@listed.map(it => SiteRow(it)), row => row.id, @columns)
+
+  <title>"Repair sites"</title>
+  <header>
+    <hgroup>
+      <h1>"Repair sites"</h1><p>"What has to be fixed, and what one crew needs for a day there."</p>
+    </hgroup>
+    if @me.is_engineer {
+      <a class="button primary" href="/sites/new">"Post a site"</a>
+    }
+  </header>
+  <DataTable table={@table} label="Repair sites" empty="No engineer has posted a site yet.">
+    view cell(row, field) {
+      match field {
+        "name" => <a class="row-link" href="/sites/{row.id}">{row.name}</a>
+        "priority" => <PriorityBadge priority={row.priority}/>
+        else => "{@table.cell_text(row, field)}"
+      }
+    }
+  </DataTable>
+}
