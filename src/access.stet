@@ -1,9 +1,10 @@
 // Who may see and do what. Queries get their rows from these functions, and mutations ask here
 // first. Neither tests the user itself.
 import calls
+import time { Date }
 import server/backend { User }
 import ../share/roles { Role }
-import ./state { Site, State, Town }
+import ./state { Lot, Offer, Site, State, Town }
 
 // Someone who has been let in. Only this module can make one, so a query that needs a Viewer can't
 // skip the check.
@@ -38,6 +39,19 @@ pub fn site_to_manage(db: State, user: User, id: Str) -> Site {
   site(db, viewer(user), id)
 }
 
+// An admin may act for any town, since one with no signal has to radio its offers in.
+pub fn may_act_for(db: State, user: User, town_id: Str) -> Bool {
+  is_admin(user) or own_town_id(db, user) == town_id
+}
+
+pub fn check_acts_for(db: State, user: User, town_id: Str) {
+  if not may_act_for(db, user, town_id) {
+    fail calls.forbidden("Only a town's coordinator can change its offers.")
+  }
+
+  _ = town(db, viewer(user), town_id)
+}
+
 // ## What people may see
 
 pub fn towns(db: State, _viewer: Viewer) -> Map<Text, Town> { db.towns.all().to_map() }
@@ -53,4 +67,8 @@ pub fn sites(db: State, _viewer: Viewer) -> Map<Text, Site> { db.sites.all().to_
 
 pub fn site(db: State, _viewer: Viewer, id: Str) -> Site {
   db.sites.get(id) else fail calls.not_found("There's no such site.")
+}
+
+pub fn offers_on(db: State, _viewer: Viewer, date: Date) -> Map<Lot, Offer> {
+  Map.of(db.offers.all().under(date).to_list(), ((key, offer)) => (Lot.from_key(key), offer))
 }

@@ -1,11 +1,12 @@
-import calls { Edit }
+import calls { Edit, Seen }
 import server/access_test { Customer }
-import server/scenarios { anonymous }
+import server/scenarios { TestClient, anonymous }
 import server/two_worlds
 import ./account { joined, signed_in }
 import ./main { play }
+import ./offers
 import ./people { Post, invited }
-import ./province { digging_in }
+import ./province { Hall, digging_in }
 import ./sites
 import ./towns
 
@@ -43,7 +44,7 @@ const not_if_waiting = """
   """
 
 const for_everyone = """
-  /_calls/account/me /_calls/towns/list /_calls/sites/list /_calls/sites/one
+  /_calls/account/me /_calls/towns/list /_calls/sites/list /_calls/sites/one /_calls/offers/week
   """
 
 // This is called for each of two names, on one server.
@@ -52,11 +53,12 @@ fn set_up_users(name: Str) -> Customer {
   town_id = admin.send(Server.towns.add(name))
   (coordinator, _) = invited(name, :coordinator, town_id)
   (engineer, _) = invited("engineer-{name}")
-  _ = engineer.send(Server.sites.post(digging_in(town_id, name)))
+  do_some_work(engineer, Hall { id: town_id, client: coordinator })
   (leaver, leaver_id) = invited("left-{name}")
   move = Edit.of(Post { role: :engineer }, Post { role: :coordinator, town_id })
   _ = admin.send(Server.people.set_post(leaver_id, move))
   admin.send(Server.people.set_disabled(leaver_id, true))
+  admin.send(Server.people.invite(name, "asked-{name}@example.com", Post { role: :engineer }))
   (signed_out, _) = invited("old-{name}")
   expect signed_out.post("/_calls/sign_out", "").status() == 204
   Customer {
@@ -67,8 +69,22 @@ fn set_up_users(name: Str) -> Customer {
       (signed_out, for_everyone),
       (leaver, not_if_waiting),
       (joined("new-{name}"), not_if_waiting),
-      (coordinator, "{not_if_waiting} {for_everyone}"),
+      (coordinator, "{not_if_waiting} {for_everyone} /_calls/offers/*"),
       (engineer, "{not_if_waiting} {for_everyone} /_calls/sites/*"),
     ],
   }
+}
+
+// Sends the calls whose arguments have to agree, which the tests can't make up by themselves.
+fn do_some_work(engineer: TestClient, hall: Hall) {
+  details = digging_in(hall.id, "Bridge")
+  site_id = engineer.send(Server.sites.post(details))
+  _ = engineer.send(Server.sites.update(site_id, Edit.of(details, digging_in(hall.id, "Road"))))
+  for is_open in [false, true] {
+    site = engineer.send(Server.sites.one(site_id)).site
+    engineer.send(Server.sites.set_open(Seen.of(site), is_open))
+  }
+
+  hall.offer(2, [(3, :excavator), (3, :operator), (13, :laborer)])
+  hall.client.send(Server.offers.withdraw(hall.lot(2, :laborer), Seen.of(13), 1))
 }

@@ -1,11 +1,14 @@
 // A small province for the scenes to share.
 import time
 import server/scenarios { TestClient }
+import ../share/days { march }
 import ../share/kinds { Count, Kind, Need, Recipe }
 import ../share/site_details { Line, SiteDetails }
 import ./account { signed_in }
+import ./offers
 import ./people { invited }
 import ./sites
+import ./state { Lot }
 import ./towns
 
 // A town, and its coordinator.
@@ -49,3 +52,16 @@ pub fn digging_in(town_id: Str, name: Line) -> SiteDetails {
 pub fn Province.digging(self, name: Line) -> SiteDetails { digging_in(@bato.id, name) }
 pub fn Province.post(self, details: SiteDetails) -> Text { @eva.send(Server.sites.post(details)) }
 pub fn Province.site(self, id: Str) -> sites.Site { @eva.send(Server.sites.one(id)).site }
+
+// `day` is a day of March, here and below.
+pub fn Hall.lot(self, day: Int, kind: Kind) -> Lot { Lot { date: march(day), town_id: @id, kind } }
+
+pub fn Hall.offer(self, day: Int, spared: [(Count, Kind)]) {
+  for (count, kind) in spared {
+    @client.send(Server.offers.add(@id, kind, count, march(day), march(day)))
+  }
+}
+
+pub fn Hall.offers(self) -> List<offers.Offer> {
+  @client.send(Server.offers.week(@id, none)).offers
+}

@@ -1,8 +1,11 @@
 // What the server saves, and the rules that it follows. Rows are held in memory, and each change is
 // synced to a log on disk before the reply is sent.
+import time { Date }
 import server/members
 import server/saved_state
 import server/store
+import ../share/days
+import ../share/kinds { Kind }
 import ../share/roles { Role }
 import ../share/site_details { SiteDetails }
 
@@ -17,6 +20,24 @@ pub data Town { name: TownName }
 
 pub data Site { details: SiteDetails, posted_by: Text, is_open: Bool = true }
 
+// One town's machines or people of one kind, on one date. Any of them can stand in for another.
+pub data Lot { date: Date, town_id: Text, kind: Kind }
+
+// A key has the kind's name, which stays the same when other kinds are added.
+pub type LotKey = (Date, Text, Text)
+
+pub fn Lot.key(self) -> LotKey { (@date, @town_id, @kind.name) }
+
+pub fn Lot.from_key(key: LotKey) -> Lot {
+  Lot { date: key.0, town_id: key.1, kind: Kind.from_name(key.2) else panic("a kind was removed") }
+}
+
+pub type Amount = Int where 0 <= it <= 999
+
+pub data Offer { offered: Amount = 0, committed: Amount = 0 } where committed <= offered
+
+pub fn Offer.free(self) -> Amount { @offered - @committed }
+
 pub type State {
   // By user id. Show these to others, and not email addresses.
   pub names: store.Table<Text, UserName> = store.Table(),
@@ -24,9 +45,17 @@ pub type State {
   // The id of each coordinator's town, by user id.
   pub coordinators: store.Table<Text, Text> = store.Table(),
   pub sites: store.Table<Text, Site> = store.Table(),  // by id, which is the order of posting
+  pub offers: store.Table<LotKey, Offer> = store.Table(),
 }
 
 pub State is store.Tables
+
+// A lot of which nothing is offered has no row.
+pub fn State.offer(self, lot: Lot) -> Offer { @offers.get(lot.key()) else Offer {} }
+
+pub fn State.put_offer(edit self, lot: Lot, offer: Offer) {
+  if offer.offered == 0 { @offers.remove(lot.key()) } else { @offers.put(lot.key(), offer) }
+}
 
 pub const database = saved_state.Database<State>.new()
 
@@ -49,7 +78,7 @@ pub State is saved_state.Stored {
   // line is also proved for every mutation.
   fn rules(before: State, after: State, edit tx: saved_state.Tx) {
     // A new table won't compile until it's listed here.
-    State { names, towns, coordinators, sites } = after
+    State { names, towns, coordinators, sites, offers } = after
     is_admin = tx.role >= Role.admin.rank()
     is_engineer = tx.role >= Role.engineer.rank()
 
@@ -65,5 +94,19 @@ pub State is saved_state.Stored {
     same_sites = sites.all_changes(before.sites, (_, _, _) => false)
     kept_sites = tx.keeps_rule("only an engineer changes sites", same_sites or is_engineer)
     proved require kept_sites
+
+    own_offers = offers.all_changes(before.offers, ((_, town_id, _), old_offer, new_offer) => {
+      (old_offer?.offered else 0) == (new_offer?.offered else 0)
+        or before.coordinators.get(tx.user_id) == town_id
+    })
+
+    kept_offers =
+      tx.keeps_rule("only a town or an admin changes what it offers", own_offers or is_admin)
+    proved require kept_offers
+
+    today = days.today(tx.now)
+    past_is_fixed = offers.all_changes(before.offers, ((date, _, _), _, _) => date >= today)
+    kept_past = tx.keeps_rule("nothing changes once its date has passed", past_is_fixed)
+    proved require kept_past
   }
 }

@@ -1,11 +1,23 @@
 // These tests break each rule in `State.rules` on purpose. The mutations never do, so nothing else
 // would notice if a rule were weakened or removed.
+import ../share/days { march }
 import ./province { digging_in }
 
-// Returns whether the rules let `user_id` make this edit.
+// Ben coordinates Bato, which has offered six laborers on March 1 and on March 2.
+fn starting_state() -> State {
+  var db = State {}
+  db.coordinators.put("ben", "bato")
+  db.coordinators.put("vic", "viga")
+  for day in 1..=2 { db.put_offer(laborers(day), Offer { offered: 6 }) }
+  db
+}
+
+fn laborers(day: Int) -> Lot { Lot { date: march(day), town_id: "bato", kind: :laborer } }
+
+// Returns whether the rules let `user_id` make this edit to that province, on March 2.
 fn is_allowed(user_id: Str, role: Int = 0, make_edit: fn(edit State)) -> Bool {
-  before = State {}
-  var after = copy before, tx = saved_state.fake_tx(user_id, Moment.epoch(), role)
+  before = starting_state()
+  var after = copy before, tx = saved_state.fake_tx(user_id, march(2).start_of_day(), role)
   make_edit(edit after)
   saved_state.run_rules(before, after, edit tx)
   tx.broken_rule is none  // It's an Error, whose text() is the rule's message, or else its name.
@@ -32,4 +44,20 @@ test "only an engineer changes sites" {
   role = each(Role.all)
   expect is_allowed("eva", role.rank(), db => db.sites.put("new", bridge()))
     == (role is :engineer | :admin)
+}
+
+test "only a town or an admin changes what it offers" {
+  (user_id, role) = each(
+    ("ben", Role.coordinator),
+    ("vic", Role.coordinator),
+    ("eva", Role.engineer),
+    ("ann", Role.admin),
+  )
+  offer = Offer { offered: each(0, 5, 7) }
+  expect is_allowed(user_id, role.rank(), db => db.put_offer(laborers(2), offer))
+    == (user_id is "ben" | "ann")
+}
+
+test "an offer doesn't change once its date has passed" {
+  expect not is_allowed("ben", Role.coordinator.rank(), db => db.put_offer(laborers(1), Offer {}))
 }

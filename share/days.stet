@@ -1,0 +1,19 @@
+// The province's calendar.
+import time { Date }
+import zone
+
+// Philippine time, which has no daylight saving.
+const utc_offset = 8h
+
+pub const max_days_ahead = 60
+
+pub fn today(now: Moment) -> Date { time.date(now + utc_offset) }
+
+// Weeks are counted from today, and not from a Monday, so that the first is all still to come.
+pub fn week_of(date: Date, today_is: Date) -> List<Date> {
+  place = (date.day_number() - today_is.day_number()).floor_mod(7)
+  List.filled_by(7, i => i - place).filter_map(offset => date.plus_days(offset))
+}
+
+// As in "Mon, Mar 1".
+pub fn name(date: Date) -> Text { zone.format("%a, %b %-d", date.start_of_day()) }

@@ -1,0 +1,108 @@
+// What a town can spare, and on which dates.
+import calls { Seen }
+import time { Date }
+import server/backend { Now, User }
+import ../share/days
+import ../share/kinds { Count, Kind }
+import ./access
+import ./state { Amount, Lot, State }
+
+pub data Offer { lot: Lot, offered: Int, committed: Int }
+
+pub data Week { today: Date, dates: List<Date>, offers: List<Offer>, may_change: Bool }
+
+// A town's offers in the week that has `date`, or else in this one.
+export query week(user: User, now: Now, db: State, town_id: Text, date: Date?) -> Week {
+  viewer = access.viewer(user)
+  today = days.today(now)
+  dates = days.week_of(date else today, today)
+  var offers = List<Offer>()
+  for day in dates {
+    for lot, saved in access.offers_on(db, viewer, day) {
+      if lot.town_id == town_id { offers.push(shown(lot, saved)) }
+    }
+  }
+
+  Week { today, dates, offers, may_change: access.may_act_for(db, user, town_id) }
+}
+
+fn shown(lot: Lot, saved: state.Offer) -> Offer {
+  Offer { lot, offered: saved.offered, committed: saved.committed }
+}
+
+// Adds `count` to what the town offers on each date from `first` to `last`.
+export mutation add(
+  user: User,
+  now: Now,
+  edit db: State,
+  town_id: Text,
+  kind: Kind,
+  count: Count,
+  first: Date,
+  last: Date,
+) {
+  access.check_acts_for(db, user, town_id)
+  check_not_past(first, now)
+  check_last_day(first, last, days.today(now))
+  for day in first.day_number()..=last.day_number() {
+    invariant every key: state.LotKey {
+      db.offers.row(key) == (old db).offers.row(key) or (key.0 >= first and key.1 == town_id)
+    }
+
+    lot = Lot { date: Date.from_day_number(day), town_id, kind }
+    saved = db.offer(lot)
+    offered = Amount.of(saved.offered + count) else fail calls.invalid(
+      "A town can offer up to 999 {kind.plural} on one date.",
+      field: "count",
+    )
+    db.offers.put(lot.key(), state.Offer { offered, committed: saved.committed })
+  }
+}
+
+pub fn check_not_past(date: Date, now: Moment) {
+  if date < days.today(now) { fail calls.invalid("{days.name(date)} has already passed.") }
+}
+
+fn check_last_day(first: Date, last: Date, today: Date) {
+  if last < first {
+    fail calls.invalid("The last day can't be before the first.", field: "last")
+  }
+
+  if last.day_number() - today.day_number() > days.max_days_ahead {
+    fail calls.invalid("You can offer up to {days.max_days_ahead} days ahead.", field: "last")
+  }
+}
+
+// `seen` is how many were offered, so two people who each withdraw the same broken truck don't take
+// two off the board.
+export mutation withdraw(
+  user: User,
+  now: Now,
+  edit db: State,
+  lot: Lot,
+  seen: Seen<Int>,
+  count: Count,
+) {
+  access.check_acts_for(db, user, lot.town_id)
+  check_not_past(lot.date, now)
+  saved = db.offer(lot)
+  seen.check_unchanged(saved.offered)
+  db.put_offer(lot, without(saved, count))
+}
+
+fn without(offer: state.Offer, count: Count) -> state.Offer {
+  // A town can withdraw whatever is uncommitted, and nothing else.
+  claim succeeds == (offer.committed + count <= offer.offered)
+  claim if succeeds {
+    result.offered == offer.offered - count and result.committed == offer.committed
+  }
+
+  if count > offer.free() {
+    fail calls.invalid(
+      "Crews have {offer.committed} of the {offer.offered} that you offered, so you can withdraw {offer.free()} at most.",
+      field: "count",
+    )
+  }
+
+  state.Offer { offered: offer.offered - count, committed: offer.committed }
+}

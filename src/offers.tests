@@ -1,0 +1,84 @@
+import server/scenarios { kill, start, wait }
+import ../share/days { march }
+import ./main { play }
+import ./province { Province }
+
+test "offers add up on each of their dates, for their own town alone" with scenarios {
+  play(() => {
+    Province { bato, viga, .. } = Province()
+    bato.client.send(Server.offers.add(bato.id, :laborer, 4, march(1), march(3)))
+    bato.client.send(Server.offers.add(bato.id, :laborer, 2, march(3), march(4)))
+    viga.offer(2, [(9, :laborer)])
+    expect bato.offers().map(it => (it.lot.date, it.offered))
+      == [(march(1), 4), (march(2), 4), (march(3), 6), (march(4), 2)]
+  })
+}
+
+test "an offer with a bad date or too large a total saves nothing, and says why" with scenarios {
+  play(() => {
+    bato = Province().bato
+    bato.offer(3, [(999, :mason)])
+    (first, last, reason) = each(
+      (-1, 0, "Sun, Feb 28 has already passed."),
+      (1, 0, "The last day can't be before the first."),
+      (3, 61, "You can offer up to 60 days ahead."),
+      (0, 60, "A town can offer up to 999 masons on one date."),
+    )
+    dates = [first, last].filter_map(ahead => march(1).plus_days(ahead))
+    expect bato.client.send(Server.offers.add(bato.id, :mason, 1, dates[0], dates[1])) fails e
+      and e.message == reason
+    expect bato.offers().map(it => it.offered) == [999]
+  })
+}
+
+test "an offer counts once, even if it's sent again after the server is killed" with scenarios {
+  play(() => {
+    bato = Province().bato
+    same_call = bato.client.with_header("idempotency-key", "k1")
+    same_call.send(Server.offers.add(bato.id, :laborer, 4, march(2), march(2)))
+    kill()
+    start([])
+    same_call.send(Server.offers.add(bato.id, :laborer, 4, march(2), march(2)))
+    expect bato.offers().map(it => it.offered) == [4]
+  })
+}
+
+test "only its coordinator or an admin offers or withdraws for a town" with scenarios {
+  play(() => {
+    Province { admin, eva, bato, viga } = Province()
+    adding = Server.offers.add(bato.id, :laborer, 4, march(2), march(2))
+    admin.send(adding)
+    withdrawing = Server.offers.withdraw(bato.lot(2, :laborer), Seen.of(4), 4)
+    for outsider in [eva, copy viga.client] {
+      expect outsider.send(adding) fails e and e.kind is :forbidden
+      expect outsider.send(withdrawing) fails e and e.kind is :forbidden
+      expect not outsider.send(Server.offers.week(bato.id, none)).may_change
+    }
+
+    admin.send(withdrawing)
+    expect bato.offers().is_empty()
+    expect admin.send(Server.offers.add("nowhere", :laborer, 4, march(2), march(2))) fails e
+      and e.kind is :not_found
+  })
+}
+
+test "two people who withdraw the same truck take only one off the board" with scenarios {
+  play(() => {
+    Province { admin, bato, .. } = Province()
+    bato.offer(2, [(2, :dump_truck)])
+    withdrawing = Server.offers.withdraw(bato.lot(2, :dump_truck), Seen.of(2), 1)
+    bato.client.send(withdrawing)
+    expect admin.send(withdrawing) fails e and e.code == "changed_elsewhere"
+    expect bato.offers().map(it => it.offered) == [1]
+  })
+}
+
+test "an offer can't be withdrawn after midnight in the province" with scenarios {
+  play(() => {
+    bato = Province().bato
+    bato.offer(1, [(2, :dump_truck)])
+    wait(7h)
+    expect bato.client.send(Server.offers.withdraw(bato.lot(1, :dump_truck), Seen.of(2), 1)) fails e
+      and e.message == "Mon, Mar 1 has already passed."
+  })
+}
