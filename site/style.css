@@ -56,3 +56,6 @@ main { overflow-wrap: break-word }
 .facts { display: flex; flex-wrap: wrap; gap: 1rem 2.5rem; margin: 0 }
 .facts dt { margin-bottom: 0.25rem; color: var(--muted-foreground); font-size: 0.8125rem; font-weight: 400 }
 .facts dd { margin: 0 }
+.figures dd { font-size: 1.5rem; font-weight: 650; line-height: 1.1 }
+.kind { display: inline-flex; align-items: center; gap: 0.5rem; vertical-align: middle; font-weight: 500 }
+.week-picker { --gap: 0.25rem; font-weight: 600 }

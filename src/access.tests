@@ -44,7 +44,8 @@ const not_if_waiting = """
   """
 
 const for_everyone = """
-  /_calls/account/me /_calls/towns/list /_calls/sites/list /_calls/sites/one /_calls/offers/week
+  /_calls/account/me /_calls/towns/list /_calls/towns/one
+  /_calls/sites/list /_calls/sites/one /_calls/offers/week
   """
 
 // This is called for each of two names, on one server.

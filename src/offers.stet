@@ -5,7 +5,9 @@ import server/backend { Now, User }
 import ../share/days
 import ../share/kinds { Count, Kind }
 import ./access
-import ./state { Amount, Lot, State }
+import ./state { Amount, State }
+
+pub type Lot = state.Lot
 
 pub data Offer { lot: Lot, offered: Int, committed: Int }
 
@@ -88,6 +90,23 @@ export mutation withdraw(
   saved = db.offer(lot)
   seen.check_unchanged(saved.offered)
   db.put_offer(lot, without(saved, count))
+}
+
+// Withdraws all that's free of this kind, on the lot's date and every later one, as when a machine
+// has broken down.
+export mutation withdraw_onward(user: User, now: Now, edit db: State, first: Lot) {
+  access.check_acts_for(db, user, first.town_id)
+  check_not_past(first.date, now)
+  for day in first.date.day_number()..=days.today(now).day_number() + days.max_days_ahead {
+    invariant every key: state.LotKey {
+      db.offers.row(key) == (old db).offers.row(key)
+        or (key.0 >= first.date and key.1 == first.town_id)
+    }
+
+    lot = Lot { ..first, date: Date.from_day_number(day) }
+    committed = db.offer(lot).committed
+    db.put_offer(lot, state.Offer { offered: committed, committed })
+  }
 }
 
 fn without(offer: state.Offer, count: Count) -> state.Offer {

@@ -1,3 +1,4 @@
+import test_tabs { css }
 import server/scenarios { kill, start, wait }
 import ../share/days { march }
 import ./main { play }
@@ -52,6 +53,8 @@ test "only its coordinator or an admin offers or withdraws for a town" with scen
     for outsider in [eva, copy viga.client] {
       expect outsider.send(adding) fails e and e.kind is :forbidden
       expect outsider.send(withdrawing) fails e and e.kind is :forbidden
+      expect outsider.send(Server.offers.withdraw_onward(bato.lot(2, :laborer))) fails e
+        and e.kind is :forbidden
       expect not outsider.send(Server.offers.week(bato.id, none)).may_change
     }
 
@@ -80,5 +83,57 @@ test "an offer can't be withdrawn after midnight in the province" with scenarios
     wait(7h)
     expect bato.client.send(Server.offers.withdraw(bato.lot(1, :dump_truck), Seen.of(2), 1)) fails e
       and e.message == "Mon, Mar 1 has already passed."
+  })
+}
+
+// ## Through the page
+
+test "a coordinator offers trucks for some days, and withdraws them" with scenarios, test_tabs {
+  play(() => {
+    bato = Province().bato
+    tab = bato.client.open_tab("/towns/{bato.id}")
+    expect tab.is_visible("Nothing is offered for this week.")
+    tab.click("Make an offer")
+    tab.type("What", "Dump trucks")
+    tab.type("How many each day", "3")
+    tab.type("First day", "2027-03-05")
+    expect tab.value("Last day") == "2027-03-05"
+    tab.type("Last day", "2027-03-09")
+    tab.click("Offer")
+
+    tab.click("Dump trucks on Sat, Mar 6: 3")
+    tab.type("How many to withdraw", "1")
+    tab.click("Withdraw")
+    expect tab.texts(css(".offer-cell strong")) == ["3", "2", "3"]
+    tab.click("Later week")
+    expect tab.is_visible("Mar 8 – Mar 14") and tab.texts(css(".offer-cell strong")) == ["3", "3"]
+
+    tab.click("Back to today")
+    tab.click("Dump trucks on Sat, Mar 6: 2")
+    tab.click("Withdraw all free dump trucks from this day on")
+    expect tab.texts(css(".offer-cell strong")) == ["3"]
+    tab.click("Later week")
+    expect tab.is_visible("Nothing is offered for this week.")
+  })
+}
+
+test "an offer counts once, whatever the network does" with scenarios, test_tabs {
+  play(() => {
+    bato = Province().bato
+    tab = bato.client.open_tab("/towns/{bato.id}")
+    tab.click("Make an offer")
+    tab.set_network(each(:lost_request(1), :lost_reply(1), :repeat(5s)))
+    tab.click("Offer")
+    wait(45s)
+    expect tab.texts(css(".offer-cell strong")) == ["1"]
+  })
+}
+
+test "another town's offers can be read, and have no buttons that work" with scenarios, test_tabs {
+  play(() => {
+    Province { bato, viga, .. } = Province()
+    bato.offer(2, [(4, :laborer)])
+    tab = viga.client.open_tab("/towns/{bato.id}")
+    expect tab.is_disabled("Laborers on Tue, Mar 2: 4") and not tab.is_visible("Make an offer")
   })
 }

@@ -14,6 +14,10 @@ export query list(user: User, db: State) -> List<Town> {
   towns.sorted_by(town => unicode.name_key(town.name))
 }
 
+export query one(user: User, db: State, id: Text) -> Town {
+  Town { id, name: access.town(db, access.viewer(user), id).name }
+}
+
 export mutation add(user: User, edit db: State, edit tx: Tx, name: TownName) -> Text {
   access.check_admin(user)
   id = tx.new_id()

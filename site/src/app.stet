@@ -10,6 +10,7 @@ import ./sign_in { SignInForm }
 import ./site_form
 import ./site_screen
 import ./sites_screen
+import ./town_screen
 import ./towns_screen
 
 // The page's settings, which an ordinary app leaves as they are.

@@ -10,7 +10,7 @@ view TownsScreen() at "/" in Shell {
   </header>
   <NewTownForm/>
   <ul class="list">
-    for town in @all_towns { <li>{town.name}</li> }
+    for town in @all_towns { <li><a href="/towns/{town.id}">{town.name}</a></li> }
   </ul>
 }
 
