@@ -30,7 +30,7 @@ Who may see and do what:
 - Each date is counted by itself, so a site with one crew-day left can be ready on several dates until one is accepted.
 - Sites are served by priority. Within a priority, each gets its first crew of the day before any gets a second, and older sites go first.
 - What's missing for one more crew is counted after all the ready crews have their parts. When it's offered, the day is counted afresh, so a more urgent site may get it.
-- The piece that matters most is the one kind of machine or person that would by itself complete the most urgent crews, and then the most crews, with the fewest units. If no one kind would, it's all that the first crew in line lacks.
+- The piece that matters most is the one that would complete the most urgent crews, then the most high-priority ones, then the most routine ones, with the fewest units. A piece is one kind of machine or person, or all that a site lacks if that's several kinds. Each piece is counted by itself.
 - A proposed crew draws on the site's own town first, then on towns that are already in the crew, then on whoever has most free. The engineer can change that before accepting.
 - An offer adds to what the town has already offered. It can be up to 60 days ahead, and a town can offer up to 999 of a kind on a date.
 - Editing what a crew needs leaves accepted crews as they are. A new meeting place or time shows to their towns at once.

@@ -28,7 +28,9 @@ pub fn Kind.counted(self, count: Int) -> Text { count.with_noun(@singular, @plur
 // As in "Dump trucks".
 pub fn Kind.heading(self) -> Text { @plural[..1].upper_ascii() + @plural[1..] }
 
-pub type Count = Int where 1 <= it <= 999, "Enter a number from 1 to 999."
+pub const max_count = 999
+
+pub type Count = Int where 1 <= it <= max_count, "Enter a number from 1 to 999."
 
 pub data Need { key kind: Kind, count: Count }
 

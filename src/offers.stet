@@ -54,7 +54,7 @@ export mutation add(
     lot = Lot { date: Date.from_day_number(day), town_id, kind }
     saved = db.offer(lot)
     offered = Amount.of(saved.offered + count) else fail calls.invalid(
-      "A town can offer up to 999 {kind.plural} on one date.",
+      "A town can offer up to {kinds.max_count} {kind.plural} on one date.",
       field: "count",
     )
     db.offers.put(lot.key(), state.Offer { offered, committed: saved.committed })

@@ -32,7 +32,7 @@ pub fn Lot.from_key(key: LotKey) -> Lot {
   Lot { date: key.0, town_id: key.1, kind: Kind.from_name(key.2) else panic("a kind was removed") }
 }
 
-pub type Amount = Int where 0 <= it <= 999
+pub type Amount = Int where 0 <= it <= kinds.max_count
 
 pub data Offer { offered: Amount = 0, committed: Amount = 0 } where committed <= offered
 

@@ -16,6 +16,7 @@ pub view OfferDialog(town_id: Str, suggested: Suggestion, on.close) {
   var first_day: Text = "{suggested.date}"
 
   <Dialog aria-label="New offer" on.close={on.close()}>
+    // allow(unchecked-edit): An offer only adds, and its fields start from a suggestion.
     <form
       on.submit={
         await Server.offers.add(town_id, form)

@@ -1,0 +1,119 @@
+import ../share/kinds { Count }
+import ./province { recipe }
+
+fn tally_of(offered: [(Size, Kind)]) -> Tally {
+  var free = Tally()
+  for (count, kind) in offered { free.add(kind, count) }
+  free
+}
+
+fn wanted(site_id: Str, priority: Priority, crews: Size, needs: [(Count, Kind)]) -> List<Slot> {
+  List.filled_by(crews, i => Slot { site_id, priority, number: i + 1, needs: recipe(needs) })
+}
+
+fn site_ids(slots: [Slot]) -> Text { slots.map(slot => slot.site_id).join(" ") }
+
+fn asks_in_words(planned: Plan) -> List<Text> {
+  planned.asks().map(ask => "{kinds.describe(ask.missing)}: {site_ids(ask.completes)}")
+}
+
+test "the scarcest part sets the number of crews" {
+  digging = wanted("a", :high, 5, [(1, :excavator), (1, :operator), (4, :laborer)])
+  planned = plan(tally_of([(3, :excavator), (2, :operator), (11, :laborer)]), digging)
+  expect planned.ready.size == 2
+  expect asks_in_words(planned) == ["1 operator and 1 laborer: a"]
+}
+
+test "urgent sites go first, and equals take turns, oldest first" {
+  slots = wanted("c", :high, 2, [(1, :mason)])
+    + wanted("a", :routine, 1, [(1, :mason)])
+    + wanted("b", :high, 2, [(1, :mason)])
+    + wanted("d", :urgent, 2, [(1, :mason)])
+  expect site_ids(plan(tally_of([(5, :mason)]), slots).ready) == "d d b c b"
+}
+
+test "an urgent site that can't have a whole crew holds nothing back from the others" {
+  slots = wanted("a", :urgent, 1, [(1, :excavator), (4, :laborer)])
+    + wanted("b", :routine, 1, [(4, :laborer)])
+  planned = plan(tally_of([(5, :laborer)]), slots)
+  expect site_ids(planned.ready) == "b"
+  expect asks_in_words(planned) == ["1 excavator and 3 laborers: a"]
+}
+
+test "a piece matters by how urgent its crews are, then how many, then how small it is" {
+  slots = wanted("a", :routine, 3, [(1, :chainsaw)])
+    + wanted("b", :high, 1, [(2, :driver)])
+    + wanted("c", :high, 1, [(1, :mason)])
+    + wanted("d", :high, 2, [(2, :welder)])
+    + wanted("e", :urgent, 1, [(1, :boom_truck), (9, :lineman)])
+  expect asks_in_words(plan(tally_of([(1, :welder)]), slots)) == [
+    "1 boom truck and 9 linemen: e",
+    "3 welders: d d",
+    "1 mason: c",
+    "2 drivers: b",
+    "3 chainsaws: a a a",
+  ]
+}
+
+test "one idle machine isn't promised to two crews that an ask would complete" {
+  needs: List<(Count, Kind)> = [(1, :excavator), (1, :operator)]
+  slots = wanted("a", :high, 1, needs) + wanted("b", :high, 1, needs)
+  expect asks_in_words(plan(tally_of([(1, :excavator)]), slots)) == ["1 operator: a"]
+}
+
+test "with no sites, nothing is ready or missing" {
+  planned = plan(tally_of([(4, :laborer)]), [])
+  expect planned.ready.is_empty() and planned.asks().is_empty()
+}
+
+// Few kinds and small numbers make the sites compete.
+type Few = Int where 1 <= it <= 4
+type Stock = Int where 0 <= it <= 20
+data DrawnSite { priority: Priority, crews: Few, has_truck: Bool, machines: Few, laborers: Few }
+
+fn slots_of(sites: [DrawnSite]) -> List<Slot> {
+  var slots = List<Slot>()
+  for i, site in sites {
+    machine: Kind = if site.has_truck { :dump_truck } else { :loader }
+    slots.append(wanted("{i}", site.priority, site.crews, [
+      (site.machines, machine),
+      (site.laborers, :laborer),
+    ]))
+  }
+
+  slots
+}
+
+test "each ask is just enough for its crews and the ready ones" (
+  sites: List<DrawnSite>,
+  trucks: Stock,
+  loaders: Stock,
+  laborers: Stock,
+) {
+  free = tally_of([(trucks, :dump_truck), (loaders, :loader), (laborers, :laborer)])
+  planned = plan(free, slots_of(sites))
+  expect planned.asks().is_empty() == planned.waiting.is_empty()
+  for ask in planned.asks() {
+    parts = (planned.ready + ask.completes).flat_map(slot => slot.needs)
+    for kind in Kind.all {
+      total = parts.filter(part => part.kind == kind).sum(part => part.count)
+      expect (ask.missing.first_where(it => it.kind == kind)?.count else 0)
+        == max(0, total - free.count(kind))
+    }
+  }
+}
+
+test "accepting a ready crew leaves the others ready" (
+  sites: List<DrawnSite>,
+  trucks: Stock,
+  loaders: Stock,
+  laborers: Stock,
+) {
+  free = tally_of([(trucks, :dump_truck), (loaders, :loader), (laborers, :laborer)])
+  slots = slots_of(sites)
+  ready = plan(free, slots).ready
+  for accepted in ready {
+    afterward = plan(free.without(accepted.needs), slots.filter(slot => slot != accepted))
+    expect afterward.ready == ready.filter(slot => slot != accepted)
+  }
+}

@@ -1,0 +1,48 @@
+// A count of machines and people by kind, whichever towns they're from.
+import ../share/kinds { Kind, Need }
+
+pub type Tally { counts: Map<Kind, Size> }
+
+pub fn Tally.new() -> Tally { Tally { counts: Map() } }
+
+pub fn Tally.count(self, kind: Kind) -> Size { @counts.get(kind) else 0 }
+
+pub fn Tally.add(edit self, kind: Kind, count: Size) { @counts[kind] = @count(kind) + count }
+
+// How many of `kind` a crew needs.
+pub fn needed(needs: [Need], kind: Kind) -> Int {
+  needs.sum(need => if need.kind == kind { need.count } else { 0 })
+}
+
+pub fn Tally.covers(self, needs: [Need]) -> Bool {
+  claim result == (every kind: Kind { needed(needs, kind) <= @count(kind) })
+
+  needs.all(need => needed(needs, need.kind) <= @count(need.kind))
+}
+
+pub fn Tally.without(self, needs: [Need]) -> Tally {
+  require @covers(needs)
+  claim every kind: Kind { result.count(kind) == @count(kind) - needed(needs, kind) }
+
+  var rest = Tally()
+  for kind in Kind.all { rest.counts[kind] = @count(kind) - needed(needs, kind) }
+  rest
+}
+
+// What would have to be added to make this crew.
+pub fn Tally.lacks(self, needs: [Need]) -> List<Need> {
+  // It's enough, and with any one fewer it wouldn't be.
+  claim every kind: Kind { needed(result, kind) == max(0, needed(needs, kind) - @count(kind)) }
+
+  var missing = List<Need>()
+  for done, kind in Kind.all {
+    invariant every other: Kind {
+      needed(missing, other) == if Int(other) < done { max(0, needed(needs, other) - @count(other)) } else { 0 }
+    }
+
+    count = needed(needs, kind) - @count(kind)
+    if count > 0 { missing.push(Need { kind, count }) }
+  }
+
+  missing
+}
