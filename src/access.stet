@@ -4,7 +4,7 @@ import calls
 import time { Date }
 import server/backend { User }
 import ../share/roles { Role }
-import ./state { Lot, Offer, Site, State, Town }
+import ./state { Crew, Lot, Offer, Site, State, Town }
 
 // Someone who has been let in. Only this module can make one, so a query that needs a Viewer can't
 // skip the check.
@@ -39,6 +39,11 @@ pub fn site_to_manage(db: State, user: User, id: Str) -> Site {
   site(db, viewer(user), id)
 }
 
+pub fn crew_to_manage(db: State, user: User, id: Str) -> Crew {
+  check_engineer(user)
+  db.crews.get(id) else fail calls.not_found("There's no such crew.")
+}
+
 // An admin may act for any town, since one with no signal has to radio its offers in.
 pub fn may_act_for(db: State, user: User, town_id: Str) -> Bool {
   is_admin(user) or own_town_id(db, user) == town_id
@@ -70,5 +75,8 @@ pub fn site(db: State, _viewer: Viewer, id: Str) -> Site {
 }
 
 pub fn offers_on(db: State, _viewer: Viewer, date: Date) -> Map<Lot, Offer> {
-  Map.of(db.offers.all().under(date).to_list(), ((key, offer)) => (Lot.from_key(key), offer))
+  Map.of(
+    db.offers.all().under(Int(date.day_number())).to_list(),
+    ((key, offer)) => (Lot.from_key(key), offer),
+  )
 }

@@ -2,7 +2,9 @@ import calls { Edit, Seen }
 import server/access_test { Customer }
 import server/scenarios { TestClient, anonymous }
 import server/two_worlds
+import ../share/days { march }
 import ./account { joined, signed_in }
+import ./crews { Request }
 import ./main { play }
 import ./offers
 import ./people { Post, invited }
@@ -71,7 +73,7 @@ fn set_up_users(name: Str) -> Customer {
       (leaver, not_if_waiting),
       (joined("new-{name}"), not_if_waiting),
       (coordinator, "{not_if_waiting} {for_everyone} /_calls/offers/*"),
-      (engineer, "{not_if_waiting} {for_everyone} /_calls/sites/*"),
+      (engineer, "{not_if_waiting} {for_everyone} /_calls/sites/* /_calls/crews/*"),
     ],
   }
 }
@@ -88,4 +90,7 @@ fn do_some_work(engineer: TestClient, hall: Hall) {
 
   hall.offer(2, [(3, :excavator), (3, :operator), (13, :laborer)])
   hall.client.send(Server.offers.withdraw(hall.lot(2, :laborer), Seen.of(13), 1))
+  request = Request { site_id, date: march(2), needs: details.needs, number: 1 }
+  parts = hall.parts([(1, :excavator), (1, :operator), (4, :laborer)])
+  _ = engineer.send(Server.crews.accept(Seen.of(request), parts))
 }

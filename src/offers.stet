@@ -47,10 +47,6 @@ export mutation add(
   check_not_past(first, now)
   check_last_day(first, last, days.today(now))
   for day in first.day_number()..=last.day_number() {
-    invariant every key: state.LotKey {
-      db.offers.row(key) == (old db).offers.row(key) or (key.0 >= first and key.1 == town_id)
-    }
-
     lot = Lot { date: Date.from_day_number(day), town_id, kind }
     saved = db.offer(lot)
     offered = Amount.of(saved.offered + count) else fail calls.invalid(
@@ -98,11 +94,6 @@ export mutation withdraw_onward(user: User, now: Now, edit db: State, first: Lot
   access.check_acts_for(db, user, first.town_id)
   check_not_past(first.date, now)
   for day in first.date.day_number()..=days.today(now).day_number() + days.max_days_ahead {
-    invariant every key: state.LotKey {
-      db.offers.row(key) == (old db).offers.row(key)
-        or (key.0 >= first.date and key.1 == first.town_id)
-    }
-
     lot = Lot { ..first, date: Date.from_day_number(day) }
     committed = db.offer(lot).committed
     db.put_offer(lot, state.Offer { offered: committed, committed })

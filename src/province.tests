@@ -1,10 +1,12 @@
 // A small province for the scenes to share.
+import calls { ExportCall, Seen }
 import time
 import server/scenarios { TestClient }
 import ../share/days { march }
 import ../share/kinds { Count, Kind, Need, Recipe }
 import ../share/site_details { Line, SiteDetails }
 import ./account { signed_in }
+import ./crews { Part, Request }
 import ./offers
 import ./people { invited }
 import ./sites
@@ -64,4 +66,24 @@ pub fn Hall.offer(self, day: Int, spared: [(Count, Kind)]) {
 
 pub fn Hall.offers(self) -> List<offers.Offer> {
   @client.send(Server.offers.week(@id, none)).offers
+}
+
+pub fn Hall.parts(self, given: [(Count, Kind)]) -> List<Part> {
+  given.map(((count, kind)) => Part { town_id: @id, kind, count })
+}
+
+// The call that an engineer's screen would send for the site as it is now.
+pub fn Province.accepting(
+  self,
+  site_id: Str,
+  day: Int,
+  parts: [Part],
+  number: Int = 1,
+) -> ExportCall<Text> {
+  request = Request { site_id, date: march(day), needs: @site(site_id).details.needs, number }
+  Server.crews.accept(Seen.of(request), parts)
+}
+
+pub fn Province.accept(self, site_id: Str, day: Int, parts: [Part], number: Int = 1) -> Text {
+  @eva.send(@accepting(site_id, day, parts, number))
 }

@@ -1,6 +1,7 @@
 // Posting, editing and closing repair sites.
 import calls { Edit, Seen }
-import server/backend { Tx, User }
+import server/backend { Now, Tx, User }
+import ../share/days
 import ../share/site_details { SiteDetails }
 import ./access { Viewer }
 import ./account
@@ -56,10 +57,15 @@ export mutation update(
   saved.details
 }
 
-export mutation set_open(user: User, edit db: State, seen: Seen<Site>, is_open: Bool) {
+export mutation set_open(user: User, now: Now, edit db: State, seen: Seen<Site>, is_open: Bool) {
   id = seen.value.id
   saved = access.site_to_manage(db, user, id)
   seen.check_unchanged(shown(id, saved))
+  crews = db.crews.all_with_key(it => it.standing, id).values()
+  if not is_open and crews.first_where(crew => crew.date > days.today(now)) is some(due) {
+    fail calls.invalid("A crew is due here on {days.name(due.date)}. Call it off first.")
+  }
+
   db.sites.put(id, state.Site { ..saved, is_open })
 }
 

@@ -1,26 +1,50 @@
 // These tests break each rule in `State.rules` on purpose. The mutations never do, so nothing else
 // would notice if a rule were weakened or removed.
 import ../share/days { march }
-import ./province { digging_in }
+import ./province { digging_in, recipe }
 
-// Ben coordinates Bato, which has offered six laborers on March 1 and on March 2.
+// Ben coordinates Bato, which has offered eight laborers on March 1, 2 and 3. On the first two
+// days, a crew whose id is the day's number has four of them.
 fn starting_state() -> State {
   var db = State {}
   db.coordinators.put("ben", "bato")
   db.coordinators.put("vic", "viga")
-  for day in 1..=2 { db.put_offer(laborers(day), Offer { offered: 6 }) }
+  db.sites.put("bridge", bridge())
+  for day in 1..=3 { db.put_offer(laborers(day), Offer { offered: 8 }) }
+  for day in 1..=2 { add_crew(edit db, "{day}", day) }
   db
+}
+
+fn add_crew(edit db: State, id: Str, day: Int, count: Count = 4, from_day: Int? = none) {
+  lot = laborers(from_day else day)
+  db.crews.put(id, Crew {
+    site_id: "bridge",
+    date: march(day),
+    needs: bridge().details.needs,
+    accepted_by: "eva",
+  })
+
+  db.commitments.put((id, 0), Commitment { lot, count })
+  db.put_offer(lot, Offer { offered: 8, committed: db.offer(lot).committed + count })
 }
 
 fn laborers(day: Int) -> Lot { Lot { date: march(day), town_id: "bato", kind: :laborer } }
 
-// Returns whether the rules let `user_id` make this edit to that province, on March 2.
-fn is_allowed(user_id: Str, role: Int = 0, make_edit: fn(edit State)) -> Bool {
+// Returns the name of the rule that stops `user_id` from making this edit on March 2, if one does.
+fn broken_rule(user_id: Str, role: Int, make_edit: fn(edit State)) -> Text? {
   before = starting_state()
   var after = copy before, tx = saved_state.fake_tx(user_id, march(2).start_of_day(), role)
   make_edit(edit after)
   saved_state.run_rules(before, after, edit tx)
-  tx.broken_rule is none  // It's an Error, whose text() is the rule's message, or else its name.
+  tx.broken_rule.map(rule => "{rule.text()}")
+}
+
+fn is_allowed(user_id: Str, role: Int = 0, make_edit: fn(edit State)) -> Bool {
+  broken_rule(user_id, role, make_edit) is none
+}
+
+fn stops_an_admin(make_edit: fn(edit State)) -> Text? {
+  broken_rule("ann", Role.admin.rank(), make_edit)
 }
 
 test "only an admin sets someone else's name" {
@@ -37,13 +61,15 @@ test "only an admin changes towns and their coordinators" {
 }
 
 fn bridge() -> Site {
-  Site { details: digging_in("bato", "Bridge"), posted_by: "eva" }
+  details = SiteDetails { ..digging_in("bato", "Bridge"), needs: recipe([(4, :laborer)]) }
+  Site { details, posted_by: "eva" }
 }
 
-test "only an engineer changes sites" {
+test "only an engineer changes sites and crews" {
   role = each(Role.all)
-  expect is_allowed("eva", role.rank(), db => db.sites.put("new", bridge()))
-    == (role is :engineer | :admin)
+  may = role is :engineer | :admin
+  expect is_allowed("eva", role.rank(), db => db.sites.put("new", bridge())) == may
+  expect is_allowed("eva", role.rank(), db => add_crew(edit db, "new", 3)) == may
 }
 
 test "only a town or an admin changes what it offers" {
@@ -53,11 +79,48 @@ test "only a town or an admin changes what it offers" {
     ("eva", Role.engineer),
     ("ann", Role.admin),
   )
-  offer = Offer { offered: each(0, 5, 7) }
+  offer = Offer { offered: each(4, 9), committed: 4 }
   expect is_allowed(user_id, role.rank(), db => db.put_offer(laborers(2), offer))
     == (user_id is "ben" | "ann")
 }
 
-test "an offer doesn't change once its date has passed" {
-  expect not is_allowed("ben", Role.coordinator.rank(), db => db.put_offer(laborers(1), Offer {}))
+test "nothing changes once its date has passed" {
+  rule = "nothing changes once its date has passed"
+  expect stops_an_admin(db => db.put_offer(laborers(1), Offer { offered: 4, committed: 4 })) == rule
+  expect stops_an_admin(db => db.crews.remove("1")) == rule
+  expect stops_an_admin(db => add_crew(edit db, "new", 1, from_day: 3)) == rule
+}
+
+test "a new crew is one that its site wants" {
+  var site = bridge()
+  match each(0..4) {
+    0 => site.is_open = false
+    1 => site.details.needs = recipe([(3, :laborer)])
+    2 => site.details.crews_a_day = 1
+    else => site.details.crew_days = 2
+  }
+
+  expect stops_an_admin(db => add_crew(edit db, "new", 2)) is none
+  rule = stops_an_admin(db => {
+    db.sites.put("bridge", site)
+    add_crew(edit db, "new", 2)
+  })
+
+  expect rule == "a new crew is one that its site wants"
+}
+
+test "what a crew has can't be withdrawn, or marked as free" {
+  offer = Offer { offered: each(0, 8) }
+  expect stops_an_admin(db => db.put_offer(laborers(2), offer))
+    == "what an offer has committed is what its crews take"
+}
+
+test "a crew has all of its parts on its date, or frees them all" {
+  rule = "a crew has all of its parts on its date, or frees them all"
+  expect stops_an_admin(db => add_crew(edit db, "new", 3, count: each(3, 5))) == rule
+  expect stops_an_admin(db => add_crew(edit db, "new", 3, from_day: 2)) == rule
+  expect stops_an_admin(db => db.crews.remove("2")) == rule
+  expect stops_an_admin(db => {
+    _ = db.crews.update("2", crew => { crew.is_called_off = true })
+  }) == rule
 }

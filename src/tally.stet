@@ -32,12 +32,15 @@ pub fn Tally.without(self, needs: [Need]) -> Tally {
 // What would have to be added to make this crew.
 pub fn Tally.lacks(self, needs: [Need]) -> List<Need> {
   // It's enough, and with any one fewer it wouldn't be.
-  claim every kind: Kind { needed(result, kind) == max(0, needed(needs, kind) - @count(kind)) }
+  claim every kind: Kind {
+    needed(result, kind) == max(0, needed(needs, kind) - @count(kind))
+  }
 
   var missing = List<Need>()
   for done, kind in Kind.all {
     invariant every other: Kind {
-      needed(missing, other) == if Int(other) < done { max(0, needed(needs, other) - @count(other)) } else { 0 }
+      needed(missing, other)
+        == if Int(other) < done { max(0, needed(needs, other) - @count(other)) } else { 0 }
     }
 
     count = needed(needs, kind) - @count(kind)

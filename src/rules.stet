@@ -1,0 +1,99 @@
+// The rules that every change to the saved data has to keep.
+part of state
+
+pub State is saved_state.Stored {
+  keeps_members = true
+  keeps_jobs = true
+  staff_role = Role.admin.rank()  // The lowest rank for an export that takes `Staff`.
+
+  // This runs after every change. If a rule is broken, nothing is saved. A rule that has a `proved`
+  // line is also proved for every mutation.
+  fn rules(before: State, after: State, edit tx: saved_state.Tx) {
+    // A new table won't compile until it's listed here.
+    State { names, towns, coordinators, sites, offers, crews, commitments } = after
+    is_admin = tx.role >= Role.admin.rank()
+    is_engineer = tx.role >= Role.engineer.rank()
+
+    only_own_name = names.all_changes(before.names, (id, _, _) => id == tx.user_id)
+    tx.guard_rule("only an admin sets someone else's name", only_own_name or is_admin)
+
+    same_towns = towns.all_changes(before.towns, (_, _, _) => false)
+      and coordinators.all_changes(before.coordinators, (_, _, _) => false)
+    kept_towns =
+      tx.keeps_rule("only an admin changes towns and their coordinators", same_towns or is_admin)
+    proved require kept_towns
+
+    same_sites = sites.all_changes(before.sites, (_, _, _) => false)
+      and crews.all_changes(before.crews, (_, _, _) => false)
+      and commitments.all_changes(before.commitments, (_, _, _) => false)
+    kept_sites =
+      tx.keeps_rule("only an engineer changes sites and crews", same_sites or is_engineer)
+    proved require kept_sites
+
+    own_offers = offers.all_changes(before.offers, ((_, town_id, _), old_offer, new_offer) => {
+      (old_offer?.offered else 0) == (new_offer?.offered else 0)
+        or before.coordinators.get(tx.user_id) == town_id
+    })
+
+    kept_offers =
+      tx.keeps_rule("only a town or an admin changes what it offers", own_offers or is_admin)
+    proved require kept_offers
+
+    today = days.today(tx.now)
+    past_is_fixed = offers.all_changes(
+      before.offers,
+      ((day, _, _), _, _) => day >= today.day_number(),
+    )
+      and crews.all_old_rows(before.crews, crew => crew.date >= today)
+      and crews.all_new_values(before.crews, crew => crew.date, date => date >= today)
+    kept_past = tx.keeps_rule("nothing changes once its date has passed", past_is_fixed)
+    proved require kept_past
+
+    are_wanted = crews.all_changes(before.crews, (_, old_crew, new_crew) => {
+      old_crew is not none or (new_crew is some(crew) and after.is_wanted(crew))
+    })
+
+    tx.guard_rule("a new crew is one that its site wants", are_wanted)
+  }
+
+  // These run after every change too, and a release tests them on the rows that it starts with.
+  fn invariants(before: State, after: State, edit checks: saved_state.Checks) {
+    State { offers, crews, commitments, .. } = after
+
+    // An Offer can't have more committed than offered. So with this, nothing is in two crews at
+    // once, and nothing that's in a crew is withdrawn.
+    adds_up = commitments.totals_match(
+      before.commitments,
+      key: part => part.lot.key(),
+      amount: part => if part.is_released { 0 } else { part.count },
+      totals: offers,
+      totals_before: before.offers,
+      total: offer => offer.committed,
+    )
+    kept_adds_up = checks.keeps_rule("what an offer has committed is what its crews take", adds_up)
+    proved require kept_adds_up
+
+    are_whole = crews.all_changes(before.crews, (id, _, _) => after.is_whole(id))
+      and commitments.all_changes(before.commitments, ((id, _), _, _) => after.is_whole(id))
+    checks.guard_rule("a crew has all of its parts on its date, or frees them all", are_whole)
+  }
+}
+
+// The crew has already been saved, so the counts include it.
+fn State.is_wanted(self, crew: Crew) -> Bool {
+  site = @sites.get(crew.site_id) else return false
+  site.is_open
+    and crew.needs == site.details.needs
+    and @crews_at(crew.site_id, crew.date) <= site.details.crews_a_day
+    and @crew_days_accepted(crew.site_id) <= site.details.crew_days
+}
+
+fn State.is_whole(self, crew_id: Str) -> Bool {
+  crew = @crews.get(crew_id) else return false
+  parts = @commitments.all().under(crew_id).values()
+  parts.all(part => part.lot.date == crew.date and part.is_released == crew.is_called_off)
+    and Kind.all.all(kind => {
+      parts.filter(part => part.lot.kind == kind).sum(part => part.count)
+        == crew.needs.filter(need => need.kind == kind).sum(need => need.count)
+    })
+}
