@@ -80,3 +80,7 @@ pub fn offers_on(db: State, _viewer: Viewer, date: Date) -> Map<Lot, Offer> {
     ((key, offer)) => (Lot.from_key(key), offer),
   )
 }
+
+pub fn crews_on(db: State, _viewer: Viewer, date: Date) -> Map<Text, Crew> {
+  db.crews.all_with_key(it => it.date, date).to_map()
+}

@@ -1,0 +1,172 @@
+// The board: what each date's offers would make, and what's missing for more.
+import time { Date }
+import server/backend { Now, User }
+import ../share/days
+import ../share/kinds { Kind, Need }
+import ../share/site_details { Priority }
+import ./access { Viewer }
+import ./planning { Ask, Plan, Slot }
+import ./state { Site, State }
+import ./tally { Tally }
+
+// How many crews there are in each state. `short` ones are wanted, and lack some part.
+pub data Crews { accepted: Int, ready: Int, short: Int }
+
+pub data Day { key date: Date, crews: Crews }
+
+// How one site stands on one date.
+pub data Standing {
+  key site_id: Text,
+  date: Date,
+  name: Text,
+  town: Text,
+  priority: Priority,
+  needs: List<Need>,
+  crews: Crews,
+  missing: List<Need>,  // This is for one more crew, and is empty if no more are wanted.
+  // It has no ready crew, but could have parts that other sites are counting on.
+  can_go_first: Bool,
+}
+
+// Something that's missing, and the crews that it would complete.
+pub data Piece { date: Date, missing: List<Need>, helps: List<Help> }
+pub data Help { key site_id: Text, name: Text, priority: Priority, crews: Int }
+
+// Where one kind's offers go. The three numbers add up to what's offered.
+pub data Supply { key kind: Kind, committed: Int, in_ready_crews: Int, idle: Int }
+
+pub data Board {
+  today: Date,
+  date: Date,
+  week: List<Day>,
+  sites: List<Standing>,
+  pieces: List<Piece>,
+  supply: List<Supply>,
+}
+
+// The board for `date`, or else for today.
+export query day(user: User, now: Now, db: State, date: Date?) -> Board {
+  (viewer, today) = (access.viewer(user), days.today(now))
+  outlook = Outlook(db, viewer, date else today, today)
+  Board {
+    today,
+    date: outlook.date,
+    week: days.week_of(outlook.date, today)
+      .map(other => Outlook(db, viewer, other, today).totals()),
+    sites: outlook.standings(db, viewer),
+    pieces: outlook.pieces(db, viewer),
+    supply: outlook.supply(),
+  }
+}
+
+// How a site stands on each of the next seven days.
+export query site_week(user: User, now: Now, db: State, site_id: Text) -> List<Standing> {
+  (viewer, today) = (access.viewer(user), days.today(now))
+  site = access.site(db, viewer, site_id)
+  days.week_of(today, today)
+    .map(date => Outlook(db, viewer, date, today).standing(db, viewer, site_id, site))
+}
+
+// The piece that matters most on each of the next seven days.
+export query most_wanted(user: User, now: Now, db: State) -> List<Piece> {
+  (viewer, today) = (access.viewer(user), days.today(now))
+  days.week_of(today, today)
+    .filter_map(date => copy Outlook(db, viewer, date, today).pieces(db, viewer).first())
+}
+
+// All that's worked out for one date. `accepted_at` has the site's id for each accepted crew.
+type Outlook { date: Date, free: Tally, committed: Tally, accepted_at: List<Text>, plan: Plan }
+
+fn Outlook.new(db: State, viewer: Viewer, date: Date, today: Date) -> Outlook {
+  var free = Tally(), committed = Tally()
+  for lot, offer in access.offers_on(db, viewer, date) {
+    free.add(lot.kind, offer.free())
+    committed.add(lot.kind, offer.committed)
+  }
+
+  accepted = access.crews_on(db, viewer, date).values().filter(crew => not crew.is_called_off)
+  plan = planning.plan(free, if date < today { List<Slot>() } else { wanted_on(db, viewer, date) })
+  Outlook { date, free, committed, accepted_at: accepted.map(crew => crew.site_id), plan }
+}
+
+fn wanted_on(db: State, viewer: Viewer, date: Date) -> List<Slot> {
+  var slots = List<Slot>()
+  for site_id, site in access.sites(db, viewer) {
+    first = db.crews_at(site_id, date) + 1
+    for number in first..first + db.crews_wanted(site_id, site, date) {
+      slots.push(Slot {
+        site_id,
+        priority: site.details.priority,
+        number,
+        needs: site.details.needs,
+      })
+    }
+  }
+
+  slots
+}
+
+fn Outlook.totals(self) -> Day {
+  Day {
+    date: @date,
+    crews: Crews {
+      accepted: @accepted_at.size,
+      ready: @plan.ready.size,
+      short: @plan.waiting.size,
+    },
+  }
+}
+
+// The sites that have a crew or want one, with the most urgent first.
+fn Outlook.standings(self, db: State, viewer: Viewer) -> List<Standing> {
+  access.sites(db, viewer)
+    .map((id, site) => @standing(db, viewer, id, site))
+    .filter(it => it.crews != Crews { accepted: 0, ready: 0, short: 0 })
+    .sorted_by(it => Int(it.priority))
+}
+
+fn Outlook.standing(self, db: State, viewer: Viewer, site_id: Str, site: Site) -> Standing {
+  needs = site.details.needs
+  crews = Crews {
+    accepted: @accepted_at.count(id => id == site_id),
+    ready: @plan.ready.count(slot => slot.site_id == site_id),
+    short: @plan.waiting.count(slot => slot.site_id == site_id),
+  }
+
+  Standing {
+    site_id,
+    date: @date,
+    name: site.details.name,
+    town: access.town(db, viewer, site.details.town_id).name,
+    priority: site.details.priority,
+    needs,
+    crews,
+    missing: if crews.short > 0 { @plan.idle.lacks(needs) } else { [] },
+    can_go_first: crews.ready == 0 and crews.short > 0 and @free.covers(needs),
+  }
+}
+
+fn Outlook.pieces(self, db: State, viewer: Viewer) -> List<Piece> {
+  @plan.asks()
+    .map(ask => Piece { date: @date, missing: ask.missing, helps: helped_by(db, viewer, ask) })
+}
+
+fn helped_by(db: State, viewer: Viewer, ask: Ask) -> List<Help> {
+  var helps = Map<Text, Help>()
+  for Slot { site_id, priority, .. } in ask.completes {
+    name = access.site(db, viewer, site_id).details.name
+    helps.get_or_insert(site_id, Help { site_id, name, priority, crews: 0 }).crews += 1
+  }
+
+  helps.values()
+}
+
+fn Outlook.supply(self) -> List<Supply> {
+  offered = Kind.all.filter(kind => @free.count(kind) + @committed.count(kind) > 0)
+  offered.map(kind => Supply {
+    kind,
+    committed: @committed.count(kind),
+    in_ready_crews: @free.count(kind) - @plan.idle.count(kind),
+    idle: @plan.idle.count(kind),
+  })
+}
