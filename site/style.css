@@ -7,6 +7,8 @@
   --radius: 0.5rem;
   --signal: #ffc629;
   --on-signal: #231a00;
+  --signal-edge: light-dark(#946200, #ffc629);
+  --ready: light-dark(#15733f, #5fd38d);
 }
 
 .brand svg {
@@ -59,3 +61,10 @@ main { overflow-wrap: break-word }
 .figures dd { font-size: 1.5rem; font-weight: 650; line-height: 1.1 }
 .kind { display: inline-flex; align-items: center; gap: 0.5rem; vertical-align: middle; font-weight: 500 }
 .week-picker { --gap: 0.25rem; font-weight: 600 }
+
+.with-aside { display: grid; grid-template-columns: minmax(0, 1fr); gap: 2rem; align-items: start }
+@media screen and (min-width: 62rem) { .with-aside { grid-template-columns: minmax(0, 1fr) 23rem } }
+.card h3 { margin: 0 }
+.card h3 a { color: inherit; text-decoration: none }
+.card h3 a:hover { text-decoration: underline }
+.site-card { --gap: 0.75rem }

@@ -5,7 +5,7 @@ import ./main { play }
 
 test "an admin adds towns, which are listed by name, each once" with scenarios, test_tabs {
   play(() => {
-    tab = signed_in("admin").open_tab("/")
+    tab = signed_in("admin").open_tab("/towns")
     for name in ["Virac", "Bato", " bato"] {
       tab.type("New town", name)
       tab.click("Add town")

@@ -3,6 +3,7 @@
 import calls { CallError }
 import site
 import ./account_screen
+import ./board_screen
 import ./layout { Layout }
 import ./people_screen
 import ./reset_screens

@@ -35,8 +35,9 @@ pub view Shell(children: view()) in Layout {
     <header>
       <a class="brand" href="/"><Icon name={icons.hard_hat}/>"Make a Whole Crew"</a>
       <nav>
+        <NavLink section="" icon={icons.layout_dashboard} label="Board"/>
         <NavLink section="sites" icon={icons.traffic_cone} label="Sites"/>
-        <NavLink section="" icon={icons.landmark} label="Towns"/>
+        <NavLink section="towns" icon={icons.landmark} label="Towns"/>
         if @me.is_admin {
           <NavLink section="people" icon={icons.users} label="People"/>
         }

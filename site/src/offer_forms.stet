@@ -5,11 +5,26 @@ import widgets/dialog { Dialog }
 import widgets/toasts
 import ../../share/days
 import ../../share/kinds { Kind }
+import ../../src/board { Piece }
 import ../../src/offers { Offer }
 import ./layout { Field, FormButtons }
 
 // What the form for an offer starts with.
 pub data Suggestion { date: Date, kind: Kind = :laborer, count: Int = 1 }
+
+// A button for each kind that the piece lacks.
+pub view OfferButtons(piece: Piece, on.offer: Suggestion) {
+  <span class="row kind-choices">
+    for need in piece.missing {
+      <button
+        class="small"
+        on.click={on.offer(Suggestion { date: piece.date, kind: need.kind, count: need.count })}
+      >
+        "Offer {need.kind.counted(need.count)}"
+      </button>
+    }
+  </span>
+}
 
 pub view OfferDialog(town_id: Str, suggested: Suggestion, on.close) {
   // The last day follows the first until the person picks one.

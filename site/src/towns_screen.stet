@@ -2,7 +2,7 @@
 import ../../src/towns
 import ./layout { Shell }
 
-view TownsScreen() at "/" in Shell {
+view TownsScreen() at "/towns" in Shell {
   live all_towns = await Server.towns.list()
 
   <header>

@@ -1,0 +1,34 @@
+// A week of dates to choose from, each with its count of whole crews.
+import time { Date }
+import ../../share/days
+import ../../src/board { Board, Crews }
+
+pub view DayStrip(shown: Board, on.choose: Date) {
+  <div class="days" role="group" aria-label="Dates">
+    for day in shown.week {
+      whole = day.crews.accepted + day.crews.ready
+      <button
+        class="plain day"
+        aria-pressed={day.date == shown.date}
+        on.click={on.choose(day.date)}
+      >
+        <span class="day-name">
+          if day.date == shown.today { "Today " } else { "{days.name(day.date)} " }
+        </span>
+        <span class="whole">
+          <strong>"{whole}"</strong> if whole == 1 { " whole crew " } else { " whole crews " }
+        </span>
+        <CrewBar crews={day.crews}/>
+        <small>"{day.crews.accepted} accepted · {day.crews.ready} ready"</small>
+      </button>
+    }
+  </div>
+}
+
+view CrewBar(crews: Crews) {
+  <span class="bar" aria-hidden="true">
+    <span class="is-committed" style.flex-grow="{crews.accepted}"></span>
+    <span class="is-ready" style.flex-grow="{crews.ready}"></span>
+    <span style.flex-grow="{crews.short}"></span>
+  </span>
+}

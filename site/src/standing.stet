@@ -1,0 +1,65 @@
+// How a site stands on a date: its crews so far, and what one more lacks.
+import ../../share/kinds { Need }
+import ../../src/board { Crews, Standing }
+import ./parts { KindIcon }
+
+pub view CrewBadges(crews: Crews) {
+  if crews.accepted > 0 {
+    <span class="badge primary">"{crews.accepted} accepted"</span>
+  }
+  if crews.ready > 0 { <span class="badge success">"{crews.ready} ready"</span> }
+}
+
+pub view Verdict(standing: Standing) {
+  live crews = standing.crews
+  live goal = if @crews.accepted + @crews.ready > 0 { "one more" } else { "a crew" }
+
+  <p class="verdict">
+    if @crews.short > 0 {
+      "Missing for {@goal}: " <strong>{kinds.describe(standing.missing)}</strong>
+    } else if @crews.ready > 0 {
+      "Nothing is missing."
+    } else {
+      "No more crews are needed."
+    }
+  </p>
+}
+
+// Draws a tile for each machine and person in the next crew, and a hole for each that's missing.
+pub view CrewPicture(standing: Standing) {
+  <ul class="crew-picture" class.is-whole={standing.missing.is_empty()}>
+    for need in standing.needs {
+      <Tiles
+        need={need}
+        missing={standing.missing.first_where(it => it.kind == need.kind)?.count else 0}
+      />
+    }
+  </ul>
+}
+
+const max_tiles = 8
+
+view Tiles(need: Need, missing: Int) {
+  live found = need.count - missing
+
+  <li>
+    <div class="tiles" aria-hidden="true">
+      if need.count <= max_tiles {
+        for i in 0..need.count {
+          <span class="tile" class.hole={i >= @found}><KindIcon kind={need.kind}/></span>
+        }
+      } else {
+        if @found > 0 {
+          <span class="tile"><KindIcon kind={need.kind}/>"× {@found}"</span>
+        }
+        if missing > 0 {
+          <span class="tile hole"><KindIcon kind={need.kind}/>"× {missing}"</span>
+        }
+      }
+    </div>
+    <small>
+      if missing > 0 { "{@found} of " }
+      {need.kind.counted(need.count)}
+    </small>
+  </li>
+}
