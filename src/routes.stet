@@ -7,6 +7,7 @@ import ./board
 import ./crews
 import ./offers
 import ./people
+import ./proposals
 import ./reset
 import ./sites
 import ./state { database }
@@ -26,6 +27,7 @@ pub fn add(edit router: backend.Router) {
   crews.add_routes(edit router)
   offers.add_routes(edit router)
   people.add_routes(edit router)
+  proposals.add_routes(edit router)
   reset.add_routes(edit router)
   sites.add_routes(edit router)
   towns.add_routes(edit router)

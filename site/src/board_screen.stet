@@ -3,6 +3,7 @@ import time { Date }
 import ../../share/days
 import ../../src/account { Me }
 import ../../src/board { Board, Piece, Standing }
+import ./accepting { AcceptButton, AcceptDialog }
 import ./day_strip { DayStrip }
 import ./layout { Shell }
 import ./offer_forms { OfferButtons, OfferDialog, Suggestion }
@@ -18,6 +19,7 @@ view BoardScreen(edit day: Date? = none) at "/" in Shell {
   live me = await Server.account.me()
   live shown = await Server.board.day(@day)
   var suggested: Suggestion? = none
+  var reviewed: Standing? = none
 
   <title>"Repair board"</title>
   <header>
@@ -42,7 +44,11 @@ view BoardScreen(edit day: Date? = none) at "/" in Shell {
     <div class="stack">
       <h2>"Sites on {days.name(@shown.date)}"</h2>
       if @shown.sites.is_empty() { <NoSites shown={@shown} me={@me}/> }
-      for site in @shown.sites { <SiteCard site={site}/> }
+      for site in @shown.sites {
+        <SiteCard site={site}>
+          if @me.is_engineer { <AcceptButton standing={site} on.click={@reviewed = site}/> }
+        </SiteCard>
+      }
     </div>
     <aside class="stack">
       if @shown.pieces.size > 1 {
@@ -61,12 +67,13 @@ view BoardScreen(edit day: Date? = none) at "/" in Shell {
       <SupplyTable supplies={@shown.supply}/>
     </aside>
   </div>
+  if @reviewed is some(site) { <AcceptDialog standing={site} on.close={@reviewed = none}/> }
   if @suggested is some(suggested) and @me.town_id is some(town_id) {
     <OfferDialog town_id={town_id} suggested={suggested} on.close={@suggested = none}/>
   }
 }
 
-view SiteCard(site: Standing) {
+view SiteCard(site: Standing, children: view()) {
   <article class="card stack site-card">
     <div class="row">
       <h3><a href="/sites/{site.site_id}">{site.name}</a></h3>
@@ -77,6 +84,7 @@ view SiteCard(site: Standing) {
     if site.crews.ready + site.crews.short > 0 { <CrewPicture standing={site}/> }
     <div class="row">
       <Verdict standing={site}/>
+      children()
     </div>
   </article>
 }

@@ -1,0 +1,105 @@
+import test_tabs { css }
+import server/scenarios { becomes_true, wait }
+import ../share/days { march }
+import ./board { busy_province }
+import ./main { play }
+import ./offers
+
+fn source(town: Str, free: Int, kind: Kind) -> Source { Source { town_id: town, town, kind, free } }
+
+test "a crew draws on its own town, then one that's already coming, then the largest" {
+  var sources: List<Source> = [
+    source("small", 2, :laborer), source("large", 9, :laborer), source("coming", 1, :laborer),
+    source("coming", 1, :loader), source("home", 1, :laborer),
+  ]
+
+  suggest(edit sources, Need { kind: :loader, count: 1 }, "home")
+  suggest(edit sources, Need { kind: :laborer, count: 4 }, "home")
+  expect sources
+      .filter(it => it.suggested > 0)
+      .map(it => "{it.town} {it.kind.counted(it.suggested)}")
+    == ["home 1 laborer", "coming 1 laborer", "coming 1 loader", "large 2 laborers"]
+}
+
+// ## Through the page
+
+const tuesday = "/?day=2027-03-02"
+
+test "an engineer changes where the laborers come from, and accepts the crew"
+    with scenarios, test_tabs {
+  play(() => {
+    province = busy_province()
+    tab = province.eva.open_tab(tuesday)
+    tab.click("Accept a crew for Bridge on Tue, Mar 2")
+    expect tab.texts(css("dialog .source"))
+      == ["Bato 3 free", "Viga 1 free", "Bato 3 free", "Viga 7 free"]
+    expect tab.value("Laborers from Bato") == "3" and tab.value("Laborers from Viga") == "1"
+    tab.type("Laborers from Bato", "0")
+    expect tab.is_visible("1 of 4") and tab.is_disabled("Commit all parts")
+    tab.type("Laborers from Viga", "4")
+    tab.click("Commit all parts")
+    expect tab.texts(css(".crews .badge")) == ["1 accepted"]
+    expect tab.texts(css(".day small"))[1] == "1 accepted · 0 ready"
+      and tab.texts(css(".day strong"))[1] == "1"
+    expect tab.texts(css(".supply td")).join(" ")
+      == "Excavators 1 0 2 Operators 1 0 0 Laborers 4 0 6"
+    expect province.viga.offers().map(it => it.committed) == [4, 1, 0]
+  })
+}
+
+test "of two engineers who want the one operator, the second is told why not"
+    with scenarios, test_tabs {
+  play(() => {
+    province = busy_province()
+    (slow, quick) = (province.eva.open_tab(tuesday), province.admin.open_tab(tuesday))
+    slow.click("Accept a crew for Bridge on Tue, Mar 2")
+    quick.click("Accept out of turn for Road on Tue, Mar 2")
+    expect quick.has_text(css("dialog"), "parts that the board has counted for other sites")
+    slow.set_network(:late_request(2s))
+    slow.click("Commit all parts")
+    quick.click("Commit all parts")
+    expect becomes_true(
+      15s,
+      () => slow.is_visible(
+        "Viga no longer has 1 operator free on Tue, Mar 2. Nothing was committed."
+      ),
+    )
+    expect province.eva.send(Server.board.day(march(2))).sites.map(it => it.crews.accepted)
+      == [0, 1, 0]
+  })
+}
+
+test "a part that's withdrawn while the dialog is open can be taken from another town"
+    with scenarios, test_tabs {
+  play(() => {
+    province = busy_province()
+    tab = province.eva.open_tab(tuesday)
+    tab.click("Accept a crew for Bridge on Tue, Mar 2")
+    province.bato.client.send(Server.offers.withdraw_onward(province.bato.lot(2, :laborer)))
+    expect becomes_true(15s, () => tab.is_visible("1 of 4")) and tab.is_disabled("Commit all parts")
+    tab.type("Laborers from Viga", "4")
+    tab.click("Commit all parts")
+    expect tab.texts(css(".crews .badge")) == ["1 accepted"]
+  })
+}
+
+test "a crew is accepted once, whatever the network does" with scenarios, test_tabs {
+  play(() => {
+    province = busy_province()
+    province.bato.offer(2, [(2, :operator), (8, :laborer)])
+    tab = province.eva.open_tab(tuesday)
+    tab.click("Accept a crew for Bridge on Tue, Mar 2")
+    tab.set_network(each(:lost_request(1), :lost_reply(1), :repeat(5s)))
+    tab.click("Commit all parts")
+    wait(45s)
+    expect tab.texts(css(".day small"))[1] == "1 accepted · 2 ready"
+  })
+}
+
+test "a coordinator sees that a crew is ready, and has no way to accept it"
+    with scenarios, test_tabs {
+  play(() => {
+    tab = busy_province().bato.client.open_tab(tuesday)
+    expect tab.is_visible("1 ready") and tab.count(css(".site-card button")) == 0
+  })
+}
