@@ -67,7 +67,7 @@ fn set_up_users(name: Str) -> Customer {
   Customer {
     people: [copy coordinator],
     staff: [admin, copy engineer],
-    staff_only: ["/_calls/people/*"],
+    staff_only: ["/_calls/people/*", "/_calls/sample/load"],
     refused: [
       (signed_out, for_everyone),
       (leaver, not_if_waiting),

@@ -73,8 +73,8 @@ test "the board shows each date's crews, what's missing, and where the offers go
     ]
     expect tab.count(css(".tile")) == 6 + 6 + 9 and tab.count(css(".hole")) == 1 + 1 + 3
     expect tab.is_visible("0 of 2 masons") and tab.is_visible("6 of 7 laborers")
-    expect tab.texts(css(".top-piece p")) == ["1 operator would complete 1 crew, at Bridge"]
-    expect tab.texts(css(".piece")) == ["2 masons and 1 laborer would complete 1 crew, at Canal"]
+    expect tab.texts(css(".top-piece p")) == ["1 operator would complete 1 crew for Bridge"]
+    expect tab.texts(css(".piece")) == ["2 masons and 1 laborer would complete 1 crew for Canal"]
     expect tab.texts(css(".supply td")).join(" ")
       == "Excavators 0 1 2 Operators 0 1 0 Laborers 0 4 6"
   })
@@ -88,7 +88,7 @@ test "a town offers the piece that matters most, and the engineer's board follow
     (office, hall) =
       (province.eva.open_tab("/?day=2027-03-02"), province.bato.client.open_tab("/?day=2027-03-02"))
     expect office.texts(css(".top-piece p"))
-      == ["2 operators would complete 2 crews, at Bridge and Road"]
+      == ["2 operators would complete 2 crews for Bridge and Road"]
     expect not office.is_visible("Offer 2 operators")
     hall.click("Offer 2 operators")
     hall.click("Offer")

@@ -3,8 +3,10 @@ import time { Date }
 import ../../share/days
 import ../../src/account { Me }
 import ../../src/board { Board, Piece, Standing }
+import ../../src/towns
 import ./accepting { AcceptButton, AcceptDialog }
 import ./day_strip { DayStrip }
+import ./first_run { FirstRun }
 import ./layout { Shell }
 import ./offer_forms { OfferButtons, OfferDialog, Suggestion }
 import ./parts { PriorityBadge }
@@ -18,6 +20,7 @@ const max_pieces = 4
 view BoardScreen(edit day: Date? = none) at "/" in Shell {
   live me = await Server.account.me()
   live shown = await Server.board.day(@day)
+  live all_towns = await Server.towns.list()
   var suggested: Suggestion? = none
   var reviewed: Standing? = none
 
@@ -32,6 +35,7 @@ view BoardScreen(edit day: Date? = none) at "/" in Shell {
       on.choose={@day = value}
     />
   </header>
+  if @me.is_admin and @all_towns.is_empty() { <FirstRun/> }
   <DayStrip shown={@shown} on.choose={@day = value}/>
   if @shown.pieces.first() is some(top) {
     <TopPiece piece={top}>

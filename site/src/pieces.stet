@@ -5,7 +5,7 @@ import ../../share/kinds
 import ../../src/board { Piece }
 import ./parts { KindIcon }
 
-// As in "would complete 3 crews, at Bridge (2) and Road".
+// As in "would complete 3 crews for Bridge (2) and Road".
 fn effect(piece: Piece) -> Text {
   crews = piece.helps.sum(help => help.crews)
   places = piece.helps.map(help => if 1 < help.crews < crews {
@@ -14,7 +14,7 @@ fn effect(piece: Piece) -> Text {
     "{help.name}"
   })
 
-  "would complete {crews.with_noun("crew", "crews")}, at {kinds.in_words(places)}"
+  "would complete {crews.with_noun("crew", "crews")} for {kinds.in_words(places)}"
 }
 
 // `children` are any buttons.
