@@ -34,7 +34,7 @@ test "an engineer changes where the laborers come from, and accepts the crew"
     expect tab.texts(css("dialog .source"))
       == ["Bato 3 free", "Viga 1 free", "Bato 3 free", "Viga 7 free"]
     expect tab.value("Laborers from Bato") == "3" and tab.value("Laborers from Viga") == "1"
-    tab.type("Laborers from Bato", "0")
+    tab.type("Laborers from Bato", each("0", ""))
     expect tab.is_visible("1 of 4") and tab.is_disabled("Commit all parts")
     tab.type("Laborers from Viga", "4")
     tab.click("Commit all parts")

@@ -89,11 +89,17 @@ view NeedSources(need: Need, sources: [Source], edit chosen: List<Part>) {
     <div class="sources">
       for source in sources if source.kind == need.kind key source.town_id {
         count: Int = @chosen.first_where(part => is_from(part, source))?.count else 0
-        <label class="source" class.is-chosen={count > 0}>
-          <span>"{source.town} " <small class.danger={count > source.free}>"{source.free} free"</small></span>
-          <input type="number" min="0" aria-label="{need.kind.heading()} from {source.town}" value={count} on.input={choose(source, value)}/>
-        </label>
+        <SourceField source={source} count={count} on.choose={choose(source, value)}/>
       }
     </div>
   </div>
+}
+
+view SourceField(source: Source, count: Int, on.choose: Int) {
+  var typed: Int? = count
+
+  <label class="source" class.is-chosen={count > 0}>
+    <span>"{source.town} " <small class.danger={count > source.free}>"{source.free} free"</small></span>
+    <input type="number" min="0" aria-label="{source.kind.heading()} from {source.town}" value={edit @typed} on.input={on.choose(@typed else 0)}/>
+  </label>
 }
