@@ -21,7 +21,7 @@
 
 .me { display: flex; align-items: center; gap: 0.5rem; color: inherit; line-height: 1.2; text-decoration: none }
 .me small { display: block; color: var(--muted-foreground) }
-.short-form { max-width: 30rem }
+.wide-form { max-width: none }
 
 /* Signing in */
 .gate { display: grid; place-items: center; min-height: 100dvh; padding: 1rem }
@@ -62,7 +62,7 @@ main { overflow-wrap: break-word }
 .kind { display: inline-flex; align-items: center; gap: 0.5rem; vertical-align: middle; font-weight: 500 }
 .week-picker { --gap: 0.25rem; font-weight: 600 }
 
-.with-aside { display: grid; grid-template-columns: minmax(0, 1fr); gap: 2rem; align-items: start }
+.with-aside { display: grid; grid-template-columns: minmax(0, 1fr); gap: 2rem; padding-top: 0.75rem; align-items: start }
 @media screen and (min-width: 62rem) { .with-aside { grid-template-columns: minmax(0, 1fr) 23rem } }
 .card h3 { margin: 0 }
 .card h3 a { color: inherit; text-decoration: none }

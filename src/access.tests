@@ -73,7 +73,10 @@ fn set_up_users(name: Str) -> Customer {
       (leaver, not_if_waiting),
       (joined("new-{name}"), not_if_waiting),
       (coordinator, "{not_if_waiting} {for_everyone} /_calls/offers/*"),
-      (engineer, "{not_if_waiting} {for_everyone} /_calls/sites/* /_calls/crews/* /_calls/proposals/*"),
+      (
+        engineer,
+        "{not_if_waiting} {for_everyone} /_calls/sites/* /_calls/crews/* /_calls/proposals/*",
+      ),
     ],
   }
 }

@@ -71,7 +71,7 @@ test "the board shows each date's crews, what's missing, and where the offers go
       "Missing for a crew: 1 operator",
       "Missing for a crew: 2 masons and 1 laborer",
     ]
-    expect tab.count(css(".tile")) == 6 + 6 + 9 and tab.count(css(".hole")) == 1 + 1 + 3
+    expect tab.count(css(".tile")) == 2 * 6 + 6 + 9 and tab.count(css(".hole")) == 1 + 1 + 3
     expect tab.is_visible("0 of 2 masons") and tab.is_visible("6 of 7 laborers")
     expect tab.texts(css(".top-piece p")) == ["1 operator would complete 1 crew for Bridge"]
     expect tab.texts(css(".piece")) == ["2 masons and 1 laborer would complete 1 crew for Canal"]

@@ -14,7 +14,13 @@ pub view AcceptButton(standing: Standing, ...button) {
   live label = if @is_ready { "Accept a crew" } else { "Accept out of turn" }
 
   if @is_ready or standing.can_go_first {
-    <button class.primary={@is_ready} aria-label="{@label} for {standing.name} on {days.name(standing.date)}" ...>{@label}</button>
+    <button
+      class.primary={@is_ready}
+      aria-label="{@label} for {standing.name} on {days.name(standing.date)}"
+      ...
+    >
+      {@label}
+    </button>
   }
 }
 
@@ -24,9 +30,13 @@ pub view AcceptDialog(standing: Standing, on.close) {
 
   <Dialog class="accepting" aria-label="Accept a crew" on.close={on.close()}>
     <div class="stack">
-      <hgroup><h2>"A crew for {standing.name}"</h2><p>"{days.name(standing.date)} · {standing.town}"</p></hgroup>
+      <hgroup>
+        <h2>"A crew for {standing.name}"</h2><p>"{days.name(standing.date)} · {standing.town}"</p>
+      </hgroup>
       if standing.can_go_first {
-        <p class="alert warning">"This takes parts that the board has counted for other sites, so one of their crews will no longer be ready."</p>
+        <p class="alert warning">
+          "This takes parts that the board has counted for other sites, so one of their crews will no longer be ready."
+        </p>
       }
       if @proposal is some(proposal) {
         <CrewForm proposal={proposal} on.close={on.close()}/>
@@ -55,7 +65,12 @@ view CrewForm(proposal: Proposal, on.close) {
       <NeedSources need={need} sources={proposal.sources} chosen={edit @chosen}/>
     }
     <footer>
-      <button class="primary" disabled={proposal.request.needs.any(need => total(@crew, need) != need.count)}>"Commit all parts"</button>
+      <button
+        class="primary"
+        disabled={proposal.request.needs.any(need => total(@crew, need) != need.count)}
+      >
+        "Commit all parts"
+      </button>
       <button type="button" on.click={on.close()}>"Cancel"</button>
     </footer>
   </form>
@@ -65,8 +80,13 @@ fn part_from(source: Source, count: Int) -> Part? {
   Part { town_id: source.town_id, kind: source.kind, count: try Count.of(count) }
 }
 
-fn is_from(part: Part, source: Source) -> Bool { part.town_id == source.town_id and part.kind == source.kind }
-fn total(chosen: [Part], need: Need) -> Int { chosen.filter(part => part.kind == need.kind).sum(part => part.count) }
+fn is_from(part: Part, source: Source) -> Bool {
+  part.town_id == source.town_id and part.kind == source.kind
+}
+
+fn total(chosen: [Part], need: Need) -> Int {
+  chosen.filter(part => part.kind == need.kind).sum(part => part.count)
+}
 
 // A town may withdraw its offer while the dialog is open, and its field then goes.
 fn still_offered(chosen: [Part], sources: [Source]) -> List<Part> {
@@ -84,7 +104,9 @@ view NeedSources(need: Need, sources: [Source], edit chosen: List<Part>) {
   <div class="need">
     <div class="row">
       <span class="kind"><KindIcon kind={need.kind}/>{need.kind.heading()}</span>
-      <span class="badge" class.success={@found == need.count} class.warning={@found != need.count}>"{@found} of {need.count}"</span>
+      <span class="badge" class.success={@found == need.count} class.warning={@found != need.count}>
+        "{@found} of {need.count}"
+      </span>
     </div>
     <div class="sources">
       for source in sources if source.kind == need.kind key source.town_id {
@@ -99,7 +121,15 @@ view SourceField(source: Source, count: Int, on.choose: Int) {
   var typed: Int? = count
 
   <label class="source" class.is-chosen={count > 0}>
-    <span>"{source.town} " <small class.danger={count > source.free}>"{source.free} free"</small></span>
-    <input type="number" min="0" aria-label="{source.kind.heading()} from {source.town}" value={edit @typed} on.input={on.choose(@typed else 0)}/>
+    <span>
+      "{source.town} " <small class.danger={count > source.free}>"{source.free} free"</small>
+    </span>
+    <input
+      type="number"
+      min="0"
+      aria-label="{source.kind.heading()} from {source.town}"
+      value={edit @typed}
+      on.input={on.choose(@typed else 0)}
+    />
   </label>
 }

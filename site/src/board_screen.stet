@@ -11,7 +11,7 @@ import ./layout { Shell }
 import ./offer_forms { OfferButtons, OfferDialog, Suggestion }
 import ./parts { PriorityBadge }
 import ./pieces { PieceRow, TopPiece }
-import ./standing { CrewBadges, CrewPicture, Verdict }
+import ./standing { CrewBadges, CrewLines }
 import ./supply { SupplyTable }
 import ./week { WeekPicker }
 
@@ -50,7 +50,9 @@ view BoardScreen(edit day: Date? = none) at "/" in Shell {
       if @shown.sites.is_empty() { <NoSites shown={@shown} me={@me}/> }
       for site in @shown.sites {
         <SiteCard site={site}>
-          if @me.is_engineer { <AcceptButton standing={site} on.click={@reviewed = site}/> }
+          if @me.is_engineer {
+            <AcceptButton standing={site} on.click={@reviewed = site}/>
+          }
         </SiteCard>
       }
     </div>
@@ -71,7 +73,9 @@ view BoardScreen(edit day: Date? = none) at "/" in Shell {
       <SupplyTable supplies={@shown.supply}/>
     </aside>
   </div>
-  if @reviewed is some(site) { <AcceptDialog standing={site} on.close={@reviewed = none}/> }
+  if @reviewed is some(site) {
+    <AcceptDialog standing={site} on.close={@reviewed = none}/>
+  }
   if @suggested is some(suggested) and @me.town_id is some(town_id) {
     <OfferDialog town_id={town_id} suggested={suggested} on.close={@suggested = none}/>
   }
@@ -85,11 +89,7 @@ view SiteCard(site: Standing, children: view()) {
       <PriorityBadge priority={site.priority}/>
       <span class="row end crews"><CrewBadges crews={site.crews}/></span>
     </div>
-    if site.crews.ready + site.crews.short > 0 { <CrewPicture standing={site}/> }
-    <div class="row">
-      <Verdict standing={site}/>
-      children()
-    </div>
+    <CrewLines standing={site}>children()</CrewLines>
   </article>
 }
 

@@ -14,7 +14,9 @@ pub view FirstRun() {
       <button
         on.click={
           detail = "It adds five towns with made-up sites and offers. Towns can't be deleted, so use a practice board."
-          if await dialog.confirm("Load the sample?", detail: detail, accept: "Load it") { await Server.sample.load() }
+          if await dialog.confirm("Load the sample?", detail: detail, accept: "Load it") {
+            await Server.sample.load()
+          }
         }
       >
         "Load a sample province"

@@ -20,6 +20,7 @@ view NewSite() at "/sites/new" in Shell {
   <title>"Post a site"</title>
   <h1>"Post a site"</h1>
   <form
+    class="wide-form"
     edits={edit @draft}
     key={1}
     on.submit={
@@ -42,6 +43,7 @@ view EditSite(id: Text) at "/sites/{id}/edit" in Shell {
     <h1>"Edit a site"</h1><p>"Crews that have been accepted keep the parts that they have."</p>
   </hgroup>
   <form
+    class="wide-form"
     edits={edit @draft}
     key={id}
     on.submit={

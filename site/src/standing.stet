@@ -25,14 +25,30 @@ pub view Verdict(standing: Standing) {
   </p>
 }
 
-// Draws a tile for each machine and person in the next crew, and a hole for each that's missing.
-pub view CrewPicture(standing: Standing) {
-  <ul class="crew-picture" class.is-whole={standing.missing.is_empty()}>
-    for need in standing.needs {
-      <Tiles
-        need={need}
-        missing={standing.missing.first_where(it => it.kind == need.kind)?.count else 0}
-      />
+// One line is a crew that's ready, and another is the first that isn't. `children` is any button
+// for accepting one.
+pub view CrewLines(standing: Standing, children: view()) {
+  live crews = standing.crews
+
+  if @crews.ready > 0 {
+    <div class="crew-line"><CrewPicture needs={standing.needs} missing={[]}/> children()</div>
+  }
+  if @crews.short > 0 {
+    <div class="crew-line">
+      <CrewPicture needs={standing.needs} missing={standing.missing}/>
+      <div class="row">
+        <Verdict standing={standing}/>
+        if @crews.ready == 0 { children() }
+      </div>
+    </div>
+  }
+}
+
+// Draws a tile for each machine and person in a crew, and a hole for each that's missing.
+view CrewPicture(needs: [Need], missing: [Need]) {
+  <ul class="crew-picture" class.is-whole={missing.is_empty()}>
+    for need in needs {
+      <Tiles need={need} missing={missing.first_where(it => it.kind == need.kind)?.count else 0}/>
     }
   </ul>
 }

@@ -19,3 +19,4 @@
 .is-offered:has(small) { background: color-mix(in srgb, var(--primary) 16%, var(--card)) }
 strong { font-size: 1.125rem }
 small { color: var(--primary-text); font-size: 0.75rem }
+.offers :global(th:not(:first-child)) { text-align: center }

@@ -25,7 +25,7 @@ pub view TownOffers(town_id: Str, shown: Week, on.choose: Date) {
   var suggested: Suggestion? = none
   var opened: Lot? = none
 
-  <section class="stack">
+  <div class="stack">
     <div class="row">
       <WeekPicker dates={shown.dates} today={shown.today} on.choose={on.choose(value)}/>
       if shown.may_change {
@@ -40,7 +40,7 @@ pub view TownOffers(town_id: Str, shown: Week, on.choose: Date) {
       label="Offers"
       empty="Nothing is offered for this week."
       cards={false}
-      class="pin-first"
+      class="offers pin-first"
     >
       view cell(row, field) {
         if Date.parse(field) is some(date) {
@@ -66,7 +66,7 @@ pub view TownOffers(town_id: Str, shown: Week, on.choose: Date) {
     if shown.may_change and not @rows.is_empty() {
       <p class="muted">"Choose a number to withdraw some of it, or to offer more."</p>
     }
-  </section>
+  </div>
   if @suggested is some(suggested) {
     <OfferDialog town_id={town_id} suggested={suggested} on.close={@suggested = none}/>
   }
