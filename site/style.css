@@ -68,3 +68,4 @@ main { overflow-wrap: break-word }
 .card h3 a { color: inherit; text-decoration: none }
 .card h3 a:hover { text-decoration: underline }
 .site-card { --gap: 0.75rem }
+@media print { .screen-only { display: none } }

@@ -4,7 +4,7 @@ import calls
 import time { Date }
 import server/backend { User }
 import ../share/roles { Role }
-import ./state { Crew, Lot, Offer, Site, State, Town }
+import ./state { Commitment, Crew, Lot, Offer, Site, State, Town }
 
 // Someone who has been let in. Only this module can make one, so a query that needs a Viewer can't
 // skip the check.
@@ -83,4 +83,16 @@ pub fn offers_on(db: State, _viewer: Viewer, date: Date) -> Map<Lot, Offer> {
 
 pub fn crews_on(db: State, _viewer: Viewer, date: Date) -> Map<Text, Crew> {
   db.crews.all_with_key(it => it.date, date).to_map()
+}
+
+pub fn crews_from(db: State, _viewer: Viewer, first: Date) -> Map<Text, Crew> {
+  db.crews.all_by(it => it.date).from(first).to_map()
+}
+
+pub fn crews_for(db: State, _viewer: Viewer, site_id: Str) -> Map<Text, Crew> {
+  db.crews.all_with_key(it => it.site, site_id).to_map()
+}
+
+pub fn parts_of(db: State, _viewer: Viewer, crew_id: Str) -> List<Commitment> {
+  db.commitments.all().under(crew_id).values()
 }

@@ -9,6 +9,7 @@ import ./offers
 import ./people
 import ./proposals
 import ./reset
+import ./rosters
 import ./sample
 import ./sites
 import ./state { database }
@@ -30,6 +31,7 @@ pub fn add(edit router: backend.Router) {
   people.add_routes(edit router)
   proposals.add_routes(edit router)
   reset.add_routes(edit router)
+  rosters.add_routes(edit router)
   sample.add_routes(edit router)
   sites.add_routes(edit router)
   towns.add_routes(edit router)

@@ -3,8 +3,10 @@ import time { Date }
 import ../../share/days
 import ../../src/account { Me }
 import ../../src/board { Board, Piece, Standing }
+import ../../src/rosters { Roster }
 import ../../src/towns
 import ./accepting { AcceptButton, AcceptDialog }
+import ./crew_list { CrewList }
 import ./day_strip { DayStrip }
 import ./first_run { FirstRun }
 import ./layout { Shell }
@@ -20,6 +22,7 @@ const max_pieces = 4
 view BoardScreen(edit day: Date? = none) at "/" in Shell {
   live me = await Server.account.me()
   live shown = await Server.board.day(@day)
+  live accepted = await Server.rosters.on_date(@day)
   live all_towns = await Server.towns.list()
   var suggested: Suggestion? = none
   var reviewed: Standing? = none
@@ -49,7 +52,7 @@ view BoardScreen(edit day: Date? = none) at "/" in Shell {
       <h2>"Sites on {days.name(@shown.date)}"</h2>
       if @shown.sites.is_empty() { <NoSites shown={@shown} me={@me}/> }
       for site in @shown.sites {
-        <SiteCard site={site}>
+        <SiteCard site={site} accepted={@accepted.filter(it => it.site_id == site.site_id)}>
           if @me.is_engineer {
             <AcceptButton standing={site} on.click={@reviewed = site}/>
           }
@@ -81,7 +84,7 @@ view BoardScreen(edit day: Date? = none) at "/" in Shell {
   }
 }
 
-view SiteCard(site: Standing, children: view()) {
+view SiteCard(site: Standing, accepted: [Roster], children: view()) {
   <article class="card stack site-card">
     <div class="row">
       <h3><a href="/sites/{site.site_id}">{site.name}</a></h3>
@@ -89,6 +92,7 @@ view SiteCard(site: Standing, children: view()) {
       <PriorityBadge priority={site.priority}/>
       <span class="row end crews"><CrewBadges crews={site.crews}/></span>
     </div>
+    if not accepted.is_empty() { <CrewList accepted={accepted}/> }
     <CrewLines standing={site}>children()</CrewLines>
   </article>
 }

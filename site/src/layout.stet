@@ -4,7 +4,7 @@ import icons { Icon }
 import router
 import widgets/dialog
 import widgets/toasts
-import ../../src/account
+import ../../src/account { Me }
 import ./sign_in { SignInAgain }
 
 // Goes around every screen.
@@ -34,14 +34,7 @@ pub view Shell(children: view()) in Layout {
   <div class="shell">
     <header>
       <a class="brand" href="/"><Icon name={icons.hard_hat}/>"Make a Whole Crew"</a>
-      <nav>
-        <NavLink section="" icon={icons.layout_dashboard} label="Board"/>
-        <NavLink section="sites" icon={icons.traffic_cone} label="Sites"/>
-        <NavLink section="towns" icon={icons.landmark} label="Towns"/>
-        if @me.is_admin {
-          <NavLink section="people" icon={icons.users} label="People"/>
-        }
-      </nav>
+      <Navigation me={@me}/>
       <div class="row">
         <a class="me" href="/account" aria-label="Your account">
           <Avatar name={@me.name}/>
@@ -61,13 +54,35 @@ pub view Shell(children: view()) in Layout {
   </div>
 }
 
-view NavLink(section: Str, icon: icons.Drawing, label: Str) {
-  live is_current = (router.segments().first() else "") == section
+view Navigation(me: Me) {
+  live section = router.segments().first() else ""
+  live is_at_home = me.town_id is some(id) and router.segments().get(1) == id
 
-  <a
-    href={if section.is_empty() { "/" } else { "/{section}" }}
-    aria-current={if @is_current { "page" }}
-  >
+  <nav>
+    <NavLink href="/" icon={icons.layout_dashboard} label="Board" is_current={@section == ""}/>
+    if me.town_id is some(id) {
+      <NavLink href="/towns/{id}" icon={icons.truck} label="My town" is_current={@is_at_home}/>
+    }
+    <NavLink
+      href="/sites"
+      icon={icons.traffic_cone}
+      label="Sites"
+      is_current={@section == "sites"}
+    />
+    <NavLink
+      href="/towns"
+      icon={icons.landmark}
+      label="Towns"
+      is_current={@section == "towns" and not @is_at_home}
+    />
+    if me.is_admin {
+      <NavLink href="/people" icon={icons.users} label="People" is_current={@section == "people"}/>
+    }
+  </nav>
+}
+
+view NavLink(icon: icons.Drawing, label: Str, is_current: Bool, ...a) {
+  <a aria-current={if is_current { "page" }} ...>
     <Icon name={icon}/>{label}
   </a>
 }
