@@ -41,6 +41,8 @@ main { overflow-wrap: break-word }
 .count-row > span { flex: 1 }
 .count-row > input { flex: none; width: 5rem }
 .kind-choices { --gap: 0.375rem }
+.work-progress { white-space: nowrap }
+.work-progress progress { width: 5rem }
 .work { white-space: pre-line }
 
 .needs { display: flex; flex-wrap: wrap; gap: 0.375rem; margin: 0; padding: 0; list-style: none }
@@ -67,5 +69,7 @@ main { overflow-wrap: break-word }
 .card h3 { margin: 0 }
 .card h3 a { color: inherit; text-decoration: none }
 .card h3 a:hover { text-decoration: underline }
+.site-day > strong { width: 6.5rem }
+.site-day .verdict { flex: 1 1 12rem }
 .site-card { --gap: 0.75rem }
 @media print { .screen-only { display: none } }

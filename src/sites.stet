@@ -10,7 +10,7 @@ import ./state { State }
 // A site as someone saw it when they decided to close or reopen it.
 pub data Site { id: Text, details: SiteDetails, is_open: Bool }
 
-pub data ListedSite { site: Site, town: Text, posted_by: Text }
+pub data ListedSite { site: Site, town: Text, posted_by: Text, crew_days_accepted: Int }
 
 // Open sites come first, and the most urgent of those.
 export query list(user: User, db: State) -> List<ListedSite> {
@@ -33,6 +33,7 @@ fn listed(db: State, viewer: Viewer, id: Str, saved: state.Site) -> ListedSite {
     site: shown(id, saved),
     town: access.town(db, viewer, saved.details.town_id).name,
     posted_by: account.name_of(db, saved.posted_by),
+    crew_days_accepted: db.crew_days_accepted(id),
   }
 }
 

@@ -2,6 +2,7 @@ import test_tabs { css }
 import server/scenarios
 import ./main { play }
 import ./province { Province }
+import ./rosters { working_province }
 
 test "sites are listed by priority, with closed ones last" with scenarios {
   play(() => {
@@ -77,7 +78,7 @@ test "an engineer posts a site, edits its crew, and closes it" with scenarios, t
     tab.click("Close site")
     tab.click("Sites")
     expect tab.texts(css("td"))
-      == ["Bridge", "Viga", "Urgent", "4 laborers and 1 foreman", "Closed"]
+      == ["Bridge", "Viga", "Urgent", "4 laborers and 1 foreman", "0 of 1", "Closed"]
   })
 }
 
@@ -90,5 +91,32 @@ test "a coordinator reads a site, and has no buttons for it" with scenarios, tes
     tab.click("Bridge")
     expect tab.is_visible("2 crews a day")
     expect not tab.is_visible("Edit") and not tab.is_visible("Close site")
+  })
+}
+
+test "a site shows its week, and counts the crews that haven't been called off"
+    with scenarios, test_tabs {
+  play(() => {
+    (province, bridge) = working_province()
+    province.viga.offer(5, [(1, :excavator), (2, :operator), (8, :laborer)])
+    expect province.viga.client.open_tab("/sites/{bridge}").count(css("main button")) == 0
+    tab = province.eva.open_tab("/sites/{bridge}")
+    expect tab.texts(css(".verdict"))[2..5] == [
+      "Missing for one more: 1 excavator, 1 operator and 2 laborers",
+      "Missing for a crew: 1 excavator, 1 operator and 4 laborers",
+      "Missing for one more: 1 excavator",
+    ]
+
+    tab.click("Accept a crew for Bridge on Fri, Mar 5")
+    tab.click("Commit all parts")
+    expect tab.is_visible("2 of 5")
+    expect tab.texts(css(".crew-list small"))
+      == ["Fri, Mar 5, 7:00 AM · accepted by eva", "Wed, Mar 3, 7:00 AM · accepted by eva"]
+    tab.click(css(".crew-list li:first-child button"))
+    tab.click("Call it off")
+    expect tab.is_visible("Called off")
+      and tab.texts(css(".site-day .badge")) == ["1 accepted", "1 ready"]
+    tab.click("Sites")
+    expect tab.texts(css(".work-progress")) == ["1 of 5", "1 of 1"]
   })
 }

@@ -40,3 +40,10 @@ pub view NeedList(needs: [Need]) {
     }
   </ul>
 }
+
+pub view WorkProgress(accepted: Int, total: Int) {
+  <span class="kind work-progress">
+    <progress aria-label="Crew-days accepted" value={accepted} max={total}></progress>
+    "{accepted} of {total}"
+  </span>
+}

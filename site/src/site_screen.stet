@@ -1,14 +1,22 @@
 // One repair site.
 import calls
 import locale
+import ../../share/days
 import ../../src/account
+import ../../src/board { Standing }
+import ../../src/rosters
 import ../../src/sites { Site }
+import ./accepting { AcceptButton, AcceptDialog }
+import ./crew_list { CrewList }
 import ./layout { Shell }
-import ./parts { NeedList, PriorityBadge }
+import ./parts { NeedList, PriorityBadge, WorkProgress }
+import ./standing { CrewBadges, Verdict }
 
 view SiteScreen(id: Text) at "/sites/{id}" in Shell {
   live me = await Server.account.me()
   live listed = await Server.sites.one(id)
+  live week = await Server.board.site_week(id)
+  live accepted = await Server.rosters.at_site(id)
   live details = @listed.site.details
 
   <title>{@details.name}</title>
@@ -37,8 +45,33 @@ view SiteScreen(id: Text) at "/sites/{id}" in Shell {
       <div>
         <dt>"Room for"</dt><dd>"{@details.crews_a_day.with_noun("crew", "crews")} a day"</dd>
       </div>
+      <div><dt>"Crew-days accepted"</dt><dd><WorkProgress accepted={@listed.crew_days_accepted} total={@details.crew_days}/></dd></div>
     </dl>
   </div>
+  if @listed.site.is_open { <SiteWeek week={@week} may_accept={@me.is_engineer}/> }
+  <section class="stack">
+    <h2>"Accepted crews"</h2>
+    if @accepted.is_empty() { <p class="empty">"No crew has been accepted yet."</p> } else { <CrewList accepted={@accepted}/> }
+  </section>
+}
+
+view SiteWeek(week: [Standing], may_accept: Bool) {
+  var reviewed: Standing? = none
+
+  <section>
+    <h2>"The next seven days"</h2>
+    <ul class="list">
+      for day in week key day.date.day_number() {
+        <li class="site-day">
+          <strong>{days.name(day.date)}</strong>
+          <Verdict standing={day}/>
+          <CrewBadges crews={day.crews}/>
+          if may_accept { <AcceptButton standing={day} class="small" on.click={@reviewed = day}/> }
+        </li>
+      }
+    </ul>
+  </section>
+  if @reviewed is some(day) { <AcceptDialog standing={day} on.close={@reviewed = none}/> }
 }
 
 view SiteButtons(site: Site) {

@@ -6,9 +6,9 @@ import ../../share/site_details { Priority }
 import ../../src/account
 import ../../src/sites { ListedSite }
 import ./layout { Shell }
-import ./parts { PriorityBadge }
+import ./parts { PriorityBadge, WorkProgress }
 
-data SiteRow { id: Text, name: Text, town: Text, priority: Priority, crew: Text, status: Text }
+data SiteRow { id: Text, name: Text, town: Text, priority: Priority, crew: Text, accepted: Int, crew_days: Int, status: Text }
 
 SiteRow is fields.Fields
 
@@ -20,6 +20,8 @@ fn SiteRow.new(listed: ListedSite) -> SiteRow {
     town: listed.town,
     priority: details.priority,
     crew: kinds.describe(details.needs),
+    accepted: listed.crew_days_accepted,
+    crew_days: details.crew_days,
     status: if listed.site.is_open { "Open" } else { "Closed" },
   }
 }
@@ -32,6 +34,7 @@ view SitesScreen() at "/sites" in Shell {
     data_table.column("town", "Town", filter: true),
     data_table.column("priority", "Priority", filter: true),
     data_table.column("crew", "One crew", sortable: false, cell_class: "wrap"),
+    data_table.column("accepted", "Crew-days accepted"),
     data_table.column("status", "Status", filter: true),
   ]
   live table = data_table.table(@listed.map(it => SiteRow(it)), row => row.id, @columns)
@@ -50,6 +53,7 @@ view SitesScreen() at "/sites" in Shell {
       match field {
         "name" => <a class="row-link" href="/sites/{row.id}">{row.name}</a>
         "priority" => <PriorityBadge priority={row.priority}/>
+        "accepted" => <WorkProgress accepted={row.accepted} total={row.crew_days}/>
         else => "{@table.cell_text(row, field)}"
       }
     }
