@@ -21,7 +21,7 @@ Who may see and do what:
 | Person | Sees | Does |
 |-|-|-|
 | A visitor, or someone who has joined and is waiting | Nothing of the board | Joins, signs in, and resets their password |
-| A town's coordinator | The board, sites, offers and crews, and the phone numbers of engineers and admins who accepted crews | Offers and withdraws, for their own town alone |
+| A town's coordinator | The board, sites, offers and crews, and the phone number of anyone who has accepted a crew | Offers and withdraws, for their own town alone |
 | An engineer | The same, and coordinators' phone numbers | Posts, edits and closes any site, and accepts and calls off any crew |
 | An admin | The same, and email addresses | All of that for any town, and adds towns, gives roles and loads the sample |
 

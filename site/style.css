@@ -41,7 +41,7 @@ main { overflow-wrap: break-word }
 .count-row > span { flex: 1 }
 .count-row > input { flex: none; width: 5rem }
 .kind-choices { --gap: 0.375rem }
-.work-progress { white-space: nowrap }
+.phone, .work-progress { white-space: nowrap }
 .work-progress progress { width: 5rem }
 .work { white-space: pre-line }
 

@@ -3,8 +3,9 @@
 import calls
 import time { Date }
 import server/backend { User }
+import server/private_rows
 import ../share/roles { Role }
-import ./state { Commitment, Crew, Lot, Offer, Site, State, Town }
+import ./state { Commitment, Crew, Lot, Offer, PhoneNumber, Site, State, Town }
 
 // Someone who has been let in. Only this module can make one, so a query that needs a Viewer can't
 // skip the check.
@@ -95,4 +96,23 @@ pub fn crews_for(db: State, _viewer: Viewer, site_id: Str) -> Map<Text, Crew> {
 
 pub fn parts_of(db: State, _viewer: Viewer, crew_id: Str) -> List<Commitment> {
   db.commitments.all().under(crew_id).values()
+}
+
+pub fn coordinator_ids(db: State, _viewer: Viewer, town_id: Str) -> List<Text> {
+  db.coordinators.all().keys().filter(id => db.coordinators.get(id) == town_id)
+}
+
+pub fn phone(db: State, reader: Viewer, user_id: Str) -> PhoneNumber? {
+  claim if result is not none { reader.id == user_id or reader.role is :engineer | :admin }
+
+  if reader.id != user_id and reader.role.rank() < Role.engineer.rank() { return none }
+  stored = try db.phones.get(user_id)
+  stored.read(private_rows.read_as(user_id))?.number
+}
+
+// Whoever accepts a crew can be rung about it.
+pub fn phone_for_crew(db: State, _viewer: Viewer, crew_id: Str) -> PhoneNumber? {
+  crew = try db.crews.get(crew_id)
+  stored = try db.phones.get(crew.accepted_by)
+  stored.read(private_rows.read_as(crew.accepted_by))?.number
 }

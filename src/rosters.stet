@@ -5,6 +5,7 @@ import ../share/days
 import ../share/kinds { Need }
 import ./access { Viewer }
 import ./account
+import ./phones { Contact }
 import ./state { Crew, State }
 
 // What one town sends to a crew.
@@ -18,7 +19,7 @@ pub data Roster {
   work: Text,
   meeting_place: Text,
   meeting_time: TimeOfDay,
-  engineer: Text,
+  engineer: Contact,
   shares: List<Share>,
   is_called_off: Bool,
   may_call_off: Bool,
@@ -56,7 +57,10 @@ fn rosters_of(db: State, user: User, now: Moment, crews: Map<Text, Crew>) -> Lis
       work: site.work,
       meeting_place: "{site.meeting_place}, {access.town(db, viewer, site.town_id).name}",
       meeting_time: site.meeting_time,
-      engineer: account.name_of(db, crew.accepted_by),
+      engineer: Contact {
+        name: account.name_of(db, crew.accepted_by),
+        phone: access.phone_for_crew(db, viewer, id),
+      },
       shares: shares_in(db, viewer, id),
       is_called_off: crew.is_called_off,
       may_call_off: access.is_engineer(user)

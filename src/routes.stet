@@ -7,6 +7,7 @@ import ./board
 import ./crews
 import ./offers
 import ./people
+import ./phones
 import ./proposals
 import ./reset
 import ./rosters
@@ -29,6 +30,7 @@ pub fn add(edit router: backend.Router) {
   crews.add_routes(edit router)
   offers.add_routes(edit router)
   people.add_routes(edit router)
+  phones.add_routes(edit router)
   proposals.add_routes(edit router)
   reset.add_routes(edit router)
   rosters.add_routes(edit router)

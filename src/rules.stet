@@ -10,12 +10,15 @@ pub State is saved_state.Stored {
   // line is also proved for every mutation.
   fn rules(before: State, after: State, edit tx: saved_state.Tx) {
     // A new table won't compile until it's listed here.
-    State { names, towns, coordinators, sites, offers, crews, commitments } = after
+    State { names, phones, towns, coordinators, sites, offers, crews, commitments } = after
     is_admin = tx.role >= Role.admin.rank()
     is_engineer = tx.role >= Role.engineer.rank()
 
     only_own_name = names.all_changes(before.names, (id, _, _) => id == tx.user_id)
     tx.guard_rule("only an admin sets someone else's name", only_own_name or is_admin)
+
+    only_own_phone = phones.all_changes(before.phones, (id, _, _) => id == tx.user_id)
+    tx.guard_rule("nobody sets someone else's phone number", only_own_phone)
 
     same_towns = towns.all_changes(before.towns, (_, _, _) => false)
       and coordinators.all_changes(before.coordinators, (_, _, _) => false)

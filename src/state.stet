@@ -4,6 +4,7 @@ part rules
 
 import time { Date }
 import server/members
+import server/private_rows { Private }
 import server/saved_state
 import server/store
 import ../share/days
@@ -18,6 +19,11 @@ pub type UserName = Text
 pub type TownName = Text
   where not it.is_blank() and it.char_count() <= 40, "Enter a name of up to 40 characters."
 
+pub type PhoneNumber = Text
+  where 5 <= it.size <= 24 and it.bytes.all(c => c is '0'..='9' | '+' | '-' | ' ' | '(' | ')'),
+    "Enter a number such as 0917 555 0123."
+
+pub data Phone { number: PhoneNumber }
 pub data Town { name: TownName }
 
 pub data Site { details: SiteDetails, posted_by: Text, is_open: Bool = true }
@@ -77,7 +83,8 @@ pub data Commitment { lot: Lot, count: Count, is_released: Bool = false }
 pub type State {
   // By user id. Show these to others, and not email addresses.
   pub names: store.Table<Text, UserName> = store.Table(),
-  pub towns: store.Table<Text, Town> = store.Table(),  // by id
+  pub phones: store.Table<Text, Private<Phone>> = store.Table(),  // by user id
+  pub towns: store.Table<Text, Town> = store.Table(),             // by id
   // The id of each coordinator's town, by user id.
   pub coordinators: store.Table<Text, Text> = store.Table(),
   pub sites: store.Table<Text, Site> = store.Table(),  // by id, which is the order of posting

@@ -53,6 +53,12 @@ test "only an admin sets someone else's name" {
   expect is_allowed("bo", Role.admin.rank(), current => current.names.put("ann", "Ann"))
 }
 
+test "nobody sets someone else's phone number" {
+  phone = Private("ben", Phone { number: "12345" })
+  expect is_allowed("ben", db => db.phones.put("ben", phone))
+  expect stops_an_admin(db => db.phones.put("ben", phone)) is not none
+}
+
 test "only an admin changes towns and their coordinators" {
   role = each(Role.all)
   is_admin = role is :admin

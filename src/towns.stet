@@ -1,8 +1,11 @@
 // The province's towns.
 import calls { Edit }
 import unicode
-import server/backend { Tx, User }
+import server/backend { Now, Tx, User }
+import ../share/days
 import ./access
+import ./account
+import ./phones { Contact }
 import ./state { State }
 
 pub type TownName = state.TownName
@@ -12,6 +15,36 @@ pub data Town { key id: Text, name: TownName }
 export query list(user: User, db: State) -> List<Town> {
   towns = access.towns(db, access.viewer(user)).map((id, town) => Town { id, name: town.name })
   towns.sorted_by(town => unicode.name_key(town.name))
+}
+
+// `offered` and `committed` are totals for the next seven days.
+pub data TownSummary {
+  town: Town,
+  coordinators: List<Contact>,
+  offered: Int = 0,
+  committed: Int = 0,
+}
+
+export query summaries(user: User, now: Now, db: State) -> List<TownSummary> {
+  (viewer, today) = (access.viewer(user), days.today(now))
+  var by_id = Map.of(
+    list(user, db),
+    town => (town.id, TownSummary { town, coordinators: contacts_in(db, viewer, town.id) }),
+  )
+  for date in days.week_of(today, today) {
+    for lot, offer in access.offers_on(db, viewer, date) {
+      edit summary = by_id.get(lot.town_id) else panic("towns are never deleted")
+      summary.offered += offer.offered
+      summary.committed += offer.committed
+    }
+  }
+
+  by_id.values()
+}
+
+fn contacts_in(db: State, viewer: access.Viewer, town_id: Str) -> List<Contact> {
+  ids = access.coordinator_ids(db, viewer, town_id)
+  ids.map(id => Contact { name: account.name_of(db, id), phone: access.phone(db, viewer, id) })
 }
 
 export query one(user: User, db: State, id: Text) -> Town {

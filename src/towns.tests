@@ -2,6 +2,8 @@ import test_tabs { css }
 import server/scenarios
 import ./account { signed_in }
 import ./main { play }
+import ./province { Province }
+import ./rosters { working_province }
 
 test "an admin adds towns, which are listed by name, each once" with scenarios, test_tabs {
   play(() => {
@@ -12,6 +14,37 @@ test "an admin adds towns, which are listed by name, each once" with scenarios, 
     }
 
     expect tab.is_visible("There's already a town with that name.")
-    expect tab.texts(css("li")) == ["Bato", "Virac"]
+    expect tab.texts(css("td a")) == ["Bato", "Virac"]
+    tab.click("Rename Virac")
+    tab.type("Name", "BATO")
+    tab.click("Save")
+    expect tab.has_text(css("dialog"), "There's already a town with that name.")
+    tab.type("Name", "Baras")
+    tab.click("Save")
+    expect tab.texts(css("td a")) == ["Baras", "Bato"]
+  })
+}
+
+test "the list totals each town's week, and gives engineers its phone numbers"
+    with scenarios, test_tabs {
+  play(() => {
+    Province { eva, bato, viga, .. } = working_province().0
+    bato.offer(8, [(50, :laborer)])
+    _ = bato.client.send(Server.phones.set(Edit.of(none, "0917 555 0102")))
+    cells = css("td:not(:last-child)")
+    expect eva.open_tab("/towns").texts(cells)
+      == ["Bato", "ben 0917 555 0102", "6", "4", "Viga", "vic", "4", "4"]
+    expect viga.client.open_tab("/towns").texts(cells)[1] == "ben"
+  })
+}
+
+test "only an admin adds or renames a town" with scenarios {
+  play(() => {
+    Province { eva, bato, .. } = Province()
+    for outsider in [eva, copy bato.client] {
+      expect outsider.send(Server.towns.add("Baras")) fails e and e.kind is :forbidden
+      expect outsider.send(Server.towns.rename(bato.id, Edit.of("Bato", "Baras"))) fails e
+        and e.kind is :forbidden
+    }
   })
 }

@@ -17,7 +17,7 @@ view CrewRow(roster: Roster) {
   <li class.is-called-off={roster.is_called_off}>
     <div>
       <small>
-        "{days.name(roster.date)}, {locale.time(roster.meeting_time)} · accepted by {roster.engineer}"
+        "{days.name(roster.date)}, {locale.time(roster.meeting_time)} · accepted by {roster.engineer.name}"
       </small>
       <p class="shares">
         for share in roster.shares {

@@ -5,6 +5,7 @@ import widgets/toasts
 import ../../share/days
 import ../../share/kinds
 import ../../src/rosters { Roster, Share }
+import ./parts { ContactLine }
 
 pub view Orders(town_id: Str, crews: [Roster]) {
   <section class="stack">
@@ -44,7 +45,7 @@ view Order(roster: Roster, share: Share) {
         if not @others.is_empty() { <p class="muted">"With {@others.join("; ")}"</p> }
       }
       <div class="row">
-        <span class="muted">"Engineer: {roster.engineer}"</span>
+        <span class="muted">"Engineer: " <ContactLine contact={roster.engineer}/></span>
         <button class="small end screen-only" on.click={await copy_message(roster, share)}>
           "Copy as a text"
         </button>
@@ -58,7 +59,8 @@ fn copy_message(roster: Roster, share: Share) {
   prefix = if roster.is_called_off { "CALLED OFF: " } else { "" }
   start = "{days.name(roster.date)}, {locale.time(roster.meeting_time)}"
   order = "{kinds.describe(share.parts)} to {roster.meeting_place}, for {roster.site}"
-  if await Clipboard.write("{prefix}{start}: {order}. Engineer: {roster.engineer}") {
+  engineer = "{roster.engineer.name} {roster.engineer.phone else ""}"
+  if await Clipboard.write("{prefix}{start}: {order}. Engineer: {engineer.trim()}") {
     toasts.show("Copied. Paste it into a text message.")
   } else {
     toasts.show("This browser wouldn't copy it.", kind: :error)

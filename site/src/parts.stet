@@ -2,6 +2,7 @@
 import icons { Icon }
 import ../../share/kinds { Kind, Need }
 import ../../share/site_details { Priority }
+import ../../src/phones { Contact }
 
 table icon_of(kind: Kind) -> icons.Drawing {
   :excavator  => icons.shovel
@@ -46,4 +47,15 @@ pub view WorkProgress(accepted: Int, total: Int) {
     <progress aria-label="Crew-days accepted" value={accepted} max={total}></progress>
     "{accepted} of {total}"
   </span>
+}
+
+pub view ContactLine(contact: Contact) {
+  {contact.name}
+  if contact.phone is some(phone) { " " <a class="phone" href={dialing(phone)}>{phone}</a> }
+}
+
+// A plus sign has to be written in the address itself, or it would be escaped.
+fn dialing(phone: Str) -> Href {
+  digits = phone.bytes.filter(c => c.is_digit()).utf8_lossy()
+  if phone.starts_with("+") { "tel:+{digits}" } else { "tel:{digits}" }
 }

@@ -45,13 +45,20 @@ view SiteScreen(id: Text) at "/sites/{id}" in Shell {
       <div>
         <dt>"Room for"</dt><dd>"{@details.crews_a_day.with_noun("crew", "crews")} a day"</dd>
       </div>
-      <div><dt>"Crew-days accepted"</dt><dd><WorkProgress accepted={@listed.crew_days_accepted} total={@details.crew_days}/></dd></div>
+      <div>
+        <dt>"Crew-days accepted"</dt>
+        <dd><WorkProgress accepted={@listed.crew_days_accepted} total={@details.crew_days}/></dd>
+      </div>
     </dl>
   </div>
   if @listed.site.is_open { <SiteWeek week={@week} may_accept={@me.is_engineer}/> }
   <section class="stack">
     <h2>"Accepted crews"</h2>
-    if @accepted.is_empty() { <p class="empty">"No crew has been accepted yet."</p> } else { <CrewList accepted={@accepted}/> }
+    if @accepted.is_empty() {
+      <p class="empty">"No crew has been accepted yet."</p>
+    } else {
+      <CrewList accepted={@accepted}/>
+    }
   </section>
 }
 
@@ -66,12 +73,16 @@ view SiteWeek(week: [Standing], may_accept: Bool) {
           <strong>{days.name(day.date)}</strong>
           <Verdict standing={day}/>
           <CrewBadges crews={day.crews}/>
-          if may_accept { <AcceptButton standing={day} class="small" on.click={@reviewed = day}/> }
+          if may_accept {
+            <AcceptButton standing={day} class="small" on.click={@reviewed = day}/>
+          }
         </li>
       }
     </ul>
   </section>
-  if @reviewed is some(day) { <AcceptDialog standing={day} on.close={@reviewed = none}/> }
+  if @reviewed is some(day) {
+    <AcceptDialog standing={day} on.close={@reviewed = none}/>
+  }
 }
 
 view SiteButtons(site: Site) {

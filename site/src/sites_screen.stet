@@ -8,7 +8,16 @@ import ../../src/sites { ListedSite }
 import ./layout { Shell }
 import ./parts { PriorityBadge, WorkProgress }
 
-data SiteRow { id: Text, name: Text, town: Text, priority: Priority, crew: Text, accepted: Int, crew_days: Int, status: Text }
+data SiteRow {
+  id: Text,
+  name: Text,
+  town: Text,
+  priority: Priority,
+  crew: Text,
+  accepted: Int,
+  crew_days: Int,
+  status: Text,
+}
 
 SiteRow is fields.Fields
 
