@@ -45,7 +45,7 @@ pub view CrewLines(standing: Standing, children: view()) {
 }
 
 // Draws a tile for each machine and person in a crew, and a hole for each that's missing.
-view CrewPicture(needs: [Need], missing: [Need]) {
+pub view CrewPicture(needs: [Need], missing: [Need]) {
   <ul class="crew-picture" class.is-whole={missing.is_empty()}>
     for need in needs {
       <Tiles need={need} missing={missing.first_where(it => it.kind == need.kind)?.count else 0}/>
