@@ -69,6 +69,7 @@ main { overflow-wrap: break-word }
 .card h3 { margin: 0 }
 .card h3 a { color: inherit; text-decoration: none }
 .card h3 a:hover { text-decoration: underline }
+.site-day { column-gap: 0.5rem }
 .site-day > strong { width: 6.5rem }
 .site-day .verdict { flex: 1 1 12rem }
 .site-card { --gap: 0.75rem }

@@ -72,7 +72,7 @@ fn rosters_of(db: State, user: User, now: Moment, crews: Map<Text, Crew>) -> Lis
 
 fn shares_in(db: State, viewer: Viewer, crew_id: Str) -> List<Share> {
   var shares = Map<Text, Share>()
-  for part in access.parts_of(db, viewer, crew_id) {
+  for part in access.parts_of(db, viewer, crew_id).sorted_by(it => Int(it.lot.kind)) {
     town_id = part.lot.town_id
     town = access.town(db, viewer, town_id).name
     edit share = shares.get_or_insert(town_id, Share { town_id, town, parts: [] })

@@ -19,4 +19,5 @@
 .top-icon { padding: 0.875rem; border: 2px dashed; border-radius: var(--radius); line-height: 0 }
 .top-icon :global(svg) { width: 2rem; height: 2rem }
 .piece > div { flex: 1 1 10rem }
+.piece small { display: block; white-space: normal }
 .piece-date { color: var(--primary-text); font-weight: 600 }

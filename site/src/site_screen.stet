@@ -88,8 +88,10 @@ view SiteWeek(week: [Standing], may_accept: Bool) {
 view SiteButtons(site: Site) {
   live decision = calls.deciding_on(site)
 
-  <a class="button" href="/sites/{site.id}/edit">"Edit"</a>
-  <button on.click={await Server.sites.set_open(@decision.seen, not site.is_open)}>
-    if site.is_open { "Close site" } else { "Reopen site" }
-  </button>
+  <div class="row">
+    <a class="button" href="/sites/{site.id}/edit">"Edit"</a>
+    <button on.click={await Server.sites.set_open(@decision.seen, not site.is_open)}>
+      if site.is_open { "Close site" } else { "Reopen site" }
+    </button>
+  </div>
 }

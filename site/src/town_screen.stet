@@ -17,9 +17,14 @@ view TownScreen(id: Text, edit day: Date? = none) at "/towns/{id}" in Shell {
   live wanted = await Server.board.most_wanted()
 
   <title>{@town.name}</title>
-  <h1>{@town.name}</h1>
+  <header>
+    <h1>{@town.name}</h1>
+    if not @crews.is_empty() {
+      <a class="button screen-only" href="#offers">"Go to offers"</a>
+    }
+  </header>
   <Orders town_id={id} crews={@crews}/>
-  <section class="stack screen-only">
+  <section id="offers" class="stack screen-only">
     <h2>"What {@town.name} can spare"</h2>
     <TownOffers town_id={id} shown={@week} on.choose={@day = value}/>
   </section>
