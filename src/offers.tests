@@ -111,6 +111,7 @@ test "a coordinator offers trucks for some days, and withdraws them" with scenar
     tab.click("Back to today")
     tab.click("Dump trucks on Sat, Mar 6: 2")
     tab.click("Withdraw all free dump trucks from this day on")
+    tab.click("Withdraw them")
     expect tab.texts(css(".offer-cell strong")) == ["3"]
     tab.click("Later week")
     expect tab.is_visible("Nothing is offered for this week.")

@@ -83,6 +83,22 @@ test "a part that's withdrawn while the dialog is open can be taken from another
   })
 }
 
+test "an engineer is stopped if another has sent a crew to the same site meanwhile"
+    with scenarios, test_tabs {
+  play(() => {
+    province = busy_province()
+    province.bato.offer(2, [(2, :operator), (8, :laborer)])
+    (slow, quick) = (province.eva.open_tab(tuesday), province.admin.open_tab(tuesday))
+    slow.click("Accept a crew for Bridge on Tue, Mar 2")
+    quick.click("Accept a crew for Bridge on Tue, Mar 2")
+    quick.click("Commit all parts")
+    expect becomes_true(15s, () => slow.is_visible("This site already has 1 crew on that date."))
+    slow.click("Commit all parts")
+    expect slow.has_text(css("dialog"), "has changed since")
+    expect province.eva.send(Server.board.day(march(2))).sites[0].crews.accepted == 1
+  })
+}
+
 test "a crew is accepted once, whatever the network does" with scenarios, test_tabs {
   play(() => {
     province = busy_province()

@@ -61,6 +61,11 @@ view CrewForm(proposal: Proposal, on.close) {
       await on.close()
     }
   >
+    if proposal.request.number > 1 {
+      <p class="alert">
+        "This site already has {(proposal.request.number - 1).with_noun("crew", "crews")} on that date."
+      </p>
+    }
     for need in proposal.request.needs {
       <NeedSources need={need} sources={proposal.sources} chosen={edit @chosen}/>
     }

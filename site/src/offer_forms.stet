@@ -85,6 +85,20 @@ pub view WithdrawDialog(offer: Offer, on.offer_more, on.close) {
   live decision = calls.deciding_on(offer.offered)
   live free = offer.offered - offer.committed
 
+  fn withdraw_onward() {
+    question = "Withdraw all free {offer.lot.kind.plural}?"
+    detail = "This is for {days.name(offer.lot.date)} and every later date."
+    if await dialog.confirm(
+      question,
+      detail: detail,
+      accept: "Withdraw them",
+      is_destructive: true,
+    ) {
+      await Server.offers.withdraw_onward(offer.lot)
+      await on.close()
+    }
+  }
+
   <Dialog aria-label="Your offer" on.close={on.close()}>
     <form
       on.submit={
@@ -111,14 +125,7 @@ pub view WithdrawDialog(offer: Offer, on.offer_more, on.close) {
           required
         />
       }
-      <button
-        type="button"
-        class="link"
-        on.click={
-          await Server.offers.withdraw_onward(offer.lot)
-          await on.close()
-        }
-      >
+      <button type="button" class="link" on.click={await withdraw_onward()}>
         "Withdraw all free {offer.lot.kind.plural} from this day on"
       </button>
       <footer>
