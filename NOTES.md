@@ -36,5 +36,6 @@ Who may see and do what:
 - Editing what a crew needs leaves accepted crews as they are. A new meeting place or time shows to their towns at once.
 - A crew can be called off until its day ends. It stays on its towns' lists, marked as called off, so that nobody travels for nothing.
 - A site can't be closed while it has a crew after today. A closed site can be reopened. Sites and towns are never deleted.
+- A coordinator who is disabled loses their town, and has to be let in again if they're enabled.
 - Two towns can't have the same name, whatever its capitals.
 - The sample can be loaded only while there are no towns, and can't be unloaded.

@@ -103,15 +103,20 @@ fn appoint(staff: Staff, edit db: State, edit tx: Tx, id: Str, post: Post) {
   }
 }
 
-// For someone who has left. They're signed out and can't sign in, and their rows stay.
+// For someone who has left. They're signed out and can't sign in, and their rows stay. A
+// coordinator also loses their town, so that engineers don't go on ringing them.
 export mutation set_disabled(
   staff: Staff,
-  edit _db: State,
+  edit db: State,
   edit tx: Tx,
   id: Text,
   is_disabled: Bool,
 ) {
   if is_disabled {
+    if db.coordinators.has(id) {
+      appoint(staff, edit db, edit tx, id, Post { role: :waiting })
+    }
+
     members.disable(edit tx, id, members.as_staff(staff), database)
   } else {
     members.enable(edit tx, id, members.as_staff(staff), database)

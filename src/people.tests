@@ -61,6 +61,15 @@ test "someone who joins sees nothing until an admin lets them in" with scenarios
   })
 }
 
+test "a coordinator who is disabled is no longer their town's contact" with scenarios {
+  play(() => {
+    admin = signed_in("admin")
+    (_, ben_id) = invited("ben", :coordinator, admin.send(Server.towns.add("Bato")))
+    admin.send(Server.people.set_disabled(ben_id, true))
+    expect admin.send(Server.towns.summaries())[0].coordinators.is_empty()
+  })
+}
+
 test "a coordinator has to have a town that exists" with scenarios {
   play(() => {
     post = Post { role: :coordinator, town_id: each(none, some("nowhere")) }
