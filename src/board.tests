@@ -116,3 +116,14 @@ test "an empty board says so" with scenarios, test_tabs {
     expect tab.is_visible("No crew went out on this date.")
   })
 }
+
+test "a board that's left open moves on at midnight" with scenarios, test_tabs {
+  play(() => {
+    eva = busy_province().eva
+    wait(7h - 3m)
+    tab = eva.open_tab("/")
+    expect tab.is_visible("Sites on Mon, Mar 1")
+    wait(9m)
+    expect tab.is_visible("Sites on Tue, Mar 2")
+  })
+}
