@@ -1,0 +1,94 @@
+#!/usr/bin/env python3
+"""Runs the built server with a very large province, and has 40 calls race for seven operators."""
+import json
+import os
+import subprocess
+import time
+import urllib.error
+import urllib.request
+from concurrent.futures import ThreadPoolExecutor
+from datetime import date, timedelta
+
+TOWNS, SITES, RACERS, OPERATORS = 50, 500, 40, 7
+PLENTIFUL = """excavator loader bulldozer grader dump_truck boom_truck mixer chainsaw water_pump
+    generator foreman driver lineman carpenter mason plumber welder laborer""".split()
+
+URL = os.environ["URL"].rstrip("/")
+browser = urllib.request.build_opener(urllib.request.ProxyHandler({}))
+headers = {"content-type": "application/json", "origin": URL}
+
+
+def call(path, **arguments):
+    request = urllib.request.Request(f"{URL}/_calls/{path}", json.dumps(arguments).encode(), headers)
+    with browser.open(request, timeout=30) as reply:
+        if cookies := reply.headers.get_all("set-cookie"):
+            headers["cookie"] = "; ".join(cookie.split(";")[0] for cookie in cookies)
+        return json.loads(reply.read() or "null")
+
+
+def wait_for_server():
+    for _ in range(300):
+        try:
+            return browser.open(f"{URL}/healthz").close()
+        except OSError:
+            time.sleep(0.1)
+    raise TimeoutError("the server didn't start")
+
+
+def add_town(number, first, last):
+    town_id = call("towns/add", name=f"Town {number}")
+    for kind in PLENTIFUL:
+        call("offers/add", town_id=town_id, kind=kind, count=999, first=first, last=last)
+    return town_id
+
+
+def post_site(number, town_id, needs):
+    details = dict(name=f"Site {number}", town_id=town_id, needs=needs, crew_days=999,
+                   crews_a_day=20, meeting_place="Plaza", meeting_time="07:00")
+    return call("sites/post", details=details)
+
+
+def is_accepted(site_id, day, town_id, needs):
+    try:
+        call("crews/accept", seen=dict(site_id=site_id, date=day, needs=needs, number=1),
+             parts=[dict(need, town_id=town_id) for need in needs])
+        return True
+    except urllib.error.HTTPError as refusal:
+        reason = refusal.read().decode()
+        assert "no longer has 1 operator free" in reason, reason
+        return False
+
+
+def check(pool):
+    call("account/sign_in", email="admin@example.com", password="a-long-password")
+    today = date.fromisoformat(call("board/day")["today"])
+    day, last = str(today + timedelta(1)), str(today + timedelta(60))
+    towns = list(pool.map(lambda number: add_town(number, day, last), range(TOWNS)))
+    call("offers/add", town_id=towns[0], kind="operator", count=OPERATORS, first=day, last=last)
+    needs = [dict(kind=kind, count=1) for kind in PLENTIFUL + ["operator"]]
+    sites = list(pool.map(lambda number: post_site(number, towns[0], needs), range(SITES)))
+
+    winners = sum(pool.map(lambda site: is_accepted(site, day, towns[0], needs), sites[:RACERS]))
+    assert winners == OPERATORS, winners
+
+    started = time.monotonic()
+    board = call("board/day", date=day)
+    print(f"the board took {time.monotonic() - started:.2f} s")
+    assert {supply["committed"] for supply in board["supply"]} == {OPERATORS}
+    assert board["pieces"][0]["missing"] == [dict(kind="operator", count=999)]
+
+    started = time.monotonic()
+    assert len(call("board/most_wanted")) == 7
+    print(f"a week's missing pieces took {time.monotonic() - started:.2f} s")
+
+
+settings = dict(os.environ, ADMIN_EMAIL="admin@example.com", ADMIN_PASSWORD="a-long-password")
+with open("server.log", "w") as log:
+    server = subprocess.Popen([os.environ["PROGRAM"]], env=settings, stderr=log)
+    try:
+        wait_for_server()
+        with ThreadPoolExecutor(8) as workers:
+            check(workers)
+    finally:
+        server.terminate()
+        server.wait()
