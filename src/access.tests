@@ -1,5 +1,6 @@
 import calls { Edit, Seen }
 import server/access_test { Customer }
+import server/request_search
 import server/scenarios { TestClient, anonymous }
 import server/two_worlds
 import ../share/days { march }
@@ -19,12 +20,20 @@ test "each route refuses the roles that may not use it" with scenarios {
   access_test.run(play, set_up_users, [:shared("/*")])
 }
 
+// This sends made-up calls, moves the clock and restarts the server. It fails on a panic, or if a
+// mutation leaves it to the store's rules to refuse something.
+test "no request breaks a rule" (seed: request_search.Seed) with scenarios {
+  set_time_limit(10m)
+  request_search.run(play, seed, set_up_users)
+}
+
 // This plays a scene twice, changing only a secret, and fails if any route then sends an outsider
 // something different.
 test "only an admin can tell what a member's email address is" with scenarios {
   set_time_limit(5m)
   two_worlds.run(play, worlds => {
     (admin, (bo, _)) = (signed_in("admin"), invited("bo"))
+    do_some_work(bo, Hall { id: admin.send(Server.towns.add("Bato")), client: admin })
     _ = worlds.secretly_either(
       owner: admin,
       outsiders: [bo, anonymous()],
