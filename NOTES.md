@@ -38,4 +38,5 @@ Who may see and do what:
 - A site can't be closed while it has a crew after today. A closed site can be reopened. Sites and towns are never deleted.
 - A coordinator who is disabled loses their town, and has to be let in again if they're enabled.
 - Two towns can't have the same name, whatever its capitals.
+- The board sends no alerts. A town learns of a crew from its screen, which it can print or copy as a text message.
 - The sample can be loaded only while there are no towns, and can't be unloaded.
