@@ -21,10 +21,10 @@ test "each route refuses the roles that may not use it" with scenarios {
 }
 
 // This sends made-up calls, moves the clock and restarts the server. It fails on a panic, or if a
-// mutation leaves it to the store's rules to refuse something.
-test "no request breaks a rule" (seed: request_search.Seed) with scenarios {
+// mutation leaves it to the store's rules to refuse something. Each seed takes about half a minute.
+test "no request breaks a rule" with scenarios {
   set_time_limit(10m)
-  request_search.run(play, seed, set_up_users)
+  request_search.run(play, u8(each(0..4)), set_up_users)
 }
 
 // This plays a scene twice, changing only a secret, and fails if any route then sends an outsider
