@@ -127,3 +127,32 @@ test "a board that's left open moves on at midnight" with scenarios, test_tabs {
     expect tab.is_visible("Sites on Tue, Mar 2")
   })
 }
+
+test "an accepted crew counts as its site's turn, and shows only there and on its date"
+    with scenarios, test_tabs {
+  play(() => {
+    province = Province()
+    masonry = SiteDetails {
+      ..province.digging("Wall"),
+      needs: recipe([(1, :mason)]),
+      crews_a_day: 3,
+    }
+
+    wall = province.post(masonry)
+    _ = province.post(SiteDetails { ..masonry, name: "Well", crews_a_day: 2 })
+    for day in 1..=2 {
+      province.bato.offer(day, [(2, :mason)])
+      _ = province.accept(wall, day, province.bato.parts([(1, :mason)]))
+    }
+
+    tab = province.eva.open_tab("/")
+    expect tab.texts(css(".crews")) == ["1 accepted", "1 ready"]
+    expect tab.texts(css(".share")) == ["Bato 1 mason"]
+    expect tab.texts(css(".top-piece p"))
+      == ["3 masons would complete 3 crews for Wall (2) and Well"]
+    for i, crews in [1, 1, 3] {
+      style = tab.attribute(css(".day:first-child .bar > :nth-child({i + 1})"), "style") else ""
+      expect style.contains("flex-grow: {crews}")
+    }
+  })
+}
