@@ -150,9 +150,8 @@ test "an accepted crew counts as its site's turn, and shows only there and on it
     expect tab.texts(css(".share")) == ["Bato 1 mason"]
     expect tab.texts(css(".top-piece p"))
       == ["3 masons would complete 3 crews for Wall (2) and Well"]
-    for i, crews in [1, 1, 3] {
-      style = tab.attribute(css(".day:first-child .bar > :nth-child({i + 1})"), "style") else ""
-      expect style.contains("flex-grow: {crews}")
-    }
+    expect tab.attribute(css(".day:first-child .bar"), "viewBox") == "0 0 5 1"
+    expect tab.attribute(css(".day:first-child .is-accepted"), "width") == "1"
+    expect tab.attribute(css(".day:first-child .is-ready"), "width") == "1"
   })
 }

@@ -24,6 +24,6 @@
 .day-name { font-weight: 600 }
 .whole, small { color: var(--muted-foreground); font-size: 0.75rem }
 strong { color: var(--foreground); font-size: 1.75rem; line-height: 1 }
-.bar { display: flex; height: 6px; overflow: hidden; border-radius: 3px; background: var(--border) }
-.is-committed { background: var(--primary-text) }
-.is-ready { background: var(--ready) }
+.bar { width: 100%; height: 6px; overflow: hidden; border-radius: 3px; background: var(--border) }
+.is-accepted { fill: var(--primary-text) }
+.is-ready { fill: var(--ready) }

@@ -25,10 +25,12 @@ pub view DayStrip(shown: Board, on.choose: Date) {
   </div>
 }
 
+// The bar's full width is all the crews that are wanted.
 view CrewBar(crews: Crews) {
-  <span class="bar" aria-hidden="true">
-    <span class="is-committed" style.flex-grow="{crews.accepted}"></span>
-    <span class="is-ready" style.flex-grow="{crews.ready}"></span>
-    <span style.flex-grow="{crews.short}"></span>
-  </span>
+  live wanted = max(1, crews.accepted + crews.ready + crews.short)
+
+  <svg class="bar" viewBox="0 0 {@wanted} 1" preserveAspectRatio="none" aria-hidden="true">
+    <rect class="is-accepted" width={crews.accepted} height="1"/>
+    <rect class="is-ready" x={crews.accepted} width={crews.ready} height="1"/>
+  </svg>
 }
