@@ -1,10 +1,7 @@
 # Notes
 
 ## Open questions
-- **Which province is it?** The brief doesn't say, so a day begins at midnight in the Philippines (UTC+8), whatever a device's clock says.
-- **Who gets a part that two sites want?** The board counts it for the more urgent site, even if that makes fewer crews in all. An engineer can still accept the other site's crew first.
-- **May the province act for a town?** A town may have no signal after a typhoon, so an admin can enter or withdraw its offers for it. An engineer can't.
-- **Can any operator run any machine?** The board assumes so. The kinds of machines and people are a fixed list, so that every town and engineer uses the same words.
+- **Should a town's screen also show the piece for the first short crew?** It shows one piece for each date, the one that matters most, and that can be for a later crew. The board always shows both.
 
 ## Rules that always hold
 Crews and offers:
@@ -16,6 +13,13 @@ Crews and offers:
 6. A crew is accepted only for an open site that still wants one on that date.
 7. Offers and crews can't be changed once their date has passed.
 
+Missing pieces:
+
+8. If just a listed piece is offered, and nothing else changes, each site that it names gains exactly the ready crews promised, and no other site's count changes.
+9. With one unit fewer of that piece, those crews couldn't all be made beside the ready ones.
+10. While any crew is short, the board names a piece. Some piece would complete the first short crew in the order of serving.
+11. No piece is listed twice.
+
 Who may see and do what:
 
 | Person | Sees | Does |
@@ -26,11 +30,15 @@ Who may see and do what:
 | An admin | The same, and email addresses | All of that for any town, and adds towns, gives roles and loads the sample |
 
 ## Other rules
+- A day begins at midnight in the Philippines (UTC+8), whatever a device's clock says.
+- The kinds of machines and people are a fixed list, and any operator runs any machine.
 - A site says how many crew-days of work it has, and how many crews fit there on one day. The board counts no crews beyond either.
 - Each date is counted by itself, so a site with one crew-day left can be ready on several dates until one is accepted.
-- Sites are served by priority. Within a priority, each gets its first crew of the day before any gets a second, and older sites go first.
-- What's missing for one more crew is counted after all the ready crews have their parts. When it's offered, the day is counted afresh, so a more urgent site may get it.
+- Sites are served by priority. Within a priority, each gets its first crew of the day before any gets a second, and older sites go first. A part that two sites want is counted for the one that's served first, even if that makes fewer crews in all. An engineer can still accept the other's crew first.
+- What's missing for one more crew is counted after all the ready crews have their parts. If offering just that would give another site a crew first, the site names the first such site as ahead, on the board and on its own screen.
 - The piece that matters most is the one that would complete the most urgent crews, then the most high-priority ones, then the most routine ones, with the fewest units. A piece is one kind of machine or person, or all that a site lacks if that's several kinds. Each piece is counted by itself.
+- A piece of one kind stops short of the size at which a crew that it doesn't name would take it, and is left out if it then completes nothing. A piece of several kinds is left out if another site is ahead for it.
+- The board shows the four pieces that matter most, and also the one for the first short crew if that ranks lower.
 - A proposed crew draws on the site's own town first, then on towns that are already in the crew, then on whoever has most free. The engineer can change that before accepting.
 - An offer adds to what the town has already offered. It can be up to 60 days ahead, and a town can offer up to 999 of a kind on a date.
 - Editing what a crew needs leaves accepted crews as they are. A new meeting place or time shows to their towns at once.
