@@ -1,0 +1,87 @@
+// Scenes in which sites compete for the missing pieces. All of them are on March 1.
+import test_tabs { BrowserTab, css }
+import server/scenarios
+import ../share/kinds { Count, Kind }
+import ../share/site_details { CrewsADay, Line, Priority, SiteDetails }
+import ./main { play }
+import ./province { Province, recipe }
+
+fn post(
+  province: Province,
+  name: Line,
+  needs: [(Count, Kind)],
+  crews: CrewsADay = 1,
+  priority: Priority = :high,
+) -> Text {
+  province.post(SiteDetails {
+    ..province.digging(name),
+    priority,
+    needs: recipe(needs),
+    crews_a_day: crews,
+  })
+}
+
+// Canal's crews have all the laborers, whom Slide would take if it had an excavator. This returns
+// Canal's id.
+fn post_rivals(province: Province) -> Text {
+  _ = post(province, "Slide", [(1, :excavator), (8, :laborer)])
+  canal = post(province, "Canal", [(4, :laborer)], crews: 2)
+  _ = post(province, "Culvert", [(1, :excavator), (1, :operator)])
+  province.viga.offer(1, [(8, :laborer), (1, :operator)])
+  canal
+}
+
+fn pieces(tab: BrowserTab) -> List<Text> { tab.texts(css(".top-piece p, .piece > div")) }
+fn whole_crews(tab: BrowserTab) -> Text { tab.texts(css(".day strong"))[0] }
+
+test "offering the piece that matters most adds its crew, and costs no other"
+    with scenarios, test_tabs {
+  play(() => {
+    province = Province()
+    _ = post_rivals(province)
+    tab = province.bato.client.open_tab("/")
+    expect whole_crews(tab) == "2" and tab.texts(css(".crews")) == ["", "2 ready", ""]
+    for button in tab.texts(css(".top-piece button")) {
+      tab.click(css(".top-piece button", text: button))
+      tab.click("Offer")
+    }
+
+    expect whole_crews(tab) == "3"
+    expect tab.texts(css(".crews")) == ["1 ready", "2 ready", ""]
+    expect pieces(tab) == ["1 excavator would complete 1 crew for Culvert"]
+  })
+}
+
+test "neither the board nor a town's screen asks for a piece that another site would take"
+    with scenarios, test_tabs {
+  play(() => {
+    province = Province()
+    _ = post_rivals(province)
+    tab = province.bato.client.open_tab("/")
+    expect pieces(tab) == ["1 excavator and 8 laborers would complete 1 crew for Slide"]
+    tab.visit("/towns/{province.bato.id}")
+    expect pieces(tab)[0] == "Mon, Mar 1 1 excavator and 8 laborers would complete 1 crew for Slide"
+  })
+}
+
+test "a piece is made smaller if the rest of it would go elsewhere" with scenarios, test_tabs {
+  play(() => {
+    province = Province()
+    _ = post(province, "Ditch", [(1, :excavator)])
+    _ = post_rivals(province)
+    tab = province.eva.open_tab("/")
+    expect pieces(tab) == ["1 excavator would complete 1 crew for Ditch"]
+  })
+}
+
+test "two sites that lack the same parts ask for them once" with scenarios, test_tabs {
+  play(() => {
+    province = Province()
+    needs: List<(Count, Kind)> = [(1, :excavator), (1, :operator), (4, :laborer)]
+    _ = post(province, "Road", needs, priority: :routine)
+    _ = post(province, "Bridge", needs, priority: :urgent)
+    province.viga.offer(1, [(4, :laborer)])
+    tab = province.eva.open_tab("/")
+    expect pieces(tab) == ["1 excavator and 1 operator would complete 1 crew for Bridge"]
+  })
+}
