@@ -1,3 +1,4 @@
+import random
 import ../share/kinds { Count }
 import ./province { recipe }
 
@@ -115,5 +116,83 @@ test "accepting a ready crew leaves the others ready" (
   for accepted in ready {
     afterward = plan(free.without(accepted.needs), slots.filter(slot => slot != accepted))
     expect afterward.ready == ready.filter(slot => slot != accepted)
+  }
+}
+
+// ## Promises
+// A promise only breaks when several sites compete in just the right way, so each seed draws many
+// small dates.
+
+data DrawnDate { free: Tally, slots: List<Slot> }
+
+const contested: List<Kind> = [:excavator, :operator, :laborer]
+
+fn drawn_dates(seed: u64) -> List<DrawnDate> {
+  var rng = random.new(seed), dates = List<DrawnDate>()
+  for _ in 0..50 {
+    scale = [1, 1, 333][rng.below(3)]  // Large crews reach the limit of what a town can offer.
+    var free = Tally(), slots = List<Slot>()
+    for kind in contested { free.add(kind, scale * rng.below(7)) }
+    for site in 0..rng.below(7) {
+      var needs = List<Need>()
+      for kind in contested {
+        if rng.below(3) > 0 { needs.push(Need { kind, count: scale * (1 + rng.below(3)) }) }
+      }
+
+      if needs.is_empty() { continue }
+      rng.shuffle(edit needs)
+      (priority, accepted) = (Priority.all[rng.below(3)], rng.below(2))
+      for crew in 1..=1 + rng.below(3) {
+        slots.push(Slot { site_id: "{site}", priority, number: accepted + crew, needs })
+      }
+    }
+
+    dates.push(DrawnDate { free, slots })
+  }
+
+  dates
+}
+
+// The date is counted afresh, as it is when a town makes an offer.
+fn DrawnDate.after_offer(self, offered: [Need]) -> Plan {
+  var free = copy @free
+  for need in offered { free.add(need.kind, need.count) }
+  plan(free, @slots)
+}
+
+fn sites_of(crews: [Slot]) -> List<Text> { crews.map(slot => slot.site_id).sorted() }
+
+test "offering an ask adds just the crews that it promised, and takes none away" (seed: u64) {
+  for date in drawn_dates(seed) {
+    planned = plan(date.free, date.slots)
+    for ask in planned.asks() {
+      expect not ask.completes.is_empty()
+      expect sites_of(date.after_offer(ask.missing).ready)
+        == sites_of(planned.ready + ask.completes)
+    }
+  }
+}
+
+test "no ask has a unit to spare" (seed: u64) {
+  for date in drawn_dates(seed) {
+    planned = plan(date.free, date.slots)
+    for ask in planned.asks() {
+      parts = (planned.ready + ask.completes).flat_map(slot => slot.needs)
+      for Need { kind, count } in ask.missing {
+        expect parts.filter(part => part.kind == kind).sum(part => part.count)
+          == date.free.count(kind) + count
+      }
+    }
+  }
+}
+
+test "no ask is listed twice, and one is for the first short crew" (seed: u64) {
+  for date in drawn_dates(seed) {
+    planned = plan(date.free, date.slots)
+    asks = planned.asks()
+    expect Set.of(asks.map(ask => ask.missing)).size == asks.size
+    if planned.waiting.first() is some(first) {
+      expect asks.count(ask => ask.completes.has(first)) == 1
+    }
   }
 }
