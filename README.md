@@ -2,6 +2,8 @@
 
 A typhoon repair board for one province. Engineers post repair sites and what one crew needs for a day. Towns offer the machines and people that they can spare, by date. The board counts the whole crews that each date's offers make, shows what's missing for one more, and names the piece that matters most. An engineer accepts a crew, and each town sees where its part of it reports.
 
+Sites are served in order: by priority, then by turns, oldest first. Because of this order, an offer that the board didn't ask for can lower a date's count: it may complete an earlier crew, which then takes the parts of several later ones. Offering only some of a piece can do that too, until the rest is offered. Offering just a listed piece gives the crews that it promises, and costs no site a crew.
+
     ADMIN_EMAIL=you@example.com ADMIN_PASSWORD=… stet run --watch
 
 Open http://127.0.0.1:8081 and sign in. Then load the sample province, or add your towns and invite their coordinators and your engineers. `stet run` prints the mail that it would send. Anyone can also join, and sees nothing until an admin lets them in. Admins can demote or disable each other.

@@ -7,11 +7,18 @@ import ./tally { Tally, needed }
 // One crew that a site wants. `number` is 1 for its first crew of the day, counting accepted ones.
 pub data Slot { site_id: Text, priority: Priority, number: Int, needs: Recipe }
 
-// `idle` is what's left once the ready crews have their parts.
-pub data Plan { ready: List<Slot>, waiting: List<Slot>, idle: Tally }
+// A crew's place in the order of serving. `left` is what the ready crews before it haven't taken.
+pub data Turn { slot: Slot, left: Tally, is_ready: Bool }
 
-// If `missing` were offered, these crews could be made as well as the ready ones.
+// `idle` is what's left once the ready crews have their parts.
+pub data Plan { ready: List<Slot>, waiting: List<Slot>, idle: Tally, turns: List<Turn> }
+
+// If just `missing` were offered, these crews would be ready too, and no other crew would change.
 pub data Ask { missing: List<Need>, completes: List<Slot> }
+
+// What a site lacks for its next crew. `ahead` is the id of the first site that would get a crew
+// before it, if just that were offered.
+pub data Shortfall { slot: Slot, missing: List<Need>, ahead: Text? }
 
 // Within a priority, each site gets its first crew before any gets a second. Ids sort by age.
 pub fn plan(free: Tally, slots: [Slot]) -> Plan {
@@ -28,9 +35,11 @@ fn fill(free: Tally, queue: [Slot]) -> Plan {
   claim result.ready.size + result.waiting.size == queue.size
   claim every slot in result.waiting { not result.idle.covers(slot.needs) }
 
-  var ready = List<Slot>(), waiting = List<Slot>(), idle = copy free
+  var ready = List<Slot>(), waiting = List<Slot>(), idle = copy free, turns = List<Turn>()
   for slot in queue {
-    if idle.covers(slot.needs) {
+    is_ready = idle.covers(slot.needs)
+    turns.push(Turn { slot, left: idle, is_ready })
+    if is_ready {
       idle = idle.without(slot.needs)
       ready.push(slot)
     } else {
@@ -38,7 +47,7 @@ fn fill(free: Tally, queue: [Slot]) -> Plan {
     }
   }
 
-  Plan { ready, waiting, idle }
+  Plan { ready, waiting, idle, turns }
 }
 
 spec fn used(crews: [Slot], kind: Kind) -> Int { crews.sum(slot => needed(slot.needs, kind)) }
@@ -50,25 +59,53 @@ pub fn Plan.asks(self) -> List<Ask> {
   asks.sorted_by(ask => (-ask.crews(:urgent), -ask.crews(:high), -ask.crews(:routine), ask.units()))
 }
 
-// Finds the crews that only this kind holds up, by trying the largest offer that a town could make.
+// Finds the crews that only this kind holds up. A waiting crew that isn't one of them could still
+// take the offer, along with parts that later crews are counting on. So the ask stays too small for
+// any such crew, and within what one town can offer.
 fn Plan.ask_for(self, kind: Kind) -> Ask? {
-  var plenty = copy @idle
-  plenty.add(kind, max_count)
-  completes = fill(plenty, @waiting).ready
+  var completes = List<Slot>(), promised = Tally(), count = 0, limit = max_count
+  for turn in @turns {
+    if turn.is_ready { continue }
+    wanted = promised.plus(turn.slot.needs)
+    if @idle.lacks_only(kind, wanted) is some(enough) and enough <= limit {
+      completes.push(turn.slot)
+      (promised, count) = (wanted, enough)
+    } else if turn.left.lacks_only(kind, wanted) is some(too_many) {
+      limit = min(limit, too_many - 1)
+    }
+  }
+
   if completes.is_empty() { return none }
-  count = completes.sum(slot => needed(slot.needs, kind)) - @idle.count(kind)
   Ask { missing: [Need { kind, count }], completes }
 }
 
-// A site that lacks several kinds asks for all that its next crew needs.
+// A site that lacks several kinds asks for all that its next crew needs, unless another is ahead.
 fn Plan.asks_for_several_kinds(self) -> List<Ask> {
-  var asks = Map<Text, Ask>()
-  for slot in @waiting {
-    if asks.has(slot.site_id) { continue }
-    asks[slot.site_id] = Ask { missing: @idle.lacks(slot.needs), completes: [slot] }
+  @shortfalls()
+    .values()
+    .filter(it => it.missing.size > 1 and it.ahead is none)
+    .map(it => Ask { missing: it.missing, completes: [it.slot] })
+}
+
+// By site id, for each site that has a short crew. Only a site's first such crew can be ahead of
+// another, since its later ones need the same parts and have no more left to them.
+pub fn Plan.shortfalls(self) -> Map<Text, Shortfall> {
+  var shortfalls = Map<Text, Shortfall>(), earlier = List<Turn>()
+  for turn in @turns {
+    if turn.is_ready or shortfalls.has(turn.slot.site_id) { continue }
+    missing = @idle.lacks(turn.slot.needs)
+    rival: read Turn? =
+      earlier.first_where(other => other.left.plus(missing).covers(other.slot.needs))
+    shortfalls[turn.slot.site_id] = Shortfall {
+      slot: turn.slot,
+      missing,
+      ahead: rival?.slot.site_id,
+    }
+
+    earlier.push(turn)
   }
 
-  asks.values().filter(ask => ask.missing.size > 1)
+  shortfalls
 }
 
 fn Ask.crews(self, priority: Priority) -> Int {

@@ -62,6 +62,22 @@ test "one idle machine isn't promised to two crews that an ask would complete" {
   expect asks_in_words(plan(tally_of([(1, :excavator)]), slots)) == ["1 operator: a"]
 }
 
+test "an ask stops one short of what an earlier crew would take" {
+  slots = wanted("a", :urgent, 1, [(3, :excavator), (4, :laborer)])
+    + wanted("b", :high, 1, [(4, :laborer)])
+    + wanted("c", :high, 1, [(3, :excavator)])
+    + wanted("d", :routine, 5, [(1, :excavator)])
+  expect asks_in_words(plan(tally_of([(4, :laborer)]), slots))
+    == ["3 excavators and 4 laborers: a", "2 excavators: d d"]
+}
+
+test "an ask doesn't give a site's second crew the parts of a ready one" {
+  slots = wanted("a", :urgent, 2, [(1, :excavator), (1, :operator)])
+    + wanted("b", :high, 1, [(1, :operator)])
+    + wanted("c", :routine, 1, [(1, :excavator)])
+  expect asks_in_words(plan(tally_of([(2, :operator)]), slots)) == ["1 excavator: a"]
+}
+
 test "with no sites, nothing is ready or missing" {
   planned = plan(tally_of([(4, :laborer)]), [])
   expect planned.ready.is_empty() and planned.asks().is_empty()

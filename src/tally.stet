@@ -29,6 +29,18 @@ pub fn Tally.without(self, needs: [Need]) -> Tally {
   rest
 }
 
+pub fn Tally.plus(self, more: [Need]) -> Tally {
+  var total = copy self
+  for need in more { total.add(need.kind, need.count) }
+  total
+}
+
+// How many of `kind` would have to be added to reach `wanted`, or none if another kind is short.
+pub fn Tally.lacks_only(self, kind: Kind, wanted: Tally) -> Int? {
+  if Kind.all.any(other => other != kind and wanted.count(other) > @count(other)) { return none }
+  max(0, wanted.count(kind) - @count(kind))
+}
+
 // What would have to be added to make this crew.
 pub fn Tally.lacks(self, needs: [Need]) -> List<Need> {
   // It's enough, and with any one fewer it wouldn't be.
