@@ -87,22 +87,21 @@ fn Plan.asks_for_several_kinds(self) -> List<Ask> {
     .map(it => Ask { missing: it.missing, completes: [it.slot] })
 }
 
+// A waiting crew, and what it lacks at its own turn. Any offer that includes that would complete
+// it.
+data Rival { site_id: Text, gap: Tally }
+
 // By site id, for each site that has a short crew. Only a site's first such crew can be ahead of
 // another, since its later ones need the same parts and have no more left to them.
 pub fn Plan.shortfalls(self) -> Map<Text, Shortfall> {
-  var shortfalls = Map<Text, Shortfall>(), earlier = List<Turn>()
-  for turn in @turns {
-    if turn.is_ready or shortfalls.has(turn.slot.site_id) { continue }
-    missing = @idle.lacks(turn.slot.needs)
-    rival: read Turn? =
-      earlier.first_where(other => other.left.plus(missing).covers(other.slot.needs))
-    shortfalls[turn.slot.site_id] = Shortfall {
-      slot: turn.slot,
-      missing,
-      ahead: rival?.slot.site_id,
-    }
-
-    earlier.push(turn)
+  var shortfalls = Map<Text, Shortfall>(), rivals = List<Rival>()
+  for Turn { slot, left, is_ready } in @turns {
+    if is_ready or shortfalls.has(slot.site_id) { continue }
+    missing = @idle.lacks(slot.needs)
+    offer = Tally().plus(missing)
+    ahead = rivals.first_where(rival => offer.includes(rival.gap))?.site_id
+    shortfalls[slot.site_id] = Shortfall { slot, missing, ahead }
+    rivals.push(Rival { site_id: slot.site_id, gap: Tally().plus(left.lacks(slot.needs)) })
   }
 
   shortfalls

@@ -1,13 +1,16 @@
 // A count of machines and people by kind, whichever towns they're from.
 import ../share/kinds { Kind, Need }
 
-pub type Tally { counts: Map<Kind, Size> }
+const kind_count = Kind.all.size
 
-pub fn Tally.new() -> Tally { Tally { counts: Map() } }
+// A plan keeps one for every crew, so it's an array, which is cheap to copy and to read.
+pub type Tally { counts: [Size; kind_count] }
 
-pub fn Tally.count(self, kind: Kind) -> Size { @counts.get(kind) else 0 }
+pub fn Tally.new() -> Tally { Tally { counts: [0; kind_count] } }
 
-pub fn Tally.add(edit self, kind: Kind, count: Size) { @counts[kind] = @count(kind) + count }
+pub fn Tally.count(self, kind: Kind) -> Size { @counts[Int(kind)] }
+
+pub fn Tally.add(edit self, kind: Kind, count: Size) { @counts[Int(kind)] += count }
 
 // How many of `kind` a crew needs.
 pub fn needed(needs: [Need], kind: Kind) -> Int {
@@ -25,7 +28,7 @@ pub fn Tally.without(self, needs: [Need]) -> Tally {
   claim every kind: Kind { result.count(kind) == @count(kind) - needed(needs, kind) }
 
   var rest = Tally()
-  for kind in Kind.all { rest.counts[kind] = @count(kind) - needed(needs, kind) }
+  for kind in Kind.all { rest.counts[Int(kind)] = @count(kind) - needed(needs, kind) }
   rest
 }
 
@@ -33,6 +36,10 @@ pub fn Tally.plus(self, more: [Need]) -> Tally {
   var total = copy self
   for need in more { total.add(need.kind, need.count) }
   total
+}
+
+pub fn Tally.includes(self, other: Tally) -> Bool {
+  Kind.all.all(kind => other.count(kind) <= @count(kind))
 }
 
 // How many of `kind` would have to be added to reach `wanted`, or none if another kind is short.

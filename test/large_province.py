@@ -1,5 +1,5 @@
 #!/usr/bin/env python3
-"""Runs the built server with a very large province, and has 40 calls race for seven operators."""
+"""Runs the built server with very large provinces."""
 import json
 import os
 import subprocess
@@ -59,9 +59,15 @@ def is_accepted(site_id, day, town_id, needs):
         return False
 
 
-def check(pool):
-    call("account/sign_in", email="admin@example.com", password="a-long-password")
-    today = date.fromisoformat(call("board/day")["today"])
+def timed_call(path, **arguments):
+    started = time.monotonic()
+    reply = call(path, **arguments)
+    print(f"{path} took {time.monotonic() - started:.2f} s")
+    return reply
+
+
+def check_race(pool, today):
+    """Forty calls race for seven operators."""
     day, last = str(today + timedelta(1)), str(today + timedelta(60))
     towns = list(pool.map(lambda number: add_town(number, day, last), range(TOWNS)))
     call("offers/add", town_id=towns[0], kind="operator", count=OPERATORS, first=day, last=last)
@@ -71,24 +77,47 @@ def check(pool):
     winners = sum(pool.map(lambda site: is_accepted(site, day, towns[0], needs), sites[:RACERS]))
     assert winners == OPERATORS, winners
 
-    started = time.monotonic()
-    board = call("board/day", date=day)
-    print(f"the board took {time.monotonic() - started:.2f} s")
+    board = timed_call("board/day", date=day)
     assert {supply["committed"] for supply in board["supply"]} == {OPERATORS}
     assert board["pieces"][0]["missing"] == [dict(kind="operator", count=999)]
-
-    started = time.monotonic()
-    assert len(call("board/most_wanted")) == 7
-    print(f"a week's missing pieces took {time.monotonic() - started:.2f} s")
+    assert len(timed_call("board/most_wanted")) == 7
 
 
-settings = dict(os.environ, ADMIN_EMAIL="admin@example.com", ADMIN_PASSWORD="a-long-password")
-with open("server.log", "w") as log:
+def check_different_gaps(pool, today):
+    """No site's gap would complete another's crew, so each is compared with all before it."""
+    def needs_of(number):
+        counts = dict.fromkeys(PLENTIFUL + ["operator"], 1)
+        counts.update(welder=number + 1, laborer=SITES - number)
+        return [dict(kind=kind, count=count) for kind, count in counts.items()]
+
+    town_id = call("towns/add", name="Town")
+    list(pool.map(lambda number: post_site(number, town_id, needs_of(number)), range(SITES)))
+    pieces = timed_call("board/day")["pieces"]
+    assert len(pieces) == SITES
+    assert len(timed_call("board/most_wanted")) == 7
+
+    for need in pieces[-1]["missing"]:
+        call("offers/add", town_id=town_id, first=str(today), last=str(today), **need)
+    ready = {site["site_id"]: site["crews"]["ready"]
+             for site in call("board/day")["sites"] if site["crews"]["ready"]}
+    assert ready == {pieces[-1]["helps"][0]["site_id"]: 1}, ready
+
+
+def run_on_new_server(check, log):
+    email, password = "admin@example.com", "a-long-password"
+    settings = dict(os.environ, ADMIN_EMAIL=email, ADMIN_PASSWORD=password, DATA=check.__name__)
     server = subprocess.Popen([os.environ["PROGRAM"]], env=settings, stderr=log)
     try:
         wait_for_server()
-        with ThreadPoolExecutor(8) as workers:
-            check(workers)
+        headers.pop("cookie", None)
+        call("account/sign_in", email=email, password=password)
+        with ThreadPoolExecutor(8) as pool:
+            check(pool, date.fromisoformat(call("board/day")["today"]))
     finally:
         server.terminate()
         server.wait()
+
+
+with open("server.log", "w") as server_log:
+    run_on_new_server(check_race, server_log)
+    run_on_new_server(check_different_gaps, server_log)
