@@ -71,6 +71,6 @@ main { overflow-wrap: break-word }
 .card h3 a:hover { text-decoration: underline }
 .site-day { column-gap: 0.5rem }
 .site-day > strong { width: 6.5rem }
-.site-day .verdict { flex: 1 1 12rem }
+.site-day .outlook { flex: 1 1 12rem }
 .site-card { --gap: 0.75rem }
 @media print { .screen-only { display: none } }

@@ -5,7 +5,7 @@ import ../share/days
 import ../share/kinds { Kind, Need }
 import ../share/site_details { Priority }
 import ./access { Viewer }
-import ./planning { Ask, Plan, Slot }
+import ./planning { Ask, Plan, Shortfall, Slot }
 import ./state { Site, State }
 import ./tally { Tally }
 
@@ -24,6 +24,8 @@ pub data Standing {
   needs: List<Need>,
   crews: Crews,
   missing: List<Need>,  // This is for one more crew, and is empty if no more are wanted.
+  // The name of the first site that would get a crew before it, if just `missing` were offered.
+  ahead: Text?,
   // It has no ready crew, but could have parts that other sites are counting on.
   can_go_first: Bool,
 }
@@ -63,8 +65,10 @@ export query day(user: User, now: Now, db: State, date: Date?) -> Board {
 export query site_week(user: User, now: Now, db: State, site_id: Text) -> List<Standing> {
   (viewer, today) = (access.viewer(user), days.today(now))
   site = access.site(db, viewer, site_id)
-  days.week_of(today, today)
-    .map(date => Outlook(db, viewer, date, today).standing(db, viewer, site_id, site))
+  days.week_of(today, today).map(date => {
+    outlook = Outlook(db, viewer, date, today)
+    outlook.standing(db, viewer, site_id, site, outlook.plan.shortfalls().get(site_id))
+  })
 }
 
 // The piece that matters most on each of the next seven days.
@@ -119,13 +123,21 @@ fn Outlook.totals(self) -> Day {
 
 // The sites that have a crew or want one, with the most urgent first.
 fn Outlook.standings(self, db: State, viewer: Viewer) -> List<Standing> {
+  shortfalls = @plan.shortfalls()
   access.sites(db, viewer)
-    .map((id, site) => @standing(db, viewer, id, site))
+    .map((id, site) => @standing(db, viewer, id, site, shortfalls.get(id)))
     .filter(it => it.crews != Crews { accepted: 0, ready: 0, short: 0 })
     .sorted_by(it => Int(it.priority))
 }
 
-fn Outlook.standing(self, db: State, viewer: Viewer, site_id: Str, site: Site) -> Standing {
+fn Outlook.standing(
+  self,
+  db: State,
+  viewer: Viewer,
+  site_id: Str,
+  site: Site,
+  shortfall: read Shortfall?,
+) -> Standing {
   needs = site.details.needs
   crews = Crews {
     accepted: @accepted_at.count(id => id == site_id),
@@ -141,7 +153,12 @@ fn Outlook.standing(self, db: State, viewer: Viewer, site_id: Str, site: Site) -
     priority: site.details.priority,
     needs,
     crews,
-    missing: if crews.short > 0 { @plan.idle.lacks(needs) } else { [] },
+    missing: shortfall?.missing else [],
+    ahead: if shortfall?.ahead is some(id) {
+      access.site(db, viewer, id).details.name
+    } else {
+      none
+    },
     can_go_first: crews.ready == 0 and crews.short > 0 and @free.covers(needs),
   }
 }

@@ -32,6 +32,10 @@ fn post_rivals(province: Province) -> Text {
 }
 
 fn pieces(tab: BrowserTab) -> List<Text> { tab.texts(css(".top-piece p, .piece > div")) }
+
+// What each site's card says that it lacks, and who is ahead.
+fn gaps(tab: BrowserTab) -> List<Text> { tab.texts(css(".site-card h3, .verdict strong, .ahead")) }
+
 fn whole_crews(tab: BrowserTab) -> Text { tab.texts(css(".day strong"))[0] }
 
 test "offering the piece that matters most adds its crew, and costs no other"
@@ -49,6 +53,7 @@ test "offering the piece that matters most adds its crew, and costs no other"
     expect whole_crews(tab) == "3"
     expect tab.texts(css(".crews")) == ["1 ready", "2 ready", ""]
     expect pieces(tab) == ["1 excavator would complete 1 crew for Culvert"]
+    expect gaps(tab) == ["Slide", "Canal", "Culvert", "1 excavator"]
   })
 }
 
@@ -71,6 +76,17 @@ test "a piece is made smaller if the rest of it would go elsewhere" with scenari
     _ = post_rivals(province)
     tab = province.eva.open_tab("/")
     expect pieces(tab) == ["1 excavator would complete 1 crew for Ditch"]
+    expect gaps(tab) == [
+      "Ditch",
+      "1 excavator",
+      "Slide",
+      "1 excavator and 8 laborers",
+      "Ditch is ahead for these parts.",
+      "Canal",
+      "Culvert",
+      "1 excavator",
+      "Ditch is ahead for these parts.",
+    ]
   })
 }
 
@@ -83,5 +99,49 @@ test "two sites that lack the same parts ask for them once" with scenarios, test
     province.viga.offer(1, [(4, :laborer)])
     tab = province.eva.open_tab("/")
     expect pieces(tab) == ["1 excavator and 1 operator would complete 1 crew for Bridge"]
+    lacked = "1 excavator and 1 operator"
+    expect gaps(tab) == ["Bridge", lacked, "Road", lacked, "Bridge is ahead for these parts."]
+  })
+}
+
+test "a site says who is ahead for what it lacks, on the board and on its own screen"
+    with scenarios, test_tabs {
+  play(() => {
+    province = Province()
+    _ = post_rivals(province)
+    tab = province.eva.open_tab("/")
+    expect gaps(tab) == [
+      "Slide",
+      "1 excavator and 8 laborers",
+      "Canal",
+      "Culvert",
+      "1 excavator",
+      "Slide is ahead for these parts.",
+    ]
+    tab.click("Culvert")
+    expect tab.texts(css(".site-day:first-child p"))
+      == ["Missing for a crew: 1 excavator", "Slide is ahead for these parts."]
+    expect tab.count(css(".ahead")) == 1  // On the other dates, Slide has no laborers.
+  })
+}
+
+test "a site isn't ahead once the parts that it would take are committed"
+    with scenarios, test_tabs {
+  play(() => {
+    province = Province()
+    canal = post_rivals(province)
+    for number in 1..=2 {
+      _ = province.accept(canal, 1, province.viga.parts([(4, :laborer)]), number: number)
+    }
+
+    tab = province.bato.client.open_tab("/")
+    expect pieces(tab) == [
+      "1 excavator would complete 1 crew for Culvert",
+      "1 excavator and 8 laborers would complete 1 crew for Slide",
+    ]
+    expect gaps(tab) == ["Slide", "1 excavator and 8 laborers", "Canal", "Culvert", "1 excavator"]
+    tab.click(css(".top-piece button"))
+    tab.click("Offer")
+    expect whole_crews(tab) == "3" and tab.texts(css(".crews")) == ["", "2 accepted", "1 ready"]
   })
 }

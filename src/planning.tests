@@ -212,3 +212,59 @@ test "no ask is listed twice, and one is for the first short crew" (seed: u64) {
     }
   }
 }
+
+test "the site that's ahead is the first to gain when a site's gap is offered" (seed: u64) {
+  for date in drawn_dates(seed) {
+    planned = plan(date.free, date.slots)
+    shortfalls = planned.shortfalls()
+    expect Set.of(shortfalls.keys()) == Set.of(sites_of(planned.waiting))
+    for site_id, Shortfall { slot, missing, ahead } in shortfalls {
+      expect slot.site_id == site_id and missing == planned.idle.lacks(slot.needs)
+      gained = date.after_offer(missing).ready.filter(crew => not planned.ready.has(crew))
+      expect ahead == if gained[0] == slot { none } else { some(gained[0].site_id) }
+    }
+  }
+}
+
+// The asks that the idle parts alone suggest, whether or not they'd come true.
+fn hopeful_asks(planned: Plan) -> List<Ask> {
+  var asks = List<Ask>(), seen = Set<Text>()
+  for kind in contested {
+    completes = plan(planned.idle.plus([Need { kind, count: 999 }]), planned.waiting).ready
+    if completes.is_empty() { continue }
+    asks.push(Ask {
+      missing: planned.idle.lacks(completes.flat_map(slot => slot.needs)),
+      completes,
+    })
+  }
+
+  for slot in planned.waiting {
+    missing = planned.idle.lacks(slot.needs)
+    if missing.size > 1 and not seen.has(slot.site_id) {
+      asks.push(Ask { missing, completes: [slot] })
+    }
+
+    seen.add(slot.site_id)
+  }
+
+  asks
+}
+
+test "every ask that would come true is listed, and the rest only shrink or go" (seed: u64) {
+  for date in drawn_dates(seed) {
+    planned = plan(date.free, date.slots)
+    (hopeful, listed) = (hopeful_asks(planned), planned.asks())
+    for ask in hopeful {
+      comes_true =
+        sites_of(date.after_offer(ask.missing).ready) == sites_of(planned.ready + ask.completes)
+      expect listed.has(ask) == comes_true
+    }
+
+    for ask in listed.filter(it => not hopeful.has(it)) {
+      expect ask.missing is [need]
+        and hopeful.any(
+          it => it.missing is [larger] and larger.kind == need.kind and larger.count > need.count
+        )
+    }
+  }
+}

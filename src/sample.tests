@@ -15,6 +15,8 @@ test "an admin loads the sample, once, and an engineer can't" with scenarios, te
     expect tab.texts(css(".day strong")) == ["2", "3", "5", "6", "4", "2", "1"]
     expect tab.texts(css(".top-piece p"))
       == ["1 operator would complete 1 crew for Landslide at Km 31"]
+    expect tab.texts(css(".piece strong")) == ["1 boom truck", "2 carpenters", "1 mason"]
+    expect tab.count(css(".ahead")) == 0
     expect admin.send(Server.sample.load()) fails e
       and e.message == "The sample can only be loaded before any town is added."
   })

@@ -1,6 +1,7 @@
 .crew-line { display: flex; flex-wrap: wrap; align-items: center; justify-content: space-between; gap: 0.5rem 1.5rem }
 .crew-line + .crew-line { padding-top: 0.75rem; border-top: 1px dashed var(--border) }
-.verdict { margin: 0 }
+.verdict, .ahead { margin: 0 }
+.ahead { overflow-wrap: anywhere }
 .crew-picture { display: flex; flex-wrap: wrap; gap: 0.625rem 1rem; margin: 0; padding: 0; list-style: none }
 li { margin: 0 }
 small { color: var(--muted-foreground); font-size: 0.75rem }

@@ -14,15 +14,18 @@ pub view Verdict(standing: Standing) {
   live crews = standing.crews
   live goal = if @crews.accepted + @crews.ready > 0 { "one more" } else { "a crew" }
 
-  <p class="verdict">
-    if @crews.short > 0 {
-      "Missing for {@goal}: " <strong>{kinds.describe(standing.missing)}</strong>
-    } else if @crews.ready > 0 {
-      "Nothing is missing."
-    } else {
-      "No more crews are needed."
-    }
-  </p>
+  <div class="outlook">
+    <p class="verdict">
+      if @crews.short > 0 {
+        "Missing for {@goal}: " <strong>{kinds.describe(standing.missing)}</strong>
+      } else if @crews.ready > 0 {
+        "Nothing is missing."
+      } else {
+        "No more crews are needed."
+      }
+    </p>
+    if standing.ahead is some(name) { <p class="ahead muted">"{name} is ahead for these parts."</p> }
+  </div>
 }
 
 // One line is a crew that's ready, and another is the first that isn't. `children` is any button
