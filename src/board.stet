@@ -31,7 +31,13 @@ pub data Standing {
 }
 
 // Something that's missing, and the crews that it would complete.
-pub data Piece { date: Date, missing: List<Need>, helps: List<Help> }
+pub data Piece {
+  date: Date,
+  missing: List<Need>,
+  helps: List<Help>,
+  is_next_in_line: Bool,  // It would complete the first short crew in the order of serving.
+}
+
 pub data Help { key site_id: Text, name: Text, priority: Priority, crews: Int }
 
 // Where one kind's offers go. The three numbers add up to what's offered.
@@ -164,8 +170,12 @@ fn Outlook.standing(
 }
 
 fn Outlook.pieces(self, db: State, viewer: Viewer) -> List<Piece> {
-  @plan.asks()
-    .map(ask => Piece { date: @date, missing: ask.missing, helps: helped_by(db, viewer, ask) })
+  @plan.asks().map(ask => Piece {
+    date: @date,
+    missing: ask.missing,
+    helps: helped_by(db, viewer, ask),
+    is_next_in_line: @plan.waiting.first() is some(first) and ask.completes.has(first),
+  })
 }
 
 fn helped_by(db: State, viewer: Viewer, ask: Ask) -> List<Help> {

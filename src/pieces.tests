@@ -145,3 +145,17 @@ test "a site isn't ahead once the parts that it would take are committed"
     expect whole_crews(tab) == "3" and tab.texts(css(".crews")) == ["", "2 accepted", "1 ready"]
   })
 }
+
+test "the board shows the piece for the first short crew, however low it ranks"
+    with scenarios, test_tabs {
+  play(() => {
+    province = Province()
+    _ = post(province, "Slide", [(1, :excavator), (8, :laborer)])
+    for kind in [Kind.driver, :carpenter, :mason, :plumber, :welder] {
+      _ = post(province, kind.heading(), [(1, kind)])
+    }
+
+    expect province.eva.open_tab("/").texts(css(".top-piece strong, .piece strong"))
+      == ["1 driver", "1 carpenter", "1 mason", "1 plumber", "1 excavator and 8 laborers"]
+  })
+}

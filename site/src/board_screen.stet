@@ -17,7 +17,7 @@ import ./standing { CrewBadges, CrewLines }
 import ./supply { SupplyTable }
 import ./week { WeekPicker }
 
-const max_pieces = 4
+const max_pieces = 4  // The piece that's next in line is shown too, however it ranks.
 
 view BoardScreen(edit day: Date? = none) at "/" in Shell {
   live me = await Server.account.me()
@@ -63,7 +63,7 @@ view BoardScreen(edit day: Date? = none) at "/" in Shell {
       if @shown.pieces.size > 1 {
         <h2>"What else would help"</h2>
         <ul class="list">
-          for i, piece in @shown.pieces if 0 < i < max_pieces key i {
+          for i, piece in @shown.pieces if i > 0 and (i < max_pieces or piece.is_next_in_line) key i {
             <PieceRow piece={piece}>
               if @me.town_id is not none {
                 <OfferButtons piece={piece} on.offer={@suggested = value}/>
