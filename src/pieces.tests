@@ -159,3 +159,19 @@ test "the board shows the piece for the first short crew, however low it ranks"
       == ["1 driver", "1 carpenter", "1 mason", "1 plumber", "1 excavator and 8 laborers"]
   })
 }
+
+// ## On a phone
+
+fn right_edge(tab: BrowserTab, selector: Str) -> F64 {
+  tab.bounding_boxes(css(selector)).map(box => box.x + box.width).max() else panic("nothing shows")
+}
+
+test "three Offer buttons stay inside the margin of a town's screen" with scenarios, test_tabs {
+  play(() => {
+    province = Province()
+    _ = province.post(province.digging("Bridge"))
+    tab = province.bato.client.open_tab("/towns/{province.bato.id}")
+    tab.resize(390, 800)
+    expect right_edge(tab, ".piece button") <= right_edge(tab, "main > header")
+  })
+}
