@@ -175,3 +175,26 @@ test "three Offer buttons stay inside the margin of a town's screen" with scenar
     expect right_edge(tab, ".piece button") <= right_edge(tab, "main > header")
   })
 }
+
+test "every screen that shows what's missing fits a phone, however many kinds that is"
+    with scenarios, test_tabs {
+  set_time_limit(120s)
+  play(() => {
+    province = Province()
+    needs: List<(Count, Kind)> = Kind.all[..each(1, 4, 18)].map(kind => (Count(999), kind))
+    _ = post(province, "Bridge".repeat(13), needs)
+    road = post(province, "Road", needs)
+    tab = province.bato.client.open_tab("/")
+    tab.resize(390, 800)
+    for address in ["/towns/{province.bato.id}", "/sites/{road}", "/"] {
+      tab.visit(address)
+      expect right_edge(tab, ".kind-choices button, .outlook p") <= right_edge(tab, "main > header")
+      expect not tab.overflows_horizontally(css("html"))
+    }
+
+    // Now Bridge's piece moves down the board, to a row.
+    _ = post(province, "Ditch", [(1, :laborer)], priority: :urgent)
+    tab.reload()
+    expect right_edge(tab, ".kind-choices button") <= right_edge(tab, "main > header")
+  })
+}
