@@ -40,7 +40,7 @@ main { overflow-wrap: break-word }
 .pair { grid-template-columns: repeat(auto-fit, minmax(min(11rem, 100%), 1fr)) }
 .count-row > span { flex: 1 }
 .count-row > input { flex: none; width: 5rem }
-.kind-choices { --gap: 0.375rem }
+.kind-choices { --gap: 0.375rem; flex-wrap: wrap }
 .phone, .work-progress { white-space: nowrap }
 .work-progress progress { width: 5rem }
 .work { white-space: pre-line }
@@ -66,7 +66,7 @@ main { overflow-wrap: break-word }
 
 .with-aside { display: grid; grid-template-columns: minmax(0, 1fr); gap: 2rem; padding-top: 0.75rem; align-items: start }
 @media screen and (min-width: 62rem) { .with-aside { grid-template-columns: minmax(0, 1fr) 23rem } }
-.card h3 { margin: 0 }
+.card h3 { margin: 0; overflow-wrap: anywhere }
 .card h3 a { color: inherit; text-decoration: none }
 .card h3 a:hover { text-decoration: underline }
 .site-day { column-gap: 0.5rem }

@@ -13,7 +13,7 @@
 
 .top-piece > div { flex: 1 1 14rem }
 .top-piece h2 { margin: 0; color: inherit; font-size: 0.75rem; letter-spacing: 0.08em; text-transform: uppercase }
-.top-piece p { margin: 0 }
+.top-piece p { margin: 0; overflow-wrap: anywhere }
 .top-piece strong { display: block; font-size: 1.75rem; font-weight: 750; line-height: 1.25 }
 .top-piece :global(button) { border-color: transparent; background: var(--on-signal); color: white }
 .top-icon { padding: 0.875rem; border: 2px dashed; border-radius: var(--radius); line-height: 0 }
