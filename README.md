@@ -8,7 +8,7 @@ Sites are served in order: by priority, then by turns, oldest first. Because of 
 
 Open http://127.0.0.1:8081 and sign in. Then load the sample province, or add your towns and invite their coordinators and your engineers. `stet run` prints the mail that it would send. Anyone can also join, and sees nothing until an admin lets them in. Admins can demote or disable each other.
 
-It needs Node 22.15 or later. Check a change with `stet prove --thorough` and `stet test --thorough --scripts`, which needs Python 3 too. NOTES.md has the rules and the open questions.
+It needs Node 22.15 or later. Check a change with `stet prove --thorough` and `stet test --thorough --scripts`, which needs Python 3 and Chromium too. NOTES.md has the rules and the open questions.
 
 ## What's proved and what's tested
 Proved for every mutation, in src/rules.stet:
@@ -20,12 +20,18 @@ Proved of one function each:
 - A crew's parts pass `check_whole` exactly when they add up to what it needs.
 - The arithmetic of a withdrawal allows whatever is uncommitted, and nothing more.
 - In a date's plan, each machine or person is in one ready crew or else idle, and no crew waits while all its parts are idle. The order in which sites are served is only tested, and so is gathering the offers and sites.
-- What a crew is said to lack is just the gap between its needs and the idle parts. The ranking of missing pieces, and the size of one that completes several crews, are only tested.
+- What a crew is said to lack is just the gap between its needs and the idle parts.
 - `access.phone` gives a number only to its owner, an engineer or an admin. The compiler checks that just one other function reads numbers. That it gives the number of whoever accepted a crew is only tested.
+
+Proved of a date's plan, in src/promises.stet, given that all of one site's crews need the same parts:
+- If just a listed piece is offered, each site gains exactly the ready crews that the piece promised it, and no other site's count changes.
+- With one unit fewer of that piece, those crews couldn't all be made beside the ready ones.
+
+Which pieces are listed is only tested, on many drawn dates: that one is for the first short crew, that none is listed twice, and that none which would come true is left out. So are their ranking, which site is named as ahead, and the code that feeds the plan and shows its pieces.
 
 Checked on every change, and not proved: a saved crew has all its parts on its one date, or has freed them all; a new crew is one that its site wants; and nobody sets another's phone number.
 
-Only tested: who may read what, accounts, and all of the page. The tests include races, stale screens, lost replies, restarts and midnight. test/large_province.py runs the built server with 50 towns and 500 sites.
+Only tested: who may read what, accounts, and all of the page. The tests include races, stale screens, lost replies, restarts, midnight and a phone's margins. test/large_province.py runs the built server with 50 towns and 500 sites, and again with 500 sites that each lack something different.
 
 ## The code
 - src/state.stet has the saved data, src/rules.stet its rules, and src/access.stet who may see and do what.

@@ -1,5 +1,7 @@
 // How many whole crews one date's offers would make, and what's missing for more. Nothing here
 // reads the store or commits anything.
+part promises
+
 import ../share/kinds { Kind, Need, Recipe, max_count }
 import ../share/site_details { Priority }
 import ./tally { Tally, needed }
@@ -8,10 +10,16 @@ import ./tally { Tally, needed }
 pub data Slot { site_id: Text, priority: Priority, number: Int, needs: Recipe }
 
 // A crew's place in the order of serving. `left` is what the ready crews before it haven't taken.
-pub data Turn { slot: Slot, left: Tally, is_ready: Bool }
+data Turn { slot: Slot, left: Tally, is_ready: Bool }
 
 // `idle` is what's left once the ready crews have their parts.
-pub data Plan { ready: List<Slot>, waiting: List<Slot>, idle: Tally, turns: List<Turn> }
+pub type Plan {
+  pub readonly ready: List<Slot>,
+  pub readonly waiting: List<Slot>,
+  pub readonly idle: Tally,
+  turns: List<Turn>,
+}
+  claim is_served_in_order(@turns, @idle)
 
 // If just `missing` were offered, these crews would be ready too, and no other crew would change.
 pub data Ask { missing: List<Need>, completes: List<Slot> }
@@ -35,8 +43,25 @@ fn fill(free: Tally, queue: [Slot]) -> Plan {
   claim result.ready.size + result.waiting.size == queue.size
   claim every slot in result.waiting { not result.idle.covers(slot.needs) }
 
+  claim every kind: Kind { result.free(kind) == free.count(kind) }
+  claim result.turns.size == queue.size
+  claim every i in 0..queue.size { result.turns[i].slot == queue[i] }
+  claim every site_id: Text {
+    crews_at(result.ready, site_id) == ready_at(result.turns, site_id)
+  }
+
   var ready = List<Slot>(), waiting = List<Slot>(), idle = copy free, turns = List<Turn>()
-  for slot in queue {
+  for done, slot in queue {
+    invariant turns.size == done and every i in 0..done { turns[i].slot == queue[i] }
+    invariant is_served_in_order(turns, idle)
+    invariant every kind: Kind { taken(turns, kind) + idle.count(kind) == free.count(kind) }
+    invariant every site_id: Text { crews_at(ready, site_id) == ready_at(turns, site_id) }
+
+    invariant every short in waiting {
+      any kind: Kind { needed(short.needs, kind) > idle.count(kind) }
+    }
+
+    spec earlier = turns
     is_ready = idle.covers(slot.needs)
     turns.push(Turn { slot, left: idle, is_ready })
     if is_ready {
@@ -45,6 +70,8 @@ fn fill(free: Tally, queue: [Slot]) -> Plan {
     } else {
       waiting.push(slot)
     }
+
+    proof serve_next(earlier, turns[done], idle)
   }
 
   Plan { ready, waiting, idle, turns }
@@ -55,6 +82,10 @@ spec fn used(crews: [Slot], kind: Kind) -> Int { crews.sum(slot => needed(slot.n
 // The ask that matters most comes first. Each is counted by itself, so two of them may rely on the
 // same idle parts.
 pub fn Plan.asks(self) -> List<Ask> {
+  claim if @has_one_recipe_per_site() {
+    every ask in result { @would_keep(ask) }
+  }
+
   asks = Kind.all.filter_map(kind => @ask_for(kind)) + @asks_for_several_kinds()
   asks.sorted_by(ask => (-ask.crews(:urgent), -ask.crews(:high), -ask.crews(:routine), ask.units()))
 }
@@ -63,10 +94,17 @@ pub fn Plan.asks(self) -> List<Ask> {
 // take the offer, along with parts that later crews are counting on. So the ask stays too small for
 // any such crew, and within what one town can offer.
 fn Plan.ask_for(self, kind: Kind) -> Ask? {
+  claim if result is some(ask) { @would_keep(ask) }
+
   var completes = List<Slot>(), promised = Tally(), count = 0, limit = max_count
-  for turn in @turns {
+  for done, turn in @turns {
+    invariant limit <= max_count and @would_all_add(kind, count, limit, completes, done)
+    invariant every other: Kind { promised.count(other) == used(completes, other) }
+
+    proof next_turn_for_kind(self, kind, count, limit, completes, done)
     if turn.is_ready { continue }
     wanted = promised.plus(turn.slot.needs)
+    prove every other: Kind { wanted.count(other) == used(completes + [turn.slot], other) }
     if @idle.lacks_only(kind, wanted) is some(enough) and enough <= limit {
       completes.push(turn.slot)
       (promised, count) = (wanted, enough)
@@ -81,6 +119,10 @@ fn Plan.ask_for(self, kind: Kind) -> Ask? {
 
 // A site that lacks several kinds asks for all that its next crew needs, unless another is ahead.
 fn Plan.asks_for_several_kinds(self) -> List<Ask> {
+  claim if @has_one_recipe_per_site() {
+    every ask in result { @would_keep(ask) }
+  }
+
   @shortfalls()
     .values()
     .filter(it => it.missing.size > 1 and it.ahead is none)
@@ -94,12 +136,40 @@ data Rival { site_id: Text, gap: Tally }
 // By site id, for each site that has a short crew. Only a site's first such crew can be ahead of
 // another, since its later ones need the same parts and have no more left to them.
 pub fn Plan.shortfalls(self) -> Map<Text, Shortfall> {
+  claim if @has_one_recipe_per_site() {
+    every _, shortfall in result { @is_right(shortfall) }
+  }
+
   var shortfalls = Map<Text, Shortfall>(), rivals = List<Rival>()
-  for Turn { slot, left, is_ready } in @turns {
+  for done, Turn { slot, left, is_ready } in @turns {
+    invariant every site_id, _ in shortfalls {
+      any i in 0..done { not @turns[i].is_ready and @turns[i].slot.site_id == site_id }
+    }
+
+    invariant if @has_one_recipe_per_site() {
+      every i in 0..done { @turns[i].is_ready or stands_for(rivals, @turns[i]) }
+    }
+
+    invariant if @has_one_recipe_per_site() {
+      every _, shortfall in shortfalls { @is_right(shortfall) }
+    }
+
+    prove every i in 0..done {
+      if @turns[i].slot.needs == slot.needs and stands_for(rivals, @turns[i]) {
+        stands_for(rivals, @turns[done])
+      }
+    } by {
+      later_crew(self, rivals, i, done)
+    }
+
     if is_ready or shortfalls.has(slot.site_id) { continue }
     missing = @idle.lacks(slot.needs)
     offer = Tally().plus(missing)
     ahead = rivals.first_where(rival => offer.includes(rival.gap))?.site_id
+    prove if @has_one_recipe_per_site() and ahead is none { @is_exact(missing, [slot]) } by {
+      one_crew(self, rivals, done, missing)
+    }
+
     shortfalls[slot.site_id] = Shortfall { slot, missing, ahead }
     rivals.push(Rival { site_id: slot.site_id, gap: Tally().plus(left.lacks(slot.needs)) })
   }

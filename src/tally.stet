@@ -33,17 +33,24 @@ pub fn Tally.without(self, needs: [Need]) -> Tally {
 }
 
 pub fn Tally.plus(self, more: [Need]) -> Tally {
+  claim every kind: Kind { result.count(kind) == @count(kind) + needed(more, kind) }
+
   var total = copy self
   for need in more { total.add(need.kind, need.count) }
   total
 }
 
 pub fn Tally.includes(self, other: Tally) -> Bool {
+  claim result == (every kind: Kind { other.count(kind) <= @count(kind) })
+
   Kind.all.all(kind => other.count(kind) <= @count(kind))
 }
 
 // How many of `kind` would have to be added to reach `wanted`, or none if another kind is short.
 pub fn Tally.lacks_only(self, kind: Kind, wanted: Tally) -> Int? {
+  claim (result is none) == (any other: Kind { other != kind and wanted.count(other) > @count(other) })
+  claim if result is some(count) { count == max(0, wanted.count(kind) - @count(kind)) }
+
   if Kind.all.any(other => other != kind and wanted.count(other) > @count(other)) { return none }
   max(0, wanted.count(kind) - @count(kind))
 }

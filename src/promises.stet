@@ -1,0 +1,376 @@
+// The proof that offering an ask gives the crews that it promised. It follows a fresh count turn by
+// turn, and shows that it differs from the old one by the promised crews alone.
+part of planning
+
+pub proof fn promises_are_kept(free: Tally, slots: [Slot], ask: Ask) {
+  require every a in slots {
+    every b in slots { a.site_id != b.site_id or a.needs == b.needs }
+  }
+
+  require plan(free, slots) returns _ and free.plus(ask.missing) returns _
+  require plan(free.plus(ask.missing), slots) returns _
+
+  spec before = plan(free, slots)
+  spec after = plan(free.plus(ask.missing), slots)
+
+  require before.asks() returns _ and before.asks().has(ask)
+
+  // Each site gains just the crews that it was promised, so none loses any.
+  claim every site_id: Text {
+    crews_at(after.ready, site_id)
+      == crews_at(before.ready, site_id) + crews_at(ask.completes, site_id)
+  }
+
+  // With one unit fewer, those crews couldn't all be made beside the ready ones.
+  claim every kind: Kind {
+    needed(ask.missing, kind)
+      == max(0, used(before.ready, kind) + used(ask.completes, kind) - free.count(kind))
+  }
+
+  prove every i in 0..before.turns.size { slots.has(before.turns[i].slot) }
+  prove before.has_one_recipe_per_site()
+  prove before.would_keep(ask)
+  prove is_recount(before, after, ask.missing)
+  prove differs_by(before, after, ask.completes, before.turns.size)
+}
+
+spec fn crews_at(crews: [Slot], site_id: Text) -> Int {
+  crews.count(slot => slot.site_id == site_id)
+}
+
+spec fn ready_at(turns: [Turn], site_id: Text) -> Int {
+  turns.count(turn => turn.is_ready and turn.slot.site_id == site_id)
+}
+
+spec fn taken(turns: [Turn], kind: Kind) -> Int {
+  turns.sum(turn => if turn.is_ready { needed(turn.slot.needs, kind) } else { 0 })
+}
+
+spec fn Plan.free(self, kind: Kind) -> Int { taken(@turns, kind) + @idle.count(kind) }
+
+spec fn is_served_in_order(turns: [Turn], idle: Tally) -> Bool {
+  every i in 0..turns.size {
+    turns[i].is_ready == turns[i].left.covers(turns[i].slot.needs) and every kind: Kind {
+      turns[i].left.count(kind) == idle.count(kind) + taken(turns[i..], kind)
+    }
+  }
+}
+
+spec fn Plan.has_one_recipe_per_site(self) -> Bool {
+  every a in @turns {
+    every b in @turns {
+      a.slot.site_id != b.slot.site_id or a.slot.needs == b.slot.needs
+    }
+  }
+}
+
+// `after` serves the same crews in the same order, with `offer` added.
+spec fn is_recount(before: Plan, after: Plan, offer: [Need]) -> Bool {
+  after.turns.size == before.turns.size
+    and (every i in 0..before.turns.size { after.turns[i].slot == before.turns[i].slot })
+    and (every kind: Kind { after.free(kind) == before.free(kind) + needed(offer, kind) })
+}
+
+spec fn differs_by(before: Plan, after: Plan, crews: [Slot], done: Int) -> Bool {
+  (every kind: Kind {
+    taken(after.turns[..done], kind) == taken(before.turns[..done], kind) + used(crews, kind)
+  })
+    and (every site_id: Text {
+      ready_at(after.turns[..done], site_id)
+        == ready_at(before.turns[..done], site_id) + crews_at(crews, site_id)
+    })
+}
+
+// Through the first `done` turns, the offer adds these crews and changes no other.
+spec fn Plan.adds_just(self, offer: [Need], crews: [Slot], done: Int) -> Bool {
+  opaque
+  every after: Plan {
+    if is_recount(self, after, offer) { differs_by(self, after, crews, done) }
+  }
+}
+
+spec fn Plan.is_exact(self, offer: [Need], crews: [Slot]) -> Bool {
+  @adds_just(offer, crews, @turns.size) and every kind: Kind {
+    needed(offer, kind) == max(0, used(crews, kind) - @idle.count(kind))
+  }
+}
+
+spec fn Plan.would_keep(self, ask: Ask) -> Bool { @is_exact(ask.missing, ask.completes) }
+
+spec fn Plan.is_right(self, shortfall: Shortfall) -> Bool {
+  shortfall.ahead is not none or @is_exact(shortfall.missing, [shortfall.slot])
+}
+
+spec fn is_only(offer: [Need], kind: Kind, least: Int, most: Int) -> Bool {
+  least <= needed(offer, kind) <= most
+    and every other: Kind { other == kind or needed(offer, other) == 0 }
+}
+
+spec fn is_enough(stock: Tally, offer: [Need], crews: [Slot]) -> Bool {
+  every kind: Kind { used(crews, kind) <= stock.count(kind) + needed(offer, kind) }
+}
+
+// Some rival lacks no more than this crew does at its turn.
+spec fn stands_for(rivals: [Rival], turn: Turn) -> Bool {
+  any rival in rivals {
+    every kind: Kind {
+      rival.gap.count(kind) <= max(0, needed(turn.slot.needs, kind) - turn.left.count(kind))
+    }
+  }
+}
+
+proof fn serve_next(turns: [Turn], turn: Turn, idle: Tally) {
+  require is_served_in_order(turns, turn.left)
+    and turn.is_ready == turn.left.covers(turn.slot.needs)
+  require every kind: Kind {
+    turn.left.count(kind) == idle.count(kind) + taken([turn], kind)
+  }
+
+  claim is_served_in_order(turns + [turn], idle)
+
+  prove every i in 0..=turns.size { (turns + [turn])[i..] == turns[i..] + [turn] }
+}
+
+proof fn at_turn(planned: Plan, done: Int) {
+  require 0 <= done < planned.turns.size
+
+  spec turn = planned.turns[done]
+  claim turn.is_ready
+    == (every kind: Kind { needed(turn.slot.needs, kind) <= turn.left.count(kind) })
+  claim every kind: Kind {
+    turn.left.count(kind) == planned.free(kind) - taken(planned.turns[..done], kind)
+  }
+
+  claim every kind: Kind {
+    turn.left.count(kind) >= planned.idle.count(kind) + taken([turn], kind)
+  }
+}
+
+proof fn recount_step(before: Plan, after: Plan, offer: [Need], crews: [Slot], done: Int) {
+  require 0 <= done < before.turns.size
+  require is_recount(before, after, offer) and differs_by(before, after, crews, done)
+
+  spec turn = before.turns[done]
+  claim if stays(before, offer, crews, turn) { differs_by(before, after, crews, done + 1) }
+  claim if joins(before, offer, crews, turn) {
+    differs_by(before, after, crews + [turn.slot], done + 1)
+  }
+
+  at_turn(before, done)
+  at_turn(after, done)
+  prove after.turns[done].slot == turn.slot
+  prove every kind: Kind {
+    after.turns[done].left.count(kind)
+      == turn.left.count(kind) + needed(offer, kind) - used(crews, kind)
+  }
+
+  prove every kind: Kind {
+    used(crews + [turn.slot], kind) == used(crews, kind) + needed(turn.slot.needs, kind)
+  }
+
+  prove if stays(before, offer, crews, turn) { after.turns[done].is_ready == turn.is_ready }
+  prove if joins(before, offer, crews, turn) { after.turns[done].is_ready }
+}
+
+spec fn stays(before: Plan, offer: [Need], crews: [Slot], turn: Turn) -> Bool {
+  if turn.is_ready {
+    is_enough(before.idle, offer, crews)
+  } else {
+    not is_enough(turn.left, offer, crews + [turn.slot])
+  }
+}
+
+spec fn joins(before: Plan, offer: [Need], crews: [Slot], turn: Turn) -> Bool {
+  not turn.is_ready and is_enough(before.idle, offer, crews + [turn.slot])
+}
+
+proof fn step(before: Plan, offer: [Need], crews: [Slot], done: Int) {
+  require 0 <= done < before.turns.size and before.adds_just(offer, crews, done)
+
+  spec turn = before.turns[done]
+  claim if stays(before, offer, crews, turn) { before.adds_just(offer, crews, done + 1) }
+  claim if joins(before, offer, crews, turn) {
+    before.adds_just(offer, crews + [turn.slot], done + 1)
+  }
+
+  prove every after: Plan {
+    if is_recount(before, after, offer) {
+      (if stays(before, offer, crews, turn) { differs_by(before, after, crews, done + 1) })
+        and (if joins(before, offer, crews, turn) {
+          differs_by(before, after, crews + [turn.slot], done + 1)
+        })
+    }
+  } by {
+    recount_step(before, after, offer, crews, done)
+  }
+}
+
+proof fn steps(before: Plan, offer: [Need], crews: [Slot], from: Int, to: Int) {
+  require 0 <= from <= to <= before.turns.size and before.adds_just(offer, crews, from)
+  require every i in from..to { stays(before, offer, crews, before.turns[i]) }
+  claim before.adds_just(offer, crews, to)
+
+  if from < to {
+    steps(before, offer, crews, from, to - 1)
+    step(before, offer, crews, to - 1)
+  }
+}
+
+// The crews lack just `least` of this kind, and any offer of it up to `most` would add just them.
+spec fn Plan.would_all_add(
+  self,
+  kind: Kind,
+  least: Int,
+  most: Int,
+  crews: [Slot],
+  done: Int,
+) -> Bool {
+  opaque
+  least <= most
+    and least == gap(@idle, crews, kind)
+    and has_other_kinds(@idle, crews, kind)
+    and every offer: List<Need> {
+      if is_only(offer, kind, least, most) { @adds_just(offer, crews, done) }
+    }
+}
+
+spec fn gap(stock: Tally, crews: [Slot], kind: Kind) -> Int {
+  max(0, used(crews, kind) - stock.count(kind))
+}
+
+spec fn has_other_kinds(stock: Tally, crews: [Slot], kind: Kind) -> Bool {
+  every other: Kind { other == kind or used(crews, other) <= stock.count(other) }
+}
+
+proof fn pass_over(
+  planned: Plan,
+  kind: Kind,
+  least: Int,
+  most: Int,
+  new_most: Int,
+  crews: [Slot],
+  done: Int,
+) {
+  require 0 <= done < planned.turns.size and planned.would_all_add(kind, least, most, crews, done)
+
+  spec turn = planned.turns[done]
+
+  require least <= new_most <= most
+  require turn.is_ready
+    or not has_other_kinds(turn.left, crews + [turn.slot], kind)
+    or new_most < gap(turn.left, crews + [turn.slot], kind)
+
+  claim planned.would_all_add(kind, least, new_most, crews, done + 1)
+
+  prove every offer: List<Need> {
+    if is_only(offer, kind, least, new_most) { planned.adds_just(offer, crews, done + 1) }
+  } by {
+    prove is_only(offer, kind, least, most)
+    prove stays(planned, offer, crews, turn)
+    step(planned, offer, crews, done)
+  }
+}
+
+proof fn take_in(planned: Plan, kind: Kind, least: Int, most: Int, crews: [Slot], done: Int) {
+  require 0 <= done < planned.turns.size and planned.would_all_add(kind, least, most, crews, done)
+
+  spec turn = planned.turns[done]
+  spec enough = gap(planned.idle, crews + [turn.slot], kind)
+
+  require not turn.is_ready
+    and has_other_kinds(planned.idle, crews + [turn.slot], kind)
+    and enough <= most
+
+  claim planned.would_all_add(kind, enough, most, crews + [turn.slot], done + 1)
+
+  prove least <= enough
+  prove every offer: List<Need> {
+    if is_only(offer, kind, enough, most) {
+      planned.adds_just(offer, crews + [turn.slot], done + 1)
+    }
+  } by {
+    prove is_only(offer, kind, least, most)
+    prove joins(planned, offer, crews, turn)
+    step(planned, offer, crews, done)
+  }
+}
+
+// Each claim is for one way through the loop in `ask_for`.
+proof fn next_turn_for_kind(
+  planned: Plan,
+  kind: Kind,
+  least: Int,
+  most: Int,
+  crews: [Slot],
+  done: Int,
+) {
+  require 0 <= done < planned.turns.size and planned.would_all_add(kind, least, most, crews, done)
+
+  spec turn = planned.turns[done]
+  spec wanted = crews + [turn.slot]
+  spec enough = gap(planned.idle, wanted, kind)
+  spec safe = min(most, gap(turn.left, wanted, kind) - 1)
+  spec is_rival = not turn.is_ready and has_other_kinds(turn.left, wanted, kind)
+  spec fits = not turn.is_ready and has_other_kinds(planned.idle, wanted, kind) and enough <= most
+  claim if fits { planned.would_all_add(kind, enough, most, wanted, done + 1) }
+  claim if is_rival { planned.would_all_add(kind, least, safe, crews, done + 1) }
+  claim if not is_rival { planned.would_all_add(kind, least, most, crews, done + 1) }
+
+  if fits { take_in(planned, kind, least, most, crews, done) }
+  if is_rival {
+    at_turn(planned, done)
+    prove every other: Kind {
+      used(crews, other) >= 0
+        and used(wanted, other) == used(crews, other) + needed(turn.slot.needs, other)
+    }
+
+    prove needed(turn.slot.needs, kind) > turn.left.count(kind)
+    pass_over(planned, kind, least, most, safe, crews, done)
+  } else {
+    pass_over(planned, kind, least, most, most, crews, done)
+  }
+}
+
+proof fn later_crew(planned: Plan, rivals: [Rival], first: Int, later: Int) {
+  require 0 <= first < later < planned.turns.size
+  require planned.turns[first].slot.needs == planned.turns[later].slot.needs
+  require stands_for(rivals, planned.turns[first])
+  claim stands_for(rivals, planned.turns[later])
+
+  prove planned.turns[first..] == planned.turns[first..later] + planned.turns[later..]
+  prove every kind: Kind {
+    planned.turns[later].left.count(kind) <= planned.turns[first].left.count(kind)
+  }
+}
+
+proof fn one_crew(planned: Plan, rivals: [Rival], at: Int, offer: [Need]) {
+  require 0 <= at < planned.turns.size and not planned.turns[at].is_ready
+
+  spec slot = planned.turns[at].slot
+
+  require every kind: Kind {
+    needed(offer, kind) == max(0, needed(slot.needs, kind) - planned.idle.count(kind))
+  }
+
+  require every i in 0..at {
+    planned.turns[i].is_ready or stands_for(rivals, planned.turns[i])
+  }
+
+  require every rival in rivals {
+    any kind: Kind { rival.gap.count(kind) > needed(offer, kind) }
+  }
+
+  claim planned.is_exact(offer, [slot])
+
+  prove planned.adds_just(offer, [], 0)
+  prove every i in 0..at { stays(planned, offer, [], planned.turns[i]) }
+  steps(planned, offer, [], 0, at)
+  step(planned, offer, [], at)
+  prove every i in at + 1..planned.turns.size {
+    stays(planned, offer, [slot], planned.turns[i])
+  } by {
+    at_turn(planned, i)
+  }
+
+  steps(planned, offer, [slot], at + 1, planned.turns.size)
+}
