@@ -43,6 +43,7 @@ fn fill(free: Tally, queue: [Slot]) -> Plan {
   claim result.ready.size + result.waiting.size == queue.size
   claim every slot in result.waiting { not result.idle.covers(slot.needs) }
 
+  // The turns record this queue and these offers, and agree with `ready`.
   claim every kind: Kind { result.free(kind) == free.count(kind) }
   claim result.turns.size == queue.size
   claim every i in 0..queue.size { result.turns[i].slot == queue[i] }
@@ -129,8 +130,7 @@ fn Plan.asks_for_several_kinds(self) -> List<Ask> {
     .map(it => Ask { missing: it.missing, completes: [it.slot] })
 }
 
-// A waiting crew, and what it lacks at its own turn. Any offer that includes that would complete
-// it.
+// A waiting crew, and what it lacks at its own turn. An offer that includes that completes it.
 data Rival { site_id: Text, gap: Tally }
 
 // By site id, for each site that has a short crew. Only a site's first such crew can be ahead of
@@ -148,10 +148,6 @@ pub fn Plan.shortfalls(self) -> Map<Text, Shortfall> {
 
     invariant if @has_one_recipe_per_site() {
       every i in 0..done { @turns[i].is_ready or stands_for(rivals, @turns[i]) }
-    }
-
-    invariant if @has_one_recipe_per_site() {
-      every _, shortfall in shortfalls { @is_right(shortfall) }
     }
 
     prove every i in 0..done {

@@ -2,6 +2,7 @@
 // turn, and shows that it differs from the old one by the promised crews alone.
 part of planning
 
+// For any listed ask, this compares the plans before and after it's offered.
 pub proof fn promises_are_kept(free: Tally, slots: [Slot], ask: Ask) {
   require every a in slots {
     every b in slots { a.site_id != b.site_id or a.needs == b.needs }
@@ -27,12 +28,12 @@ pub proof fn promises_are_kept(free: Tally, slots: [Slot], ask: Ask) {
       == max(0, used(before.ready, kind) + used(ask.completes, kind) - free.count(kind))
   }
 
-  prove every i in 0..before.turns.size { slots.has(before.turns[i].slot) }
-  prove before.has_one_recipe_per_site()
   prove before.would_keep(ask)
   prove is_recount(before, after, ask.missing)
   prove differs_by(before, after, ask.completes, before.turns.size)
 }
+
+// ## What the claims mean
 
 spec fn crews_at(crews: [Slot], site_id: Text) -> Int {
   crews.count(slot => slot.site_id == site_id)
@@ -48,6 +49,7 @@ spec fn taken(turns: [Turn], kind: Kind) -> Int {
 
 spec fn Plan.free(self, kind: Kind) -> Int { taken(@turns, kind) + @idle.count(kind) }
 
+// At each turn, what's left is idle or goes to that crew or a later one, and decides if it's ready.
 spec fn is_served_in_order(turns: [Turn], idle: Tally) -> Bool {
   every i in 0..turns.size {
     turns[i].is_ready == turns[i].left.covers(turns[i].slot.needs) and every kind: Kind {
@@ -89,6 +91,7 @@ spec fn Plan.adds_just(self, offer: [Need], crews: [Slot], done: Int) -> Bool {
   }
 }
 
+// The offer adds just these crews, and is just what they lack.
 spec fn Plan.is_exact(self, offer: [Need], crews: [Slot]) -> Bool {
   @adds_just(offer, crews, @turns.size) and every kind: Kind {
     needed(offer, kind) == max(0, used(crews, kind) - @idle.count(kind))
@@ -97,6 +100,7 @@ spec fn Plan.is_exact(self, offer: [Need], crews: [Slot]) -> Bool {
 
 spec fn Plan.would_keep(self, ask: Ask) -> Bool { @is_exact(ask.missing, ask.completes) }
 
+// If no site is ahead, offering what's missing completes this crew. It doesn't say who is ahead.
 spec fn Plan.is_right(self, shortfall: Shortfall) -> Bool {
   shortfall.ahead is not none or @is_exact(shortfall.missing, [shortfall.slot])
 }
@@ -119,6 +123,8 @@ spec fn stands_for(rivals: [Rival], turn: Turn) -> Bool {
   }
 }
 
+// ## One turn at a time
+
 proof fn serve_next(turns: [Turn], turn: Turn, idle: Tally) {
   require is_served_in_order(turns, turn.left)
     and turn.is_ready == turn.left.covers(turn.slot.needs)
@@ -127,8 +133,6 @@ proof fn serve_next(turns: [Turn], turn: Turn, idle: Tally) {
   }
 
   claim is_served_in_order(turns + [turn], idle)
-
-  prove every i in 0..=turns.size { (turns + [turn])[i..] == turns[i..] + [turn] }
 }
 
 proof fn at_turn(planned: Plan, done: Int) {
@@ -172,6 +176,7 @@ proof fn recount_step(before: Plan, after: Plan, offer: [Need], crews: [Slot], d
   prove if joins(before, offer, crews, turn) { after.turns[done].is_ready }
 }
 
+// With the offer made and `crews` added, this crew is still ready, or still short.
 spec fn stays(before: Plan, offer: [Need], crews: [Slot], turn: Turn) -> Bool {
   if turn.is_ready {
     is_enough(before.idle, offer, crews)
@@ -180,6 +185,7 @@ spec fn stays(before: Plan, offer: [Need], crews: [Slot], turn: Turn) -> Bool {
   }
 }
 
+// This short crew can be added too, without any ready crew's parts.
 spec fn joins(before: Plan, offer: [Need], crews: [Slot], turn: Turn) -> Bool {
   not turn.is_ready and is_enough(before.idle, offer, crews + [turn.slot])
 }
@@ -215,6 +221,8 @@ proof fn steps(before: Plan, offer: [Need], crews: [Slot], from: Int, to: Int) {
     step(before, offer, crews, to - 1)
   }
 }
+
+// ## An ask for one kind
 
 // The crews lack just `least` of this kind, and any offer of it up to `most` would add just them.
 spec fn Plan.would_all_add(
@@ -265,8 +273,6 @@ proof fn pass_over(
   prove every offer: List<Need> {
     if is_only(offer, kind, least, new_most) { planned.adds_just(offer, crews, done + 1) }
   } by {
-    prove is_only(offer, kind, least, most)
-    prove stays(planned, offer, crews, turn)
     step(planned, offer, crews, done)
   }
 }
@@ -324,12 +330,13 @@ proof fn next_turn_for_kind(
         and used(wanted, other) == used(crews, other) + needed(turn.slot.needs, other)
     }
 
-    prove needed(turn.slot.needs, kind) > turn.left.count(kind)
     pass_over(planned, kind, least, most, safe, crews, done)
   } else {
     pass_over(planned, kind, least, most, most, crews, done)
   }
 }
+
+// ## An ask for one crew
 
 proof fn later_crew(planned: Plan, rivals: [Rival], first: Int, later: Int) {
   require 0 <= first < later < planned.turns.size
@@ -364,7 +371,7 @@ proof fn one_crew(planned: Plan, rivals: [Rival], at: Int, offer: [Need]) {
 
   prove planned.adds_just(offer, [], 0)
   prove every i in 0..at { stays(planned, offer, [], planned.turns[i]) }
-  steps(planned, offer, [], 0, at)
+  steps(planned, offer, [], 0, at)  // Nothing changes before its turn, since no rival is served.
   step(planned, offer, [], at)
   prove every i in at + 1..planned.turns.size {
     stays(planned, offer, [slot], planned.turns[i])

@@ -48,7 +48,8 @@ pub fn Tally.includes(self, other: Tally) -> Bool {
 
 // How many of `kind` would have to be added to reach `wanted`, or none if another kind is short.
 pub fn Tally.lacks_only(self, kind: Kind, wanted: Tally) -> Int? {
-  claim (result is none) == (any other: Kind { other != kind and wanted.count(other) > @count(other) })
+  claim (result is none)
+    == (any other: Kind { other != kind and wanted.count(other) > @count(other) })
   claim if result is some(count) { count == max(0, wanted.count(kind) - @count(kind)) }
 
   if Kind.all.any(other => other != kind and wanted.count(other) > @count(other)) { return none }

@@ -63,7 +63,9 @@ view BoardScreen(edit day: Date? = none) at "/" in Shell {
       if @shown.pieces.size > 1 {
         <h2>"What else would help"</h2>
         <ul class="list">
-          for i, piece in @shown.pieces if i > 0 and (i < max_pieces or piece.is_next_in_line) key i {
+          for i, piece in @shown.pieces
+              if i > 0 and (i < max_pieces or piece.is_next_in_line)
+              key i {
             <PieceRow piece={piece}>
               if @me.town_id is not none {
                 <OfferButtons piece={piece} on.offer={@suggested = value}/>

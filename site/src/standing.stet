@@ -24,7 +24,9 @@ pub view Verdict(standing: Standing) {
         "No more crews are needed."
       }
     </p>
-    if standing.ahead is some(name) { <p class="ahead muted">"{name} is ahead for these parts."</p> }
+    if standing.ahead is some(name) {
+      <p class="ahead muted">"{name} is ahead for these parts."</p>
+    }
   </div>
 }
 
