@@ -8,10 +8,10 @@ Crews and offers:
 1. A crew is accepted only if every part of it is free on the same date. All its parts are committed together, or none is.
 2. No machine or person is committed twice: a town's crews never take more than it offered for that date.
 3. A town can withdraw only what is still uncommitted.
-4. Calling off a crew frees all of its parts together.
+4. A crew changes only by being called off, which frees all of its parts together and can't be undone.
 5. The board never counts one machine or person in two crews, and what it calls missing is just enough for one more.
 6. A crew is accepted only for an open site that still wants one on that date.
-7. Offers and crews can't be changed once their date has passed.
+7. Offers, crews and their parts can't be changed once their date has passed.
 
 Missing pieces:
 

@@ -47,6 +47,14 @@ export mutation accept(
       key.0 == date.day_number() or db.offers.row(key) == (old db).offers.row(key)
     }
 
+    invariant every key: (Text, Int) {
+      if key.0 == id and 0 <= key.1 < position {
+        (old db).commitments.row(key) is none and db.commitments.row(key)?.lot.date == date
+      } else {
+        db.commitments.row(key) == (old db).commitments.row(key)
+      }
+    }
+
     commit(
       edit db,
       (id, position),

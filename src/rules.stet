@@ -49,8 +49,32 @@ pub State is saved_state.Stored {
     )
       and crews.all_old_rows(before.crews, crew => crew.date >= today)
       and crews.all_new_values(before.crews, crew => crew.date, date => date >= today)
+      and commitments.all_old_rows(before.commitments, part => part.lot.date >= today)
+      and commitments.all_new_values(
+        before.commitments,
+        part => part.lot.date,
+        date => date >= today,
+      )
     kept_past = tx.keeps_rule("nothing changes once its date has passed", past_is_fixed)
     proved require kept_past
+
+    only_called_off = crews.all_changes(before.crews, (_, old_crew, new_crew) => match old_crew {
+      some(crew) => new_crew == Crew { ..crew, is_called_off: true }
+      none => true
+    })
+
+    kept_crews = tx.keeps_rule("a crew changes only by being called off", only_called_off)
+    proved require kept_crews
+
+    only_freed = commitments.all_changes(before.commitments, ((crew_id, _), old_part, new_part) => {
+      match old_part {
+        some(part) => new_part == Commitment { ..part, is_released: true }
+        none => not before.crews.has(crew_id)
+      }
+    })
+
+    kept_parts = tx.keeps_rule("a crew's parts change only by being freed", only_freed)
+    proved require kept_parts
 
     are_wanted = crews.all_changes(before.crews, (_, old_crew, new_crew) => {
       old_crew is not none or (new_crew is some(crew) and after.is_wanted(crew))

@@ -4,14 +4,15 @@ import ../share/days { march }
 import ./province { digging_in, recipe }
 
 // Ben coordinates Bato, which has offered eight laborers on March 1, 2 and 3. On the first two
-// days, a crew whose id is the day's number has four of them.
+// days, a crew whose id is the day's number has four of them. The third day's crew was called off.
 fn starting_state() -> State {
   var db = State {}
   db.coordinators.put("ben", "bato")
   db.coordinators.put("vic", "viga")
   db.sites.put("bridge", bridge())
   for day in 1..=3 { db.put_offer(laborers(day), Offer { offered: 8 }) }
-  for day in 1..=2 { add_crew(edit db, "{day}", day) }
+  for day in 1..=3 { add_crew(edit db, "{day}", day) }
+  set_called_off(edit db, 3, true)
   db
 }
 
@@ -95,6 +96,11 @@ test "nothing changes once its date has passed" {
   expect stops_an_admin(db => db.put_offer(laborers(1), Offer { offered: 4, committed: 4 })) == rule
   expect stops_an_admin(db => db.crews.remove("1")) == rule
   expect stops_an_admin(db => add_crew(edit db, "new", 1, from_day: 3)) == rule
+  expect stops_an_admin(db => split_part(edit db, 1)) == rule
+  expect stops_an_admin(db => db.commitments.remove(("1", 0))) == rule
+  expect stops_an_admin(db => {
+    db.commitments.put(("1", 1), Commitment { lot: laborers(1), count: 1, is_released: true })
+  }) == rule
 }
 
 test "a new crew is one that its site wants" {
@@ -125,8 +131,67 @@ test "a crew has all of its parts on its date, or frees them all" {
   rule = "a crew has all of its parts on its date, or frees them all"
   expect stops_an_admin(db => add_crew(edit db, "new", 3, count: each(3, 5))) == rule
   expect stops_an_admin(db => add_crew(edit db, "new", 3, from_day: 2)) == rule
-  expect stops_an_admin(db => db.crews.remove("2")) == rule
+  expect stops_an_admin(db => {
+    add_crew(edit db, "new", 3)
+    db.crews.remove("new")
+  }) == rule
+
   expect stops_an_admin(db => {
     _ = db.crews.update("2", crew => { crew.is_called_off = true })
+  }) == rule
+}
+
+// Gives a crew of four laborers only three, and keeps the offer's total right.
+fn shrink_part(edit db: State, day: Int) {
+  db.commitments.put(("{day}", 0), Commitment { lot: laborers(day), count: 3 })
+  db.put_offer(laborers(day), Offer { offered: 8, committed: 3 })
+}
+
+// This leaves the crew and the offer just as they were.
+fn split_part(edit db: State, day: Int) {
+  for position in 0..2 {
+    db.commitments.put(("{day}", position), Commitment { lot: laborers(day), count: 2 })
+  }
+}
+
+fn set_called_off(edit db: State, day: Int, is_called_off: Bool) {
+  _ = db.crews.update("{day}", crew => { crew.is_called_off = is_called_off })
+  _ = db.commitments.update(("{day}", 0), part => { part.is_released = is_called_off })
+  db.put_offer(laborers(day), Offer { offered: 8, committed: if is_called_off { 0 } else { 4 } })
+}
+
+test "a crew changes only by being called off" {
+  rule = "a crew changes only by being called off"
+  expect stops_an_admin(db => set_called_off(edit db, 2, true)) is none
+  expect stops_an_admin(db => set_called_off(edit db, 3, false)) == rule
+  expect stops_an_admin(db => db.crews.remove("2")) == rule
+  expect stops_an_admin(db => {
+    _ = db.crews.update("2", crew => { crew.accepted_by = "ben" })
+  }) == rule
+
+  expect stops_an_admin(db => {
+    db.sites.put("road", bridge())
+    _ = db.crews.update("2", crew => { crew.site_id = "road" })
+  }) == rule
+
+  expect stops_an_admin(db => {
+    _ = db.crews.update("2", crew => { crew.needs = recipe([(3, :laborer)]) })
+    shrink_part(edit db, 2)
+  }) == rule
+}
+
+test "a crew's parts change only by being freed" {
+  rule = "a crew's parts change only by being freed"
+  expect stops_an_admin(db => split_part(edit db, 2)) == rule
+  expect stops_an_admin(db => {
+    from_viga = Lot { ..laborers(2), town_id: "viga" }
+    db.commitments.put(("2", 0), Commitment { lot: from_viga, count: 4 })
+    db.put_offer(from_viga, Offer { offered: 4, committed: 4 })
+    db.put_offer(laborers(2), Offer {})
+  }) == rule
+
+  expect stops_an_admin(db => db.commitments.remove(("2", 0))) == rule
+  expect stops_an_admin(db => {
+    db.commitments.put(("2", 1), Commitment { lot: laborers(2), count: 1 })
   }) == rule
 }
