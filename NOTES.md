@@ -12,13 +12,14 @@ Crews and offers:
 5. The board never counts one machine or person in two crews, and what it calls missing is just enough for one more.
 6. A crew is accepted only for an open site that still wants one on that date.
 7. Offers, crews and their parts can't be changed once their date has passed.
+8. Sites and towns are never deleted, and a site can't be closed while it has a crew after today.
 
 Missing pieces:
 
-8. If just a listed piece is offered, and nothing else changes, each site that it names gains exactly the ready crews promised, and no other site's count changes.
-9. With one unit fewer of that piece, those crews couldn't all be made beside the ready ones.
-10. While any crew is short, the board names a piece. Some piece would complete the first short crew in the order of serving.
-11. No piece is listed twice.
+9. If just a listed piece is offered, and nothing else changes, each site that it names gains exactly the ready crews promised, and no other site's count changes.
+10. With one unit fewer of that piece, those crews couldn't all be made beside the ready ones.
+11. While any crew is short, the board names a piece. Some piece would complete the first short crew in the order of serving.
+12. No piece is listed twice.
 
 Who may see and do what:
 
@@ -43,7 +44,7 @@ Who may see and do what:
 - An offer adds to what the town has already offered. It can be up to 60 days ahead, and a town can offer up to 999 of a kind on a date.
 - Editing what a crew needs leaves accepted crews as they are. A new meeting place or time shows to their towns at once.
 - A crew can be called off until its day ends. It stays on its towns' lists, marked as called off, so that nobody travels for nothing.
-- A site can't be closed while it has a crew after today. A closed site can be reopened. Sites and towns are never deleted.
+- A closed site can be reopened.
 - A coordinator who is disabled loses their town, and has to be let in again if they're enabled.
 - Two towns can't have the same name, whatever its capitals.
 - The board sends no alerts. A town learns of a crew from its screen, which it can print or copy as a text message.

@@ -80,12 +80,40 @@ pub State is saved_state.Stored {
       old_crew is not none or (new_crew is some(crew) and after.is_wanted(crew))
     })
 
-    tx.guard_rule("a new crew is one that its site wants", are_wanted)
+    kept_wanted = tx.keeps_rule("a new crew is one that its site wants", are_wanted)
+    proved require kept_wanted
+
+    none_removed = sites.all_changes(before.sites, (_, _, site) => site is not none)
+      and towns.all_changes(before.towns, (_, _, town) => town is not none)
+    kept_places = tx.keeps_rule("sites and towns are never removed", none_removed)
+    proved require kept_places
+
+    none_stranded = sites.all_changes(before.sites, (id, old_site, new_site) => {
+      is_closing = old_site?.is_open == true and new_site?.is_open == false
+      not (is_closing and after.has_crew_after(id, today))
+    })
+
+    kept_open = tx.keeps_rule("a site with a crew to come isn't closed", none_stranded)
+    proved require kept_open
   }
 
   // These run after every change too, and a release tests them on the rows that it starts with.
   fn invariants(before: State, after: State, edit checks: saved_state.Checks) {
-    State { offers, crews, commitments, .. } = after
+    State { towns, coordinators, sites, offers, crews, commitments, .. } = after
+
+    // The screens name each row's town, and wouldn't open if one were missing.
+    towns_exist = sites.all_new_values(
+      before.sites,
+      site => site.details.town_id,
+      id => towns.has(id),
+    )
+      and coordinators.all_new_values(before.coordinators, id => id, id => towns.has(id))
+      and offers.all_changes(before.offers, ((_, town_id, _), old_offer, _) => {
+        old_offer is not none or towns.has(town_id)
+      })
+
+    kept_towns = checks.keeps_rule("each site, offer and coordinator has a town", towns_exist)
+    proved require kept_towns
 
     // An Offer can't have more committed than offered. So with this, nothing is in two crews at
     // once, and nothing that's in a crew is withdrawn.
@@ -113,6 +141,13 @@ fn State.is_wanted(self, crew: Crew) -> Bool {
     and crew.needs == site.details.needs
     and @crews_at(crew.site_id, crew.date) <= site.details.crews_a_day
     and @crew_days_accepted(crew.site_id) <= site.details.crew_days
+}
+
+fn State.has_crew_after(self, site_id: Str, date: Date) -> Bool {
+  @crews
+    .all_with_key(it => it.site, site_id)
+    .values()
+    .any(crew => not crew.is_called_off and crew.date > date)
 }
 
 fn State.is_whole(self, crew_id: Str) -> Bool {

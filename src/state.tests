@@ -7,6 +7,8 @@ import ./province { digging_in, recipe }
 // days, a crew whose id is the day's number has four of them. The third day's crew was called off.
 fn starting_state() -> State {
   var db = State {}
+  db.towns.put("bato", Town { name: "Bato" })
+  db.towns.put("viga", Town { name: "Viga" })
   db.coordinators.put("ben", "bato")
   db.coordinators.put("vic", "viga")
   db.sites.put("bridge", bridge())
@@ -32,8 +34,7 @@ fn add_crew(edit db: State, id: Str, day: Int, count: Count = 4, from_day: Int? 
 fn laborers(day: Int) -> Lot { Lot { date: march(day), town_id: "bato", kind: :laborer } }
 
 // Returns the name of the rule that stops `user_id` from making this edit on March 2, if one does.
-fn broken_rule(user_id: Str, role: Int, make_edit: fn(edit State)) -> Text? {
-  before = starting_state()
+fn broken_rule(before: State, user_id: Str, role: Int, make_edit: fn(edit State)) -> Text? {
   var after = copy before, tx = saved_state.fake_tx(user_id, march(2).start_of_day(), role)
   make_edit(edit after)
   saved_state.run_rules(before, after, edit tx)
@@ -41,11 +42,11 @@ fn broken_rule(user_id: Str, role: Int, make_edit: fn(edit State)) -> Text? {
 }
 
 fn is_allowed(user_id: Str, role: Int = 0, make_edit: fn(edit State)) -> Bool {
-  broken_rule(user_id, role, make_edit) is none
+  broken_rule(starting_state(), user_id, role, make_edit) is none
 }
 
 fn stops_an_admin(make_edit: fn(edit State)) -> Text? {
-  broken_rule("ann", Role.admin.rank(), make_edit)
+  broken_rule(starting_state(), "ann", Role.admin.rank(), make_edit)
 }
 
 test "only an admin sets someone else's name" {
@@ -64,7 +65,7 @@ test "only an admin changes towns and their coordinators" {
   role = each(Role.all)
   is_admin = role is :admin
   expect is_allowed("ann", role.rank(), db => db.towns.put("1", Town { name: "Bato" })) == is_admin
-  expect is_allowed("ann", role.rank(), db => db.coordinators.put("ann", "1")) == is_admin
+  expect is_allowed("ann", role.rank(), db => db.coordinators.put("ann", "viga")) == is_admin
 }
 
 fn bridge() -> Site {
@@ -194,4 +195,29 @@ test "a crew's parts change only by being freed" {
   expect stops_an_admin(db => {
     db.commitments.put(("2", 1), Commitment { lot: laborers(2), count: 1 })
   }) == rule
+}
+
+test "sites and towns are never removed" {
+  rule = "sites and towns are never removed"
+  expect stops_an_admin(db => db.sites.remove("bridge")) == rule
+  expect stops_an_admin(db => db.towns.remove("viga")) == rule
+}
+
+test "a site isn't closed with a crew after today, unless that was called off" {
+  var before = starting_state()
+  closed = Site { ..bridge(), is_open: false }
+  expect broken_rule(before, "eva", Role.engineer.rank(), db => db.sites.put("bridge", closed))
+    is none
+  add_crew(edit before, "due", 3)
+  expect broken_rule(before, "eva", Role.engineer.rank(), db => db.sites.put("bridge", closed))
+    == "a site with a crew to come isn't closed"
+}
+
+test "each site, offer and coordinator has a town" {
+  rule = "each site, offer and coordinator has a town"
+  site = Site { details: digging_in("nowhere", "Road"), posted_by: "eva" }
+  lot = Lot { ..laborers(2), town_id: "nowhere" }
+  expect stops_an_admin(db => db.sites.put(each("bridge", "new"), site)) == rule
+  expect stops_an_admin(db => db.put_offer(lot, Offer { offered: 1 })) == rule
+  expect stops_an_admin(db => db.coordinators.put("ben", "nowhere")) == rule
 }
