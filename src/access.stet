@@ -95,7 +95,7 @@ pub fn crews_for(db: State, _viewer: Viewer, site_id: Str) -> Map<Text, Crew> {
 }
 
 pub fn parts_of(db: State, _viewer: Viewer, crew_id: Str) -> List<Commitment> {
-  db.commitments.all().under(crew_id).values()
+  db.parts_of(crew_id)
 }
 
 pub fn coordinator_ids(db: State, _viewer: Viewer, town_id: Str) -> List<Text> {

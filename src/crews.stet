@@ -7,7 +7,7 @@ import ../share/days
 import ../share/kinds { Count, Kind, Need, Recipe }
 import ./access
 import ./offers { check_not_past }
-import ./state { Commitment, Crew, Lot, Offer, Site, State }
+import ./state { Commitment, Crew, Lot, Offer, PartKey, Site, State }
 import ./tally { needed }
 
 // The crew that an engineer saw was wanted. `number` is 1 for the site's first of the day, so two
@@ -28,6 +28,10 @@ export mutation accept(
   seen: Seen<Request>,
   parts: List<Part>,
 ) -> Text {
+  claim if succeeds and (old db).has_whole_crews() { db.has_whole_crews() } by {
+    state.one_more_whole_crew(old db, db, result)
+  }
+
   Request { site_id, date, .. } = seen.value
   site = access.site_to_manage(db, user, site_id)
   check_not_past(date, tx.now)
@@ -42,17 +46,39 @@ export mutation accept(
   check_whole(site.details.needs, parts)
   id = tx.new_id()
   db.crews.insert(id, Crew { site_id, date, needs: site.details.needs, accepted_by: user.id })
+  commit_all(edit db, id, date, parts)
+  id
+}
+
+fn commit_all(edit db: State, id: Text, date: Date, parts: [Part]) {
+  claim identical(db, State { ..old db, offers: db.offers, commitments: db.commitments })
+  claim if succeeds { has_saved(old db, db, id, date, parts) }
+  claim if succeeds {
+    every crew_id: Text {
+      every kind: Kind {
+        db.units_in(crew_id, kind)
+          == (old db).units_in(crew_id, kind) + if crew_id == id { units(parts, kind) } else { 0 }
+      }
+    }
+  }
+
   for position, part in parts {
     invariant every key: state.LotKey {
       key.0 == date.day_number() or db.offers.row(key) == (old db).offers.row(key)
     }
 
-    invariant every key: (Text, Int) {
-      if key.0 == id and 0 <= key.1 < position {
-        (old db).commitments.row(key) is none and db.commitments.row(key)?.lot.date == date
-      } else {
-        db.commitments.row(key) == (old db).commitments.row(key)
+    invariant has_saved(old db, db, id, date, parts[..position])
+    invariant every crew_id: Text {
+      every kind: Kind {
+        db.units_in(crew_id, kind)
+          == (old db).units_in(crew_id, kind)
+            + if crew_id == id { units(parts[..position], kind) } else { 0 }
       }
+    }
+
+    prove every kind: Kind {
+      units(parts[..position + 1], kind)
+        == units(parts[..position], kind) + if part.kind == kind { part.count } else { 0 }
     }
 
     commit(
@@ -62,8 +88,25 @@ export mutation accept(
       part.count,
     )
   }
+}
 
-  id
+// The only new commitments are these parts, in order, under this crew and on its date.
+spec fn has_saved(before: State, after: State, id: Text, date: Date, parts: [Part]) -> Bool {
+  every key: PartKey {
+    if key.0 == id and parts.get(key.1) is some(part) {
+      before.commitments.row(key) is none
+        and after.commitments.row(key) == Commitment {
+          lot: Lot { date, town_id: part.town_id, kind: part.kind },
+          count: part.count,
+        }
+    } else {
+      after.commitments.row(key) == before.commitments.row(key)
+    }
+  }
+}
+
+spec fn units(parts: [Part], kind: Kind) -> Int {
+  parts.sum(part => if part.kind == kind { part.count } else { 0 })
 }
 
 fn check_whole(needs: [Need], parts: [Part]) {
@@ -82,7 +125,17 @@ fn check_whole(needs: [Need], parts: [Part]) {
   }
 }
 
-fn commit(edit db: State, key: (Text, Int), lot: Lot, count: Count) {
+fn commit(edit db: State, key: PartKey, lot: Lot, count: Count) {
+  claim if succeeds {
+    every crew_id: Text {
+      every kind: Kind {
+        db.units_in(crew_id, kind)
+          == (old db).units_in(crew_id, kind)
+            + if key.0 == crew_id and lot.kind == kind { count } else { 0 }
+      }
+    }
+  }
+
   offer = db.offer(lot)
   if count > offer.free() {
     town = db.towns.get(lot.town_id)?.name else "That town"
@@ -101,7 +154,22 @@ export mutation call_off(user: User, edit db: State, edit tx: Tx, id: Text) {
   if crew.is_called_off { return }
   check_not_past(crew.date, tx.now)
   db.crews.put(id, Crew { ..crew, is_called_off: true })
-  for key in db.commitments.all().under(id).keys() {
+  keys = db.commitments.all().under(id).keys()
+  for done, key in keys {
+    invariant every i in 0..done { db.commitments.row(keys[i])?.is_released == true }
+    invariant every other: PartKey {
+      db.commitments.row(other) == (old db).commitments.row(other)
+        or (other.0 == id
+          and (old db).commitments.row(other) is some(was)
+          and db.commitments.row(other) == Commitment { ..was, is_released: true })
+    }
+
+    invariant every crew_id: Text {
+      every kind: Kind {
+        db.units_in(crew_id, kind) == (old db).units_in(crew_id, kind)
+      }
+    }
+
     part = db.commitments.get(key) else panic("the walk has just found it")
     if part.is_released or part.lot.date != crew.date { panic("a crew's parts agree with it") }
     offer = db.offer(part.lot)

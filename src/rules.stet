@@ -95,23 +95,19 @@ pub State is saved_state.Stored {
 
     kept_open = tx.keeps_rule("a site with a crew to come isn't closed", none_stranded)
     proved require kept_open
+
+    // No mutation relies on the guard in `invariants` to keep crews whole.
+    if not tx.skips_proof {
+      proved require if before.has_whole_crews() { after.has_whole_crews() }
+    }
   }
 
   // These run after every change too, and a release tests them on the rows that it starts with.
   fn invariants(before: State, after: State, edit checks: saved_state.Checks) {
-    State { towns, coordinators, sites, offers, crews, commitments, .. } = after
+    State { offers, crews, commitments, .. } = after
 
     // The screens name each row's town, and wouldn't open if one were missing.
-    towns_exist = sites.all_new_values(
-      before.sites,
-      site => site.details.town_id,
-      id => towns.has(id),
-    )
-      and coordinators.all_new_values(before.coordinators, id => id, id => towns.has(id))
-      and offers.all_changes(before.offers, ((_, town_id, _), old_offer, _) => {
-        old_offer is not none or towns.has(town_id)
-      })
-
+    towns_exist = new_rows_have_towns(before, after)
     kept_towns = checks.keeps_rule("each site, offer and coordinator has a town", towns_exist)
     proved require kept_towns
 
@@ -131,6 +127,11 @@ pub State is saved_state.Stored {
     are_whole = crews.all_changes(before.crews, (id, _, _) => after.is_whole(id))
       and commitments.all_changes(before.commitments, ((id, _), _, _) => after.is_whole(id))
     checks.guard_rule("a crew has all of its parts on its date, or frees them all", are_whole)
+
+    // At a start, `before` is empty, and this gives the proof in `rules` whole crews to begin from.
+    had_crews = before.crews.size() > 0
+    checks.guard_rule("the saved crews are whole", had_crews or after.are_all_whole())
+    proved require if before.has_whole_crews() and checks.have_passed() { after.has_whole_crews() }
   }
 }
 
@@ -150,12 +151,11 @@ fn State.has_crew_after(self, site_id: Str, date: Date) -> Bool {
     .any(crew => not crew.is_called_off and crew.date > date)
 }
 
-fn State.is_whole(self, crew_id: Str) -> Bool {
-  crew = @crews.get(crew_id) else return false
-  parts = @commitments.all().under(crew_id).values()
-  parts.all(part => part.lot.date == crew.date and part.is_released == crew.is_called_off)
-    and Kind.all.all(kind => {
-      parts.filter(part => part.lot.kind == kind).sum(part => part.count)
-        == crew.needs.filter(need => need.kind == kind).sum(need => need.count)
+fn new_rows_have_towns(before: State, after: State) -> Bool {
+  State { towns, coordinators, sites, offers, .. } = after
+  sites.all_new_values(before.sites, site => site.details.town_id, id => towns.has(id))
+    and coordinators.all_new_values(before.coordinators, id => id, id => towns.has(id))
+    and offers.all_changes(before.offers, ((_, town_id, _), old_offer, _) => {
+      old_offer is not none or towns.has(town_id)
     })
 }

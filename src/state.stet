@@ -1,6 +1,7 @@
 // What the server saves. Rows are held in memory, and each change is synced to a log on disk before
 // the reply is sent.
 part rules
+part whole_crews
 
 import time { Date }
 import server/members
@@ -79,6 +80,9 @@ pub CrewIndexes is store.Indexes<Text, Crew> {
 
 // What a crew takes from one lot. It's released if the crew is called off.
 pub data Commitment { lot: Lot, count: Count, is_released: Bool = false }
+
+// A commitment's key: its crew's id, and its position in that crew.
+pub type PartKey = (Text, Int)
 
 pub type State {
   // By user id. Show these to others, and not email addresses.
