@@ -42,7 +42,7 @@ pub fn site_to_manage(db: State, user: User, id: Str) -> Site {
 
 pub fn crew_to_manage(db: State, user: User, id: Str) -> Crew {
   check_engineer(user)
-  db.crews.get(id) else fail calls.not_found("There's no such crew.")
+  crew(db, viewer(user), id)
 }
 
 // An admin may act for any town, since one with no signal has to radio its offers in.
@@ -80,6 +80,10 @@ pub fn offers_on(db: State, _viewer: Viewer, date: Date) -> Map<Lot, Offer> {
     db.offers.all().under(Int(date.day_number())).to_list(),
     ((key, offer)) => (Lot.from_key(key), offer),
   )
+}
+
+fn crew(db: State, _viewer: Viewer, id: Str) -> Crew {
+  db.crews.get(id) else fail calls.not_found("There's no such crew.")
 }
 
 pub fn crews_on(db: State, _viewer: Viewer, date: Date) -> Map<Text, Crew> {

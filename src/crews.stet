@@ -5,9 +5,10 @@ import time { Date }
 import server/backend { Tx, User }
 import ../share/days
 import ../share/kinds { Count, Kind, Need, Recipe }
+import ../share/roles
 import ./access
 import ./offers { check_not_past }
-import ./state { Commitment, Crew, Lot, Offer, PartKey, Site, State }
+import ./state { Commitment, Crew, Lot, LotKey, Offer, PartKey, Site, State }
 import ./tally { needed }
 
 // The crew that an engineer saw was wanted. `number` is 1 for the site's first of the day, so two
@@ -28,6 +29,26 @@ export mutation accept(
   seen: Seen<Request>,
   parts: List<Part>,
 ) -> Text {
+  // Every valid crew is accepted, and no other.
+  claim succeeds
+    == (roles.with_rank(user.role) is :engineer | :admin
+      and seen.value.date >= days.today(old tx.now)
+      and is_wanted(old db, seen.value)
+      and is_whole(seen.value.needs, parts)
+      and are_free(old db, seen.value.date, parts))
+
+  // What's saved is the crew that was asked for, and it takes just the parts that were chosen.
+  claim if succeeds {
+    db.crews.row(result) == Crew {
+      site_id: seen.value.site_id,
+      date: seen.value.date,
+      needs: seen.value.needs,
+      accepted_by: user.id,
+    }
+  }
+
+  claim if succeeds { has_saved(old db, db, result, seen.value.date, parts) }
+  claim if succeeds { has_taken(old db, db, seen.value.date, parts) }
   claim if succeeds and (old db).has_whole_crews() { db.has_whole_crews() } by {
     state.one_more_whole_crew(old db, db, result)
   }
@@ -51,36 +72,21 @@ export mutation accept(
 }
 
 fn commit_all(edit db: State, id: Text, date: Date, parts: [Part]) {
+  claim succeeds == are_free(old db, date, parts)
   claim identical(db, State { ..old db, offers: db.offers, commitments: db.commitments })
   claim if succeeds { has_saved(old db, db, id, date, parts) }
-  claim if succeeds {
-    every crew_id: Text {
-      every kind: Kind {
-        db.units_in(crew_id, kind)
-          == (old db).units_in(crew_id, kind) + if crew_id == id { units(parts, kind) } else { 0 }
-      }
-    }
-  }
+  claim if succeeds { has_counted(old db, db, id, parts) }
+  claim if succeeds { has_taken(old db, db, date, parts) }
 
   for position, part in parts {
-    invariant every key: state.LotKey {
+    invariant has_saved(old db, db, id, date, parts[..position])
+    invariant has_counted(old db, db, id, parts[..position])
+    invariant has_taken(old db, db, date, parts[..position])
+    invariant every key: LotKey {
       key.0 == date.day_number() or db.offers.row(key) == (old db).offers.row(key)
     }
 
-    invariant has_saved(old db, db, id, date, parts[..position])
-    invariant every crew_id: Text {
-      every kind: Kind {
-        db.units_in(crew_id, kind)
-          == (old db).units_in(crew_id, kind)
-            + if crew_id == id { units(parts[..position], kind) } else { 0 }
-      }
-    }
-
-    prove every kind: Kind {
-      units(parts[..position + 1], kind)
-        == units(parts[..position], kind) + if part.kind == kind { part.count } else { 0 }
-    }
-
+    proof next_part(parts, position, date)
     commit(
       edit db,
       (id, position),
@@ -90,30 +96,8 @@ fn commit_all(edit db: State, id: Text, date: Date, parts: [Part]) {
   }
 }
 
-// The only new commitments are these parts, in order, under this crew and on its date.
-spec fn has_saved(before: State, after: State, id: Text, date: Date, parts: [Part]) -> Bool {
-  every key: PartKey {
-    if key.0 == id and parts.get(key.1) is some(part) {
-      before.commitments.row(key) is none
-        and after.commitments.row(key) == Commitment {
-          lot: Lot { date, town_id: part.town_id, kind: part.kind },
-          count: part.count,
-        }
-    } else {
-      after.commitments.row(key) == before.commitments.row(key)
-    }
-  }
-}
-
-spec fn units(parts: [Part], kind: Kind) -> Int {
-  parts.sum(part => if part.kind == kind { part.count } else { 0 })
-}
-
 fn check_whole(needs: [Need], parts: [Part]) {
-  claim succeeds == (every kind: Kind {
-    parts.sum(part => if part.kind == kind { part.count } else { 0 })
-      == needs.sum(need => if need.kind == kind { need.count } else { 0 })
-  })
+  claim succeeds == is_whole(needs, parts)
 
   for kind in Kind.all {
     chosen = parts.sum(part => if part.kind == kind { part.count } else { 0 })
@@ -150,6 +134,15 @@ fn commit(edit db: State, key: PartKey, lot: Lot, count: Count) {
 
 // A crew never changes, except to be called off, so its id says all that the engineer decided on.
 export mutation call_off(user: User, edit db: State, edit tx: Tx, id: Text) {
+  claim succeeds
+    == (roles.with_rank(user.role) is :engineer | :admin
+      and (old db).crews.row(id) is some(was)
+      and (was.is_called_off or was.date >= days.today(old tx.now)))
+  claim if succeeds { db.crews.row(id)?.is_called_off == true }
+  claim every other: Text {
+    other == id or db.crews.row(other) == (old db).crews.row(other)
+  }
+
   crew = access.crew_to_manage(db, user, id)
   if crew.is_called_off { return }
   check_not_past(crew.date, tx.now)
@@ -179,5 +172,94 @@ export mutation call_off(user: User, edit db: State, edit tx: Tx, id: Text) {
     })
 
     db.commitments.put(key, Commitment { ..part, is_released: true })
+  }
+}
+
+// ## What the claims mean
+
+// The site is open, still asks for this crew, and has both room and work for it.
+spec fn is_wanted(db: State, request: Request) -> Bool {
+  db.sites.row(request.site_id) is some(site)
+    and site.is_open
+    and request.needs == site.details.needs
+    and request.number == db.crews_at(request.site_id, request.date) + 1
+    and request.number <= site.details.crews_a_day
+    and db.crew_days_accepted(request.site_id) < site.details.crew_days
+}
+
+spec fn is_whole(needs: [Need], parts: [Part]) -> Bool {
+  every kind: Kind {
+    units(parts, kind) == needs.sum(need => if need.kind == kind { need.count } else { 0 })
+  }
+}
+
+// Parts that name the same lot count together.
+spec fn are_free(db: State, date: Date, parts: [Part]) -> Bool {
+  every key: LotKey {
+    db.committed(key) + drawn(parts, date, key) <= db.offered(key)
+  }
+}
+
+// The only new commitments are these parts, in order, under this crew and on its date.
+spec fn has_saved(before: State, after: State, id: Text, date: Date, parts: [Part]) -> Bool {
+  every key: PartKey {
+    if key.0 == id and parts.get(key.1) is some(part) {
+      before.commitments.row(key) is none
+        and after.commitments.row(key) == Commitment {
+          lot: Lot { date, town_id: part.town_id, kind: part.kind },
+          count: part.count,
+        }
+    } else {
+      after.commitments.row(key) == before.commitments.row(key)
+    }
+  }
+}
+
+spec fn has_counted(before: State, after: State, id: Text, parts: [Part]) -> Bool {
+  every crew_id: Text {
+    every kind: Kind {
+      after.units_in(crew_id, kind)
+        == before.units_in(crew_id, kind) + if crew_id == id { units(parts, kind) } else { 0 }
+    }
+  }
+}
+
+spec fn has_taken(before: State, after: State, date: Date, parts: [Part]) -> Bool {
+  every key: LotKey {
+    after.offered(key) == before.offered(key)
+      and after.committed(key) == before.committed(key) + drawn(parts, date, key)
+  }
+}
+
+spec fn units(parts: [Part], kind: Kind) -> Int {
+  parts.sum(part => if part.kind == kind { part.count } else { 0 })
+}
+
+spec fn drawn(parts: [Part], date: Date, key: LotKey) -> Int {
+  parts.sum(
+    part => if key.0 == date.day_number() and key.1 == part.town_id and key.2 == part.kind.name {
+      part.count
+    } else {
+      0
+    }
+  )
+}
+
+proof fn next_part(parts: [Part], done: Int, date: Date) {
+  require 0 <= done < parts.size
+
+  spec part = parts[done]
+  claim every kind: Kind {
+    units(parts[..done + 1], kind)
+      == units(parts[..done], kind) + if part.kind == kind { part.count } else { 0 }
+  }
+
+  claim every key: LotKey {
+    drawn(parts[..done + 1], date, key)
+      == drawn(parts[..done], date, key) + drawn([part], date, key)
+  }
+
+  claim every key: LotKey {
+    drawn(parts[..done + 1], date, key) <= drawn(parts, date, key)
   }
 }

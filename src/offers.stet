@@ -4,8 +4,9 @@ import time { Date }
 import server/backend { Now, User }
 import ../share/days
 import ../share/kinds { Count, Kind }
+import ../share/roles
 import ./access
-import ./state { Amount, State }
+import ./state { Amount, LotKey, State }
 
 pub type Lot = state.Lot
 
@@ -81,6 +82,21 @@ export mutation withdraw(
   seen: Seen<Int>,
   count: Count,
 ) {
+  spec key = lot.key()
+  spec role = roles.with_rank(user.role)
+  claim succeeds
+    == ((role is :admin
+        or (role is not :waiting and (old db).coordinators.row(user.id) == lot.town_id))
+      and (old db).towns.has(lot.town_id)
+      and lot.date >= days.today(now)
+      and seen.value == (old db).offered(key)
+      and (old db).committed(key) + count <= (old db).offered(key))
+  claim if succeeds {
+    every other: LotKey {
+      db.offered(other) == (old db).offered(other) - if other == key { count } else { 0 }
+    }
+  }
+
   access.check_acts_for(db, user, lot.town_id)
   check_not_past(lot.date, now)
   saved = db.offer(lot)

@@ -102,16 +102,33 @@ pub State is store.Tables
 // A lot of which nothing is offered has no row.
 pub fn State.offer(self, lot: Lot) -> Offer { @offers.get(lot.key()) else Offer {} }
 
+pub spec fn State.offered(self, key: LotKey) -> Int { @offers.row(key)?.offered else 0 }
+pub spec fn State.committed(self, key: LotKey) -> Int { @offers.row(key)?.committed else 0 }
+
 pub fn State.put_offer(edit self, lot: Lot, offer: Offer) {
   if offer.offered == 0 { @offers.remove(lot.key()) } else { @offers.put(lot.key(), offer) }
 }
 
 pub fn State.crews_at(self, site_id: Str, date: Date) -> Int {
+  spec counted = @crews.rows_with(it => it.standing_on, (site_id, date))
+  claim result == min(counted.size(), 1 << 50)  // The store counts no further.
+  claim every id: Text {
+    counted.has(id) == (@stands_at(id, site_id) and @crews.row(id)?.date == date)
+  }
+
   @crews.count_by(it => it.standing_on, (site_id, date))
 }
 
 pub fn State.crew_days_accepted(self, site_id: Str) -> Int {
+  spec counted = @crews.rows_with(it => it.standing, site_id)
+  claim result == min(counted.size(), 1 << 50)
+  claim every id: Text { counted.has(id) == @stands_at(id, site_id) }
+
   @crews.count_by(it => it.standing, site_id)
+}
+
+spec fn State.stands_at(self, crew_id: Text, site_id: Str) -> Bool {
+  @crews.row(crew_id) is some(crew) and crew.site_id == site_id and not crew.is_called_off
 }
 
 // How many more crews a site has both room and work for on a date.
