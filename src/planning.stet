@@ -20,6 +20,7 @@ pub type Plan {
   turns: List<Turn>,
 }
   claim is_served_in_order(@turns, @idle)
+  claim @ready == slots_that(@turns, true) and @waiting == slots_that(@turns, false)
 
 // If just `missing` were offered, these crews would be ready too, and no other crew would change.
 pub data Ask { missing: List<Need>, completes: List<Slot> }
@@ -30,6 +31,18 @@ pub data Shortfall { slot: Slot, missing: List<Need>, ahead: Text? }
 
 // Within a priority, each site gets its first crew before any gets a second. Ids sort by age.
 pub fn plan(free: Tally, slots: [Slot]) -> Plan {
+  // Each wanted crew is either ready or waiting, and each machine or person is used once or idle.
+  claim is_permutation(result.ready + result.waiting, slots)
+  claim every kind: Kind {
+    used(result.ready, kind) + result.idle.count(kind) == free.count(kind)
+  }
+
+  claim every i in 1..result.turns.size {
+    not goes_before(result.turns[i].slot, result.turns[i - 1].slot)
+  }
+
+  claim if has_one_recipe_each(slots) { result.has_one_recipe_per_site() }
+
   fill(free, slots.sorted_by(slot => (Int(slot.priority), slot.number, slot.site_id[..])))
 }
 
@@ -40,7 +53,7 @@ fn fill(free: Tally, queue: [Slot]) -> Plan {
   }
 
   // No crew is forgotten, or kept waiting while all of its parts are idle.
-  claim result.ready.size + result.waiting.size == queue.size
+  claim is_permutation(result.ready + result.waiting, queue)
   claim every slot in result.waiting { not result.idle.covers(slot.needs) }
 
   // The turns record this queue and these offers, and agree with `ready`.
@@ -55,6 +68,8 @@ fn fill(free: Tally, queue: [Slot]) -> Plan {
   for done, slot in queue {
     invariant turns.size == done and every i in 0..done { turns[i].slot == queue[i] }
     invariant is_served_in_order(turns, idle)
+    invariant ready == slots_that(turns, true) and waiting == slots_that(turns, false)
+    invariant is_permutation(ready + waiting, queue[..done])
     invariant every kind: Kind { taken(turns, kind) + idle.count(kind) == free.count(kind) }
     invariant every site_id: Text { crews_at(ready, site_id) == ready_at(turns, site_id) }
 
@@ -76,6 +91,15 @@ fn fill(free: Tally, queue: [Slot]) -> Plan {
   }
 
   Plan { ready, waiting, idle, turns }
+}
+
+spec fn goes_before(a: Slot, b: Slot) -> Bool {
+  if a.priority != b.priority { return a.priority is :urgent or b.priority is :routine }
+  if a.number != b.number { a.number < b.number } else { a.site_id < b.site_id }
+}
+
+spec fn slots_that(turns: [Turn], are_ready: Bool) -> [Slot] {
+  turns.filter(turn => turn.is_ready == are_ready).map(turn => turn.slot)
 }
 
 spec fn used(crews: [Slot], kind: Kind) -> Int { crews.sum(slot => needed(slot.needs, kind)) }

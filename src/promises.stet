@@ -4,10 +4,7 @@ part of planning
 
 // For any listed ask, this compares the plans before and after it's offered.
 pub proof fn promises_are_kept(free: Tally, slots: [Slot], ask: Ask) {
-  require every a in slots {
-    every b in slots { a.site_id != b.site_id or a.needs == b.needs }
-  }
-
+  require has_one_recipe_each(slots)
   require plan(free, slots) returns _ and free.plus(ask.missing) returns _
   require plan(free.plus(ask.missing), slots) returns _
 
@@ -55,6 +52,12 @@ spec fn is_served_in_order(turns: [Turn], idle: Tally) -> Bool {
     turns[i].is_ready == turns[i].left.covers(turns[i].slot.needs) and every kind: Kind {
       turns[i].left.count(kind) == idle.count(kind) + taken(turns[i..], kind)
     }
+  }
+}
+
+pub spec fn has_one_recipe_each(slots: [Slot]) -> Bool {
+  every a in slots {
+    every b in slots { a.site_id != b.site_id or a.needs == b.needs }
   }
 }
 
