@@ -107,25 +107,58 @@ spec fn used(crews: [Slot], kind: Kind) -> Int { crews.sum(slot => needed(slot.n
 // The ask that matters most comes first. Each is counted by itself, so two of them may rely on the
 // same idle parts.
 pub fn Plan.asks(self) -> List<Ask> {
+  // While any crew is short, some ask is for the first one, and no ask is for nothing.
+  claim if @waiting.first() is some(first) {
+    any ask in result { ask.completes.has(first) }
+  }
+
+  claim every ask in result { not ask.completes.is_empty() }
+  claim every i in 1..result.size { not matters_more(result[i], result[i - 1]) }
   claim if @has_one_recipe_per_site() {
     every ask in result { @would_keep(ask) }
   }
 
   asks = Kind.all.filter_map(kind => @ask_for(kind)) + @asks_for_several_kinds()
+  prove if @waiting.first() is some(first) {
+    any ask in asks { ask.completes.has(first) }
+  }
+
   asks.sorted_by(ask => (-ask.crews(:urgent), -ask.crews(:high), -ask.crews(:routine), ask.units()))
+}
+
+spec fn matters_more(a: Ask, b: Ask) -> Bool {
+  if extra(a, b, :urgent) != 0 { return extra(a, b, :urgent) > 0 }
+  if extra(a, b, :high) != 0 { return extra(a, b, :high) > 0 }
+  if extra(a, b, :routine) != 0 { return extra(a, b, :routine) > 0 }
+  a.missing.sum(need => need.count) < b.missing.sum(need => need.count)
+}
+
+// How many more crews of this priority `a` completes than `b`.
+spec fn extra(a: Ask, b: Ask, priority: Priority) -> Int {
+  a.completes.count(slot => slot.priority == priority)
+    - b.completes.count(slot => slot.priority == priority)
 }
 
 // Finds the crews that only this kind holds up. A waiting crew that isn't one of them could still
 // take the offer, along with parts that later crews are counting on. So the ask stays too small for
 // any such crew, and within what one town can offer.
 fn Plan.ask_for(self, kind: Kind) -> Ask? {
-  claim if result is some(ask) { @would_keep(ask) }
+  claim if result is some(ask) { @would_keep(ask) and not ask.completes.is_empty() }
+  claim if @waiting.first() is some(first) and has_other_kinds(@idle, [first], kind) {
+    result is some(ask) and ask.completes.has(first)
+  }
 
   var completes = List<Slot>(), promised = Tally(), count = 0, limit = max_count
   for done, turn in @turns {
     invariant limit <= max_count and @would_all_add(kind, count, limit, completes, done)
     invariant every other: Kind { promised.count(other) == used(completes, other) }
+    invariant if are_all_ready(@turns[..done]) {
+      completes.is_empty() and limit == max_count
+    } else if @waiting.first() is some(first) and has_other_kinds(@idle, [first], kind) {
+      completes.has(first)
+    }
 
+    proof first_short_crew(self, done)
     proof next_turn_for_kind(self, kind, count, limit, completes, done)
     if turn.is_ready { continue }
     wanted = promised.plus(turn.slot.needs)
@@ -144,12 +177,25 @@ fn Plan.ask_for(self, kind: Kind) -> Ask? {
 
 // A site that lacks several kinds asks for all that its next crew needs, unless another is ahead.
 fn Plan.asks_for_several_kinds(self) -> List<Ask> {
+  claim every ask in result { not ask.completes.is_empty() }
+  claim if @waiting.first() is some(first) {
+    (any kind: Kind { has_other_kinds(@idle, [first], kind) })
+      or any ask in result { ask.completes.has(first) }
+  }
+
   claim if @has_one_recipe_per_site() {
     every ask in result { @would_keep(ask) }
   }
 
-  @shortfalls()
-    .values()
+  shortfalls = @shortfalls()
+  proof {
+    if @waiting.first() is some(first) and shortfalls.get(first.site_id) is some(shortfall) {
+      lacks_one_kind(@idle, first, shortfall.missing)
+      prove shortfalls.values().has(shortfall)
+    }
+  }
+
+  shortfalls.values()
     .filter(it => it.missing.size > 1 and it.ahead is none)
     .map(it => Ask { missing: it.missing, completes: [it.slot] })
 }
@@ -160,6 +206,7 @@ data Rival { site_id: Text, gap: Tally }
 // By site id, for each site that has a short crew. Only a site's first such crew can be ahead of
 // another, since its later ones need the same parts and have no more left to them.
 pub fn Plan.shortfalls(self) -> Map<Text, Shortfall> {
+  claim @has_first_short_crew(result)
   claim if @has_one_recipe_per_site() {
     every _, shortfall in result { @is_right(shortfall) }
   }
@@ -168,6 +215,12 @@ pub fn Plan.shortfalls(self) -> Map<Text, Shortfall> {
   for done, Turn { slot, left, is_ready } in @turns {
     invariant every site_id, _ in shortfalls {
       any i in 0..done { not @turns[i].is_ready and @turns[i].slot.site_id == site_id }
+    }
+
+    invariant if are_all_ready(@turns[..done]) {
+      shortfalls.size == 0 and rivals.is_empty()
+    } else {
+      @has_first_short_crew(shortfalls)
     }
 
     invariant if @has_one_recipe_per_site() {
@@ -182,6 +235,7 @@ pub fn Plan.shortfalls(self) -> Map<Text, Shortfall> {
       later_crew(self, rivals, i, done)
     }
 
+    proof first_short_crew(self, done)
     if is_ready or shortfalls.has(slot.site_id) { continue }
     missing = @idle.lacks(slot.needs)
     offer = Tally().plus(missing)

@@ -384,3 +384,49 @@ proof fn one_crew(planned: Plan, rivals: [Rival], at: Int, offer: [Need]) {
 
   steps(planned, offer, [slot], at + 1, planned.turns.size)
 }
+
+// ## The first short crew
+
+spec fn are_all_ready(turns: [Turn]) -> Bool {
+  every turn in turns { turn.is_ready }
+}
+
+// No site is ahead of it.
+spec fn Plan.has_first_short_crew(self, shortfalls: Map<Text, Shortfall>) -> Bool {
+  if @waiting.first() is some(first) {
+    shortfalls.get(first.site_id) is some(shortfall)
+      and shortfall.slot == first
+      and shortfall.ahead is none
+      and every kind: Kind { needed(shortfall.missing, kind) == gap(@idle, [first], kind) }
+  }
+}
+
+// One town can offer all that a crew needs of a kind, so that limit never rules this crew out.
+proof fn first_short_crew(planned: Plan, done: Int) {
+  require 0 <= done < planned.turns.size
+
+  spec turn = planned.turns[done]
+  spec is_first = are_all_ready(planned.turns[..done])
+  claim are_all_ready(planned.turns[..done + 1]) == (is_first and turn.is_ready)
+  claim if is_first and not turn.is_ready { planned.waiting.first() == turn.slot }
+  claim every kind: Kind { needed(turn.slot.needs, kind) <= max_count }
+
+  prove every kind: Kind { needed(turn.slot.needs, kind) <= max_count } by {
+    prove Kind.all[Int(kind)] == kind
+    prove turn.slot.needs.count(need => need.kind == kind) <= 1
+    bounded_by_entries(turn.slot.needs, kind)
+  }
+}
+
+proof fn bounded_by_entries(needs: [Need], kind: Kind) {
+  claim needed(needs, kind) <= max_count * needs.count(need => need.kind == kind)
+
+  if needs.size > 0 { bounded_by_entries(needs[..needs.size - 1], kind) }
+}
+
+proof fn lacks_one_kind(idle: Tally, slot: Slot, missing: [Need]) {
+  require every kind: Kind { needed(missing, kind) == gap(idle, [slot], kind) }
+  claim missing.size > 1 or any kind: Kind { has_other_kinds(idle, [slot], kind) }
+
+  prove missing.size > 1 or has_other_kinds(idle, [slot], missing.first()?.kind else Kind.laborer)
+}
