@@ -1,4 +1,6 @@
 // The board: what each date's offers would make, and what's missing for more.
+part board_claims
+
 import time { Date }
 import server/backend { Now, User }
 import ../share/days
@@ -88,8 +90,13 @@ export query most_wanted(user: User, now: Now, db: State) -> List<Piece> {
 type Outlook { date: Date, free: Tally, committed: Tally, accepted_at: List<Text>, plan: Plan }
 
 fn Outlook.new(db: State, viewer: Viewer, date: Date, today: Date) -> Outlook {
+  claim result.date == date and is_plan_for(result.plan, db, date, today)
+
   var free = Tally(), committed = Tally()
-  for lot, offer in access.offers_on(db, viewer, date) {
+  offers = access.offers_on(db, viewer, date)
+  for done, (lot, offer) in offers {
+    invariant every kind: Kind { free.count(kind) == access.free_in(offers[..done], kind) }
+
     free.add(lot.kind, offer.free())
     committed.add(lot.kind, offer.committed)
   }
@@ -100,16 +107,46 @@ fn Outlook.new(db: State, viewer: Viewer, date: Date, today: Date) -> Outlook {
 }
 
 fn wanted_on(db: State, viewer: Viewer, date: Date) -> List<Slot> {
+  claim every slot: Slot { result.has(slot) == is_wanted(slot, db, date) }
+  claim planning.has_no_repeats(result)
+  claim planning.has_one_recipe_each(result) by {
+    prove every slot in result { result.has(slot) and is_wanted(slot, db, date) }
+  }
+
   var slots = List<Slot>()
-  for site_id, site in access.sites(db, viewer) {
-    first = db.crews_at(site_id, date) + 1
-    for number in first..first + db.crews_wanted(site_id, site, date) {
-      slots.push(Slot {
-        site_id,
-        priority: site.details.priority,
-        number,
-        needs: site.details.needs,
-      })
+  sites = access.sites(db, viewer)
+  for site_id, site in sites {
+    invariant every slot: Slot {
+      slots.has(slot) == (is_wanted(slot, db, date) and not _rest.has(slot.site_id))
+    }
+
+    invariant planning.has_no_repeats(slots)
+
+    slots.append(wanted_at(db, site_id, site, date))
+  }
+
+  slots
+}
+
+fn wanted_at(db: State, site_id: Text, site: Site, date: Date) -> List<Slot> {
+  proved require db.sites.row(site_id) == site
+  claim every slot: Slot {
+    result.has(slot) == (slot.site_id == site_id and is_wanted(slot, db, date))
+  }
+
+  claim planning.has_no_repeats(result)
+
+  first = db.crews_at(site_id, date) + 1
+  slots = List.filled_by(db.crews_wanted(site_id, site, date), i => Slot {
+    site_id,
+    priority: site.details.priority,
+    number: first + i,
+    needs: site.details.needs,
+  })
+
+  prove every slot: Slot {
+    if slot.site_id == site_id and is_wanted(slot, db, date) {
+      slots.get(slot.number - first) == slot
     }
   }
 

@@ -21,7 +21,7 @@ export query week(user: User, now: Now, db: State, town_id: Text, date: Date?) -
   dates = days.week_of(date else today, today)
   var offers = List<Offer>()
   for day in dates {
-    for lot, saved in access.offers_on(db, viewer, day) {
+    for (lot, saved) in access.offers_on(db, viewer, day) {
       if lot.town_id == town_id { offers.push(shown(lot, saved)) }
     }
   }

@@ -37,13 +37,18 @@ pub fn plan(free: Tally, slots: [Slot]) -> Plan {
     used(result.ready, kind) + result.idle.count(kind) == free.count(kind)
   }
 
+  claim every kind: Kind { result.free(kind) == free.count(kind) }
+  claim is_permutation(result.queue(), slots)
+  claim if has_no_repeats(slots) { result.is_in_order() }
   claim every i in 1..result.turns.size {
     not goes_before(result.turns[i].slot, result.turns[i - 1].slot)
   }
 
   claim if has_one_recipe_each(slots) { result.has_one_recipe_per_site() }
 
-  fill(free, slots.sorted_by(slot => (Int(slot.priority), slot.number, slot.site_id[..])))
+  queue = slots.sorted_by(slot => (Int(slot.priority), slot.number, slot.site_id[..]))
+  prove if has_one_recipe_each(slots) { has_one_recipe_each(queue) }
+  fill(free, queue)
 }
 
 fn fill(free: Tally, queue: [Slot]) -> Plan {
@@ -58,7 +63,7 @@ fn fill(free: Tally, queue: [Slot]) -> Plan {
 
   // The turns record this queue and these offers, and agree with `ready`.
   claim every kind: Kind { result.free(kind) == free.count(kind) }
-  claim result.turns.size == queue.size
+  claim result.queue() == queue and result.turns.size == queue.size
   claim every i in 0..queue.size { result.turns[i].slot == queue[i] }
   claim every site_id: Text {
     crews_at(result.ready, site_id) == ready_at(result.turns, site_id)
@@ -91,6 +96,13 @@ fn fill(free: Tally, queue: [Slot]) -> Plan {
   }
 
   Plan { ready, waiting, idle, turns }
+}
+
+pub spec fn Plan.queue(self) -> [Slot] { @turns.map(turn => turn.slot) }
+pub spec fn Plan.is_in_order(self) -> Bool { @queue().strictly_sorted(goes_before) }
+
+pub spec fn has_no_repeats(slots: [Slot]) -> Bool {
+  slots.all_distinct(slot => (slot.site_id, slot.number))
 }
 
 spec fn goes_before(a: Slot, b: Slot) -> Bool {

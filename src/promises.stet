@@ -44,7 +44,7 @@ spec fn taken(turns: [Turn], kind: Kind) -> Int {
   turns.sum(turn => if turn.is_ready { needed(turn.slot.needs, kind) } else { 0 })
 }
 
-spec fn Plan.free(self, kind: Kind) -> Int { taken(@turns, kind) + @idle.count(kind) }
+pub spec fn Plan.free(self, kind: Kind) -> Int { taken(@turns, kind) + @idle.count(kind) }
 
 // At each turn, what's left is idle or goes to that crew or a later one, and decides if it's ready.
 spec fn is_served_in_order(turns: [Turn], idle: Tally) -> Bool {
@@ -61,7 +61,7 @@ pub spec fn has_one_recipe_each(slots: [Slot]) -> Bool {
   }
 }
 
-spec fn Plan.has_one_recipe_per_site(self) -> Bool {
+pub spec fn Plan.has_one_recipe_per_site(self) -> Bool {
   every a in @turns {
     every b in @turns {
       a.slot.site_id != b.slot.site_id or a.slot.needs == b.slot.needs

@@ -14,7 +14,7 @@ pub data Proposal { request: Request, sources: List<Source> }
 
 export query for_site(user: User, db: State, site_id: Text, date: Date) -> Proposal {
   (site, viewer) = (access.site_to_manage(db, user, site_id), access.viewer(user))
-  var sources = access.offers_on(db, viewer, date).map((lot, offer) => Source {
+  var sources = access.offers_on(db, viewer, date).map(((lot, offer)) => Source {
     town_id: lot.town_id,
     town: access.town(db, viewer, lot.town_id).name,
     kind: lot.kind,

@@ -105,6 +105,16 @@ pub fn State.offer(self, lot: Lot) -> Offer { @offers.get(lot.key()) else Offer 
 pub spec fn State.offered(self, key: LotKey) -> Int { @offers.row(key)?.offered else 0 }
 pub spec fn State.committed(self, key: LotKey) -> Int { @offers.row(key)?.committed else 0 }
 
+// What all the towns have offered of a kind on a date, and no crew has.
+pub spec fn State.uncommitted(self, date: Date, kind: Kind) -> Int {
+  day = Int(date.day_number())
+  uncommitted_in(@offers.entries().filter(row => row.0.0 == day), kind)
+}
+
+pub spec fn uncommitted_in(rows: [(LotKey, Offer)], kind: Kind) -> Int {
+  rows.sum(((key, offer)) => if key.2 == kind.name { offer.offered - offer.committed } else { 0 })
+}
+
 pub fn State.put_offer(edit self, lot: Lot, offer: Offer) {
   if offer.offered == 0 { @offers.remove(lot.key()) } else { @offers.put(lot.key(), offer) }
 }

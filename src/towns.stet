@@ -32,7 +32,7 @@ export query summaries(user: User, now: Now, db: State) -> List<TownSummary> {
     town => (town.id, TownSummary { town, coordinators: contacts_in(db, viewer, town.id) }),
   )
   for date in days.week_of(today, today) {
-    for lot, offer in access.offers_on(db, viewer, date) {
+    for (lot, offer) in access.offers_on(db, viewer, date) {
       edit summary = by_id.get(lot.town_id) else panic("towns are never deleted")
       summary.offered += offer.offered
       summary.committed += offer.committed
