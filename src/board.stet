@@ -7,7 +7,7 @@ import ../share/days
 import ../share/kinds { Kind, Need }
 import ../share/site_details { Priority }
 import ./access { Viewer }
-import ./planning { Ask, Plan, Shortfall, Slot }
+import ./planning { Ask, Plan, Shortfall, Slot, crews_at }
 import ./state { Site, State }
 import ./tally { Tally }
 
@@ -56,9 +56,15 @@ pub data Board {
 
 // The board for `date`, or else for today.
 export query day(user: User, now: Now, db: State, date: Date?) -> Board {
+  claim if succeeds {
+    result.today == days.today(now) and result.date == (date else result.today)
+  }
+
+  claim if succeeds { result.is_true_of(db) }
+
   (viewer, today) = (access.viewer(user), days.today(now))
   outlook = Outlook(db, viewer, date else today, today)
-  Board {
+  board = Board {
     today,
     date: outlook.date,
     week: days.week_of(outlook.date, today)
@@ -67,6 +73,9 @@ export query day(user: User, now: Now, db: State, date: Date?) -> Board {
     pieces: outlook.pieces(db, viewer),
     supply: outlook.supply(),
   }
+
+  prove is_plan_for(outlook.plan, db, board.date, board.today) and board.shows(outlook.plan)
+  board
 }
 
 // How a site stands on each of the next seven days.
@@ -81,9 +90,18 @@ export query site_week(user: User, now: Now, db: State, site_id: Text) -> List<S
 
 // The piece that matters most on each of the next seven days.
 export query most_wanted(user: User, now: Now, db: State) -> List<Piece> {
+  claim if succeeds {
+    every piece in result { piece.is_true_of(db, days.today(now)) }
+  }
+
   (viewer, today) = (access.viewer(user), days.today(now))
-  days.week_of(today, today)
-    .filter_map(date => copy Outlook(db, viewer, date, today).pieces(db, viewer).first())
+  days.week_of(today, today).filter_map(date => top_piece(db, viewer, date, today))
+}
+
+fn top_piece(db: State, viewer: Viewer, date: Date, today: Date) -> Piece? {
+  claim if succeeds and result is some(piece) { piece.is_true_of(db, today) }
+
+  copy Outlook(db, viewer, date, today).pieces(db, viewer).first()
 }
 
 // All that's worked out for one date. `accepted_at` has the site's id for each accepted crew.
@@ -166,11 +184,28 @@ fn Outlook.totals(self) -> Day {
 
 // The sites that have a crew or want one, with the most urgent first.
 fn Outlook.standings(self, db: State, viewer: Viewer) -> List<Standing> {
+  claim if succeeds {
+    every standing in result { standing.counts(@plan) }
+  }
+
+  claim if succeeds {
+    every slot in @plan.queue() {
+      db.sites.row(slot.site_id) is none or is_listed(slot.site_id, result)
+    }
+  }
+
   shortfalls = @plan.shortfalls()
-  access.sites(db, viewer)
-    .map((id, site) => @standing(db, viewer, id, site, shortfalls.get(id)))
-    .filter(it => it.crews != Crews { accepted: 0, ready: 0, short: 0 })
-    .sorted_by(it => Int(it.priority))
+  sites = access.sites(db, viewer)
+  standings = sites.map((id, site) => @standing(db, viewer, id, site, shortfalls.get(id)))
+  prove every id, _ in sites { is_listed(id, standings) }
+  busy = standings.filter(it => it.crews != Crews { accepted: 0, ready: 0, short: 0 })
+  prove every slot in @plan.queue() {
+    if is_listed(slot.site_id, standings) { is_listed(slot.site_id, busy) }
+  } by {
+    planning.is_ready_or_short(@plan, slot)
+  }
+
+  busy.sorted_by(it => Int(it.priority))
 }
 
 fn Outlook.standing(
@@ -181,6 +216,10 @@ fn Outlook.standing(
   site: Site,
   shortfall: read Shortfall?,
 ) -> Standing {
+  claim if succeeds {
+    result.site_id == site_id and result.date == @date and result.counts(@plan)
+  }
+
   needs = site.details.needs
   crews = Crews {
     accepted: @accepted_at.count(id => id == site_id),
@@ -207,17 +246,48 @@ fn Outlook.standing(
 }
 
 fn Outlook.pieces(self, db: State, viewer: Viewer) -> List<Piece> {
-  @plan.asks().map(ask => Piece {
+  claim if succeeds and @plan.has_one_recipe_per_site() {
+    every piece in result { piece.date == @date and piece.is_kept_by(@plan) }
+  }
+
+  claim if succeeds { helps_first_short_crew(result, @plan) }
+
+  asks = @plan.asks()
+  pieces = asks.map(ask => @piece(db, viewer, ask))
+  proof {
+    if @plan.waiting.first() is some(first)
+        and asks.find_where(ask => ask.completes.has(first)) is some(at) {
+      prove crews_at(asks[at].completes, first.site_id) > 0
+      prove pieces[at].is_next_in_line and promised(pieces[at].helps, first.site_id) > 0
+    }
+  }
+
+  pieces
+}
+
+fn Outlook.piece(self, db: State, viewer: Viewer, ask: Ask) -> Piece {
+  Piece {
     date: @date,
     missing: ask.missing,
     helps: helped_by(db, viewer, ask),
     is_next_in_line: @plan.waiting.first() is some(first) and ask.completes.has(first),
-  })
+  }
 }
 
 fn helped_by(db: State, viewer: Viewer, ask: Ask) -> List<Help> {
+  claim if succeeds {
+    every site_id: Text {
+      promised(result, site_id) == crews_at(ask.completes, site_id)
+    }
+  }
+
   var helps = Map<Text, Help>()
-  for Slot { site_id, priority, .. } in ask.completes {
+  for done, Slot { site_id, priority, .. } in ask.completes {
+    invariant every id, help in helps { help.site_id == id }
+    invariant every id: Text {
+      promised(helps.values(), id) == crews_at(ask.completes[..done], id)
+    }
+
     name = access.site(db, viewer, site_id).details.name
     helps.get_or_insert(site_id, Help { site_id, name, priority, crews: 0 }).crews += 1
   }

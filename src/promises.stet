@@ -30,9 +30,37 @@ pub proof fn promises_are_kept(free: Tally, slots: [Slot], ask: Ask) {
   prove differs_by(before, after, ask.completes, before.turns.size)
 }
 
+// The same for any two plans that serve the same crews, however each came by them.
+pub proof fn recount(before: Plan, after: Plan, ask: Ask) {
+  require before.would_keep(ask) and before.is_in_order() and after.is_in_order()
+  require every slot: Slot { after.queue().has(slot) == before.queue().has(slot) }
+  require every kind: Kind {
+    after.free(kind) == before.free(kind) + needed(ask.missing, kind)
+  }
+
+  claim every site_id: Text {
+    crews_at(after.ready, site_id)
+      == crews_at(before.ready, site_id) + crews_at(ask.completes, site_id)
+  }
+
+  prove every slot in before.queue() { before.queue().has(slot) and after.queue().has(slot) }
+  prove every slot in after.queue() { after.queue().has(slot) and before.queue().has(slot) }
+
+  same_members_sorted(before.queue(), after.queue(), goes_before)
+  prove is_recount(before, after, ask.missing)
+  prove differs_by(before, after, ask.completes, before.turns.size)
+}
+
+pub proof fn is_ready_or_short(planned: Plan, slot: Slot) {
+  require planned.queue().has(slot)
+  claim crews_at(planned.ready, slot.site_id) + crews_at(planned.waiting, slot.site_id) > 0
+
+  prove planned.ready.has(slot) or planned.waiting.has(slot)
+}
+
 // ## What the claims mean
 
-spec fn crews_at(crews: [Slot], site_id: Text) -> Int {
+pub spec fn crews_at(crews: [Slot], site_id: Text) -> Int {
   crews.count(slot => slot.site_id == site_id)
 }
 
@@ -101,7 +129,7 @@ spec fn Plan.is_exact(self, offer: [Need], crews: [Slot]) -> Bool {
   }
 }
 
-spec fn Plan.would_keep(self, ask: Ask) -> Bool { @is_exact(ask.missing, ask.completes) }
+pub spec fn Plan.would_keep(self, ask: Ask) -> Bool { @is_exact(ask.missing, ask.completes) }
 
 // If no site is ahead, offering what's missing completes this crew. It doesn't say who is ahead.
 spec fn Plan.is_right(self, shortfall: Shortfall) -> Bool {
