@@ -109,11 +109,17 @@ fn crew(db: State, _viewer: Viewer, id: Str) -> Crew {
 }
 
 pub fn crews_on(db: State, _viewer: Viewer, date: Date) -> Map<Text, Crew> {
-  db.crews.all_with_key(it => it.date, date).to_map()
+  db.crews.all_with_key(it => it.day, Int(date.day_number())).to_map()
 }
 
 pub fn crews_from(db: State, _viewer: Viewer, first: Date) -> Map<Text, Crew> {
-  db.crews.all_by(it => it.date).from(first).to_map()
+  claim every id: Text {
+    result.has(id) == (db.crews.row(id) is some(crew) and crew.date >= first)
+  }
+
+  claim every id, crew in result { db.crews.row(id) == crew }
+
+  db.crews.all_by(it => it.day).from(Int(first.day_number())).to_map()
 }
 
 pub fn crews_for(db: State, _viewer: Viewer, site_id: Str) -> Map<Text, Crew> {

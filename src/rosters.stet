@@ -2,11 +2,11 @@
 import time { Date, TimeOfDay }
 import server/backend { Now, User }
 import ../share/days
-import ../share/kinds { Need }
+import ../share/kinds { Kind, Need }
 import ./access { Viewer }
 import ./account
 import ./phones { Contact }
-import ./state { Crew, State }
+import ./state { Commitment, Crew, State }
 
 // What one town sends to a crew.
 pub data Share { key town_id: Text, town: Text, parts: List<Need> }
@@ -39,45 +39,157 @@ export query at_site(user: User, now: Now, db: State, site_id: Text) -> List<Ros
 
 // Where a town's people and machines go from today on, with the soonest first.
 export query for_town(user: User, now: Now, db: State, town_id: Text) -> List<Roster> {
+  // It has each crew that the town has a part in, once, and no other.
+  claim if succeeds {
+    every id: Text {
+      is_listed(id, result) == (is_due(db, id, days.today(now)) and has_part_in(db, id, town_id))
+    }
+  }
+
+  claim if succeeds { result.all_distinct(roster => roster.id) }
+  claim if succeeds {
+    every roster in result { roster.is_true_of(db) }
+  }
+
   crews = access.crews_from(db, access.viewer(user), days.today(now))
-  rosters_of(db, user, now, crews)
-    .filter(roster => roster.shares.any(share => share.town_id == town_id))
-    .sorted_by(roster => (roster.date, roster.meeting_time))
+  prove every id: Text { crews.has(id) == is_due(db, id, days.today(now)) }
+  rosters = rosters_of(db, user, now, crews)
+  own = rosters.filter(roster => roster.shares.any(share => share.town_id == town_id))
+  prove every roster in rosters {
+    roster.shares.any(share => share.town_id == town_id) == has_part_in(db, roster.id, town_id)
+  }
+
+  prove every id: Text {
+    is_listed(id, own) == (is_listed(id, rosters) and has_part_in(db, id, town_id))
+  }
+
+  own.sorted_by(roster => (roster.date, roster.meeting_time))
 }
 
 fn rosters_of(db: State, user: User, now: Moment, crews: Map<Text, Crew>) -> List<Roster> {
-  viewer = access.viewer(user)
-  crews.map((id, crew) => {
-    site = access.site(db, viewer, crew.site_id).details
-    Roster {
-      id,
-      date: crew.date,
-      site_id: crew.site_id,
-      site: site.name,
-      work: site.work,
-      meeting_place: "{site.meeting_place}, {access.town(db, viewer, site.town_id).name}",
-      meeting_time: site.meeting_time,
-      engineer: Contact {
-        name: account.name_of(db, crew.accepted_by),
-        phone: access.phone_for_crew(db, viewer, id),
-      },
-      shares: shares_in(db, viewer, id),
-      is_called_off: crew.is_called_off,
-      may_call_off: access.is_engineer(user)
-        and not crew.is_called_off
-        and crew.date >= days.today(now),
-    }
-  })
+  proved require every id, crew in crews { db.crews.row(id) == crew }
+  claim if succeeds {
+    every id: Text { is_listed(id, result) == crews.has(id) }
+  }
+
+  claim if succeeds { result.all_distinct(roster => roster.id) }
+  claim if succeeds {
+    every roster in result { roster.is_true_of(db) }
+  }
+
+  crews.map((id, crew) => roster_of(db, user, now, id, crew))
 }
 
-fn shares_in(db: State, viewer: Viewer, crew_id: Str) -> List<Share> {
+fn roster_of(db: State, user: User, now: Moment, id: Text, crew: Crew) -> Roster {
+  claim if succeeds {
+    result.id == id and if db.crews.row(id) == crew { result.is_true_of(db) }
+  }
+
+  viewer = access.viewer(user)
+  site = access.site(db, viewer, crew.site_id).details
+  Roster {
+    id,
+    date: crew.date,
+    site_id: crew.site_id,
+    site: site.name,
+    work: site.work,
+    meeting_place: "{site.meeting_place}, {access.town(db, viewer, site.town_id).name}",
+    meeting_time: site.meeting_time,
+    engineer: Contact {
+      name: account.name_of(db, crew.accepted_by),
+      phone: access.phone_for_crew(db, viewer, id),
+    },
+    shares: shares_in(db, viewer, access.parts_of(db, viewer, id)),
+    is_called_off: crew.is_called_off,
+    may_call_off: access.is_engineer(user)
+      and not crew.is_called_off
+      and crew.date >= days.today(now),
+  }
+}
+
+fn shares_in(db: State, viewer: Viewer, parts: [Commitment]) -> List<Share> {
+  claim if succeeds { are_shares_of(result, parts) }
+
   var shares = Map<Text, Share>()
-  for part in access.parts_of(db, viewer, crew_id).sorted_by(it => Int(it.lot.kind)) {
+  by_kind = parts.sorted_by(it => Int(it.lot.kind))
+  for done, part in by_kind {
+    invariant every id, share in shares { share.town_id == id }
+    invariant every id: Text { shares.has(id) == gives_any(by_kind[..done], id) }
+    invariant every id: Text {
+      every kind: Kind {
+        (if shares.get(id) is some(share) { share.units(kind) } else { 0 })
+          == given(by_kind[..done], id, kind)
+      }
+    }
+
     town_id = part.lot.town_id
     town = access.town(db, viewer, town_id).name
     edit share = shares.get_or_insert(town_id, Share { town_id, town, parts: [] })
     share.parts.push(Need { kind: part.lot.kind, count: part.count })
   }
 
+  prove every id: Text { gives_any(by_kind, id) == gives_any(parts, id) }
+  prove every id: Text {
+    every kind: Kind { given(by_kind, id, kind) == given(parts, id, kind) }
+  }
+
+  prove are_shares_of(shares.values(), parts)
   shares.values().sorted_by(share => share.town[..])
+}
+
+// ## What the claims mean
+
+spec fn is_listed(crew_id: Text, rosters: [Roster]) -> Bool {
+  any roster in rosters { roster.id == crew_id }
+}
+
+spec fn is_due(db: State, crew_id: Text, today: Date) -> Bool {
+  db.crews.row(crew_id) is some(crew) and crew.date >= today
+}
+
+spec fn has_part_in(db: State, crew_id: Text, town_id: Text) -> Bool {
+  gives_any(db.saved_parts(crew_id), town_id)
+}
+
+// It says when and where the crew meets, who sends what, and whether it's off, as those are saved.
+spec fn Roster.is_true_of(self, db: State) -> Bool {
+  opaque
+  crew = db.crews.row(@id) else return false
+  site = db.sites.row(crew.site_id)?.details else return false
+  town = db.towns.row(site.town_id) else return false
+  @date == crew.date
+    and @is_called_off == crew.is_called_off
+    and @site_id == crew.site_id
+    and @site == site.name
+    and @meeting_place == "{site.meeting_place}, {town.name}"
+    and @meeting_time == site.meeting_time
+    and are_shares_of(@shares, db.saved_parts(@id))
+}
+
+// Each town that gives anything has one share, with just what it gives.
+spec fn are_shares_of(shares: [Share], parts: [Commitment]) -> Bool {
+  opaque
+  shares.all_distinct(share => share.town_id)
+    and (every town_id: Text {
+      (any share in shares { share.town_id == town_id }) == gives_any(parts, town_id)
+    })
+    and (every share in shares {
+      every kind: Kind { share.units(kind) == given(parts, share.town_id, kind) }
+    })
+}
+
+spec fn Share.units(self, kind: Kind) -> Int {
+  @parts.sum(need => if need.kind == kind { need.count } else { 0 })
+}
+
+spec fn gives_any(parts: [Commitment], town_id: Text) -> Bool {
+  any part in parts { part.lot.town_id == town_id }
+}
+
+spec fn given(parts: [Commitment], town_id: Text, kind: Kind) -> Int {
+  parts.sum(part => if part.lot.town_id == town_id and part.lot.kind == kind {
+    part.count
+  } else {
+    0
+  })
 }

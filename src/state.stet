@@ -63,7 +63,7 @@ pub data Crew {
 // The two `standing` indexes leave out crews that were called off.
 pub data CrewIndexes {
   site: store.Index<Text>,
-  date: store.Index<Date>,
+  day: store.Index<Int>,  // by day number, since a proof can't follow a range of Dates
   standing: store.Index<Text>,
   standing_on: store.Index<(Text, Date)>,
 }
@@ -71,7 +71,7 @@ pub data CrewIndexes {
 pub CrewIndexes is store.Indexes<Text, Crew> {
   fn add_keys(edit self, _id: Text, crew: Crew) {
     @site.add(crew.site_id)
-    @date.add(crew.date)
+    @day.add(crew.date.day_number())
     if crew.is_called_off { return }
     @standing.add(crew.site_id)
     @standing_on.add((crew.site_id, crew.date))
@@ -117,6 +117,22 @@ pub spec fn uncommitted_in(rows: [(LotKey, Offer)], kind: Kind) -> Int {
 
 pub fn State.put_offer(edit self, lot: Lot, offer: Offer) {
   if offer.offered == 0 { @offers.remove(lot.key()) } else { @offers.put(lot.key(), offer) }
+}
+
+pub fn State.parts_of(self, crew_id: Str) -> List<Commitment> {
+  claim result == @saved_parts(crew_id)
+
+  rows = @commitments.all().under(crew_id).to_list()
+  proof same_members_sorted(
+    rows,
+    @commitments.entries().filter(row => row.0.0 == crew_id),
+    (a, b) => a.0 < b.0,
+  )
+  rows.map(row => row.1)
+}
+
+pub spec fn State.saved_parts(self, crew_id: Str) -> [Commitment] {
+  @commitments.entries().filter(row => row.0.0 == crew_id).map(row => row.1)
 }
 
 pub fn State.crews_at(self, site_id: Str, date: Date) -> Int {

@@ -77,15 +77,6 @@ fn State.is_whole(self, crew_id: Text) -> Bool {
   parts.all(part => part.lot.date == crew.date and part.is_released == crew.is_called_off)
 }
 
-pub fn State.parts_of(self, crew_id: Str) -> List<Commitment> {
-  spec saved = @commitments.entries().filter(row => row.0.0 == crew_id)
-  claim result == saved.map(row => row.1)
-
-  rows = @commitments.all().under(crew_id).to_list()
-  proof same_members_sorted(rows, saved, (a, b) => a.0 < b.0)
-  rows.map(row => row.1)
-}
-
 proof fn sum_of_own_parts(rows: [(PartKey, Commitment)], crew_id: Text, kind: Kind) {
   claim rows.sum(((key, part)) => if key.0 == crew_id and part.lot.kind == kind {
     part.count
