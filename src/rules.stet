@@ -18,7 +18,8 @@ pub State is saved_state.Stored {
     tx.guard_rule("only an admin sets someone else's name", only_own_name or is_admin)
 
     only_own_phone = phones.all_changes(before.phones, (id, _, _) => id == tx.user_id)
-    tx.guard_rule("nobody sets someone else's phone number", only_own_phone)
+    kept_phones = tx.keeps_rule("nobody sets someone else's phone number", only_own_phone)
+    proved require kept_phones
 
     same_towns = towns.all_changes(before.towns, (_, _, _) => false)
       and coordinators.all_changes(before.coordinators, (_, _, _) => false)
