@@ -1,0 +1,317 @@
+// Runs drawn days of work on both the server and a plain model that's written from NOTES.md. After
+// each step they have to agree on whether it was allowed, and on what everyone is then shown.
+import calls { Edit, ExportCall, Seen }
+import random
+import server/scenarios { TestClient, kill, start, wait }
+import ../share/days { march }
+import ../share/kinds { Kind, Need }
+import ../share/site_details { Priority, SiteDetails }
+import ./board { Crews, Supply }
+import ./crews { Part }
+import ./main { play }
+import ./offers
+import ./proposals
+import ./province { Hall, Province }
+import ./rosters
+import ./sites
+
+// With few kinds and days, the sites and steps keep running into each other.
+const contested: List<Kind> = [:excavator, :laborer]
+const last_day = 3
+
+// ## The model
+
+data ModelSite { id: Text, details: SiteDetails, is_open: Bool = true }
+data ModelCrew { id: Text, site: Int, day: Int, parts: List<Part>, is_off: Bool = false }
+
+data Model {
+  today: Int = 1,
+  offered: Map<(Int, Text, Kind), Int> = Map(),
+  sites: List<ModelSite> = [],
+  crews: List<ModelCrew> = [],
+}
+
+fn given(parts: [Part], town_id: Str, kind: Kind) -> Int {
+  parts.filter(part => part.town_id == town_id and part.kind == kind).sum(part => part.count)
+}
+
+fn Model.offer(self, day: Int, town_id: Text, kind: Kind) -> Int {
+  @offered.get((day, town_id, kind)) else 0
+}
+
+fn Model.committed(self, day: Int, town_id: Str, kind: Kind) -> Int {
+  @crews
+    .filter(crew => crew.day == day and not crew.is_off)
+    .sum(crew => given(crew.parts, town_id, kind))
+}
+
+fn Model.free(self, day: Int, town_id: Text, kind: Kind) -> Int {
+  @offer(day, town_id, kind) - @committed(day, town_id, kind)
+}
+
+fn Model.crews_for(self, site: Int) -> List<ModelCrew> {
+  @crews.filter(crew => crew.site == site and not crew.is_off)
+}
+
+fn Model.accepted(self, site: Int, day: Int) -> Int {
+  @crews_for(site).count(crew => crew.day == day)
+}
+
+fn Model.wanted(self, site: Int, day: Int) -> Int {
+  ModelSite { details, is_open, .. } = @sites[site]
+  if day < @today or not is_open { return 0 }
+  max(0, min(details.crews_a_day - @accepted(site, day), details.crew_days - @crews_for(site).size))
+}
+
+// Returns each site's crews, and what's left idle.
+fn Model.serve(self, halls: [Hall], day: Int) -> (List<Crews>, Map<Kind, Int>) {
+  var idle = Map.of(contested, kind => (kind, halls.sum(hall => @free(day, hall.id, kind))))
+  var counts = List.filled_by(@sites.size, site => Crews {
+    accepted: @accepted(site, day),
+    ready: 0,
+    short: @wanted(site, day),
+  })
+
+  for priority in [Priority.urgent, :high, :routine] {
+    for round in 0..3 {
+      for site, ModelSite { details, .. } in @sites {
+        edit count = counts[site]
+        is_its_turn = details.priority == priority and count.accepted + count.ready == round
+        if is_its_turn and count.short > 0 and details.needs.all(it => it.count <= idle[it.kind]) {
+          for need in details.needs { idle[need.kind] -= need.count }
+          count.ready += 1
+          count.short -= 1
+        }
+      }
+    }
+  }
+
+  (counts, idle)
+}
+
+// ## Steps
+
+type Trial { province: Province, rng: random.Rng, model: Model = Model {} }
+
+fn Trial.halls(self) -> List<Hall> { [@province.bato, @province.viga] }
+fn Trial.draw_hall(edit self) -> Hall { @halls()[@rng.below(2)] }
+fn Trial.draw_kind(edit self) -> Kind { contested[@rng.below(contested.size)] }
+fn Trial.draw_day(edit self) -> Int { 1 + @rng.below(last_day) }
+
+fn Trial.draw_details(edit self) -> SiteDetails {
+  var needs = contested.map(kind => Need { kind, count: 1 + @rng.below(3) })
+  if @rng.below(3) == 0 { needs.remove(@rng.below(needs.size)) }
+  SiteDetails {
+    ..@province.digging("Site {@rng.below(1000)}"),
+    needs,
+    priority: Priority.all[@rng.below(3)],
+    crew_days: 1 + @rng.below(6),
+    crews_a_day: 1 + @rng.below(3),
+    meeting_place: "Gate {@rng.below(1000)}",
+  }
+}
+
+// A refusal has to be the mutation's own, and not the 500 of a broken rule.
+fn attempt<T: Owned>(client: TestClient, call: ExportCall<T>, is_allowed: Bool) -> Bool {
+  expect client.post_call(call).status() == if is_allowed { 200 } else { 400 }
+  is_allowed
+}
+
+fn Trial.offer(edit self) {
+  (hall, kind, count) = (@draw_hall(), @draw_kind(), 1 + @rng.below(4))
+  first = @draw_day()
+  last = first + @rng.below(last_day - first + 1)
+  call = Server.offers.add(hall.id, kind, count, march(first), march(last))
+  if attempt(hall.client, call, first >= @model.today) {
+    for day in first..=last {
+      @model.offered.get_or_insert((day, hall.id, kind), 0) += count
+    }
+  }
+}
+
+fn Trial.withdraw(edit self) {
+  (hall, kind, day, count) = (@draw_hall(), @draw_kind(), @draw_day(), 1 + @rng.below(3))
+  offered = @model.offer(day, hall.id, kind)
+  call = Server.offers.withdraw(hall.lot(day, kind), Seen.of(offered), count)
+  if attempt(hall.client, call, day >= @model.today and count <= @model.free(day, hall.id, kind)) {
+    @model.offered[(day, hall.id, kind)] = offered - count
+  }
+}
+
+fn Trial.withdraw_onward(edit self) {
+  (hall, kind, first) = (@draw_hall(), @draw_kind(), @draw_day())
+  call = Server.offers.withdraw_onward(hall.lot(first, kind))
+  if not attempt(hall.client, call, first >= @model.today) { return }
+  for day in first..=last_day {
+    @model.offered[(day, hall.id, kind)] = @model.committed(day, hall.id, kind)
+  }
+}
+
+// Each unit comes from either town, whatever it has offered, and now and then one is left out.
+fn Trial.draw_parts(edit self, needs: [Need]) -> List<Part> {
+  var parts = List<Part>()
+  for Need { kind, count } in needs {
+    for _ in 0..count {
+      parts.push(Part { town_id: @draw_hall().id, kind, count: 1 })
+    }
+  }
+
+  if @rng.below(5) == 0 { parts.remove(0) }
+  parts
+}
+
+// A proposal has all that the crew needs of each kind, or else all that's free.
+fn Trial.proposed_parts(self, site: ModelSite, day: Int) -> List<Part> {
+  sources = @province.eva.send(Server.proposals.for_site(site.id, march(day))).sources
+  expect sources.all(
+    it => it.suggested <= it.free and it.free == @model.free(day, it.town_id, it.kind)
+  )
+  for Need { kind, count } in site.details.needs {
+    expect sources.filter(it => it.kind == kind).sum(it => it.suggested)
+      == min(count, @halls().sum(hall => @model.free(day, hall.id, kind)))
+  }
+
+  sources
+    .filter(it => it.suggested > 0)
+    .map(it => Part { town_id: it.town_id, kind: it.kind, count: it.suggested })
+}
+
+fn Trial.accept(edit self, site: Int) {
+  (saved, day) = (copy @model.sites[site], @draw_day())
+  needs = saved.details.needs
+  parts = if @rng.below(3) == 0 { @draw_parts(needs) } else { @proposed_parts(saved, day) }
+  is_valid = @model.wanted(site, day) > 0
+    and needs.all(need => need.count == @halls().sum(hall => given(parts, hall.id, need.kind)))
+    and parts.all(it => given(parts, it.town_id, it.kind) <= @model.free(day, it.town_id, it.kind))
+  call = @province.accepting(saved.id, day, parts, number: @model.accepted(site, day) + 1)
+  if is_valid {
+    @model.crews.push(ModelCrew { id: @province.eva.send(call), site, day, parts })
+  } else {
+    _ = attempt(@province.eva, call, false)
+  }
+}
+
+fn Trial.call_off(edit self) {
+  if @model.crews.is_empty() { return }
+  position = @rng.below(@model.crews.size)
+  edit crew = @model.crews[position]
+  is_allowed = crew.is_off or crew.day >= @model.today
+  if attempt(@province.eva, Server.crews.call_off(crew.id), is_allowed) { crew.is_off = true }
+}
+
+fn Trial.set_open(edit self, site: Int) {
+  is_open = @rng.below(2) == 0
+  call = Server.sites.set_open(Seen.of(@province.site(@model.sites[site].id)), is_open)
+  is_allowed = is_open or @model.crews_for(site).all(crew => crew.day <= @model.today)
+  if attempt(@province.eva, call, is_allowed) { @model.sites[site].is_open = is_open }
+}
+
+fn Trial.edit_site(edit self, site: Int) {
+  details = @draw_details()
+  edit saved = @model.sites[site]
+  _ = @province.eva.send(Server.sites.update(saved.id, Edit.of(saved.details, details)))
+  saved.details = details
+}
+
+fn Trial.step(edit self) {
+  site = @rng.below(@model.sites.size)
+  match @rng.below(16) {
+    0..=3 => @offer()
+    4..=5 => @withdraw()
+    6 => @withdraw_onward()
+    7 => @call_off()
+    8..=9 => @set_open(site)
+    10 => @edit_site(site)
+    else => @accept(site)
+  }
+}
+
+// ## What everyone is shown
+
+fn Trial.check_offers(self, hall: Hall) {
+  shown = hall.offers()
+  expect shown.size == @model.offered.count(
+    (key, count) => key.0 >= @model.today and key.1 == hall.id and count > 0
+  )
+  for offers.Offer { lot, offered, committed } in shown {
+    expect offered == @model.offer(lot.date.day, hall.id, lot.kind)
+    expect committed == @model.committed(lot.date.day, hall.id, lot.kind)
+  }
+}
+
+fn Trial.check_orders(self, hall: Hall) {
+  shown = hall.client.send(Server.rosters.for_town(hall.id))
+  due = @model.crews
+    .filter(crew => crew.day >= @model.today and crew.parts.any(part => part.town_id == hall.id))
+    .sorted_by(crew => crew.day)
+  expect shown.map(it => (it.id, it.date, it.is_called_off))
+    == due.map(it => (it.id, march(it.day), it.is_off))
+  for i, roster in shown {
+    expect roster.meeting_place == "{@model.sites[due[i].site].details.meeting_place}, Bato"
+    expect roster.shares.first_where(share => share.town_id == hall.id)?.parts
+      == due[i].parts
+        .filter(it => it.town_id == hall.id)
+        .sorted_by(it => Int(it.kind))
+        .map(it => Need { kind: it.kind, count: it.count })
+  }
+}
+
+fn Trial.check_board(self, day: Int) {
+  shown = @province.eva.send(Server.board.day(march(day)))
+  (counts, idle) = @model.serve(@halls(), day)
+  expect shown.week.first_where(it => it.date == march(day))?.crews == Crews {
+    accepted: counts.sum(it => it.accepted),
+    ready: counts.sum(it => it.ready),
+    short: counts.sum(it => it.short),
+  }
+
+  for site, ModelSite { id, details, .. } in @model.sites {
+    standing = shown.sites.first_where(it => it.site_id == id)
+    gaps = details.needs.filter(need => counts[site].short > 0 and need.count > idle[need.kind])
+    expect (standing?.crews else Crews { accepted: 0, ready: 0, short: 0 }) == counts[site]
+    expect (standing?.missing else [])
+      == gaps.map(it => Need { kind: it.kind, count: it.count - idle[it.kind] })
+    if day >= @model.today and standing is some(on_board) {
+      expect @province.eva.send(Server.board.site_week(id))[day - @model.today] == on_board
+    }
+  }
+
+  supply = contested.map(kind => Supply {
+    kind,
+    committed: @halls().sum(hall => @model.committed(day, hall.id, kind)),
+    in_ready_crews: @halls().sum(hall => @model.free(day, hall.id, kind)) - idle[kind],
+    idle: idle[kind],
+  })
+
+  expect shown.supply == supply.filter(it => it.committed + it.in_ready_crews + it.idle > 0)
+}
+
+test "the server agrees with a plain model, through midnights and restarts" (seed: u64)
+    with scenarios {
+  set_time_limit(5m)
+  play(() => {
+    var trial = Trial { province: Province(), rng: random.new(seed) }
+    for _ in 0..3 {
+      details = trial.draw_details()
+      trial.model.sites.push(ModelSite { id: trial.province.post(details), details })
+    }
+
+    for _ in 0..8 { trial.offer() }
+    for _ in 1..=last_day {
+      for _ in 0..12 {
+        trial.step()
+        for hall in trial.halls() {
+          trial.check_offers(hall)
+          trial.check_orders(hall)
+        }
+
+        trial.check_board(trial.draw_day())
+      }
+
+      kill()
+      wait(24h)
+      start([])
+      trial.model.today += 1
+    }
+  })
+}
