@@ -130,8 +130,7 @@ pub State is saved_state.Stored {
     checks.guard_rule("a crew has all of its parts on its date, or frees them all", are_whole)
 
     // At a start, `before` is empty, and this gives the proof in `rules` whole crews to begin from.
-    had_crews = before.crews.size() > 0
-    checks.guard_rule("the saved crews are whole", had_crews or after.are_all_whole())
+    checks.guard_rule("the saved crews are whole", starts_whole(before, after))
     proved require if before.has_whole_crews() and checks.have_passed() { after.has_whole_crews() }
   }
 }

@@ -34,7 +34,13 @@ spec fn Crew.needed(self, kind: Kind) -> Int {
   @needs.sum(need => if need.kind == kind { need.count } else { 0 })
 }
 
-// A start runs this, so the proofs also cover rows that another release saved.
+// A start checks every crew, so that the proofs also cover rows that another release saved.
+fn starts_whole(before: State, after: State) -> Bool {
+  claim if result and (every id: Text { before.crews.row(id) is none }) { after.has_whole_crews() }
+
+  before.crews.size() > 0 or after.are_all_whole()
+}
+
 fn State.are_all_whole(self) -> Bool {
   claim if result { @has_whole_crews() }
 
