@@ -4,7 +4,6 @@ import calls
 import time { Date }
 import server/backend { User }
 import server/private_rows
-import ../share/kinds { Kind }
 import ../share/roles { Role }
 import ./state { Commitment, Crew, Lot, Offer, PhoneNumber, Site, State, Town }
 
@@ -77,31 +76,7 @@ pub fn site(db: State, _viewer: Viewer, id: Str) -> Site {
 }
 
 pub fn offers_on(db: State, _viewer: Viewer, date: Date) -> List<(Lot, Offer)> {
-  claim every kind: Kind { free_in(result, kind) == db.uncommitted(date, kind) }
-
-  day = Int(date.day_number())
-  rows = db.offers.all().under(day).to_list()
-  prove every row in rows { row.0.0 == day }
-  prove every row in rows { db.offers.entries().has(row) }
-  proof same_members_sorted(
-    rows,
-    db.offers.entries().filter(row => row.0.0 == day),
-    (a, b) => a.0 < b.0,
-  )
-  var offers = List<(Lot, Offer)>()
-  for done, (key, offer) in rows {
-    invariant every kind: Kind {
-      free_in(offers, kind) == state.uncommitted_in(rows[..done], kind)
-    }
-
-    offers.push((Lot.from_key(key), offer))
-  }
-
-  offers
-}
-
-pub spec fn free_in(offers: [(Lot, Offer)], kind: Kind) -> Int {
-  offers.sum(((lot, offer)) => if lot.kind == kind { offer.offered - offer.committed } else { 0 })
+  db.offers_on(date)
 }
 
 fn crew(db: State, _viewer: Viewer, id: Str) -> Crew {

@@ -113,7 +113,7 @@ fn Outlook.new(db: State, viewer: Viewer, date: Date, today: Date) -> Outlook {
   var free = Tally(), committed = Tally()
   offers = access.offers_on(db, viewer, date)
   for done, (lot, offer) in offers {
-    invariant every kind: Kind { free.count(kind) == access.free_in(offers[..done], kind) }
+    invariant every kind: Kind { free.count(kind) == state.free_in(offers[..done], kind) }
 
     free.add(lot.kind, offer.free())
     committed.add(lot.kind, offer.committed)

@@ -44,17 +44,45 @@ export mutation add(
   first: Date,
   last: Date,
 ) {
+  // It makes `count` more of this kind free on those dates, and changes nothing else on the board.
+  claim identical(db, State { ..old db, offers: db.offers })
+  claim if succeeds {
+    has_added(old db, db, kind, count, first.day_number(), last.day_number() + 1)
+  }
+
   access.check_acts_for(db, user, town_id)
   check_not_past(first, now)
   check_last_day(first, last, days.today(now))
-  for day in first.day_number()..=last.day_number() {
+  for day in first.day_number()..last.day_number() + 1 {
+    invariant has_added(old db, db, kind, count, first.day_number(), day)
+
     lot = Lot { date: Date.from_day_number(day), town_id, kind }
     saved = db.offer(lot)
     offered = Amount.of(saved.offered + count) else fail calls.invalid(
       "A town can offer up to {kinds.max_count} {kind.plural} on one date.",
       field: "count",
     )
+    spec earlier = db
     db.offers.put(lot.key(), state.Offer { offered, committed: saved.committed })
+    prove lot.key().0 == day
+    prove has_added(earlier, db, kind, count, day, day + 1)
+  }
+}
+
+spec fn has_added(
+  before: State,
+  after: State,
+  kind: Kind,
+  count: Int,
+  from_day: Int,
+  to_day: Int,
+) -> Bool {
+  every date: Date {
+    every other: Kind {
+      after.uncommitted(date, other)
+        == before.uncommitted(date, other)
+          + if other == kind and from_day <= date.day_number() < to_day { count } else { 0 }
+    }
   }
 }
 

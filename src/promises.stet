@@ -377,6 +377,12 @@ proof fn later_crew(planned: Plan, rivals: [Rival], first: Int, later: Int) {
 
   prove planned.turns[first..] == planned.turns[first..later] + planned.turns[later..]
   prove every kind: Kind {
+    taken(planned.turns[first..later], kind) >= 0
+      and taken(planned.turns[first..], kind)
+        == taken(planned.turns[first..later], kind) + taken(planned.turns[later..], kind)
+  }
+
+  prove every kind: Kind {
     planned.turns[later].left.count(kind) <= planned.turns[first].left.count(kind)
   }
 }

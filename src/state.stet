@@ -108,10 +108,40 @@ pub spec fn State.committed(self, key: LotKey) -> Int { @offers.row(key)?.commit
 // What all the towns have offered of a kind on a date, and no crew has.
 pub spec fn State.uncommitted(self, date: Date, kind: Kind) -> Int {
   day = Int(date.day_number())
-  uncommitted_in(@offers.entries().filter(row => row.0.0 == day), kind)
+  @offers.entries().sum(((key, offer)) => {
+    if key.0 == day and key.2 == kind.name { offer.offered - offer.committed } else { 0 }
+  })
 }
 
-pub spec fn uncommitted_in(rows: [(LotKey, Offer)], kind: Kind) -> Int {
+pub fn State.offers_on(self, date: Date) -> List<(Lot, Offer)> {
+  claim every kind: Kind { free_in(result, kind) == @uncommitted(date, kind) }
+
+  day = Int(date.day_number())
+  rows = @offers.all().under(day).to_list()
+  prove every row in rows { row.0.0 == day }
+  prove every row in rows { @offers.entries().has(row) }
+  proof same_members_sorted(
+    rows,
+    @offers.entries().filter(row => row.0.0 == day),
+    (a, b) => a.0 < b.0,
+  )
+  prove every kind: Kind { free_in_rows(rows, kind) == @uncommitted(date, kind) }
+
+  var offers = List<(Lot, Offer)>()
+  for done, (key, offer) in rows {
+    invariant every kind: Kind { free_in(offers, kind) == free_in_rows(rows[..done], kind) }
+
+    offers.push((Lot.from_key(key), offer))
+  }
+
+  offers
+}
+
+pub spec fn free_in(offers: [(Lot, Offer)], kind: Kind) -> Int {
+  offers.sum(((lot, offer)) => if lot.kind == kind { offer.offered - offer.committed } else { 0 })
+}
+
+spec fn free_in_rows(rows: [(LotKey, Offer)], kind: Kind) -> Int {
   rows.sum(((key, offer)) => if key.2 == kind.name { offer.offered - offer.committed } else { 0 })
 }
 
