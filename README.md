@@ -11,30 +11,41 @@ Open http://127.0.0.1:8081 and sign in. Then load the sample province, or add yo
 It needs Node 22.15 or later. Check a change with `stet prove --thorough` and `stet test --thorough --scripts`, which needs Python 3 and Chromium too. NOTES.md has the rules and the open questions.
 
 ## What's proved and what's tested
-Proved for every mutation, in src/rules.stet:
+Each proof is about calls that end without a panic, and takes the store's word for what it saves and finds. The claims and the code get today's date from the same function, so when a day begins is only tested.
+
+**Proved for every mutation,** and checked on every change too, in src/rules.stet:
+- Every saved crew is whole. Its parts add up to just what it needs and are all on its date, and they're all committed, or all freed if it was called off. The proof begins from rows that a start has checked.
 - What an offer counts as committed is exactly what its crews take. An offer's type doesn't allow more committed than offered, which is checked on every call where it isn't proved. So nothing is in two crews at once, and nothing that's in a crew is withdrawn.
-- Only engineers and admins change sites and crews. Only a town's coordinator or an admin changes what it offers. Only admins change towns and their coordinators.
-- An offer or a crew doesn't change once its date has passed. When a day begins is only tested.
+- A new crew is for an open site, has the needs that the site gives, and fits its room and its work.
+- A crew changes only by being called off, and its parts only by being freed. Neither is undone or removed.
+- An offer, a crew or a crew's part doesn't change once its date has passed.
+- No site or town is removed, and a site with a crew after today isn't closed. The town of each site, offer and coordinator exists.
+- Only engineers and admins change sites and crews. Only a town's coordinator or an admin changes what it offers. Only admins change towns and their coordinators. Nobody sets another's phone number.
 
-Proved of one function each:
-- A crew's parts pass `check_whole` exactly when they add up to what it needs.
-- The arithmetic of a withdrawal allows whatever is uncommitted, and nothing more.
-- In a date's plan, each machine or person is in one ready crew or else idle, and no crew waits while all its parts are idle. The order in which sites are served is only tested, and so is gathering the offers and sites.
-- What a crew is said to lack is just the gap between its needs and the idle parts.
-- `access.phone` gives a number only to its owner, an engineer or an admin. The compiler checks that just one other function reads numbers. That it gives the number of whoever accepted a crew is only tested.
+**Proved of one mutation each,** in src/crews.stet and src/offers.stet:
+- A crew is accepted exactly when an engineer or an admin asks from an up-to-date screen, its date hasn't passed, its site wants it, and its parts are whole and free. It then takes just the parts that were chosen.
+- An engineer or an admin can call off any crew whose date hasn't passed, and that changes no other crew.
+- From an up-to-date screen, a town can withdraw whatever is uncommitted on a date that hasn't passed, and nothing more. Withdrawing from a date onward keeps the rules above, and what it takes is only tested.
+- An offer that's taken frees just that many more of its kind, on just its dates. Which offers are taken is only tested.
 
-Proved of a date's plan, in src/promises.stet, given that all of one site's crews need the same parts:
-- If just a listed piece is offered, each site gains exactly the ready crews that the piece promised it, and no other site's count changes.
-- With one unit fewer of that piece, those crews couldn't all be made beside the ready ones.
+**Proved of the board that the server sends,** from the saved rows on, in src/board_claims.stet, src/planning.stet and src/promises.stet:
+- Each site's ready and short crews come from serving just the crews that are wanted on that date, in the order of serving, from just that date's uncommitted offers. Every site that wants a crew is listed.
+- Each wanted crew is either ready or short. Each free machine or person is in one ready crew or else idle, and no crew is short while all its parts are idle.
+- If just a listed piece is offered, each site gains exactly the ready crews that the piece promised it, and no other site's count changes. With one unit fewer, those crews couldn't all be made beside the ready ones. The same holds for the pieces on a town's screen.
+- While any crew is short, the board has a piece for the first one's site.
 
-Which pieces are listed is only tested, on many drawn dates: that one is for the first short crew, that none is listed twice, and that none which would come true is left out. So are their ranking, which site is named as ahead, and the code that feeds the plan and shows its pieces.
+Two more things are proved only inside the plan, and that the board passes them on is tested: its pieces are ranked as NOTES.md says, and the function that says what a crew lacks gives just the gap between its needs and the idle parts. The rest of the board is only tested: that no piece is listed twice, that none which would come true is left out, which site is ahead, the accepted crews, the week's totals, a site's week, where the offers go, and which piece a town's screen gets.
 
-Checked on every change, and not proved: a saved crew has all its parts on its one date, or has freed them all; a new crew is one that its site wants; and nobody sets another's phone number.
+**Proved of a town's list of where to report,** in src/rosters.stet: it has each crew from today on that the town has a part in, once, and no other. Each has its saved date, site, meeting place and time, whether it's called off, and just what each town sends. The list's order is only tested, and so is the page's picking out the town's own share.
 
-Only tested: who may read what, accounts, and all of the page. The tests include races, stale screens, lost replies, restarts, midnight and a phone's margins. test/large_province.py runs the built server with 50 towns and 500 sites, and again with 500 sites that each lack something different.
+**Proved of phone numbers,** in src/privacy.stet: the compiler checks that just two functions can read one. What they give a person doesn't depend on someone else's number, unless that person is an engineer or an admin, or asks about a crew that its owner accepted. That no reply shows whether a number is set is only tested, and so is the privacy of email addresses.
+
+**Checked on every change, and not proved:** only an admin sets someone else's name.
+
+**Only tested:** that queries answer those who may ask and refuse the rest, proposed crews, accounts, and all of the page. src/model.tests compares the server with a plain model over drawn days of work. The tests include races, stale screens, lost replies, restarts, midnight and a phone's margins. test/large_province.py runs the built server with 50 towns and 500 sites, and again with 500 sites that each lack something different.
 
 ## The code
-- src/state.stet has the saved data, src/rules.stet its rules, and src/access.stet who may see and do what.
+- src/state.stet has the saved data, src/rules.stet and src/whole_crews.stet its rules, and src/access.stet who may see and do what.
 - src/planning.stet and src/tally.stet count crews, and know nothing of the store. The rest of src/ has the queries and mutations, and src/province.tests has the scenes' helpers.
 - site/src/ is the page, and share/ is what both sides use. package.stet limits what each can access.
 
