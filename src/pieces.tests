@@ -160,6 +160,21 @@ test "the board shows the piece for the first short crew, however low it ranks"
   })
 }
 
+test "a town's screen shows the piece for the first short crew, however low it ranks"
+    with scenarios, test_tabs {
+  play(() => {
+    province = Province()
+    _ = post(province, "Slide", [(1, :excavator), (8, :laborer)], priority: :urgent)
+    _ = post(province, "Pier", [(1, :welder)], priority: :urgent)
+    _ = post(province, "Wall", [(1, :mason)])
+    expect pieces(province.bato.client.open_tab("/towns/{province.bato.id}"))[..3] == [
+      "Mon, Mar 1 1 welder would complete 1 crew for Pier",
+      "Mon, Mar 1 1 excavator and 8 laborers would complete 1 crew for Slide",
+      "Tue, Mar 2 1 welder would complete 1 crew for Pier",
+    ]
+  })
+}
+
 // ## On a phone
 
 fn right_edge(tab: BrowserTab, selector: Str) -> F64 {
