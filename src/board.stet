@@ -94,6 +94,14 @@ export query most_wanted(user: User, now: Now, db: State) -> List<Piece> {
     every piece in result { piece.is_true_of(db, days.today(now)) }
   }
 
+  claim if succeeds {
+    every date: Date {
+      if 0 <= date.day_number() - days.today(now).day_number() < 7 {
+        helps_first_short_crew_on(date, result, db, days.today(now))
+      }
+    }
+  }
+
   (viewer, today) = (access.viewer(user), days.today(now))
   days.week_of(today, today).filter_map(date => top_piece(db, viewer, date, today))
 }

@@ -56,6 +56,13 @@ pub spec fn Piece.is_true_of(self, db: State, today: Date) -> Bool {
   any plan: Plan { is_plan_for(plan, db, @date, today) and @is_kept_by(plan) }
 }
 
+pub spec fn helps_first_short_crew_on(date: Date, pieces: [Piece], db: State, today: Date) -> Bool {
+  any plan: Plan {
+    is_plan_for(plan, db, date, today)
+      and helps_first_short_crew(pieces.filter(piece => piece.date == date), plan)
+  }
+}
+
 // ## What a plan is given
 
 // The plan has just the date's uncommitted offers, and just the crews that are wanted on it.
