@@ -1,7 +1,7 @@
 # Notes
 
 ## Open questions
-- **Should a town's screen also show the piece for the first short crew?** It shows one piece for each date, the one that matters most, and that can be for a later crew. The board always shows both.
+None.
 
 ## Rules that always hold
 Crews and offers:
@@ -39,7 +39,7 @@ Who may see and do what:
 - What's missing for one more crew is counted after all the ready crews have their parts. If offering just that would give another site a crew first, the site names the first such site as ahead, on the board and on its own screen.
 - The piece that matters most is the one that would complete the most urgent crews, then the most high-priority ones, then the most routine ones, with the fewest units. A piece is one kind of machine or person, or all that a site lacks if that's several kinds. Each piece is counted by itself.
 - A piece of one kind stops short of the size at which a crew that it doesn't name would take it, and is left out if it then completes nothing. A piece of several kinds is left out if another site is ahead for it.
-- The board shows the four pieces that matter most, and also the one for the first short crew if that ranks lower.
+- The board shows the four pieces that matter most, and a town's screen shows the top one for each of the next seven days. Both also show the one for the first short crew if that ranks lower.
 - A proposed crew draws on the site's own town first, then on towns that are already in the crew, then on whoever has most free. The engineer can change that before accepting.
 - An offer adds to what the town has already offered. It can be up to 60 days ahead, and a town can offer up to 999 of a kind on a date.
 - Editing what a crew needs leaves accepted crews as they are. A new meeting place or time shows to their towns at once.

@@ -32,9 +32,9 @@ Each proof is about calls that end without a panic, and takes the store's word f
 - Each site's ready and short crews come from serving just the crews that are wanted on that date, in the order of serving, from just that date's uncommitted offers. Every site that wants a crew is listed.
 - Each wanted crew is either ready or short. Each free machine or person is in one ready crew or else idle, and no crew is short while all its parts are idle.
 - If just a listed piece is offered, each site gains exactly the ready crews that the piece promised it, and no other site's count changes. With one unit fewer, those crews couldn't all be made beside the ready ones. The same holds for the pieces on a town's screen.
-- While any crew is short, the board has a piece for the first one's site.
+- While any crew is short, the board has a piece for the first one's site. So does a town's screen, for each of the next seven days.
 
-Two more things are proved only inside the plan, and that the board passes them on is tested: its pieces are ranked as NOTES.md says, and the function that says what a crew lacks gives just the gap between its needs and the idle parts. The rest of the board is only tested: that no piece is listed twice, that none which would come true is left out, which site is ahead, the accepted crews, the week's totals, a site's week, where the offers go, and which piece a town's screen gets.
+Two more things are proved only inside the plan, and that the board passes them on is tested: its pieces are ranked as NOTES.md says, and the function that says what a crew lacks gives just the gap between its needs and the idle parts. The rest of the board is only tested: that no piece is listed twice, that none which would come true is left out, which site is ahead, the accepted crews, the week's totals, a site's week, where the offers go, and that a town's screen gets each date's top piece.
 
 **Proved of a town's list of where to report,** in src/rosters.stet: it has each crew from today on that the town has a part in, once, and no other. Each has its saved date, site, meeting place and time, whether it's called off, and just what each town sends. The list's order is only tested, and so is the page's picking out the town's own share.
 

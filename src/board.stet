@@ -88,7 +88,7 @@ export query site_week(user: User, now: Now, db: State, site_id: Text) -> List<S
   })
 }
 
-// The piece that matters most on each of the next seven days.
+// For each of the next seven days, the piece that matters most, and the one that's next in line.
 export query most_wanted(user: User, now: Now, db: State) -> List<Piece> {
   claim if succeeds {
     every piece in result { piece.is_true_of(db, days.today(now)) }
@@ -103,13 +103,36 @@ export query most_wanted(user: User, now: Now, db: State) -> List<Piece> {
   }
 
   (viewer, today) = (access.viewer(user), days.today(now))
-  days.week_of(today, today).filter_map(date => top_piece(db, viewer, date, today))
+  var pieces = List<Piece>()
+  for ahead in 0..7 {
+    invariant every piece in pieces { piece.is_true_of(db, today) }
+    invariant every date: Date {
+      if 0 <= date.day_number() - today.day_number() < ahead {
+        helps_first_short_crew_on(date, pieces, db, today)
+      }
+    }
+
+    pieces.append(
+      most_wanted_on(db, viewer, Date.from_day_number(today.day_number() + ahead), today)
+    )
+  }
+
+  pieces
 }
 
-fn top_piece(db: State, viewer: Viewer, date: Date, today: Date) -> Piece? {
-  claim if succeeds and result is some(piece) { piece.is_true_of(db, today) }
+fn most_wanted_on(db: State, viewer: Viewer, date: Date, today: Date) -> List<Piece> {
+  claim if succeeds {
+    every piece in result { piece.is_true_of(db, today) }
+  }
 
-  copy Outlook(db, viewer, date, today).pieces(db, viewer).first()
+  claim if succeeds { helps_first_short_crew_on(date, result, db, today) }
+
+  outlook = Outlook(db, viewer, date, today)
+  ranked = outlook.pieces(db, viewer)
+  pieces = ranked.filter(piece => piece == ranked.first() or piece.is_next_in_line)
+  prove is_plan_for(outlook.plan, db, date, today)
+    and helps_first_short_crew(pieces.filter(piece => piece.date == date), outlook.plan)
+  pieces
 }
 
 // All that's worked out for one date. `accepted_at` has the site's id for each accepted crew.

@@ -40,7 +40,7 @@ view MostWanted(town_id: Str, wanted: [Piece]) {
       <p class="empty">"No site is missing anything this week."</p>
     }
     <ul class="list">
-      for piece in wanted key piece.date.day_number() {
+      for i, piece in wanted key i {
         <PieceRow piece={piece} shows_date={true}>
           <OfferButtons piece={piece} on.offer={@suggested = value}/>
         </PieceRow>
