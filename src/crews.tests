@@ -129,6 +129,22 @@ test "a site isn't closed with a crew still to come, and gets none once it is" w
   })
 }
 
+test "a site isn't closed on the morning that its crew is due, until the crew has reported"
+    with scenarios {
+  play(() => {
+    province = Province()
+    bridge = province.post(province.digging("Bridge"))
+    _ = province.accept(bridge, 2, offer_one_crew(province))
+    closing = Server.sites.set_open(Seen.of(province.site(bridge)), false)
+    wait(14h - 1m)  // It's now 6:59, and the crew reports at 7:00.
+    expect province.eva.send(closing) fails e
+      and e.message == "A crew is due here on Tue, Mar 2. Call it off first."
+    wait(1m)
+    province.eva.send(closing)
+    expect committed(province.bato) == 5
+  })
+}
+
 test "a town withdraws only what's uncommitted, until the crew is called off" with scenarios {
   play(() => {
     province = Province()
