@@ -1,5 +1,5 @@
 // The province's calendar.
-import time { Date }
+import time { Date, TimeOfDay }
 import zone
 
 // Philippine time, which has no daylight saving.
@@ -8,6 +8,7 @@ const utc_offset = 8h
 pub const max_days_ahead = 60
 
 pub fn today(now: Moment) -> Date { time.date(now + utc_offset) }
+pub fn time_of_day(now: Moment) -> TimeOfDay { time.time_of_day(now + utc_offset) }
 
 // Weeks are counted from today, and not from a Monday, so that the first is all still to come.
 pub fn week_of(date: Date, today_is: Date) -> List<Date> {

@@ -6,6 +6,8 @@ test "a day begins at midnight in the Philippines" {
   expect today(march(1).start_of_day() + 16h) == march(2)
 }
 
+expect time_of_day(march(1).start_of_day() + 23h) == TimeOfDay.of(7, 0, 0)
+
 test "weeks are counted from today, in both directions" {
   expect week_of(march(each(10, 16)), march(10)) == march(10).through(march(16))
   expect week_of(march(17), march(10)) == march(17).through(march(23))

@@ -2,6 +2,7 @@
 // each step they have to agree on whether it was allowed, and on what everyone is then shown.
 import calls { Edit, ExportCall, Seen }
 import random
+import time
 import server/scenarios { TestClient, kill, start, wait }
 import ../share/days { march }
 import ../share/kinds { Kind, Need }
@@ -18,6 +19,7 @@ import ./sites
 // With few kinds and days, the sites and steps keep running into each other.
 const contested: List<Kind> = [:excavator, :laborer]
 const last_day = 3
+const hour_now = 17  // Each day's steps are taken just after five in the afternoon.
 
 // ## The model
 
@@ -55,6 +57,11 @@ fn Model.crews_for(self, site: Int) -> List<ModelCrew> {
 
 fn Model.accepted(self, site: Int, day: Int) -> Int {
   @crews_for(site).count(crew => crew.day == day)
+}
+
+// When a crew reports, as a day and an hour.
+fn Model.start_of(self, crew: ModelCrew) -> (Int, Int) {
+  (crew.day, @sites[crew.site].details.meeting_time.hour)
 }
 
 fn Model.wanted(self, site: Int, day: Int) -> Int {
@@ -108,6 +115,7 @@ fn Trial.draw_details(edit self) -> SiteDetails {
     crew_days: 1 + @rng.below(6),
     crews_a_day: 1 + @rng.below(3),
     meeting_place: "Gate {@rng.below(1000)}",
+    meeting_time: time.TimeOfDay.of([7, 16, 18][@rng.below(3)], 0, 0) else never,
   }
 }
 
@@ -202,7 +210,8 @@ fn Trial.call_off(edit self) {
 fn Trial.set_open(edit self, site: Int) {
   is_open = @rng.below(2) == 0
   call = Server.sites.set_open(Seen.of(@province.site(@model.sites[site].id)), is_open)
-  is_allowed = is_open or @model.crews_for(site).all(crew => crew.day <= @model.today)
+  is_allowed =
+    is_open or @model.crews_for(site).all(crew => @model.start_of(crew) <= (@model.today, hour_now))
   if attempt(@province.eva, call, is_allowed) { @model.sites[site].is_open = is_open }
 }
 
@@ -243,7 +252,7 @@ fn Trial.check_orders(self, hall: Hall) {
   shown = hall.client.send(Server.rosters.for_town(hall.id))
   due = @model.crews
     .filter(crew => crew.day >= @model.today and crew.parts.any(part => part.town_id == hall.id))
-    .sorted_by(crew => crew.day)
+    .sorted_by(crew => @model.start_of(crew))
   expect shown.map(it => (it.id, it.date, it.is_called_off))
     == due.map(it => (it.id, march(it.day), it.is_off))
   for i, roster in shown {

@@ -90,8 +90,9 @@ pub State is saved_state.Stored {
     proved require kept_places
 
     none_stranded = sites.all_changes(before.sites, (id, old_site, new_site) => {
-      is_closing = old_site?.is_open == true and new_site?.is_open == false
-      not (is_closing and after.has_crew_after(id, today))
+      site = old_site else return true
+      is_closing = site.is_open and new_site?.is_open == false
+      not (is_closing and after.has_crew_to_come(id, site, tx.now))
     })
 
     kept_open = tx.keeps_rule("a site with a crew to come isn't closed", none_stranded)
@@ -144,11 +145,15 @@ fn State.is_wanted(self, crew: Crew) -> Bool {
     and @crew_days_accepted(crew.site_id) <= site.details.crew_days
 }
 
-fn State.has_crew_after(self, site_id: Str, date: Date) -> Bool {
+fn State.has_crew_to_come(self, site_id: Str, site: Site, now: Moment) -> Bool {
+  today = days.today(now)
+  is_early = days.time_of_day(now) < site.details.meeting_time
   @crews
     .all_with_key(it => it.site, site_id)
     .values()
-    .any(crew => not crew.is_called_off and crew.date > date)
+    .any(
+      crew => not crew.is_called_off and (crew.date > today or (crew.date == today and is_early))
+    )
 }
 
 fn new_rows_have_towns(before: State, after: State) -> Bool {

@@ -213,6 +213,16 @@ test "a site isn't closed with a crew after today, unless that was called off" {
     == "a site with a crew to come isn't closed"
 }
 
+test "a site isn't closed before today's crew has reported" {
+  var before = starting_state(), site = bridge()
+  hour = each(7, 8, 9)  // The edit is made at 8:00 in the province.
+  site.details.meeting_time.hour = hour
+  before.sites.put("bridge", site)
+  closed = Site { ..site, is_open: false }
+  expect broken_rule(before, "eva", Role.engineer.rank(), db => db.sites.put("bridge", closed))
+    == if hour == 9 { some("a site with a crew to come isn't closed") } else { none }
+}
+
 test "each site, offer and coordinator has a town" {
   rule = "each site, offer and coordinator has a town"
   site = Site { details: digging_in("nowhere", "Road"), posted_by: "eva" }
