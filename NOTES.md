@@ -12,7 +12,7 @@ Crews and offers:
 5. The board never counts one machine or person in two crews, and what it calls missing is just enough for one more.
 6. A crew is accepted only for an open site that still wants one on that date.
 7. Offers, crews and their parts can't be changed once their date has passed.
-8. Sites and towns are never deleted, and a site can't be closed while it has a crew after today.
+8. Sites and towns are never deleted, and a site can't be closed while it has a crew whose meeting time is still to come.
 
 Missing pieces:
 

@@ -11,7 +11,7 @@ Open http://127.0.0.1:8081 and sign in. Then load the sample province, or add yo
 It needs Node 22.15 or later. Check a change with `stet prove --thorough` and `stet test --thorough --scripts`, which needs Python 3 and Chromium too. NOTES.md has the rules and the open questions.
 
 ## What's proved and what's tested
-Each proof is about calls that end without a panic, and takes the store's word for what it saves and finds. The claims and the code get today's date from the same function, so when a day begins is only tested.
+Each proof is about calls that end without a panic, and takes the store's word for what it saves and finds. The claims and the code get the province's date and time from the same functions, so its time zone is only tested.
 
 **Proved for every mutation,** and checked on every change too, in src/rules.stet:
 - Every saved crew is whole. Its parts add up to just what it needs and are all on its date, and they're all committed, or all freed if it was called off. The proof begins from rows that a start has checked.
@@ -19,7 +19,7 @@ Each proof is about calls that end without a panic, and takes the store's word f
 - A new crew is for an open site, has the needs that the site gives, and fits its room and its work.
 - A crew changes only by being called off, and its parts only by being freed. Neither is undone or removed.
 - An offer, a crew or a crew's part doesn't change once its date has passed.
-- No site or town is removed, and a site with a crew after today isn't closed. The town of each site, offer and coordinator exists.
+- No site or town is removed, and a site isn't closed while it has a crew whose meeting time is still to come. The town of each site, offer and coordinator exists.
 - Only engineers and admins change sites and crews. Only a town's coordinator or an admin changes what it offers. Only admins change towns and their coordinators. Nobody sets another's phone number.
 
 **Proved of one mutation each,** in src/crews.stet and src/offers.stet:

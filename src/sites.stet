@@ -63,8 +63,10 @@ export mutation set_open(user: User, now: Now, edit db: State, seen: Seen<Site>,
   saved = access.site_to_manage(db, user, id)
   seen.check_unchanged(shown(id, saved))
   crews = db.crews.all_with_key(it => it.standing, id).values()
-  if not is_open and crews.first_where(crew => crew.date > days.today(now)) is some(due) {
-    fail calls.invalid("A crew is due here on {days.name(due.date)}. Call it off first.")
+  clock = (days.today(now), days.time_of_day(now))
+  due = crews.first_where(crew => (crew.date, saved.details.meeting_time) > clock)
+  if not is_open and due is some(crew) {
+    fail calls.invalid("A crew is due here on {days.name(crew.date)}. Call it off first.")
   }
 
   db.sites.put(id, state.Site { ..saved, is_open })
