@@ -12,7 +12,7 @@ pub State is saved_state.Stored {
     // A new table won't compile until it's listed here.
     State { names, phones, towns, coordinators, sites, offers, crews, commitments } = after
     is_admin = tx.role >= Role.admin.rank()
-    is_engineer = tx.role >= Role.engineer.rank()
+    is_engineer = roles.with_rank(tx.role) is :engineer | :admin
 
     only_own_name = names.all_changes(before.names, (id, _, _) => id == tx.user_id)
     tx.guard_rule("only an admin sets someone else's name", only_own_name or is_admin)

@@ -10,6 +10,7 @@ import server/saved_state
 import server/store
 import ../share/days
 import ../share/kinds { Count, Kind, Recipe }
+import ../share/roles
 import ../share/roles { Role }
 import ../share/site_details { SiteDetails }
 

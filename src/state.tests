@@ -74,10 +74,10 @@ fn bridge() -> Site {
 }
 
 test "only an engineer changes sites and crews" {
-  role = each(Role.all)
-  may = role is :engineer | :admin
-  expect is_allowed("eva", role.rank(), db => db.sites.put("new", bridge())) == may
-  expect is_allowed("eva", role.rank(), db => add_crew(edit db, "new", 3)) == may
+  rank = each(0..=Role.admin.rank())
+  may = rank == Role.engineer.rank() or rank == Role.admin.rank()
+  expect is_allowed("eva", rank, db => db.sites.put("new", bridge())) == may
+  expect is_allowed("eva", rank, db => add_crew(edit db, "new", 3)) == may
 }
 
 test "only a town or an admin changes what it offers" {
