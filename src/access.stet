@@ -29,7 +29,7 @@ pub fn check_admin(user: User) {
 }
 
 // An admin may do all that an engineer may.
-pub fn is_engineer(user: User) -> Bool { user.role >= Role.engineer.rank() }
+pub fn is_engineer(user: User) -> Bool { roles.with_rank(user.role) is :engineer | :admin }
 
 pub fn check_engineer(user: User) {
   if not is_engineer(user) { fail calls.forbidden("Only an engineer can do that.") }
