@@ -103,6 +103,23 @@ def check_different_gaps(pool, today):
     assert ready == {pieces[-1]["helps"][0]["site_id"]: 1}, ready
 
 
+def check_crew_of_many_parts(_pool, today):
+    """Each unit is a part by itself, and there are about as many as one request can hold."""
+    town_id = add_town(0, str(today), str(today + timedelta(1)))
+    day = str(today + timedelta(1))
+    needs = [dict(kind=kind, count=999) for kind in PLENTIFUL[:12]]
+    parts = [dict(need, town_id=town_id, count=1) for need in needs for _ in range(need["count"])]
+    seen = dict(site_id=post_site(0, town_id, needs), date=day, needs=needs, number=1)
+
+    def committed():
+        return sum(supply["committed"] for supply in call("board/day", date=day)["supply"])
+
+    crew_id = timed_call("crews/accept", seen=seen, parts=parts)
+    assert committed() == len(parts)
+    timed_call("crews/call_off", id=crew_id)
+    assert committed() == 0
+
+
 def run_on_new_server(check, log):
     email, password = "admin@example.com", "a-long-password"
     settings = dict(os.environ, ADMIN_EMAIL=email, ADMIN_PASSWORD=password, DATA=check.__name__)
@@ -121,3 +138,4 @@ def run_on_new_server(check, log):
 with open("server.log", "w") as server_log:
     run_on_new_server(check_race, server_log)
     run_on_new_server(check_different_gaps, server_log)
+    run_on_new_server(check_crew_of_many_parts, server_log)
