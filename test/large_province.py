@@ -139,3 +139,8 @@ with open("server.log", "w") as server_log:
     run_on_new_server(check_race, server_log)
     run_on_new_server(check_different_gaps, server_log)
     run_on_new_server(check_crew_of_many_parts, server_log)
+
+# Changes are saved one at a time, so everyone waits for a slow one. The store logs those.
+with open("server.log") as server_log:
+    slow_changes = [line for line in server_log if "ran for over a second" in line]
+    assert not slow_changes, slow_changes
