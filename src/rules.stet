@@ -106,7 +106,7 @@ pub State is saved_state.Stored {
 
   // These run after every change too, and a release tests them on the rows that it starts with.
   fn invariants(before: State, after: State, edit checks: saved_state.Checks) {
-    State { offers, crews, commitments, .. } = after
+    State { offers, commitments, .. } = after
 
     // The screens name each row's town, and wouldn't open if one were missing.
     towns_exist = new_rows_have_towns(before, after)
@@ -126,8 +126,7 @@ pub State is saved_state.Stored {
     kept_adds_up = checks.keeps_rule("what an offer has committed is what its crews take", adds_up)
     proved require kept_adds_up
 
-    are_whole = crews.all_changes(before.crews, (id, _, _) => after.is_whole(id))
-      and commitments.all_changes(before.commitments, ((id, _), _, _) => after.is_whole(id))
+    are_whole = changed_crews_are_whole(before, after)
     checks.guard_rule("a crew has all of its parts on its date, or frees them all", are_whole)
 
     // At a start, `before` is empty, and this gives the proof in `rules` whole crews to begin from.

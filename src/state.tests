@@ -140,6 +140,11 @@ test "a crew has all of its parts on its date, or frees them all" {
   expect stops_an_admin(db => {
     _ = db.crews.update("2", crew => { crew.is_called_off = true })
   }) == rule
+
+  expect stops_an_admin(db => {
+    _ = db.commitments.update(("2", 0), part => { part.is_released = true })
+    db.put_offer(laborers(2), Offer { offered: 8 })
+  }) == rule
 }
 
 // Gives a crew of four laborers only three, and keeps the offer's total right.

@@ -34,9 +34,17 @@ spec fn Crew.needed(self, kind: Kind) -> Int {
   @needs.sum(need => if need.kind == kind { need.count } else { 0 })
 }
 
+// A crew that has changed is checked once, and not again for each of its parts.
+fn changed_crews_are_whole(before: State, after: State) -> Bool {
+  after.crews.all_changes(before.crews, (id, _, _) => after.is_whole(id))
+    and after.commitments.all_changes(before.commitments, ((id, _), _, _) => {
+      after.crews.get(id) != before.crews.get(id) or after.is_whole(id)
+    })
+}
+
 // A start checks every crew, so that the proofs also cover rows that another release saved.
 fn starts_whole(before: State, after: State) -> Bool {
-  claim if result and (every id: Text { before.crews.row(id) is none }) { after.has_whole_crews() }
+  claim if result and before.crews.size() == 0 { after.has_whole_crews() }
 
   before.crews.size() > 0 or after.are_all_whole()
 }
