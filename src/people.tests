@@ -70,6 +70,29 @@ test "a coordinator who is disabled is no longer their town's contact" with scen
   })
 }
 
+test "someone who is disabled isn't made a town's contact until they're enabled"
+    with scenarios, test_tabs {
+  play(() => {
+    admin = signed_in("admin")
+    (_, ben_id) = invited("ben", :coordinator, admin.send(Server.towns.add("Bato")))
+    admin.send(Server.people.set_disabled(ben_id, true))
+    office = admin.open_tab("/people")
+    office.click("Manage ben@example.com")
+    office.click("Change role")
+    office.type("Their role", "Town coordinator")
+    office.type("Their town", "Bato")
+    office.click("Save")
+    expect admin.send(Server.towns.summaries())[0].coordinators.is_empty()
+    expect office.is_visible("Enable their account first.")
+
+    office.click("Cancel")
+    expect not office.is_visible("Let ben@example.com in")
+    office.click("Manage ben@example.com")
+    office.click("Enable")
+    expect office.is_visible("Let ben@example.com in")
+  })
+}
+
 test "a coordinator has to have a town that exists" with scenarios {
   play(() => {
     post = Post { role: :coordinator, town_id: each(none, some("nowhere")) }
