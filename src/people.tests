@@ -1,3 +1,4 @@
+import random
 import test_tabs { css }
 import server/scenarios { TestClient, anonymous, becomes_true, checkpoint }
 import ../share/roles { Role }
@@ -90,6 +91,36 @@ test "someone who is disabled isn't made a town's contact until they're enabled"
     office.click("Manage ben@example.com")
     office.click("Enable")
     expect office.is_visible("Let ben@example.com in")
+  })
+}
+
+test "whatever an admin does to accounts, a town's contacts are its enabled coordinators" (
+  seed: u64,
+) with scenarios {
+  play(() => {
+    var rng = random.new(seed)
+    admin = signed_in("admin")
+    town_ids = [admin.send(Server.towns.add("Bato")), admin.send(Server.towns.add("Viga"))]
+    _ = invited("ben")
+    for _ in 0..40 {
+      others = admin.send(Server.people.list()).filter(it => it.may_change)
+      Person { id, post, .. } = others[rng.below(others.size)]
+      drawn = Post { role: Role.all[rng.below(Role.all.size)], town_id: town_ids[rng.below(2)] }
+      reply = match rng.below(6) {
+        0 => admin.post_call(Server.people.invite("cy", "cy@example.com", drawn))
+        1 => admin.post_call(Server.people.withdraw(id))
+        2..=3 => admin.post_call(Server.people.set_disabled(id, rng.below(2) == 0))
+        else => admin.post_call(Server.people.set_post(id, Edit.of(post, drawn)))
+      }
+
+      expect reply.status() < 500
+      able = admin.send(Server.people.list())
+        .filter(it => it.post.role is :coordinator and not it.is_disabled)
+      for summary in admin.send(Server.towns.summaries()) {
+        expect summary.coordinators.map(it => it.name).sorted()
+          == able.filter(it => it.post.town_id == summary.town.id).map(it => it.name).sorted()
+      }
+    }
   })
 }
 
