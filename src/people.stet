@@ -96,6 +96,7 @@ export mutation set_post(
 fn appoint(staff: Staff, edit db: State, edit tx: Tx, id: Str, post: Post) {
   members.set_role(edit tx, id, post.role.rank(), members.as_staff(staff), database)
   if post.role is not :coordinator { return db.coordinators.remove(id) }
+  if tx.members.get(id)?.disabled == true { fail calls.invalid("Enable their account first.") }
   if post.town_id is some(town_id) and db.towns.has(town_id) {
     db.coordinators.put(id, town_id)
   } else {

@@ -72,7 +72,7 @@ view NameAndStatus(person: Person) {
 }
 
 view PersonActions(person: Person, on.change_post) {
-  if person.post.role is :waiting {
+  if person.post.role is :waiting and not person.is_disabled {
     <button class="small" aria-label="Let {person.email} in" on.click={on.change_post()}>
       "Let in"
     </button>
