@@ -1,6 +1,7 @@
 import test_tabs { css }
 import server/scenarios { becomes_true, wait }
 import ../share/days { march }
+import ../share/site_details { SiteDetails }
 import ./board { busy_province }
 import ./main { play }
 import ./offers
@@ -96,6 +97,21 @@ test "an engineer is stopped if another has sent a crew to the same site meanwhi
     slow.click("Commit all parts")
     expect slow.has_text(css("dialog"), "has changed since")
     expect province.eva.send(Server.board.day(march(2))).sites[0].crews.accepted == 1
+  })
+}
+
+test "an engineer is warned if their crew falls out of turn while the dialog is open"
+    with scenarios, test_tabs {
+  play(() => {
+    province = busy_province()
+    province.viga.offer(2, [(1, :operator), (2, :laborer)])
+    province.bato.offer(2, [(1, :operator)])
+    tab = province.eva.open_tab(tuesday)
+    tab.click("Accept a crew for Road on Tue, Mar 2")
+    expect tab.count(css("dialog .warning")) == 0
+    _ = province.post(SiteDetails { ..province.digging("Slide"), priority: :urgent })
+    wait(15s)
+    expect tab.has_text(css("dialog"), "parts that the board has counted for other sites")
   })
 }
 
