@@ -1,3 +1,4 @@
+import calls
 import test_tabs { css }
 import server/scenarios { becomes_true, wait }
 import ../share/days { march }
@@ -5,6 +6,8 @@ import ../share/site_details { SiteDetails }
 import ./board { busy_province }
 import ./main { play }
 import ./offers
+import ./province { Province }
+import ./sites
 
 fn source(town: Str, free: Int, kind: Kind) -> Source { Source { town_id: town, town, kind, free } }
 
@@ -112,6 +115,42 @@ test "an engineer is warned if their crew falls out of turn while the dialog is 
     _ = province.post(SiteDetails { ..province.digging("Slide"), priority: :urgent })
     wait(15s)
     expect tab.has_text(css("dialog"), "parts that the board has counted for other sites")
+  })
+}
+
+type Meanwhile = urgent_site | new_name_and_town | crew_accepted | operator_offered
+
+test "a dialog that was left open says just what a new one would" with scenarios, test_tabs {
+  play(() => {
+    province = Province()
+    details = province.digging("Road")
+    road = province.post(details)
+    _ = province.post(province.digging("Dike"))
+    province.bato.offer(2, [(9, :excavator), (2, :operator), (40, :laborer)])
+    rival = SiteDetails { ..province.digging("Slide"), priority: :urgent }
+    change = each(Meanwhile.all)
+    if change is :operator_offered { _ = province.post(rival) }
+
+    left_open = province.eva.open_tab(each(Text(tuesday), "/sites/{road}"))
+    left_open.click(css("button[aria-label$='Road on Tue, Mar 2']"))
+    match change {
+      :urgent_site => _ = province.post(rival)
+      :new_name_and_town => {
+        moved = SiteDetails { ..details, name: "Causeway", town_id: province.viga.id }
+        _ = province.admin.send(Server.sites.update(road, calls.Edit.of(details, moved)))
+      }
+      :crew_accepted => {
+        parts = province.bato.parts([(1, :excavator), (1, :operator), (4, :laborer)])
+        _ = province.accept(road, 2, parts)
+      }
+      :operator_offered => province.bato.offer(2, [(1, :operator)])
+    }
+
+    wait(15s)
+    fresh = province.admin.open_tab("/sites/{road}")
+    fresh.click(css("button[aria-label$='Tue, Mar 2']"))
+    said = css("dialog hgroup, dialog .alert, dialog .source")
+    expect left_open.texts(said) == fresh.texts(said)
   })
 }
 
