@@ -82,10 +82,12 @@ export query day(user: User, now: Now, db: State, date: Date?) -> Board {
 export query site_week(user: User, now: Now, db: State, site_id: Text) -> List<Standing> {
   (viewer, today) = (access.viewer(user), days.today(now))
   site = access.site(db, viewer, site_id)
-  days.week_of(today, today).map(date => {
-    outlook = Outlook(db, viewer, date, today)
-    outlook.standing(db, viewer, site_id, site, outlook.plan.shortfalls().get(site_id))
-  })
+  days.week_of(today, today).map(date => standing_on(db, viewer, site_id, site, date, today))
+}
+
+pub fn standing_on(db: State, viewer: Viewer, site_id: Str, site: Site, date: Date, today: Date) -> Standing {
+  outlook = Outlook(db, viewer, date, today)
+  outlook.standing(db, viewer, site_id, site, outlook.plan.shortfalls().get(site_id))
 }
 
 // For each of the next seven days, the piece that matters most, and the one that's next in line.

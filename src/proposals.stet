@@ -1,18 +1,20 @@
 // Which towns a crew's parts could come from. A proposal holds nothing, and `crews.accept` checks
 // whatever the engineer makes of it.
 import time { Date }
-import server/backend { User }
+import server/backend { Now, User }
+import ../share/days
 import ../share/kinds { Kind, Need }
 import ./access
+import ./board { Standing }
 import ./crews { Request }
 import ./state { State }
 
 // One town's offer of a kind that the crew needs, and how much of it to take.
 pub data Source { town_id: Text, town: Text, kind: Kind, free: Int, suggested: Int = 0 }
 
-pub data Proposal { request: Request, sources: List<Source> }
+pub data Proposal { request: Request, standing: Standing, sources: List<Source> }
 
-export query for_site(user: User, db: State, site_id: Text, date: Date) -> Proposal {
+export query for_site(user: User, now: Now, db: State, site_id: Text, date: Date) -> Proposal {
   (site, viewer) = (access.site_to_manage(db, user, site_id), access.viewer(user))
   var sources = access.offers_on(db, viewer, date).map(((lot, offer)) => Source {
     town_id: lot.town_id,
@@ -25,6 +27,7 @@ export query for_site(user: User, db: State, site_id: Text, date: Date) -> Propo
   for need in site.details.needs { suggest(edit sources, need, site.details.town_id) }
   Proposal {
     request: Request(db, site_id, site, date),
+    standing: board.standing_on(db, viewer, site_id, site, date, days.today(now)),
     sources: sources.sorted_by(source => source.town[..]),
   }
 }

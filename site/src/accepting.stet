@@ -1,5 +1,6 @@
 // The button and the dialog with which an engineer accepts a crew.
 import calls
+import time { Date }
 import widgets/dialog { Dialog }
 import widgets/toasts
 import ../../share/days
@@ -25,20 +26,21 @@ pub view AcceptButton(standing: Standing, ...button) {
 }
 
 // The screen draws this apart from the button, so that it stays open if the button goes.
-pub view AcceptDialog(standing: Standing, on.close) {
-  live proposal = Server.proposals.for_site(standing.site_id, standing.date)
+pub view AcceptDialog(site_id: Text, date: Date, on.close) {
+  live proposal = Server.proposals.for_site(site_id, date)
 
   <Dialog class="accepting" aria-label="Accept a crew" on.close={on.close()}>
     <div class="stack">
-      <hgroup>
-        <h2>"A crew for {standing.name}"</h2><p>"{days.name(standing.date)} · {standing.town}"</p>
-      </hgroup>
-      if standing.can_go_first {
-        <p class="alert warning">
-          "This takes parts that the board has counted for other sites, so one of their crews will no longer be ready."
-        </p>
-      }
       if @proposal is some(proposal) {
+        standing = proposal.standing
+        <hgroup>
+          <h2>"A crew for {standing.name}"</h2><p>"{days.name(date)} · {standing.town}"</p>
+        </hgroup>
+        if standing.can_go_first {
+          <p class="alert warning">
+            "This takes parts that the board has counted for other sites, so at least one of their crews will no longer be ready."
+          </p>
+        }
         <CrewForm proposal={proposal} on.close={on.close()}/>
       } else {
         <p role="status">{@proposal.failure?.message else "Finding the parts…"}</p>

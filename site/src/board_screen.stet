@@ -25,7 +25,7 @@ view BoardScreen(edit day: Date? = none) at "/" in Shell {
   live accepted = await Server.rosters.on_date(@day)
   live all_towns = await Server.towns.list()
   var suggested: Suggestion? = none
-  var reviewed: Standing? = none
+  var reviewed: (Text, Date)? = none  // a site's id, and a date
 
   <title>"Repair board"</title>
   <header>
@@ -54,7 +54,7 @@ view BoardScreen(edit day: Date? = none) at "/" in Shell {
       for site in @shown.sites {
         <SiteCard site={site} accepted={@accepted.filter(it => it.site_id == site.site_id)}>
           if @me.is_engineer {
-            <AcceptButton standing={site} on.click={@reviewed = site}/>
+            <AcceptButton standing={site} on.click={@reviewed = (site.site_id, site.date)}/>
           }
         </SiteCard>
       }
@@ -78,8 +78,8 @@ view BoardScreen(edit day: Date? = none) at "/" in Shell {
       <SupplyTable supplies={@shown.supply}/>
     </aside>
   </div>
-  if @reviewed is some(site) {
-    <AcceptDialog standing={site} on.close={@reviewed = none}/>
+  if @reviewed is some((site_id, date)) {
+    <AcceptDialog site_id={site_id} date={date} on.close={@reviewed = none}/>
   }
   if @suggested is some(suggested) and @me.town_id is some(town_id) {
     <OfferDialog town_id={town_id} suggested={suggested} on.close={@suggested = none}/>

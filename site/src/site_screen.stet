@@ -1,6 +1,7 @@
 // One repair site.
 import calls
 import locale
+import time { Date }
 import ../../share/days
 import ../../src/account
 import ../../src/board { Standing }
@@ -51,7 +52,7 @@ view SiteScreen(id: Text) at "/sites/{id}" in Shell {
       </div>
     </dl>
   </div>
-  if @listed.site.is_open { <SiteWeek week={@week} may_accept={@me.is_engineer}/> }
+  if @listed.site.is_open { <SiteWeek site_id={id} week={@week} may_accept={@me.is_engineer}/> }
   <section class="stack">
     <h2>"Accepted crews"</h2>
     if @accepted.is_empty() {
@@ -62,8 +63,8 @@ view SiteScreen(id: Text) at "/sites/{id}" in Shell {
   </section>
 }
 
-view SiteWeek(week: [Standing], may_accept: Bool) {
-  var reviewed: Standing? = none
+view SiteWeek(site_id: Text, week: [Standing], may_accept: Bool) {
+  var reviewed: Date? = none
 
   <section>
     <h2>"The next seven days"</h2>
@@ -74,14 +75,14 @@ view SiteWeek(week: [Standing], may_accept: Bool) {
           <Verdict standing={day}/>
           <CrewBadges crews={day.crews}/>
           if may_accept {
-            <AcceptButton standing={day} class="small" on.click={@reviewed = day}/>
+            <AcceptButton standing={day} class="small" on.click={@reviewed = day.date}/>
           }
         </li>
       }
     </ul>
   </section>
-  if @reviewed is some(day) {
-    <AcceptDialog standing={day} on.close={@reviewed = none}/>
+  if @reviewed is some(date) {
+    <AcceptDialog site_id={site_id} date={date} on.close={@reviewed = none}/>
   }
 }
 
