@@ -1,8 +1,9 @@
 import test_tabs { css }
 import server/scenarios { kill, start, wait }
 import ../share/days { march }
+import ../share/site_details { SiteDetails }
 import ./main { play }
-import ./province { Province }
+import ./province { Province, recipe }
 
 test "offers add up on each of their dates, for their own town alone" with scenarios {
   play(() => {
@@ -115,6 +116,44 @@ test "a coordinator offers trucks for some days, and withdraws them" with scenar
     expect tab.texts(css(".offer-cell strong")) == ["3"]
     tab.click("Later week")
     expect tab.is_visible("Nothing is offered for this week.")
+  })
+}
+
+test "a town that withdraws its trucks is told if a crew has just taken one"
+    with scenarios, test_tabs {
+  play(() => {
+    province = Province()
+    bato = province.bato
+    bato.offer(2, [(3, :dump_truck)])
+    tab = bato.client.open_tab("/towns/{bato.id}")
+    tab.click("Dump trucks on Tue, Mar 2: 3")
+    _ = take_trucks(province, 1)
+    wait(15s)
+    tab.click("Withdraw")
+    expect tab.is_visible("Crews have 1 of the 3 that you offered, so you can withdraw 2 at most.")
+  })
+}
+
+// Accepts a crew of Bato's trucks for March 2, and returns its id.
+fn take_trucks(province: Province, count: Count) -> Text {
+  site = SiteDetails { ..province.digging("Haul"), needs: recipe([(count, :dump_truck)]) }
+  province.accept(province.post(site), 2, province.bato.parts([(count, :dump_truck)]))
+}
+
+test "an offer's dialog doesn't come back by itself once the offer has gone"
+    with scenarios, test_tabs {
+  play(() => {
+    Province { admin, bato, .. } = Province()
+    bato.offer(2, [(3, :dump_truck)])
+    tab = bato.client.open_tab("/towns/{bato.id}")
+    tab.click("Dump trucks on Tue, Mar 2: 3")
+    admin.send(Server.offers.withdraw_onward(bato.lot(2, :dump_truck)))
+    wait(15s)
+    tab.click("Make an offer")
+    tab.type("What", "Dump trucks")
+    tab.type("First day", "2027-03-02")
+    tab.click("Offer")
+    expect tab.texts(css(".offer-cell strong")) == ["1"] and tab.count(css("dialog")) == 0
   })
 }
 
