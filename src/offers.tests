@@ -2,6 +2,7 @@ import test_tabs { css }
 import server/scenarios { kill, start, wait }
 import ../share/days { march }
 import ../share/site_details { SiteDetails }
+import ./crews
 import ./main { play }
 import ./province { Province, recipe }
 
@@ -154,6 +155,43 @@ test "an offer's dialog doesn't come back by itself once the offer has gone"
     tab.type("First day", "2027-03-02")
     tab.click("Offer")
     expect tab.texts(css(".offer-cell strong")) == ["1"] and tab.count(css("dialog")) == 0
+  })
+}
+
+type Meanwhile = crew_accepted | crew_called_off | more_offered | rest_withdrawn
+
+test "whatever happens meanwhile, the dialog withdraws what it opened with or nothing, and opens once"
+    with scenarios, test_tabs {
+  set_time_limit(120s)
+  play(() => {
+    province = Province()
+    bato = province.bato
+    bato.offer(2, [(4, :dump_truck)])
+    crew = take_trucks(province, 1)
+    tab = bato.client.open_tab("/towns/{bato.id}")
+    tab.click("Dump trucks on Tue, Mar 2: 4 1 committed")
+    for change in [each(Meanwhile.all), each(Meanwhile.all), each(Meanwhile.all)] {
+      was_open = tab.is_visible(css("dialog"))
+      match change {
+        :crew_accepted => if bato.offers().any(it => it.committed < it.offered) {
+          _ = take_trucks(province, 1)
+        }
+        :crew_called_off => province.eva.send(Server.crews.call_off(crew))
+        :more_offered => bato.offer(2, [(2, :dump_truck)])
+        :rest_withdrawn =>
+          province.admin.send(Server.offers.withdraw_onward(bato.lot(2, :dump_truck)))
+      }
+
+      wait(15s)
+      expect was_open or not tab.is_visible(css("dialog"))
+    }
+
+    offered = bato.offers().sum(it => it.offered)
+    for _ in 0..2 {  // The first press is stopped if the offer has changed.
+      if tab.is_visible(css("dialog button.danger")) { tab.click("Withdraw") }
+    }
+
+    expect offered - bato.offers().sum(it => it.offered) is 0 | 3
   })
 }
 
