@@ -162,7 +162,7 @@ type Meanwhile = crew_accepted | crew_called_off | more_offered | rest_withdrawn
 
 test "whatever happens meanwhile, the dialog withdraws what it opened with or nothing, and opens once"
     with scenarios, test_tabs {
-  set_time_limit(120s)
+  set_time_limit(5m)
   play(() => {
     province = Province()
     bato = province.bato

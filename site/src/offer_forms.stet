@@ -85,6 +85,9 @@ pub view WithdrawDialog(offer: Offer, on.offer_more, on.close) {
   live decision = calls.deciding_on(offer.offered)
   live free = offer.offered - offer.committed
 
+  // This doesn't follow `free`, so if a crew takes some meanwhile, the town is refused and told why.
+  var suggested_count = max(1, offer.offered - offer.committed)
+
   fn withdraw_onward() {
     question = "Withdraw all free {offer.lot.kind.plural}?"
     detail = "This is for {days.name(offer.lot.date)} and every later date."
@@ -121,7 +124,7 @@ pub view WithdrawDialog(offer: Offer, on.offer_more, on.close) {
           name="count"
           type="number"
           min="1"
-          value="{@free}"
+          value="{@suggested_count}"
           required
         />
       }

@@ -25,6 +25,13 @@ pub view TownOffers(town_id: Str, shown: Week, on.choose: Date) {
   var suggested: Suggestion? = none
   var opened: Lot? = none
 
+  // The dialog goes with its offer, and mustn't come back if that's offered again.
+  task forget_opened {
+    run while @opened is some(lot) and not shown.offers.any(it => it.lot == lot)
+
+    @opened = none
+  }
+
   <div class="stack">
     <div class="row">
       <WeekPicker dates={shown.dates} today={shown.today} on.choose={on.choose(value)}/>
