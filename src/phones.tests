@@ -28,6 +28,14 @@ test "a town can ring the engineer who accepted its crew, until they remove thei
   })
 }
 
+test "a country code in brackets is dialed with its plus sign" with scenarios, test_tabs {
+  play(() => {
+    Province { eva, bato, .. } = Province()
+    _ = bato.client.send(Server.phones.set(Edit.of(none, "(+63) 917 555 0102")))
+    expect eva.open_tab("/towns").attribute(css(".phone"), "href") == "tel:+639175550102"
+  })
+}
+
 test "another town can't tell what a coordinator's number is" with scenarios {
   set_time_limit(5m)
   two_worlds.run(play, worlds => {
