@@ -57,5 +57,6 @@ pub view ContactLine(contact: Contact) {
 // A plus sign has to be written in the address itself, or it would be escaped.
 fn dialing(phone: Str) -> Href {
   digits = phone.bytes.filter(c => c.is_digit()).utf8_lossy()
-  if phone.starts_with("+") { "tel:+{digits}" } else { "tel:{digits}" }
+  is_international = phone.bytes.first_where(c => c is '+' | '0'..='9') == '+'
+  if is_international { "tel:+{digits}" } else { "tel:{digits}" }
 }
