@@ -82,6 +82,42 @@ test "an engineer posts a site, edits its crew, and closes it" with scenarios, t
   })
 }
 
+test "a site that's being posted or edited outlasts a reload, until it's saved or canceled"
+    with scenarios, test_tabs {
+  play(() => {
+    tab = Province().eva.open_tab("/sites/new")
+    tab.type("Name", "Bridge")
+    tab.type("Town", "Viga")
+    tab.type("Priority", "Urgent")
+    tab.type("Where to report", "North bank")
+    tab.click("Add laborers")
+    tab.type("Laborers", "4")
+    tab.reload()
+    tab.click("Post site")
+    expect tab.texts(css(".facts li")) == ["4 laborers"]
+
+    tab.click("Edit")
+    tab.click("Add foremen")
+    tab.reload()
+    tab.click("Save")
+    tab.click("Edit")
+    tab.click("Remove laborers")
+    tab.click("Cancel")
+    tab.click("Edit")
+    expect tab.value("Laborers") == "4"
+
+    tab.click("Sites")
+    expect tab.texts(css("td"))
+      == ["Bridge", "Viga", "Urgent", "4 laborers and 1 foreman", "0 of 1", "Open"]
+    for _ in 0..2 {
+      tab.click("Post a site")
+      expect tab.value("Name") == ""
+      tab.type("Name", "Road")
+      tab.click("Cancel")
+    }
+  })
+}
+
 test "a coordinator reads a site, and has no buttons for it" with scenarios, test_tabs {
   play(() => {
     province = Province()
