@@ -43,6 +43,7 @@ Who may see and do what:
 - A proposed crew draws on the site's own town first, then on towns that are already in the crew, then on whoever has most free. The engineer can change that before accepting.
 - An offer adds to what the town has already offered. It can be up to 60 days ahead, and a town can offer up to 999 of a kind on a date.
 - Editing what a crew needs leaves accepted crews as they are. A new meeting place or time shows to their towns at once.
+- What's entered in the form for a site stays on that device, for that account, until it's saved or canceled.
 - A crew can be called off until its day ends. It stays on its towns' lists, marked as called off, so that nobody travels for nothing.
 - A closed site can be reopened.
 - A coordinator who is disabled loses their town, and can't be given one until they're enabled again.

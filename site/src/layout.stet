@@ -1,5 +1,6 @@
 // What the screens share.
 import avatar { Avatar }
+import drafts
 import icons { Icon }
 import router
 import widgets/dialog
@@ -50,7 +51,7 @@ pub view Shell(children: view()) in Layout {
         </button>
       </div>
     </header>
-    <main class="flow">children()</main>
+    <main class="flow">children() <drafts.UnsavedDrafts/></main>
   </div>
 }
 
@@ -91,10 +92,10 @@ view NavLink(icon: icons.Drawing, label: Str, is_current: Bool, ...a) {
 // the div.
 pub view Field(label: Str, ...input) {<div><label>{label} <input .../></label></div>}
 
-// The end of a form.
+// The end of a form. Cancel resets it, so that a kept draft doesn't come back.
 pub view FormButtons(submit: Str, on.cancel) {
   <footer>
     <button class="primary">{submit}</button>
-    <button type="button" on.click={on.cancel()}>"Cancel"</button>
+    <button type="button" on.click={form.reset(); on.cancel()}>"Cancel"</button>
   </footer>
 }

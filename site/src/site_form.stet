@@ -1,4 +1,5 @@
 // The screens on which an engineer posts a site or edits one.
+import drafts
 import editing { Draft }
 import icons { Icon }
 import router
@@ -29,6 +30,7 @@ view NewSite() at "/sites/new" in Shell {
     }
   >
     <SiteFields site={edit @draft} all_towns={@all_towns}/>
+    <drafts.Autosave name="new site"/>
     <FormButtons submit="Post site" on.cancel={router.push("/sites")}/>
   </form>
 }
@@ -52,6 +54,7 @@ view EditSite(id: Text) at "/sites/{id}/edit" in Shell {
     }
   >
     <SiteFields site={edit @draft} all_towns={@all_towns}/>
+    <drafts.Autosave name="site {id}"/>
     <FormButtons submit="Save" on.cancel={router.push("/sites/{id}")}/>
   </form>
 }
