@@ -25,6 +25,15 @@ test "an admin adds towns, which are listed by name, each once" with scenarios, 
   })
 }
 
+test "a second space doesn't make another town" with scenarios {
+  play(() => {
+    admin = signed_in("admin")
+    _ = admin.send(Server.towns.add("San Jose"))
+    expect admin.send(Server.towns.add("San  Jose")) fails e
+      and e.message == "There's already a town with that name."
+  })
+}
+
 test "the list totals each town's week, and gives engineers its phone numbers"
     with scenarios, test_tabs {
   play(() => {
