@@ -34,6 +34,17 @@ test "a second space doesn't make another town" with scenarios {
   })
 }
 
+const gaps: List<Text> = [" ", "  ", "\t", "\n ", "\u{a0}", "\u{3000}", " \u{200b}", "\u{ad} "]
+
+test "a name is taken if it reads the same, whatever its spaces" {
+  var db = State {}
+  db.towns.put("1", state.Town { name: "La Paz" })
+  (before, between, after) = (each(gaps), each(gaps), each(gaps))
+  expect check_name_is_free(db, "2", "{before}LA{between}paz{after}") fails _
+  expect check_name_is_free(db, "1", "{before}LA{between}paz{after}") succeeds
+  expect check_name_is_free(db, "2", "{before}Lapaz{after}") succeeds
+}
+
 test "the list totals each town's week, and gives engineers its phone numbers"
     with scenarios, test_tabs {
   play(() => {
