@@ -47,6 +47,6 @@ Who may see and do what:
 - A crew can be called off until its day ends. It stays on its towns' lists, marked as called off, so that nobody travels for nothing.
 - A closed site can be reopened.
 - A coordinator who is disabled loses their town, and can't be given one until they're enabled again.
-- Two towns can't have the same name, whatever its capitals.
+- Two towns can't have the same name, whatever its capitals or extra spaces.
 - The board sends no alerts. A town learns of a crew from its screen, which it can print or copy as a text message.
 - The sample can be loaded only while there are no towns, and can't be unloaded.

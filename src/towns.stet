@@ -68,9 +68,20 @@ export mutation rename(user: User, edit db: State, id: Text, name: Edit<TownName
 }
 
 fn check_name_is_free(db: State, id: Str, name: Str) {
+  wanted = as_it_reads(name)
   for row in db.towns.all() {
-    if row.key() != id and unicode.name_key(row.value().name) == unicode.name_key(name) {
+    if row.key() != id and as_it_reads(row.value().name) == wanted {
       fail calls.invalid("There's already a town with that name.", field: "name")
     }
   }
+}
+
+// A browser shows any run of spaces as one, and some characters not at all.
+fn as_it_reads(name: Str) -> Text {
+  var shown = ""
+  for c in unicode.nfkc(name).chars {
+    if not unicode.is_default_ignorable(c) { shown.push_char(c) }
+  }
+
+  unicode.name_key(shown.words().list().join(" "))
 }
