@@ -25,8 +25,8 @@ Each proof is about calls that end without a panic, and takes the store's word f
 **Proved of one mutation each,** in src/crews.stet and src/offers.stet:
 - A crew is accepted exactly when an engineer or an admin asks from an up-to-date screen, its date hasn't passed, its site wants it, and its parts are whole and free. It then takes just the parts that were chosen.
 - An engineer or an admin can call off any crew whose date hasn't passed, and that changes no other crew.
-- From an up-to-date screen, a town can withdraw whatever is uncommitted on a date that hasn't passed, and nothing more. Withdrawing from a date onward keeps the rules above, and what it takes is only tested.
-- An offer that's taken frees just that many more of its kind, on just its dates. Which offers are taken is only tested.
+- From an up-to-date screen, a town can withdraw whatever is uncommitted on a date that hasn't passed, and nothing more. Withdrawing from a date onward takes all that the town has free of that kind, up to 60 days ahead, and changes no other offer. When it's allowed is only tested.
+- An offer that's saved frees just that many more of its kind, on just its dates, and changes no other town's offers. When one is refused is only tested.
 
 **Proved of the board that the server sends,** from the saved rows on, in src/board_claims.stet, src/planning.stet and src/promises.stet:
 - Each site's ready and short crews come from serving just the crews that are wanted on that date, in the order of serving, from just that date's uncommitted offers. Every site that wants a crew is listed.

@@ -50,11 +50,18 @@ export mutation add(
     has_added(old db, db, kind, count, first.day_number(), last.day_number() + 1)
   }
 
+  claim every key: LotKey {
+    key.1 == town_id or db.offers.row(key) == (old db).offers.row(key)
+  }
+
   access.check_acts_for(db, user, town_id)
   check_not_past(first, now)
   check_last_day(first, last, days.today(now))
   for day in first.day_number()..last.day_number() + 1 {
     invariant has_added(old db, db, kind, count, first.day_number(), day)
+    invariant every key: LotKey {
+      key.1 == town_id or db.offers.row(key) == (old db).offers.row(key)
+    }
 
     lot = Lot { date: Date.from_day_number(day), town_id, kind }
     saved = db.offer(lot)
@@ -135,13 +142,32 @@ export mutation withdraw(
 // Withdraws all that's free of this kind, on the lot's date and every later one, as when a machine
 // has broken down.
 export mutation withdraw_onward(user: User, now: Now, edit db: State, first: Lot) {
+  claim if succeeds {
+    has_withdrawn(old db, db, first, days.today(now).day_number() + days.max_days_ahead + 1)
+  }
+
   access.check_acts_for(db, user, first.town_id)
   check_not_past(first.date, now)
-  for day in first.date.day_number()..=days.today(now).day_number() + days.max_days_ahead {
+  for day in first.date.day_number()..days.today(now).day_number() + days.max_days_ahead + 1 {
+    invariant has_withdrawn(old db, db, first, day)
+
     lot = Lot { ..first, date: Date.from_day_number(day) }
     committed = db.offer(lot).committed
     db.put_offer(lot, state.Offer { offered: committed, committed })
   }
+}
+
+// Up to `to_day`, the town has only what's committed of that kind. No other offer has changed.
+spec fn has_withdrawn(before: State, after: State, first: Lot, to_day: Int) -> Bool {
+  every key: LotKey {
+    after.committed(key) == before.committed(key)
+      and after.offered(key)
+        == if is_among(key, first, to_day) { before.committed(key) } else { before.offered(key) }
+  }
+}
+
+spec fn is_among(key: LotKey, first: Lot, to_day: Int) -> Bool {
+  first.date.day_number() <= key.0 < to_day and key.1 == first.town_id and key.2 == first.kind.name
 }
 
 fn without(offer: state.Offer, count: Count) -> state.Offer {
