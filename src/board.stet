@@ -85,7 +85,14 @@ export query site_week(user: User, now: Now, db: State, site_id: Text) -> List<S
   days.week_of(today, today).map(date => standing_on(db, viewer, site_id, site, date, today))
 }
 
-pub fn standing_on(db: State, viewer: Viewer, site_id: Str, site: Site, date: Date, today: Date) -> Standing {
+pub fn standing_on(
+  db: State,
+  viewer: Viewer,
+  site_id: Str,
+  site: Site,
+  date: Date,
+  today: Date,
+) -> Standing {
   outlook = Outlook(db, viewer, date, today)
   outlook.standing(db, viewer, site_id, site, outlook.plan.shortfalls().get(site_id))
 }

@@ -96,6 +96,14 @@ pub view Field(label: Str, ...input) {<div><label>{label} <input .../></label></
 pub view FormButtons(submit: Str, on.cancel) {
   <footer>
     <button class="primary">{submit}</button>
-    <button type="button" on.click={form.reset(); on.cancel()}>"Cancel"</button>
+    <button
+      type="button"
+      on.click={
+        form.reset()
+        on.cancel()
+      }
+    >
+      "Cancel"
+    </button>
   </footer>
 }

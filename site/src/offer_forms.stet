@@ -85,7 +85,7 @@ pub view WithdrawDialog(offer: Offer, on.offer_more, on.close) {
   live decision = calls.deciding_on(offer.offered)
   live free = offer.offered - offer.committed
 
-  // This doesn't follow `free`, so if a crew takes some meanwhile, the town is refused and told why.
+  // This doesn't follow `free`, so if a crew takes some meanwhile, the town is told of that.
   var suggested_count = max(1, offer.offered - offer.committed)
 
   fn withdraw_onward() {

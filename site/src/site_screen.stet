@@ -52,7 +52,9 @@ view SiteScreen(id: Text) at "/sites/{id}" in Shell {
       </div>
     </dl>
   </div>
-  if @listed.site.is_open { <SiteWeek site_id={id} week={@week} may_accept={@me.is_engineer}/> }
+  if @listed.site.is_open {
+    <SiteWeek site_id={id} week={@week} may_accept={@me.is_engineer}/>
+  }
   <section class="stack">
     <h2>"Accepted crews"</h2>
     if @accepted.is_empty() {
