@@ -1,7 +1,11 @@
 # Notes
 
 ## Open questions
-None.
+- **Should a town be told that its meeting place or time has changed?** Its screen shows the new one with no mark, so a coordinator who has already printed or texted the order sends people to the old one. Past crews show the new time too. The alternative is to save the place and time with each crew, and mark a change.
+- **Should today's crews be fixed once their meeting time has passed?** At five in the afternoon, an engineer can accept a crew that is told to report at seven that morning. They can also call off a crew that has worked all day, which gives its site the crew-day back and lets its parts be committed again for that date. That allows for a late start or a crew that's moved. The alternative is to refuse both, or to warn.
+- **Should lowering a site's work or room be refused while it has more crews to come?** Those crews stay, and their towns still report. The alternative is to have the engineer call them off first, as for closing.
+- **Should an engineer's number be hidden once they've left?** If they ever accepted a crew, the towns can still see it, and a disabled engineer can't sign in to remove it. The alternative is to hide it for a disabled account, or for past crews.
+- **Should the board ask for parts for work that another date could finish?** Each date is counted by itself, so towns are asked on all seven days for a site's one last crew-day, even if that crew is ready on one of them. The alternative is to count each crew-day once, on its earliest ready date.
 
 ## Rules that always hold
 Crews and offers:
@@ -41,6 +45,7 @@ Who may see and do what:
 - A piece of one kind stops short of the size at which a crew that it doesn't name would take it, and is left out if it then completes nothing. A piece of several kinds is left out if another site is ahead for it.
 - The board shows the four pieces that matter most, and a town's screen shows the top one for each of the next seven days. Both also show the one for the first short crew if that ranks lower.
 - A proposed crew draws on the site's own town first, then on towns that are already in the crew, then on whoever has most free. The engineer can change that before accepting.
+- An engineer is warned of a crew that's out of turn, and isn't stopped.
 - An offer adds to what the town has already offered. It can be up to 60 days ahead, and a town can offer up to 999 of a kind on a date.
 - Editing what a crew needs leaves accepted crews as they are. A new meeting place or time shows to their towns at once.
 - What's entered in the form for a site stays on that device, for that account, until it's saved or canceled.

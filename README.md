@@ -34,15 +34,15 @@ Each proof is about calls that end without a panic, and takes the store's word f
 - If just a listed piece is offered, each site gains exactly the ready crews that the piece promised it, and no other site's count changes. With one unit fewer, those crews couldn't all be made beside the ready ones. The same holds for the pieces on a town's screen.
 - While any crew is short, the board has a piece for the first one's site. So does a town's screen, for each of the next seven days.
 
-Two more things are proved only inside the plan, and that the board passes them on is tested: its pieces are ranked as NOTES.md says, and the function that says what a crew lacks gives just the gap between its needs and the idle parts. The rest of the board is only tested: that no piece is listed twice, that none which would come true is left out, which site is ahead, the accepted crews, the week's totals, a site's week, where the offers go, and that a town's screen gets each date's top piece.
+Two more things are proved only inside the plan, and that the board passes them on is tested: its pieces are ranked as NOTES.md says, and the function that says what a crew lacks gives just the gap between its needs and the idle parts. The rest of the board is only tested: that no piece is listed twice, that none which would come true is left out, which site is ahead, what each site is shown to lack, the sites' names, the accepted crews, the week's totals, a site's week, where the offers go, and that a town's screen gets each date's top piece.
 
-**Proved of a town's list of where to report,** in src/rosters.stet: it has each crew from today on that the town has a part in, once, and no other. Each has its saved date, site, meeting place and time, whether it's called off, and just what each town sends. The list's order is only tested, and so is the page's picking out the town's own share.
+**Proved of a town's list of where to report,** in src/rosters.stet: it has each crew from today on that the town has a part in, once, and no other. Each has its saved date, site, meeting place and time, whether it's called off, and just what each town sends. The list's order, the names of the towns that send parts and the engineer to ring are only tested, and so is the page's picking out the town's own share.
 
 **Proved of phone numbers,** in src/privacy.stet: the compiler checks that just two functions can read one. What they give a person doesn't depend on someone else's number, unless that person is an engineer or an admin, or asks about a crew that its owner accepted. That no reply shows whether a number is set is only tested, and so is the privacy of email addresses.
 
 **Checked on every change, and not proved:** only an admin sets someone else's name.
 
-**Only tested:** that queries answer those who may ask and refuse the rest, proposed crews, accounts, and all of the page. src/model.tests compares the server with a plain model over drawn days of work. The tests include races, stale screens, lost replies, restarts, midnight and a phone's margins. test/large_province.py runs the built server with 50 towns and 500 sites, and again with 500 sites that each lack something different.
+**Only tested:** that queries answer those who may ask and refuse the rest, proposed crews, accounts, and all of the page. src/model.tests compares the server with a plain model over drawn days of work. The tests include races, stale screens, lost replies, restarts, midnight and a phone's margins. test/large_province.py runs the built server with 50 towns and 500 sites, again with 500 sites that each lack something different, and with one crew of 12,000 parts. It fails if any change takes over a second.
 
 ## The code
 - src/state.stet has the saved data, src/rules.stet and src/whole_crews.stet its rules, and src/access.stet who may see and do what.
