@@ -1,7 +1,7 @@
 // A small province for the scenes to share.
-import calls { ExportCall, Seen }
+import calls { Edit, ExportCall, Seen }
 import time
-import server/scenarios { TestClient }
+import server/scenarios { TestClient, wait }
 import ../share/days { march }
 import ../share/kinds { Count, Kind, Need, Recipe }
 import ../share/site_details { Line, SiteDetails }
@@ -9,6 +9,8 @@ import ./account { signed_in }
 import ./crews { Part, Request }
 import ./offers
 import ./people { invited }
+import ./proposals
+import ./rosters
 import ./sites
 import ./state { Lot }
 import ./towns
@@ -55,7 +57,24 @@ pub fn Province.digging(self, name: Line) -> SiteDetails { digging_in(@bato.id, 
 pub fn Province.post(self, details: SiteDetails) -> Text { @eva.send(Server.sites.post(details)) }
 pub fn Province.site(self, id: Str) -> sites.Site { @eva.send(Server.sites.one(id)).site }
 
-// `day` is a day of March, here and below.
+pub fn Province.editing(self, id: Str, change: fn(edit SiteDetails)) -> ExportCall<SiteDetails> {
+  seen = @site(id).details
+  var typed = copy seen
+  change(edit typed)
+  Server.sites.update(id, Edit.of(seen, typed))
+}
+
+pub fn Province.edit_site(self, id: Str, change: fn(edit SiteDetails)) {
+  _ = @eva.send(@editing(id, change))
+}
+
+pub fn at(hour: Int, minute: Int = 0) -> time.TimeOfDay {
+  time.TimeOfDay.of(hour, minute, 0) else panic("there's no such time")
+}
+
+// `day` is a day of March, here and below. The time is the province's.
+pub fn wait_until(day: Int, clock: time.TimeOfDay) { wait(march(day).at(clock) - 8h - Clock.now()) }
+
 pub fn Hall.lot(self, day: Int, kind: Kind) -> Lot { Lot { date: march(day), town_id: @id, kind } }
 
 pub fn Hall.offer(self, day: Int, spared: [(Count, Kind)]) {
@@ -86,4 +105,49 @@ pub fn Province.accepting(
 
 pub fn Province.accept(self, site_id: Str, day: Int, parts: [Part], number: Int = 1) -> Text {
   @eva.send(@accepting(site_id, day, parts, number))
+}
+
+// Bridge meets at Plaza, Bato at 7:00, and has 6 crew-days and room for 2 crews a day. `crews` are
+// Monday's, Tuesday's, Wednesday's two, and Thursday's, which was called off.
+pub data Bridge { province: Province, id: Text, crews: List<Text> = [] }
+
+pub fn Bridge.new() -> Bridge {
+  province = Province()
+  id = province.post(SiteDetails {
+    ..province.digging("Bridge"),
+    needs: recipe([(4, :laborer)]),
+    crew_days: 6,
+    meeting_place: "Plaza",
+  })
+
+  var bridge = Bridge { province, id }
+  for day in [1, 2, 3, 3, 4] { bridge.crews.push(bridge.add_crew(day)) }
+  bridge.call_off(4)
+  bridge
+}
+
+// Each town offers two laborers, and the crew takes them.
+pub fn Bridge.add_crew(self, day: Int) -> Text {
+  Province { eva, bato, viga, .. } = @province
+  for hall in [bato, viga] { hall.offer(day, [(2, :laborer)]) }
+  request = eva.send(Server.proposals.for_site(@id, march(day))).request
+  parts = bato.parts([(2, :laborer)]) + viga.parts([(2, :laborer)])
+  eva.send(Server.crews.accept(Seen.of(request), parts))
+}
+
+pub fn Bridge.call_off(self, position: Int) {
+  @province.eva.send(Server.crews.call_off(@crews[position]))
+}
+
+pub fn Bridge.move_to(self, place: Line, hour: Int) {
+  @province.edit_site(@id, site => {
+    site.meeting_place = place
+    site.meeting_time = at(hour)
+  })
+}
+
+// What each crew says, in the order of dates.
+pub fn Bridge.meetings(self) -> List<Text> {
+  crews = @province.eva.send(Server.rosters.at_site(@id)).sorted_by(it => it.date)
+  crews.map(it => "{it.meeting_place} at {it.meeting_time.hour}")
 }
