@@ -1,7 +1,6 @@
 # Notes
 
 ## Open questions
-- **Should a town be told that its meeting place or time has changed?** Its screen shows the new one with no mark, so a coordinator who has already printed or texted the order sends people to the old one. Past crews show the new time too. The alternative is to save the place and time with each crew, and mark a change.
 - **Should today's crews be fixed once their meeting time has passed?** At five in the afternoon, an engineer can accept a crew that is told to report at seven that morning. They can also call off a crew that has worked all day, which gives its site the crew-day back and lets its parts be committed again for that date. That allows for a late start or a crew that's moved. The alternative is to refuse both, or to warn.
 - **Should lowering a site's work or room be refused while it has more crews to come?** Those crews stay, and their towns still report. The alternative is to have the engineer call them off first, as for closing.
 - **Should an engineer's number be hidden once they've left?** If they ever accepted a crew, the towns can still see it, and a disabled engineer can't sign in to remove it. The alternative is to hide it for a disabled account, or for past crews.
@@ -12,18 +11,20 @@ Crews and offers:
 1. A crew is accepted only if every part of it is free on the same date. All its parts are committed together, or none is.
 2. No machine or person is committed twice: a town's crews never take more than it offered for that date.
 3. A town can withdraw only what is still uncommitted.
-4. A crew changes only by being called off, which frees all of its parts together and can't be undone.
+4. A crew's date, site and parts never change. Calling it off frees all of its parts together and can't be undone.
 5. The board never counts one machine or person in two crews, and what it calls missing is just enough for one more.
 6. A crew is accepted only for an open site that still wants one on that date.
 7. Offers, crews and their parts can't be changed once their date has passed.
-8. Sites and towns are never deleted, and a site can't be closed while it has a crew whose meeting time is still to come.
+8. Sites and towns are never deleted, and a site can't be closed while it has a crew still to come. A crew is *still to come* if it isn't called off and its own meeting time, on its date, hasn't been reached.
+9. Where or when a crew reports never changes without its towns being shown that it changed.
+10. Once a crew's meeting time is reached, or it's called off, its meeting place and time never change.
 
 Missing pieces:
 
-9. If just a listed piece is offered, and nothing else changes, each site that it names gains exactly the ready crews promised, and no other site's count changes.
-10. With one unit fewer of that piece, those crews couldn't all be made beside the ready ones.
-11. While any crew is short, the board names a piece. Some piece would complete the first short crew in the order of serving.
-12. No piece is listed twice.
+11. If just a listed piece is offered, and nothing else changes, each site that it names gains exactly the ready crews promised, and no other site's count changes.
+12. With one unit fewer of that piece, those crews couldn't all be made beside the ready ones.
+13. While any crew is short, the board names a piece. Some piece would complete the first short crew in the order of serving.
+14. No piece is listed twice.
 
 Who may see and do what:
 
@@ -47,7 +48,10 @@ Who may see and do what:
 - A proposed crew draws on the site's own town first, then on towns that are already in the crew, then on whoever has most free. The engineer can change that before accepting.
 - An engineer is warned of a crew that's out of turn, and isn't stopped.
 - An offer adds to what the town has already offered. It can be up to 60 days ahead, and a town can offer up to 999 of a kind on a date.
-- Editing what a crew needs leaves accepted crews as they are. A new meeting place or time shows to their towns at once.
+- Editing what a crew needs leaves accepted crews as they are.
+- A crew is accepted with its site's meeting place, town and time. When an edit changes any of those, the crews still to come take the new ones. One that an earlier release saved starts with its site's, unmarked.
+- A crew whose order changed is marked "Changed", with what it said just before its latest change, on its towns' screens, in print and in the lists of accepted crews. Its copied text begins "CHANGED: " and gives both orders. Once it's called off, it shows as called off instead.
+- Changing a meeting back is a change too. Other edits, and renaming a town, neither add a mark nor clear one.
 - What's entered in the form for a site stays on that device, for that account, until it's saved or canceled.
 - A crew can be called off until its day ends. It stays on its towns' lists, marked as called off, so that nobody travels for nothing.
 - A closed site can be reopened.

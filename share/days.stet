@@ -10,6 +10,10 @@ pub const max_days_ahead = 60
 pub fn today(now: Moment) -> Date { time.date(now + utc_offset) }
 pub fn time_of_day(now: Moment) -> TimeOfDay { time.time_of_day(now + utc_offset) }
 
+pub fn is_reached(date: Date, clock: TimeOfDay, now: Moment) -> Bool {
+  (date, clock) <= (today(now), time_of_day(now))
+}
+
 // Weeks are counted from today, and not from a Monday, so that the first is all still to come.
 pub fn week_of(date: Date, today_is: Date) -> List<Date> {
   place = (date.day_number() - today_is.day_number()).floor_mod(7)

@@ -8,6 +8,12 @@ test "a day begins at midnight in the Philippines" {
 
 expect time_of_day(march(1).start_of_day() + 23h) == TimeOfDay.of(7, 0, 0)
 
+test "a time is reached at that very moment, on its own date" {
+  (seven, moment) = (TimeOfDay.of(7, 0, 0) else never, march(1).start_of_day() + 23h)
+  expect is_reached(march(2), seven, moment) and not is_reached(march(2), seven, moment - 1ms)
+  expect is_reached(march(1), seven, moment - 1h) and not is_reached(march(3), seven, moment + 1h)
+}
+
 test "weeks are counted from today, in both directions" {
   expect week_of(march(each(10, 16)), march(10)) == march(10).through(march(16))
   expect week_of(march(17), march(10)) == march(17).through(march(23))

@@ -44,6 +44,7 @@ export mutation accept(
       date: seen.value.date,
       needs: seen.value.needs,
       accepted_by: user.id,
+      meeting: db.sites.row(seen.value.site_id).map(site => site.meeting()),
     }
   }
 
@@ -66,7 +67,14 @@ export mutation accept(
 
   check_whole(site.details.needs, parts)
   id = tx.new_id()
-  db.crews.insert(id, Crew { site_id, date, needs: site.details.needs, accepted_by: user.id })
+  db.crews.insert(id, Crew {
+    site_id,
+    date,
+    needs: site.details.needs,
+    accepted_by: user.id,
+    meeting: site.meeting(),
+  })
+
   commit_all(edit db, id, date, parts)
   id
 }
@@ -132,7 +140,7 @@ fn commit(edit db: State, key: PartKey, lot: Lot, count: Count) {
   db.commitments.insert(key, Commitment { lot, count })
 }
 
-// A crew never changes, except to be called off, so its id says all that the engineer decided on.
+// A crew's date, site and parts never change, so its id says all that the engineer decided on.
 export mutation call_off(user: User, edit db: State, edit tx: Tx, id: Text) {
   claim succeeds
     == (roles.with_rank(user.role) is :engineer | :admin

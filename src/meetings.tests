@@ -1,13 +1,16 @@
 // What becomes of a site's crews when its meeting place or time is changed.
+import calls { Edit, Seen }
 import random
 import test_tabs { css }
 import zone
-import server/scenarios
+import server/scenarios { kill, start }
 import ../share/days
 import ./main { play }
 import ./province { Bridge, Province, at, wait_until }
 import ./rosters { Roster }
 import ./crews
+import ./sites
+import ./towns
 
 test "a new meeting is marked on the crews still to come, and the rest keep theirs"
     with scenarios, test_tabs {
@@ -23,6 +26,98 @@ test "a new meeting is marked on the crews still to come, and the rest keep thei
     expect tab.texts(css(".place"))
       == ["School, Bato", "School, Bato", "School, Bato", "Plaza, Bato"]
     expect bridge.meetings()[0] == "Plaza, Bato at 7"
+  })
+}
+
+test "a crew isn't moved once its time is reached, and closing goes by its own time"
+    with scenarios {
+  play(() => {
+    bridge = Bridge()
+    wait_until(2, at(7))
+    bridge.move_to("School", 8)
+    (plaza, school) = ("Plaza, Bato at 7", "School, Bato at 8, was Plaza, Bato at 7")
+    expect bridge.meetings() == [plaza, plaza, school, school, plaza]
+    for position in 2..=3 { bridge.call_off(position) }
+    wait_until(2, at(7, 30))
+    bridge.province.eva.send(Server.sites.set_open(Seen.of(bridge.province.site(bridge.id)), false))
+  })
+}
+
+test "a new crew is unmarked, other edits change no mark, and changing back is a change"
+    with scenarios {
+  play(() => {
+    bridge = Bridge()
+    wait_until(2, at(6, 59))
+    bridge.move_to("School", 8)
+    _ = bridge.add_crew(5)
+    (plaza, school) = ("Plaza, Bato at 7", "School, Bato at 8")
+    moved = "{school}, was {plaza}"
+    expect bridge.meetings() == [plaza, moved, moved, moved, plaza, school]
+    bridge.province.edit_site(bridge.id, site => {
+      site.name = "Span"
+      site.priority = :urgent
+    })
+
+    expect bridge.meetings() == [plaza, moved, moved, moved, plaza, school]
+    bridge.move_to("Plaza", 7)
+    back = "{plaza}, was {school}"
+    expect bridge.meetings() == [plaza, back, back, back, plaza, back]
+    kill()
+    start([])
+    expect bridge.meetings() == [plaza, back, back, back, plaza, back]
+  })
+}
+
+test "renaming a town neither adds a mark nor clears one" with scenarios {
+  play(() => {
+    bridge = Bridge()
+    bridge.move_to("School", 8)
+    _ = bridge.add_crew(5)
+    Province { admin, bato, .. } = bridge.province
+    before = bridge.meetings()
+    _ = admin.send(Server.towns.rename(bato.id, Edit.of("Bato", "Baras")))
+    expect bridge.meetings() == before.map(it => it.replace("Bato", "Baras"))
+  })
+}
+
+test "a new town is a change, a text gives both orders, and a crew that's off stays put"
+    with scenarios, test_tabs {
+  play(() => {
+    bridge = Bridge()
+    Province { bato, viga, .. } = bridge.province
+    wait_until(2, at(12))
+    bridge.province.edit_site(bridge.id, site => { site.town_id = viga.id })
+    tab = bato.client.open_tab("/towns/{bato.id}")
+    order = "Wed, Mar 3, 7:00 AM: 2 laborers to Plaza, Viga, for Bridge."
+    for card in 2..=3 {
+      tab.click(css(".order:nth-child({card}) button"))
+      expect tab.copied() == "CHANGED: {order} Was 7:00 AM at Plaza, Bato. Engineer: eva"
+    }
+
+    bridge.call_off(2)
+    bridge.move_to("Chapel", 7)
+    tab.reload()
+    tab.click(css(".order:nth-child(2) button"))
+    expect tab.copied() == "CALLED OFF: {order} Engineer: eva"
+    expect tab.texts(css(".place"))[1..3] == ["Plaza, Viga", "Chapel, Viga"]
+    expect tab.texts(css(".change")) == ["Changed Was 7:00 AM at Plaza, Viga"]
+  })
+}
+
+test "the lists of accepted crews give each one's own meeting, and its mark"
+    with scenarios, test_tabs {
+  play(() => {
+    bridge = Bridge()
+    wait_until(2, at(12))
+    bridge.move_to("School", 8)
+    tab = bridge.province.eva.open_tab("/sites/{bridge.id}")
+    (plaza, school) = ("Plaza, Bato", "School, Bato")
+    expect tab.texts(css(".crew-list .place")) == [plaza, school, school, plaza, plaza]
+    for address in ["/sites/{bridge.id}", "/?day=2027-03-03"] {
+      tab.visit(address)
+      expect tab.texts(css(".crew-list .change"))
+        == List.filled(2, "Changed Was 7:00 AM at Plaza, Bato")
+    }
   })
 }
 

@@ -24,7 +24,17 @@ const hour_now = 17  // Each day's steps are taken just after five in the aftern
 // ## The model
 
 data ModelSite { id: Text, details: SiteDetails, is_open: Bool = true }
-data ModelCrew { id: Text, site: Int, day: Int, parts: List<Part>, is_off: Bool = false }
+data Order { place: Text, town_id: Text, hour: Int }
+
+data ModelCrew {
+  id: Text,
+  site: Int,
+  day: Int,
+  parts: List<Part>,
+  order: Order,
+  was: Order? = none,
+  is_off: Bool = false,
+}
 
 data Model {
   today: Int = 1,
@@ -59,10 +69,14 @@ fn Model.accepted(self, site: Int, day: Int) -> Int {
   @crews_for(site).count(crew => crew.day == day)
 }
 
-// When a crew reports, as a day and an hour.
-fn Model.start_of(self, crew: ModelCrew) -> (Int, Int) {
-  (crew.day, @sites[crew.site].details.meeting_time.hour)
+fn order_for(site: SiteDetails) -> Order {
+  Order { place: site.meeting_place, town_id: site.town_id, hour: site.meeting_time.hour }
 }
+
+// When a crew reports, as a day and an hour.
+fn ModelCrew.start(self) -> (Int, Int) { (@day, @order.hour) }
+
+fn ModelCrew.is_to_come(self, today: Int) -> Bool { not @is_off and @start() > (today, hour_now) }
 
 fn Model.wanted(self, site: Int, day: Int) -> Int {
   ModelSite { details, is_open, .. } = @sites[site]
@@ -114,8 +128,9 @@ fn Trial.draw_details(edit self) -> SiteDetails {
     priority: Priority.all[@rng.below(3)],
     crew_days: 1 + @rng.below(6),
     crews_a_day: 1 + @rng.below(3),
-    meeting_place: "Gate {@rng.below(1000)}",
-    meeting_time: time.TimeOfDay.of([7, 16, 18][@rng.below(3)], 0, 0) else never,
+    town_id: @draw_hall().id,
+    meeting_place: "Gate {@rng.below(2)}",
+    meeting_time: time.TimeOfDay.of([7, 16, 17, 18][@rng.below(4)], 0, 0) else never,
   }
 }
 
@@ -193,7 +208,8 @@ fn Trial.accept(edit self, site: Int) {
     and parts.all(it => given(parts, it.town_id, it.kind) <= @model.free(day, it.town_id, it.kind))
   call = @province.accepting(saved.id, day, parts, number: @model.accepted(site, day) + 1)
   if is_valid {
-    @model.crews.push(ModelCrew { id: @province.eva.send(call), site, day, parts })
+    id = @province.eva.send(call)
+    @model.crews.push(ModelCrew { id, site, day, parts, order: order_for(saved.details) })
   } else {
     _ = attempt(@province.eva, call, false)
   }
@@ -210,8 +226,7 @@ fn Trial.call_off(edit self) {
 fn Trial.set_open(edit self, site: Int) {
   is_open = @rng.below(2) == 0
   call = Server.sites.set_open(Seen.of(@province.site(@model.sites[site].id)), is_open)
-  is_allowed =
-    is_open or @model.crews_for(site).all(crew => @model.start_of(crew) <= (@model.today, hour_now))
+  is_allowed = is_open or not @model.crews_for(site).any(crew => crew.is_to_come(@model.today))
   if attempt(@province.eva, call, is_allowed) { @model.sites[site].is_open = is_open }
 }
 
@@ -219,7 +234,14 @@ fn Trial.edit_site(edit self, site: Int) {
   details = @draw_details()
   edit saved = @model.sites[site]
   _ = @province.eva.send(Server.sites.update(saved.id, Edit.of(saved.details, details)))
+  is_moved = order_for(details) != order_for(saved.details)
   saved.details = details
+  today = @model.today
+  for edit crew in @model.crews {
+    if is_moved and crew.site == site and crew.is_to_come(today) {
+      crew.was = replace(edit crew.order, order_for(details))
+    }
+  }
 }
 
 fn Trial.step(edit self) {
@@ -248,15 +270,32 @@ fn Trial.check_offers(self, hall: Hall) {
   }
 }
 
+fn Trial.in_words(self, order: Order) -> (Text, Int) {
+  ("{order.place}, {if order.town_id == @province.bato.id { "Bato" } else { "Viga" }}", order.hour)
+}
+
+fn Trial.check_meeting(self, roster: rosters.Roster, crew: ModelCrew) {
+  expect (roster.meeting_place, roster.meeting_time.hour) == @in_words(crew.order)
+  expect roster.was.map(it => (it.place, it.time.hour))
+    == if crew.is_off { none } else { crew.was.map(order => @in_words(order)) }
+}
+
+// A site's list has its past crews too.
+fn Trial.check_crews_at(self, site: ModelSite) {
+  for roster in @province.eva.send(Server.rosters.at_site(site.id)) {
+    @check_meeting(roster, @model.crews.first_where(it => it.id == roster.id) else never)
+  }
+}
+
 fn Trial.check_orders(self, hall: Hall) {
   shown = hall.client.send(Server.rosters.for_town(hall.id))
   due = @model.crews
     .filter(crew => crew.day >= @model.today and crew.parts.any(part => part.town_id == hall.id))
-    .sorted_by(crew => @model.start_of(crew))
+    .sorted_by(crew => crew.start())
   expect shown.map(it => (it.id, it.date, it.is_called_off))
     == due.map(it => (it.id, march(it.day), it.is_off))
   for i, roster in shown {
-    expect roster.meeting_place == "{@model.sites[due[i].site].details.meeting_place}, Bato"
+    @check_meeting(roster, due[i])
     expect roster.shares.first_where(share => share.town_id == hall.id)?.parts
       == due[i].parts
         .filter(it => it.town_id == hall.id)
@@ -317,6 +356,7 @@ test "the server agrees with a plain model, through midnights and restarts" (see
         trial.check_board(trial.draw_day())
       }
 
+      for site in trial.model.sites { trial.check_crews_at(site) }
       kill()
       wait(24h)
       start([])

@@ -149,5 +149,8 @@ pub fn Bridge.move_to(self, place: Line, hour: Int) {
 // What each crew says, in the order of dates.
 pub fn Bridge.meetings(self) -> List<Text> {
   crews = @province.eva.send(Server.rosters.at_site(@id)).sorted_by(it => it.date)
-  crews.map(it => "{it.meeting_place} at {it.meeting_time.hour}")
+  crews.map(it => {
+    mark = if it.was is some(was) { ", was {was.place} at {was.time.hour}" } else { "" }
+    "{it.meeting_place} at {it.meeting_time.hour}{mark}"
+  })
 }

@@ -11,6 +11,9 @@ import ./state { Commitment, Crew, State }
 // What one town sends to a crew.
 pub data Share { key town_id: Text, town: Text, parts: List<Need> }
 
+// Where and when a crew reports. `place` ends with its town's name.
+pub data Meeting { place: Text, time: TimeOfDay }
+
 pub data Roster {
   key id: Text,
   date: Date,
@@ -19,6 +22,7 @@ pub data Roster {
   work: Text,
   meeting_place: Text,
   meeting_time: TimeOfDay,
+  was: Meeting?,  // What it said before its latest change. It's none once it's called off.
   engineer: Contact,
   shares: List<Share>,
   is_called_off: Bool,
@@ -86,15 +90,21 @@ fn roster_of(db: State, user: User, now: Moment, id: Text, crew: Crew) -> Roster
   }
 
   viewer = access.viewer(user)
-  site = access.site(db, viewer, crew.site_id).details
+  site = access.site(db, viewer, crew.site_id)
+  meeting = shown(db, viewer, crew.meeting_at(site))
   Roster {
     id,
     date: crew.date,
     site_id: crew.site_id,
-    site: site.name,
-    work: site.work,
-    meeting_place: "{site.meeting_place}, {access.town(db, viewer, site.town_id).name}",
-    meeting_time: site.meeting_time,
+    site: site.details.name,
+    work: site.details.work,
+    meeting_place: meeting.place,
+    meeting_time: meeting.time,
+    was: if crew.was is some(was) and not crew.is_called_off {
+      shown(db, viewer, was)
+    } else {
+      none
+    },
     engineer: Contact {
       name: account.name_of(db, crew.accepted_by),
       phone: access.phone_for_crew(db, viewer, id),
@@ -105,6 +115,11 @@ fn roster_of(db: State, user: User, now: Moment, id: Text, crew: Crew) -> Roster
       and not crew.is_called_off
       and crew.date >= days.today(now),
   }
+}
+
+fn shown(db: State, viewer: Viewer, meeting: state.Meeting) -> Meeting {
+  town = access.town(db, viewer, meeting.town_id)
+  Meeting { place: "{meeting.place}, {town.name}", time: meeting.time }
 }
 
 fn shares_in(db: State, viewer: Viewer, parts: [Commitment]) -> List<Share> {
@@ -151,19 +166,28 @@ spec fn has_part_in(db: State, crew_id: Text, town_id: Text) -> Bool {
   gives_any(db.saved_parts(crew_id), town_id)
 }
 
-// It says when and where the crew meets, who sends what, and whether it's off, as those are saved.
+// It says when and where the crew meets, what that was before, who sends what, and whether it's
+// off, as those are saved.
 spec fn Roster.is_true_of(self, db: State) -> Bool {
   opaque
   crew = db.crews.row(@id) else return false
   site = db.sites.row(crew.site_id)?.details else return false
-  town = db.towns.row(site.town_id) else return false
+  meeting = crew.meeting
+    else state.Meeting { place: site.meeting_place, town_id: site.town_id, time: site.meeting_time }
   @date == crew.date
     and @is_called_off == crew.is_called_off
     and @site_id == crew.site_id
     and @site == site.name
-    and @meeting_place == "{site.meeting_place}, {town.name}"
-    and @meeting_time == site.meeting_time
+    and says(@meeting_place, @meeting_time, meeting, db)
+    and (@was is none) == (crew.was is none or crew.is_called_off)
+    and (if @was is some(mark) and crew.was is some(was) { says(mark.place, mark.time, was, db) })
     and are_shares_of(@shares, db.saved_parts(@id))
+}
+
+spec fn says(place: Text, clock: TimeOfDay, meeting: state.Meeting, db: State) -> Bool {
+  db.towns.row(meeting.town_id) is some(town)
+    and place == "{meeting.place}, {town.name}"
+    and clock == meeting.time
 }
 
 // Each town that gives anything has one share, with just what it gives.

@@ -48,7 +48,10 @@ pub State is saved_state.Stored {
       before.offers,
       ((day, _, _), _, _) => day >= today.day_number(),
     )
-      and crews.all_old_rows(before.crews, crew => crew.date >= today)
+      and crews.all_changes(before.crews, (_, old_crew, new_crew) => {
+        crew = old_crew else return true
+        crew.date >= today or new_crew == Crew { ..crew, meeting: before.meeting_of(crew) }
+      })
       and crews.all_new_values(before.crews, crew => crew.date, date => date >= today)
       and commitments.all_old_rows(before.commitments, part => part.lot.date >= today)
       and commitments.all_new_values(
@@ -59,12 +62,15 @@ pub State is saved_state.Stored {
     kept_past = tx.keeps_rule("nothing changes once its date has passed", past_is_fixed)
     proved require kept_past
 
-    only_called_off = crews.all_changes(before.crews, (_, old_crew, new_crew) => match old_crew {
-      some(crew) => new_crew == Crew { ..crew, is_called_off: true }
-      none => true
+    only_off_or_moved = crews.all_changes(before.crews, (_, old_crew, new_crew) => {
+      earlier = old_crew else return true
+      crew = new_crew else return false
+      is_called_off = earlier.is_called_off or crew.is_called_off
+      crew == Crew { ..earlier, is_called_off, meeting: crew.meeting, was: crew.was }
     })
 
-    kept_crews = tx.keeps_rule("a crew changes only by being called off", only_called_off)
+    kept_crews =
+      tx.keeps_rule("a crew changes only by being called off or moved", only_off_or_moved)
     proved require kept_crews
 
     only_freed = commitments.all_changes(before.commitments, ((crew_id, _), old_part, new_part) => {
@@ -90,9 +96,8 @@ pub State is saved_state.Stored {
     proved require kept_places
 
     none_stranded = sites.all_changes(before.sites, (id, old_site, new_site) => {
-      site = old_site else return true
-      is_closing = site.is_open and new_site?.is_open == false
-      not (is_closing and after.has_crew_to_come(id, site, tx.now))
+      is_closing = old_site?.is_open == true and new_site?.is_open == false
+      not (is_closing and after.crews_of(id).any(crew => after.is_to_come(crew, tx.now)))
     })
 
     kept_open = tx.keeps_rule("a site with a crew to come isn't closed", none_stranded)
@@ -144,15 +149,21 @@ fn State.is_wanted(self, crew: Crew) -> Bool {
     and @crew_days_accepted(crew.site_id) <= site.details.crew_days
 }
 
-fn State.has_crew_to_come(self, site_id: Str, site: Site, now: Moment) -> Bool {
+fn State.crews_of(self, site_id: Str) -> List<Crew> {
+  @crews.all_with_key(it => it.site, site_id).values()
+}
+
+// The rules don't share these two with the mutations, so that one slip can't change both.
+fn State.meeting_of(self, crew: Crew) -> Meeting? {
+  if crew.meeting is not none { return crew.meeting }
+  site = try @sites.get(crew.site_id)
+  site.meeting()
+}
+
+fn State.is_to_come(self, crew: Crew, now: Moment) -> Bool {
   today = days.today(now)
-  is_early = days.time_of_day(now) < site.details.meeting_time
-  @crews
-    .all_with_key(it => it.site, site_id)
-    .values()
-    .any(
-      crew => not crew.is_called_off and (crew.date > today or (crew.date == today and is_early))
-    )
+  is_early = @meeting_of(crew) is some(meeting) and days.time_of_day(now) < meeting.time
+  not crew.is_called_off and (crew.date > today or (crew.date == today and is_early))
 }
 
 fn new_rows_have_towns(before: State, after: State) -> Bool {

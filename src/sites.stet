@@ -5,7 +5,7 @@ import ../share/days
 import ../share/site_details { SiteDetails }
 import ./access { Viewer }
 import ./account
-import ./state { State }
+import ./state { Crew, Meeting, State }
 
 // A site as someone saw it when they decided to close or reopen it.
 pub data Site { id: Text, details: SiteDetails, is_open: Bool }
@@ -47,15 +47,30 @@ export mutation post(user: User, edit db: State, edit tx: Tx, details: SiteDetai
 
 export mutation update(
   user: User,
+  now: Now,
   edit db: State,
   id: Text,
   change: Edit<SiteDetails>,
 ) -> SiteDetails {
-  var saved = access.site_to_manage(db, user, id)
-  saved.details = change.over(saved.details)
-  check_town(db, saved.details)
-  db.sites.put(id, saved)
-  saved.details
+  saved = access.site_to_manage(db, user, id)
+  edited = state.Site { ..saved, details: change.over(saved.details) }
+  check_town(db, edited.details)
+  if edited.meeting() != saved.meeting() { move_crews(edit db, id, saved, edited.meeting(), now) }
+  db.sites.put(id, edited)
+  edited.details
+}
+
+// The crews that are still to come take the new meeting, and the rest keep what they had.
+fn move_crews(edit db: State, site_id: Str, site: state.Site, to: Meeting, now: Moment) {
+  for id in db.crews.all_with_key(it => it.site, site_id).keys() {
+    crew = db.crews.get(id) else panic("the walk has just found it")
+    meeting = crew.meeting_at(site)
+    if crew.is_to_come(site, now) and meeting != to {
+      db.crews.put(id, Crew { ..crew, meeting: to, was: meeting })
+    } else if crew.meeting is none {
+      db.crews.put(id, Crew { ..crew, meeting })
+    }
+  }
 }
 
 export mutation set_open(user: User, now: Now, edit db: State, seen: Seen<Site>, is_open: Bool) {
@@ -63,8 +78,7 @@ export mutation set_open(user: User, now: Now, edit db: State, seen: Seen<Site>,
   saved = access.site_to_manage(db, user, id)
   seen.check_unchanged(shown(id, saved))
   crews = db.crews.all_with_key(it => it.standing, id).values()
-  clock = (days.today(now), days.time_of_day(now))
-  due = crews.first_where(crew => (crew.date, saved.details.meeting_time) > clock)
+  due = crews.first_where(crew => crew.is_to_come(saved, now))
   if not is_open and due is some(crew) {
     fail calls.invalid("A crew is due here on {days.name(crew.date)}. Call it off first.")
   }

@@ -1,7 +1,8 @@
 import test_tabs { css }
 import server/scenarios
+import ../share/days { march }
 import ./main { play }
-import ./province { Province }
+import ./province { Province, at, digging_in }
 import ./rosters { working_province }
 
 test "sites are listed by priority, with closed ones last" with scenarios {
@@ -49,6 +50,26 @@ test "a coordinator can't post, edit or close a site, even in their own town" wi
     expect ben.send(Server.sites.update(seen.id, change)) fails e and e.kind is :forbidden
     expect ben.send(Server.sites.set_open(Seen.of(seen), false)) fails e and e.kind is :forbidden
   })
+}
+
+test "crews that an earlier release saved start with their site's meeting, and keep their own" {
+  site = state.Site { details: digging_in("bato", "Bridge"), posted_by: "eva" }
+  (chapel, school) = (site.meeting(), Meeting { place: "School", town_id: "viga", time: at(5, 30) })
+  var db = State {}
+  for day in 1..=3 {
+    db.crews.put("{day}", Crew {
+      site_id: "bridge",
+      date: march(day),
+      needs: site.details.needs,
+      accepted_by: "eva",
+      is_called_off: day == 3,
+    })
+  }
+
+  expect db.crews.all().values().all(it => it.meeting_at(site) == chapel and it.was is none)
+  move_crews(edit db, "bridge", site, school, march(1).start_of_day())
+  expect db.crews.all().values().map(it => it.meeting) == [chapel, school, chapel]
+  expect db.crews.all().values().map(it => it.was) == [none, chapel, none]
 }
 
 // ## Through the page

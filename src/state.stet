@@ -3,7 +3,7 @@
 part rules
 part whole_crews
 
-import time { Date }
+import time { Date, TimeOfDay }
 import server/members
 import server/private_rows { Private }
 import server/saved_state
@@ -12,7 +12,7 @@ import ../share/days
 import ../share/kinds { Count, Kind, Recipe }
 import ../share/roles
 import ../share/roles { Role }
-import ../share/site_details { SiteDetails }
+import ../share/site_details { Line, SiteDetails }
 
 // A form shows the message that follows each `where`.
 pub type UserName = Text
@@ -29,6 +29,13 @@ pub data Phone { number: PhoneNumber }
 pub data Town { name: TownName }
 
 pub data Site { details: SiteDetails, posted_by: Text, is_open: Bool = true }
+
+// Where and when a crew reports.
+pub data Meeting { place: Line, town_id: Text, time: TimeOfDay }
+
+pub fn Site.meeting(self) -> Meeting {
+  Meeting { place: @details.meeting_place, town_id: @details.town_id, time: @details.meeting_time }
+}
 
 // One town's machines or people of one kind, on one date. Any of them can stand in for another.
 pub data Lot { date: Date, town_id: Text, kind: Kind }
@@ -59,6 +66,15 @@ pub data Crew {
   needs: Recipe,
   accepted_by: Text,
   is_called_off: Bool = false,
+  // An earlier release saved none. Such a crew has its site's, and gets a copy before that changes.
+  meeting: Meeting? = none,
+  was: Meeting? = none,  // Its meeting just before the latest change, if there has been one.
+}
+
+pub fn Crew.meeting_at(self, site: Site) -> Meeting { @meeting else site.meeting() }
+
+pub fn Crew.is_to_come(self, site: Site, now: Moment) -> Bool {
+  not @is_called_off and not days.is_reached(@date, @meeting_at(site).time, now)
 }
 
 // The two `standing` indexes leave out crews that were called off.

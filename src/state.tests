@@ -1,7 +1,7 @@
 // These tests break each rule in `State.rules` on purpose. The mutations never do, so nothing else
 // would notice if a rule were weakened or removed.
 import ../share/days { march }
-import ./province { digging_in, recipe }
+import ./province { at, digging_in, recipe }
 
 // Ben coordinates Bato, which has offered eight laborers on March 1, 2 and 3. On the first two
 // days, a crew whose id is the day's number has four of them. The third day's crew was called off.
@@ -25,6 +25,7 @@ fn add_crew(edit db: State, id: Str, day: Int, count: Count = 4, from_day: Int? 
     date: march(day),
     needs: bridge().details.needs,
     accepted_by: "eva",
+    meeting: bridge().meeting(),
   })
 
   db.commitments.put((id, 0), Commitment { lot, count })
@@ -104,6 +105,19 @@ test "nothing changes once its date has passed" {
   }) == rule
 }
 
+test "a past crew that has no meeting of its own can be given just the one that it shows" {
+  var before = starting_state()
+  _ = before.crews.update("1", crew => { crew.meeting = none })
+  hour = each(7, 8)
+  rule = broken_rule(before, "eva", Role.engineer.rank(), db => {
+    _ = db.crews.update("1", crew => {
+      crew.meeting = Meeting { ..bridge().meeting(), time: at(hour) }
+    })
+  })
+
+  expect rule == if hour == 7 { none } else { some("nothing changes once its date has passed") }
+}
+
 test "a new crew is one that its site wants" {
   var site = bridge()
   match each(0..4) {
@@ -166,8 +180,8 @@ fn set_called_off(edit db: State, day: Int, is_called_off: Bool) {
   db.put_offer(laborers(day), Offer { offered: 8, committed: if is_called_off { 0 } else { 4 } })
 }
 
-test "a crew changes only by being called off" {
-  rule = "a crew changes only by being called off"
+test "a crew changes only by being called off or moved" {
+  rule = "a crew changes only by being called off or moved"
   expect stops_an_admin(db => set_called_off(edit db, 2, true)) is none
   expect stops_an_admin(db => set_called_off(edit db, 3, false)) == rule
   expect stops_an_admin(db => db.crews.remove("2")) == rule
@@ -221,8 +235,11 @@ test "a site isn't closed with a crew after today, unless that was called off" {
 test "a site isn't closed before today's crew has reported" {
   var before = starting_state(), site = bridge()
   hour = each(7, 8, 9)  // The edit is made at 8:00 in the province.
-  site.details.meeting_time.hour = hour
+  has_own_meeting = each(true, false)
+  own = if has_own_meeting { some(Meeting { ..site.meeting(), time: at(hour) }) } else { none }
+  site.details.meeting_time = at(if has_own_meeting { each(7, 9) } else { hour })
   before.sites.put("bridge", site)
+  _ = before.crews.update("2", crew => { crew.meeting = own })
   closed = Site { ..site, is_open: false }
   expect broken_rule(before, "eva", Role.engineer.rank(), db => db.sites.put("bridge", closed))
     == if hour == 9 { some("a site with a crew to come isn't closed") } else { none }

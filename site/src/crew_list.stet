@@ -6,6 +6,7 @@ import ../../share/days
 import ../../share/kinds
 import ../../src/crews
 import ../../src/rosters { Roster }
+import ./parts { ChangeMark }
 
 pub view CrewList(accepted: [Roster]) {
   <ul class="crew-list">
@@ -19,6 +20,8 @@ view CrewRow(roster: Roster) {
       <small>
         "{days.name(roster.date)}, {locale.time(roster.meeting_time)} · accepted by {roster.engineer.name}"
       </small>
+      <p class="place">{roster.meeting_place}</p>
+      if roster.was is some(was) { <ChangeMark was={was}/> }
       <p class="shares">
         for share in roster.shares {
           <span class="share">

@@ -5,7 +5,7 @@ import widgets/toasts
 import ../../share/days
 import ../../share/kinds
 import ../../src/rosters { Roster, Share }
-import ./parts { ContactLine }
+import ./parts { ChangeMark, ContactLine, what_it_was }
 
 pub view Orders(town_id: Str, crews: [Roster]) {
   <section class="stack">
@@ -37,6 +37,7 @@ view Order(roster: Roster, share: Share) {
     </p>
     <div class="stack">
       if roster.is_called_off { <strong class="danger">"Called off. Don't send:"</strong> }
+      if roster.was is some(was) { <ChangeMark was={was}/> }
       <h3>{kinds.describe(share.parts)}</h3>
       <p class="kind place"><Icon name={icons.map_pin}/>{roster.meeting_place}</p>
       <p><a href="/sites/{roster.site_id}">{roster.site}</a></p>
@@ -56,11 +57,19 @@ view Order(roster: Roster, share: Share) {
 
 // Drivers and laborers have no accounts, so a coordinator passes this on to them.
 fn copy_message(roster: Roster, share: Share) {
-  prefix = if roster.is_called_off { "CALLED OFF: " } else { "" }
+  prefix = if roster.is_called_off {
+    "CALLED OFF: "
+  } else if roster.was is none {
+    ""
+  } else {
+    "CHANGED: "
+  }
+
   start = "{days.name(roster.date)}, {locale.time(roster.meeting_time)}"
   order = "{kinds.describe(share.parts)} to {roster.meeting_place}, for {roster.site}"
+  earlier = if roster.was is some(was) { " {what_it_was(was)}." } else { "" }
   engineer = "{roster.engineer.name} {roster.engineer.phone else ""}"
-  if await Clipboard.write("{prefix}{start}: {order}. Engineer: {engineer.trim()}") {
+  if await Clipboard.write("{prefix}{start}: {order}.{earlier} Engineer: {engineer.trim()}") {
     toasts.show("Copied. Paste it into a text message.")
   } else {
     toasts.show("This browser wouldn't copy it.", kind: :error)

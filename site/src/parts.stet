@@ -1,8 +1,10 @@
 // Small views of the things that several screens show.
 import icons { Icon }
+import locale
 import ../../share/kinds { Kind, Need }
 import ../../share/site_details { Priority }
 import ../../src/phones { Contact }
+import ../../src/rosters { Meeting }
 
 table icon_of(kind: Kind) -> icons.Drawing {
   :excavator  => icons.shovel
@@ -48,6 +50,13 @@ pub view WorkProgress(accepted: Int, total: Int) {
     "{accepted} of {total}"
   </span>
 }
+
+// It's in words, so that it shows on paper too.
+pub view ChangeMark(was: Meeting) {
+  <p class="change"><strong class="badge">"Changed"</strong>" {what_it_was(was)}"</p>
+}
+
+pub fn what_it_was(was: Meeting) -> Text { "Was {locale.time(was.time)} at {was.place}" }
 
 pub view ContactLine(contact: Contact) {
   {contact.name}

@@ -42,7 +42,8 @@ view EditSite(id: Text) at "/sites/{id}/edit" in Shell {
 
   <title>"Edit a site"</title>
   <hgroup>
-    <h1>"Edit a site"</h1><p>"Crews that have been accepted keep the parts that they have."</p>
+    <h1>"Edit a site"</h1>
+    <p>"Accepted crews keep their parts. Those still to come take a new meeting place or time."</p>
   </hgroup>
   <form
     class="wide-form"
