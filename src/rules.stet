@@ -73,6 +73,36 @@ pub State is saved_state.Stored {
       tx.keeps_rule("a crew changes only by being called off or moved", only_off_or_moved)
     proved require kept_crews
 
+    // With the rule after these two, they cover a crew that has no meeting of its own as well.
+    are_marked = crews.all_changes(before.crews, (_, old_crew, new_crew) => {
+      crew = new_crew else return true
+      earlier = old_crew else return crew.was is none
+      meeting = before.meeting_of(earlier)
+      crew.was == if after.meeting_of(crew) == meeting { earlier.was } else { meeting }
+    })
+
+    kept_marks = tx.keeps_rule("a crew is marked just when its meeting changes", are_marked)
+    proved require kept_marks
+
+    moved_in_time = crews.all_changes(before.crews, (_, old_crew, new_crew) => {
+      (some(earlier), some(crew)) = (old_crew, new_crew) else return true
+      after.meeting_of(crew) == before.meeting_of(earlier) or before.is_to_come(earlier, tx.now)
+    })
+
+    kept_meetings = tx.keeps_rule("only a crew that's still to come is moved", moved_in_time)
+    proved require kept_meetings
+
+    none_left_behind = sites.all_changes(before.sites, (id, old_site, new_site) => {
+      (some(earlier), some(site)) = (old_site, new_site) else return true
+      site.meeting() == earlier.meeting() or after.crews_of(id).all(crew => {
+        crew.meeting is some(own) and (own == site.meeting() or not after.is_to_come(crew, tx.now))
+      })
+    })
+
+    kept_together =
+      tx.keeps_rule("a site's meeting moves with its crews to come, and no other", none_left_behind)
+    proved require kept_together
+
     only_freed = commitments.all_changes(before.commitments, ((crew_id, _), old_part, new_part) => {
       match old_part {
         some(part) => new_part == Commitment { ..part, is_released: true }

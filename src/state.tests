@@ -200,6 +200,57 @@ test "a crew changes only by being called off or moved" {
   }) == rule
 }
 
+// A crew that meets at nine is still to come, since edits are made at 8:00 in the province.
+fn meeting_at(hour: Int) -> Meeting { Meeting { ..bridge().meeting(), time: at(hour) } }
+
+fn set_meeting(edit db: State, id: Str, meeting: Meeting?, was: Meeting? = none) {
+  _ = db.crews.update(id, crew => {
+    crew.meeting = meeting
+    crew.was = was
+  })
+}
+
+fn stops_an_engineer(before: State, make_edit: fn(edit State)) -> Text? {
+  broken_rule(before, "eva", Role.engineer.rank(), make_edit)
+}
+
+test "a crew is marked just when its meeting changes" {
+  rule = "a crew is marked just when its meeting changes"
+  (first, second, third) = (meeting_at(9), meeting_at(10), meeting_at(11))
+  var before = starting_state()
+  set_meeting(edit before, "2", second, was: first)
+  expect stops_an_engineer(before, db => set_meeting(edit db, "2", third, was: second)) is none
+  was = each(none, some(first))
+  expect stops_an_engineer(before, db => set_meeting(edit db, "2", each(some(third), none), was))
+    == rule
+  expect stops_an_engineer(
+    before,
+    db => set_meeting(edit db, "2", second, each(none, some(second))),
+  ) == rule
+  expect stops_an_admin(db => {
+    add_crew(edit db, "new", 3)
+    set_meeting(edit db, "new", meeting_at(7), was: first)
+  }) == rule
+}
+
+test "only a crew that's still to come is moved" {
+  var before = starting_state()
+  (id, hour) = each(("2", 7), ("2", 8), ("3", 9))
+  set_meeting(edit before, id, meeting_at(hour))
+  expect stops_an_engineer(before, db => set_meeting(edit db, id, meeting_at(11), meeting_at(hour)))
+    == "only a crew that's still to come is moved"
+}
+
+test "a site's meeting moves with its crews to come, and no other" {
+  var before = starting_state(), moved = bridge()
+  moved.details.meeting_place = "School"
+  expect stops_an_engineer(before, db => db.sites.put("bridge", moved)) is none
+  (id, meeting) = each(("2", some(meeting_at(9))), ("1", none), ("2", none), ("3", none))
+  set_meeting(edit before, id, meeting)
+  expect stops_an_engineer(before, db => db.sites.put("bridge", moved))
+    == "a site's meeting moves with its crews to come, and no other"
+}
+
 test "a crew's parts change only by being freed" {
   rule = "a crew's parts change only by being freed"
   expect stops_an_admin(db => split_part(edit db, 2)) == rule
