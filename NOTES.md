@@ -51,6 +51,7 @@ Who may see and do what:
 - Editing what a crew needs leaves accepted crews as they are.
 - A crew is accepted with its site's meeting place, town and time. When an edit changes any of those, the crews still to come take the new ones. One that an earlier release saved starts with its site's, unmarked.
 - A crew whose order changed is marked "Changed", with what it said just before its latest change, on its towns' screens, in print and in the lists of accepted crews. Its copied text begins "CHANGED: " and gives both orders. Once it's called off, it shows as called off instead.
+- On saving a site, an engineer is told which towns' orders that edit changed.
 - Changing a meeting back is a change too. Other edits, and renaming a town, neither add a mark nor clear one.
 - What's entered in the form for a site stays on that device, for that account, until it's saved or canceled.
 - A crew can be called off until its day ends. It stays on its towns' lists, marked as called off, so that nobody travels for nothing.

@@ -105,6 +105,12 @@ pub fn parts_of(db: State, _viewer: Viewer, crew_id: Str) -> List<Commitment> {
   db.parts_of(crew_id)
 }
 
+// The ids of the crews that an engineer's own latest edit of a site moved.
+pub fn last_moved(db: State, user: User, site_id: Str) -> List<Text> {
+  check_engineer(user)
+  db.last_moved.get((site_id, user.id)) else []
+}
+
 pub fn coordinator_ids(db: State, _viewer: Viewer, town_id: Str) -> List<Text> {
   db.coordinators.all().keys().filter(id => db.coordinators.get(id) == town_id)
 }

@@ -115,6 +115,11 @@ fn Model.serve(self, halls: [Hall], day: Int) -> (List<Crews>, Map<Kind, Int>) {
 type Trial { province: Province, rng: random.Rng, model: Model = Model {} }
 
 fn Trial.halls(self) -> List<Hall> { [@province.bato, @province.viga] }
+
+fn Trial.name_of(self, id: Str) -> Text {
+  if id == @province.bato.id { "Bato" } else { "Viga" }
+}
+
 fn Trial.draw_hall(edit self) -> Hall { @halls()[@rng.below(2)] }
 fn Trial.draw_kind(edit self) -> Kind { contested[@rng.below(contested.size)] }
 fn Trial.draw_day(edit self) -> Int { 1 + @rng.below(last_day) }
@@ -237,11 +242,16 @@ fn Trial.edit_site(edit self, site: Int) {
   is_moved = order_for(details) != order_for(saved.details)
   saved.details = details
   today = @model.today
+  var told = Set<Text>()
   for edit crew in @model.crews {
     if is_moved and crew.site == site and crew.is_to_come(today) {
       crew.was = replace(edit crew.order, order_for(details))
+      for part in crew.parts { told.add(@name_of(part.town_id)) }
     }
   }
+
+  expect @province.eva.send(Server.sites.towns_to_tell(@model.sites[site].id))
+    == @halls().map(hall => @name_of(hall.id)).filter(name => told.has(name))
 }
 
 fn Trial.step(edit self) {
@@ -271,7 +281,7 @@ fn Trial.check_offers(self, hall: Hall) {
 }
 
 fn Trial.in_words(self, order: Order) -> (Text, Int) {
-  ("{order.place}, {if order.town_id == @province.bato.id { "Bato" } else { "Viga" }}", order.hour)
+  ("{order.place}, {@name_of(order.town_id)}", order.hour)
 }
 
 fn Trial.check_meeting(self, roster: rosters.Roster, crew: ModelCrew) {

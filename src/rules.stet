@@ -10,7 +10,8 @@ pub State is saved_state.Stored {
   // line is also proved for every mutation.
   fn rules(before: State, after: State, edit tx: saved_state.Tx) {
     // A new table won't compile until it's listed here.
-    State { names, phones, towns, coordinators, sites, offers, crews, commitments } = after
+    State { names, phones, towns, coordinators, sites, offers, crews, commitments, last_moved } =
+      after
     is_admin = tx.role >= Role.admin.rank()
     is_engineer = roles.with_rank(tx.role) is :engineer | :admin
 
@@ -20,6 +21,9 @@ pub State is saved_state.Stored {
     only_own_phone = phones.all_changes(before.phones, (id, _, _) => id == tx.user_id)
     kept_phones = tx.keeps_rule("nobody sets someone else's phone number", only_own_phone)
     proved require kept_phones
+
+    only_own_edit = last_moved.all_changes(before.last_moved, ((_, id), _, _) => id == tx.user_id)
+    tx.guard_rule("nobody changes what someone else's edit moved", only_own_edit)
 
     same_towns = towns.all_changes(before.towns, (_, _, _) => false)
       and coordinators.all_changes(before.coordinators, (_, _, _) => false)

@@ -6,6 +6,7 @@ import ../share/site_details { SiteDetails }
 import ./access { Viewer }
 import ./account
 import ./state { Crew, Meeting, State }
+import ./towns
 
 // A site as someone saw it when they decided to close or reopen it.
 pub data Site { id: Text, details: SiteDetails, is_open: Bool }
@@ -55,22 +56,47 @@ export mutation update(
   saved = access.site_to_manage(db, user, id)
   edited = state.Site { ..saved, details: change.over(saved.details) }
   check_town(db, edited.details)
-  if edited.meeting() != saved.meeting() { move_crews(edit db, id, saved, edited.meeting(), now) }
+  moved = move_crews(edit db, id, saved, edited.meeting(), now)
+  db.last_moved.put((id, user.id), moved)
   db.sites.put(id, edited)
   edited.details
 }
 
-// The crews that are still to come take the new meeting, and the rest keep what they had.
-fn move_crews(edit db: State, site_id: Str, site: state.Site, to: Meeting, now: Moment) {
+// The crews that are still to come take the new meeting, and the rest keep what they had. Returns
+// the ids of those that moved.
+fn move_crews(
+  edit db: State,
+  site_id: Str,
+  site: state.Site,
+  to: Meeting,
+  now: Moment,
+) -> List<Text> {
+  var moved = List<Text>()
+  if to == site.meeting() { return moved }
   for id in db.crews.all_with_key(it => it.site, site_id).keys() {
     crew = db.crews.get(id) else panic("the walk has just found it")
     meeting = crew.meeting_at(site)
     if crew.is_to_come(site, now) and meeting != to {
       db.crews.put(id, Crew { ..crew, meeting: to, was: meeting })
+      moved.push(id)
     } else if crew.meeting is none {
       db.crews.put(id, Crew { ..crew, meeting })
     }
   }
+
+  moved
+}
+
+// The towns whose orders the user's latest edit of a site changed. `update` can't return these,
+// since its result has to be the form's value.
+export query towns_to_tell(user: User, db: State, id: Text) -> List<Text> {
+  viewer = access.viewer(user)
+  var town_ids = Set<Text>()
+  for crew_id in access.last_moved(db, user, id) {
+    for part in access.parts_of(db, viewer, crew_id) { town_ids.add(part.lot.town_id) }
+  }
+
+  towns.list(user, db).filter(town => town_ids.has(town.id)).map(town => town.name)
 }
 
 export mutation set_open(user: User, now: Now, edit db: State, seen: Seen<Site>, is_open: Bool) {

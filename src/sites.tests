@@ -67,7 +67,7 @@ test "crews that an earlier release saved start with their site's meeting, and k
   }
 
   expect db.crews.all().values().all(it => it.meeting_at(site) == chapel and it.was is none)
-  move_crews(edit db, "bridge", site, school, march(1).start_of_day())
+  expect move_crews(edit db, "bridge", site, school, march(1).start_of_day()) == ["2"]
   expect db.crews.all().values().map(it => it.meeting) == [chapel, school, chapel]
   expect db.crews.all().values().map(it => it.was) == [none, chapel, none]
 }

@@ -112,6 +112,8 @@ pub type State {
   pub offers: store.Table<LotKey, Offer> = store.Table(),
   pub crews: store.Table<Text, Crew, store.InMemory, CrewIndexes> = store.Table(),  // by id
   pub commitments: store.Table<(Text, Int), Commitment> = store.Table(),  // under their crew's id
+  // The ids of the crews that someone's latest edit of a site moved, by site id and user id.
+  pub last_moved: store.Table<(Text, Text), List<Text>> = store.Table(),
 }
 
 pub State is store.Tables

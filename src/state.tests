@@ -62,6 +62,11 @@ test "nobody sets someone else's phone number" {
   expect stops_an_admin(db => db.phones.put("ben", phone)) is not none
 }
 
+test "nobody changes what someone else's edit moved" {
+  expect is_allowed("eva", db => db.last_moved.put(("bridge", "eva"), ["2"]))
+  expect stops_an_admin(db => db.last_moved.put(("bridge", "eva"), [])) is not none
+}
+
 test "only an admin changes towns and their coordinators" {
   role = each(Role.all)
   is_admin = role is :admin
