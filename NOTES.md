@@ -1,10 +1,7 @@
 # Notes
 
 ## Open questions
-- **Should today's crews be fixed once their meeting time has passed?** At five in the afternoon, an engineer can accept a crew that is told to report at seven that morning. They can also call off a crew that has worked all day, which gives its site the crew-day back and lets its parts be committed again for that date. That allows for a late start or a crew that's moved. The alternative is to refuse both, or to warn.
-- **Should lowering a site's work or room be refused while it has more crews to come?** Those crews stay, and their towns still report. The alternative is to have the engineer call them off first, as for closing.
-- **Should an engineer's number be hidden once they've left?** If they ever accepted a crew, the towns can still see it, and a disabled engineer can't sign in to remove it. The alternative is to hide it for a disabled account, or for past crews.
-- **Should the board ask for parts for work that another date could finish?** Each date is counted by itself, so towns are asked on all seven days for a site's one last crew-day, even if that crew is ready on one of them. The alternative is to count each crew-day once, on its earliest ready date.
+- **Should an edit be able to move today's crew to a time that has already passed?** At 6:00, changing the meeting from 7:00 to 5:30 moves today's crew too, and marks it. Its time has then been reached, so a slip can't be put right by another edit, only by calling the crew off and accepting it again. The alternative is to warn before saving, or to leave that crew as it was.
 
 ## Rules that always hold
 Crews and offers:
@@ -18,13 +15,14 @@ Crews and offers:
 8. Sites and towns are never deleted, and a site can't be closed while it has a crew still to come. A crew is *still to come* if it isn't called off and its own meeting time, on its date, hasn't been reached.
 9. Where or when a crew reports never changes without its towns being shown that it changed.
 10. Once a crew's meeting time is reached, or it's called off, its meeting place and time never change.
+11. Lowering a site's work or room never leaves a crew still to come that the site has no work or room for.
 
 Missing pieces:
 
-11. If just a listed piece is offered, and nothing else changes, each site that it names gains exactly the ready crews promised, and no other site's count changes.
-12. With one unit fewer of that piece, those crews couldn't all be made beside the ready ones.
-13. While any crew is short, the board names a piece. Some piece would complete the first short crew in the order of serving.
-14. No piece is listed twice.
+12. If just a listed piece is offered, and nothing else changes, each site that it names gains exactly the ready crews promised, and no other site's count changes.
+13. With one unit fewer of that piece, those crews couldn't all be made beside the ready ones.
+14. While any crew is short, the board names a piece. Some piece would complete the first short crew in the order of serving.
+15. No piece is listed twice.
 
 Who may see and do what:
 
@@ -35,10 +33,13 @@ Who may see and do what:
 | An engineer | The same, and coordinators' phone numbers | Posts, edits and closes any site, and accepts and calls off any crew |
 | An admin | The same, and email addresses | All of that for any town, and adds towns, gives roles and loads the sample |
 
+While an account is disabled or waiting, nobody is shown its phone number. Its name stays, and the number shows again once it's let back in.
+
 ## Other rules
 - A day begins at midnight in the Philippines (UTC+8), whatever a device's clock says.
 - The kinds of machines and people are a fixed list, and any operator runs any machine.
 - A site says how many crew-days of work it has, and how many crews fit there on one day. The board counts no crews beyond either.
+- An edit that lowers crew-days is refused if that leaves fewer than the site's accepted crews and any of them is still to come. One that lowers crews a day is refused if a date with a crew still to come has more than that. Both go by the crews' times before the edit. The refusal names the first date with such a crew, and nothing of that edit is saved.
 - Each date is counted by itself, so a site with one crew-day left can be ready on several dates until one is accepted.
 - Sites are served by priority. Within a priority, each gets its first crew of the day before any gets a second, and older sites go first. A part that two sites want is counted for the one that's served first, even if that makes fewer crews in all. An engineer can still accept the other's crew first.
 - What's missing for one more crew is counted after all the ready crews have their parts. If offering just that would give another site a crew first, the site names the first such site as ahead, on the board and on its own screen.
@@ -55,6 +56,7 @@ Who may see and do what:
 - Changing a meeting back is a change too. Other edits, and renaming a town, neither add a mark nor clear one.
 - What's entered in the form for a site stays on that device, for that account, until it's saved or canceled.
 - A crew can be called off until its day ends. It stays on its towns' lists, marked as called off, so that nobody travels for nothing.
+- Once the meeting time is reached by the server's clock, the dialogs for accepting and calling off warn of it, even if they're already open, and neither is stopped. Accepting goes by the site's time, and says that the towns must be rung. Calling off goes by the crew's, and says that it may already be working and that its crew-day goes back to the site.
 - A closed site can be reopened.
 - A coordinator who is disabled loses their town, and can't be given one until they're enabled again.
 - Two towns can't have the same name, whatever its capitals or extra spaces.
