@@ -84,6 +84,17 @@ fn Model.wanted(self, site: Int, day: Int) -> Int {
   max(0, min(details.crews_a_day - @accepted(site, day), details.crew_days - @crews_for(site).size))
 }
 
+fn Model.may_edit(self, site: Int, edited: SiteDetails) -> Bool {
+  (saved, crews) = (@sites[site].details, @crews_for(site))
+  coming = crews.filter(crew => crew.is_to_come(@today))
+  if edited.crew_days < saved.crew_days and edited.crew_days < crews.size {
+    if not coming.is_empty() { return false }
+  }
+
+  edited.crews_a_day >= saved.crews_a_day
+    or coming.all(crew => @accepted(site, crew.day) <= edited.crews_a_day)
+}
+
 // Returns each site's crews, and what's left idle.
 fn Model.serve(self, halls: [Hall], day: Int) -> (List<Crews>, Map<Kind, Int>) {
   var idle = Map.of(contested, kind => (kind, halls.sum(hall => @free(day, hall.id, kind))))
@@ -237,8 +248,10 @@ fn Trial.set_open(edit self, site: Int) {
 
 fn Trial.edit_site(edit self, site: Int) {
   details = @draw_details()
+  is_allowed = @model.may_edit(site, details)
   edit saved = @model.sites[site]
-  _ = @province.eva.send(Server.sites.update(saved.id, Edit.of(saved.details, details)))
+  call = Server.sites.update(saved.id, Edit.of(saved.details, details))
+  if not attempt(@province.eva, call, is_allowed) { return }
   is_moved = order_for(details) != order_for(saved.details)
   saved.details = details
   today = @model.today

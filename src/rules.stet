@@ -137,6 +137,19 @@ pub State is saved_state.Stored {
     kept_open = tx.keeps_rule("a site with a crew to come isn't closed", none_stranded)
     proved require kept_open
 
+    none_crowded_out = sites.all_changes(before.sites, (id, old_site, new_site) => {
+      (some(earlier), some(site)) = (old_site, new_site) else return true
+      after.crews_of(id).all(crew => {
+        not after.is_to_come(crew, tx.now) or after.still_fits(crew, earlier.details, site.details)
+      })
+    })
+
+    kept_fit = tx.keeps_rule(
+      "lowering a site's work or room leaves enough for its crews to come",
+      none_crowded_out,
+    )
+    proved require kept_fit
+
     // No mutation relies on the guard in `invariants` to keep crews whole.
     if not tx.skips_proof {
       proved require if before.has_whole_crews() { after.has_whole_crews() }
@@ -181,6 +194,11 @@ fn State.is_wanted(self, crew: Crew) -> Bool {
     and crew.needs == site.details.needs
     and @crews_at(crew.site_id, crew.date) <= site.details.crews_a_day
     and @crew_days_accepted(crew.site_id) <= site.details.crew_days
+}
+
+fn State.still_fits(self, crew: Crew, earlier: SiteDetails, site: SiteDetails) -> Bool {
+  site.crew_days >= min(earlier.crew_days, @crew_days_accepted(crew.site_id))
+    and site.crews_a_day >= min(earlier.crews_a_day, @crews_at(crew.site_id, crew.date))
 }
 
 fn State.crews_of(self, site_id: Str) -> List<Crew> {

@@ -56,10 +56,29 @@ export mutation update(
   saved = access.site_to_manage(db, user, id)
   edited = state.Site { ..saved, details: change.over(saved.details) }
   check_town(db, edited.details)
+  check_crews_fit(db, id, saved, edited.details, now)
   moved = move_crews(edit db, id, saved, edited.meeting(), now)
   db.last_moved.put((id, user.id), moved)
   db.sites.put(id, edited)
   edited.details
+}
+
+// Only what's being lowered is checked, so a site that already has too many crews can be edited.
+fn check_crews_fit(db: State, id: Str, site: state.Site, wanted: SiteDetails, now: Moment) {
+  SiteDetails { crew_days, crews_a_day, .. } = wanted
+  lacks_work = crew_days < site.details.crew_days and crew_days < db.crew_days_accepted(id)
+  lowers_room = crews_a_day < site.details.crews_a_day
+  in_the_way = crews_to_come(db, id, site, now)
+    .filter(crew => lacks_work or (lowers_room and crews_a_day < db.crews_at(id, crew.date)))
+  first = in_the_way.min_by(crew => crew.date) else return
+  lack = if lacks_work { "work" } else { "room" }
+  fail calls.invalid(
+    "That leaves too little {lack} for the crews due on {days.name(first.date)}. Call one off first."
+  )
+}
+
+fn crews_to_come(db: State, id: Str, site: state.Site, now: Moment) -> List<Crew> {
+  db.crews.all_with_key(it => it.standing, id).values().filter(crew => crew.is_to_come(site, now))
 }
 
 // The crews that are still to come take the new meeting, and the rest keep what they had. Returns
@@ -103,9 +122,7 @@ export mutation set_open(user: User, now: Now, edit db: State, seen: Seen<Site>,
   id = seen.value.id
   saved = access.site_to_manage(db, user, id)
   seen.check_unchanged(shown(id, saved))
-  crews = db.crews.all_with_key(it => it.standing, id).values()
-  due = crews.first_where(crew => crew.is_to_come(saved, now))
-  if not is_open and due is some(crew) {
+  if not is_open and crews_to_come(db, id, saved, now).first() is some(crew) {
     fail calls.invalid("A crew is due here on {days.name(crew.date)}. Call it off first.")
   }
 

@@ -1,8 +1,11 @@
+import tasks
 import test_tabs { css }
 import server/scenarios
 import ../share/days { march }
+import ../share/kinds { Count }
+import ../share/site_details { CrewsADay }
 import ./main { play }
-import ./province { Province, at, digging_in }
+import ./province { Bridge, Province, at, digging_in, wait_until }
 import ./rosters { working_province }
 
 test "sites are listed by priority, with closed ones last" with scenarios {
@@ -52,18 +55,128 @@ test "a coordinator can't post, edit or close a site, even in their own town" wi
   })
 }
 
+// Returns why it was refused, if it was.
+fn Bridge.resize(self, work: Count, room: CrewsADay, hour: Int = 7) -> Text? {
+  @province.edit_site(@id, site => {
+    site.crew_days = work
+    site.crews_a_day = room
+    site.meeting_time = at(hour)
+  }) catch e {
+    return e.message
+  }
+
+  none
+}
+
+fn too_little(lack: Str, date: Str) -> Text {
+  "That leaves too little {lack} for the crews due on {date}. Call one off first."
+}
+
+test "work and room aren't lowered under a crew to come, and none of such an edit is saved"
+    with scenarios {
+  play(() => {
+    bridge = Bridge()
+    province = bridge.province
+    wait_until(2, at(12))
+    expect bridge.resize(4, 2) is none
+    (site, meetings) = (province.site(bridge.id), bridge.meetings())
+    lowering = province.editing(bridge.id, typed => {
+      typed.crew_days = 3
+      typed.meeting_place = "School"
+    })
+
+    expect province.eva.send(lowering) fails e and e.message == too_little("work", "Wed, Mar 3")
+    expect bridge.resize(4, 1) == too_little("room", "Wed, Mar 3")
+    expect province.site(bridge.id) == site and bridge.meetings() == meetings
+    bridge.call_off(2)
+    expect bridge.resize(3, 1) is none
+  })
+}
+
+test "work and room can be lowered once the last crew's time is reached, by its time before the edit"
+    with scenarios {
+  play(() => {
+    bridge = Bridge()
+    hour = each(6, 7, 8)
+    wait_until(3, at(6, 59))
+    expect bridge.resize(1, 1, hour) == too_little("work", "Wed, Mar 3")
+    wait_until(3, at(7))
+    expect bridge.resize(1, 1, hour) is none
+    expect bridge.province.eva.send(Server.sites.one(bridge.id)).crew_days_accepted == 4
+  })
+}
+
+test "a refusal names the first date in the way, whichever crew was accepted first" with scenarios {
+  play(() => {
+    bridge = Bridge()
+    expect bridge.resize(6, 1) == too_little("room", "Wed, Mar 3")
+    _ = bridge.add_crew(2)
+    bridge.call_off(1)
+    _ = bridge.add_crew(2)
+    expect bridge.resize(6, 1) == too_little("room", "Tue, Mar 2")
+    expect bridge.resize(4, 2) == too_little("work", "Tue, Mar 2")
+  })
+}
+
+test "a crew that has met still takes up room beside one that's to come" with scenarios {
+  play(() => {
+    bridge = Bridge()
+    wait_until(2, at(12))
+    bridge.move_to("Plaza", 13)
+    _ = bridge.add_crew(2)
+    expect bridge.resize(6, 1, 13) == too_little("room", "Tue, Mar 2")
+  })
+}
+
+test "a site that an earlier release left with too many crews can have any edit but a lowering" {
+  site = state.Site {
+    details: SiteDetails { ..digging_in("bato", "Bridge"), crew_days: 2 },
+    posted_by: "eva",
+  }
+
+  var db = State {}
+  for id in 0..4 { db.crews.put("{id}", earlier_crew(site, 2)) }
+  (crew_days, crews_a_day) = (each(1, 2, 3), each(1, 2, 3))
+  wanted = SiteDetails { ..site.details, crew_days, crews_a_day }
+  is_refused = {
+    check_crews_fit(db, "bridge", site, wanted, march(1).start_of_day())
+    false
+  } catch _ {
+    true
+  }
+
+  expect is_refused == (crew_days == 1 or crews_a_day == 1)
+}
+
+test "of a lowering and a crew that race for the last crew-day, just one wins" with scenarios {
+  play(() => {
+    simulate(only: [], () => {
+      Bridge { province, id, .. } = Bridge()
+      province.bato.offer(5, [(4, :laborer)])
+      accepting = province.accepting(id, 5, province.bato.parts([(4, :laborer)]))
+      lowering = province.editing(id, site => { site.crew_days = 4 })
+      replies = tasks.map_index(2, i => if i == 0 {
+        province.eva.post_call(accepting)
+      } else {
+        province.admin.post_call(lowering)
+      })
+
+      expect replies.map(reply => reply.status()).sorted() == [200, 400]
+    })
+  })
+}
+
+// A crew as an earlier release saved it, with no meeting of its own.
+fn earlier_crew(site: state.Site, day: Int) -> Crew {
+  Crew { site_id: "bridge", date: march(day), needs: site.details.needs, accepted_by: "eva" }
+}
+
 test "crews that an earlier release saved start with their site's meeting, and keep their own" {
   site = state.Site { details: digging_in("bato", "Bridge"), posted_by: "eva" }
   (chapel, school) = (site.meeting(), Meeting { place: "School", town_id: "viga", time: at(5, 30) })
   var db = State {}
   for day in 1..=3 {
-    db.crews.put("{day}", Crew {
-      site_id: "bridge",
-      date: march(day),
-      needs: site.details.needs,
-      accepted_by: "eva",
-      is_called_off: day == 3,
-    })
+    db.crews.put("{day}", Crew { ..earlier_crew(site, day), is_called_off: day == 3 })
   }
 
   expect db.crews.all().values().all(it => it.meeting_at(site) == chapel and it.was is none)

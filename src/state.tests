@@ -301,6 +301,19 @@ test "a site isn't closed before today's crew has reported" {
     == if hour == 9 { some("a site with a crew to come isn't closed") } else { none }
 }
 
+test "lowering a site's work or room leaves enough for its crews to come" {
+  var before = starting_state(), lowered = bridge()
+  add_crew(edit before, "second", 2)
+  hour = each(8, 9)
+  set_meeting(edit before, "second", meeting_at(hour))
+  (crew_days, crews_a_day, is_enough) = each((3, 2, true), (2, 2, false), (3, 1, false))
+  lowered.details.crew_days = crew_days
+  lowered.details.crews_a_day = crews_a_day
+  rule = "lowering a site's work or room leaves enough for its crews to come"
+  expect stops_an_engineer(before, db => db.sites.put("bridge", lowered))
+    == if is_enough or hour == 8 { none } else { some(rule) }
+}
+
 test "each site, offer and coordinator has a town" {
   rule = "each site, offer and coordinator has a town"
   site = Site { details: digging_in("nowhere", "Road"), posted_by: "eva" }
