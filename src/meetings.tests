@@ -1,9 +1,9 @@
-// What becomes of a site's crews when its meeting place or time is changed.
+// What becomes of a site's crews when its meeting is changed, or its time is reached.
 import calls { Edit, Seen }
 import random
 import test_tabs { css }
 import zone
-import server/scenarios { becomes_true, kill, start }
+import server/scenarios { becomes_true, kill, start, wait }
 import ../share/days
 import ./main { play }
 import ./province { Bridge, Province, at, wait_until }
@@ -159,6 +159,60 @@ test "each engineer is told only of the crews that their own edit moved" with sc
 
     expect eva.send(Server.sites.towns_to_tell(bridge)) == ["Viga"]
     expect admin.send(Server.sites.towns_to_tell(bridge)) == ["Bato", "Viga"]
+  })
+}
+
+const late_to_accept =
+  "The meeting time has passed. The board won't ring anyone, so you must ring this crew's towns."
+
+const late_to_call_off = "Its meeting time has passed, so this crew may already be working. Its crew-day goes back to the site."
+
+test "both dialogs warn once the time is reached, even if they're open, and both go through"
+    with scenarios, test_tabs {
+  play(() => {
+    bridge = Bridge()
+    Province { eva, bato, .. } = bridge.province
+    (day, is_left_open) = (each(2, 3), each(true, false))
+    if day == 3 { bridge.call_off(3) }  // to make room
+    bato.offer(day, [(4, :laborer)])
+    wait_until(2, at(6, 59))
+    (accepting, calling_off) =
+      (eva.open_tab("/?day={days.march(day)}"), eva.open_tab("/?day={days.march(day)}"))
+    if not is_left_open { wait_until(2, at(7)) }
+    accepting.click(css(".crew-line button"))
+    calling_off.click("Call off")
+    warning = css("dialog .warning")
+    if is_left_open {
+      wait(50s)
+      expect accepting.count(warning) == 0 and calling_off.count(warning) == 0
+      wait_until(2, at(7))
+      wait(3s)
+    }
+
+    expect accepting.texts(warning) == if day == 2 { [late_to_accept] } else { [] }
+    expect calling_off.texts(warning) == if day == 2 { [late_to_call_off] } else { [] }
+    accepting.click("Commit all parts")
+    calling_off.click("Call it off")
+    expect calling_off.is_visible("The crew is called off.")
+    expect calling_off.texts(css(".share")) == ["Bato 4 laborers"]
+    expect accepting.count(css("dialog")) == 0 and calling_off.count(css("dialog")) == 0
+  })
+}
+
+test "accepting warns by the site's time, and calling off by the crew's own"
+    with scenarios, test_tabs {
+  play(() => {
+    bridge = Bridge()
+    bridge.province.bato.offer(2, [(4, :laborer)])
+    wait_until(2, at(7, 30))
+    bridge.move_to("Plaza", 8)
+    tab = bridge.province.eva.open_tab("/")
+    tab.click("Call off")
+    expect tab.is_visible(late_to_call_off)
+    tab.click("Keep it")
+    tab.click(css(".crew-line button"))
+    expect tab.is_visible("This site already has 1 crew on that date.")
+    expect not tab.is_visible(late_to_accept)
   })
 }
 

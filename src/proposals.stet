@@ -12,7 +12,8 @@ import ./state { State }
 // One town's offer of a kind that the crew needs, and how much of it to take.
 pub data Source { town_id: Text, town: Text, kind: Kind, free: Int, suggested: Int = 0 }
 
-pub data Proposal { request: Request, standing: Standing, sources: List<Source> }
+// `is_late` is whether the site's meeting time has been reached on that date.
+pub data Proposal { request: Request, standing: Standing, sources: List<Source>, is_late: Bool }
 
 export query for_site(user: User, now: Now, db: State, site_id: Text, date: Date) -> Proposal {
   (site, viewer) = (access.site_to_manage(db, user, site_id), access.viewer(user))
@@ -29,6 +30,7 @@ export query for_site(user: User, now: Now, db: State, site_id: Text, date: Date
     request: Request(db, site_id, site, date),
     standing: board.standing_on(db, viewer, site_id, site, date, days.today(now)),
     sources: sources.sorted_by(source => source.town[..]),
+    is_late: days.is_reached(date, site.details.meeting_time, now),
   }
 }
 

@@ -26,6 +26,7 @@ pub data Roster {
   engineer: Contact,
   shares: List<Share>,
   is_called_off: Bool,
+  is_time_reached: Bool,
   may_call_off: Bool,
 }
 
@@ -111,6 +112,7 @@ fn roster_of(db: State, user: User, now: Moment, id: Text, crew: Crew) -> Roster
     },
     shares: shares_in(db, viewer, access.parts_of(db, viewer, id)),
     is_called_off: crew.is_called_off,
+    is_time_reached: days.is_reached(crew.date, meeting.time, now),
     may_call_off: access.is_engineer(user)
       and not crew.is_called_off
       and crew.date >= days.today(now),

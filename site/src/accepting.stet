@@ -41,6 +41,11 @@ pub view AcceptDialog(site_id: Text, date: Date, on.close) {
             "This takes parts that the board has counted for other sites, so at least one of their crews will no longer be ready."
           </p>
         }
+        if proposal.is_late {
+          <p class="alert warning" role="alert">
+            "The meeting time has passed. The board won't ring anyone, so you must ring this crew's towns."
+          </p>
+        }
         <CrewForm proposal={proposal} on.close={on.close()}/>
       } else {
         <p role="status">{@proposal.failure?.message else "Finding the parts…"}</p>
