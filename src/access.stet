@@ -3,6 +3,7 @@
 import calls
 import time { Date }
 import server/backend { User }
+import server/members { Members }
 import server/private_rows
 import ../share/roles { Role }
 import ./state { Commitment, Crew, Lot, Offer, PhoneNumber, Site, State, Town }
@@ -115,17 +116,25 @@ pub fn coordinator_ids(db: State, _viewer: Viewer, town_id: Str) -> List<Text> {
   db.coordinators.all().keys().filter(id => db.coordinators.get(id) == town_id)
 }
 
-pub fn phone(db: State, reader: Viewer, user_id: Str) -> PhoneNumber? {
+pub fn phone(db: State, accounts: Members, reader: Viewer, user_id: Str) -> PhoneNumber? {
   claim if result is not none { reader.id == user_id or reader.role is :engineer | :admin }
 
+  if not is_let_in(accounts, user_id) { return none }
   if reader.id != user_id and reader.role.rank() < Role.engineer.rank() { return none }
   stored = try db.phones.get(user_id)
   stored.read(private_rows.read_as(user_id))?.number
 }
 
 // Whoever accepts a crew can be rung about it.
-pub fn phone_for_crew(db: State, _viewer: Viewer, crew_id: Str) -> PhoneNumber? {
+pub fn phone_for_crew(db: State, accounts: Members, _viewer: Viewer, crew_id: Str) -> PhoneNumber? {
   crew = try db.crews.get(crew_id)
+  if not is_let_in(accounts, crew.accepted_by) { return none }
   stored = try db.phones.get(crew.accepted_by)
   stored.read(private_rows.read_as(crew.accepted_by))?.number
+}
+
+// Someone who is disabled or waiting can't remove their number, so nobody is shown it.
+fn is_let_in(accounts: Members, user_id: Str) -> Bool {
+  member = accounts.get(user_id) else return false
+  not member.disabled and roles.with_rank(member.role) is not :waiting
 }

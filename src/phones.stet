@@ -1,21 +1,27 @@
 // The number that each person can be rung on. access.stet says who may see it.
 import calls { Edit }
-import server/backend { User }
+import server/backend { Request, Tx, User }
 import server/private_rows { Private }
 import ./access
-import ./state { Phone, State }
+import ./state { database, Phone, State }
 
 pub type PhoneNumber = state.PhoneNumber
 
 // `phone` is none if they haven't given one, or if the user may not see it.
 pub data Contact { name: Text, phone: Text? }
 
-export query mine(user: User, db: State) -> PhoneNumber? {
-  access.phone(db, access.viewer(user), user.id)
+export query mine(request: Request, user: User) -> PhoneNumber? {
+  accounts = database.members()
+  database.read(request, db => access.phone(db, accounts, access.viewer(user), user.id))
 }
 
-export mutation set(user: User, edit db: State, change: Edit<PhoneNumber?>) -> PhoneNumber? {
-  typed = change.over(mine(user, db))
+export mutation set(
+  user: User,
+  edit db: State,
+  edit tx: Tx,
+  change: Edit<PhoneNumber?>,
+) -> PhoneNumber? {
+  typed = change.over(access.phone(db, tx.members, access.viewer(user), user.id))
   match typed {
     some(number) => db.phones.put(user.id, Private(user.id, Phone { number }))
     none => db.phones.remove(user.id)

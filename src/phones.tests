@@ -1,8 +1,10 @@
 import test_tabs { css }
-import server/scenarios { anonymous }
+import server/scenarios { TestClient, anonymous, wait }
 import server/two_worlds
+import ../share/roles { Role }
 import ./main { play }
-import ./province { Province }
+import ./people { Post, id_of }
+import ./province { Bridge, Province }
 import ./rosters { working_province }
 
 test "a town can ring the engineer who accepted its crew, until they remove their number"
@@ -25,6 +27,60 @@ test "a town can ring the engineer who accepted its crew, until they remove thei
     office.click("Save number")
     hall.reload()
     expect hall.count(css(".phone")) == 0
+  })
+}
+
+fn set_role(admin: TestClient, id: Text, from: Role, to: Role) {
+  _ = admin.send(Server.people.set_post(id, Edit.of(Post { role: from }, Post { role: to })))
+}
+
+test "an engineer's number is hidden while they're disabled or waiting, and their name stays"
+    with scenarios, test_tabs {
+  play(() => {
+    Bridge { province, id, .. } = Bridge()
+    Province { admin, eva, bato, .. } = province
+    (eva_id, number) = (id_of(admin, "eva"), "0917 555 0101")
+    _ = eva.send(Server.phones.set(Edit.of(none, Text(number))))
+    hall = bato.client.open_tab("/towns/{bato.id}")
+    for step, is_shown in [false, true, false, true] {
+      if step < 2 {
+        admin.send(Server.people.set_disabled(eva_id, not is_shown))
+      } else if is_shown {
+        set_role(admin, eva_id, :waiting, :engineer)
+      } else {
+        set_role(admin, eva_id, :engineer, :waiting)
+      }
+
+      wait(3s)
+      expect hall.has_text(css("main"), "Engineer: eva")
+        and hall.screen().contains(number) == is_shown
+      hall.click(css(".order:first-child button"))
+      expect (hall.copied() else "").ends_with(if is_shown { "eva {number}" } else { "eva" })
+      for call in [
+        Server.rosters.for_town(bato.id),
+        Server.rosters.at_site(id),
+        Server.rosters.on_date(none),
+      ] {
+        for reader in [bato.client, admin] {
+          reply = reader.post_call(call)
+          expect reply.contains(`"eva"`) and reply.contains(number) == is_shown
+        }
+      }
+    }
+  })
+}
+
+test "not even an admin can tell what a disabled engineer's number is" with scenarios {
+  set_time_limit(5m)
+  two_worlds.run(play, worlds => {
+    Province { admin, eva, bato, .. } = working_province().0
+    _ = worlds.secretly(
+      owner: eva,
+      outsiders: [admin, bato.client],
+      () => eva.post_call(Server.phones.set(Edit.of(none, "0917 555 0101"))),
+    )
+    _ = eva.send(Server.phones.mine())  // The test has to see that the two worlds differ.
+    admin.send(Server.people.set_disabled(id_of(admin, "eva"), true))
   })
 }
 

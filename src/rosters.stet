@@ -1,12 +1,14 @@
-// Accepted crews: who is in each, and where they report.
+// Accepted crews: who is in each, and where they report. These queries need the accounts, to hide
+// the number of someone who has left, and a query that takes `db` can't read those.
 import time { Date, TimeOfDay }
-import server/backend { Now, User }
+import server/backend { Now, Request, User }
+import server/members { Members }
 import ../share/days
 import ../share/kinds { Kind, Need }
 import ./access { Viewer }
 import ./account
 import ./phones { Contact }
-import ./state { Commitment, Crew, State }
+import ./state { Commitment, Crew, database, State }
 
 // What one town sends to a crew.
 pub data Share { key town_id: Text, town: Text, parts: List<Need> }
@@ -31,19 +33,36 @@ pub data Roster {
 }
 
 // This leaves out crews that were called off.
-export query on_date(user: User, now: Now, db: State, date: Date?) -> List<Roster> {
-  crews = access.crews_on(db, access.viewer(user), date else days.today(now))
-  rosters_of(db, user, now, crews).filter(roster => not roster.is_called_off)
+export query on_date(request: Request, user: User, now: Now, date: Date?) -> List<Roster> {
+  accounts = database.members()
+  database.read(request, db => {
+    crews = access.crews_on(db, access.viewer(user), date else days.today(now))
+    rosters_of(db, accounts, user, now, crews).filter(roster => not roster.is_called_off)
+  })
 }
 
 // The latest come first.
-export query at_site(user: User, now: Now, db: State, site_id: Text) -> List<Roster> {
-  crews = access.crews_for(db, access.viewer(user), site_id)
-  rosters_of(db, user, now, crews).sorted_by(roster => -roster.date.day_number())
+export query at_site(request: Request, user: User, now: Now, site_id: Text) -> List<Roster> {
+  accounts = database.members()
+  database.read(request, db => {
+    crews = access.crews_for(db, access.viewer(user), site_id)
+    rosters_of(db, accounts, user, now, crews).sorted_by(roster => -roster.date.day_number())
+  })
 }
 
 // Where a town's people and machines go from today on, with the soonest first.
-export query for_town(user: User, now: Now, db: State, town_id: Text) -> List<Roster> {
+export query for_town(request: Request, user: User, now: Now, town_id: Text) -> List<Roster> {
+  accounts = database.members()
+  database.read(request, db => orders_for(db, accounts, user, now, town_id))
+}
+
+fn orders_for(
+  db: State,
+  accounts: Members,
+  user: User,
+  now: Moment,
+  town_id: Text,
+) -> List<Roster> {
   // It has each crew that the town has a part in, once, and no other.
   claim if succeeds {
     every id: Text {
@@ -58,7 +77,7 @@ export query for_town(user: User, now: Now, db: State, town_id: Text) -> List<Ro
 
   crews = access.crews_from(db, access.viewer(user), days.today(now))
   prove every id: Text { crews.has(id) == is_due(db, id, days.today(now)) }
-  rosters = rosters_of(db, user, now, crews)
+  rosters = rosters_of(db, accounts, user, now, crews)
   own = rosters.filter(roster => roster.shares.any(share => share.town_id == town_id))
   prove every roster in rosters {
     roster.shares.any(share => share.town_id == town_id) == has_part_in(db, roster.id, town_id)
@@ -71,7 +90,13 @@ export query for_town(user: User, now: Now, db: State, town_id: Text) -> List<Ro
   own.sorted_by(roster => (roster.date, roster.meeting_time))
 }
 
-fn rosters_of(db: State, user: User, now: Moment, crews: Map<Text, Crew>) -> List<Roster> {
+fn rosters_of(
+  db: State,
+  accounts: Members,
+  user: User,
+  now: Moment,
+  crews: Map<Text, Crew>,
+) -> List<Roster> {
   proved require every id, crew in crews { db.crews.row(id) == crew }
   claim if succeeds {
     every id: Text { is_listed(id, result) == crews.has(id) }
@@ -82,10 +107,17 @@ fn rosters_of(db: State, user: User, now: Moment, crews: Map<Text, Crew>) -> Lis
     every roster in result { roster.is_true_of(db) }
   }
 
-  crews.map((id, crew) => roster_of(db, user, now, id, crew))
+  crews.map((id, crew) => roster_of(db, accounts, user, now, id, crew))
 }
 
-fn roster_of(db: State, user: User, now: Moment, id: Text, crew: Crew) -> Roster {
+fn roster_of(
+  db: State,
+  accounts: Members,
+  user: User,
+  now: Moment,
+  id: Text,
+  crew: Crew,
+) -> Roster {
   claim if succeeds {
     result.id == id and if db.crews.row(id) == crew { result.is_true_of(db) }
   }
@@ -108,7 +140,7 @@ fn roster_of(db: State, user: User, now: Moment, id: Text, crew: Crew) -> Roster
     },
     engineer: Contact {
       name: account.name_of(db, crew.accepted_by),
-      phone: access.phone_for_crew(db, viewer, id),
+      phone: access.phone_for_crew(db, accounts, viewer, id),
     },
     shares: shares_in(db, viewer, access.parts_of(db, viewer, id)),
     is_called_off: crew.is_called_off,

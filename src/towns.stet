@@ -1,12 +1,13 @@
 // The province's towns.
 import calls { Edit }
 import unicode
-import server/backend { Now, Tx, User }
+import server/backend { Now, Request, Tx, User }
+import server/members { Members }
 import ../share/days
 import ./access
 import ./account
 import ./phones { Contact }
-import ./state { State }
+import ./state { database, State }
 
 pub type TownName = state.TownName
 
@@ -25,11 +26,19 @@ pub data TownSummary {
   committed: Int = 0,
 }
 
-export query summaries(user: User, now: Now, db: State) -> List<TownSummary> {
+export query summaries(request: Request, user: User, now: Now) -> List<TownSummary> {
+  accounts = database.members()
+  database.read(request, db => summaries_in(db, accounts, user, now))
+}
+
+fn summaries_in(db: State, accounts: Members, user: User, now: Moment) -> List<TownSummary> {
   (viewer, today) = (access.viewer(user), days.today(now))
   var by_id = Map.of(
     list(user, db),
-    town => (town.id, TownSummary { town, coordinators: contacts_in(db, viewer, town.id) }),
+    town => (
+      town.id,
+      TownSummary { town, coordinators: contacts_in(db, accounts, viewer, town.id) },
+    ),
   )
   for date in days.week_of(today, today) {
     for (lot, offer) in access.offers_on(db, viewer, date) {
@@ -42,9 +51,12 @@ export query summaries(user: User, now: Now, db: State) -> List<TownSummary> {
   by_id.values()
 }
 
-fn contacts_in(db: State, viewer: access.Viewer, town_id: Str) -> List<Contact> {
+fn contacts_in(db: State, accounts: Members, viewer: access.Viewer, town_id: Str) -> List<Contact> {
   ids = access.coordinator_ids(db, viewer, town_id)
-  ids.map(id => Contact { name: account.name_of(db, id), phone: access.phone(db, viewer, id) })
+  ids.map(id => Contact {
+    name: account.name_of(db, id),
+    phone: access.phone(db, accounts, viewer, id),
+  })
 }
 
 export query one(user: User, db: State, id: Text) -> Town {
