@@ -120,6 +120,26 @@ def check_crew_of_many_parts(_pool, today):
     assert committed() == 0
 
 
+def check_moving_every_crew(pool, today):
+    """A site has all the crews that it can, and each takes 18 kinds from every town."""
+    first, last = today + timedelta(2), today + timedelta(60)
+    towns = list(pool.map(lambda number: add_town(number, str(first), str(last)), range(TOWNS)))
+    needs = [dict(kind=kind, count=TOWNS) for kind in PLENTIFUL]
+    parts = [dict(town_id=town, kind=kind, count=1) for kind in PLENTIFUL for town in towns]
+    site_id = post_site(0, towns[0], needs)
+    for crew in range(999):
+        day = str(first + timedelta(crew // 20))
+        call("crews/accept", parts=parts,
+             seen=dict(site_id=site_id, date=day, needs=needs, number=crew % 20 + 1))
+
+    was = call("sites/one", id=site_id)["site"]["details"]
+    timed_call("sites/update", id=site_id, change=dict(was=was, now=dict(was, meeting_place="School")))
+    assert len(timed_call("sites/towns_to_tell", id=site_id)) == TOWNS
+    crews = timed_call("rosters/on_date", date=day)
+    assert {(crew["meeting_place"], crew["was"]["place"]) for crew in crews} == {
+        ("School, Town 0", "Plaza, Town 0")}
+
+
 def run_on_new_server(check, log):
     email, password = "admin@example.com", "a-long-password"
     settings = dict(os.environ, ADMIN_EMAIL=email, ADMIN_PASSWORD=password, DATA=check.__name__)
@@ -139,6 +159,7 @@ with open("server.log", "w") as server_log:
     run_on_new_server(check_race, server_log)
     run_on_new_server(check_different_gaps, server_log)
     run_on_new_server(check_crew_of_many_parts, server_log)
+    run_on_new_server(check_moving_every_crew, server_log)
 
 # Changes are saved one at a time, so everyone waits for a slow one. The store logs those.
 with open("server.log") as server_log:
