@@ -44,7 +44,7 @@ main { overflow-wrap: break-word }
 .phone, .work-progress { white-space: nowrap }
 .work-progress progress { width: 5rem }
 .work { white-space: pre-line }
-.change { margin: 0; font-weight: 600 }
+.change { margin: 0 }
 .change .badge { background: var(--signal); color: var(--on-signal); print-color-adjust: exact }
 
 .needs { display: flex; flex-wrap: wrap; gap: 0.375rem; margin: 0; padding: 0; list-style: none }

@@ -20,6 +20,7 @@ test "a new meeting is marked on the crews still to come, and the rest keep thei
     bridge.move_to("School", 8)
     hall = each(bridge.province.bato, bridge.province.viga)
     tab = hall.client.open_tab("/towns/{hall.id}")
+    tab.set_printing(each(false, true))
     expect tab.texts(css(".order .change")) == List.filled(3, "Changed Was 7:00 AM at Plaza, Bato")
     expect tab.texts(css(".when"))
       == ["Tue, Mar 2 8:00 AM", "Wed, Mar 3 8:00 AM", "Wed, Mar 3 8:00 AM", "Thu, Mar 4 7:00 AM"]

@@ -13,7 +13,7 @@ li {
 li > div { flex: 1; min-width: 0 }
 small { color: var(--muted-foreground) }
 a { font-weight: 600; text-decoration: none }
-.place { margin: 0 }
+.place { margin: 0; font-weight: 500 }
 .shares { display: flex; flex-wrap: wrap; gap: 0 1.25rem; margin: 0 }
 .is-called-off { background: var(--muted) }
 .is-called-off .share { text-decoration: line-through }
