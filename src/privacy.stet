@@ -30,11 +30,18 @@ pub fn a_hidden_number_changes_nothing(
 
   viewer = access.viewer(user) catch _ { return true }  // Neither can be called without one.
 
-  before = (access.phone(db, accounts, viewer, asked_id), access.phone_for_crew(db, accounts, viewer, crew_id))
+  before = (
+    access.phone(db, accounts, viewer, asked_id),
+    access.phone_for_crew(db, accounts, viewer, crew_id),
+  )
   match other {
     some(phone) => db.phones.put(owner_id, phone)
     none => db.phones.remove(owner_id)
   }
 
-  before == (access.phone(db, accounts, viewer, asked_id), access.phone_for_crew(db, accounts, viewer, crew_id))
+  before
+    == (
+      access.phone(db, accounts, viewer, asked_id),
+      access.phone_for_crew(db, accounts, viewer, crew_id),
+    )
 }

@@ -98,7 +98,7 @@ pub State is saved_state.Stored {
 
     none_left_behind = sites.all_changes(before.sites, (id, old_site, new_site) => {
       (some(earlier), some(site)) = (old_site, new_site) else return true
-      site.meeting() == earlier.meeting() or after.crews_of(id).all(crew => {
+      site.meeting() == earlier.meeting() or after.crews_of(id).all((_, crew) => {
         crew.meeting is some(own) and (own == site.meeting() or not after.is_to_come(crew, tx.now))
       })
     })
@@ -131,7 +131,7 @@ pub State is saved_state.Stored {
 
     none_stranded = sites.all_changes(before.sites, (id, old_site, new_site) => {
       is_closing = old_site?.is_open == true and new_site?.is_open == false
-      not (is_closing and after.crews_of(id).any(crew => after.is_to_come(crew, tx.now)))
+      not (is_closing and after.crews_of(id).any((_, crew) => after.is_to_come(crew, tx.now)))
     })
 
     kept_open = tx.keeps_rule("a site with a crew to come isn't closed", none_stranded)
@@ -139,7 +139,7 @@ pub State is saved_state.Stored {
 
     none_crowded_out = sites.all_changes(before.sites, (id, old_site, new_site) => {
       (some(earlier), some(site)) = (old_site, new_site) else return true
-      after.crews_of(id).all(crew => {
+      after.crews_of(id).all((_, crew) => {
         not after.is_to_come(crew, tx.now) or after.still_fits(crew, earlier.details, site.details)
       })
     })
@@ -201,8 +201,10 @@ fn State.still_fits(self, crew: Crew, earlier: SiteDetails, site: SiteDetails) -
     and site.crews_a_day >= min(earlier.crews_a_day, @crews_at(crew.site_id, crew.date))
 }
 
-fn State.crews_of(self, site_id: Str) -> List<Crew> {
-  @crews.all_with_key(it => it.site, site_id).values()
+fn State.crews_of(self, site_id: Str) -> Map<Text, Crew> {
+  claim every id, crew in result { @crews.row(id) == crew and crew.site_id == site_id }
+
+  @crews.all_with_key(it => it.site, site_id).to_map()
 }
 
 // The rules don't share these two with the mutations, so that one slip can't change both.

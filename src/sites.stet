@@ -1,5 +1,6 @@
 // Posting, editing and closing repair sites.
 import calls { Edit, Seen }
+import time
 import server/backend { Now, Tx, User }
 import ../share/days
 import ../share/site_details { SiteDetails }
@@ -53,11 +54,28 @@ export mutation update(
   id: Text,
   change: Edit<SiteDetails>,
 ) -> SiteDetails {
+  claim if succeeds { has_same_counts(old db, db, id) }
+  claim if succeeds and (old db).sites.row(id) is some(earlier) {
+    db.sites.row(id) == state.Site { ..earlier, details: result } and every crew_id: Text {
+      if db.crews.row(crew_id) is some(crew) and crew.site_id == id {
+        not crowds_out(db, crew, earlier, result, now)
+      }
+    }
+  }
+
+  claim if succeeds and (old db).has_whole_crews() { db.has_whole_crews() } by {
+    state.moved_crews_stay_whole(old db, db)
+  }
+
   saved = access.site_to_manage(db, user, id)
   edited = state.Site { ..saved, details: change.over(saved.details) }
   check_town(db, edited.details)
   check_crews_fit(db, id, saved, edited.details, now)
-  moved = move_crews(edit db, id, saved, edited.meeting(), now)
+  var moved = List<Text>()
+  if edited.meeting() != saved.meeting() {
+    moved = move_crews(edit db, id, saved, edited.meeting(), now)
+  }
+
   db.last_moved.put((id, user.id), moved)
   db.sites.put(id, edited)
   edited.details
@@ -65,24 +83,36 @@ export mutation update(
 
 // Only what's being lowered is checked, so a site that already has too many crews can be edited.
 fn check_crews_fit(db: State, id: Str, site: state.Site, wanted: SiteDetails, now: Moment) {
+  claim succeeds == every crew_id: Text {
+    if db.crews.row(crew_id) is some(crew) and crew.site_id == id {
+      not crowds_out(db, crew, site, wanted, now)
+    }
+  }
+
   SiteDetails { crew_days, crews_a_day, .. } = wanted
   lacks_work = crew_days < site.details.crew_days and crew_days < db.crew_days_accepted(id)
   lowers_room = crews_a_day < site.details.crews_a_day
-  in_the_way = crews_to_come(db, id, site, now)
-    .filter(crew => lacks_work or (lowers_room and crews_a_day < db.crews_at(id, crew.date)))
-  first = in_the_way.min_by(crew => crew.date) else return
+  var first: time.Date? = none
+  crews = db.crews.all_with_key(it => it.standing, id).to_map()
+  for _, crew in crews {
+    invariant (first is none) == every crew_id, other in crews {
+      _rest.has(crew_id) or not crowds_out(db, other, site, wanted, now)
+    }
+
+    if not crew.is_to_come(site, now) { continue }
+    if lacks_work or (lowers_room and crews_a_day < db.crews_at(id, crew.date)) {
+      first = min(first else crew.date, crew.date)
+    }
+  }
+
+  date = first else return
   lack = if lacks_work { "work" } else { "room" }
   fail calls.invalid(
-    "That leaves too little {lack} for the crews due on {days.name(first.date)}. Call one off first."
+    "That leaves too little {lack} for the crews due on {days.name(date)}. Call one off first."
   )
 }
 
-fn crews_to_come(db: State, id: Str, site: state.Site, now: Moment) -> List<Crew> {
-  db.crews.all_with_key(it => it.standing, id).values().filter(crew => crew.is_to_come(site, now))
-}
-
-// The crews that are still to come take the new meeting, and the rest keep what they had. Returns
-// the ids of those that moved.
+// Gives a site's crews its new meeting, and returns the ids of those that took it.
 fn move_crews(
   edit db: State,
   site_id: Str,
@@ -90,20 +120,55 @@ fn move_crews(
   to: Meeting,
   now: Moment,
 ) -> List<Text> {
+  claim identical(db, State { ..old db, crews: db.crews })
+  claim every id: Text {
+    db.crews.row(id) == (old db).crews.row(id).map(crew => {
+      if crew.site_id == site_id { after_move(crew, site, to, now) } else { crew }
+    })
+  }
+
+  claim has_same_counts(old db, db, site_id)
+  claim every id: Text {
+    result.has(id)
+      == ((old db).crews.row(id) is some(crew)
+        and db.crews.row(id) is some(later)
+        and later.meeting_at(site) != crew.meeting_at(site))
+  }
+
   var moved = List<Text>()
-  if to == site.meeting() { return moved }
-  for id in db.crews.all_with_key(it => it.site, site_id).keys() {
-    crew = db.crews.get(id) else panic("the walk has just found it")
-    meeting = crew.meeting_at(site)
-    if crew.is_to_come(site, now) and meeting != to {
-      db.crews.put(id, Crew { ..crew, meeting: to, was: meeting })
-      moved.push(id)
-    } else if crew.meeting is none {
-      db.crews.put(id, Crew { ..crew, meeting })
+  ids = db.crews.all_with_key(it => it.site, site_id).keys()
+  for done, id in ids {
+    invariant every other: Text {
+      db.crews.row(other) == (old db).crews.row(other).map(crew => {
+        if ids[..done].has(other) { after_move(crew, site, to, now) } else { crew }
+      })
     }
+
+    invariant has_same_counts(old db, db, site_id)
+    invariant every other: Text {
+      moved.has(other)
+        == ((old db).crews.row(other) is some(crew)
+          and db.crews.row(other) is some(later)
+          and later.meeting_at(site) != crew.meeting_at(site))
+    }
+
+    crew = db.crews.get(id) else panic("the walk has just found it")
+    later = after_move(crew, site, to, now)
+    if later.meeting_at(site) != crew.meeting_at(site) { moved.push(id) }
+    if later != crew { db.crews.put(id, later) }
   }
 
   moved
+}
+
+// A crew that's still to come takes the new meeting, and any other keeps what it had.
+fn after_move(crew: Crew, site: state.Site, to: Meeting, now: Moment) -> Crew {
+  meeting = crew.meeting_at(site)
+  if crew.is_to_come(site, now) and meeting != to {
+    Crew { ..crew, meeting: to, was: meeting }
+  } else {
+    Crew { ..crew, meeting }
+  }
 }
 
 // The towns whose orders the user's latest edit of a site changed. `update` can't return these,
@@ -122,7 +187,9 @@ export mutation set_open(user: User, now: Now, edit db: State, seen: Seen<Site>,
   id = seen.value.id
   saved = access.site_to_manage(db, user, id)
   seen.check_unchanged(shown(id, saved))
-  if not is_open and crews_to_come(db, id, saved, now).first() is some(crew) {
+  crews = db.crews.all_with_key(it => it.standing, id).values()
+  due = crews.first_where(crew => crew.is_to_come(saved, now))
+  if not is_open and due is some(crew) {
     fail calls.invalid("A crew is due here on {days.name(crew.date)}. Call it off first.")
   }
 
@@ -133,4 +200,30 @@ fn check_town(db: State, details: SiteDetails) {
   if not db.towns.has(details.town_id) {
     fail calls.invalid("Choose the town that the site is in.")
   }
+}
+
+// ## What the claims mean
+
+spec fn has_same_counts(before: State, after: State, site_id: Str) -> Bool {
+  after.crews.rows_with(it => it.standing, site_id).size()
+      == before.crews.rows_with(it => it.standing, site_id).size()
+    and every date: time.Date {
+      after.crews.rows_with(it => it.standing_on, (site_id, date)).size()
+        == before.crews.rows_with(it => it.standing_on, (site_id, date)).size()
+    }
+}
+
+// The edit lowers the site's work or room, and this crew is to come and no longer fits.
+spec fn crowds_out(
+  db: State,
+  crew: Crew,
+  site: state.Site,
+  wanted: SiteDetails,
+  now: Moment,
+) -> Bool {
+  in_all = db.crews.rows_with(it => it.standing, crew.site_id).size()
+  that_day = db.crews.rows_with(it => it.standing_on, (crew.site_id, crew.date)).size()
+  crew.is_to_come(site, now)
+    and (wanted.crew_days < min(site.details.crew_days, in_all)
+      or wanted.crews_a_day < min(site.details.crews_a_day, that_day))
 }

@@ -141,3 +141,21 @@ pub proof fn one_more_whole_crew(before: State, after: State, id: Text) {
     before.agrees_with_its_crew(key) and after.agrees_with_its_crew(key)
   }
 }
+
+pub proof fn moved_crews_stay_whole(before: State, after: State) {
+  require before.has_whole_crews() and identical(after.commitments, before.commitments)
+  require every id: Text {
+    after.crews.row(id).map(crew => Crew { ..crew, meeting: none, was: none })
+      == before.crews.row(id).map(crew => Crew { ..crew, meeting: none, was: none })
+  }
+
+  claim after.has_whole_crews()
+
+  prove every crew_id: Text {
+    before.has_what_it_needs(crew_id) and after.has_what_it_needs(crew_id)
+  }
+
+  prove every key: PartKey {
+    before.agrees_with_its_crew(key) and after.agrees_with_its_crew(key)
+  }
+}

@@ -36,7 +36,9 @@ view CrewRow(roster: Roster) {
     if roster.may_call_off {
       <button class="ghost small" on.click={@is_asking = true}>"Call off"</button>
     }
-    if @is_asking { <CallOffDialog roster={roster} on.close={@is_asking = false}/> }
+    if @is_asking {
+      <CallOffDialog roster={roster} on.close={@is_asking = false}/>
+    }
   </li>
 }
 
