@@ -182,9 +182,16 @@ pub State is saved_state.Stored {
     checks.guard_rule("a crew has all of its parts on its date, or frees them all", are_whole)
 
     // At a start, `before` is empty, and this gives the proof in `rules` whole crews to begin from.
-    checks.guard_rule("the saved crews are whole", starts_whole(before, after))
+    guard_start(edit checks, starts_whole(before, after))
     proved require if before.has_whole_crews() and checks.have_passed() { after.has_whole_crews() }
   }
+}
+
+// Among all the other guards, the start's proof doesn't reliably find this fact by itself.
+fn guard_start(edit checks: saved_state.Checks, is_whole: Bool) {
+  claim if checks.have_passed() { is_whole }
+
+  checks.guard_rule("the saved crews are whole", is_whole)
 }
 
 // The crew has already been saved, so the counts include it.
