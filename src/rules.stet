@@ -77,7 +77,8 @@ pub State is saved_state.Stored {
       tx.keeps_rule("a crew changes only by being called off or moved", only_off_or_moved)
     proved require kept_crews
 
-    // With the rule after these two, they cover a crew that has no meeting of its own as well.
+    // This rule and the next see only crews whose rows changed. The one after them stops a site
+    // from moving a crew that has no meeting of its own.
     are_marked = crews.all_changes(before.crews, (_, old_crew, new_crew) => {
       crew = new_crew else return true
       earlier = old_crew else return crew.was is none

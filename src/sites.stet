@@ -54,6 +54,20 @@ export mutation update(
   id: Text,
   change: Edit<SiteDetails>,
 ) -> SiteDetails {
+  // A new meeting goes to just this site's crews to come, and any other edit changes no crew.
+  claim if succeeds and (old db).sites.row(id) is some(earlier) and db.sites.row(id) is some(site) {
+    every crew_id: Text {
+      if (old db).crews.row(crew_id) is some(crew) {
+        if crew.site_id != id or site.meeting() == earlier.meeting() {
+          db.crews.row(crew_id) == crew
+        } else {
+          db.crews.row(crew_id)?.meeting
+            == if crew.is_to_come(earlier, now) { site.meeting() } else { crew.meeting_at(earlier) }
+        }
+      }
+    }
+  }
+
   claim if succeeds { has_same_counts(old db, db, id) }
   claim if succeeds and (old db).sites.row(id) is some(earlier) {
     db.sites.row(id) == state.Site { ..earlier, details: result } and every crew_id: Text {
@@ -128,12 +142,7 @@ fn move_crews(
   }
 
   claim has_same_counts(old db, db, site_id)
-  claim every id: Text {
-    result.has(id)
-      == ((old db).crews.row(id) is some(crew)
-        and db.crews.row(id) is some(later)
-        and later.meeting_at(site) != crew.meeting_at(site))
-  }
+  claim every id: Text { result.has(id) == has_moved(old db, db, id, site) }
 
   var moved = List<Text>()
   ids = db.crews.all_with_key(it => it.site, site_id).keys()
@@ -145,12 +154,7 @@ fn move_crews(
     }
 
     invariant has_same_counts(old db, db, site_id)
-    invariant every other: Text {
-      moved.has(other)
-        == ((old db).crews.row(other) is some(crew)
-          and db.crews.row(other) is some(later)
-          and later.meeting_at(site) != crew.meeting_at(site))
-    }
+    invariant every other: Text { moved.has(other) == has_moved(old db, db, other, site) }
 
     crew = db.crews.get(id) else panic("the walk has just found it")
     later = after_move(crew, site, to, now)
@@ -203,6 +207,12 @@ fn check_town(db: State, details: SiteDetails) {
 }
 
 // ## What the claims mean
+
+spec fn has_moved(before: State, after: State, crew_id: Text, site: state.Site) -> Bool {
+  before.crews.row(crew_id) is some(crew)
+    and after.crews.row(crew_id) is some(later)
+    and later.meeting_at(site) != crew.meeting_at(site)
+}
 
 spec fn has_same_counts(before: State, after: State, site_id: Str) -> Bool {
   after.crews.rows_with(it => it.standing, site_id).size()
