@@ -1,6 +1,6 @@
 # Make a Whole Crew
 
-A typhoon repair board for one province. Engineers post repair sites and what one crew needs for a day. Towns offer the machines and people that they can spare, by date. The board counts the whole crews that each date's offers make, shows what's missing for one more, and names the piece that matters most. An engineer accepts a crew, and each town sees where its part of it reports.
+A typhoon repair board for one province. Engineers post repair sites and what one crew needs for a day. Towns offer the machines and people that they can spare, by date. The board counts the whole crews that each date's offers make, shows what's missing for one more, and names the piece that matters most. An engineer accepts a crew, and each town sees where its part of it reports, and a mark if that changes.
 
 Sites are served in order: by priority, then by turns, oldest first. Because of this order, an offer that the board didn't ask for can lower a date's count: it may complete an earlier crew, which then takes the parts of several later ones. Offering only some of a piece can do that too, until the rest is offered. Offering just a listed piece gives the crews that it promises, and costs no site a crew.
 
@@ -17,13 +17,16 @@ Each proof is about calls that end without a panic, and takes the store's word f
 - Every saved crew is whole. Its parts add up to just what it needs and are all on its date, and they're all committed, or all freed if it was called off. The proof begins from rows that a start has checked.
 - What an offer counts as committed is exactly what its crews take. An offer's type doesn't allow more committed than offered, which is checked on every call where it isn't proved. So nothing is in two crews at once, and nothing that's in a crew is withdrawn.
 - A new crew is for an open site, has the needs that the site gives, and fits its room and its work.
-- A crew changes only by being called off, and its parts only by being freed. Neither is undone or removed.
-- An offer, a crew or a crew's part doesn't change once its date has passed.
-- No site or town is removed, and a site isn't closed while it has a crew whose meeting time is still to come. The town of each site, offer and coordinator exists.
+- A crew changes only by being called off or given a new meeting, and its parts only by being freed. Calling off and freeing aren't undone, and nothing of a crew is removed.
+- A crew's meeting place, town and time change only while it's still to come. Each change saves what they were just before, and nothing else adds or clears that mark.
+- Lowering a site's work or room leaves enough of what was lowered for each crew that's still to come.
+- An offer, a crew or a crew's part doesn't change once its date has passed. The one exception shows nowhere: a crew that an earlier release saved is given a copy of its site's meeting before that changes.
+- No site or town is removed, and a site isn't closed while it has a crew still to come. The town of each site, offer and coordinator exists.
 - Only engineers and admins change sites and crews. Only a town's coordinator or an admin changes what it offers. Only admins change towns and their coordinators. Nobody sets another's phone number.
 
-**Proved of one mutation each,** in src/crews.stet and src/offers.stet:
-- A crew is accepted exactly when an engineer or an admin asks from an up-to-date screen, its date hasn't passed, its site wants it, and its parts are whole and free. It then takes just the parts that were chosen.
+**Proved of one mutation each,** in src/crews.stet, src/sites.stet and src/offers.stet:
+- A crew is accepted exactly when an engineer or an admin asks from an up-to-date screen, its date hasn't passed, its site wants it, and its parts are whole and free. It then takes just the parts that were chosen, and has its site's meeting, unmarked.
+- An edit that changes a site's meeting gives the new one to just that site's crews that are still to come, and any other edit changes no crew. The check of an edit's work and room refuses it just when it lowers one under such a crew. That other edits are saved, the date that a refusal names, and which towns the engineer is told of are only tested.
 - An engineer or an admin can call off any crew whose date hasn't passed, and that changes no other crew.
 - From an up-to-date screen, a town can withdraw whatever is uncommitted on a date that hasn't passed, and nothing more. Withdrawing from a date onward takes all that the town has free of that kind, up to 60 days ahead, and changes no other offer. When it's allowed is only tested.
 - An offer that's saved frees just that many more of its kind, on just its dates, and changes no other town's offers. When one is refused is only tested.
@@ -36,13 +39,13 @@ Each proof is about calls that end without a panic, and takes the store's word f
 
 Two more things are proved only inside the plan, and that the board passes them on is tested: its pieces are ranked as NOTES.md says, and the function that says what a crew lacks gives just the gap between its needs and the idle parts. The rest of the board is only tested: that no piece is listed twice, that none which would come true is left out, which site is ahead, what each site is shown to lack, the sites' names, the accepted crews, the week's totals, a site's week, where the offers go, and that a town's screen gets each date's top piece.
 
-**Proved of a town's list of where to report,** in src/rosters.stet: it has each crew from today on that the town has a part in, once, and no other. Each has its saved date, site, meeting place and time, whether it's called off, and just what each town sends. The list's order, the names of the towns that send parts and the engineer to ring are only tested, and so is the page's picking out the town's own share.
+**Proved of a town's list of where to report,** in src/rosters.stet: it has each crew from today on that the town has a part in, once, and no other. Each has its saved date, site, own meeting place and time, what those were before any change unless it's called off, whether it is, and just what each town sends. The list's order, the names of the towns that send parts and the engineer to ring are only tested, and so are the page's picking out the town's own share, its showing the mark, and the one-line query that passes the list on.
 
-**Proved of phone numbers,** in src/privacy.stet: the compiler checks that just two functions can read one. What they give a person doesn't depend on someone else's number, unless that person is an engineer or an admin, or asks about a crew that its owner accepted. That no reply shows whether a number is set is only tested, and so is the privacy of email addresses.
+**Proved of phone numbers,** in src/privacy.stet: the compiler checks that just two functions can read one. What they give a person doesn't depend on someone else's number, unless that person is an engineer or an admin, or asks about a crew that its owner accepted. While its owner is disabled or waiting, it makes no difference to anyone. That no reply shows whether a number is set is only tested, and so is the privacy of email addresses.
 
-**Checked on every change, and not proved:** only an admin sets someone else's name.
+**Checked on every change, and not proved:** only an admin sets someone else's name, and nobody changes the record of which crews someone else's edit moved.
 
-**Only tested:** that queries answer those who may ask and refuse the rest, proposed crews, accounts, and all of the page. src/model.tests compares the server with a plain model over drawn days of work. The tests include races, stale screens, lost replies, restarts, midnight and a phone's margins. test/large_province.py runs the built server with 50 towns and 500 sites, again with 500 sites that each lack something different, and with one crew of 12,000 parts. It fails if any change takes over a second.
+**Only tested:** that queries answer those who may ask and refuse the rest, proposed crews, the warnings after a meeting time, accounts, and all of the page. src/model.tests compares the server with a plain model over drawn days of work. The tests include races, stale screens, lost replies, restarts, midnight and a phone's margins. test/large_province.py runs the built server with 50 towns and 500 sites, again with 500 sites that each lack something different, with one crew of 12,000 parts, and moving 999 crews of 900 parts each. It fails if any change takes over a second.
 
 ## The code
 - src/state.stet has the saved data, src/rules.stet and src/whole_crews.stet its rules, and src/access.stet who may see and do what.
