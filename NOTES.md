@@ -1,7 +1,7 @@
 # Notes
 
 ## Open questions
-- **Should an edit be able to move today's crew to a time that has already passed?** At 6:00, changing the meeting from 7:00 to 5:30 moves today's crew too, and marks it. Its time has then been reached, so a slip can't be put right by another edit, only by calling the crew off and accepting it again. The alternative is to warn before saving, or to leave that crew as it was.
+- **Should a date with no offers name only the machine that a site lacks?** The ticket's first case has Canal "short of 1 excavator on Thursday and every later date, even a year ahead", but its laborers are offered only through Sunday. After that the board says "1 excavator and 2 laborers", since what's missing has to be enough for one more crew (rule 5).
 
 ## Rules that always hold
 Crews and offers:
@@ -16,13 +16,16 @@ Crews and offers:
 9. Where or when a crew reports never changes without its towns being shown that it changed.
 10. Once a crew's meeting time is reached, or it's called off, its meeting place and time never change.
 11. Lowering a site's work or room never leaves a crew still to come that the site has no work or room for.
+12. An edit never moves a crew to a time that's already reached.
+13. Late ones aside, all the ready crews on all dates could be accepted together: no site is counted more crews than it has work for. Today's ready crews are *late* once their site's meeting time is reached.
+14. Crews that are accepted together are all committed, just as shown, or none is.
 
 Missing pieces:
 
-12. If just a listed piece is offered, and nothing else changes, each site that it names gains exactly the ready crews promised, and no other site's count changes.
-13. With one unit fewer of that piece, those crews couldn't all be made beside the ready ones.
-14. While any crew is short, the board names a piece. Some piece would complete the first short crew in the order of serving.
-15. No piece is listed twice.
+15. If just a listed piece is offered, and nothing else changes, each site that it names gains exactly the ready crews promised on its date, and no other count changes on that date or before. Later dates may change.
+16. With one unit fewer of that piece, those crews couldn't all be made beside the ready ones.
+17. While any crew is short, the board names a piece. Some piece would complete the first short crew in the order of serving.
+18. No piece is listed twice.
 
 Who may see and do what:
 
@@ -40,7 +43,10 @@ While an account is disabled or waiting, nobody is shown its phone number. Its n
 - The kinds of machines and people are a fixed list, and any operator runs any machine.
 - A site says how many crew-days of work it has, and how many crews fit there on one day. The board counts no crews beyond either.
 - An edit that lowers crew-days is refused if that leaves fewer than the site's accepted crews and any of them is still to come. One that lowers crews a day is refused if a date with a crew still to come has more than that. Both go by the crews' times before the edit. The refusal names the first date with such a crew, and nothing of that edit is saved.
-- Each date is counted by itself, so a site with one crew-day left can be ready on several dates until one is accepted.
+- An edit that would move a crew still to come to a time that's already reached is refused, and nothing of it is saved. The refusal says to choose a later time, or wait until that crew has met.
+- Dates are counted in order, from today. A site's work is used up by its accepted crews on any date, and by its ready crews on earlier dates. Short crews use none. Nor do late ones, which are still counted and can be accepted.
+- Ready crews reserve nothing. If earlier ones are the only reason that a site wants none on a date, it's listed after the other sites and says so, even if it has an accepted crew there. If its parts are free, a crew can be accepted out of turn, with a warning that other ready crews will change.
+- Each open site has a forecast, in the list of sites and on its own screen, from its accepted crews and its ready ones that aren't late. If they cover its crew-days it gives the latest one's date, even if that has passed, and otherwise how many crew-days have no crew yet.
 - Sites are served by priority. Within a priority, each gets its first crew of the day before any gets a second, and older sites go first. A part that two sites want is counted for the one that's served first, even if that makes fewer crews in all. An engineer can still accept the other's crew first.
 - What's missing for one more crew is counted after all the ready crews have their parts. If offering just that would give another site a crew first, the site names the first such site as ahead, on the board and on its own screen.
 - The piece that matters most is the one that would complete the most urgent crews, then the most high-priority ones, then the most routine ones, with the fewest units. A piece is one kind of machine or person, or all that a site lacks if that's several kinds. Each piece is counted by itself.
@@ -48,6 +54,8 @@ While an account is disabled or waiting, nobody is shown its phone number. Its n
 - The board shows the four pieces that matter most, and a town's screen shows the top one for each of the next seven days. Both also show the one for the first short crew if that ranks lower.
 - A proposed crew draws on the site's own town first, then on towns that are already in the crew, then on whoever has most free. The engineer can change that before accepting.
 - An engineer is warned of a crew that's out of turn, and isn't stopped.
+- "Accept ready crews" lists a site's ready crews that aren't late, earliest first and 30 at most, each proposed from what those above it leave. Any can be unticked so long as one stays, and their towns can't be changed. The list stays as it was when it opened, and warns of a ticked crew that has become late or is no longer ready.
+- Crews that are accepted together are refused if a part has gone, a date has passed or the site no longer wants one, and the refusal names the first such date. They're also refused if the site's needs have changed, or if a ticked date doesn't have just the accepted crews that it had. Once accepted, each is an ordinary crew.
 - An offer adds to what the town has already offered. It can be up to 60 days ahead, and a town can offer up to 999 of a kind on a date.
 - Editing what a crew needs leaves accepted crews as they are.
 - A crew is accepted with its site's meeting place, town and time. When an edit changes any of those, the crews still to come take the new ones. One that an earlier release saved starts with its site's, unmarked.
