@@ -2,6 +2,7 @@
 import calls { Edit, Seen }
 import random
 import test_tabs { css }
+import time
 import zone
 import server/scenarios { becomes_true, kill, start, wait }
 import ../share/days
@@ -41,6 +42,39 @@ test "a crew isn't moved once its time is reached, and closing goes by its own t
     for position in 2..=3 { bridge.call_off(position) }
     wait_until(2, at(7, 30))
     bridge.province.eva.send(Server.sites.set_open(Seen.of(bridge.province.site(bridge.id)), false))
+  })
+}
+
+const too_early = "That would move today's crew to a time that has passed. Choose a later time, or wait until that crew has met."
+
+test "a crew to come isn't moved to a time that's reached, and none of such an edit is saved"
+    with scenarios, test_tabs {
+  play(() => {
+    bridge = Bridge()
+    wait_until(2, at(6))
+    (site, meetings) = (bridge.province.site(bridge.id), bridge.meetings())
+    tab = bridge.province.eva.open_tab("/sites/{bridge.id}/edit")
+    tab.type("Where to report", "School")
+    tab.type("When to report", each("05:30", "06:00"))
+    tab.click("Save")
+    expect tab.is_visible(too_early)
+    expect bridge.province.site(bridge.id) == site and bridge.meetings() == meetings
+    tab.type("When to report", "06:01")
+    tab.click("Save")
+    expect tab.is_visible("School, 6:01 AM")
+    expect bridge.meetings()[1] == "School, Bato at 6, was Plaza, Bato at 7"
+  })
+}
+
+test "an earlier time is saved once today's crew has met or is called off, and leaves it alone"
+    with scenarios {
+  play(() => {
+    bridge = Bridge()
+    hour = each(6, 7)
+    wait_until(2, at(hour))
+    if hour == 6 { bridge.call_off(1) }
+    bridge.province.edit_site(bridge.id, site => { site.meeting_time = at(5, 30) })
+    expect bridge.meetings()[1..3] == ["Plaza, Bato at 7", "Plaza, Bato at 5, was Plaza, Bato at 7"]
   })
 }
 
@@ -221,12 +255,23 @@ fn order_of(crew: Roster) -> Text {
   "{zone.format("%-I:%M %p", crew.date.at(crew.meeting_time))} at {crew.meeting_place}"
 }
 
+fn Bridge.change_time(self, clock: time.TimeOfDay, today: Int) {
+  crews = @province.eva.send(Server.rosters.at_site(@id)).filter(it => not it.is_called_off)
+  is_one_due = crews.any(it => it.date == days.march(today) and not it.is_time_reached)
+  editing = @province.editing(@id, site => { site.meeting_time = clock })
+  if is_one_due and clock <= days.time_of_day(Clock.now()) {
+    expect @province.eva.send(editing) fails e and e.message == too_early
+  } else {
+    _ = @province.eva.send(editing)
+  }
+}
+
 fn Bridge.draw_step(edit self, edit rng: random.Rng, today: Int) {
   Province { eva, bato, viga, .. } = @province
   match rng.below(7) {
     0 => @province.edit_site(@id, site => { site.meeting_place = "Gate {rng.below(2)}" })
     1 => @province.edit_site(@id, site => { site.town_id = [bato.id, viga.id][rng.below(2)] })
-    2..=3 => @province.edit_site(@id, site => { site.meeting_time = at(6 + rng.below(3)) })
+    2..=3 => @change_time(at(6 + rng.below(3)), today)
     4 => @province.edit_site(@id, site => { site.name = "Bridge {rng.below(9)}" })
     5 => @crews.push(@add_crew(today + rng.below(2)))
     else => _ = eva.post_call(Server.crews.call_off(@crews[rng.below(@crews.size)]))
@@ -257,6 +302,7 @@ test "whatever is done, an order changes only before it's due, and its towns see
             if order_of(after[crew.id]) == order_of(crew) { continue }
             expect not crew.is_called_off
             expect (crew.date, crew.meeting_time) > (days.march(today), clock)
+            expect (crew.date, after[crew.id].meeting_time) > (days.march(today), clock)
             was[crew.id] = order_of(crew)
           }
         }

@@ -87,6 +87,10 @@ fn Model.wanted(self, site: Int, day: Int) -> Int {
 fn Model.may_edit(self, site: Int, edited: SiteDetails) -> Bool {
   (saved, crews) = (@sites[site].details, @crews_for(site))
   coming = crews.filter(crew => crew.is_to_come(@today))
+  if order_for(edited) != order_for(saved) and edited.meeting_time.hour <= hour_now {
+    if coming.any(crew => crew.day == @today) { return false }
+  }
+
   if edited.crew_days < saved.crew_days and edited.crew_days < crews.size {
     if not coming.is_empty() { return false }
   }

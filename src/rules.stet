@@ -77,7 +77,7 @@ pub State is saved_state.Stored {
       tx.keeps_rule("a crew changes only by being called off or moved", only_off_or_moved)
     proved require kept_crews
 
-    // This rule and the next see only crews whose rows changed. The one after them stops a site
+    // This rule and the next two see only crews whose rows changed. The one after them stops a site
     // from moving a crew that has no meeting of its own.
     are_marked = crews.all_changes(before.crews, (_, old_crew, new_crew) => {
       crew = new_crew else return true
@@ -96,6 +96,14 @@ pub State is saved_state.Stored {
 
     kept_meetings = tx.keeps_rule("only a crew that's still to come is moved", moved_in_time)
     proved require kept_meetings
+
+    moved_ahead = crews.all_changes(before.crews, (_, old_crew, new_crew) => {
+      (some(earlier), some(crew)) = (old_crew, new_crew) else return true
+      after.meeting_of(crew) == before.meeting_of(earlier) or after.is_to_come(crew, tx.now)
+    })
+
+    kept_ahead = tx.keeps_rule("a crew isn't moved to a time that's reached", moved_ahead)
+    proved require kept_ahead
 
     none_left_behind = sites.all_changes(before.sites, (id, old_site, new_site) => {
       (some(earlier), some(site)) = (old_site, new_site) else return true

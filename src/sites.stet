@@ -87,6 +87,7 @@ export mutation update(
   check_crews_fit(db, id, saved, edited.details, now)
   var moved = List<Text>()
   if edited.meeting() != saved.meeting() {
+    check_time_is_ahead(db, id, saved, edited.details.meeting_time, now)
     moved = move_crews(edit db, id, saved, edited.meeting(), now)
   }
 
@@ -124,6 +125,22 @@ fn check_crews_fit(db: State, id: Str, site: state.Site, wanted: SiteDetails, no
   fail calls.invalid(
     "That leaves too little {lack} for the crews due on {days.name(date)}. Call one off first."
   )
+}
+
+// A crew can't be moved again once its time is reached, so such a slip couldn't be put right.
+fn check_time_is_ahead(db: State, id: Str, site: state.Site, clock: time.TimeOfDay, now: Moment) {
+  claim succeeds == every crew_id: Text {
+    if db.crews.row(crew_id) is some(crew) and crew.site_id == id and crew.is_to_come(site, now) {
+      not days.is_reached(crew.date, clock, now)
+    }
+  }
+
+  crews = db.crews.all_with_key(it => it.standing, id).to_map()
+  if crews.any((_, crew) => crew.is_to_come(site, now) and days.is_reached(crew.date, clock, now)) {
+    fail calls.invalid(
+      "That would move today's crew to a time that has passed. Choose a later time, or wait until that crew has met."
+    )
+  }
 }
 
 // Gives a site's crews its new meeting, and returns the ids of those that took it.

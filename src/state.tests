@@ -246,6 +246,17 @@ test "only a crew that's still to come is moved" {
     == "only a crew that's still to come is moved"
 }
 
+test "a crew isn't moved to a time that's reached" {
+  var before = starting_state()
+  set_meeting(edit before, "2", meeting_at(10))
+  hour = each(7, 8, 9)
+  rule = "a crew isn't moved to a time that's reached"
+  expect stops_an_engineer(
+    before,
+    db => set_meeting(edit db, "2", meeting_at(hour), meeting_at(10)),
+  ) == if hour == 9 { none } else { some(rule) }
+}
+
 test "a site's meeting moves with its crews to come, and no other" {
   var before = starting_state(), moved = bridge()
   moved.details.meeting_place = "School"
