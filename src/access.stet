@@ -80,6 +80,8 @@ pub fn offers_on(db: State, _viewer: Viewer, date: Date) -> List<(Lot, Offer)> {
   db.offers_on(date)
 }
 
+pub fn day_after_offers(db: State, _viewer: Viewer) -> Int { db.day_after_offers() }
+
 fn crew(db: State, _viewer: Viewer, id: Str) -> Crew {
   db.crews.get(id) else fail calls.not_found("There's no such crew.")
 }

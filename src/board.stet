@@ -8,6 +8,7 @@ import ../share/kinds { Kind, Need }
 import ../share/site_details { Priority }
 import ./access { Viewer }
 import ./planning { Ask, Plan, Shortfall, Slot, crews_at }
+import ./schedule { Schedule }
 import ./state { Site, State }
 import ./tally { Tally }
 
@@ -60,21 +61,22 @@ export query day(user: User, now: Now, db: State, date: Date?) -> Board {
     result.today == days.today(now) and result.date == (date else result.today)
   }
 
-  claim if succeeds { result.is_true_of(db) }
+  claim if succeeds { result.is_true_of(db, now) }
 
   (viewer, today) = (access.viewer(user), days.today(now))
-  outlook = Outlook(db, viewer, date else today, today)
+  week = days.week_of(date else today, today)
+  counted = Schedule(db, viewer, now, end: week.max())
+  outlook = Outlook(db, viewer, counted, date else today)
   board = Board {
     today,
     date: outlook.date,
-    week: days.week_of(outlook.date, today)
-      .map(other => Outlook(db, viewer, other, today).totals()),
+    week: week.map(other => Outlook(db, viewer, counted, other).totals()),
     sites: outlook.standings(db, viewer),
     pieces: outlook.pieces(db, viewer),
     supply: outlook.supply(),
   }
 
-  prove is_plan_for(outlook.plan, db, board.date, board.today) and board.shows(outlook.plan)
+  prove is_plan_for(outlook.plan, db, board.date, now) and board.shows(outlook.plan)
   board
 }
 
@@ -82,64 +84,68 @@ export query day(user: User, now: Now, db: State, date: Date?) -> Board {
 export query site_week(user: User, now: Now, db: State, site_id: Text) -> List<Standing> {
   (viewer, today) = (access.viewer(user), days.today(now))
   site = access.site(db, viewer, site_id)
-  days.week_of(today, today).map(date => standing_on(db, viewer, site_id, site, date, today))
+  week = days.week_of(today, today)
+  counted = Schedule(db, viewer, now, end: week.max())
+  week.map(date => standing_on(db, viewer, counted, site_id, site, date))
 }
 
 pub fn standing_on(
   db: State,
   viewer: Viewer,
+  counted: Schedule,
   site_id: Str,
   site: Site,
   date: Date,
-  today: Date,
 ) -> Standing {
-  outlook = Outlook(db, viewer, date, today)
+  outlook = Outlook(db, viewer, counted, date)
   outlook.standing(db, viewer, site_id, site, outlook.plan.shortfalls().get(site_id))
 }
 
 // For each of the next seven days, the piece that matters most, and the one that's next in line.
 export query most_wanted(user: User, now: Now, db: State) -> List<Piece> {
   claim if succeeds {
-    every piece in result { piece.is_true_of(db, days.today(now)) }
+    every piece in result { piece.is_true_of(db, now) }
   }
 
   claim if succeeds {
     every date: Date {
       if 0 <= date.day_number() - days.today(now).day_number() < 7 {
-        helps_first_short_crew_on(date, result, db, days.today(now))
+        helps_first_short_crew_on(date, result, db, now)
       }
     }
   }
 
   (viewer, today) = (access.viewer(user), days.today(now))
+  counted = Schedule(db, viewer, now, end: today.plus_days(6))
   var pieces = List<Piece>()
   for ahead in 0..7 {
-    invariant every piece in pieces { piece.is_true_of(db, today) }
+    invariant every piece in pieces { piece.is_true_of(db, now) }
     invariant every date: Date {
       if 0 <= date.day_number() - today.day_number() < ahead {
-        helps_first_short_crew_on(date, pieces, db, today)
+        helps_first_short_crew_on(date, pieces, db, now)
       }
     }
 
     pieces.append(
-      most_wanted_on(db, viewer, Date.from_day_number(today.day_number() + ahead), today)
+      most_wanted_on(db, viewer, counted, Date.from_day_number(today.day_number() + ahead))
     )
   }
 
   pieces
 }
 
-fn most_wanted_on(db: State, viewer: Viewer, date: Date, today: Date) -> List<Piece> {
+fn most_wanted_on(db: State, viewer: Viewer, counted: Schedule, date: Date) -> List<Piece> {
+  proved require counted.is_true_of(db) and counted.reaches(db, date)
   claim if succeeds {
-    every piece in result { piece.is_true_of(db, today) }
+    every piece in result { piece.is_true_of(db, counted.now) }
   }
 
-  claim if succeeds { helps_first_short_crew_on(date, result, db, today) }
+  claim if succeeds { helps_first_short_crew_on(date, result, db, counted.now) }
 
-  outlook = Outlook(db, viewer, date, today)
+  outlook = Outlook(db, viewer, counted, date)
   ranked = outlook.pieces(db, viewer)
   pieces = ranked.filter(piece => piece == ranked.first() or piece.is_next_in_line)
-  prove is_plan_for(outlook.plan, db, date, today)
+  prove is_plan_for(outlook.plan, db, date, counted.now)
     and helps_first_short_crew(pieces.filter(piece => piece.date == date), outlook.plan)
   pieces
 }
@@ -147,68 +153,21 @@ fn most_wanted_on(db: State, viewer: Viewer, date: Date, today: Date) -> List<Pi
 // All that's worked out for one date. `accepted_at` has the site's id for each accepted crew.
 type Outlook { date: Date, free: Tally, committed: Tally, accepted_at: List<Text>, plan: Plan }
 
-fn Outlook.new(db: State, viewer: Viewer, date: Date, today: Date) -> Outlook {
-  claim result.date == date and is_plan_for(result.plan, db, date, today)
+fn Outlook.new(db: State, viewer: Viewer, counted: Schedule, date: Date) -> Outlook {
+  claim result.date == date
+  claim if counted.is_true_of(db) and counted.reaches(db, date) {
+    is_plan_for(result.plan, db, date, counted.now)
+  }
 
-  var free = Tally(), committed = Tally()
-  offers = access.offers_on(db, viewer, date)
-  for done, (lot, offer) in offers {
-    invariant every kind: Kind { free.count(kind) == state.free_in(offers[..done], kind) }
-
-    free.add(lot.kind, offer.free())
+  free = schedule.free_on(db, viewer, date)
+  var committed = Tally()
+  for (lot, offer) in access.offers_on(db, viewer, date) {
     committed.add(lot.kind, offer.committed)
   }
 
   accepted = access.crews_on(db, viewer, date).values().filter(crew => not crew.is_called_off)
-  plan = planning.plan(free, if date < today { List<Slot>() } else { wanted_on(db, viewer, date) })
+  plan = planning.plan(free, counted.wanted_on(db, date))
   Outlook { date, free, committed, accepted_at: accepted.map(crew => crew.site_id), plan }
-}
-
-fn wanted_on(db: State, viewer: Viewer, date: Date) -> List<Slot> {
-  claim every slot: Slot { result.has(slot) == is_wanted(slot, db, date) }
-  claim planning.has_no_repeats(result)
-  claim planning.has_one_recipe_each(result) by {
-    prove every slot in result { result.has(slot) and is_wanted(slot, db, date) }
-  }
-
-  var slots = List<Slot>()
-  sites = access.sites(db, viewer)
-  for site_id, site in sites {
-    invariant every slot: Slot {
-      slots.has(slot) == (is_wanted(slot, db, date) and not _rest.has(slot.site_id))
-    }
-
-    invariant planning.has_no_repeats(slots)
-
-    slots.append(wanted_at(db, site_id, site, date))
-  }
-
-  slots
-}
-
-fn wanted_at(db: State, site_id: Text, site: Site, date: Date) -> List<Slot> {
-  proved require db.sites.row(site_id) == site
-  claim every slot: Slot {
-    result.has(slot) == (slot.site_id == site_id and is_wanted(slot, db, date))
-  }
-
-  claim planning.has_no_repeats(result)
-
-  first = db.crews_at(site_id, date) + 1
-  slots = List.filled_by(db.crews_wanted(site_id, site, date), i => Slot {
-    site_id,
-    priority: site.details.priority,
-    number: first + i,
-    needs: site.details.needs,
-  })
-
-  prove every slot: Slot {
-    if slot.site_id == site_id and is_wanted(slot, db, date) {
-      slots.get(slot.number - first) == slot
-    }
-  }
-
-  slots
 }
 
 fn Outlook.totals(self) -> Day {

@@ -5,30 +5,33 @@ part of board
 // offered between them, each site has gained exactly the ready crews that the piece promised it.
 pub proof fn a_piece_comes_true(
   db: State,
+  now: Moment,
   before: Board,
   piece: Piece,
   later: State,
   after: Board,
 ) {
-  require before.is_true_of(db) and after.is_true_of(later) and before.pieces.has(piece)
-  require after.date == before.date and after.today == before.today
+  require before.is_true_of(db, now) and after.is_true_of(later, now) and before.pieces.has(piece)
+  require after.date == before.date
   require identical(later.sites, db.sites) and identical(later.crews, db.crews)
   require every kind: Kind {
     later.uncommitted(before.date, kind)
       == db.uncommitted(before.date, kind) + tally.needed(piece.missing, kind)
   }
 
-  claim has_gained(before, after, piece)
-
-  prove every slot: Slot {
-    is_wanted(slot, db, before.date) == is_wanted(slot, later, before.date)
+  require every date: Date {
+    every kind: Kind {
+      date >= before.date or later.uncommitted(date, kind) == db.uncommitted(date, kind)
+    }
   }
+
+  claim has_gained(before, after, piece)
 
   prove every old_plan: Plan {
     every new_plan: Plan {
-      if is_plan_for(old_plan, db, before.date, before.today)
+      if is_plan_for(old_plan, db, before.date, now)
           and before.shows(old_plan)
-          and is_plan_for(new_plan, later, after.date, after.today)
+          and is_plan_for(new_plan, later, after.date, now)
           and after.shows(new_plan) {
         has_gained(before, after, piece)
       }
@@ -48,17 +51,17 @@ spec fn has_gained(before: Board, after: Board, piece: Piece) -> Bool {
   }
 }
 
-pub spec fn Board.is_true_of(self, db: State) -> Bool {
-  any plan: Plan { is_plan_for(plan, db, @date, @today) and @shows(plan) }
+pub spec fn Board.is_true_of(self, db: State, now: Moment) -> Bool {
+  any plan: Plan { is_plan_for(plan, db, @date, now) and @shows(plan) }
 }
 
-pub spec fn Piece.is_true_of(self, db: State, today: Date) -> Bool {
-  any plan: Plan { is_plan_for(plan, db, @date, today) and @is_kept_by(plan) }
+pub spec fn Piece.is_true_of(self, db: State, now: Moment) -> Bool {
+  any plan: Plan { is_plan_for(plan, db, @date, now) and @is_kept_by(plan) }
 }
 
-pub spec fn helps_first_short_crew_on(date: Date, pieces: [Piece], db: State, today: Date) -> Bool {
+pub spec fn helps_first_short_crew_on(date: Date, pieces: [Piece], db: State, now: Moment) -> Bool {
   any plan: Plan {
-    is_plan_for(plan, db, date, today)
+    is_plan_for(plan, db, date, now)
       and helps_first_short_crew(pieces.filter(piece => piece.date == date), plan)
   }
 }
@@ -66,25 +69,14 @@ pub spec fn helps_first_short_crew_on(date: Date, pieces: [Piece], db: State, to
 // ## What a plan is given
 
 // The plan has just the date's uncommitted offers, and just the crews that are wanted on it.
-spec fn is_plan_for(plan: Plan, db: State, date: Date, today: Date) -> Bool {
+spec fn is_plan_for(plan: Plan, db: State, date: Date, now: Moment) -> Bool {
   opaque
   (every kind: Kind { plan.free(kind) == db.uncommitted(date, kind) })
-    and (every slot: Slot {
-      plan.queue().has(slot) == (date >= today and is_wanted(slot, db, date))
+    and (any queue: List<Slot> {
+      schedule.is_queue_of(queue, db) and plan.queue() == schedule.wanted(date, queue, db, now)
     })
     and plan.is_in_order()
     and plan.has_one_recipe_per_site()
-}
-
-// An open site wants each crew that it has both room and work for, after those that are accepted.
-spec fn is_wanted(slot: Slot, db: State, date: Date) -> Bool {
-  site = db.sites.row(slot.site_id) else return false
-  accepted = db.crews_at(slot.site_id, date)
-  site.is_open
-    and slot.needs == site.details.needs
-    and slot.priority == site.details.priority
-    and accepted < slot.number <= site.details.crews_a_day
-    and db.crew_days_accepted(slot.site_id) + slot.number - accepted <= site.details.crew_days
 }
 
 // ## What's shown of a plan

@@ -84,6 +84,22 @@ fn Model.wanted(self, site: Int, day: Int) -> Int {
   max(0, min(details.crews_a_day - @accepted(site, day), details.crew_days - @crews_for(site).size))
 }
 
+// The site's ready crews on earlier dates, but for today's once its meeting time is reached.
+fn Model.work_used(self, halls: [Hall], site: Int, day: Int) -> Int {
+  is_late = @sites[site].details.meeting_time.hour <= hour_now
+  var used = 0
+  for earlier in @today + (if is_late { 1 } else { 0 })..day {
+    used += @serve(halls, earlier).0[site].ready
+  }
+
+  used
+}
+
+fn Model.still_wanted(self, halls: [Hall], site: Int, day: Int) -> Int {
+  work = @sites[site].details.crew_days - @crews_for(site).size - @work_used(halls, site, day)
+  max(0, min(@wanted(site, day), work))
+}
+
 fn Model.may_edit(self, site: Int, edited: SiteDetails) -> Bool {
   (saved, crews) = (@sites[site].details, @crews_for(site))
   coming = crews.filter(crew => crew.is_to_come(@today))
@@ -105,7 +121,7 @@ fn Model.serve(self, halls: [Hall], day: Int) -> (List<Crews>, Map<Kind, Int>) {
   var counts = List.filled_by(@sites.size, site => Crews {
     accepted: @accepted(site, day),
     ready: 0,
-    short: @wanted(site, day),
+    short: @still_wanted(halls, site, day),
   })
 
   for priority in [Priority.urgent, :high, :routine] {

@@ -29,7 +29,32 @@ pub data Ask { missing: List<Need>, completes: List<Slot> }
 // before it, if just that were offered.
 pub data Shortfall { slot: Slot, missing: List<Need>, ahead: Text? }
 
+// The first and last `number` of the crews that a site wants on a date.
+pub data Wanted { first: Int, last: Int }
+
+pub fn Slot.is_among(self, wanted: Map<Text, Wanted>) -> Bool {
+  wanted.get(@site_id) is some(numbers) and numbers.first <= @number <= numbers.last
+}
+
 // Within a priority, each site gets its first crew before any gets a second. Ids sort by age.
+pub fn in_order(slots: [Slot]) -> List<Slot> {
+  slots.sorted_by(slot => (Int(slot.priority), slot.number, slot.site_id[..]))
+}
+
+// How many crews `plan` would find ready at each site, by its id. This keeps no record of the
+// turns, so it's quick enough to run for every date.
+pub fn count_ready(free: Tally, queue: [Slot], wanted: Map<Text, Wanted>) -> Map<Text, Int> {
+  var ready = Map<Text, Int>(), idle = copy free
+  for slot in queue {
+    if slot.is_among(wanted) and idle.covers(slot.needs) {
+      idle = idle.without(slot.needs)
+      ready.get_or_insert(slot.site_id, 0) += 1
+    }
+  }
+
+  ready
+}
+
 pub fn plan(free: Tally, slots: [Slot]) -> Plan {
   // Each wanted crew is either ready or waiting, and each machine or person is used once or idle.
   claim is_permutation(result.ready + result.waiting, slots)
@@ -46,7 +71,7 @@ pub fn plan(free: Tally, slots: [Slot]) -> Plan {
 
   claim if has_one_recipe_each(slots) { result.has_one_recipe_per_site() }
 
-  queue = slots.sorted_by(slot => (Int(slot.priority), slot.number, slot.site_id[..]))
+  queue = in_order(slots)
   prove if has_one_recipe_each(slots) { has_one_recipe_each(queue) }
   fill(free, queue)
 }
@@ -99,7 +124,20 @@ fn fill(free: Tally, queue: [Slot]) -> Plan {
 }
 
 pub spec fn Plan.queue(self) -> [Slot] { @turns.map(turn => turn.slot) }
-pub spec fn Plan.is_in_order(self) -> Bool { @queue().strictly_sorted(goes_before) }
+pub spec fn Plan.is_in_order(self) -> Bool { is_in_order(@queue()) }
+pub spec fn is_in_order(queue: [Slot]) -> Bool { queue.strictly_sorted(goes_before) }
+
+// The crews that are ready, if each in turn takes its parts when they're all left. `stock` has how
+// many are free of each kind.
+pub spec fn served(stock: [Int], queue: [Slot]) -> [Slot] {
+  last = queue.last() else return []
+  earlier = served(stock, queue[..queue.size - 1])
+  fits = every kind: Kind {
+    used(earlier, kind) + needed(last.needs, kind) <= stock[Int(kind)]
+  }
+
+  if fits { earlier + [last] } else { earlier }
+}
 
 pub spec fn has_no_repeats(slots: [Slot]) -> Bool {
   slots.all_distinct(slot => (slot.site_id, slot.number))

@@ -7,6 +7,7 @@ import ../share/kinds { Kind, Need }
 import ./access
 import ./board { Standing }
 import ./crews { Request }
+import ./schedule { Schedule }
 import ./state { State }
 
 // One town's offer of a kind that the crew needs, and how much of it to take.
@@ -28,7 +29,14 @@ export query for_site(user: User, now: Now, db: State, site_id: Text, date: Date
   for need in site.details.needs { suggest(edit sources, need, site.details.town_id) }
   Proposal {
     request: Request(db, site_id, site, date),
-    standing: board.standing_on(db, viewer, site_id, site, date, days.today(now)),
+    standing: board.standing_on(
+      db,
+      viewer,
+      Schedule(db, viewer, now, end: date),
+      site_id,
+      site,
+      date,
+    ),
     sources: sources.sorted_by(source => source.town[..]),
     is_late: days.is_reached(date, site.details.meeting_time, now),
   }

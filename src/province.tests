@@ -1,11 +1,12 @@
 // A small province for the scenes to share.
 import calls { Edit, ExportCall, Seen }
 import time
-import server/scenarios { TestClient, wait }
+import server/scenarios { TestClient, move_clock, wait }
 import ../share/days { march }
 import ../share/kinds { Count, Kind, Need, Recipe }
 import ../share/site_details { Line, SiteDetails }
 import ./account { signed_in }
+import ./board
 import ./crews { Part, Request }
 import ./offers
 import ./people { invited }
@@ -83,6 +84,14 @@ pub fn Hall.offer(self, day: Int, spared: [(Count, Kind)]) {
   }
 }
 
+// From March 1 to `last`, which may run on into April.
+pub fn Hall.offer_through(self, last: Int, spared: [(Count, Kind)]) {
+  last_date = march(1).plus_days(last - 1) else never
+  for (count, kind) in spared {
+    @client.send(Server.offers.add(@id, kind, count, march(1), last_date))
+  }
+}
+
 pub fn Hall.offers(self) -> List<offers.Offer> {
   @client.send(Server.offers.week(@id, none)).offers
 }
@@ -153,4 +162,40 @@ pub fn Bridge.meetings(self) -> List<Text> {
     mark = if it.was is some(was) { ", was {was.place} at {was.time.hour}" } else { "" }
     "{it.meeting_place} at {it.meeting_time.hour}{mark}"
   })
+}
+
+// It's Monday at 6:00. Bridge is urgent, with 2 crew-days, and Canal has 3. Both meet at 7:00, and
+// have room for one crew a day, of an excavator and two laborers. Each day this week, Bato offers
+// an excavator and a laborer, and Viga three laborers.
+pub data Repairs { province: Province, bridge: Text, canal: Text }
+
+pub fn Repairs.new() -> Repairs {
+  move_clock(-11h)
+  province = Province()
+  canal = SiteDetails {
+    ..province.digging("Canal"),
+    needs: recipe([(1, :excavator), (2, :laborer)]),
+    crew_days: 3,
+    crews_a_day: 1,
+  }
+
+  province.bato.offer_through(7, [(1, :excavator), (1, :laborer)])
+  province.viga.offer_through(7, [(3, :laborer)])
+  Repairs {
+    bridge: province.post(SiteDetails { ..canal, name: "Bridge", priority: :urgent, crew_days: 2 }),
+    canal: province.post(canal),
+    province,
+  }
+}
+
+// The days of this week on which a site is ready, once for each crew.
+pub fn Repairs.ready(self, site_id: Str) -> List<Int> {
+  week = @province.eva.send(Server.board.site_week(site_id))
+  week.flat_map(it => List.filled(it.crews.ready, Int(it.date.day)))
+}
+
+pub fn Repairs.accept(self, site_id: Str, day: Int) -> Text {
+  Province { bato, viga, .. } = @province
+  parts = bato.parts([(1, :excavator), (1, :laborer)]) + viga.parts([(1, :laborer)])
+  @province.accept(site_id, day, parts)
 }

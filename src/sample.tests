@@ -12,7 +12,7 @@ test "an admin loads the sample, once, and an engineer can't" with scenarios, te
     tab = admin.open_tab("/")
     tab.click("Load a sample province")
     tab.click("Load it")
-    expect tab.texts(css(".day strong")) == ["2", "3", "5", "6", "4", "2", "1"]
+    expect tab.texts(css(".day strong")) == ["2", "3", "5", "6", "3", "1", "1"]
     expect tab.texts(css(".top-piece p"))
       == ["1 operator would complete 1 crew for Landslide at Km 31"]
     expect tab.texts(css(".piece strong")) == ["1 boom truck", "2 carpenters", "1 mason"]

@@ -156,6 +156,12 @@ pub fn State.offers_on(self, date: Date) -> List<(Lot, Offer)> {
   offers
 }
 
+// The day number from which nothing is offered.
+pub fn State.day_after_offers(self) -> Int {
+  last = @offers.all().reversed().limit(1).keys().first() else return 0
+  last.0 + 1
+}
+
 pub spec fn free_in(offers: [(Lot, Offer)], kind: Kind) -> Int {
   offers.sum(((lot, offer)) => if lot.kind == kind { offer.offered - offer.committed } else { 0 })
 }
