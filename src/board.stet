@@ -29,7 +29,9 @@ pub data Standing {
   missing: List<Need>,  // This is for one more crew, and is empty if no more are wanted.
   // The name of the first site that would get a crew before it, if just `missing` were offered.
   ahead: Text?,
-  // It has no ready crew, but could have parts that other sites are counting on.
+  // It wants no crew, and only because its ready crews on earlier dates use up its work.
+  is_finished_earlier: Bool,
+  // It has no ready crew, but could have one if other ready crews gave way.
   can_go_first: Bool,
 }
 
@@ -151,7 +153,14 @@ fn most_wanted_on(db: State, viewer: Viewer, counted: Schedule, date: Date) -> L
 }
 
 // All that's worked out for one date. `accepted_at` has the site's id for each accepted crew.
-type Outlook { date: Date, free: Tally, committed: Tally, accepted_at: List<Text>, plan: Plan }
+type Outlook {
+  date: Date,
+  is_past: Bool,
+  free: Tally,
+  committed: Tally,
+  accepted_at: List<Text>,
+  plan: Plan,
+}
 
 fn Outlook.new(db: State, viewer: Viewer, counted: Schedule, date: Date) -> Outlook {
   claim result.date == date
@@ -167,7 +176,14 @@ fn Outlook.new(db: State, viewer: Viewer, counted: Schedule, date: Date) -> Outl
 
   accepted = access.crews_on(db, viewer, date).values().filter(crew => not crew.is_called_off)
   plan = planning.plan(free, counted.wanted_on(db, date))
-  Outlook { date, free, committed, accepted_at: accepted.map(crew => crew.site_id), plan }
+  Outlook {
+    date,
+    is_past: date < counted.today(),
+    free,
+    committed,
+    accepted_at: accepted.map(crew => crew.site_id),
+    plan,
+  }
 }
 
 fn Outlook.totals(self) -> Day {
@@ -181,7 +197,8 @@ fn Outlook.totals(self) -> Day {
   }
 }
 
-// The sites that have a crew or want one, with the most urgent first.
+// The sites that have a crew or want one, with the most urgent first, and then those that earlier
+// ready crews would finish.
 fn Outlook.standings(self, db: State, viewer: Viewer) -> List<Standing> {
   claim if succeeds {
     every standing in result { standing.counts(@plan) }
@@ -197,14 +214,16 @@ fn Outlook.standings(self, db: State, viewer: Viewer) -> List<Standing> {
   sites = access.sites(db, viewer)
   standings = sites.map((id, site) => @standing(db, viewer, id, site, shortfalls.get(id)))
   prove every id, _ in sites { is_listed(id, standings) }
-  busy = standings.filter(it => it.crews != Crews { accepted: 0, ready: 0, short: 0 })
+  busy = standings.filter(
+    it => it.is_finished_earlier or it.crews != Crews { accepted: 0, ready: 0, short: 0 }
+  )
   prove every slot in @plan.queue() {
     if is_listed(slot.site_id, standings) { is_listed(slot.site_id, busy) }
   } by {
     planning.is_ready_or_short(@plan, slot)
   }
 
-  busy.sorted_by(it => Int(it.priority))
+  busy.sorted_by(it => (it.is_finished_earlier, Int(it.priority)))
 }
 
 fn Outlook.standing(
@@ -226,6 +245,7 @@ fn Outlook.standing(
     short: @plan.waiting.count(slot => slot.site_id == site_id),
   }
 
+  may_accept = not @is_past and db.crews_wanted(site_id, site, @date) > 0
   Standing {
     site_id,
     date: @date,
@@ -240,7 +260,8 @@ fn Outlook.standing(
     } else {
       none
     },
-    can_go_first: crews.ready == 0 and crews.short > 0 and @free.covers(needs),
+    is_finished_earlier: may_accept and crews.ready + crews.short == 0,
+    can_go_first: may_accept and crews.ready == 0 and @free.covers(needs),
   }
 }
 

@@ -362,6 +362,14 @@ fn Trial.check_board(self, day: Int) {
     expect (standing?.crews else Crews { accepted: 0, ready: 0, short: 0 }) == counts[site]
     expect (standing?.missing else [])
       == gaps.map(it => Need { kind: it.kind, count: it.count - idle[it.kind] })
+    is_wanted = @model.wanted(site, day) > 0
+    are_free = details.needs.all(
+      need => need.count <= @halls().sum(hall => @model.free(day, hall.id, need.kind))
+    )
+    expect (standing?.is_finished_earlier else false)
+      == (is_wanted and @model.still_wanted(@halls(), site, day) == 0)
+    expect (standing?.can_go_first else false)
+      == (is_wanted and counts[site].ready == 0 and are_free)
     if day >= @model.today and standing is some(on_board) {
       expect @province.eva.send(Server.board.site_week(id))[day - @model.today] == on_board
     }

@@ -83,3 +83,48 @@ test "a later week's board counts the weeks before it, across dates with no offe
       == [(0, 1), (0, 1), (0, 1), (0, 1), (0, 1), (1, 0), (0, 0)]
   })
 }
+
+// ## Choosing a later date
+
+const finished = "Earlier ready crews would finish this site."
+
+test "a site that earlier crews would finish comes last, and says so" with scenarios, test_tabs {
+  play(() => {
+    Repairs { province, canal, .. } = Repairs()
+    tab = province.eva.open_tab("/?day=2027-03-03")
+    expect tab.texts(css(".site-card h3, .verdict")) == ["Canal", "Bridge", finished]
+    expect tab.texts(css(".site-card button")) == ["Accept a crew", "Accept out of turn"]
+    tab.visit("/?day=2027-03-08")  // Nothing is free.
+    expect tab.texts(css(".site-card h3, .verdict")) == ["Bridge", finished, "Canal", finished]
+    expect tab.count(css(".site-card button")) == 0
+    tab.visit("/sites/{canal}")
+    expect tab.texts(css(".verdict"))[4..] == ["Nothing is missing.", finished, finished]
+    hall = province.bato.client.open_tab("/?day=2027-03-03")
+    expect hall.is_visible(finished) and hall.count(css(".site-card button")) == 0
+  })
+}
+
+test "a site that has no work or no room left doesn't blame its earlier crews"
+    with scenarios, test_tabs {
+  play(() => {
+    repairs = Repairs()
+    _ = repairs.accept(repairs.bridge, 5)
+    tab = repairs.province.eva.open_tab("/sites/{repairs.bridge}")
+    expect tab.texts(css(".verdict"))[3..6] == [finished, "No more crews are needed.", finished]
+    _ = repairs.accept(repairs.bridge, 1)
+    tab.visit("/?day=2027-03-03")
+    expect tab.texts(css(".site-card h3")) == ["Canal"]
+  })
+}
+
+test "a later crew is accepted out of turn, with a warning" with scenarios, test_tabs {
+  play(() => {
+    repairs = Repairs()
+    tab = repairs.province.eva.open_tab(each(Text("/?day=2027-03-05"), "/sites/{repairs.bridge}"))
+    tab.click("Accept out of turn for Bridge on Fri, Mar 5")
+    expect tab.texts(css("dialog .warning"))
+      == ["{finished} If you accept this one, other ready crews will change."]
+    tab.click("Commit all parts")
+    expect repairs.ready(repairs.bridge) == [1] and repairs.ready(repairs.canal) == [2, 3, 4]
+  })
+}

@@ -36,7 +36,11 @@ pub view AcceptDialog(site_id: Text, date: Date, on.close) {
         <hgroup>
           <h2>"A crew for {standing.name}"</h2><p>"{days.name(date)} · {standing.town}"</p>
         </hgroup>
-        if standing.can_go_first {
+        if standing.is_finished_earlier {
+          <p class="alert warning">
+            "Earlier ready crews would finish this site. If you accept this one, other ready crews will change."
+          </p>
+        } else if standing.can_go_first {
           <p class="alert warning">
             "This takes parts that the board has counted for other sites, so at least one of their crews will no longer be ready."
           </p>

@@ -20,6 +20,8 @@ pub view Verdict(standing: Standing) {
         "Missing for {@goal}: " <strong>{kinds.describe(standing.missing)}</strong>
       } else if @crews.ready > 0 {
         "Nothing is missing."
+      } else if standing.is_finished_earlier {
+        "Earlier ready crews would finish this site."
       } else {
         "No more crews are needed."
       }
@@ -46,6 +48,9 @@ pub view CrewLines(standing: Standing, children: view()) {
         if @crews.ready == 0 { children() }
       </div>
     </div>
+  }
+  if standing.is_finished_earlier {
+    <div class="crew-line"><Verdict standing={standing}/> children()</div>
   }
 }
 
