@@ -104,6 +104,11 @@ pub fn crews_for(db: State, _viewer: Viewer, site_id: Str) -> Map<Text, Crew> {
   db.crews.all_with_key(it => it.site, site_id).to_map()
 }
 
+// The date of a site's latest crew that isn't called off.
+pub fn last_crew_date(db: State, _viewer: Viewer, site_id: Str) -> Date? {
+  db.crews.all_by(it => it.standing_on).under(site_id).reversed().limit(1).values().first()?.date
+}
+
 pub fn parts_of(db: State, _viewer: Viewer, crew_id: Str) -> List<Commitment> {
   db.parts_of(crew_id)
 }

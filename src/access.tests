@@ -57,7 +57,7 @@ const not_if_waiting = """
 const for_everyone = """
   /_calls/account/me /_calls/towns/list /_calls/towns/one
   /_calls/sites/list /_calls/sites/one /_calls/offers/week /_calls/board/*
-  /_calls/rosters/* /_calls/towns/summaries /_calls/phones/*
+  /_calls/rosters/* /_calls/towns/summaries /_calls/phones/* /_calls/forecasts/*
   """
 
 // This is called for each of two names, on one server.

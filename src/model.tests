@@ -9,6 +9,7 @@ import ../share/kinds { Kind, Need }
 import ../share/site_details { Priority, SiteDetails }
 import ./board { Crews, Supply }
 import ./crews { Part }
+import ./forecasts { Forecast }
 import ./main { play }
 import ./offers
 import ./proposals
@@ -139,6 +140,24 @@ fn Model.serve(self, halls: [Hall], day: Int) -> (List<Crews>, Map<Kind, Int>) {
   }
 
   (counts, idle)
+}
+
+// The day of each of a site's ready crews that isn't late.
+fn Model.ready_in_time(self, halls: [Hall], site: Int) -> List<Int> {
+  var ready = List<Int>()
+  for day in @today..=last_day {
+    if day == @today and @sites[site].details.meeting_time.hour <= hour_now { continue }
+    ready.grow_by(@serve(halls, day).0[site].ready, day)
+  }
+
+  ready
+}
+
+fn Model.forecast(self, halls: [Hall], site: Int) -> Forecast? {
+  if not @sites[site].is_open { return none }
+  crew_days = @crews_for(site).map(crew => crew.day) + @ready_in_time(halls, site)
+  gap = @sites[site].details.crew_days - crew_days.size
+  if gap > 0 { Forecast.gap(gap) } else { Forecast.last_crew(march(crew_days.max() else never)) }
 }
 
 // ## Steps
@@ -385,6 +404,13 @@ fn Trial.check_board(self, day: Int) {
   expect shown.supply == supply.filter(it => it.committed + it.in_ready_crews + it.idle > 0)
 }
 
+fn Trial.check_forecasts(self) {
+  shown = @province.eva.send(Server.forecasts.all())
+  for site, ModelSite { id, .. } in @model.sites {
+    expect shown.get(id) == @model.forecast(@halls(), site)
+  }
+}
+
 test "the server agrees with a plain model, through midnights and restarts" (seed: u64)
     with scenarios {
   set_time_limit(5m)
@@ -405,6 +431,7 @@ test "the server agrees with a plain model, through midnights and restarts" (see
         }
 
         trial.check_board(trial.draw_day())
+        trial.check_forecasts()
       }
 
       for site in trial.model.sites { trial.check_crews_at(site) }

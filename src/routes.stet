@@ -5,6 +5,7 @@ import ./account
 import ./account_mail
 import ./board
 import ./crews
+import ./forecasts
 import ./offers
 import ./people
 import ./phones
@@ -28,6 +29,7 @@ pub fn add(edit router: backend.Router) {
   account.add_routes(edit router)
   board.add_routes(edit router)
   crews.add_routes(edit router)
+  forecasts.add_routes(edit router)
   offers.add_routes(edit router)
   people.add_routes(edit router)
   phones.add_routes(edit router)

@@ -86,11 +86,26 @@ fn Schedule.numbers_on(self, db: State, date: Date) -> Map<Text, Wanted> {
   numbers
 }
 
+// The date of each of a site's ready crews that isn't late, earliest first.
+pub fn Schedule.ready_in_time(self, site_id: Str, site: Site) -> List<Date> {
+  var dates = List<Date>()
+  for ahead in @late_days(site)..@ready.size {
+    date = Date.from_day_number(@today().day_number() + ahead)
+    dates.grow_by(@ready[ahead].get(site_id) else 0, date)
+  }
+
+  dates
+}
+
+// Only today's crews can be late.
+fn Schedule.late_days(self, site: Site) -> Int {
+  if days.is_reached(@today(), site.details.meeting_time, @now) { 1 } else { 0 }
+}
+
 // A site's ready crews before `date`, leaving out late ones.
 fn Schedule.work_used(self, site_id: Str, site: Site, date: Date) -> Int {
   var used = 0
-  for ahead in 0..min(@ready.size, date.day_number() - @today().day_number()) {
-    if ahead == 0 and days.is_reached(@today(), site.details.meeting_time, @now) { continue }
+  for ahead in @late_days(site)..min(@ready.size, date.day_number() - @today().day_number()) {
     used += @ready[ahead].get(site_id) else 0
   }
 

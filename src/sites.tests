@@ -212,7 +212,7 @@ test "an engineer posts a site, edits its crew, and closes it" with scenarios, t
     tab.click("Close site")
     tab.click("Sites")
     expect tab.texts(css("td"))
-      == ["Bridge", "Viga", "Urgent", "4 laborers and 1 foreman", "0 of 1", "Closed"]
+      == ["Bridge", "Viga", "Urgent", "4 laborers and 1 foreman", "0 of 1", "", "Closed"]
   })
 }
 
@@ -241,8 +241,15 @@ test "a site that's being posted or edited outlasts a reload, until it's saved o
     expect tab.value("Laborers") == "4"
 
     tab.click("Sites")
-    expect tab.texts(css("td"))
-      == ["Bridge", "Viga", "Urgent", "4 laborers and 1 foreman", "0 of 1", "Open"]
+    expect tab.texts(css("td")) == [
+      "Bridge",
+      "Viga",
+      "Urgent",
+      "4 laborers and 1 foreman",
+      "0 of 1",
+      "1 crew-day has no crew yet",
+      "Open",
+    ]
     for _ in 0..2 {
       tab.click("Post a site")
       expect tab.value("Name") == ""

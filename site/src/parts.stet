@@ -1,8 +1,10 @@
 // Small views of the things that several screens show.
 import icons { Icon }
 import locale
+import ../../share/days
 import ../../share/kinds { Kind, Need }
 import ../../share/site_details { Priority }
+import ../../src/forecasts { Forecast }
 import ../../src/phones { Contact }
 import ../../src/rosters { Meeting }
 
@@ -49,6 +51,13 @@ pub view WorkProgress(accepted: Int, total: Int) {
     <progress aria-label="Crew-days accepted" value={accepted} max={total}></progress>
     "{accepted} of {total}"
   </span>
+}
+
+pub fn when_it_ends(forecast: Forecast) -> Text {
+  match forecast {
+    :last_crew(date) => "Last crew {days.name(date)}"
+    :gap(count) => "{count.with_noun("crew-day has", "crew-days have")} no crew yet"
+  }
 }
 
 // It's in words, so that it shows on paper too.

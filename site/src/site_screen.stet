@@ -6,18 +6,20 @@ import ../../share/days
 import ../../share/kinds
 import ../../src/account
 import ../../src/board { Standing }
+import ../../src/forecasts
 import ../../src/rosters
 import ../../src/sites { Site }
 import ./accepting { AcceptButton, AcceptDialog }
 import ./crew_list { CrewList }
 import ./layout { Shell }
-import ./parts { NeedList, PriorityBadge, WorkProgress }
+import ./parts { NeedList, PriorityBadge, WorkProgress, when_it_ends }
 import ./standing { CrewBadges, Verdict }
 
 view SiteScreen(id: Text, saved: Bool = false) at "/sites/{id}" in Shell {
   live me = await Server.account.me()
   live listed = await Server.sites.one(id)
   live week = await Server.board.site_week(id)
+  live forecast = await Server.forecasts.at_site(id)
   live accepted = await Server.rosters.at_site(id)
   live details = @listed.site.details
 
@@ -52,6 +54,9 @@ view SiteScreen(id: Text, saved: Bool = false) at "/sites/{id}" in Shell {
         <dt>"Crew-days accepted"</dt>
         <dd><WorkProgress accepted={@listed.crew_days_accepted} total={@details.crew_days}/></dd>
       </div>
+      if @forecast is some(forecast) {
+        <div><dt>"Forecast"</dt><dd class="forecast">{when_it_ends(forecast)}</dd></div>
+      }
     </dl>
   </div>
   if @listed.site.is_open {

@@ -4,9 +4,10 @@ import extra/data_table { DataTable }
 import ../../share/kinds
 import ../../share/site_details { Priority }
 import ../../src/account
+import ../../src/forecasts { Forecast }
 import ../../src/sites { ListedSite }
 import ./layout { Shell }
-import ./parts { PriorityBadge, WorkProgress }
+import ./parts { PriorityBadge, WorkProgress, when_it_ends }
 
 data SiteRow {
   id: Text,
@@ -16,12 +17,13 @@ data SiteRow {
   crew: Text,
   accepted: Int,
   crew_days: Int,
+  forecast: Text,
   status: Text,
 }
 
 SiteRow is fields.Fields
 
-fn SiteRow.new(listed: ListedSite) -> SiteRow {
+fn SiteRow.new(listed: ListedSite, forecast: read Forecast?) -> SiteRow {
   details = listed.site.details
   SiteRow {
     id: listed.site.id,
@@ -31,6 +33,7 @@ fn SiteRow.new(listed: ListedSite) -> SiteRow {
     crew: kinds.describe(details.needs),
     accepted: listed.crew_days_accepted,
     crew_days: details.crew_days,
+    forecast: if forecast is some(it) { when_it_ends(it) } else { "" },
     status: if listed.site.is_open { "Open" } else { "Closed" },
   }
 }
@@ -38,15 +41,18 @@ fn SiteRow.new(listed: ListedSite) -> SiteRow {
 view SitesScreen() at "/sites" in Shell {
   live me = await Server.account.me()
   live listed = await Server.sites.list()
+  live ends = await Server.forecasts.all()
   live columns = [
     data_table.column("name", "Site", cell_class: "wrap"),
     data_table.column("town", "Town", filter: true),
     data_table.column("priority", "Priority", filter: true),
     data_table.column("crew", "One crew", sortable: false, cell_class: "wrap"),
     data_table.column("accepted", "Crew-days accepted"),
+    data_table.column("forecast", "Forecast", sortable: false, cell_class: "wrap"),
     data_table.column("status", "Status", filter: true),
   ]
-  live table = data_table.table(@listed.map(it => SiteRow(it)), row => row.id, @columns)
+  live rows = @listed.map(it => SiteRow(it, @ends.get(it.site.id)))
+  live table = data_table.table(@rows, row => row.id, @columns)
 
   <title>"Repair sites"</title>
   <header>
@@ -63,6 +69,7 @@ view SitesScreen() at "/sites" in Shell {
         "name" => <a class="row-link" href="/sites/{row.id}">{row.name}</a>
         "priority" => <PriorityBadge priority={row.priority}/>
         "accepted" => <WorkProgress accepted={row.accepted} total={row.crew_days}/>
+        "forecast" if not row.forecast.is_empty() => <span class="forecast">{row.forecast}</span>
         else => "{@table.cell_text(row, field)}"
       }
     }
