@@ -13,6 +13,9 @@ pub type Line = Text where not it.is_blank() and it.char_count() <= 80, "Enter 1
 pub type Note = Text where it.char_count() <= 500, "Keep this to 500 characters."
 pub type CrewsADay = Int where 1 <= it <= 20, "Enter a number from 1 to 20."
 
+// How many of a site's crews can be accepted at once.
+pub const max_together = 30
+
 pub data SiteDetails {
   name: Line,
   town_id: Text,

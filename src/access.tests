@@ -5,7 +5,7 @@ import server/scenarios { TestClient, anonymous }
 import server/two_worlds
 import ../share/days { march }
 import ./account { joined, signed_in }
-import ./crews { Request }
+import ./crews { Pick, Request }
 import ./main { play }
 import ./offers
 import ./people { Post, invited }
@@ -105,5 +105,7 @@ fn do_some_work(engineer: TestClient, hall: Hall) {
   hall.client.send(Server.offers.withdraw(hall.lot(2, :laborer), Seen.of(13), 1))
   request = Request { site_id, date: march(2), needs: details.needs, number: 1 }
   parts = hall.parts([(1, :excavator), (1, :operator), (4, :laborer)])
-  _ = engineer.send(Server.crews.accept(Seen.of(request), parts))
+  first = engineer.send(Server.crews.accept(Seen.of(request), parts))
+  second = Pick { date: march(2), beside: [first], parts }
+  _ = engineer.send(Server.crews.accept_together(site_id, details.needs, [second]))
 }

@@ -6,6 +6,7 @@ import server/backend { Tx, User }
 import ../share/days
 import ../share/kinds { Count, Kind, Need, Recipe }
 import ../share/roles
+import ../share/site_details { max_together }
 import ./access
 import ./offers { check_not_past }
 import ./state { Commitment, Crew, Lot, LotKey, Offer, PartKey, Site, State }
@@ -77,6 +78,42 @@ export mutation accept(
 
   commit_all(edit db, id, date, parts)
   id
+}
+
+// One of several crews that are accepted together. `beside` has the ids of the crews that its site
+// had on that date when it was proposed.
+pub data Pick { date: Date, beside: List<Text>, parts: List<Part> }
+
+pub type Picks = List<Pick>
+  where 1 <= it.size <= max_together and it.is_sorted_by(pick => pick.date),
+    "Choose 1 to 30 crews, earliest first."
+
+// Accepts several crews for one site, whose needs the engineer saw as `needs`.
+export mutation accept_together(
+  user: User,
+  edit db: State,
+  edit tx: Tx,
+  site_id: Text,
+  needs: Recipe,
+  picks: Picks,
+) -> List<Text> {
+  site = access.site_to_manage(db, user, site_id)
+  if needs != site.details.needs { fail changed("needs", site, picks[0].date) }
+  stale = picks.first_where(pick => pick.beside != db.crew_ids_at(site_id, pick.date))?.date
+  var ids = List<Text>()
+  for Pick { date, parts, .. } in picks {
+    ids.push(accept(user, edit db, edit tx, Seen.of(Request(db, site_id, site, date)), parts))
+  }
+
+  // This comes last, so that a refusal names the first date that can't be accepted, if there is one.
+  if stale is some(date) { fail changed("crews", site, date) }
+  ids
+}
+
+fn changed(what: Str, site: Site, date: Date) -> calls.CallError {
+  calls.invalid(
+    "{site.details.name}'s {what} for {days.name(date)} have changed since this list was made. Nothing was committed."
+  )
 }
 
 fn commit_all(edit db: State, id: Text, date: Date, parts: [Part]) {

@@ -194,8 +194,16 @@ pub fn Repairs.ready(self, site_id: Str) -> List<Int> {
   week.flat_map(it => List.filled(it.crews.ready, Int(it.date.day)))
 }
 
+pub fn Repairs.usual_parts(self) -> List<Part> {
+  @province.bato.parts([(1, :excavator), (1, :laborer)]) + @province.viga.parts([(1, :laborer)])
+}
+
 pub fn Repairs.accept(self, site_id: Str, day: Int) -> Text {
-  Province { bato, viga, .. } = @province
-  parts = bato.parts([(1, :excavator), (1, :laborer)]) + viga.parts([(1, :laborer)])
-  @province.accept(site_id, day, parts)
+  @province.accept(site_id, day, @usual_parts())
+}
+
+// The days of a site's crews that aren't called off.
+pub fn Repairs.accepted(self, site_id: Str) -> List<Int> {
+  rosters = @province.eva.send(Server.rosters.at_site(site_id))
+  rosters.filter(it => not it.is_called_off).map(it => Int(it.date.day)).sorted()
 }

@@ -200,6 +200,10 @@ pub fn State.crews_at(self, site_id: Str, date: Date) -> Int {
   @crews.count_by(it => it.standing_on, (site_id, date))
 }
 
+pub fn State.crew_ids_at(self, site_id: Str, date: Date) -> List<Text> {
+  @crews.all_with_key(it => it.standing_on, (site_id, date)).keys()
+}
+
 pub fn State.crew_days_accepted(self, site_id: Str) -> Int {
   spec counted = @crews.rows_with(it => it.standing, site_id)
   claim result == min(counted.size(), 1 << 50)
