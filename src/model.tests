@@ -8,7 +8,7 @@ import ../share/days { march }
 import ../share/kinds { Kind, Need }
 import ../share/site_details { Priority, SiteDetails }
 import ./board { Crews, Supply }
-import ./crews { Part }
+import ./crews { Part, Pick }
 import ./forecasts { Forecast }
 import ./main { play }
 import ./offers
@@ -270,6 +270,45 @@ fn Trial.accept(edit self, site: Int) {
   }
 }
 
+// The list has the site's ready crews, and any of them can be accepted together, unless a town has
+// withdrawn one's part since.
+fn Trial.accept_together(edit self, site: Int) {
+  saved = copy @model.sites[site]
+  listed = @province.eva.send(Server.proposals.ready_at(saved.id))
+  expect listed.crews.map(it => Int(it.date.day)) == @model.ready_in_time(@halls(), site)
+  var picks = List<Pick>()
+  for crew in listed.crews {
+    if @rng.below(4) == 0 { continue }
+    parts = crew.shares.flat_map(share => share.parts.map(it => Part {
+      town_id: share.town_id,
+      kind: it.kind,
+      count: it.count,
+    }))
+
+    picks.push(Pick { date: crew.date, beside: crew.beside, parts })
+  }
+
+  if picks.is_empty() { return }
+  is_stale = @rng.below(3) == 0
+  if is_stale { @withdraw_onward() }
+  are_free = picks.all(pick => pick.parts.all(part => {
+    that_day = picks.filter(it => it.date == pick.date).flat_map(it => it.parts)
+    given(that_day, part.town_id, part.kind) <= @model.free(pick.date.day, part.town_id, part.kind)
+  }))
+
+  expect are_free or is_stale
+  call = Server.crews.accept_together(saved.id, listed.needs, picks)
+  if not are_free {
+    _ = attempt(@province.eva, call, false)
+    return
+  }
+
+  for i, id in @province.eva.send(call) {
+    Pick { date, parts, .. } = picks[i]
+    @model.crews.push(ModelCrew { id, site, day: date.day, parts, order: order_for(saved.details) })
+  }
+}
+
 fn Trial.call_off(edit self) {
   if @model.crews.is_empty() { return }
   position = @rng.below(@model.crews.size)
@@ -308,13 +347,14 @@ fn Trial.edit_site(edit self, site: Int) {
 
 fn Trial.step(edit self) {
   site = @rng.below(@model.sites.size)
-  match @rng.below(16) {
+  match @rng.below(19) {
     0..=3 => @offer()
     4..=5 => @withdraw()
     6 => @withdraw_onward()
     7 => @call_off()
     8..=9 => @set_open(site)
     10 => @edit_site(site)
+    11..=13 => @accept_together(site)
     else => @accept(site)
   }
 }

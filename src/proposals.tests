@@ -6,7 +6,7 @@ import ../share/site_details { SiteDetails }
 import ./board { busy_province }
 import ./main { play }
 import ./offers
-import ./province { Province }
+import ./province { Province, Repairs, at, wait_until }
 import ./sites
 
 fn source(town: Str, free: Int, kind: Kind) -> Source { Source { town_id: town, town, kind, free } }
@@ -23,6 +23,40 @@ test "a crew draws on its own town, then one that's already coming, then the lar
       .filter(it => it.suggested > 0)
       .map(it => "{it.town} {it.kind.counted(it.suggested)}")
     == ["home 1 laborer", "coming 1 laborer", "coming 1 loader", "large 2 laborers"]
+}
+
+fn ready_in_words(repairs: Repairs, site_id: Str) -> List<Text> {
+  repairs.province.eva.send(Server.proposals.ready_at(site_id)).crews.map(crew => {
+    shares = crew.shares.map(share => "{share.town} {kinds.describe(share.parts)}")
+    "{days.name(crew.date)}: {shares.join(", ")}"
+  })
+}
+
+const usual = "Bato 1 excavator and 1 laborer, Viga 1 laborer"
+
+test "each ready crew is proposed from what those above it leave" with scenarios {
+  play(() => {
+    repairs = Repairs()
+    repairs.province.viga.offer_through(7, [(1, :excavator)])
+    repairs.province.edit_site(repairs.bridge, site => {
+      site.crew_days = 3
+      site.crews_a_day = 2
+    })
+
+    expect ready_in_words(repairs, repairs.bridge) == [
+      "Mon, Mar 1: {usual}",
+      "Mon, Mar 1: Viga 1 excavator and 2 laborers",
+      "Tue, Mar 2: {usual}",
+    ]
+  })
+}
+
+test "a late crew isn't among those proposed together" with scenarios {
+  play(() => {
+    repairs = Repairs()
+    wait_until(1, at(7))
+    expect ready_in_words(repairs, repairs.bridge) == ["Tue, Mar 2: {usual}", "Wed, Mar 3: {usual}"]
+  })
 }
 
 // ## Through the page

@@ -156,7 +156,7 @@ fn shown(db: State, viewer: Viewer, meeting: state.Meeting) -> Meeting {
   Meeting { place: "{meeting.place}, {town.name}", time: meeting.time }
 }
 
-fn shares_in(db: State, viewer: Viewer, parts: [Commitment]) -> List<Share> {
+pub fn shares_in(db: State, viewer: Viewer, parts: [Commitment]) -> List<Share> {
   claim if succeeds { are_shares_of(result, parts) }
 
   var shares = Map<Text, Share>()

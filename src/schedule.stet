@@ -86,21 +86,27 @@ fn Schedule.numbers_on(self, db: State, date: Date) -> Map<Text, Wanted> {
   numbers
 }
 
-// The date of each of a site's ready crews that isn't late, earliest first.
-pub fn Schedule.ready_in_time(self, site_id: Str, site: Site) -> List<Date> {
+// The date of each of a site's ready crews, earliest first.
+pub fn Schedule.ready_at(self, site_id: Str) -> List<Date> {
   var dates = List<Date>()
-  for ahead in @late_days(site)..@ready.size {
-    date = Date.from_day_number(@today().day_number() + ahead)
-    dates.grow_by(@ready[ahead].get(site_id) else 0, date)
-  }
-
+  for ahead, ready in @ready { dates.grow_by(ready.get(site_id) else 0, @date(ahead)) }
   dates
 }
 
-// Only today's crews can be late.
+// The same, without the late ones.
+pub fn Schedule.ready_in_time(self, site_id: Str, site: Site) -> List<Date> {
+  first = @first_in_time(site)
+  @ready_at(site_id).filter(date => date >= first)
+}
+
+// The first date on which a crew at this site wouldn't be late.
+pub fn Schedule.first_in_time(self, site: Site) -> Date { @date(@late_days(site)) }
+
 fn Schedule.late_days(self, site: Site) -> Int {
   if days.is_reached(@today(), site.details.meeting_time, @now) { 1 } else { 0 }
 }
+
+fn Schedule.date(self, ahead: Int) -> Date { Date.from_day_number(@today().day_number() + ahead) }
 
 // A site's ready crews before `date`, leaving out late ones.
 fn Schedule.work_used(self, site_id: Str, site: Site, date: Date) -> Int {
