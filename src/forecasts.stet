@@ -20,12 +20,20 @@ export query all(user: User, now: Now, db: State) -> Map<Text, Forecast> {
   forecasts
 }
 
-// A closed site has none.
-export query at_site(user: User, now: Now, db: State, site_id: Text) -> Forecast? {
+pub data Prospects {
+  forecast: Forecast?,  // A closed site has none.
+  ready: List<Date>,    // The date of each ready crew.
+  first_in_time: Date,  // A crew before this date is late.
+}
+
+export query at_site(user: User, now: Now, db: State, site_id: Text) -> Prospects {
   viewer = access.viewer(user)
-  site = access.site(db, viewer, site_id)
-  if not site.is_open { return none }
-  forecast(db, viewer, Schedule(db, viewer, now), site_id, site)
+  (site, counted) = (access.site(db, viewer, site_id), Schedule(db, viewer, now))
+  Prospects {
+    forecast: if site.is_open { forecast(db, viewer, counted, site_id, site) } else { none },
+    ready: counted.ready_at(site_id),
+    first_in_time: counted.first_in_time(site),
+  }
 }
 
 fn forecast(db: State, viewer: Viewer, counted: Schedule, site_id: Str, site: Site) -> Forecast {

@@ -10,6 +10,7 @@ import ../../src/forecasts
 import ../../src/rosters
 import ../../src/sites { Site }
 import ./accepting { AcceptButton, AcceptDialog }
+import ./accepting_together { AcceptTogether }
 import ./crew_list { CrewList }
 import ./layout { Shell }
 import ./parts { NeedList, PriorityBadge, WorkProgress, when_it_ends }
@@ -19,7 +20,7 @@ view SiteScreen(id: Text, saved: Bool = false) at "/sites/{id}" in Shell {
   live me = await Server.account.me()
   live listed = await Server.sites.one(id)
   live week = await Server.board.site_week(id)
-  live forecast = await Server.forecasts.at_site(id)
+  live prospects = await Server.forecasts.at_site(id)
   live accepted = await Server.rosters.at_site(id)
   live details = @listed.site.details
 
@@ -36,7 +37,12 @@ view SiteScreen(id: Text, saved: Bool = false) at "/sites/{id}" in Shell {
         " {@listed.town} · posted by {@listed.posted_by}"
       </p>
     </hgroup>
-    if @me.is_engineer { <SiteButtons site={@listed.site}/> }
+    if @me.is_engineer {
+      <div class="row">
+        <AcceptTogether site_id={id} name={@details.name} prospects={@prospects}/>
+        <SiteButtons site={@listed.site}/>
+      </div>
+    }
   </header>
   if saved { <TownsToTell site_id={id}/> }
   <div class="card stack">
@@ -54,7 +60,7 @@ view SiteScreen(id: Text, saved: Bool = false) at "/sites/{id}" in Shell {
         <dt>"Crew-days accepted"</dt>
         <dd><WorkProgress accepted={@listed.crew_days_accepted} total={@details.crew_days}/></dd>
       </div>
-      if @forecast is some(forecast) {
+      if @prospects.forecast is some(forecast) {
         <div><dt>"Forecast"</dt><dd class="forecast">{when_it_ends(forecast)}</dd></div>
       }
     </dl>
