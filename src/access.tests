@@ -106,6 +106,7 @@ fn do_some_work(engineer: TestClient, hall: Hall) {
   request = Request { site_id, date: march(2), needs: details.needs, number: 1 }
   parts = hall.parts([(1, :excavator), (1, :operator), (4, :laborer)])
   first = engineer.send(Server.crews.accept(Seen.of(request), parts))
-  second = Pick { date: march(2), beside: [first], parts }
+  share = hall.share([(1, :excavator), (1, :operator), (4, :laborer)])
+  second = Pick { date: march(2), beside: [first], shares: [share] }
   _ = engineer.send(Server.crews.accept_together(site_id, details.needs, [second]))
 }

@@ -9,6 +9,7 @@ import ../share/roles
 import ../share/site_details { max_together }
 import ./access
 import ./offers { check_not_past }
+import ./rosters { Share }
 import ./state { Commitment, Crew, Lot, LotKey, Offer, PartKey, Site, State }
 import ./tally { needed }
 
@@ -82,7 +83,13 @@ export mutation accept(
 
 // One of several crews that are accepted together. `beside` has the ids of the crews that its site
 // had on that date when it was proposed.
-pub data Pick { date: Date, beside: List<Text>, parts: List<Part> }
+pub data Pick { date: Date, beside: List<Text>, shares: List<Share> }
+
+pub fn Pick.parts(self) -> List<Part> {
+  @shares.flat_map(
+    share => share.parts.map(it => Part { town_id: share.town_id, kind: it.kind, count: it.count })
+  )
+}
 
 pub type Picks = List<Pick>
   where 1 <= it.size <= max_together and it.is_sorted_by(pick => pick.date),
@@ -101,8 +108,9 @@ export mutation accept_together(
   if needs != site.details.needs { fail changed("needs", site, picks[0].date) }
   stale = picks.first_where(pick => pick.beside != db.crew_ids_at(site_id, pick.date))?.date
   var ids = List<Text>()
-  for Pick { date, parts, .. } in picks {
-    ids.push(accept(user, edit db, edit tx, Seen.of(Request(db, site_id, site, date)), parts))
+  for pick in picks {
+    request = Request(db, site_id, site, pick.date)
+    ids.push(accept(user, edit db, edit tx, Seen.of(request), pick.parts()))
   }
 
   // This comes last, so that a refusal names the first date that can't be accepted, if there is one.

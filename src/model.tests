@@ -278,21 +278,14 @@ fn Trial.accept_together(edit self, site: Int) {
   expect listed.crews.map(it => Int(it.date.day)) == @model.ready_in_time(@halls(), site)
   var picks = List<Pick>()
   for crew in listed.crews {
-    if @rng.below(4) == 0 { continue }
-    parts = crew.shares.flat_map(share => share.parts.map(it => Part {
-      town_id: share.town_id,
-      kind: it.kind,
-      count: it.count,
-    }))
-
-    picks.push(Pick { date: crew.date, beside: crew.beside, parts })
+    if @rng.below(4) > 0 { picks.push(crew) }
   }
 
   if picks.is_empty() { return }
   is_stale = @rng.below(3) == 0
   if is_stale { @withdraw_onward() }
-  are_free = picks.all(pick => pick.parts.all(part => {
-    that_day = picks.filter(it => it.date == pick.date).flat_map(it => it.parts)
+  are_free = picks.all(pick => pick.parts().all(part => {
+    that_day = picks.filter(it => it.date == pick.date).flat_map(it => it.parts())
     given(that_day, part.town_id, part.kind) <= @model.free(pick.date.day, part.town_id, part.kind)
   }))
 
@@ -304,8 +297,8 @@ fn Trial.accept_together(edit self, site: Int) {
   }
 
   for i, id in @province.eva.send(call) {
-    Pick { date, parts, .. } = picks[i]
-    @model.crews.push(ModelCrew { id, site, day: date.day, parts, order: order_for(saved.details) })
+    (day, parts) = (Int(picks[i].date.day), picks[i].parts())
+    @model.crews.push(ModelCrew { id, site, day, parts, order: order_for(saved.details) })
   }
 }
 

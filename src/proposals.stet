@@ -7,8 +7,8 @@ import ../share/kinds { Count, Kind, Need, Recipe }
 import ../share/site_details { max_together }
 import ./access { Viewer }
 import ./board { Standing }
-import ./crews { Request }
-import ./rosters { Share }
+import ./crews { Pick, Request }
+import ./rosters
 import ./schedule { Schedule }
 import ./state { Commitment, Lot, Site, State }
 
@@ -36,17 +36,14 @@ export query for_site(user: User, now: Now, db: State, site_id: Text, date: Date
   }
 }
 
-// `beside` has the ids of the crews that its site already has on that date.
-pub data ReadyCrew { date: Date, beside: List<Text>, shares: List<Share> }
-
-pub data ReadyCrews { needs: Recipe, crews: List<ReadyCrew> }
+pub data ReadyCrews { needs: Recipe, crews: List<Pick> }
 
 // A site's earliest ready crews that aren't late. Each is proposed from what those above it leave.
 export query ready_at(user: User, now: Now, db: State, site_id: Text) -> ReadyCrews {
   (site, viewer) = (access.site_to_manage(db, user, site_id), access.viewer(user))
   var dates = Schedule(db, viewer, now).ready_in_time(site_id, site)
   dates.truncate(max_together)
-  var listed = List<ReadyCrew>(), taken = Map<Lot, Int>()
+  var listed = List<Pick>(), taken = Map<Lot, Int>()
   for date in dates {
     var sources = sources_for(db, viewer, site, date), parts = List<Commitment>()
     for edit source in sources { source.free -= taken.get(source.lot(date)) else 0 }
@@ -57,7 +54,7 @@ export query ready_at(user: User, now: Now, db: State, site_id: Text) -> ReadyCr
     }
 
     shares = rosters.shares_in(db, viewer, parts)
-    listed.push(ReadyCrew { date, beside: db.crew_ids_at(site_id, date), shares })
+    listed.push(Pick { date, beside: db.crew_ids_at(site_id, date), shares })
   }
 
   ReadyCrews { needs: site.details.needs, crews: listed }

@@ -7,11 +7,11 @@ import ../share/kinds { Count, Kind, Need, Recipe }
 import ../share/site_details { Line, SiteDetails }
 import ./account { signed_in }
 import ./board
-import ./crews { Part, Request }
+import ./crews { Part, Pick, Request }
 import ./offers
 import ./people { invited }
 import ./proposals
-import ./rosters
+import ./rosters { Share }
 import ./sites
 import ./state { Lot }
 import ./towns
@@ -98,6 +98,10 @@ pub fn Hall.offers(self) -> List<offers.Offer> {
 
 pub fn Hall.parts(self, given: [(Count, Kind)]) -> List<Part> {
   given.map(((count, kind)) => Part { town_id: @id, kind, count })
+}
+
+pub fn Hall.share(self, given: [(Count, Kind)]) -> Share {
+  Share { town_id: @id, town: "", parts: recipe(given) }
 }
 
 // The call that an engineer's screen would send for the site as it is now.
@@ -194,12 +198,15 @@ pub fn Repairs.ready(self, site_id: Str) -> List<Int> {
   week.flat_map(it => List.filled(it.crews.ready, Int(it.date.day)))
 }
 
-pub fn Repairs.usual_parts(self) -> List<Part> {
-  @province.bato.parts([(1, :excavator), (1, :laborer)]) + @province.viga.parts([(1, :laborer)])
+// A crew with Bato's excavator, and a laborer from each town.
+pub fn Repairs.pick(self, day: Int, beside: List<Text> = []) -> Pick {
+  Province { bato, viga, .. } = @province
+  shares: List<Share> = [bato.share([(1, :excavator), (1, :laborer)]), viga.share([(1, :laborer)])]
+  Pick { date: march(day), beside, shares }
 }
 
 pub fn Repairs.accept(self, site_id: Str, day: Int) -> Text {
-  @province.accept(site_id, day, @usual_parts())
+  @province.accept(site_id, day, @pick(day).parts())
 }
 
 // The days of a site's crews that aren't called off.

@@ -15,7 +15,7 @@ import ./proposals
 
 // The call for Canal's crews on these days, from a list that was made when it had none.
 fn accepting(repairs: Repairs, on_days: [Int]) -> ExportCall<List<Text>> {
-  picks = on_days.map(day => Pick { date: march(day), beside: [], parts: repairs.usual_parts() })
+  picks = on_days.map(day => repairs.pick(day))
   Server.crews.accept_together(repairs.canal, recipe([(1, :excavator), (2, :laborer)]), picks)
 }
 
@@ -96,7 +96,7 @@ test "they're refused if a ticked date's crews have changed, even to as many oth
     repairs = roomy_repairs()
     eva = repairs.province.eva
     seen = repairs.accept(repairs.canal, 4)
-    pick = Pick { date: march(4), beside: [seen], parts: repairs.usual_parts() }
+    pick = repairs.pick(4, beside: [seen])
     needs = repairs.province.site(repairs.canal).details.needs
     expect eva.send(accepting(repairs, [3, 4])) fails e and e.message == other_crews
     eva.send(Server.crews.call_off(seen))
@@ -160,7 +160,7 @@ test "a coordinator can't accept crews together" with scenarios {
 }
 
 fn are_taken(on_days: [Int]) -> Bool {
-  crews.Picks.of(on_days.map(day => Pick { date: march(day), beside: [], parts: [] })) is not none
+  crews.Picks.of(on_days.map(day => Pick { date: march(day), beside: [], shares: [] })) is not none
 }
 
 expect are_taken([3]) and are_taken(List.filled(30, 3))

@@ -4,9 +4,9 @@ import widgets/dialog { Dialog }
 import widgets/toasts
 import ../../share/days
 import ../../share/kinds
-import ../../src/crews { Part, Pick }
+import ../../src/crews { Pick }
 import ../../src/forecasts { Prospects }
-import ../../src/proposals { ReadyCrew, ReadyCrews }
+import ../../src/proposals { ReadyCrews }
 
 pub view AcceptTogether(site_id: Text, name: Str, prospects: Prospects) {
   // This doesn't follow later changes, so the engineer commits just the crews that they saw.
@@ -71,14 +71,10 @@ view CrewsForm(site_id: Text, listed: ReadyCrews, prospects: Prospects, on.close
   </form>
 }
 
-fn ticked(listed: [ReadyCrew], ticks: [Bool]) -> List<Pick> {
+fn ticked(listed: [Pick], ticks: [Bool]) -> List<Pick> {
   var picks = List<Pick>()
-  for i, ReadyCrew { date, beside, shares } in listed {
-    if not ticks[i] { continue }
-    parts = shares.flat_map(
-      share => share.parts.map(it => Part { town_id: share.town_id, kind: it.kind, count: it.count })
-    )
-    picks.push(Pick { date, beside, parts })
+  for i, crew in listed {
+    if ticks[i] { picks.push(crew) }
   }
 
   picks
