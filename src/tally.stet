@@ -20,15 +20,21 @@ pub fn needed(needs: [Need], kind: Kind) -> Int {
 pub fn Tally.covers(self, needs: [Need]) -> Bool {
   claim result == (every kind: Kind { needed(needs, kind) <= @count(kind) })
 
-  needs.all(need => needed(needs, need.kind) <= @count(need.kind))
+  var rest = copy self
+  for need in needs {
+    if need.count > rest.count(need.kind) { return false }
+    rest.counts[Int(need.kind)] -= need.count
+  }
+
+  true
 }
 
 pub fn Tally.without(self, needs: [Need]) -> Tally {
   require @covers(needs)
   claim every kind: Kind { result.count(kind) == @count(kind) - needed(needs, kind) }
 
-  var rest = Tally()
-  for kind in Kind.all { rest.counts[Int(kind)] = @count(kind) - needed(needs, kind) }
+  var rest = copy self
+  for need in needs { rest.counts[Int(need.kind)] -= need.count }
   rest
 }
 
