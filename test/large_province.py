@@ -19,7 +19,8 @@ headers = {"content-type": "application/json", "origin": URL}
 
 
 def call(path, **arguments):
-    request = urllib.request.Request(f"{URL}/_calls/{path}", json.dumps(arguments).encode(), headers)
+    body = json.dumps(arguments, separators=(",", ":")).encode()
+    request = urllib.request.Request(f"{URL}/_calls/{path}", body, headers)
     with browser.open(request, timeout=30) as reply:
         if cookies := reply.headers.get_all("set-cookie"):
             headers["cookie"] = "; ".join(cookie.split(";")[0] for cookie in cookies)
@@ -35,10 +36,10 @@ def wait_for_server():
     raise TimeoutError("the server didn't start")
 
 
-def add_town(number, first, last):
+def add_town(number, first, last, count=999):
     town_id = call("towns/add", name=f"Town {number}")
     for kind in PLENTIFUL:
-        call("offers/add", town_id=town_id, kind=kind, count=999, first=first, last=last)
+        call("offers/add", town_id=town_id, kind=kind, count=count, first=first, last=last)
     return town_id
 
 
@@ -64,6 +65,16 @@ def timed_call(path, **arguments):
     reply = call(path, **arguments)
     print(f"{path} took {time.monotonic() - started:.2f} s")
     return reply
+
+
+def quick_call(path, **arguments):
+    """The best of a few tries has to come within a second, since other tests share the machine."""
+    for _ in range(5):
+        started = time.monotonic()
+        reply = timed_call(path, **arguments)
+        if time.monotonic() - started < 1:
+            return reply
+    raise TimeoutError(f"{path} took over a second")
 
 
 def check_race(pool, today):
@@ -101,6 +112,39 @@ def check_different_gaps(pool, today):
     ready = {site["site_id"]: site["crews"]["ready"]
              for site in call("board/day")["sites"] if site["crews"]["ready"]}
     assert ready == {pieces[-1]["helps"][0]["site_id"]: 1}, ready
+
+
+def check_every_date(pool, today):
+    """Every site has 20 ready crews a day, of 19 kinds, until its work ends on the last date."""
+    first, last = today + timedelta(11), today + timedelta(60)
+    towns = list(pool.map(lambda number: add_town(number, str(first), str(last)), range(TOWNS)))
+    for town_id in towns:
+        call("offers/add", town_id=town_id, kind="operator", count=999, first=str(first), last=str(last))
+    needs = [dict(kind=kind, count=1) for kind in PLENTIFUL + ["operator"]]
+    sites = list(pool.map(lambda number: post_site(number, towns[0], needs), range(SITES)))
+
+    for day, ready in [(today, 0), (first, 20), (last, 19), (today + timedelta(365), 0), (date.max, 0)]:
+        board = quick_call("board/day", date=str(day))
+        assert [site["crews"]["ready"] for site in board["sites"]] == [ready] * SITES
+        assert {site["is_finished_earlier"] for site in board["sites"]} == {day > last}
+
+    forecasts = timed_call("forecasts/all")
+    assert list(forecasts.values()) == [dict(last_crew=str(last))] * SITES, forecasts
+    assert len(timed_call("forecasts/at_site", site_id=sites[-1])["ready"]) == 999
+    assert len(timed_call("proposals/ready_at", site_id=sites[-1])["crews"]) == 30
+    assert timed_call("proposals/for_site", site_id=sites[-1], date=str(last))["standing"]["crews"]["ready"] == 19
+
+
+def check_thirty_crews_together(pool, today):
+    """Each takes all that every town has of 18 kinds."""
+    first, last = str(today + timedelta(1)), str(today + timedelta(40))
+    towns = list(pool.map(lambda number: add_town(number, first, last, count=1), range(TOWNS)))
+    site_id = post_site(0, towns[0], [dict(kind=kind, count=TOWNS) for kind in PLENTIFUL])
+    listed = timed_call("proposals/ready_at", site_id=site_id)
+    ids = timed_call("crews/accept_together", site_id=site_id, needs=listed["needs"], picks=listed["crews"])
+    assert len(ids) == 30
+    supply = call("board/day", date=listed["crews"][-1]["date"])["supply"]
+    assert [kind["committed"] for kind in supply] == [TOWNS] * len(PLENTIFUL)
 
 
 def check_crew_of_many_parts(_pool, today):
@@ -158,6 +202,8 @@ def run_on_new_server(check, log):
 with open("server.log", "w") as server_log:
     run_on_new_server(check_race, server_log)
     run_on_new_server(check_different_gaps, server_log)
+    run_on_new_server(check_every_date, server_log)
+    run_on_new_server(check_thirty_crews_together, server_log)
     run_on_new_server(check_crew_of_many_parts, server_log)
     run_on_new_server(check_moving_every_crew, server_log)
 
