@@ -16,8 +16,12 @@ pub fn is_reached(date: Date, clock: TimeOfDay, now: Moment) -> Bool {
 
 // Weeks are counted from today, and not from a Monday, so that the first is all still to come.
 pub fn week_of(date: Date, today_is: Date) -> List<Date> {
+  claim result.has(date)
+
   place = (date.day_number() - today_is.day_number()).floor_mod(7)
-  List.filled_by(7, i => i - place).filter_map(offset => date.plus_days(offset))
+  offsets = List.filled_by(7, i => i - place)
+  prove offsets[place] == 0 and date.plus_days(0) == date
+  offsets.filter_map(offset => date.plus_days(offset))
 }
 
 // As in "Mon, Mar 1".

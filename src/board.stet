@@ -99,6 +99,8 @@ pub fn standing_on(
   site: Site,
   date: Date,
 ) -> Standing {
+  proved require counted.is_true_of(db) and counted.reaches(db, date)
+
   outlook = Outlook(db, viewer, counted, date)
   outlook.standing(db, viewer, site_id, site, outlook.plan.shortfalls().get(site_id))
 }
@@ -163,10 +165,9 @@ type Outlook {
 }
 
 fn Outlook.new(db: State, viewer: Viewer, counted: Schedule, date: Date) -> Outlook {
-  claim result.date == date
-  claim if counted.is_true_of(db) and counted.reaches(db, date) {
-    is_plan_for(result.plan, db, date, counted.now)
-  }
+  proved require counted.is_true_of(db) and counted.reaches(db, date)
+  claim result.date == date and is_plan_for(result.plan, db, date, counted.now)
+  claim every slot in result.plan.queue() { db.sites.row(slot.site_id) is not none }
 
   free = schedule.free_on(db, viewer, date)
   var committed = Tally()
@@ -201,7 +202,7 @@ fn Outlook.totals(self) -> Day {
 // ready crews would finish.
 fn Outlook.standings(self, db: State, viewer: Viewer) -> List<Standing> {
   claim if succeeds {
-    every standing in result { standing.counts(@plan) }
+    every standing in result { standing.date == @date and standing.counts(@plan) }
   }
 
   claim if succeeds {

@@ -1,5 +1,7 @@
 // Accepting a crew, which commits all of its parts, and calling one off, which frees them. Each
 // mutation is one transaction, so a refusal partway through saves nothing.
+part pick_claims
+
 import calls { Seen }
 import time { Date }
 import server/backend { Tx, User }
@@ -52,6 +54,12 @@ export mutation accept(
 
   claim if succeeds { has_saved(old db, db, result, seen.value.date, parts) }
   claim if succeeds { has_taken(old db, db, seen.value.date, parts) }
+  claim if succeeds {
+    has_one_more_at_most(old db, db, seen.value.site_id, seen.value.date)
+  }
+
+  claim if succeeds { changes_only_offers_from(days.today(old tx.now), old db, db) }
+  claim if succeeds { has_matching_totals(old db, db) }
   claim if succeeds and (old db).has_whole_crews() { db.has_whole_crews() } by {
     state.one_more_whole_crew(old db, db, result)
   }
@@ -86,9 +94,13 @@ export mutation accept(
 pub data Pick { date: Date, beside: List<Text>, shares: List<Share> }
 
 pub fn Pick.parts(self) -> List<Part> {
-  @shares.flat_map(
-    share => share.parts.map(it => Part { town_id: share.town_id, kind: it.kind, count: it.count })
-  )
+  claim result == parts_in(self)
+
+  @shares.flat_map(share => share.parts.map(it => Part {
+    town_id: share.town_id,
+    kind: it.kind,
+    count: it.count,
+  }))
 }
 
 pub type Picks = List<Pick>
@@ -104,17 +116,99 @@ export mutation accept_together(
   needs: Recipe,
   picks: Picks,
 ) -> List<Text> {
-  site = access.site_to_manage(db, user, site_id)
-  if needs != site.details.needs { fail changed("needs", site, picks[0].date) }
-  stale = picks.first_where(pick => pick.beside != db.crew_ids_at(site_id, pick.date))?.date
-  var ids = List<Text>()
-  for pick in picks {
-    request = Request(db, site_id, site, pick.date)
-    ids.push(accept(user, edit db, edit tx, Seen.of(request), pick.parts()))
+  // Each becomes a new crew with just its parts, and no other crew or part changes. If any is
+  // refused the call fails, and so nothing is saved.
+  claim if succeeds {
+    result.size == picks.size and has_accepted(old db, db, user.id, site_id, needs, result, picks)
   }
 
-  // This comes last, so that a refusal names the first date that can't be accepted, if there is one.
+  claim if succeeds { has_grown(old db, db, site_id, picks) }
+
+  // The site has the needs that were seen, and each date had just the crews that were seen.
+  claim if succeeds {
+    (old db).sites.row(site_id)?.details.needs == needs and every pick in picks {
+      every id: Text {
+        pick.beside.has(id) == (old db).stands_on(id, site_id, pick.date)
+      }
+    }
+  }
+
+  site = access.site_to_manage(db, user, site_id)
+  if needs != site.details.needs { fail changed("needs", site, picks[0].date) }
+  stale = first_stale_date(db, site_id, picks)
+  ids = accept_each(user, edit db, edit tx, site_id, site, picks)
+
+  // This comes last, so that a date which can't be accepted is the one that a refusal names.
   if stale is some(date) { fail changed("crews", site, date) }
+  ids
+}
+
+fn first_stale_date(db: State, site_id: Text, picks: [Pick]) -> Date? {
+  claim if result is none {
+    every pick in picks {
+      every id: Text { pick.beside.has(id) == db.stands_on(id, site_id, pick.date) }
+    }
+  }
+
+  for pick in picks {
+    if pick.beside != db.crew_ids_at(site_id, pick.date) { return pick.date }
+  }
+
+  none
+}
+
+fn accept_each(
+  user: User,
+  edit db: State,
+  edit tx: Tx,
+  site_id: Text,
+  site: Site,
+  picks: [Pick],
+) -> List<Text> {
+  proved require db.sites.row(site_id) == site and access.is_engineer(user)
+  claim if are_acceptable(old db, site_id, site, picks, days.today(old tx.now)) { succeeds }
+  claim identical(db, State {
+    ..old db,
+    offers: db.offers,
+    crews: db.crews,
+    commitments: db.commitments,
+  })
+
+  claim if succeeds {
+    result.size == picks.size
+      and has_accepted(old db, db, user.id, site_id, site.details.needs, result, picks)
+      and has_grown(old db, db, site_id, picks)
+      and have_fitted(db, site_id, site, picks, days.today(old tx.now))
+      and has_matching_totals(old db, db)
+      and changes_only_offers_from(days.today(old tx.now), old db, db)
+  }
+
+  claim if succeeds and (old db).has_whole_crews() { db.has_whole_crews() }
+
+  var ids = List<Text>()
+  for done, pick in picks {
+    invariant identical(db, State {
+      ..old db,
+      offers: db.offers,
+      crews: db.crews,
+      commitments: db.commitments,
+    })
+
+    invariant tx.now == old tx.now and ids.size == done
+    invariant has_accepted(old db, db, user.id, site_id, site.details.needs, ids, picks)
+    invariant has_grown(old db, db, site_id, picks[..done])
+    invariant have_fitted(db, site_id, site, picks[..done], days.today(old tx.now))
+    invariant has_matching_totals(old db, db)
+    invariant changes_only_offers_from(days.today(old tx.now), old db, db)
+    invariant if (old db).has_whole_crews() { db.has_whole_crews() }
+
+    proof next_pick(old db, db, site_id, site, picks, done, days.today(old tx.now))
+    spec earlier = db
+    request = Request(db, site_id, site, pick.date)
+    ids.push(accept(user, edit db, edit tx, Seen.of(request), pick.parts()))
+    proof grows_again(old db, earlier, db, site_id, picks, done)
+  }
+
   ids
 }
 
@@ -130,11 +224,15 @@ fn commit_all(edit db: State, id: Text, date: Date, parts: [Part]) {
   claim if succeeds { has_saved(old db, db, id, date, parts) }
   claim if succeeds { has_counted(old db, db, id, parts) }
   claim if succeeds { has_taken(old db, db, date, parts) }
+  claim if succeeds { changes_only_offers_from(date, old db, db) }
+  claim if succeeds { has_matching_totals(old db, db) }
 
   for position, part in parts {
     invariant has_saved(old db, db, id, date, parts[..position])
     invariant has_counted(old db, db, id, parts[..position])
     invariant has_taken(old db, db, date, parts[..position])
+    invariant changes_only_offers_from(date, old db, db)
+    invariant has_matching_totals(old db, db)
     invariant every key: LotKey {
       key.0 == date.day_number() or db.offers.row(key) == (old db).offers.row(key)
     }

@@ -1,6 +1,7 @@
 // How many whole crews one date's offers would make, and what's missing for more. Nothing here
 // reads the store or commits anything.
 part promises
+part serving
 
 import ../share/kinds { Kind, Need, Recipe, max_count }
 import ../share/site_details { Priority }
@@ -38,14 +39,33 @@ pub fn Slot.is_among(self, wanted: Map<Text, Wanted>) -> Bool {
 
 // Within a priority, each site gets its first crew before any gets a second. Ids sort by age.
 pub fn in_order(slots: [Slot]) -> List<Slot> {
+  claim is_permutation(result, slots)
+  claim if has_no_repeats(slots) { is_in_order(result) }
+  claim if is_in_order(slots) { result == slots }
+  claim every i in 1..result.size { not goes_before(result[i], result[i - 1]) }
+
   slots.sorted_by(slot => (Int(slot.priority), slot.number, slot.site_id[..]))
 }
 
 // How many crews `plan` would find ready at each site, by its id. This keeps no record of the
 // turns, so it's quick enough to run for every date.
 pub fn count_ready(free: Tally, queue: [Slot], wanted: Map<Text, Wanted>) -> Map<Text, Int> {
+  spec stock = Kind.all.map(kind => Int(free.count(kind)))
+  claim every site_id: Text {
+    (result.get(site_id) else 0) == crews_at(served(stock, among(queue, wanted)), site_id)
+  }
+
   var ready = Map<Text, Int>(), idle = copy free
-  for slot in queue {
+  for done, slot in queue {
+    invariant every site_id: Text {
+      (ready.get(site_id) else 0) == crews_at(served(stock, among(queue[..done], wanted)), site_id)
+    }
+
+    invariant every kind: Kind {
+      used(served(stock, among(queue[..done], wanted)), kind) + idle.count(kind) == free.count(kind)
+    }
+
+    proof next_wanted(free, idle, queue, wanted, done)
     if slot.is_among(wanted) and idle.covers(slot.needs) {
       idle = idle.without(slot.needs)
       ready.get_or_insert(slot.site_id, 0) += 1
@@ -65,6 +85,7 @@ pub fn plan(free: Tally, slots: [Slot]) -> Plan {
   claim every kind: Kind { result.free(kind) == free.count(kind) }
   claim is_permutation(result.queue(), slots)
   claim if has_no_repeats(slots) { result.is_in_order() }
+  claim if is_in_order(slots) { result.queue() == slots }
   claim every i in 1..result.turns.size {
     not goes_before(result.turns[i].slot, result.turns[i - 1].slot)
   }
@@ -126,18 +147,6 @@ fn fill(free: Tally, queue: [Slot]) -> Plan {
 pub spec fn Plan.queue(self) -> [Slot] { @turns.map(turn => turn.slot) }
 pub spec fn Plan.is_in_order(self) -> Bool { is_in_order(@queue()) }
 pub spec fn is_in_order(queue: [Slot]) -> Bool { queue.strictly_sorted(goes_before) }
-
-// The crews that are ready, if each in turn takes its parts when they're all left. `stock` has how
-// many are free of each kind.
-pub spec fn served(stock: [Int], queue: [Slot]) -> [Slot] {
-  last = queue.last() else return []
-  earlier = served(stock, queue[..queue.size - 1])
-  fits = every kind: Kind {
-    used(earlier, kind) + needed(last.needs, kind) <= stock[Int(kind)]
-  }
-
-  if fits { earlier + [last] } else { earlier }
-}
 
 pub spec fn has_no_repeats(slots: [Slot]) -> Bool {
   slots.all_distinct(slot => (slot.site_id, slot.number))

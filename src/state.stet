@@ -158,6 +158,8 @@ pub fn State.offers_on(self, date: Date) -> List<(Lot, Offer)> {
 
 // The day number from which nothing is offered.
 pub fn State.day_after_offers(self) -> Int {
+  claim every key: LotKey { key.0 < result or @offers.row(key) is none }
+
   last = @offers.all().reversed().limit(1).keys().first() else return 0
   last.0 + 1
 }
@@ -201,6 +203,8 @@ pub fn State.crews_at(self, site_id: Str, date: Date) -> Int {
 }
 
 pub fn State.crew_ids_at(self, site_id: Str, date: Date) -> List<Text> {
+  claim every id: Text { result.has(id) == @stands_on(id, site_id, date) }
+
   @crews.all_with_key(it => it.standing_on, (site_id, date)).keys()
 }
 
@@ -210,6 +214,19 @@ pub fn State.crew_days_accepted(self, site_id: Str) -> Int {
   claim every id: Text { counted.has(id) == @stands_at(id, site_id) }
 
   @crews.count_by(it => it.standing, site_id)
+}
+
+// What `crews_at` and `crew_days_accepted` give, for claims that can't call code.
+pub spec fn State.accepted_on(self, site_id: Str, date: Date) -> Int {
+  min(@crews.rows_with(it => it.standing_on, (site_id, date)).size(), 1 << 50)
+}
+
+pub spec fn State.accepted_in_all(self, site_id: Str) -> Int {
+  min(@crews.rows_with(it => it.standing, site_id).size(), 1 << 50)
+}
+
+pub spec fn State.stands_on(self, crew_id: Text, site_id: Str, date: Date) -> Bool {
+  @stands_at(crew_id, site_id) and @crews.row(crew_id)?.date == date
 }
 
 spec fn State.stands_at(self, crew_id: Text, site_id: Str) -> Bool {

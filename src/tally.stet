@@ -21,7 +21,11 @@ pub fn Tally.covers(self, needs: [Need]) -> Bool {
   claim result == (every kind: Kind { needed(needs, kind) <= @count(kind) })
 
   var rest = copy self
-  for need in needs {
+  for done, need in needs {
+    invariant every kind: Kind {
+      rest.count(kind) == @count(kind) - needed(needs[..done], kind)
+    }
+
     if need.count > rest.count(need.kind) { return false }
     rest.counts[Int(need.kind)] -= need.count
   }

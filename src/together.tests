@@ -9,7 +9,6 @@ import ./crews { Pick }
 import ./main { play }
 import ./offers
 import ./province { Province, Repairs, at, recipe, wait_until }
-import ./rosters
 import ./sites
 import ./proposals
 

@@ -24,7 +24,12 @@ pub view AcceptTogether(site_id: Text, name: Str, prospects: Prospects) {
           <h2>"Ready crews for {name}"</h2>
           <p>"The ticked crews are all committed, with just these parts, or none is."</p>
         </hgroup>
-        <CrewsForm site_id={site_id} listed={listed} prospects={prospects} on.close={@listed = none}/>
+        <CrewsForm
+          site_id={site_id}
+          listed={listed}
+          prospects={prospects}
+          on.close={@listed = none}
+        />
       </div>
     </Dialog>
   }
