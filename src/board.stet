@@ -222,6 +222,11 @@ fn Outlook.standings(self, db: State, viewer: Viewer) -> List<Standing> {
     if is_listed(slot.site_id, standings) { is_listed(slot.site_id, busy) }
   } by {
     planning.is_ready_or_short(@plan, slot)
+    prove every it in standings {
+      it.site_id != slot.site_id or it.crews.ready + it.crews.short > 0
+    }
+
+    if standings.first_where(it => it.site_id == slot.site_id) is some(own) { prove busy.has(own) }
   }
 
   busy.sorted_by(it => (it.is_finished_earlier, Int(it.priority)))
