@@ -1,6 +1,9 @@
 .together { width: 40rem }
 .ready-crews { display: grid; gap: 0.375rem }
 
+/* A long list scrolls by itself, so that any warning stays in view. */
+@media screen { .ready-crews { max-height: 45dvh; overflow-y: auto } }
+
 .ready-crew {
   display: flex;
   flex-wrap: wrap;
