@@ -475,3 +475,36 @@ test "the server agrees with a plain model, through midnights and restarts" (see
     }
   })
 }
+
+// This knows nothing of how crews are counted. It only takes the boards at their word.
+test "late ones aside, all the ready crews on all dates can be accepted" (seed: u64)
+    with scenarios {
+  set_time_limit(5m)
+  play(() => {
+    var trial = Trial { province: Province(), rng: random.new(seed) }
+    for _ in 0..4 {
+      details = trial.draw_details()
+      trial.model.sites.push(ModelSite { id: trial.province.post(details), details })
+    }
+
+    for _ in 0..12 { trial.offer() }
+    for _ in 0..6 { trial.step() }
+    eva = trial.province.eva
+    var ready = List<(Text, time.Date)>()
+    for day in 1..=last_day {
+      for standing in eva.send(Server.board.day(march(day))).sites {
+        if eva.send(Server.proposals.for_site(standing.site_id, standing.date)).is_late { continue }
+        ready.grow_by(standing.crews.ready, (standing.site_id, standing.date))
+      }
+    }
+
+    trial.rng.shuffle(edit ready)
+    for (site_id, date) in ready {
+      proposal = eva.send(Server.proposals.for_site(site_id, date))
+      parts = proposal.sources
+        .filter(it => it.suggested > 0)
+        .map(it => Part { town_id: it.town_id, kind: it.kind, count: it.suggested })
+      expect eva.post_call(Server.crews.accept(Seen.of(proposal.request), parts)).status() == 200
+    }
+  })
+}
