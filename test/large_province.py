@@ -131,6 +131,7 @@ def check_every_date(pool, today):
     forecasts = timed_call("forecasts/all")
     assert list(forecasts.values()) == [dict(last_crew=str(last))] * SITES, forecasts
     assert len(timed_call("forecasts/at_site", site_id=sites[-1])["ready"]) == 999
+    assert len(timed_call("board/site_week", site_id=sites[-1])) == 7
     assert len(timed_call("proposals/ready_at", site_id=sites[-1])["crews"]) == 30
     assert timed_call("proposals/for_site", site_id=sites[-1], date=str(last))["standing"]["crews"]["ready"] == 19
 
