@@ -233,7 +233,7 @@ spec fn State.stands_at(self, crew_id: Text, site_id: Str) -> Bool {
   @crews.row(crew_id) is some(crew) and crew.site_id == site_id and not crew.is_called_off
 }
 
-// How many more crews a site has both room and work for on a date.
+// How many more crews a site has both room and work for on a date. Ready crews reserve nothing.
 pub fn State.crews_wanted(self, site_id: Str, site: Site, date: Date) -> Size {
   if not site.is_open { return 0 }
   room = site.details.crews_a_day - @crews_at(site_id, date)
