@@ -103,6 +103,7 @@ fn do_some_work(engineer: TestClient, hall: Hall) {
 
   hall.offer(2, [(3, :excavator), (3, :operator), (13, :laborer)])
   hall.client.send(Server.offers.withdraw(hall.lot(2, :laborer), Seen.of(13), 1))
+  hall.offer(2, [(1, :laborer)])  // so that the withdrawal works again if it's replayed
   request = Request { site_id, date: march(2), needs: details.needs, number: 1 }
   parts = hall.parts([(1, :excavator), (1, :operator), (4, :laborer)])
   first = engineer.send(Server.crews.accept(Seen.of(request), parts))
