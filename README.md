@@ -48,7 +48,7 @@ Two more things are proved only inside the plan, and that the board passes them 
 
 **Checked on every change, and not proved:** only an admin sets someone else's name, and nobody changes the record of which crews someone else's edit moved.
 
-**Only tested:** that queries answer those who may ask and refuse the rest, forecasts, proposed crews and the list of ready ones, the warnings of a late or out-of-turn crew, that a lost reply accepts nothing twice, accounts, and all of the page. src/model.tests compares the server with a plain model over drawn days of work. The tests include races, stale screens, lost replies, restarts, midnight and a phone's margins. test/large_province.py runs the built server with 50 towns and 500 sites, again with 500 sites that each lack something different, with 500 sites that have 20 ready crews a day for 50 days, with one crew of 12,000 parts, accepting 30 crews of 900 parts together, and moving 999 such crews. It fails if any change takes over a second, or if a board for those 50 days never comes within one in five tries.
+**Only tested:** that queries answer those who may ask and refuse the rest, forecasts, proposed crews and the list of ready ones, the warnings of a late or out-of-turn crew, that a lost reply accepts nothing twice, accounts, and all of the page. src/model.tests compares the server with a plain model over drawn days of work. The tests include races, stale screens, lost replies, restarts, midnight and a phone's margins. test/large_province.py runs the built server with 50 towns and 500 sites, again with 500 sites that each lack something different, with 500 sites that have 20 ready crews a day for 50 days, with one crew of 12,000 parts, accepting 30 crews of 900 parts together, and moving 999 such crews. It fails if any change takes over a second, or if a board in the 50-day province does on each of five tries.
 
 ## The code
 - src/state.stet has the saved data, src/rules.stet and src/whole_crews.stet its rules, and src/access.stet who may see and do what.
