@@ -1,7 +1,7 @@
 # Notes
 
 ## Open questions
-- **Should a date with no offers name only the machine that a site lacks?** The ticket's first case has Canal "short of 1 excavator on Thursday and every later date, even a year ahead", but its laborers are offered only through Sunday. After that the board says "1 excavator and 2 laborers", since what's missing has to be enough for one more crew (rule 5).
+- **Should a first day be allowed after a crew that's still to come?** The ticket lets it be set "at any time, to any date", and gives the site no room before it. For such a crew that would break rule 11, and its towns would still be told to report. So that one edit is refused until the crew is called off.
 
 ## Rules that always hold
 Crews and offers:
@@ -15,7 +15,7 @@ Crews and offers:
 8. Sites and towns are never deleted, and a site can't be closed while it has a crew still to come. A crew is *still to come* if it isn't called off and its own meeting time, on its date, hasn't been reached.
 9. Where or when a crew reports never changes without its towns being shown that it changed.
 10. Once a crew's meeting time is reached, or it's called off, its meeting place and time never change.
-11. Lowering a site's work or room never leaves a crew still to come that the site has no work or room for.
+11. Lowering a site's work or room never leaves a crew still to come that the site has no work or room for. A later first day lowers its room to none on the dates before it.
 12. An edit never moves a crew to a time that's already reached.
 13. Late ones aside, all the ready crews on all dates could be accepted together: no site is counted more crews than it has work for. Today's ready crews are *late* once their site's meeting time is reached.
 14. Crews that are accepted together are all committed, just as shown, or none is.
@@ -26,6 +26,11 @@ Missing pieces:
 16. With one unit fewer of that piece, those crews couldn't all be made beside the ready ones.
 17. While any crew is short, the board names a piece. Some piece would complete the first short crew in the order of serving.
 18. No piece is listed twice.
+
+First days:
+
+19. No crew is counted ready or short, or can be accepted, for a date before its site's first day.
+20. A site with no first day is counted, and can have crews, on every date from today.
 
 Who may see and do what:
 
@@ -43,12 +48,16 @@ While an account is disabled or waiting, nobody is shown its phone number. Its n
 - The kinds of machines and people are a fixed list, and any operator runs any machine.
 - A site says how many crew-days of work it has, and how many crews fit there on one day. The board counts no crews beyond either.
 - An edit that lowers crew-days is refused if that leaves fewer than the site's accepted crews and any of them is still to come. One that lowers crews a day is refused if a date with a crew still to come has more than that. Both go by the crews' times before the edit. The refusal names the first date with such a crew, and nothing of that edit is saved.
+- A site may have a first day, which can be any date. Before it the site has room for no crews, so no piece names it, it has no button for accepting one, and its parts go to the next sites. From then on it's served with its usual priority and age, and those crews can be accepted ahead of time.
+- A request for a crew before the first day is refused with that day, whatever else has changed.
+- Until its first day begins, an open site says "Starts Thu, Mar 4" in the list of sites, at the top of its screen, and on each earlier date there.
+- An edit that puts the first day after a crew still to come is refused like one that lowers its room. Crews that have met or were called off don't stop it, and stay as they are.
 - An edit that would move a crew still to come to a time that's already reached is refused, and nothing of it is saved. The refusal says to choose a later time, or wait until that crew has met.
 - Dates are counted in order, from today. A site's work is used up by its accepted crews on any date, and by its ready crews on earlier dates. Short crews use none. Nor do late ones, which are still counted and can be accepted.
 - Ready crews reserve nothing. If earlier ones are the only reason that a site wants none on a date, it's listed after the other sites and says so, even if it has an accepted crew there. If its parts are free, a crew can be accepted out of turn, with a warning that other ready crews will change.
 - Each open site has a forecast, in the list of sites and on its own screen, from its accepted crews and its ready ones that aren't late. If they cover its crew-days it gives the latest one's date, even if that has passed, and otherwise how many crew-days have no crew yet.
 - Sites are served by priority. Within a priority, each gets its first crew of the day before any gets a second, and older sites go first. A part that two sites want is counted for the one that's served first, even if that makes fewer crews in all. An engineer can still accept the other's crew first.
-- What's missing for one more crew is counted after all the ready crews have their parts. If offering just that would give another site a crew first, the site names the first such site as ahead, on the board and on its own screen.
+- What's missing for one more crew is counted after all the ready crews have their parts, and names all that the crew lacks, even on a date with no offers. If offering just that would give another site a crew first, the site names the first such site as ahead, on the board and on its own screen.
 - The piece that matters most is the one that would complete the most urgent crews, then the most high-priority ones, then the most routine ones, with the fewest units. A piece is one kind of machine or person, or all that a site lacks if that's several kinds. Each piece is counted by itself.
 - A piece of one kind stops short of the size at which a crew that it doesn't name would take it, and is left out if it then completes nothing. A piece of several kinds is left out if another site is ahead for it.
 - The board shows the four pieces that matter most, and a town's screen shows the top one for each of the next seven days. Both also show the one for the first short crew if that ranks lower.
