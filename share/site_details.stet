@@ -26,4 +26,16 @@ pub data SiteDetails {
   crews_a_day: CrewsADay = 1,  // How many crews can work there at once.
   meeting_place: Line,
   meeting_time: time.TimeOfDay,
+  first_day: time.Date? = none,  // No crew can work there before this.
+}
+
+// The first day, if it's after `date`.
+pub fn SiteDetails.start_after(self, date: time.Date) -> time.Date? {
+  first = try @first_day
+  if first > date { first } else { none }
+}
+
+// How many crews can work there on a date.
+pub fn SiteDetails.room_on(self, date: time.Date) -> Int {
+  if @start_after(date) is none { @crews_a_day } else { 0 }
 }

@@ -79,9 +79,13 @@ fn ModelCrew.start(self) -> (Int, Int) { (@day, @order.hour) }
 
 fn ModelCrew.is_to_come(self, today: Int) -> Bool { not @is_off and @start() > (today, hour_now) }
 
+fn is_too_early(site: SiteDetails, day: Int) -> Bool {
+  site.first_day is some(first) and march(day) < first
+}
+
 fn Model.wanted(self, site: Int, day: Int) -> Int {
   ModelSite { details, is_open, .. } = @sites[site]
-  if day < @today or not is_open { return 0 }
+  if day < @today or not is_open or is_too_early(details, day) { return 0 }
   max(0, min(details.crews_a_day - @accepted(site, day), details.crew_days - @crews_for(site).size))
 }
 

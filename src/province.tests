@@ -192,6 +192,10 @@ pub fn Repairs.new() -> Repairs {
   }
 }
 
+pub fn Repairs.start_bridge(self, first_day: time.Date?) {
+  @province.edit_site(@bridge, site => { site.first_day = first_day })
+}
+
 // The days of this week on which a site is ready, once for each crew.
 pub fn Repairs.ready(self, site_id: Str) -> List<Int> {
   week = @province.eva.send(Server.board.site_week(site_id))

@@ -12,7 +12,7 @@ import ./tally { Tally }
 pub type Schedule {
   pub readonly now: Moment,
   sites: Map<Text, Site>,
-  // Each crew that an open site has room for on an empty day, in the order of serving.
+  // Each crew that an open site has room for on an empty day once it has started, in the order of serving.
   queue: List<Slot>,
   // For each date from today, how many crews are ready at each site, by its id.
   ready: List<Map<Text, Int>> = [],
@@ -133,7 +133,10 @@ fn Schedule.numbers_on(self, db: State, date: Date) -> Map<Text, Wanted> {
     proof adds_up(self, db, date, id, site)
     accepted = db.crews_at(id, date)
     work = site.details.crew_days - db.crew_days_accepted(id) - @work_used(id, site, date)
-    numbers[id] = Wanted { first: accepted + 1, last: accepted + work }
+    numbers[id] = Wanted {
+      first: accepted + 1,
+      last: min(accepted + work, site.details.room_on(date)),
+    }
   }
 
   prove every slot in @queue { @queue.has(slot) and @sites.has(slot.site_id) }

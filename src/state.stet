@@ -236,7 +236,7 @@ spec fn State.stands_at(self, crew_id: Text, site_id: Str) -> Bool {
 // How many more crews a site has both room and work for on a date. Ready crews reserve nothing.
 pub fn State.crews_wanted(self, site_id: Str, site: Site, date: Date) -> Size {
   if not site.is_open { return 0 }
-  room = site.details.crews_a_day - @crews_at(site_id, date)
+  room = site.details.room_on(date) - @crews_at(site_id, date)
   work = site.details.crew_days - @crew_days_accepted(site_id)
   max(0, min(room, work))
 }

@@ -1,0 +1,94 @@
+// Sites that can't be worked on until a later date.
+import test_tabs { css }
+import time { Date }
+import server/scenarios
+import ../share/days { march }
+import ../share/kinds
+import ./board
+import ./forecasts
+import ./main { play }
+import ./province { Province, Repairs }
+
+fn date(text: Str) -> Date { Date.parse(text) else panic("there's no such date") }
+
+fn forecasts_of(repairs: Repairs) -> List<Text> {
+  repairs.province.bato.client.open_tab("/sites").texts(css(".forecast"))
+}
+
+fn asked_of_towns(repairs: Repairs) -> List<Text> {
+  bato = repairs.province.bato
+  bato.client.open_tab("/towns/{bato.id}").texts(css(".piece > div"))
+}
+
+// What Bridge is short of, or none if it isn't on that date's board.
+fn bridge_lacks(repairs: Repairs, day: Date) -> Text? {
+  shown = repairs.province.eva.send(Server.board.day(day))
+  shown.sites.first_where(it => it.site_id == repairs.bridge).map(it => kinds.describe(it.missing))
+}
+
+// ## Counting
+
+test "before a site's first day, its parts go to the next site" with scenarios, test_tabs {
+  play(() => {
+    repairs = Repairs()
+    repairs.start_bridge(march(4))
+    expect repairs.ready(repairs.canal) == [1, 2, 3] and repairs.ready(repairs.bridge) == [4, 5]
+    expect forecasts_of(repairs) == ["Last crew Fri, Mar 5", "Last crew Wed, Mar 3"]
+    expect repairs.province.eva.open_tab("/").texts(css(".site-card h3")) == ["Canal"]
+    expect asked_of_towns(repairs).is_empty()
+  })
+}
+
+test "from its first day, a site is served with its usual priority" with scenarios, test_tabs {
+  play(() => {
+    repairs = Repairs()
+    repairs.start_bridge(march(2))
+    expect repairs.ready(repairs.canal) == [1, 4, 5] and repairs.ready(repairs.bridge) == [2, 3]
+    expect asked_of_towns(repairs) == [
+      "Tue, Mar 2 1 excavator would complete 1 crew for Canal",
+      "Wed, Mar 3 1 excavator would complete 1 crew for Canal",
+    ]
+  })
+}
+
+test "a site keeps its age, though a newer one starts before it" with scenarios {
+  play(() => {
+    repairs = Repairs()
+    repairs.province.edit_site(repairs.canal, site => { site.priority = :urgent })
+    repairs.start_bridge(march(2))
+    expect repairs.ready(repairs.canal) == [1, 4, 5] and repairs.ready(repairs.bridge) == [2, 3]
+  })
+}
+
+test "a first day that's cleared, today or past changes no count" with scenarios {
+  play(() => {
+    repairs = Repairs()
+    (eva, week) = (repairs.province.eva, march(1).through(march(8)))
+    boards = week.map(day => eva.send(Server.board.day(day)))
+    repairs.start_bridge(march(2))
+    repairs.start_bridge(each(none, some(march(1)), date("2027-02-20"), date("0001-01-01")))
+    expect repairs.ready(repairs.bridge) == [1, 2] and repairs.ready(repairs.canal) == [3, 4, 5]
+    expect week.map(day => eva.send(Server.board.day(day))) == boards
+  })
+}
+
+test "a site that starts on the last date with offers is short after it" with scenarios, test_tabs {
+  play(() => {
+    repairs = Repairs()
+    repairs.start_bridge(march(7))
+    expect repairs.ready(repairs.bridge) == [7]
+    expect forecasts_of(repairs)[0] == "1 crew-day has no crew yet"
+    expect bridge_lacks(repairs, march(8)) == "1 excavator and 2 laborers"
+  })
+}
+
+test "a site that starts after every offer is first listed on that day" with scenarios, test_tabs {
+  play(() => {
+    repairs = Repairs()
+    first = date(each("2027-06-01", "9999-12-31"))
+    repairs.start_bridge(first)
+    expect forecasts_of(repairs)[0] == "2 crew-days have no crew yet"
+    expect bridge_lacks(repairs, first) == "1 excavator and 2 laborers"
+    expect bridge_lacks(repairs, first.plus_days(-1) else never) is none
+  })
+}
