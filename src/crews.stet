@@ -66,6 +66,7 @@ export mutation accept(
 
   Request { site_id, date, .. } = seen.value
   site = access.site_to_manage(db, user, site_id)
+  check_has_started(site, date)
   check_not_past(date, tx.now)
   seen.check_unchanged(
     Request(db, site_id, site, date),
@@ -134,6 +135,7 @@ export mutation accept_together(
   }
 
   site = access.site_to_manage(db, user, site_id)
+  check_has_started(site, picks[0].date)
   if needs != site.details.needs { fail changed("needs", site, picks[0].date) }
   stale = first_stale_date(db, site_id, picks)
   ids = accept_each(user, edit db, edit tx, site_id, site, picks)
@@ -210,6 +212,14 @@ fn accept_each(
   }
 
   ids
+}
+
+// This is checked first, so that the refusal gives the first day whatever else has changed.
+fn check_has_started(site: Site, date: Date) {
+  first = site.details.start_after(date) else return
+  fail calls.invalid(
+    "{site.details.name} starts {days.name(first)}, so it can't have a crew on {days.name(date)}. Nothing was committed."
+  )
 }
 
 fn changed(what: Str, site: Site, date: Date) -> calls.CallError {

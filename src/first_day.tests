@@ -1,13 +1,14 @@
 // Sites that can't be worked on until a later date.
 import test_tabs { css }
 import time { Date }
-import server/scenarios
+import server/scenarios { wait }
 import ../share/days { march }
 import ../share/kinds
 import ./board
+import ./crews
 import ./forecasts
 import ./main { play }
-import ./province { Province, Repairs }
+import ./province { Province, Repairs, recipe }
 
 fn date(text: Str) -> Date { Date.parse(text) else panic("there's no such date") }
 
@@ -90,5 +91,88 @@ test "a site that starts after every offer is first listed on that day" with sce
     expect forecasts_of(repairs)[0] == "2 crew-days have no crew yet"
     expect bridge_lacks(repairs, first) == "1 excavator and 2 laborers"
     expect bridge_lacks(repairs, first.plus_days(-1) else never) is none
+  })
+}
+
+// ## Accepting
+
+fn too_early(first: Str, day: Str) -> Text {
+  "Bridge starts {first}, so it can't have a crew on {day}. Nothing was committed."
+}
+
+fn committed(province: Province) -> Int {
+  (province.bato.offers() + province.viga.offers()).sum(offer => offer.committed)
+}
+
+test "a crew before the first day is refused with that day, whatever else has changed"
+    with scenarios {
+  play(() => {
+    repairs = Repairs()
+    Repairs { province, bridge, .. } = repairs
+    alone = province.accepting(bridge, 3, repairs.pick(3).parts())
+    picks = [3, 4].map(day => repairs.pick(day))
+    together = Server.crews.accept_together(bridge, province.site(bridge).details.needs, picks)
+    repairs.start_bridge(march(4))
+    if each(false, true) {
+      province.edit_site(bridge, site => { site.needs = recipe([(2, :laborer)]) })
+    }
+
+    reason = too_early("Thu, Mar 4", "Wed, Mar 3")
+    expect province.eva.send(alone) fails e and e.message == reason
+    expect province.eva.send(together) fails e and e.message == reason
+    expect repairs.accepted(bridge).is_empty() and committed(province) == 0
+  })
+}
+
+test "crews from the first day on are accepted ahead of time, alone or together"
+    with scenarios, test_tabs {
+  play(() => {
+    repairs = Repairs()
+    repairs.start_bridge(march(4))
+    tab = repairs.province.eva.open_tab("/sites/{repairs.bridge}")
+    if each(false, true) {
+      for day in ["Thu, Mar 4", "Fri, Mar 5"] {
+        tab.click("Accept a crew for Bridge on {day}")
+        tab.click("Commit all parts")
+      }
+    } else {
+      tab.click("Accept ready crews")
+      expect tab.texts(css(".ready-crew strong")) == ["Thu, Mar 4", "Fri, Mar 5"]
+      tab.click("Commit 2 crews")
+    }
+
+    expect repairs.accepted(repairs.bridge) == [4, 5]
+  })
+}
+
+test "an open list is refused once a ticked date is before the first day"
+    with scenarios, test_tabs {
+  play(() => {
+    repairs = Repairs()
+    Repairs { province, bridge, canal } = repairs
+    tab = province.admin.open_tab("/sites/{bridge}")
+    tab.click("Accept ready crews")
+    repairs.start_bridge(march(2))
+    wait(5s)
+    tab.click("Commit 2 crews")
+    expect tab.is_visible(too_early("Tue, Mar 2", "Mon, Mar 1"))
+    expect repairs.accepted(bridge).is_empty() and committed(province) == 0
+    tab.click(css(".ready-crew:nth-child(1) input"))
+    tab.click("Commit 1 crew")
+    expect repairs.accepted(bridge) == [2]
+    expect repairs.ready(bridge) == [3] and repairs.ready(canal) == [1, 4, 5]
+  })
+}
+
+test "an open dialog for one crew is refused too" with scenarios, test_tabs {
+  play(() => {
+    repairs = Repairs()
+    tab = repairs.province.admin.open_tab("/")
+    tab.click("Accept a crew for Bridge on Mon, Mar 1")
+    repairs.start_bridge(march(4))
+    wait(5s)
+    tab.click("Commit all parts")
+    expect tab.is_visible(too_early("Thu, Mar 4", "Mon, Mar 1"))
+    expect committed(repairs.province) == 0
   })
 }

@@ -207,9 +207,14 @@ fn guard_start(edit checks: saved_state.Checks, is_whole: Bool) {
 fn State.is_wanted(self, crew: Crew) -> Bool {
   site = @sites.get(crew.site_id) else return false
   site.is_open
+    and not is_too_early(crew, site.details)
     and crew.needs == site.details.needs
     and @crews_at(crew.site_id, crew.date) <= site.details.crews_a_day
     and @crew_days_accepted(crew.site_id) <= site.details.crew_days
+}
+
+fn is_too_early(crew: Crew, site: SiteDetails) -> Bool {
+  site.first_day is some(first) and crew.date < first
 }
 
 fn State.still_fits(self, crew: Crew, earlier: SiteDetails, site: SiteDetails) -> Bool {

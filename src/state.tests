@@ -125,11 +125,12 @@ test "a past crew that has no meeting of its own can be given just the one that 
 
 test "a new crew is one that its site wants" {
   var site = bridge()
-  match each(0..4) {
+  match each(0..5) {
     0 => site.is_open = false
     1 => site.details.needs = recipe([(3, :laborer)])
     2 => site.details.crews_a_day = 1
-    else => site.details.crew_days = 2
+    3 => site.details.crew_days = 2
+    else => site.details.first_day = march(3)
   }
 
   expect stops_an_admin(db => add_crew(edit db, "new", 2)) is none
