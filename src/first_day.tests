@@ -1,4 +1,5 @@
 // Sites that can't be worked on until a later date.
+import tasks
 import test_tabs { css }
 import time { Date }
 import server/scenarios { wait }
@@ -8,7 +9,7 @@ import ./board
 import ./crews
 import ./forecasts
 import ./main { play }
-import ./province { Province, Repairs, recipe }
+import ./province { Province, Repairs, at, recipe, wait_until }
 
 fn date(text: Str) -> Date { Date.parse(text) else panic("there's no such date") }
 
@@ -174,5 +175,65 @@ test "an open dialog for one crew is refused too" with scenarios, test_tabs {
     tab.click("Commit all parts")
     expect tab.is_visible(too_early("Thu, Mar 4", "Mon, Mar 1"))
     expect committed(repairs.province) == 0
+  })
+}
+
+// ## Crews that are already accepted
+
+fn in_the_way(day: Str) -> Text {
+  "A crew is due here on {day}, before that first day. Call it off first."
+}
+
+test "a first day isn't put after a crew to come, and none of such an edit is saved"
+    with scenarios {
+  play(() => {
+    repairs = Repairs()
+    Repairs { province, bridge, .. } = repairs
+    _ = repairs.accept(bridge, 3)
+    tuesday = repairs.accept(bridge, 2)
+    repairs.start_bridge(march(2))
+    site = province.site(bridge)
+    delaying = province.editing(bridge, typed => {
+      typed.first_day = march(4)
+      typed.meeting_place = "School"
+    })
+
+    expect province.eva.send(delaying) fails e and e.message == in_the_way("Tue, Mar 2")
+    expect province.site(bridge) == site
+    province.eva.send(Server.crews.call_off(tuesday))
+    expect province.eva.send(delaying) fails e and e.message == in_the_way("Wed, Mar 3")
+    repairs.start_bridge(march(3))
+    expect repairs.accepted(bridge) == [3] and repairs.ready(bridge) == [4]
+  })
+}
+
+test "a crew that has met doesn't stop a later first day, and still uses up work" with scenarios {
+  play(() => {
+    repairs = Repairs()
+    _ = repairs.accept(repairs.bridge, 1)
+    wait_until(1, at(6, 59))
+    expect repairs.start_bridge(march(4)) fails e and e.message == in_the_way("Mon, Mar 1")
+    wait_until(1, at(7))
+    repairs.start_bridge(march(4))
+    expect repairs.accepted(repairs.bridge) == [1] and repairs.ready(repairs.bridge) == [4]
+  })
+}
+
+test "of a first day and an earlier crew that race, just one wins" with scenarios {
+  play(() => {
+    simulate(only: [], () => {
+      repairs = Repairs()
+      Repairs { province, bridge, .. } = repairs
+      accepting = province.accepting(bridge, 2, repairs.pick(2).parts())
+      delaying = province.editing(bridge, site => { site.first_day = march(4) })
+      replies = tasks.map_index(2, i => if i == 0 {
+        province.eva.post_call(accepting)
+      } else {
+        province.admin.post_call(delaying)
+      })
+
+      expect replies.map(reply => reply.status()).sorted() == [200, 400]
+      expect repairs.accepted(bridge).is_empty() == (replies[1].status() == 200)
+    })
   })
 }

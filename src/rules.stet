@@ -220,6 +220,7 @@ fn is_too_early(crew: Crew, site: SiteDetails) -> Bool {
 fn State.still_fits(self, crew: Crew, earlier: SiteDetails, site: SiteDetails) -> Bool {
   site.crew_days >= min(earlier.crew_days, @crew_days_accepted(crew.site_id))
     and site.crews_a_day >= min(earlier.crews_a_day, @crews_at(crew.site_id, crew.date))
+    and (is_too_early(crew, earlier) or not is_too_early(crew, site))
 }
 
 fn State.crews_of(self, site_id: Str) -> Map<Text, Crew> {

@@ -104,9 +104,8 @@ fn check_crews_fit(db: State, id: Str, site: state.Site, wanted: SiteDetails, no
     }
   }
 
-  SiteDetails { crew_days, crews_a_day, .. } = wanted
+  crew_days = wanted.crew_days
   lacks_work = crew_days < site.details.crew_days and crew_days < db.crew_days_accepted(id)
-  lowers_room = crews_a_day < site.details.crews_a_day
   var first: time.Date? = none
   crews = db.crews.all_with_key(it => it.standing, id).to_map()
   for _, crew in crews {
@@ -115,12 +114,20 @@ fn check_crews_fit(db: State, id: Str, site: state.Site, wanted: SiteDetails, no
     }
 
     if not crew.is_to_come(site, now) { continue }
-    if lacks_work or (lowers_room and crews_a_day < db.crews_at(id, crew.date)) {
+    room = wanted.room_on(crew.date)
+    lowers_room = room < site.details.room_on(crew.date)
+    if lacks_work or (lowers_room and room < db.crews_at(id, crew.date)) {
       first = min(first else crew.date, crew.date)
     }
   }
 
   date = first else return
+  if wanted.start_after(date) is not none {
+    fail calls.invalid(
+      "A crew is due here on {days.name(date)}, before that first day. Call it off first."
+    )
+  }
+
   lack = if lacks_work { "work" } else { "room" }
   fail calls.invalid(
     "That leaves too little {lack} for the crews due on {days.name(date)}. Call one off first."
@@ -240,7 +247,8 @@ spec fn has_same_counts(before: State, after: State, site_id: Str) -> Bool {
     }
 }
 
-// The edit lowers the site's work or room, and this crew is to come and no longer fits.
+// This crew is to come, and no longer fits once the edit lowers the site's work or room, or puts
+// its first day later.
 spec fn crowds_out(
   db: State,
   crew: Crew,
@@ -252,5 +260,7 @@ spec fn crowds_out(
   that_day = db.crews.rows_with(it => it.standing_on, (crew.site_id, crew.date)).size()
   crew.is_to_come(site, now)
     and (wanted.crew_days < min(site.details.crew_days, in_all)
-      or wanted.crews_a_day < min(site.details.crews_a_day, that_day))
+      or wanted.crews_a_day < min(site.details.crews_a_day, that_day)
+      or (crew.date >= (site.details.first_day else crew.date)
+        and crew.date < (wanted.first_day else crew.date)))
 }

@@ -326,6 +326,16 @@ test "lowering a site's work or room leaves enough for its crews to come" {
     == if is_enough or hour == 8 { none } else { some(rule) }
 }
 
+test "a later first day leaves no crew to come before it" {
+  var before = starting_state(), later = bridge()
+  (hour, first_day) = (each(8, 9), each(2, 3))
+  set_meeting(edit before, "2", meeting_at(hour))
+  later.details.first_day = march(first_day)
+  rule = "lowering a site's work or room leaves enough for its crews to come"
+  expect stops_an_engineer(before, db => db.sites.put("bridge", later))
+    == if first_day == 2 or hour == 8 { none } else { some(rule) }
+}
+
 test "each site, offer and coordinator has a town" {
   rule = "each site, offer and coordinator has a town"
   site = Site { details: digging_in("nowhere", "Road"), posted_by: "eva" }
