@@ -33,6 +33,7 @@ pub data Standing {
   is_finished_earlier: Bool,
   // It has no ready crew, but could have one if other ready crews gave way.
   can_go_first: Bool,
+  starts: Date?,  // Its first day, if that's after this date.
 }
 
 // Something that's missing, and the crews that it would complete.
@@ -80,6 +81,12 @@ export query day(user: User, now: Now, db: State, date: Date?) -> Board {
 
   prove is_plan_for(outlook.plan, db, board.date, now) and board.shows(outlook.plan)
   board
+}
+
+// A query that takes `now` is asked again every two seconds, so this spares a long list from that.
+export query date_today(user: User, now: Now) -> Date {
+  _ = access.viewer(user)
+  days.today(now)
 }
 
 // How a site stands on each of the next seven days.
@@ -268,6 +275,7 @@ fn Outlook.standing(
     },
     is_finished_earlier: may_accept and crews.ready + crews.short == 0,
     can_go_first: may_accept and crews.ready == 0 and @free.covers(needs),
+    starts: site.details.start_after(@date),
   }
 }
 

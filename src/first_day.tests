@@ -1,14 +1,16 @@
 // Sites that can't be worked on until a later date.
+import calls { Seen }
 import tasks
 import test_tabs { css }
 import time { Date }
-import server/scenarios { wait }
+import server/scenarios { becomes_true, kill, start, wait }
 import ../share/days { march }
 import ../share/kinds
 import ./board
 import ./crews
 import ./forecasts
 import ./main { play }
+import ./sites
 import ./province { Province, Repairs, at, recipe, wait_until }
 
 fn date(text: Str) -> Date { Date.parse(text) else panic("there's no such date") }
@@ -235,5 +237,109 @@ test "of a first day and an earlier crew that race, just one wins" with scenario
       expect replies.map(reply => reply.status()).sorted() == [200, 400]
       expect repairs.accepted(bridge).is_empty() == (replies[1].status() == 200)
     })
+  })
+}
+
+// ## What the screens say
+
+// What a coordinator reads of Bridge's start, which is the same in the list and atop its screen.
+fn starts_of(repairs: Repairs) -> List<Text> {
+  tab = repairs.province.viga.client.open_tab("/sites")
+  listed = tab.texts(css(".starts"))
+  tab.click("Bridge")
+  expect tab.texts(css("hgroup .starts")) == listed
+  expect tab.screen().contains("Starts") == not listed.is_empty()
+  tab.close()
+  listed
+}
+
+test "each date before the first day says so, and has no button" with scenarios, test_tabs {
+  play(() => {
+    repairs = Repairs()
+    repairs.start_bridge(march(4))
+    tab = repairs.province.eva.open_tab("/sites/{repairs.bridge}")
+    expect tab.texts(css(".site-day"))[..4] == [
+      "Mon, Mar 1 Starts Thu, Mar 4",
+      "Tue, Mar 2 Starts Thu, Mar 4",
+      "Wed, Mar 3 Starts Thu, Mar 4",
+      "Thu, Mar 4 Nothing is missing. 1 ready Accept a crew",
+    ]
+  })
+}
+
+test "the form opens with no first day, and sets, moves and clears one" with scenarios, test_tabs {
+  play(() => {
+    repairs = Repairs()
+    Province { eva, admin, .. } = repairs.province
+    tab = each(eva, admin).open_tab("/sites/{repairs.bridge}")
+    var saved = ""
+    for (typed, shown) in [
+      ("2027-03-02", "Starts Tue, Mar 2"),
+      ("2027-03-01", ""),
+      ("2027-02-20", ""),
+      ("2027-06-01", "Starts Tue, Jun 1"),
+      ("", ""),
+    ] {
+      tab.click("Edit")
+      expect tab.value("First day") == saved
+      tab.type("First day", typed)
+      tab.click("Save")
+      expect starts_of(repairs).join("") == shown
+      saved = typed
+    }
+
+    expect repairs.province.site(repairs.bridge).details.first_day is none
+  })
+}
+
+test "the form says which crew is in the way, and keeps what was typed" with scenarios, test_tabs {
+  play(() => {
+    repairs = Repairs()
+    _ = repairs.accept(repairs.bridge, 2)
+    tab = repairs.province.eva.open_tab("/sites/{repairs.bridge}/edit")
+    tab.type("First day", "2027-03-04")
+    tab.click("Save")
+    expect tab.is_visible(in_the_way("Tue, Mar 2")) and tab.value("First day") == "2027-03-04"
+  })
+}
+
+test "a closed site doesn't say when it starts, until it's reopened" with scenarios, test_tabs {
+  play(() => {
+    repairs = Repairs()
+    Repairs { province, bridge, .. } = repairs
+    repairs.start_bridge(march(4))
+    province.eva.send(Server.sites.set_open(Seen.of(province.site(bridge)), false))
+    expect starts_of(repairs).is_empty()
+    province.eva.send(Server.sites.set_open(Seen.of(province.site(bridge)), true))
+    expect starts_of(repairs) == ["Starts Thu, Mar 4"]
+  })
+}
+
+test "a new site's first day outlasts a restart, and shows until the province's midnight"
+    with scenarios, test_tabs {
+  play(() => {
+    province = Repairs().province
+    form = province.eva.open_tab("/sites/new")
+    form.type("Name", "Ford")
+    form.type("Town", "Viga")
+    form.type("Where to report", "North bank")
+    form.type("First day", "2027-03-04")
+    form.click("Add laborers")
+    form.click("Post site")
+    address = form.address()
+    form.close()
+    kill()
+    start([])
+
+    ben = province.bato.client
+    ford = ben.send(Server.sites.list())[2].site.id
+    clearing = province.editing(ford, site => { site.first_day = none })
+    expect ben.send(clearing) fails e and e.kind is :forbidden
+    wait_until(3, at(23, 59))
+    tabs = [ben.open_tab("/sites"), ben.open_tab(address)]
+    wait(55s)
+    expect tabs.all(tab => tab.texts(css(".starts")) == ["Starts Thu, Mar 4"])
+    expect not tabs[1].is_visible("Edit")
+    expect becomes_true(10s, () => tabs.all(tab => not tab.screen().contains("Starts")))
   })
 }

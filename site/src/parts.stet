@@ -1,6 +1,7 @@
 // Small views of the things that several screens show.
 import icons { Icon }
 import locale
+import time { Date }
 import ../../share/days
 import ../../share/kinds { Kind, Need }
 import ../../share/site_details { Priority }
@@ -58,6 +59,12 @@ pub fn when_it_ends(forecast: Forecast) -> Text {
     :last_crew(date) => "Last crew {days.name(date)}"
     :gap(count) => "{count.with_noun("crew-day has", "crew-days have")} no crew yet"
   }
+}
+
+pub fn when_it_starts(first_day: Date) -> Text { "Starts {days.name(first_day)}" }
+
+pub view StartBadge(first_day: Date) {
+  <span class="badge warning starts">{when_it_starts(first_day)}</span>
 }
 
 // It's in words, so that it shows on paper too.

@@ -86,6 +86,10 @@ view SiteFields(edit site: Draft<SiteDetails>, all_towns: [Town]) {
         <Field label="Where to report" value={edit @site.meeting_place} required/>
         <Field label="When to report" type="time" value={edit @site.meeting_time} required/>
       </div>
+      <div>
+        <Field label="First day" type="date" value={edit @site.first_day}/>
+        <small class="muted">"Optional. No crew is counted or accepted for an earlier date."</small>
+      </div>
     </section>
     <section class="card stack">
       <h2>"What one crew needs for a day"</h2>

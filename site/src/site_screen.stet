@@ -13,7 +13,7 @@ import ./accepting { AcceptButton, AcceptDialog }
 import ./accepting_together { AcceptTogether }
 import ./crew_list { CrewList }
 import ./layout { Shell }
-import ./parts { NeedList, PriorityBadge, WorkProgress, when_it_ends }
+import ./parts { NeedList, PriorityBadge, StartBadge, WorkProgress, when_it_ends }
 import ./standing { CrewBadges, Verdict }
 
 view SiteScreen(id: Text, saved: Bool = false) at "/sites/{id}" in Shell {
@@ -31,6 +31,7 @@ view SiteScreen(id: Text, saved: Bool = false) at "/sites/{id}" in Shell {
       <p>
         if @listed.site.is_open {
           <PriorityBadge priority={@details.priority}/>
+          if @week.first()?.starts is some(first_day) { " " <StartBadge first_day={first_day}/> }
         } else {
           <span class="badge">"Closed"</span>
         }

@@ -1,7 +1,7 @@
 // How a site stands on a date: its crews so far, and what one more lacks.
 import ../../share/kinds { Need }
 import ../../src/board { Crews, Standing }
-import ./parts { KindIcon }
+import ./parts { KindIcon, when_it_starts }
 
 pub view CrewBadges(crews: Crews) {
   if crews.accepted > 0 {
@@ -16,7 +16,9 @@ pub view Verdict(standing: Standing) {
 
   <div class="outlook">
     <p class="verdict">
-      if @crews.short > 0 {
+      if standing.starts is some(first_day) {
+        {when_it_starts(first_day)}
+      } else if @crews.short > 0 {
         "Missing for {@goal}: " <strong>{kinds.describe(standing.missing)}</strong>
       } else if @crews.ready > 0 {
         "Nothing is missing."
