@@ -112,6 +112,7 @@ fn Model.may_edit(self, site: Int, edited: SiteDetails) -> Bool {
     if coming.any(crew => crew.day == @today) { return false }
   }
 
+  if coming.any(crew => is_too_early(edited, crew.day)) { return false }
   if edited.crew_days < saved.crew_days and edited.crew_days < crews.size {
     if not coming.is_empty() { return false }
   }
@@ -178,6 +179,11 @@ fn Trial.draw_hall(edit self) -> Hall { @halls()[@rng.below(2)] }
 fn Trial.draw_kind(edit self) -> Kind { contested[@rng.below(contested.size)] }
 fn Trial.draw_day(edit self) -> Int { 1 + @rng.below(last_day) }
 
+// It's usually blank, so that plenty of crews are still accepted. It may be after every offer.
+fn Trial.draw_first_day(edit self) -> time.Date? {
+  if @rng.below(3) > 0 { none } else { march(1 + @rng.below(last_day + 1)) }
+}
+
 fn Trial.draw_details(edit self) -> SiteDetails {
   var needs = contested.map(kind => Need { kind, count: 1 + @rng.below(3) })
   if @rng.below(3) == 0 { needs.remove(@rng.below(needs.size)) }
@@ -190,6 +196,7 @@ fn Trial.draw_details(edit self) -> SiteDetails {
     town_id: @draw_hall().id,
     meeting_place: "Gate {@rng.below(2)}",
     meeting_time: time.TimeOfDay.of([7, 16, 17, 18][@rng.below(4)], 0, 0) else never,
+    first_day: @draw_first_day(),
   }
 }
 
@@ -321,8 +328,12 @@ fn Trial.set_open(edit self, site: Int) {
   if attempt(@province.eva, call, is_allowed) { @model.sites[site].is_open = is_open }
 }
 
-fn Trial.edit_site(edit self, site: Int) {
-  details = @draw_details()
+fn Trial.set_first_day(edit self, site: Int) {
+  first_day = @draw_first_day()
+  @edit_site(site, SiteDetails { ..@model.sites[site].details, first_day })
+}
+
+fn Trial.edit_site(edit self, site: Int, take details: SiteDetails) {
   is_allowed = @model.may_edit(site, details)
   edit saved = @model.sites[site]
   call = Server.sites.update(saved.id, Edit.of(saved.details, details))
@@ -344,14 +355,15 @@ fn Trial.edit_site(edit self, site: Int) {
 
 fn Trial.step(edit self) {
   site = @rng.below(@model.sites.size)
-  match @rng.below(19) {
+  match @rng.below(21) {
     0..=3 => @offer()
     4..=5 => @withdraw()
     6 => @withdraw_onward()
     7 => @call_off()
     8..=9 => @set_open(site)
-    10 => @edit_site(site)
+    10 => @edit_site(site, @draw_details())
     11..=13 => @accept_together(site)
+    14..=15 => @set_first_day(site)
     else => @accept(site)
   }
 }
@@ -426,8 +438,13 @@ fn Trial.check_board(self, day: Int) {
       == (is_wanted and @model.still_wanted(@halls(), site, day) == 0)
     expect (standing?.can_go_first else false)
       == (is_wanted and counts[site].ready == 0 and are_free)
-    if day >= @model.today and standing is some(on_board) {
-      expect @province.eva.send(Server.board.site_week(id))[day - @model.today] == on_board
+    if day < @model.today { continue }
+    on_screen = @province.eva.send(Server.board.site_week(id))[day - @model.today]
+    if standing is some(on_board) { expect on_screen == on_board }
+    expect on_screen.starts == if is_too_early(details, day) { details.first_day } else { none }
+    if is_too_early(details, day) {
+      expect not on_screen.can_go_first
+      expect shown.pieces.all(piece => piece.helps.all(help => help.site_id != id))
     }
   }
 
