@@ -35,7 +35,4 @@ pub fn SiteDetails.start_after(self, date: time.Date) -> time.Date? {
   if first > date { first } else { none }
 }
 
-// How many crews can work there on a date.
-pub fn SiteDetails.room_on(self, date: time.Date) -> Int {
-  if @start_after(date) is none { @crews_a_day } else { 0 }
-}
+pub fn SiteDetails.has_started(self, date: time.Date) -> Bool { @start_after(date) is none }

@@ -127,6 +127,23 @@ pub proof fn ready_crews_have_room(db: State, now: Moment, standing: Standing) {
   }
 }
 
+// Before its first day, a site has no crew ready or short.
+pub proof fn no_crews_before_first_day(db: State, now: Moment, standing: Standing) {
+  require standing.is_on_a_board(db, now)
+    and db.is_before_first_day(standing.site_id, standing.date)
+  claim standing.crews.ready == 0 and standing.crews.short == 0
+
+  has_a_plan(standing, db, now)
+  prove every plan: Plan {
+    if is_plan_for(plan, db, standing.date, now) {
+      crews_at(plan.ready, standing.site_id) + crews_at(plan.waiting, standing.site_id) == 0
+    }
+  } by {
+    planning.ready_and_short_add_up(plan)
+    schedule.none_too_early(plan.queue(), db, standing.date, now, standing.site_id)
+  }
+}
+
 spec fn ready_in_time(shown: [Standing], db: State, now: Moment) -> Int {
   shown.sum(it => schedule.in_time(it.crews.ready, it.site_id, db, it.date, now))
 }

@@ -338,10 +338,12 @@ export mutation call_off(user: User, edit db: State, edit tx: Tx, id: Text) {
 
 // ## What the claims mean
 
-// The site is open, still asks for this crew, and has both room and work for it.
+// The site is open, has started by then, still asks for this crew, and has both room and work for
+// it.
 spec fn is_wanted(db: State, request: Request) -> Bool {
   db.sites.row(request.site_id) is some(site)
     and site.is_open
+    and not db.is_before_first_day(request.site_id, request.date)
     and request.needs == site.details.needs
     and request.number == db.crews_at(request.site_id, request.date) + 1
     and request.number <= site.details.crews_a_day

@@ -8,7 +8,6 @@ import ../share/days { march }
 import ../share/kinds
 import ./board
 import ./crews
-import ./forecasts
 import ./main { play }
 import ./sites
 import ./province { Province, Repairs, at, recipe, wait_until }

@@ -1,13 +1,14 @@
 // What the claims about accepting crews together mean, and their proof.
 part of crews
 
-// Each is whole and on a date that hasn't passed. The site has the room and the work for them all,
-// and all their parts are free at once.
+// Each is whole, and on a date that hasn't passed and isn't before the site's first day. The site
+// has the room and the work for them all, and all their parts are free at once.
 spec fn are_acceptable(db: State, site_id: Text, site: Site, picks: [Pick], today: Date) -> Bool {
   site.is_open
     and db.accepted_in_all(site_id) + picks.size <= site.details.crew_days
     and (every pick in picks {
       pick.date >= today
+        and not db.is_before_first_day(site_id, pick.date)
         and is_whole(site.details.needs, parts_in(pick))
         and db.accepted_on(site_id, pick.date) + picked_on(picks, pick.date)
           <= site.details.crews_a_day
@@ -27,6 +28,7 @@ spec fn have_fitted(db: State, site_id: Text, site: Site, picks: [Pick], today: 
   every pick in picks {
     pick.date >= today
       and site.is_open
+      and not db.is_before_first_day(site_id, pick.date)
       and db.accepted_on(site_id, pick.date) <= site.details.crews_a_day
       and db.accepted_in_all(site_id) <= site.details.crew_days
   }
@@ -138,6 +140,7 @@ proof fn next_pick(
   spec pick = picks[done]
   spec fits = site.is_open
     and pick.date >= today
+    and not before.is_before_first_day(site_id, pick.date)
     and db.accepted_in_all(site_id) < site.details.crew_days
     and db.accepted_on(site_id, pick.date) < site.details.crews_a_day
     and is_whole(site.details.needs, parts_in(pick))

@@ -12,7 +12,8 @@ import ./tally { Tally }
 pub type Schedule {
   pub readonly now: Moment,
   sites: Map<Text, Site>,
-  // Each crew that an open site has room for on an empty day once it has started, in the order of serving.
+  // Each crew that an open site has room for on an empty day, in the order of serving. A site's are
+  // here even before its first day.
   queue: List<Slot>,
   // For each date from today, how many crews are ready at each site, by its id.
   ready: List<Map<Text, Int>> = [],
@@ -130,13 +131,13 @@ fn Schedule.numbers_on(self, db: State, date: Date) -> Map<Text, Wanted> {
       }
     }
 
+    invariant every other: Text { not (_rest.has(other) and numbers.has(other)) }
+
+    if not site.details.has_started(date) { continue }
     proof adds_up(self, db, date, id, site)
     accepted = db.crews_at(id, date)
     work = site.details.crew_days - db.crew_days_accepted(id) - @work_used(id, site, date)
-    numbers[id] = Wanted {
-      first: accepted + 1,
-      last: min(accepted + work, site.details.room_on(date)),
-    }
+    numbers[id] = Wanted { first: accepted + 1, last: accepted + work }
   }
 
   prove every slot in @queue { @queue.has(slot) and @sites.has(slot.site_id) }

@@ -1,7 +1,8 @@
 // What it means to count the dates in order, in terms of the saved data, and what follows from it.
 part of schedule
 
-// `queue` has each crew that an open site has room for, in the order of serving.
+// `queue` has each crew that an open site has room for once it has started, in the order of
+// serving.
 pub spec fn is_queue_of(queue: [Slot], db: State) -> Bool {
   opaque
   planning.is_in_order(queue) and every slot: Slot { queue.has(slot) == has_room(slot, db) }
@@ -23,12 +24,13 @@ pub spec fn work_left(site_id: Text, db: State) -> Int {
   (db.sites.row(site_id)?.details.crew_days else 0) - db.accepted_in_all(site_id)
 }
 
-// The crew comes after those that are accepted on its date, and the `earlier` ready crews leave its
-// site the work for it.
+// The crew's site has started, it comes after those that are accepted on its date, and the
+// `earlier` ready crews leave its site the work for it.
 spec fn has_work(slot: Slot, db: State, date: Date, earlier: [Slot]) -> Bool {
-  0
-    < slot.number - db.accepted_on(slot.site_id, date)
-    <= work_left(slot.site_id, db) - crews_at(earlier, slot.site_id)
+  not db.is_before_first_day(slot.site_id, date)
+    and 0
+      < slot.number - db.accepted_on(slot.site_id, date)
+      <= work_left(slot.site_id, db) - crews_at(earlier, slot.site_id)
 }
 
 pub spec fn is_late(site_id: Text, db: State, date: Date, now: Moment) -> Bool {
@@ -231,6 +233,19 @@ pub proof fn counts_later(
   } else {
     next_day(last, later, queue, db, now, id)
     if date < last { counts_later(date, last, queue, db, now, id) }
+  }
+}
+
+// ## No crew is wanted before its site's first day
+
+pub proof fn none_too_early(slots: [Slot], db: State, date: Date, now: Moment, id: Text) {
+  require are_wanted(slots, db, date, now) and db.is_before_first_day(id, date)
+  claim crews_at(slots, id) == 0
+
+  prove every queue: List<Slot> {
+    if is_queue_of(queue, db) { crews_at(wanted(date, queue, db, now), id) == 0 }
+  } by {
+    wanted_is_in_order(date, queue, db, now)
   }
 }
 

@@ -77,6 +77,15 @@ export mutation update(
     }
   }
 
+  // No town is left to report to a site before anyone can work there.
+  claim if succeeds and db.sites.row(id) is some(site) {
+    every crew_id: Text {
+      if db.crews.row(crew_id) is some(crew) and crew.site_id == id and crew.is_to_come(site, now) {
+        (old db).is_before_first_day(id, crew.date) or not db.is_before_first_day(id, crew.date)
+      }
+    }
+  }
+
   claim if succeeds and (old db).has_whole_crews() { db.has_whole_crews() } by {
     state.moved_crews_stay_whole(old db, db)
   }
@@ -104,8 +113,9 @@ fn check_crews_fit(db: State, id: Str, site: state.Site, wanted: SiteDetails, no
     }
   }
 
-  crew_days = wanted.crew_days
+  SiteDetails { crew_days, crews_a_day, .. } = wanted
   lacks_work = crew_days < site.details.crew_days and crew_days < db.crew_days_accepted(id)
+  lowers_room = crews_a_day < site.details.crews_a_day
   var first: time.Date? = none
   crews = db.crews.all_with_key(it => it.standing, id).to_map()
   for _, crew in crews {
@@ -114,15 +124,13 @@ fn check_crews_fit(db: State, id: Str, site: state.Site, wanted: SiteDetails, no
     }
 
     if not crew.is_to_come(site, now) { continue }
-    room = wanted.room_on(crew.date)
-    lowers_room = room < site.details.room_on(crew.date)
-    if lacks_work or (lowers_room and room < db.crews_at(id, crew.date)) {
-      first = min(first else crew.date, crew.date)
-    }
+    lacks_room = lowers_room and crews_a_day < db.crews_at(id, crew.date)
+    is_too_early = site.details.has_started(crew.date) and not wanted.has_started(crew.date)
+    if lacks_work or lacks_room or is_too_early { first = min(first else crew.date, crew.date) }
   }
 
   date = first else return
-  if wanted.start_after(date) is not none {
+  if not wanted.has_started(date) {
     fail calls.invalid(
       "A crew is due here on {days.name(date)}, before that first day. Call it off first."
     )

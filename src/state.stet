@@ -233,10 +233,15 @@ spec fn State.stands_at(self, crew_id: Text, site_id: Str) -> Bool {
   @crews.row(crew_id) is some(crew) and crew.site_id == site_id and not crew.is_called_off
 }
 
+// Claims use this and not `SiteDetails.start_after`, so that one slip can't change both.
+pub spec fn State.is_before_first_day(self, site_id: Text, date: Date) -> Bool {
+  @sites.row(site_id) is some(site) and site.details.first_day is some(first) and date < first
+}
+
 // How many more crews a site has both room and work for on a date. Ready crews reserve nothing.
 pub fn State.crews_wanted(self, site_id: Str, site: Site, date: Date) -> Size {
-  if not site.is_open { return 0 }
-  room = site.details.room_on(date) - @crews_at(site_id, date)
+  if not site.is_open or not site.details.has_started(date) { return 0 }
+  room = site.details.crews_a_day - @crews_at(site_id, date)
   work = site.details.crew_days - @crew_days_accepted(site_id)
   max(0, min(room, work))
 }
