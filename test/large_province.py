@@ -43,9 +43,9 @@ def add_town(number, first, last, count=999):
     return town_id
 
 
-def post_site(number, town_id, needs):
+def post_site(number, town_id, needs, **more):
     details = dict(name=f"Site {number}", town_id=town_id, needs=needs, crew_days=999,
-                   crews_a_day=20, meeting_place="Plaza", meeting_time="07:00")
+                   crews_a_day=20, meeting_place="Plaza", meeting_time="07:00", **more)
     return call("sites/post", details=details)
 
 
@@ -136,6 +136,23 @@ def check_every_date(pool, today):
     assert timed_call("proposals/for_site", site_id=sites[-1], date=str(last))["standing"]["crews"]["ready"] == 19
 
 
+def check_first_days(pool, today):
+    """Ten sites start on each of 50 dates, and have 20 ready crews a day from then on."""
+    dates = [str(today + timedelta(ahead)) for ahead in range(11, 61)]
+    towns = list(pool.map(lambda number: add_town(number, dates[0], dates[-1]), range(TOWNS)))
+    needs = [dict(kind=kind, count=1) for kind in PLENTIFUL]
+    sites = list(pool.map(
+        lambda number: post_site(number, towns[0], needs, first_day=dates[number // 10]), range(SITES)))
+
+    for day, started in [(str(today), 0), (dates[0], 10), (dates[25], 260), (dates[-1], SITES)]:
+        board = quick_call("board/day", date=day)
+        assert {site["site_id"] for site in board["sites"] if site["crews"]["ready"]} == set(sites[:started])
+        assert len(board["sites"]) == started
+
+    assert timed_call("forecasts/all")[sites[-1]] == dict(gap=999 - 20)
+    assert {day["starts"] for day in timed_call("board/site_week", site_id=sites[-1])} == {dates[-1]}
+
+
 def check_thirty_crews_together(pool, today):
     """Each takes all that every town has of 18 kinds."""
     first, last = str(today + timedelta(1)), str(today + timedelta(40))
@@ -178,7 +195,8 @@ def check_moving_every_crew(pool, today):
              seen=dict(site_id=site_id, date=day, needs=needs, number=crew % 20 + 1))
 
     was = call("sites/one", id=site_id)["site"]["details"]
-    timed_call("sites/update", id=site_id, change=dict(was=was, now=dict(was, meeting_place="School")))
+    moved = dict(was, meeting_place="School", first_day=str(first))
+    timed_call("sites/update", id=site_id, change=dict(was=was, now=moved))
     assert len(timed_call("sites/towns_to_tell", id=site_id)) == TOWNS
     crews = timed_call("rosters/on_date", date=day)
     assert {(crew["meeting_place"], crew["was"]["place"]) for crew in crews} == {
@@ -204,6 +222,7 @@ with open("server.log", "w") as server_log:
     run_on_new_server(check_race, server_log)
     run_on_new_server(check_different_gaps, server_log)
     run_on_new_server(check_every_date, server_log)
+    run_on_new_server(check_first_days, server_log)
     run_on_new_server(check_thirty_crews_together, server_log)
     run_on_new_server(check_crew_of_many_parts, server_log)
     run_on_new_server(check_moving_every_crew, server_log)
