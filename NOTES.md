@@ -30,7 +30,7 @@ Missing pieces:
 First days:
 
 19. No crew is counted ready or short, or can be accepted, for a date before its site's first day.
-20. A site with no first day is counted, and can have crews, on every date from today.
+20. A site with no first day is counted and accepted as if it had already started.
 
 Who may see and do what:
 

@@ -1,6 +1,6 @@
 # Make a Whole Crew
 
-A typhoon repair board for one province. Engineers post repair sites and what one crew needs for a day. Towns offer the machines and people that they can spare, by date. The board counts the whole crews that each date's offers make, shows what's missing for one more, and names the piece that matters most. It forecasts when each repair will end. An engineer accepts a crew, or several of a site's together, and each town sees where its part of it reports, and a mark if that changes.
+A typhoon repair board for one province. Engineers post repair sites, what one crew needs for a day, and any first day on which work can start. Towns offer the machines and people that they can spare, by date. The board counts the whole crews that each date's offers make, shows what's missing for one more, and names the piece that matters most. It forecasts when each repair will end. An engineer accepts a crew, or several of a site's together, and each town sees where its part of it reports, and a mark if that changes.
 
 Dates are counted in order from today, and a site's ready crews on one use up its work for the next. On each date, sites are served in order: by priority, then by turns, oldest first. Because of this order, an offer that the board didn't ask for can lower a date's count: it may complete an earlier crew, which then takes the parts of several later ones. Offering only some of a piece can do that too, until the rest is offered. Offering just a listed piece gives the crews that it promises on its date, and costs no site a crew on that date or before. It may change later dates.
 
@@ -16,31 +16,32 @@ Each proof is about calls that end without a panic, and takes the store's word f
 **Proved for every mutation,** and checked on every change too, in src/rules.stet:
 - Every saved crew is whole. Its parts add up to just what it needs and are all on its date, and they're all committed, or all freed if it was called off. The proof begins from rows that a start has checked.
 - What an offer counts as committed is exactly what its crews take. An offer's type doesn't allow more committed than offered, which is checked on every call where it isn't proved. So nothing is in two crews at once, and nothing that's in a crew is withdrawn.
-- A new crew is for an open site, has the needs that the site gives, and fits its room and its work.
+- A new crew is for an open site, isn't before its first day, has the needs that the site gives, and fits its room and its work.
 - A crew changes only by being called off or given a new meeting, and its parts only by being freed. Calling off and freeing aren't undone, and nothing of a crew is removed.
 - A crew's meeting place, town and time change only while it's still to come, and never to a time that's already reached. Each change saves what they were just before, and nothing else adds or clears that mark.
-- Lowering a site's work or room leaves enough of what was lowered for each crew that's still to come.
+- Lowering a site's work or room leaves enough of what was lowered for each crew that's still to come, and its first day is never moved past such a crew.
 - An offer, a crew or a crew's part doesn't change once its date has passed. The one exception shows nowhere: a crew that an earlier release saved is given a copy of its site's meeting before that changes.
 - No site or town is removed, and a site isn't closed while it has a crew still to come. The town of each site, offer and coordinator exists.
 - Only engineers and admins change sites and crews. Only a town's coordinator or an admin changes what it offers. Only admins change towns and their coordinators. Nobody sets another's phone number.
 
 **Proved of one mutation each,** in src/crews.stet, src/sites.stet and src/offers.stet:
-- A crew is accepted exactly when an engineer or an admin asks from an up-to-date screen, its date hasn't passed, its site wants it, and its parts are whole and free. It then takes just the parts that were chosen, and has its site's meeting, unmarked.
-- If crews are accepted together, each is a new crew on its own date with just the parts that were sent, and no other crew or part changes. The site has the needs that were seen, and each date had just the crews that were seen. Otherwise the call fails, and that a failed call saves nothing is the store's word. The step that accepts them takes any that are whole, free and wanted all at once, on dates that haven't passed. That an up-to-date list gets as far as that step and is then saved, and the date that a refusal names, are only tested.
-- An edit that changes a site's meeting gives the new one to just that site's crews that are still to come, and any other edit changes no crew. The check of an edit's work and room refuses it just when it lowers one under such a crew, and the check of its time just when that's already reached on such a crew's date. That other edits are saved, the date that a refusal names, and which towns the engineer is told of are only tested.
+- A crew is accepted exactly when an engineer or an admin asks from an up-to-date screen, its date hasn't passed and isn't before its site's first day, its site wants it, and its parts are whole and free. It then takes just the parts that were chosen, and has its site's meeting, unmarked.
+- If crews are accepted together, each is a new crew on its own date with just the parts that were sent, and no other crew or part changes. The site has the needs that were seen, and each date had just the crews that were seen. Otherwise the call fails, and that a failed call saves nothing is the store's word. The step that accepts them takes any that are whole, free and wanted all at once, on dates that haven't passed and aren't before the first day. That an up-to-date list gets as far as that step and is then saved, and the date that a refusal names, are only tested.
+- An edit that changes a site's meeting gives the new one to just that site's crews that are still to come, and any other edit changes no crew. The check of an edit's work, room and first day refuses it just when it lowers work or room under such a crew, or moves the first day past one, and the check of its time just when that's already reached on such a crew's date. That other edits are saved, the date that a refusal names, and which towns the engineer is told of are only tested.
 - An engineer or an admin can call off any crew whose date hasn't passed, and that changes no other crew.
 - From an up-to-date screen, a town can withdraw whatever is uncommitted on a date that hasn't passed, and nothing more. Withdrawing from a date onward takes all that the town has free of that kind, up to 60 days ahead, and changes no other offer. When it's allowed is only tested.
 - An offer that's saved frees just that many more of its kind, on just its dates, and changes no other town's offers. When one is refused is only tested.
 
 **Proved of the board that the server sends,** from the saved rows on, in src/board_claims.stet, src/schedule_claims.stet, src/planning.stet and src/promises.stet:
 - Each site's ready and short crews come from serving just the crews that are wanted on that date, in the order of serving, from just that date's uncommitted offers. What's wanted is what the site has room for, and work for beside its accepted crews and its earlier ready ones that aren't late. Every site that wants a crew is listed.
+- A site has no crew ready or short before its first day. From that day on, or if it has none, it's counted as above.
 - Late ones aside, a site's ready crews on all dates together fit the work that its accepted crews leave, and each date's fit the room that they leave.
 - Each wanted crew is either ready or short. Each free machine or person is in one ready crew or else idle, and no crew is short while all its parts are idle.
 - If just a listed piece is offered, each site gains exactly the ready crews that the piece promised it on its date, and no other ready or short count changes there. With one unit fewer, those crews couldn't all be made beside the ready ones. The same holds for the pieces on a town's screen.
 - Whatever is offered or withdrawn for later dates changes no site's ready or short crews. This and a piece's promise compare two boards between which no day has ended and no site's meeting time has been reached.
 - While any crew is short, the board has a piece for the first one's site. So does a town's screen, for each of the next seven days.
 
-Two more things are proved only inside the plan, and that the board passes them on is tested: its pieces are ranked as NOTES.md says, and the function that says what a crew lacks gives just the gap between its needs and the idle parts. The rest of the board is only tested: that no piece is listed twice, that none which would come true is left out, which site is ahead, what each site is shown to lack, which sites earlier crews would finish or may go out of turn, the sites' names and order, the accepted crews, the week's totals, a site's week, where the offers go, and that a town's screen gets each date's top piece.
+Two more things are proved only inside the plan, and that the board passes them on is tested: its pieces are ranked as NOTES.md says, and the function that says what a crew lacks gives just the gap between its needs and the idle parts. The rest of the board is only tested: that no piece is listed twice or names a site before its first day, that none which would come true is left out, which site is ahead, what each site is shown to lack, which sites earlier crews would finish or may go out of turn, the sites' names and order, the accepted crews, the week's totals, a site's week, where the offers go, and that a town's screen gets each date's top piece.
 
 **Proved of a town's list of where to report,** in src/rosters.stet: it has each crew from today on that the town has a part in, once, and no other. Each has its saved date, site, own meeting place and time, what those were before any change unless it's called off, whether it is, and just what each town sends. The list's order, the names of the towns that send parts and the engineer to ring are only tested, and so are the page's picking out the town's own share, its showing the mark, and the one-line query that passes the list on.
 
@@ -48,7 +49,7 @@ Two more things are proved only inside the plan, and that the board passes them 
 
 **Checked on every change, and not proved:** only an admin sets someone else's name, and nobody changes the record of which crews someone else's edit moved.
 
-**Only tested:** that queries answer those who may ask and refuse the rest, forecasts, proposed crews and the list of ready ones, the warnings of a late or out-of-turn crew, that a lost reply accepts nothing twice, accounts, and all of the page. src/model.tests compares the server with a plain model over drawn days of work. The tests include races, stale screens, lost replies, restarts, midnight and a phone's margins. test/large_province.py runs the built server with 50 towns and 500 sites, again with 500 sites that each lack something different, with 500 sites that have 20 ready crews a day for 50 days, with one crew of 12,000 parts, accepting 30 crews of 900 parts together, and moving 999 such crews. It fails if any change takes over a second, or if a board in the 50-day province does on each of five tries.
+**Only tested:** that queries answer those who may ask and refuse the rest, forecasts, proposed crews and the list of ready ones, the warnings of a late or out-of-turn crew, that a refusal gives the first day, when a site says that it starts, that a lost reply accepts nothing twice, accounts, and all of the page. src/model.tests compares the server with a plain model over drawn days of work. The tests include races, stale screens, lost replies, restarts, midnight and a phone's margins. test/large_province.py runs the built server with 50 towns and 500 sites, again with 500 sites that each lack something different, with 500 sites that have 20 ready crews a day for 50 days, with 500 whose first days are spread over those, with one crew of 12,000 parts, accepting 30 crews of 900 parts together, and moving 999 such crews. It fails if any change takes over a second, or if a board in either 50-day province does on each of five tries.
 
 ## The code
 - src/state.stet has the saved data, src/rules.stet and src/whole_crews.stet its rules, and src/access.stet who may see and do what.
