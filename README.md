@@ -8,48 +8,62 @@ Dates are counted in order from today, and a site's ready crews on one use up it
 
 Open http://127.0.0.1:8081 and sign in. Then load the sample province, or add your towns and invite their coordinators and your engineers. `stet run` prints the mail that it would send. Anyone can also join, and sees nothing until an admin lets them in. Admins can demote or disable each other.
 
-It needs Node 22.15 or later. Check a change with `stet prove --thorough` and `stet test --thorough --scripts`, which needs Python 3 and Chromium too. NOTES.md has the rules and the open questions.
+It needs Node 22.15 or later. Check a change with `stet prove --thorough` and `stet test --thorough --scripts`, which needs Python 3 and Chromium too. NOTES.md has the rules and the open questions, and REVIEWS.md what reviews have found.
 
 ## What's proved and what's tested
-Each proof is about calls that end without a panic, and takes the store's word for what it saves and finds. The claims and the code get the province's date and time from the same functions, so its time zone is only tested.
+The proofs are about the server, and calls to it that end without a panic. They trust the store to save and find rows, and to save nothing of a call that fails. These are only tested, so no rule below proves them:
+- The page: that it sends what was entered, and shows what it's sent.
+- That a site is saved as it was entered, with its first day. The rules go by what's saved.
+- Signing in, and who is given which role.
+- The province's time zone.
+
+A crew is *still to come* if it isn't called off and its meeting time hasn't been reached. A *ready* crew has all of its parts counted for it, and a *short* one doesn't. Today's ready crews are *late* once their site's meeting time is reached. A *piece* is something missing that the board asks for.
 
 **Proved for every mutation,** and checked on every change too, in src/rules.stet:
-- Every saved crew is whole. Its parts add up to just what it needs and are all on its date, and they're all committed, or all freed if it was called off. The proof begins from rows that a start has checked.
-- What an offer counts as committed is exactly what its crews take. An offer's type doesn't allow more committed than offered, which is checked on every call where it isn't proved. So nothing is in two crews at once, and nothing that's in a crew is withdrawn.
+- Every saved crew is whole. Its parts add up to just what it needs and are all on its date, and they're all committed, or all freed if it was called off. Crews that are already saved are checked when the server starts.
+- Nothing is in two crews at once, and nothing that's in a crew is withdrawn. What's proved is that an offer counts as committed exactly what its crews take. That this is never more than was offered is checked on every call where it isn't proved.
 - A new crew is for an open site, isn't before its first day, has the needs that the site gives, and fits its room and its work.
 - A crew changes only by being called off or given a new meeting, and its parts only by being freed. Calling off and freeing aren't undone, and nothing of a crew is removed.
-- A crew's meeting place, town and time change only while it's still to come, and never to a time that's already reached. Each change saves what they were just before, and nothing else adds or clears that mark.
+- A crew's meeting place, town and time change only while it's still to come, and never to a time that's already reached. Each change marks the crew with what they were just before, and nothing else adds or clears a mark.
 - Lowering a site's work or room leaves enough of what was lowered for each crew that's still to come, and its first day is never moved past such a crew.
 - An offer, a crew or a crew's part doesn't change once its date has passed. The one exception shows nowhere: a crew that an earlier release saved is given a copy of its site's meeting before that changes.
 - No site or town is removed, and a site isn't closed while it has a crew still to come. The town of each site, offer and coordinator exists.
 - Only engineers and admins change sites and crews. Only a town's coordinator or an admin changes what it offers. Only admins change towns and their coordinators. Nobody sets another's phone number.
 
 **Proved of one mutation each,** in src/crews.stet, src/sites.stet and src/offers.stet:
-- A crew is accepted exactly when an engineer or an admin asks from an up-to-date screen, its date hasn't passed and isn't before its site's first day, its site wants it, and its parts are whole and free. It then takes just the parts that were chosen, and has its site's meeting, unmarked.
-- If crews are accepted together, each is a new crew on its own date with just the parts that were sent, and no other crew or part changes. The site has the needs that were seen, and each date had just the crews that were seen. Otherwise the call fails, and that a failed call saves nothing is the store's word. The step that accepts them takes any that are whole, free and wanted all at once, on dates that haven't passed and aren't before the first day. That an up-to-date list gets as far as that step and is then saved, and the date that a refusal names, are only tested.
-- An edit that changes a site's meeting gives the new one to just that site's crews that are still to come, and any other edit changes no crew. The check of an edit's work, room and first day refuses it just when it lowers work or room under such a crew, or moves the first day past one, and the check of its time just when that's already reached on such a crew's date. That other edits are saved, the date that a refusal names, and which towns the engineer is told of are only tested.
+- A crew is accepted exactly when an engineer or an admin asks from an up-to-date screen, its date hasn't passed and isn't before its site's first day, its site is open and has room and work for it, and its parts are whole and free. It then takes just the parts that were chosen, and has its site's meeting, unmarked.
+- Crews that are accepted together are all saved or none is. Each has its own date and just the parts that were sent, and no other crew changes. They're refused if the site's needs, or its crews on one of those dates, aren't what the engineer saw.
+- Crews that could all be accepted at once pass the checks of their dates, parts, room and work. That an up-to-date list of them is then saved is only tested.
+- An edit that changes a site's meeting gives the new one to just that site's crews that are still to come. Any other edit changes no crew.
+- An edit is refused if it lowers work or room below what a crew still to come needs, puts the first day after such a crew, or moves one to a time that's already reached. Those checks refuse nothing else, but that other edits are then saved is only tested.
 - An engineer or an admin can call off any crew whose date hasn't passed, and that changes no other crew.
-- From an up-to-date screen, a town can withdraw whatever is uncommitted on a date that hasn't passed, and nothing more. Withdrawing from a date onward takes all that the town has free of that kind, up to 60 days ahead, and changes no other offer. When it's allowed is only tested.
-- An offer that's saved frees just that many more of its kind, on just its dates, and changes no other town's offers. When one is refused is only tested.
+- From an up-to-date screen, a town can withdraw whatever is uncommitted on a date that hasn't passed, and nothing more.
+- Withdrawing from a date onward takes all that the town has free of that kind, up to 60 days ahead, and changes no other offer. That a town can always do so is only tested.
+- An offer that's saved frees just that many more of its kind, on just its dates, and changes no other town's offers. Which offers are refused is only tested.
 
 **Proved of the board that the server sends,** from the saved rows on, in src/board_claims.stet, src/schedule_claims.stet, src/planning.stet and src/promises.stet:
-- Each site's ready and short crews come from serving just the crews that are wanted on that date, in the order of serving, from just that date's uncommitted offers. What's wanted is what the site has room for, and work for beside its accepted crews and its earlier ready ones that aren't late. Every site that wants a crew is listed.
+- A date's uncommitted offers, and no others, go to the crews that are wanted on it, in the order of serving. A site wants as many as it has room and work for. Its accepted crews use up work, and so do its earlier ready ones that aren't late. Every site that wants a crew is listed.
 - A site has no crew ready or short before its first day. From that day on, or if it has none, it's counted as above.
 - Late ones aside, a site's ready crews on all dates together fit the work that its accepted crews leave, and each date's fit the room that they leave.
 - Each wanted crew is either ready or short. Each free machine or person is in one ready crew or else idle, and no crew is short while all its parts are idle.
 - If just a listed piece is offered, each site gains exactly the ready crews that the piece promised it on its date, and no other ready or short count changes there. With one unit fewer, those crews couldn't all be made beside the ready ones. The same holds for the pieces on a town's screen.
-- Whatever is offered or withdrawn for later dates changes no site's ready or short crews. This and a piece's promise compare two boards between which no day has ended and no site's meeting time has been reached.
+- A date's ready and short crews don't change with what's offered or withdrawn for later dates. This and a piece's promise hold so long as nothing else changes, no day ends and no site's meeting time is reached.
 - While any crew is short, the board has a piece for the first one's site. So does a town's screen, for each of the next seven days.
 
-Two more things are proved only inside the plan, and that the board passes them on is tested: its pieces are ranked as NOTES.md says, and the function that says what a crew lacks gives just the gap between its needs and the idle parts. The rest of the board is only tested: that no piece is listed twice or names a site before its first day, that none which would come true is left out, which site is ahead, what each site is shown to lack, which sites earlier crews would finish or may go out of turn, the sites' names and order, the accepted crews, the week's totals, a site's week, where the offers go, and that a town's screen gets each date's top piece.
+The ranking of pieces, and the sum that says what one crew lacks, are proved by themselves. That the board shows their answers is only tested, so **which piece matters most and what a site is missing aren't proved of the board.** The rest of it is only tested too:
+- That no piece is listed twice or names a site before its first day, that none which would come true is left out, and that a town's screen gets each date's top piece.
+- Which site is ahead, which sites earlier crews would finish or may go out of turn, and the sites' names and order.
+- The accepted crews, the week's totals, a site's next seven days, and the table of committed, ready and idle offers.
 
-**Proved of a town's list of where to report,** in src/rosters.stet: it has each crew from today on that the town has a part in, once, and no other. Each has its saved date, site, own meeting place and time, what those were before any change unless it's called off, whether it is, and just what each town sends. The list's order, the names of the towns that send parts and the engineer to ring are only tested, and so are the page's picking out the town's own share, its showing the mark, and the one-line query that passes the list on.
+**Proved of a town's list of where to report,** in src/rosters.stet: it has each crew from today on that the town has a part in, once, and no other. Each has the right date, site, meeting place and time, and just what each town sends. It says if the crew is called off, or else what its meeting was before the latest change, if any. The list's order, the names of the towns that send parts, the engineer to ring, and the one-line query that passes the list on are only tested.
 
-**Proved of phone numbers,** in src/privacy.stet: the compiler checks that just two functions can read one. What they give a person doesn't depend on someone else's number, unless that person is an engineer or an admin, or asks about a crew that its owner accepted. While its owner is disabled or waiting, it makes no difference to anyone. That no reply shows whether a number is set is only tested, and so is the privacy of email addresses.
+**Proved of phone numbers,** in src/privacy.stet: the compiler checks that just two functions can read one. They reveal a number only to its owner, to engineers and admins, and to anyone who's been let in and asks about a crew that its owner accepted. While its owner is disabled or waiting, they reveal it to nobody. That no reply shows whether a number is set is only tested, and so is the privacy of email addresses.
 
 **Checked on every change, and not proved:** only an admin sets someone else's name, and nobody changes the record of which crews someone else's edit moved.
 
-**Only tested:** that queries answer those who may ask and refuse the rest, forecasts, proposed crews and the list of ready ones, the warnings of a late or out-of-turn crew, that a refusal gives the first day, when a site says that it starts, that a lost reply accepts nothing twice, accounts, and all of the page. src/model.tests compares the server with a plain model over drawn days of work. The tests include races, stale screens, lost replies, restarts, midnight and a phone's margins. test/large_province.py runs the built server with 50 towns and 500 sites, again with 500 sites that each lack something different, with 500 sites that have 20 ready crews a day for 50 days, with 500 whose first days are spread over those, with one crew of 12,000 parts, accepting 30 crews of 900 parts together, and moving 999 such crews. It fails if any change takes over a second, or if a board in either 50-day province does on each of five tries.
+**Also only tested:** that queries answer those who may ask and refuse the rest, forecasts, proposed crews and the list of ready ones, the warnings of a late or out-of-turn crew, the date or first day that a refusal names, which towns an engineer is told that their edit affected, when a site says that it starts, that a lost reply accepts nothing twice, and accounts.
+
+src/model.tests compares the server with a plain model over drawn days of work. The tests include races, stale screens, lost replies, restarts, midnight and a phone's margins. test/large_province.py runs the built server with 50 towns and 500 sites, again with 500 sites that each lack something different, with 500 sites that have 20 ready crews a day for 50 days, with 500 whose first days are spread over those, with one crew of 12,000 parts, accepting 30 crews of 900 parts together, and moving 999 such crews. It fails if any change takes over a second, or if a board in either 50-day province does on each of five tries.
 
 ## The code
 - src/state.stet has the saved data, src/rules.stet and src/whole_crews.stet its rules, and src/access.stet who may see and do what.
