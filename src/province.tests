@@ -192,6 +192,19 @@ pub fn Repairs.new() -> Repairs {
   }
 }
 
+// Canal is closed, and Bridge meets at Plaza and has a crew for Tuesday, whose id this returns too.
+pub fn tuesdays_crew() -> (Repairs, Text) {
+  repairs = Repairs()
+  province = repairs.province
+  province.eva.send(Server.sites.set_open(Seen.of(province.site(repairs.canal)), false))
+  repairs.move_bridge("Plaza")
+  (copy repairs, repairs.accept(repairs.bridge, 2))
+}
+
+pub fn Repairs.move_bridge(self, place: Line) {
+  @province.edit_site(@bridge, site => { site.meeting_place = place })
+}
+
 pub fn Repairs.start_bridge(self, first_day: time.Date?) {
   @province.edit_site(@bridge, site => { site.first_day = first_day })
 }
