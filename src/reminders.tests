@@ -1,8 +1,13 @@
 // An engineer whose edit changed orders is told which towns to ring, until they dismiss that.
+import random
 import test_tabs { BrowserTab, css }
-import server/scenarios { becomes_true, kill, start, wait }
+import server/scenarios { TestClient, kill, start, wait }
+import ../share/kinds
+import ../share/site_details { SiteDetails }
 import ./main { play }
-import ./province { tuesdays_crew }
+import ./province { Province, recipe, tuesdays_crew }
+import ./rosters
+import ./crews
 
 fn told(tab: BrowserTab) -> List<Text> {
   tab.texts(css("main p")).filter(it => it.contains("changed the orders"))
@@ -69,4 +74,129 @@ fn save(tab: BrowserTab, field: Str, text: Str) {
   tab.click("Edit")
   tab.type(field, text)
   tab.click("Save")
+}
+
+// ## Drawn days
+
+// `owed` has a site's name and a town's for each call that the engineer hasn't dismissed.
+data Desk { client: TestClient, tab: BrowserTab, owed: Set<(Text, Text)> = Set() }
+
+type Office { province: Province, rng: random.Rng, sites: List<Text>, desks: List<Desk> }
+
+const site_names: List<Text> = ["Bridge", "Canal"]
+const town_names: List<Text> = ["Bato", "Viga"]
+
+// What each town is told of each of its crews, by the town's name and the crew's id.
+fn Office.orders(self) -> Map<(Text, Text), Text> {
+  var orders = Map<(Text, Text), Text>()
+  for (name, hall) in [("Bato", @province.bato), ("Viga", @province.viga)] {
+    for crew in hall.client.send(Server.rosters.for_town(hall.id)) {
+      orders[(name, crew.id)] = "{crew.meeting_time} at {crew.meeting_place}"
+    }
+  }
+
+  orders
+}
+
+fn Office.edit_site(edit self, desk: Int, site: Int) {
+  (before, tab) = (@orders(), copy @desks[desk].tab)
+  tab.visit("/sites/{@sites[site]}/edit")
+  match @rng.below(4) {
+    0 => tab.type("Where to report", "Gate {@rng.below(3)}")
+    1 => tab.type("When to report", "0{7 + @rng.below(3)}:00")
+    2 => tab.type("Town", town_names[@rng.below(2)])
+    else => tab.type("Work to do", "Step {@rng.below(1000)}")
+  }
+
+  match @rng.below(4) {
+    0 => tab.set_network(:late_reply(1.5s), optional: true)
+    1 => tab.set_network(:late_request(1.5s), optional: true)
+    2 => tab.set_network(:lost_reply(1), optional: true)
+    else => {}
+  }
+
+  tab.click("Save")
+  wait(700ms)
+  @move_on(desk)
+  wait(15s)
+  for key, order in @orders() {
+    if order != before[key] { @desks[desk].owed.add((site_names[site], key.0)) }
+  }
+}
+
+fn Office.move_on(edit self, position: Int) {
+  edit desk = @desks[position]
+  match @rng.below(4) {
+    0 => desk.tab.click(css("nav a", text: ["Board", "Sites", "Towns"][@rng.below(3)]))
+    1 => desk.tab.reload()
+    2 => {
+      desk.tab.close()
+      desk.tab = desk.client.open_tab(["/account", "/towns/{@province.viga.id}"][@rng.below(2)])
+    }
+    else => {}
+  }
+}
+
+// A crew from just one town, in place of any that the site has.
+fn Office.replace_crew(edit self, site: Int) {
+  for crew in @province.eva.send(Server.rosters.at_site(@sites[site])) {
+    @province.eva.send(Server.crews.call_off(crew.id))
+  }
+
+  hall = if @rng.below(2) == 0 { @province.bato } else { @province.viga }
+  hall.offer(2, [(1, :laborer)])
+  _ = @province.accept(@sites[site], 2, hall.parts([(1, :laborer)]))
+}
+
+fn Office.step(edit self) {
+  (desk, site) = (@rng.below(2), @rng.below(2))
+  name = site_names[site]
+  match @rng.below(10) {
+    0..=4 => @edit_site(desk, site)
+    5..=6 => @replace_crew(site)
+    7 => {
+      kill()
+      start([])
+      wait(15s)
+      @move_on(desk)
+    }
+    else => if town_names.any(town => @desks[desk].owed.has((name, town))) {
+      @desks[desk].tab.click("Dismiss the message about {name}")
+      for town in town_names { @desks[desk].owed.swap_remove((name, town)) }
+    }
+  }
+
+  wait(3s)
+}
+
+fn Desk.should_be_told(self) -> List<Text> {
+  site_names.filter_map(site => {
+    towns = town_names.filter(town => @owed.has((site, town)))
+    if towns.is_empty() { none } else { to_ring(site, kinds.in_words(towns)) }
+  })
+}
+
+// This knows nothing of what moves a crew. It only compares the towns' orders before and after.
+test "whatever happens, each engineer is told of just the orders that they changed" (seed: u64)
+    with scenarios, test_tabs {
+  set_time_limit(5m)
+  play(() => {
+    province = Province()
+    details = SiteDetails { ..province.digging("Site"), needs: recipe([(1, :laborer)]) }
+    var office = Office {
+      sites: site_names.map(name => province.post(SiteDetails { ..details, name })),
+      desks: [province.eva, province.admin].map(client => Desk {
+        client,
+        tab: client.open_tab("/"),
+      }),
+      rng: random.new(seed),
+      province,
+    }
+
+    for site in 0..2 { office.replace_crew(site) }
+    for _ in 0..14 {
+      office.step()
+      for desk in office.desks { expect told(desk.tab) == desk.should_be_told() }
+    }
+  })
 }
