@@ -32,6 +32,10 @@ First days:
 19. No crew is counted ready or short, or can be accepted, for a date before its site's first day.
 20. A site with no first day is counted and accepted as if it had already started.
 
+Being told:
+
+21. An engineer whose edit changed orders is told which towns to ring, until they dismiss that.
+
 Who may see and do what:
 
 | Person | Sees | Does |
@@ -69,7 +73,8 @@ While an account is disabled or waiting, nobody is shown its phone number. Its n
 - Editing what a crew needs leaves accepted crews as they are.
 - A crew is accepted with its site's meeting place, town and time. When an edit changes any of those, the crews still to come take the new ones. One that an earlier release saved starts with its site's, unmarked.
 - A crew whose order changed is marked "Changed", with what it said just before its latest change, on its towns' screens, in print and in the lists of accepted crews. Its copied text begins "CHANGED: " and gives both orders. Once it's called off, it shows as called off instead.
-- On saving a site, an engineer is told which towns' orders that edit changed.
+- Whoever's edit changes orders has a message that names the site and the towns, above every screen of the board and on any device. Nobody else sees it, and it isn't printed. Each site has one, and a later edit adds its towns to it. Edits from before such messages were saved raise none.
+- Only dismissing that message clears it, and not a reload, a restart, another edit or calling the crew off. A dismissal is refused if their edit has changed that site's orders again since it was shown.
 - Changing a meeting back is a change too. Other edits, and renaming a town, neither add a mark nor clear one.
 - What's entered in the form for a site stays on that device, for that account, until it's saved or canceled.
 - A crew can be called off until its day ends. It stays on its towns' lists, marked as called off, so that nobody travels for nothing.

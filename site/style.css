@@ -44,6 +44,8 @@ main { overflow-wrap: break-word }
 .phone, .work-progress { white-space: nowrap }
 .work-progress progress { width: 5rem }
 .work { white-space: pre-line }
+.lasting { display: flex; align-items: start; gap: 0.75rem; scroll-margin-block: 5rem } /* to clear the bars */
+.lasting > p { flex: 1; margin: 0; overflow-wrap: anywhere }
 .change { margin: 0 }
 .change .badge { background: var(--signal); color: var(--on-signal); print-color-adjust: exact }
 

@@ -6,7 +6,7 @@ import server/backend { User }
 import server/members { Members }
 import server/private_rows
 import ../share/roles { Role }
-import ./state { Commitment, Crew, Lot, Offer, PhoneNumber, Site, State, Town }
+import ./state { Commitment, Crew, Lot, Offer, PhoneNumber, Reminder, Site, State, Town }
 
 // Someone who has been let in. Only this module can make one, so a query that needs a Viewer can't
 // skip the check.
@@ -113,10 +113,9 @@ pub fn parts_of(db: State, _viewer: Viewer, crew_id: Str) -> List<Commitment> {
   db.parts_of(crew_id)
 }
 
-// The ids of the crews that an engineer's own latest edit of a site moved.
-pub fn last_moved(db: State, user: User, site_id: Str) -> List<Text> {
-  check_engineer(user)
-  db.last_moved.get((site_id, user.id)) else []
+// The viewer's own, each with its site's id.
+pub fn reminders(db: State, viewer: Viewer) -> List<(Text, Reminder)> {
+  db.reminders.all().under(viewer.id).map(row => (row.key().1, row.value()))
 }
 
 pub fn coordinator_ids(db: State, _viewer: Viewer, town_id: Str) -> List<Text> {

@@ -4,6 +4,7 @@ import server/request_search
 import server/scenarios { TestClient, anonymous }
 import server/two_worlds
 import ../share/days { march }
+import ../share/site_details { Line, SiteDetails }
 import ./account { joined, signed_in }
 import ./crews { Pick, Request }
 import ./main { play }
@@ -12,6 +13,7 @@ import ./people { Post, invited }
 import ./province { Hall, digging_in }
 import ./sites
 import ./towns
+import ./reminders
 
 // This finds each export by itself, and fails if it lets in a role that `set_up_users` says it
 // shouldn't. Everyone who has been let in shares one board.
@@ -58,6 +60,7 @@ const for_everyone = """
   /_calls/account/me /_calls/towns/list /_calls/towns/one
   /_calls/sites/list /_calls/sites/one /_calls/offers/week /_calls/board/*
   /_calls/rosters/* /_calls/towns/summaries /_calls/phones/* /_calls/forecasts/*
+  /_calls/reminders/*
   """
 
 // This is called for each of two names, on one server.
@@ -110,4 +113,14 @@ fn do_some_work(engineer: TestClient, hall: Hall) {
   share = hall.share([(1, :excavator), (1, :operator), (4, :laborer)])
   second = Pick { date: march(2), beside: [first], shares: [share] }
   _ = engineer.send(Server.crews.accept_together(site_id, details.needs, [second]))
+
+  for place in ["School", "Chapel"] {
+    seen = engineer.send(Server.sites.one(site_id)).site.details
+    moved = SiteDetails { ..seen, meeting_place: Line(place) }
+    _ = engineer.send(Server.sites.update(site_id, Edit.of(seen, moved)))
+    if place == "School" {
+      reminder = engineer.send(Server.reminders.mine())[0]
+      engineer.send(Server.reminders.dismiss(site_id, Seen.of(reminder.edit_id)))
+    }
+  }
 }

@@ -12,6 +12,7 @@ import ./rosters { Roster, working_province }
 import ./crews
 import ./sites
 import ./towns
+import ./reminders
 
 test "a new meeting is marked on the crews still to come, and the rest keep theirs"
     with scenarios, test_tabs {
@@ -166,15 +167,15 @@ test "an engineer is told whose orders their edit changed, even if its reply is 
     tab.type("When to report", "08:00")
     tab.set_network(each(:ok, :lost_reply(1)))
     tab.click("Save")
-    told =
-      "Your edit changed the orders for Bato and Viga. The board won't ring anyone, so tell them."
+    told = "Bridge: Your edit changed the orders for Bato and Viga. The board won't ring anyone, so tell them."
     expect becomes_true(15s, () => tab.is_visible(told))
 
     tab.click("Edit")
     tab.type("Name", "Span")
     tab.type("Priority", "Urgent")
     tab.click("Save")
-    expect tab.texts(css("h1")) == ["Span"] and tab.count(css(".alert")) == 0
+    expect tab.texts(css("h1")) == ["Span"]
+    expect tab.texts(css(".alert p")) == [told.replace("Bridge", "Span")]
   })
 }
 
@@ -192,8 +193,8 @@ test "each engineer is told only of the crews that their own edit moved" with sc
       province.edit_site(bridge, site => { site.meeting_place = place })
     }
 
-    expect eva.send(Server.sites.towns_to_tell(bridge)) == ["Viga"]
-    expect admin.send(Server.sites.towns_to_tell(bridge)) == ["Bato", "Viga"]
+    expect eva.send(Server.reminders.mine()).map(it => it.towns) == [["Viga"]]
+    expect admin.send(Server.reminders.mine()).map(it => it.towns) == [["Bato", "Viga"]]
   })
 }
 

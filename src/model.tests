@@ -16,6 +16,7 @@ import ./proposals
 import ./province { Hall, Province }
 import ./rosters
 import ./sites
+import ./reminders
 
 // With few kinds and days, the sites and steps keep running into each other.
 const contested: List<Kind> = [:excavator, :laborer]
@@ -24,7 +25,8 @@ const hour_now = 17  // Each day's steps are taken just after five in the aftern
 
 // ## The model
 
-data ModelSite { id: Text, details: SiteDetails, is_open: Bool = true }
+// `to_ring` has the ids of the towns whose orders have changed since Eva last dismissed that.
+data ModelSite { id: Text, details: SiteDetails, is_open: Bool = true, to_ring: Set<Text> = Set() }
 data Order { place: Text, town_id: Text, hour: Int }
 
 data ModelCrew {
@@ -341,21 +343,24 @@ fn Trial.edit_site(edit self, site: Int, take details: SiteDetails) {
   is_moved = order_for(details) != order_for(saved.details)
   saved.details = details
   today = @model.today
-  var told = Set<Text>()
   for edit crew in @model.crews {
     if is_moved and crew.site == site and crew.is_to_come(today) {
       crew.was = replace(edit crew.order, order_for(details))
-      for part in crew.parts { told.add(@name_of(part.town_id)) }
+      for part in crew.parts { saved.to_ring.add(part.town_id) }
     }
   }
+}
 
-  expect @province.eva.send(Server.sites.towns_to_tell(@model.sites[site].id))
-    == @halls().map(hall => @name_of(hall.id)).filter(name => told.has(name))
+fn Trial.dismiss(edit self, site: Int) {
+  edit saved = @model.sites[site]
+  shown = @province.eva.send(Server.reminders.mine()).first_where(it => it.site_id == saved.id)
+  @province.eva.send(Server.reminders.dismiss(saved.id, Seen.of(shown?.edit_id else "")))
+  saved.to_ring = Set()
 }
 
 fn Trial.step(edit self) {
   site = @rng.below(@model.sites.size)
-  match @rng.below(21) {
+  match @rng.below(22) {
     0..=3 => @offer()
     4..=5 => @withdraw()
     6 => @withdraw_onward()
@@ -364,6 +369,7 @@ fn Trial.step(edit self) {
     10 => @edit_site(site, @draw_details())
     11..=13 => @accept_together(site)
     14..=15 => @set_first_day(site)
+    16 => @dismiss(site)
     else => @accept(site)
   }
 }
@@ -465,6 +471,14 @@ fn Trial.check_forecasts(self) {
   }
 }
 
+fn Trial.check_reminders(self) {
+  expect @province.eva.send(Server.reminders.mine()).map(it => (it.site, it.towns))
+    == @model.sites.filter(site => not site.to_ring.is_empty()).map(site => {
+      halls = @halls().filter(hall => site.to_ring.has(hall.id))
+      (Text(site.details.name), halls.map(hall => @name_of(hall.id)))
+    })
+}
+
 test "the server agrees with a plain model, through midnights and restarts" (seed: u64)
     with scenarios {
   set_time_limit(5m)
@@ -486,6 +500,7 @@ test "the server agrees with a plain model, through midnights and restarts" (see
 
         trial.check_board(trial.draw_day())
         trial.check_forecasts()
+        trial.check_reminders()
       }
 
       for site in trial.model.sites { trial.check_crews_at(site) }

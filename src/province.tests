@@ -1,5 +1,6 @@
 // A small province for the scenes to share.
 import calls { Edit, ExportCall, Seen }
+import test_tabs { BrowserTab, css }
 import time
 import server/scenarios { TestClient, move_clock, wait }
 import ../share/days { march }
@@ -230,4 +231,10 @@ pub fn Repairs.accept(self, site_id: Str, day: Int) -> Text {
 pub fn Repairs.accepted(self, site_id: Str) -> List<Int> {
   rosters = @province.eva.send(Server.rosters.at_site(site_id))
   rosters.filter(it => not it.is_called_off).map(it => Int(it.date.day)).sorted()
+}
+
+// On a phone, it's between the bars at the top and the bottom.
+pub fn is_in_view(tab: BrowserTab, target: Str) -> Bool {
+  (box, bar) = (tab.bounding_box(target), tab.bounding_box(css(".shell > header")))
+  bar.y + bar.height <= box.y and box.y + box.height <= tab.bounding_box(css("nav")).y
 }

@@ -5,7 +5,7 @@ import server/scenarios { TestClient, kill, start, wait }
 import ../share/kinds
 import ../share/site_details { SiteDetails }
 import ./main { play }
-import ./province { Province, recipe, tuesdays_crew }
+import ./province { Province, is_in_view, recipe, tuesdays_crew }
 import ./rosters
 import ./crews
 
@@ -66,6 +66,48 @@ test "the message outlasts another edit and a restart, and once dismissed takes 
     expect told(tab).is_empty()
     save(tab, "Where to report", "Chapel")
     expect told(tab) == [to_ring("Bridge", "Bato and Viga")]
+  })
+}
+
+test "a dismissal that arrives after another move doesn't clear that one's message"
+    with scenarios, test_tabs {
+  play(() => {
+    (repairs, _) = tuesdays_crew()
+    eva = repairs.province.eva
+    repairs.move_bridge("School")
+    dismissing = Server.reminders.dismiss(
+      repairs.bridge,
+      Seen.of(eva.send(Server.reminders.mine())[0].edit_id),
+    )
+    tab = eva.open_tab("/")
+    tab.set_network(:late_request(1.5s))
+    tab.click("Dismiss the message about Bridge")
+    if each(true, false) { eva.send(dismissing) }  // from her other device
+    repairs.move_bridge("Chapel")
+    wait(5s)
+    expect told(tab) == [to_ring("Bridge", "Bato and Viga")]
+    expect tab.screen().contains("You've changed those orders again")
+  })
+}
+
+test "the message is brought into view however far a phone has scrolled, and isn't printed"
+    with scenarios, test_tabs {
+  play(() => {
+    (repairs, _) = tuesdays_crew()
+    tab = repairs.province.eva.open_tab("/sites/{repairs.bridge}/edit")
+    tab.resize(390, 800)
+    tab.focus("Save")
+    repairs.move_bridge("School")
+    wait(3s)
+    if each(false, true) {
+      tab.focus("Save")
+      tab.reload()
+      wait(3s)
+    }
+
+    expect is_in_view(tab, css(".lasting"))
+    tab.set_printing(true)
+    expect told(tab).is_empty()
   })
 }
 

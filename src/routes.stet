@@ -10,6 +10,7 @@ import ./offers
 import ./people
 import ./phones
 import ./proposals
+import ./reminders
 import ./reset
 import ./rosters
 import ./sample
@@ -34,6 +35,7 @@ pub fn add(edit router: backend.Router) {
   people.add_routes(edit router)
   phones.add_routes(edit router)
   proposals.add_routes(edit router)
+  reminders.add_routes(edit router)
   reset.add_routes(edit router)
   rosters.add_routes(edit router)
   sample.add_routes(edit router)

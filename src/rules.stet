@@ -10,7 +10,7 @@ pub State is saved_state.Stored {
   // line is also proved for every mutation.
   fn rules(before: State, after: State, edit tx: saved_state.Tx) {
     // A new table won't compile until it's listed here.
-    State { names, phones, towns, coordinators, sites, offers, crews, commitments, last_moved } =
+    State { names, phones, towns, coordinators, sites, offers, crews, commitments, reminders } =
       after
     is_admin = tx.role >= Role.admin.rank()
     is_engineer = roles.with_rank(tx.role) is :engineer | :admin
@@ -22,8 +22,8 @@ pub State is saved_state.Stored {
     kept_phones = tx.keeps_rule("nobody sets someone else's phone number", only_own_phone)
     proved require kept_phones
 
-    only_own_edit = last_moved.all_changes(before.last_moved, ((_, id), _, _) => id == tx.user_id)
-    tx.guard_rule("nobody changes what someone else's edit moved", only_own_edit)
+    only_own_reminder = reminders.all_changes(before.reminders, ((id, _), _, _) => id == tx.user_id)
+    tx.guard_rule("nobody changes someone else's reminder", only_own_reminder)
 
     same_towns = towns.all_changes(before.towns, (_, _, _) => false)
       and coordinators.all_changes(before.coordinators, (_, _, _) => false)

@@ -6,8 +6,8 @@ import ../share/days
 import ../share/site_details { SiteDetails }
 import ./access { Viewer }
 import ./account
+import ./reminders
 import ./state { Crew, Meeting, State }
-import ./towns
 
 // A site as someone saw it when they decided to close or reopen it.
 pub data Site { id: Text, details: SiteDetails, is_open: Bool }
@@ -51,6 +51,7 @@ export mutation update(
   user: User,
   now: Now,
   edit db: State,
+  edit tx: Tx,
   id: Text,
   change: Edit<SiteDetails>,
 ) -> SiteDetails {
@@ -94,13 +95,12 @@ export mutation update(
   edited = state.Site { ..saved, details: change.over(saved.details) }
   check_town(db, edited.details)
   check_crews_fit(db, id, saved, edited.details, now)
-  var moved = List<Text>()
   if edited.meeting() != saved.meeting() {
     check_time_is_ahead(db, id, saved, edited.details.meeting_time, now)
     moved = move_crews(edit db, id, saved, edited.meeting(), now)
+    if not moved.is_empty() { reminders.raise(edit db, (user.id, id), moved, tx.new_id()) }
   }
 
-  db.last_moved.put((id, user.id), moved)
   db.sites.put(id, edited)
   edited.details
 }
@@ -205,18 +205,6 @@ fn after_move(crew: Crew, site: state.Site, to: Meeting, now: Moment) -> Crew {
   } else {
     Crew { ..crew, meeting }
   }
-}
-
-// The towns whose orders the user's latest edit of a site changed. `update` can't return these,
-// since its result has to be the form's value.
-export query towns_to_tell(user: User, db: State, id: Text) -> List<Text> {
-  viewer = access.viewer(user)
-  var town_ids = Set<Text>()
-  for crew_id in access.last_moved(db, user, id) {
-    for part in access.parts_of(db, viewer, crew_id) { town_ids.add(part.lot.town_id) }
-  }
-
-  towns.list(user, db).filter(town => town_ids.has(town.id)).map(town => town.name)
 }
 
 export mutation set_open(user: User, now: Now, edit db: State, seen: Seen<Site>, is_open: Bool) {

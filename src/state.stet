@@ -101,6 +101,9 @@ pub data Commitment { lot: Lot, count: Count, is_released: Bool = false }
 // A commitment's key: its crew's id, and its position in that crew.
 pub type PartKey = (Text, Int)
 
+// The towns whose orders an engineer has changed at one site, and the latest edit that changed any.
+pub data Reminder { town_ids: Set<Text>, edit_id: Text }
+
 pub type State {
   // By user id. Show these to others, and not email addresses.
   pub names: store.Table<Text, UserName> = store.Table(),
@@ -112,11 +115,11 @@ pub type State {
   pub offers: store.Table<LotKey, Offer> = store.Table(),
   pub crews: store.Table<Text, Crew, store.InMemory, CrewIndexes> = store.Table(),  // by id
   pub commitments: store.Table<(Text, Int), Commitment> = store.Table(),  // under their crew's id
-  // The ids of the crews that someone's latest edit of a site moved, by site id and user id.
-  pub last_moved: store.Table<(Text, Text), List<Text>> = store.Table(),
+  // By user id and site id. A row stays until its user dismisses it.
+  pub reminders: store.Table<(Text, Text), Reminder> = store.Table(),
 }
 
-pub State is store.Tables
+pub State is store.Tables { removed = ["last_moved"] }
 
 // A lot of which nothing is offered has no row.
 pub fn State.offer(self, lot: Lot) -> Offer { @offers.get(lot.key()) else Offer {} }

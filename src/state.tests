@@ -62,9 +62,16 @@ test "nobody sets someone else's phone number" {
   expect stops_an_admin(db => db.phones.put("ben", phone)) is not none
 }
 
-test "nobody changes what someone else's edit moved" {
-  expect is_allowed("eva", db => db.last_moved.put(("bridge", "eva"), ["2"]))
-  expect stops_an_admin(db => db.last_moved.put(("bridge", "eva"), [])) is not none
+test "nobody changes someone else's reminder" {
+  key: (Text, Text) = ("eva", "bridge")
+  reminder = Reminder { town_ids: Set.of(["bato"]), edit_id: "1" }
+  rule = "nobody changes someone else's reminder"
+  expect is_allowed("eva", db => db.reminders.put(key, reminder))
+  expect stops_an_admin(db => db.reminders.put(key, reminder)) == rule
+
+  var before = starting_state()
+  before.reminders.put(key, reminder)
+  expect broken_rule(before, "ann", Role.admin.rank(), db => db.reminders.remove(key)) == rule
 }
 
 test "only an admin changes towns and their coordinators" {

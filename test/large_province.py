@@ -197,7 +197,7 @@ def check_moving_every_crew(pool, today):
     was = call("sites/one", id=site_id)["site"]["details"]
     moved = dict(was, meeting_place="School", first_day=str(first))
     timed_call("sites/update", id=site_id, change=dict(was=was, now=moved))
-    assert len(timed_call("sites/towns_to_tell", id=site_id)) == TOWNS
+    assert len(timed_call("reminders/mine")[0]["towns"]) == TOWNS
     crews = timed_call("rosters/on_date", date=day)
     assert {(crew["meeting_place"], crew["was"]["place"]) for crew in crews} == {
         ("School, Town 0", "Plaza, Town 0")}

@@ -1,11 +1,15 @@
 // What the screens share.
 import avatar { Avatar }
+import calls { Seen }
 import drafts
 import icons { Icon }
+import page
 import router
 import widgets/dialog
 import widgets/toasts
+import ../../share/kinds
 import ../../src/account { Me }
+import ../../src/reminders { Reminder }
 import ./sign_in { SignInAgain }
 
 // Goes around every screen.
@@ -29,6 +33,7 @@ pub view VisitorLayout(children: view()) in Layout { <main class="flow narrow">c
 // Goes around the screens for people who have been let in.
 pub view Shell(children: view()) in Layout {
   live me = await Server.account.me()
+  live to_ring = await Server.reminders.mine()
 
   task live { await Server.follow_changes() }
 
@@ -51,7 +56,36 @@ pub view Shell(children: view()) in Layout {
         </button>
       </div>
     </header>
-    <main class="flow">children() <drafts.UnsavedDrafts/></main>
+    <main class="flow">
+      for reminder in @to_ring key reminder.edit_id { <TownsToRing reminder={reminder}/> }
+      children()
+      <drafts.UnsavedDrafts/>
+    </main>
+  </div>
+}
+
+view TownsToRing(reminder: Reminder) {
+  <LastingWarning
+    about={reminder.site}
+    on.dismiss={await Server.reminders.dismiss(reminder.site_id, Seen.of(reminder.edit_id))}
+  >
+    <a href="/sites/{reminder.site_id}">{reminder.site}</a>
+    ": Your edit changed the orders for {kinds.in_words(reminder.towns)}. The board won't ring anyone, so tell them."
+  </LastingWarning>
+}
+
+// Something that the user still has to do, which stays until they dismiss it.
+pub view LastingWarning(about: Str, children: view(), on.dismiss) {
+  var id = page.uuid()
+
+  // It may appear in a part of the screen that they've scrolled past.
+  task show { Window.scroll_into_view("warning-{@id}") }
+
+  <div id="warning-{@id}" class="alert warning lasting screen-only" role="alert">
+    <p>children()</p>
+    <button class="small" aria-label="Dismiss the message about {about}" on.click={await on.dismiss()}>
+      "Dismiss"
+    </button>
   </div>
 }
 

@@ -51,7 +51,7 @@ view EditSite(id: Text) at "/sites/{id}/edit" in Shell {
     key={id}
     on.submit={
       await Server.sites.update(id, form)
-      router.push("/sites/{id}?saved=true")
+      router.push("/sites/{id}")
     }
   >
     <SiteFields site={edit @draft} all_towns={@all_towns}/>

@@ -3,7 +3,6 @@ import calls
 import locale
 import time { Date }
 import ../../share/days
-import ../../share/kinds
 import ../../src/account
 import ../../src/board { Standing }
 import ../../src/forecasts
@@ -16,7 +15,7 @@ import ./layout { Shell }
 import ./parts { NeedList, PriorityBadge, StartBadge, WorkProgress, when_it_ends }
 import ./standing { CrewBadges, Verdict }
 
-view SiteScreen(id: Text, saved: Bool = false) at "/sites/{id}" in Shell {
+view SiteScreen(id: Text) at "/sites/{id}" in Shell {
   live me = await Server.account.me()
   live listed = await Server.sites.one(id)
   live week = await Server.board.site_week(id)
@@ -45,7 +44,6 @@ view SiteScreen(id: Text, saved: Bool = false) at "/sites/{id}" in Shell {
       </div>
     }
   </header>
-  if saved { <TownsToTell site_id={id}/> }
   <div class="card stack">
     if not @details.work.is_blank() { <p class="work">{@details.work}</p> }
     <dl class="facts">
@@ -77,16 +75,6 @@ view SiteScreen(id: Text, saved: Bool = false) at "/sites/{id}" in Shell {
       <CrewList accepted={@accepted}/>
     }
   </section>
-}
-
-view TownsToTell(site_id: Text) {
-  live names = Server.sites.towns_to_tell(site_id)
-
-  if @names is some(names) and not names.is_empty() {
-    <p class="alert warning" role="alert">
-      "Your edit changed the orders for {kinds.in_words(names)}. The board won't ring anyone, so tell them."
-    </p>
-  }
 }
 
 view SiteWeek(site_id: Text, week: [Standing], may_accept: Bool) {
