@@ -1,10 +1,10 @@
-import test_tabs { css }
+import test_tabs { BrowserTab, css }
 import server/scenarios { kill, start, wait }
 import ../share/days { march }
 import ../share/site_details { SiteDetails }
 import ./crews
 import ./main { play }
-import ./province { Province, recipe }
+import ./province { Province, recipe, tuesdays_crew }
 
 test "offers add up on each of their dates, for their own town alone" with scenarios {
   play(() => {
@@ -213,5 +213,52 @@ test "another town's offers can be read, and have no buttons that work" with sce
     bato.offer(2, [(4, :laborer)])
     tab = viga.client.open_tab("/towns/{bato.id}")
     expect tab.is_disabled("Laborers on Tue, Mar 2: 4") and not tab.is_visible("Make an offer")
+  })
+}
+
+// ## What stays committed
+
+fn withdraw_from(tab: BrowserTab, kind: Kind, day: Int) {
+  tab.click(css(".offer-cell", showing: "{kind.heading()} on {days.name(march(day))}:"))
+  tab.click("Withdraw all free {kind.plural} from this day on")
+  tab.click("Withdraw them")
+}
+
+fn told(tab: BrowserTab) -> List<Text> { tab.texts(css("#offers .alert p")) }
+
+fn staying(kind: Kind, counts: Str) -> Text {
+  "{kind.heading()} that stay committed: {counts}. If you can't send them, ask an engineer to call those crews off. Then withdraw again, since calling off puts them back on offer."
+}
+
+test "a town that withdraws a broken excavator is told where it stays committed, and what to do"
+    with scenarios, test_tabs {
+  play(() => {
+    (repairs, tuesdays) = tuesdays_crew()
+    Province { eva, bato, viga, .. } = repairs.province
+    bato.offer(10, [(1, :excavator), (1, :laborer)])
+    viga.offer(10, [(1, :laborer)])
+    _ = repairs.accept(repairs.bridge, 10)
+    tab = bato.client.open_tab("/towns/{bato.id}")
+    withdraw_from(tab, :excavator, 1)
+    both = staying(:excavator, "1 on Tue, Mar 2; 1 on Wed, Mar 10")
+    expect told(tab) == [both]
+
+    eva.send(Server.crews.call_off(tuesdays))
+    wait(15s)
+    expect repairs.ready(repairs.bridge) == [2] and told(tab) == [both]
+    withdraw_from(tab, :excavator, 2)  // Monday no longer has an offer to choose.
+    expect told(tab) == [staying(:excavator, "1 on Wed, Mar 10")]
+    expect repairs.ready(repairs.bridge).is_empty()
+  })
+}
+
+test "a town isn't told of an earlier date, or of another town's parts" with scenarios, test_tabs {
+  play(() => {
+    Province { bato, viga, .. } = tuesdays_crew().0.province
+    (batos, vigas) =
+      (bato.client.open_tab("/towns/{bato.id}"), viga.client.open_tab("/towns/{viga.id}"))
+    withdraw_from(batos, :excavator, 3)
+    withdraw_from(vigas, :laborer, 1)
+    expect told(batos).is_empty() and told(vigas) == [staying(:laborer, "1 on Tue, Mar 2")]
   })
 }
