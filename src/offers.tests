@@ -1,10 +1,12 @@
+import random
 import test_tabs { BrowserTab, css }
 import server/scenarios { kill, start, wait }
 import ../share/days { march }
 import ../share/site_details { SiteDetails }
 import ./crews
 import ./main { play }
-import ./province { Province, recipe, tuesdays_crew }
+import ./province { Hall, Province, recipe, tuesdays_crew }
+import ./rosters
 
 test "offers add up on each of their dates, for their own town alone" with scenarios {
   play(() => {
@@ -219,9 +221,13 @@ test "another town's offers can be read, and have no buttons that work" with sce
 // ## What stays committed
 
 fn withdraw_from(tab: BrowserTab, kind: Kind, day: Int) {
+  ask_to_withdraw(tab, kind, day)
+  tab.click("Withdraw them")
+}
+
+fn ask_to_withdraw(tab: BrowserTab, kind: Kind, day: Int) {
   tab.click(css(".offer-cell", showing: "{kind.heading()} on {days.name(march(day))}:"))
   tab.click("Withdraw all free {kind.plural} from this day on")
-  tab.click("Withdraw them")
 }
 
 fn told(tab: BrowserTab) -> List<Text> { tab.texts(css("#offers .alert p")) }
@@ -260,5 +266,66 @@ test "a town isn't told of an earlier date, or of another town's parts" with sce
     withdraw_from(batos, :excavator, 3)
     withdraw_from(vigas, :laborer, 1)
     expect told(batos).is_empty() and told(vigas) == [staying(:laborer, "1 on Tue, Mar 2")]
+  })
+}
+
+const spared: List<Kind> = [:dump_truck, :laborer]
+
+// Accepts a crew of one kind from either town, for this week or the last date that can be offered.
+fn draw_crew(province: Province, edit rng: random.Rng) -> Text {
+  (kind, count) = (spared[rng.below(2)], Count(1 + rng.below(3)))
+  hall = if rng.below(4) == 0 { province.viga } else { province.bato }
+  date = march(1).plus_days([0, 1, 2, 3, 60][rng.below(5)]) else never
+  hall.client.send(Server.offers.add(hall.id, kind, count, date, date))
+  needs = recipe([(count, kind)])
+  site_id = province.post(SiteDetails { ..province.digging("Haul"), needs })
+  request = crews.Request { site_id, date, needs, number: 1 }
+  province.eva.send(Server.crews.accept(Seen.of(request), hall.parts([(count, kind)])))
+}
+
+// How many of a kind the town's orders tell it to send on each date.
+fn due_from(hall: Hall, kind: Kind) -> List<(Date, Int)> {
+  var due = Map<Date, Int>()
+  for crew in hall.client.send(Server.rosters.for_town(hall.id)) {
+    share = crew.shares.first_where(it => it.town_id == hall.id) else continue
+    count = share.parts.filter(it => it.kind == kind).sum(it => it.count)
+    if count > 0 and not crew.is_called_off { due.get_or_insert(crew.date, 0) += count }
+  }
+
+  due.map((date, count) => (date, count))
+}
+
+// This knows nothing of offers. It goes by the orders that the town has just after withdrawing.
+test "whatever a town withdraws onward, it's told of all that it still has to send" (seed: u64)
+    with scenarios, test_tabs {
+  set_time_limit(5m)
+  play(() => {
+    province = Province()
+    bato = province.bato
+    var rng = random.new(seed), warned = Map.of(spared, kind => (kind, List<(Date, Int)>()))
+    var accepted = List<Text>()
+    for _ in 0..4 { accepted.push(draw_crew(province, edit rng)) }
+    tab = bato.client.open_tab("/towns/{bato.id}")
+    for _ in 0..5 {
+      (kind, day) = (spared[rng.below(2)], 1 + rng.below(5))
+      bato.offer(day, [(1, kind)])
+      wait(3s)
+      ask_to_withdraw(tab, kind, day)
+      accepted.push(draw_crew(province, edit rng))
+      province.eva.send(Server.crews.call_off(accepted[rng.below(accepted.size)]))
+      match rng.below(3) {
+        0 => tab.set_network(:lost_reply(1))
+        1 => tab.set_network(:late_reply(1.5s))
+        else => {}
+      }
+
+      tab.click("Withdraw them")
+      wait(15s)
+      warned[kind] = warned[kind].filter(it => it.0 < march(day))
+        + due_from(bato, kind).filter(it => it.0 >= march(day))
+      expect told(tab) == spared.filter(it => not warned[it].is_empty()).map(it => {
+        staying(it, warned[it].map(((date, count)) => "{count} on {days.name(date)}").join("; "))
+      })
+    }
   })
 }
