@@ -70,6 +70,8 @@ While an account is disabled or waiting, nobody is shown its phone number. Its n
 - "Accept ready crews" lists a site's ready crews that aren't late, earliest first and 30 at most, each proposed from what those above it leave. Any can be unticked so long as one stays, and their towns can't be changed. The list stays as it was when it opened, and warns of a ticked crew that has become late or is no longer ready.
 - Crews that are accepted together are refused if a part has gone, a date has passed or the site no longer wants one, and the refusal names the first such date. They're also refused if the site's needs have changed, or if a ticked date doesn't have just the accepted crews that it had. Once accepted, each is an ordinary crew.
 - An offer adds to what the town has already offered. It can be up to 60 days ahead, and a town can offer up to 999 of a kind on a date.
+- After withdrawing a kind from a day on, a town is told each date from then on where some stay committed, and how many. It's told to ask an engineer to call those crews off if it can't send them, and then to withdraw again.
+- That message says how things stood at the withdrawal, and stays until it's dismissed or the screen is left. Each kind has its own, and withdrawing that kind again replaces just the dates from that day on.
 - Editing what a crew needs leaves accepted crews as they are.
 - A crew is accepted with its site's meeting place, town and time. When an edit changes any of those, the crews still to come take the new ones. One that an earlier release saved starts with its site's, unmarked.
 - A crew whose order changed is marked "Changed", with what it said just before its latest change, on its towns' screens, in print and in the lists of accepted crews. Its copied text begins "CHANGED: " and gives both orders. Once it's called off, it shows as called off instead.

@@ -4,6 +4,8 @@ A typhoon repair board for one province. Engineers post repair sites, what one c
 
 Dates are counted in order from today, and a site's ready crews on one use up its work for the next. On each date, sites are served in order: by priority, then by turns, oldest first. Because of this order, an offer that the board didn't ask for can lower a date's count: it may complete an earlier crew, which then takes the parts of several later ones. Offering only some of a piece can do that too, until the rest is offered. Offering just a listed piece gives the crews that it promises on its date, and costs no site a crew on that date or before. It may change later dates.
 
+**The board can't know what's broken.** Withdrawing takes only what's free, and calling off a crew puts its parts back on offer, even after their town has withdrawn the rest. So a town that can't send something has to ask an engineer to call its crews off, and then withdraw again. Until it does, the board counts that machine or person.
+
     ADMIN_EMAIL=you@example.com ADMIN_PASSWORD=… stet run --watch
 
 Open http://127.0.0.1:8081 and sign in. Then load the sample province, or add your towns and invite their coordinators and your engineers. `stet run` prints the mail that it would send. Anyone can also join, and sees nothing until an admin lets them in. Admins can demote or disable each other.

@@ -152,9 +152,12 @@ test "a town withdraws only what's uncommitted, until the crew is called off" wi
     (ben, laborers) = (province.bato.client, province.bato.lot(2, :laborer))
     expect ben.send(Server.offers.withdraw(laborers, Seen.of(5), 2)) fails e
       and e.message == "Crews have 4 of the 5 that you offered, so you can withdraw 1 at most."
-    ben.send(
-      each(Server.offers.withdraw(laborers, Seen.of(5), 1), Server.offers.withdraw_onward(laborers))
-    )
+    if each(true, false) {
+      ben.send(Server.offers.withdraw(laborers, Seen.of(5), 1))
+    } else {
+      _ = ben.send(Server.offers.withdraw_onward(laborers))
+    }
+
     expect province.bato.offers().map(it => (it.offered, it.committed)) == [(1, 1), (4, 4)]
     province.eva.send(Server.crews.call_off(crew))
     ben.send(Server.offers.withdraw(laborers, Seen.of(4), 4))

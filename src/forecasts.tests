@@ -26,7 +26,7 @@ test "a forecast gives the last crew's date, or else the gap" with scenarios, te
     repairs = Repairs()
     Province { bato, viga, .. } = repairs.province
     expect forecasts_of(repairs) == ["Last crew Tue, Mar 2", "Last crew Fri, Mar 5"]
-    bato.client.send(Server.offers.withdraw_onward(bato.lot(4, :excavator)))
+    _ = bato.client.send(Server.offers.withdraw_onward(bato.lot(4, :excavator)))
     expect forecasts_of(repairs) == ["Last crew Tue, Mar 2", "2 crew-days have no crew yet"]
     viga.offer(2, [(1, :excavator)])
     expect forecasts_of(repairs)[1] == "1 crew-day has no crew yet"

@@ -232,10 +232,19 @@ fn Trial.withdraw(edit self) {
 fn Trial.withdraw_onward(edit self) {
   (hall, kind, first) = (@draw_hall(), @draw_kind(), @draw_day())
   call = Server.offers.withdraw_onward(hall.lot(first, kind))
-  if not attempt(hall.client, call, first >= @model.today) { return }
-  for day in first..=last_day {
-    @model.offered[(day, hall.id, kind)] = @model.committed(day, hall.id, kind)
+  if first < @model.today {
+    _ = attempt(hall.client, call, false)
+    return
   }
+
+  var kept = List<(offers.Lot, Int)>()
+  for day in first..=last_day {
+    committed = @model.committed(day, hall.id, kind)
+    @model.offered[(day, hall.id, kind)] = committed
+    if committed > 0 { kept.push((hall.lot(day, kind), committed)) }
+  }
+
+  expect hall.client.send(call).map(it => (it.lot, it.committed)) == kept
 }
 
 // Each unit comes from either town, whatever it has offered, and now and then one is left out.

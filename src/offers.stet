@@ -140,21 +140,25 @@ export mutation withdraw(
 }
 
 // Withdraws all that's free of this kind, on the lot's date and every later one, as when a machine
-// has broken down.
-export mutation withdraw_onward(user: User, now: Now, edit db: State, first: Lot) {
+// has broken down. It returns the offers that crews keep, earliest first.
+export mutation withdraw_onward(user: User, now: Now, edit db: State, first: Lot) -> List<Offer> {
   claim if succeeds {
     has_withdrawn(old db, db, first, days.today(now).day_number() + days.max_days_ahead + 1)
   }
 
   access.check_acts_for(db, user, first.town_id)
   check_not_past(first.date, now)
+  var kept = List<Offer>()
   for day in first.date.day_number()..days.today(now).day_number() + days.max_days_ahead + 1 {
     invariant has_withdrawn(old db, db, first, day)
 
     lot = Lot { ..first, date: Date.from_day_number(day) }
     committed = db.offer(lot).committed
     db.put_offer(lot, state.Offer { offered: committed, committed })
+    if committed > 0 { kept.push(shown(lot, db.offer(lot))) }
   }
+
+  kept
 }
 
 // Up to `to_day`, the town has only what's committed of that kind. No other offer has changed.

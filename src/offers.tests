@@ -5,7 +5,7 @@ import ../share/days { march }
 import ../share/site_details { SiteDetails }
 import ./crews
 import ./main { play }
-import ./province { Hall, Province, recipe, tuesdays_crew }
+import ./province { Hall, Province, is_in_view, recipe, tuesdays_crew }
 import ./rosters
 
 test "offers add up on each of their dates, for their own town alone" with scenarios {
@@ -150,7 +150,7 @@ test "an offer's dialog doesn't come back by itself once the offer has gone"
     bato.offer(2, [(3, :dump_truck)])
     tab = bato.client.open_tab("/towns/{bato.id}")
     tab.click("Dump trucks on Tue, Mar 2: 3")
-    admin.send(Server.offers.withdraw_onward(bato.lot(2, :dump_truck)))
+    _ = admin.send(Server.offers.withdraw_onward(bato.lot(2, :dump_truck)))
     wait(15s)
     tab.click("Make an offer")
     tab.type("What", "Dump trucks")
@@ -181,7 +181,7 @@ test "whatever happens meanwhile, the dialog withdraws what it opened with or no
         :crew_called_off => province.eva.send(Server.crews.call_off(crew))
         :more_offered => bato.offer(2, [(2, :dump_truck)])
         :rest_withdrawn =>
-          province.admin.send(Server.offers.withdraw_onward(bato.lot(2, :dump_truck)))
+          _ = province.admin.send(Server.offers.withdraw_onward(bato.lot(2, :dump_truck)))
       }
 
       wait(15s)
@@ -269,6 +269,53 @@ test "a town isn't told of an earlier date, or of another town's parts" with sce
   })
 }
 
+test "that message stays through other weeks and offers, until it's dismissed or the screen is left"
+    with scenarios, test_tabs {
+  play(() => {
+    bato = tuesdays_crew().0.province.bato
+    tab = bato.client.open_tab("/towns/{bato.id}")
+    for kind in [Kind.excavator, :laborer] { withdraw_from(tab, kind, 1) }
+    tab.click("Later week")
+    tab.click("Make an offer")
+    tab.click("Offer")
+    wait(10m)
+    expect told(tab) == [Kind.excavator, :laborer].map(kind => staying(kind, "1 on Tue, Mar 2"))
+    tab.click("Dismiss the message about excavators")
+    expect told(tab) == [staying(:laborer, "1 on Tue, Mar 2")]
+    tab.click("Board")
+    tab.click("My town")
+    expect told(tab).is_empty()
+  })
+}
+
+test "a town is told even if it closes the dialog before the reply comes"
+    with scenarios, test_tabs {
+  play(() => {
+    bato = tuesdays_crew().0.province.bato
+    tab = bato.client.open_tab("/towns/{bato.id}")
+    tab.set_network(:late_reply(1.5s))
+    withdraw_from(tab, :excavator, each(1, 2))
+    wait(700ms)
+    tab.click("Close")
+    wait(5s)
+    expect told(tab) == [staying(:excavator, "1 on Tue, Mar 2")]
+  })
+}
+
+test "a phone shows that message, however far down the offer was" with scenarios, test_tabs {
+  set_time_limit(120s)
+  play(() => {
+    bato = tuesdays_crew().0.province.bato
+    bato.offer(1, Kind.all.map(kind => (Count(1), kind)))
+    tab = bato.client.open_tab("/towns/{bato.id}")
+    tab.resize(390, 800)
+    for _ in 0..2 {
+      withdraw_from(tab, :laborer, 2)
+      expect is_in_view(tab, css("#offers .alert"))
+    }
+  })
+}
+
 const spared: List<Kind> = [:dump_truck, :laborer]
 
 // Accepts a crew of one kind from either town, for this week or the last date that can be offered.
@@ -323,7 +370,7 @@ test "whatever a town withdraws onward, it's told of all that it still has to se
       wait(15s)
       warned[kind] = warned[kind].filter(it => it.0 < march(day))
         + due_from(bato, kind).filter(it => it.0 >= march(day))
-      expect told(tab) == spared.filter(it => not warned[it].is_empty()).map(it => {
+      expect told(tab).sorted() == spared.filter(it => not warned[it].is_empty()).map(it => {
         staying(it, warned[it].map(((date, count)) => "{count} on {days.name(date)}").join("; "))
       })
     }

@@ -113,7 +113,7 @@ test "a part that's withdrawn while the dialog is open can be taken from another
     province = busy_province()
     tab = province.eva.open_tab(tuesday)
     tab.click("Accept a crew for Bridge on Tue, Mar 2")
-    province.bato.client.send(Server.offers.withdraw_onward(province.bato.lot(2, :laborer)))
+    _ = province.bato.client.send(Server.offers.withdraw_onward(province.bato.lot(2, :laborer)))
     expect becomes_true(15s, () => tab.is_visible("1 of 4")) and tab.is_disabled("Commit all parts")
     tab.type("Laborers from Viga", "4")
     tab.click("Commit all parts")

@@ -24,7 +24,7 @@ test "a site's ready crews use up its work, and later dates go to the next site"
 test "short crews use up no work, however far ahead" with scenarios {
   play(() => {
     Province { eva, bato, .. } = Repairs().province
-    bato.client.send(Server.offers.withdraw_onward(bato.lot(4, :excavator)))
+    _ = bato.client.send(Server.offers.withdraw_onward(bato.lot(4, :excavator)))
     ahead = each(0, 3, 4, 365)
     shown = eva.send(Server.board.day(march(4).plus_days(ahead)))
     expect shown.sites

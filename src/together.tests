@@ -45,10 +45,10 @@ test "if one can't be accepted none is, and the refusal names the first such dat
     repairs = Repairs()
     Province { eva, bato, .. } = repairs.province
     call = accepting(repairs, [3, 4, 5])
-    bato.client.send(Server.offers.withdraw_onward(bato.lot(5, :laborer)))
+    _ = bato.client.send(Server.offers.withdraw_onward(bato.lot(5, :laborer)))
     reason: Text = match each(Obstacle.all) {
       :part_gone => {
-        bato.client.send(Server.offers.withdraw_onward(bato.lot(4, :excavator)))
+        _ = bato.client.send(Server.offers.withdraw_onward(bato.lot(4, :excavator)))
         "Bato no longer has 1 excavator free on Thu, Mar 4. Nothing was committed."
       }
       :date_passed => {
@@ -278,7 +278,7 @@ test "only an engineer has the button, and only for a crew that isn't late"
   play(() => {
     Repairs { province, bridge, .. } = Repairs()
     Province { admin, bato, .. } = province
-    bato.client.send(Server.offers.withdraw_onward(bato.lot(2, :excavator)))
+    _ = bato.client.send(Server.offers.withdraw_onward(bato.lot(2, :excavator)))
     expect admin.open_tab("/sites/{bridge}").is_visible("Accept ready crews")
     expect not bato.client.open_tab("/sites/{bridge}").is_visible("Accept ready crews")
     expect bato.client.send(Server.proposals.ready_at(bridge)) fails e and e.kind is :forbidden

@@ -6,7 +6,7 @@ import widgets/toasts
 import ../../share/days
 import ../../share/kinds { Kind }
 import ../../src/board { Piece }
-import ../../src/offers { Offer }
+import ../../src/offers { Lot, Offer }
 import ./layout { Field, FormButtons }
 
 // What the form for an offer starts with.
@@ -81,7 +81,7 @@ view KindOptions(is_machine: Bool) {
   }
 }
 
-pub view WithdrawDialog(offer: Offer, on.offer_more, on.close) {
+pub view WithdrawDialog(offer: Offer, on.withdraw_onward: Lot, on.offer_more, on.close) {
   live decision = calls.deciding_on(offer.offered)
   live free = offer.offered - offer.committed
 
@@ -97,7 +97,7 @@ pub view WithdrawDialog(offer: Offer, on.offer_more, on.close) {
       accept: "Withdraw them",
       is_destructive: true,
     ) {
-      await Server.offers.withdraw_onward(offer.lot)
+      await on.withdraw_onward(offer.lot)
       await on.close()
     }
   }

@@ -1,11 +1,13 @@
 // A week of one town's offers, with a row for each kind and a column for each date.
 import fields
 import icons { Icon }
+import page
 import time { Date }
 import extra/data_table
 import ../../share/days
 import ../../share/kinds { Kind }
 import ../../src/offers { Lot, Offer, Week }
+import ./layout { LastingWarning }
 import ./offer_forms { OfferDialog, Suggestion, WithdrawDialog }
 import ./parts { KindIcon }
 import ./week { WeekPicker }
@@ -13,6 +15,10 @@ import ./week { WeekPicker }
 data KindRow { kind: Kind }
 
 KindRow is fields.Fields
+
+// What withdrawing onward has left committed of one kind. Each withdrawal gives it a new id, so that
+// its warning comes into view again.
+data Kept { key id: Text, kind: Kind, offers: List<Offer> }
 
 pub view TownOffers(town_id: Str, shown: Week, on.choose: Date) {
   live rows = Kind.all
@@ -25,6 +31,17 @@ pub view TownOffers(town_id: Str, shown: Week, on.choose: Date) {
   var suggested: Suggestion? = none
   var opened: Lot? = none
 
+  // This doesn't follow the offers, since it's when a crew is called off that the town has to act.
+  var kept = List<Kept>()
+
+  fn withdraw_onward(first: Lot) {
+    latest = await Server.offers.withdraw_onward(first)
+    earlier = @kept.filter(it => it.kind == first.kind).flat_map(it => copy it.offers)
+    offers = earlier.filter(it => it.lot.date < first.date) + latest
+    @kept.retain(it => it.kind != first.kind)
+    if not offers.is_empty() { @kept.push(Kept { id: page.uuid(), kind: first.kind, offers }) }
+  }
+
   // The dialog goes with its offer, and mustn't come back if that's offered again.
   task forget_opened {
     run while @opened is some(lot) and not shown.offers.any(it => it.lot == lot)
@@ -33,6 +50,7 @@ pub view TownOffers(town_id: Str, shown: Week, on.choose: Date) {
   }
 
   <div class="stack">
+    for one in @kept { <StillCommitted kept={one} on.dismiss={@kept.retain(it => it.id != one.id)}/> }
     <div class="row">
       <WeekPicker dates={shown.dates} today={shown.today} on.choose={on.choose(value)}/>
       if shown.may_change {
@@ -80,12 +98,21 @@ pub view TownOffers(town_id: Str, shown: Week, on.choose: Date) {
   for offer in shown.offers if offer.lot == @opened key offer.lot.kind {
     <WithdrawDialog
       offer={offer}
+      on.withdraw_onward={await withdraw_onward(value)}
       on.offer_more={
         (@opened, @suggested) = (none, Suggestion { date: offer.lot.date, kind: offer.lot.kind })
       }
       on.close={@opened = none}
     />
   }
+}
+
+view StillCommitted(kept: Kept, on.dismiss) {
+  live counts = kept.offers.map(it => "{it.committed} on {days.name(it.lot.date)}").join("; ")
+
+  <LastingWarning about={kept.kind.plural} on.dismiss={on.dismiss()}>
+    "{kept.kind.heading()} that stay committed: {@counts}. If you can't send them, ask an engineer to call those crews off. Then withdraw again, since calling off puts them back on offer."
+  </LastingWarning>
 }
 
 view OfferCell(lot: Lot, offer: Offer?, ...button) {
