@@ -218,6 +218,42 @@ test "another town's offers can be read, and have no buttons that work" with sce
   })
 }
 
+// ## An offer's days
+
+fn offering_a_truck(hall: Hall) -> BrowserTab {
+  tab = hall.client.open_tab("/towns/{hall.id}")
+  tab.click("Make an offer")
+  tab.type("What", "Dump trucks")
+  tab
+}
+
+test "a last day that was chosen stays, even once the first day has met it"
+    with scenarios, test_tabs {
+  play(() => {
+    bato = Province().bato
+    tab = offering_a_truck(bato)
+    tab.type("Last day", "2027-03-05")
+    tab.type("First day", "2027-03-05")
+    first = each(2, 6)
+    tab.type("First day", "{march(first)}")
+    expect tab.value("Last day") == "2027-03-05"
+    tab.click("Offer")
+    expect tab.is_visible("The last day can't be before the first.") == (first == 6)
+    expect bato.offers().map(it => Int(it.lot.date.day))
+      == if first == 2 { [2, 3, 4, 5] } else { [] }
+  })
+}
+
+test "a last day that wasn't touched follows the first both ways" with scenarios, test_tabs {
+  play(() => {
+    tab = offering_a_truck(Province().bato)
+    for date in ["2027-03-05", "2027-03-02"] {
+      tab.type("First day", date)
+      expect tab.value("Last day") == date
+    }
+  })
+}
+
 // ## What stays committed
 
 fn withdraw_from(tab: BrowserTab, kind: Kind, day: Int) {
