@@ -254,6 +254,45 @@ test "a last day that wasn't touched follows the first both ways" with scenarios
   })
 }
 
+// With only three days, the two fields keep meeting. Day 0 stands for clearing the field.
+type DayEntered = Int where 0 <= it <= 3
+type DayEntry = first(DayEntered) | last(DayEntered)
+
+fn entry_for(day: Int) -> Text {
+  if day == 0 { "" } else { "{march(day)}" }
+}
+
+test "however its days are entered, an offer is for just those that were chosen" (
+  entries: [DayEntry; 8],
+) with scenarios, test_tabs {
+  set_time_limit(5m)
+  play(() => {
+    bato = Province().bato
+    tab = offering_a_truck(bato)
+    var first: Int = 1, chosen_last: Int? = none
+    for entry in entries {
+      match entry {
+        :first(day) => {
+          tab.type("First day", entry_for(day))
+          first = day
+        }
+        :last(day) => if day != (chosen_last else first) {
+          tab.type("Last day", entry_for(day))
+          chosen_last = day
+        }
+      }
+
+      expect tab.value("First day") == entry_for(first)
+      expect tab.value("Last day") == entry_for(chosen_last else first)
+    }
+
+    tab.click("Offer")
+    last = chosen_last else first
+    expect bato.offers().map(it => Int(it.lot.date.day))
+      == [1, 2, 3].filter(day => 0 < first <= day <= last)
+  })
+}
+
 // ## What stays committed
 
 fn withdraw_from(tab: BrowserTab, kind: Kind, day: Int) {
