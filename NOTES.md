@@ -32,9 +32,10 @@ First days:
 19. No crew is counted ready or short, or can be accepted, for a date before its site's first day.
 20. A site with no first day is counted and accepted as if it had already started.
 
-Being told:
+Telling people:
 
 21. An engineer whose edit changed orders is told which towns to ring, until they dismiss that.
+22. An offer is made for just the days that were chosen.
 
 Who may see and do what:
 
@@ -70,6 +71,7 @@ While an account is disabled or waiting, nobody is shown its phone number. Its n
 - "Accept ready crews" lists a site's ready crews that aren't late, earliest first and 30 at most, each proposed from what those above it leave. Any can be unticked so long as one stays, and their towns can't be changed. The list stays as it was when it opened, and warns of a ticked crew that has become late or is no longer ready.
 - Crews that are accepted together are refused if a part has gone, a date has passed or the site no longer wants one, and the refusal names the first such date. They're also refused if the site's needs have changed, or if a ticked date doesn't have just the accepted crews that it had. Once accepted, each is an ordinary crew.
 - An offer adds to what the town has already offered. It can be up to 60 days ahead, and a town can offer up to 999 of a kind on a date.
+- An offer's last day follows its first until the person changes it, and after that only they change it.
 - After withdrawing a kind from a day on, a town is told each date from then on where some stay committed, and how many. It's told to ask an engineer to call those crews off if it can't send them, and then to withdraw again.
 - That message says how things stood at the withdrawal, and stays until it's dismissed or the screen is left. Each kind has its own, and withdrawing that kind again replaces just the dates from that day on.
 - Editing what a crew needs leaves accepted crews as they are.

@@ -27,8 +27,10 @@ pub view OfferButtons(piece: Piece, on.offer: Suggestion) {
 }
 
 pub view OfferDialog(town_id: Str, suggested: Suggestion, on.close) {
-  // The last day follows the first until the person picks one.
-  var first_day: Text = "{suggested.date}"
+  // The last day follows the first until the person changes it. A default wouldn't do, since a
+  // field goes back to following that whenever the two are equal.
+  var last_day: Text = "{suggested.date}"
+  var is_last_chosen = false
 
   <Dialog aria-label="New offer" on.close={on.close()}>
     // allow(unchecked-edit): An offer only adds, and its fields start from a suggestion.
@@ -65,10 +67,10 @@ pub view OfferDialog(town_id: Str, suggested: Suggestion, on.close) {
           name="first"
           type="date"
           value="{suggested.date}"
-          on.input={@first_day = value}
+          on.input={if not @is_last_chosen { @last_day = value }}
           required
         />
-        <Field label="Last day" name="last" type="date" value={@first_day} required/>
+        <Field label="Last day" name="last" type="date" value={edit @last_day} on.input={@is_last_chosen = true} required/>
       </div>
       <FormButtons submit="Offer" on.cancel={on.close()}/>
     </form>
