@@ -65,6 +65,7 @@ pub view Shell(children: view()) in Layout {
 }
 
 view TownsToRing(reminder: Reminder) {
+  // allow(unchecked-edit): Only their own edits change it, and each brings it into view again.
   <LastingWarning
     about={reminder.site}
     on.dismiss={await Server.reminders.dismiss(reminder.site_id, Seen.of(reminder.edit_id))}
@@ -83,7 +84,11 @@ pub view LastingWarning(about: Str, children: view(), on.dismiss) {
 
   <div id="warning-{@id}" class="alert warning lasting screen-only" role="alert">
     <p>children()</p>
-    <button class="small" aria-label="Dismiss the message about {about}" on.click={await on.dismiss()}>
+    <button
+      class="small"
+      aria-label="Dismiss the message about {about}"
+      on.click={await on.dismiss()}
+    >
       "Dismiss"
     </button>
   </div>

@@ -70,7 +70,14 @@ pub view OfferDialog(town_id: Str, suggested: Suggestion, on.close) {
           on.input={if not @is_last_chosen { @last_day = value }}
           required
         />
-        <Field label="Last day" name="last" type="date" value={edit @last_day} on.input={@is_last_chosen = true} required/>
+        <Field
+          label="Last day"
+          name="last"
+          type="date"
+          value={edit @last_day}
+          on.input={@is_last_chosen = true}
+          required
+        />
       </div>
       <FormButtons submit="Offer" on.cancel={on.close()}/>
     </form>

@@ -16,8 +16,8 @@ data KindRow { kind: Kind }
 
 KindRow is fields.Fields
 
-// What withdrawing onward has left committed of one kind. Each withdrawal gives it a new id, so that
-// its warning comes into view again.
+// What withdrawing onward has left committed of one kind. Each withdrawal gives it a new id, so
+// that its warning comes into view again.
 data Kept { key id: Text, kind: Kind, offers: List<Offer> }
 
 pub view TownOffers(town_id: Str, shown: Week, on.choose: Date) {
@@ -39,7 +39,9 @@ pub view TownOffers(town_id: Str, shown: Week, on.choose: Date) {
     earlier = @kept.filter(it => it.kind == first.kind).flat_map(it => copy it.offers)
     offers = earlier.filter(it => it.lot.date < first.date) + latest
     @kept.retain(it => it.kind != first.kind)
-    if not offers.is_empty() { @kept.push(Kept { id: page.uuid(), kind: first.kind, offers }) }
+    if not offers.is_empty() {
+      @kept.push(Kept { id: page.uuid(), kind: first.kind, offers })
+    }
   }
 
   // The dialog goes with its offer, and mustn't come back if that's offered again.
@@ -50,7 +52,9 @@ pub view TownOffers(town_id: Str, shown: Week, on.choose: Date) {
   }
 
   <div class="stack">
-    for one in @kept { <StillCommitted kept={one} on.dismiss={@kept.retain(it => it.id != one.id)}/> }
+    for one in @kept {
+      <StillCommitted kept={one} on.dismiss={@kept.retain(it => it.id != one.id)}/>
+    }
     <div class="row">
       <WeekPicker dates={shown.dates} today={shown.today} on.choose={on.choose(value)}/>
       if shown.may_change {
