@@ -1,8 +1,16 @@
 // A meeting place or a name that has nowhere to break still has to be read on a phone.
+import calls { Edit }
 import test_tabs { BrowserTab, css }
 import server/scenarios
+import server/scenarios { TestClient, anonymous, checkpoint }
+import ./account { mailed_code, signed_in }
 import ./main { play }
-import ./province { tuesdays_crew }
+import ./people { Post }
+import ./province { Province, tuesdays_crew }
+import ./reset
+import ./phones
+import ./towns
+import ./crews
 
 const map_link = "Waiting shed, https://maps.app.goo.gl/Xy12AbCdEfGh34567"
 
@@ -35,6 +43,50 @@ test "a map link and 80 letters are whole on a phone and in print, and so is the
         expect tab.texts(css(".place")) == ["{place}, Bato"]
         expect tab.texts(css(".change")) == ["Changed Was 7:00 AM at {was}, Bato"]
         check_it_fits(tab)
+      }
+    }
+  })
+}
+
+// W is the widest letter.
+fn unbroken(size: Int, last: Str = "W") -> Text { "W".repeat(size - 1) + last }
+
+fn engineer_named(admin: TestClient, name: Text) -> TestClient {
+  since = checkpoint()
+  admin.send(Server.people.invite(name, "will@example.com", Post { role: :engineer }))
+  anonymous().send(Server.reset.set_password(mailed_code("will", since), "a-password"))
+  signed_in("will")
+}
+
+test "with every text at its longest and unbroken, each screen that has an order still fits"
+    with scenarios, test_tabs {
+  set_time_limit(5m)
+  play(() => {
+    var repairs = tuesdays_crew().0
+    Province { admin, bato, viga, .. } = copy repairs.province
+    repairs.province.eva = engineer_named(admin, unbroken(100))
+    _ = repairs.province.eva.send(Server.phones.set(Edit.of(none, "(+63) 917 - 555 - 01 01 ")))
+    _ = admin.send(Server.towns.rename(bato.id, Edit.of("Bato", unbroken(40, "B"))))
+    _ = admin.send(Server.towns.rename(viga.id, Edit.of("Viga", unbroken(40, "V"))))
+    repairs.province.edit_site(repairs.bridge, site => {
+      site.name = unbroken(80)
+      site.work = unbroken(500)
+      site.meeting_place = unbroken(80, "A")
+    })
+
+    admin.send(Server.crews.call_off(repairs.accept(repairs.bridge, 3)))
+    _ = repairs.accept(repairs.bridge, 4)
+    repairs.move_bridge(unbroken(80, "B"))
+    tab = each(bato.client, repairs.province.eva).open_tab("/")
+    for address in ["/towns/{bato.id}", "/sites/{repairs.bridge}", "/?day=2027-03-04"] {
+      tab.visit(address)
+      for width in [390, 1000] {
+        tab.resize(width, 800)
+        for is_printing in [true, false] {
+          tab.set_printing(is_printing)
+          expect tab.has_text(css(".place"), unbroken(80, "B"))
+          check_it_fits(tab)
+        }
       }
     }
   })
