@@ -79,6 +79,7 @@ While an account is disabled or waiting, nobody is shown its phone number. Its n
 - A crew whose order changed is marked "Changed", with what it said just before its latest change, on its towns' screens, in print and in the lists of accepted crews. Its copied text begins "CHANGED: " and gives both orders. Once it's called off, it shows as called off instead.
 - Whoever's edit changes orders has a message that names the site and the towns, above every screen of the board and on any device. Nobody else sees it, and it isn't printed. Each site has one, and a later edit adds its towns to it. Edits from before such messages were saved raise none.
 - Only dismissing that message clears it, and not a reload, a restart, another edit or calling the crew off. A dismissal is refused if their edit has changed that site's orders again since it was shown.
+- A meeting place wraps, so that all of it can be read without scrolling sideways, on a phone, in a "Changed" mark and in print. So do the names of sites, towns and people on an order. The field that it's typed in is still one line.
 - Changing a meeting back is a change too. Other edits, and renaming a town, neither add a mark nor clear one.
 - What's entered in the form for a site stays on that device, for that account, until it's saved or canceled.
 - A crew can be called off until its day ends. It stays on its towns' lists, marked as called off, so that nobody travels for nothing.

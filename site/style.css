@@ -20,6 +20,7 @@
 }
 
 .me { display: flex; align-items: center; gap: 0.5rem; color: inherit; line-height: 1.2; text-decoration: none }
+.me .wide-only, .me small { max-width: 25vw; overflow: hidden; text-overflow: ellipsis }
 .me small { display: block; color: var(--muted-foreground) }
 .wide-form { max-width: none }
 
@@ -35,6 +36,10 @@ fieldset[name=code] { display: contents }
 
 /* Shared by several screens */
 main { overflow-wrap: break-word }
+
+/* These show what people have typed. With only break-word, a flex or grid item grows to fit a long link. */
+h1, hgroup, .order, .crew-list li > div, .facts dd, .site-card .town { overflow-wrap: anywhere }
+
 .halves, .pair { display: grid; gap: 1rem; align-items: start }
 .halves { grid-template-columns: repeat(auto-fill, minmax(min(26rem, 100%), 1fr)) }
 .pair { grid-template-columns: repeat(auto-fit, minmax(min(11rem, 100%), 1fr)) }
@@ -45,7 +50,7 @@ main { overflow-wrap: break-word }
 .work-progress progress { width: 5rem }
 .work { white-space: pre-line }
 .lasting { display: flex; align-items: start; gap: 0.75rem; scroll-margin-block: 5rem } /* to clear the bars */
-.lasting > p { flex: 1; margin: 0; overflow-wrap: anywhere }
+.lasting > p { flex: 1; max-width: none; margin: 0; overflow-wrap: anywhere }
 .change { margin: 0 }
 .change .badge { background: var(--signal); color: var(--on-signal); print-color-adjust: exact }
 

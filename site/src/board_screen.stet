@@ -90,7 +90,7 @@ view SiteCard(site: Standing, accepted: [Roster], children: view()) {
   <article class="card stack site-card">
     <div class="row">
       <h3><a href="/sites/{site.site_id}">{site.name}</a></h3>
-      <span class="muted">{site.town}</span>
+      <span class="muted town">{site.town}</span>
       <PriorityBadge priority={site.priority}/>
       <span class="row end crews"><CrewBadges crews={site.crews}/></span>
     </div>
