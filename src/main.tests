@@ -1,13 +1,16 @@
 // Scenes run the real main on a simulated network, disk and clock.
 import server/members
 import server/scenarios
+import ../share/roles { Role }
 import ./account { signed_in }  // so that stet eval has it
 import ./province { digging_in }
 import ./sites
 import ./towns
 
 // Starts the server and runs a scene.
-pub fn play(scene: fn()) {
+pub fn play(scene: fn()) { play_on(main, scene) }
+
+fn play_on(program: concurrent fn() -> u8, scene: fn()) {
   settings: [Str] = [
     "ADMIN_EMAIL=admin@example.com",
     "ADMIN_PASSWORD=a-password",
@@ -16,7 +19,23 @@ pub fn play(scene: fn()) {
     "SITE_URL=https://app.example",
   ]
 
-  scenarios.run(main, settings: settings, scene)
+  scenarios.run(program, settings: settings, scene)
+}
+
+// Starts on the data of an earlier release, which saved this as the admin's number.
+pub fn play_with_old_number(number: state.PhoneNumber, scene: fn()) {
+  play_on(() => main_with_old_number(number), scene)
+}
+
+fn main_with_old_number(number: state.PhoneNumber) -> u8 {
+  with saved_state.Store = database.open(state.store_options) {
+    members.add_admin_from_env_with("ADMIN_EMAIL", "ADMIN_PASSWORD", database, Role.admin.rank(), (draft, admin) => {
+      draft.state.names.put(admin.id, "Admin")
+      draft.state.phones.put(admin.id, private_rows.Private(admin.id, state.Phone { number }))
+    })
+  }
+
+  main()
 }
 
 // Starts on the data of a later release, in which Ann was given a role that this one doesn't have.

@@ -1,10 +1,10 @@
-import test_tabs { css }
+import test_tabs { BrowserTab, css }
 import server/scenarios { TestClient, anonymous, wait }
 import server/two_worlds
 import ../share/roles { Role }
-import ./main { play }
+import ./main { play, play_with_old_number }
 import ./people { Post, id_of }
-import ./province { Bridge, Province }
+import ./province { Bridge, Province, Repairs, tuesdays_crew }
 import ./rosters { working_province }
 
 test "a town can ring the engineer who accepted its crew, until they remove their number"
@@ -101,5 +101,69 @@ test "another town can't tell what a coordinator's number is" with scenarios {
       outsiders: [viga.client, anonymous()],
       () => bato.client.post_call(Server.phones.set(Edit.of(none, "0917 555 0102"))),
     )
+  })
+}
+
+// ## One Philippine number
+
+const ask_for_one = "Enter one Philippine number, such as 0917 555 0123."
+
+fn save_number(tab: BrowserTab, typed: Str) {
+  tab.type("Mobile number", typed)
+  tab.click("Save number")
+  wait(3s)
+}
+
+test "an order links to one Philippine number, and anything else is refused and changes nothing"
+    with scenarios, test_tabs {
+  play(() => {
+    Province { eva, bato, .. } = tuesdays_crew().0.province
+    (office, hall) = (eva.open_tab("/account"), bato.client.open_tab("/towns/{bato.id}"))
+    for (typed, link) in [
+      ("0917 555 0101", "tel:09175550101"),
+      ("(+63) 917-555-0101", "tel:+639175550101"),
+      ("(+63)  917 - 555 - 01 01", "tel:+639175550101"),
+      ("(052) 811 1234", "tel:0528111234"),
+    ] {
+      save_number(office, typed)
+      expect hall.texts(css(".phone")) == [typed.replace("  ", " ")]
+        and hall.attribute(css(".phone"), "href") == link
+    }
+
+    for typed in [
+      "+63 (0)917 555 0101",
+      "09175550101 09185550102",
+      "63 917 555 0101",
+      "0917+5550101",
+      "0917 555",
+      "-----",
+      "(+63)  917 - 555 - 01  01",
+    ] {
+      save_number(office, typed)
+      expect hall.texts(css(".phone")) == ["(052) 811 1234"] and office.is_visible(ask_for_one)
+    }
+
+    save_number(office, each("", "  "))
+    expect hall.count(css(".phone")) == 0
+  })
+}
+
+test "two numbers that an earlier release saved are shown with no link, and can be put right"
+    with scenarios, test_tabs {
+  two = "09175550101 09185550102"
+  play_with_old_number(two, () => {
+    repairs = Repairs()
+    Province { admin, bato, .. } = repairs.province
+    _ = admin.send(repairs.province.accepting(repairs.bridge, 2, repairs.pick(2).parts()))
+    hall = bato.client.open_tab("/towns/{bato.id}")
+    expect hall.texts(css(".phone")) == [two] and hall.count(css("a.phone")) == 0
+    hall.click("Copy as a text")
+    expect (hall.copied() else "").ends_with("Engineer: Admin {two}")
+
+    office = admin.open_tab("/account")
+    expect office.value("Mobile number") == two
+    typed = each("0917 555 0101", "")
+    save_number(office, typed)
+    expect hall.texts(css("a.phone")).join("") == typed and not hall.screen().contains(two)
   })
 }
