@@ -167,3 +167,27 @@ test "two numbers that an earlier release saved are shown with no link, and can 
     expect hall.texts(css("a.phone")).join("") == typed and not hall.screen().contains(two)
   })
 }
+
+test "whatever is saved as a number, an order links to just that" with scenarios, test_tabs {
+  set_time_limit(120s)
+  play(() => {
+    Province { eva, bato, .. } = tuesdays_crew().0.province
+    hall = bato.client.open_tab("/towns/{bato.id}")
+    var saved: PhoneNumber? = none
+    for prefix in ["0", "+63", "", "+", "00", "63", "+630", "+1"] {
+      for rest in ["52811123", "528111234", "9175550101", "91755501012", "917+555010"] {
+        typed: PhoneNumber = "({prefix}) {rest}"
+        is_one = prefix is "0" | "+63" and rest is "528111234" | "9175550101"
+        expect eva.post_call(Server.phones.set(Edit.of(saved, typed))).status()
+          == if is_one { 200 } else { 400 }
+        if is_one {
+          saved = typed
+          hall.reload()
+          expect hall.attribute(css(".phone"), "href") == Text("tel:") + prefix + rest
+        }
+
+        expect eva.send(Server.phones.mine()) == saved
+      }
+    }
+  })
+}
