@@ -36,6 +36,7 @@ Telling people:
 
 21. An engineer whose edit changed orders is told which towns to ring, until they dismiss that.
 22. An offer is made for just the days that were chosen.
+23. A phone link dials the one number that's shown.
 
 Who may see and do what:
 
@@ -85,6 +86,8 @@ While an account is disabled or waiting, nobody is shown its phone number. Its n
 - A crew can be called off until its day ends. It stays on its towns' lists, marked as called off, so that nobody travels for nothing.
 - Once the meeting time is reached by the server's clock, the dialogs for accepting and calling off warn of it, even if they're already open, and neither is stopped. Accepting goes by the site's time, and says that the towns must be rung. Calling off goes by the crew's, and says that it may already be working and that its crew-day goes back to the site.
 - A closed site can be reopened.
+- Ignoring spaces, hyphens and parentheses, a phone number is 0 or +63 and then 9 or 10 digits that don't begin with 0, in 24 characters at most. Anything else is refused with an example, and the old number is kept. Blank clears it.
+- A number that was saved earlier and breaks that rule is shown to the same people, and copied in a text, but isn't a link. Its owner can replace or clear it.
 - A coordinator who is disabled loses their town, and can't be given one until they're enabled again.
 - Two towns can't have the same name, whatever its capitals or extra spaces.
 - The board sends no alerts. A town learns of a crew from its screen, which it can print or copy as a text message.

@@ -6,6 +6,8 @@ Dates are counted in order from today, and a site's ready crews on one use up it
 
 **The board can't know what's broken.** Withdrawing takes only what's free, and calling off a crew puts its parts back on offer, even after their town has withdrawn the rest. So a town that can't send something has to ask an engineer to call its crews off, and then withdraw again. Until it does, the board counts that machine or person.
 
+**A phone number has to be one Philippine number.** Foreign numbers are refused. Only its start and its length are checked, so a mistyped digit isn't caught.
+
     ADMIN_EMAIL=you@example.com ADMIN_PASSWORD=… stet run --watch
 
 Open http://127.0.0.1:8081 and sign in. Then load the sample province, or add your towns and invite their coordinators and your engineers. `stet run` prints the mail that it would send. Anyone can also join, and sees nothing until an admin lets them in. Admins can demote or disable each other.

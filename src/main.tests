@@ -29,10 +29,16 @@ pub fn play_with_old_number(number: state.PhoneNumber, scene: fn()) {
 
 fn main_with_old_number(number: state.PhoneNumber) -> u8 {
   with saved_state.Store = database.open(state.store_options) {
-    members.add_admin_from_env_with("ADMIN_EMAIL", "ADMIN_PASSWORD", database, Role.admin.rank(), (draft, admin) => {
-      draft.state.names.put(admin.id, "Admin")
-      draft.state.phones.put(admin.id, private_rows.Private(admin.id, state.Phone { number }))
-    })
+    members.add_admin_from_env_with(
+      "ADMIN_EMAIL",
+      "ADMIN_PASSWORD",
+      database,
+      Role.admin.rank(),
+      (draft, admin) => {
+        draft.state.names.put(admin.id, "Admin")
+        draft.state.phones.put(admin.id, private_rows.Private(admin.id, state.Phone { number }))
+      },
+    )
   }
 
   main()

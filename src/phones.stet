@@ -2,6 +2,7 @@
 import calls { Edit }
 import server/backend { Request, Tx, User }
 import server/private_rows { Private }
+import ../share/phone_numbers
 import ./access
 import ./state { database, Phone, State }
 
@@ -22,6 +23,10 @@ export mutation set(
   change: Edit<PhoneNumber?>,
 ) -> PhoneNumber? {
   typed = change.over(access.phone(db, tx.members, access.viewer(user), user.id))
+  if typed is some(number) and phone_numbers.dialed(number) is none {
+    fail calls.invalid("Enter one Philippine number, such as 0917 555 0123.")
+  }
+
   match typed {
     some(number) => db.phones.put(user.id, Private(user.id, Phone { number }))
     none => db.phones.remove(user.id)

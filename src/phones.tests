@@ -14,7 +14,7 @@ test "a town can ring the engineer who accepted its crew, until they remove thei
     office = eva.open_tab("/account")
     office.type("Mobile number", "ask me")
     office.click("Save number")
-    expect office.is_visible("Enter a number such as 0917 555 0123.")
+    expect office.is_visible(ask_for_one)
     office.type("Mobile number", "+63 917 555 0101")
     office.click("Save number")
     hall = bato.client.open_tab("/towns/{bato.id}")

@@ -21,9 +21,10 @@ pub type UserName = Text
 pub type TownName = Text
   where not it.is_blank() and it.char_count() <= 40, "Enter a name of up to 40 characters."
 
+// Earlier releases saved any such text. A new one also has to pass `phone_numbers.dialed`.
 pub type PhoneNumber = Text
   where 5 <= it.size <= 24 and it.bytes.all(c => c is '0'..='9' | '+' | '-' | ' ' | '(' | ')'),
-    "Enter a number such as 0917 555 0123."
+    "Enter one Philippine number, such as 0917 555 0123."
 
 pub data Phone { number: PhoneNumber }
 pub data Town { name: TownName }

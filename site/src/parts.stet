@@ -4,6 +4,7 @@ import locale
 import time { Date }
 import ../../share/days
 import ../../share/kinds { Kind, Need }
+import ../../share/phone_numbers
 import ../../share/site_details { Priority }
 import ../../src/forecasts { Forecast }
 import ../../src/phones { Contact }
@@ -76,12 +77,24 @@ pub fn what_it_was(was: Meeting) -> Text { "Was {locale.time(was.time)} at {was.
 
 pub view ContactLine(contact: Contact) {
   {contact.name}
-  if contact.phone is some(phone) { " " <a class="phone" href={dialing(phone)}>{phone}</a> }
+  if contact.phone is some(phone) {
+    " "
+    if dialing(phone) is some(link) {
+      <a class="phone" href={link}>{phone}</a>
+    } else {
+      <span class="phone">{phone}</span>
+    }
+  }
 }
 
 // A plus sign has to be written in the address itself, or it would be escaped.
-fn dialing(phone: Str) -> Href {
-  digits = phone.bytes.filter(c => c.is_digit()).utf8_lossy()
-  is_international = phone.bytes.first_where(c => c is '+' | '0'..='9') == '+'
-  if is_international { "tel:+{digits}" } else { "tel:{digits}" }
+fn dialing(phone: Str) -> Href? {
+  number = try phone_numbers.dialed(phone)
+  link: Href = if number.strip_prefix("+") is some(digits) {
+    "tel:+{digits}"
+  } else {
+    "tel:{number}"
+  }
+
+  link
 }

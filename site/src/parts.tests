@@ -13,7 +13,7 @@ table Filler.text(self) -> Str {
 test "a link dials just what's shown, and only one Philippine number has one" (
   fillers: [Filler; 25],
 ) {
-  for prefix in ["0", "+63", "", "+", "00", "63", "+630", "+64", "+6", "0+", "++63", "0063"] {
+  for prefix in ["0", "+63", "", "+", "00", "63", "+630", "+64", "+36", "0+", "++63", "0063"] {
     for first in 1..=9 {
       for size in 0..=21 {
         number = prefix + "{first}17555010109185550102"[..size]
