@@ -146,11 +146,16 @@ export mutation withdraw_onward(user: User, now: Now, edit db: State, first: Lot
     has_withdrawn(old db, db, first, days.today(now).day_number() + days.max_days_ahead + 1)
   }
 
+  claim if succeeds {
+    lists_committed(result, db, first, days.today(now).day_number() + days.max_days_ahead + 1)
+  }
+
   access.check_acts_for(db, user, first.town_id)
   check_not_past(first.date, now)
   var kept = List<Offer>()
   for day in first.date.day_number()..days.today(now).day_number() + days.max_days_ahead + 1 {
     invariant has_withdrawn(old db, db, first, day)
+    invariant lists_committed(kept, old db, first, day)
 
     lot = Lot { ..first, date: Date.from_day_number(day) }
     committed = db.offer(lot).committed
@@ -168,6 +173,21 @@ spec fn has_withdrawn(before: State, after: State, first: Lot, to_day: Int) -> B
       and after.offered(key)
         == if is_among(key, first, to_day) { before.committed(key) } else { before.offered(key) }
   }
+}
+
+// It has each of those lots that crews have a part of, once and with how many, and nothing else.
+spec fn lists_committed(listed: [Offer], db: State, first: Lot, to_day: Int) -> Bool {
+  (every i in 1..listed.size { listed[i - 1].lot.date < listed[i].lot.date })
+    and (every offer in listed {
+      is_among(offer.lot.key(), first, to_day)
+        and offer.committed > 0
+        and offer.committed == db.committed(offer.lot.key())
+    })
+    and (every key: LotKey {
+      if is_among(key, first, to_day) and db.committed(key) > 0 {
+        any offer in listed { offer.lot.key() == key }
+      }
+    })
 }
 
 spec fn is_among(key: LotKey, first: Lot, to_day: Int) -> Bool {

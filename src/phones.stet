@@ -22,6 +22,15 @@ export mutation set(
   edit tx: Tx,
   change: Edit<PhoneNumber?>,
 ) -> PhoneNumber? {
+  // What's saved is what it answers, and that's nothing or a number that can be dialed.
+  claim if succeeds {
+    match result {
+      some(number) => phone_numbers.dialed(number) is not none
+        and identical(db.phones.row(user.id), some(Private(user.id, Phone { number })))
+      none => db.phones.row(user.id) is none
+    }
+  }
+
   typed = change.over(access.phone(db, tx.members, access.viewer(user), user.id))
   if typed is some(number) and phone_numbers.dialed(number) is none {
     fail calls.invalid("Enter one Philippine number, such as 0917 555 0123.")

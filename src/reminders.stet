@@ -3,7 +3,7 @@
 import calls { Seen }
 import server/backend { User }
 import ./access
-import ./state { State }
+import ./state { Commitment, State }
 import ./towns
 
 pub data Reminder { key site_id: Text, site: Text, towns: List<Text>, edit_id: Text }
@@ -24,6 +24,18 @@ export query mine(user: User, db: State) -> List<Reminder> {
 
 // `seen` is the edit's id, so that a late press doesn't clear what a later edit has raised.
 export mutation dismiss(user: User, edit db: State, site_id: Text, seen: Seen<Text>) {
+  // It clears just that reminder, and only if no later edit has added to it.
+  claim if succeeds {
+    every other: (Text, Text) {
+      db.reminders.row(other)
+        == if other == (user.id, site_id) { none } else { (old db).reminders.row(other) }
+    }
+  }
+
+  claim if succeeds and (old db).reminders.row((user.id, site_id)) is some(earlier) {
+    earlier.edit_id == seen.value
+  }
+
   key = (access.viewer(user).id, site_id)
   saved = db.reminders.get(key) else return
   seen.check_unchanged(
@@ -35,10 +47,31 @@ export mutation dismiss(user: User, edit db: State, site_id: Text, seen: Seen<Te
 
 // Adds the towns of the crews that an edit has moved to any that its engineer already has to ring.
 pub fn raise(edit db: State, key: (Text, Text), crew_ids: [Text], edit_id: Text) {
+  claim identical(db, State { ..old db, reminders: db.reminders })
+  claim db.reminders.differs_only_at((old db).reminders, key)
+  claim db.reminders.row(key)?.edit_id == edit_id
+  claim every town_id: Text {
+    db.has_to_ring(key, town_id)
+      == ((old db).has_to_ring(key, town_id) or any id in crew_ids { db.sends_to(town_id, id) })
+  }
+
   var town_ids = db.reminders.get(key)?.town_ids else Set<Text>()
-  for crew_id in crew_ids {
-    for part in db.parts_of(crew_id) { town_ids.add(part.lot.town_id) }
+  for done, crew_id in crew_ids {
+    invariant every town_id: Text {
+      town_ids.has(town_id)
+        == (db.has_to_ring(key, town_id) or any id in crew_ids[..done] { db.sends_to(town_id, id) })
+    }
+
+    add_senders(edit town_ids, db.parts_of(crew_id))
   }
 
   db.reminders.put(key, state.Reminder { town_ids, edit_id })
+}
+
+fn add_senders(edit town_ids: Set<Text>, parts: [Commitment]) {
+  claim every id: Text {
+    town_ids.has(id) == ((old town_ids).has(id) or any part in parts { part.lot.town_id == id })
+  }
+
+  for part in parts { town_ids.add(part.lot.town_id) }
 }

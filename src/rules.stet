@@ -23,7 +23,8 @@ pub State is saved_state.Stored {
     proved require kept_phones
 
     only_own_reminder = reminders.all_changes(before.reminders, ((id, _), _, _) => id == tx.user_id)
-    tx.guard_rule("nobody changes someone else's reminder", only_own_reminder)
+    kept_reminders = tx.keeps_rule("nobody changes someone else's reminder", only_own_reminder)
+    proved require kept_reminders
 
     same_towns = towns.all_changes(before.towns, (_, _, _) => false)
       and coordinators.all_changes(before.coordinators, (_, _, _) => false)
@@ -159,8 +160,11 @@ pub State is saved_state.Stored {
     )
     proved require kept_fit
 
-    // No mutation relies on the guard in `invariants` to keep crews whole.
     if not tx.skips_proof {
+      // This has no guard, which would read all of each moved crew's parts once more.
+      proved require is_told_of_moves(tx.user_id, before, after)
+
+      // No mutation relies on the guard in `invariants` to keep crews whole.
       proved require if before.has_whole_crews() { after.has_whole_crews() }
     }
   }
@@ -201,6 +205,21 @@ fn guard_start(edit checks: saved_state.Checks, is_whole: Bool) {
   claim if checks.have_passed() { is_whole }
 
   checks.guard_rule("the saved crews are whole", is_whole)
+}
+
+// Whoever changes where or when a crew reports has to ring each town that has a part in it.
+spec fn is_told_of_moves(user_id: Text, before: State, after: State) -> Bool {
+  every crew_id: Text {
+    if before.crews.row(crew_id) is some(earlier) and after.crews.row(crew_id) is some(crew) {
+      if before.meeting_of(earlier) is some(meeting) and after.meeting_of(crew) != meeting {
+        every town_id: Text {
+          if after.sends_to(town_id, crew_id) {
+            after.has_to_ring((user_id, crew.site_id), town_id)
+          }
+        }
+      }
+    }
+  }
 }
 
 // The crew has already been saved, so the counts include it.

@@ -87,6 +87,20 @@ export mutation update(
     }
   }
 
+  // Its engineer has to ring the towns that they already had to, and just those whose orders
+  // changed.
+  claim if succeeds and (old db).sites.row(id) is some(earlier) {
+    every key: (Text, Text) {
+      every town_id: Text {
+        db.has_to_ring(key, town_id)
+          == ((old db).has_to_ring(key, town_id)
+            or (key == (user.id, id) and any crew_id: Text {
+              has_moved(old db, db, crew_id, earlier) and db.sends_to(town_id, crew_id)
+            }))
+      }
+    }
+  }
+
   claim if succeeds and (old db).has_whole_crews() { db.has_whole_crews() } by {
     state.moved_crews_stay_whole(old db, db)
   }

@@ -196,6 +196,16 @@ pub spec fn State.saved_parts(self, crew_id: Str) -> [Commitment] {
   @commitments.entries().filter(row => row.0.0 == crew_id).map(row => row.1)
 }
 
+// One of the crew's parts is from that town.
+pub spec fn State.sends_to(self, town_id: Text, crew_id: Str) -> Bool {
+  any part in @saved_parts(crew_id) { part.lot.town_id == town_id }
+}
+
+// `key` is a user's id and a site's.
+pub spec fn State.has_to_ring(self, key: (Text, Text), town_id: Text) -> Bool {
+  @reminders.row(key) is some(reminder) and reminder.town_ids.has(town_id)
+}
+
 pub fn State.crews_at(self, site_id: Str, date: Date) -> Int {
   spec counted = @crews.rows_with(it => it.standing_on, (site_id, date))
   claim result == min(counted.size(), 1 << 50)  // The store counts no further.
