@@ -203,6 +203,31 @@ def check_moving_every_crew(pool, today):
         ("School, Town 0", "Plaza, Town 0")}
 
 
+def check_many_warnings(pool, today):
+    """Every site's crew is moved, each has every town, and some are on each of 60 dates."""
+    dates = [str(today + timedelta(ahead)) for ahead in range(1, 61)]
+    towns = list(pool.map(lambda number: add_town(number, dates[0], dates[-1]), range(TOWNS)))
+    needs = [dict(kind="laborer", count=TOWNS)]
+    parts = [dict(town_id=town, kind="laborer", count=1) for town in towns]
+
+    def move_a_crew(number):
+        site_id = post_site(number, towns[0], needs)
+        call("crews/accept", parts=parts,
+             seen=dict(site_id=site_id, date=dates[number % 60], needs=needs, number=1))
+        was = call("sites/one", id=site_id)["site"]["details"]
+        call("sites/update", id=site_id, change=dict(was=was, now=dict(was, meeting_place="School")))
+
+    list(pool.map(move_a_crew, range(SITES)))
+    reminders = timed_call("reminders/mine")
+    assert [len(reminder["towns"]) for reminder in reminders] == [TOWNS] * SITES
+    timed_call("reminders/dismiss", site_id=reminders[0]["site_id"], seen=reminders[0]["edit_id"])
+    assert call("reminders/mine") == reminders[1:]
+
+    kept = timed_call("offers/withdraw_onward", first=dict(date=dates[0], town_id=towns[0], kind="laborer"))
+    assert [offer["lot"]["date"] for offer in kept] == dates
+    assert sum(offer["committed"] for offer in kept) == SITES
+
+
 def run_on_new_server(check, log):
     email, password = "admin@example.com", "a-long-password"
     settings = dict(os.environ, ADMIN_EMAIL=email, ADMIN_PASSWORD=password, DATA=check.__name__)
@@ -226,6 +251,7 @@ with open("server.log", "w") as server_log:
     run_on_new_server(check_thirty_crews_together, server_log)
     run_on_new_server(check_crew_of_many_parts, server_log)
     run_on_new_server(check_moving_every_crew, server_log)
+    run_on_new_server(check_many_warnings, server_log)
 
 # Changes are saved one at a time, so everyone waits for a slow one. The store logs those.
 with open("server.log") as server_log:
