@@ -1,7 +1,7 @@
 # Notes
 
 ## Open questions
-- **Should a first day be allowed after a crew that's still to come?** The ticket lets it be set "at any time, to any date", and gives the site no room before it. For such a crew that would break rule 11, and its towns would still be told to report. So that one edit is refused until the crew is called off.
+There are none.
 
 ## Rules that always hold
 Crews and offers:

@@ -1,6 +1,6 @@
 # Make a Whole Crew
 
-A typhoon repair board for one province. Engineers post repair sites, what one crew needs for a day, and any first day on which work can start. Towns offer the machines and people that they can spare, by date. The board counts the whole crews that each date's offers make, shows what's missing for one more, and names the piece that matters most. It forecasts when each repair will end. An engineer accepts a crew, or several of a site's together, and each town sees where its part of it reports, and a mark if that changes.
+A typhoon repair board for one province. Engineers post repair sites, what one crew needs for a day, and any first day on which work can start. Towns offer the machines and people that they can spare, by date. The board counts the whole crews that each date's offers make, shows what's missing for one more, and names the piece that matters most. It forecasts when each repair will end. An engineer accepts a crew, or several of a site's together, and each town sees where its part of it reports, and a mark if that changes. The engineer who changed it is told which towns to ring, until they dismiss that.
 
 Dates are counted in order from today, and a site's ready crews on one use up its work for the next. On each date, sites are served in order: by priority, then by turns, oldest first. Because of this order, an offer that the board didn't ask for can lower a date's count: it may complete an earlier crew, which then takes the parts of several later ones. Offering only some of a piece can do that too, until the rest is offered. Offering just a listed piece gives the crews that it promises on its date, and costs no site a crew on that date or before. It may change later dates.
 
@@ -32,18 +32,21 @@ A crew is *still to come* if it isn't called off and its meeting time hasn't bee
 - Lowering a site's work or room leaves enough of what was lowered for each crew that's still to come, and its first day is never moved past such a crew.
 - An offer, a crew or a crew's part doesn't change once its date has passed. The one exception shows nowhere: a crew that an earlier release saved is given a copy of its site's meeting before that changes.
 - No site or town is removed, and a site isn't closed while it has a crew still to come. The town of each site, offer and coordinator exists.
-- Only engineers and admins change sites and crews. Only a town's coordinator or an admin changes what it offers. Only admins change towns and their coordinators. Nobody sets another's phone number.
+- Only engineers and admins change sites and crews. Only a town's coordinator or an admin changes what it offers. Only admins change towns and their coordinators. Nobody sets another's phone number, or changes the towns that another has to ring.
+- Whoever changes a crew's meeting has each of that crew's towns saved for them to ring, under its site. This one is proved, and isn't checked again on each change.
 
-**Proved of one mutation each,** in src/crews.stet, src/sites.stet and src/offers.stet:
+**Proved of one mutation each,** in src/crews.stet, src/sites.stet, src/reminders.stet, src/offers.stet and src/phones.stet:
 - A crew is accepted exactly when an engineer or an admin asks from an up-to-date screen, its date hasn't passed and isn't before its site's first day, its site is open and has room and work for it, and its parts are whole and free. It then takes just the parts that were chosen, and has its site's meeting, unmarked.
 - Crews that are accepted together are all saved or none is. Each has its own date and just the parts that were sent, and no other crew changes. They're refused if the site's needs, or its crews on one of those dates, aren't what the engineer saw.
 - Crews that could all be accepted at once pass the checks of their dates, parts, room and work. That an up-to-date list of them is then saved is only tested.
 - An edit that changes a site's meeting gives the new one to just that site's crews that are still to come. Any other edit changes no crew.
+- An edit adds just the towns of the crews that it moved to those that its engineer has to ring, and takes none away. A dismissal clears just that person's towns for that site. That it's refused after a later move and works otherwise, that nothing else clears them, and the query that sends them to the page are only tested.
 - An edit is refused if it lowers work or room below what a crew still to come needs, puts the first day after such a crew, or moves one to a time that's already reached. Those checks refuse nothing else, but that other edits are then saved is only tested.
 - An engineer or an admin can call off any crew whose date hasn't passed, and that changes no other crew.
 - From an up-to-date screen, a town can withdraw whatever is uncommitted on a date that hasn't passed, and nothing more.
-- Withdrawing from a date onward takes all that the town has free of that kind, up to 60 days ahead, and changes no other offer. That a town can always do so is only tested.
+- Withdrawing from a date onward takes all that the town has free of that kind, up to 60 days ahead, and changes no other offer. It answers with each of those dates on which some stay committed, and how many, and with no other. That a town can always do so is only tested.
 - An offer that's saved frees just that many more of its kind, on just its dates, and changes no other town's offers. Which offers are refused is only tested.
+- A phone number is saved only if it passes the check that also decides what's a link. That this check allows just one Philippine number, and that a link dials what's shown, are only tested.
 
 **Proved of the board that the server sends,** from the saved rows on, in src/board_claims.stet, src/schedule_claims.stet, src/planning.stet and src/promises.stet:
 - A date's uncommitted offers, and no others, go to the crews that are wanted on it, in the order of serving. A site wants as many as it has room and work for. Its accepted crews use up work, and so do its earlier ready ones that aren't late. Every site that wants a crew is listed.
@@ -63,18 +66,18 @@ The ranking of pieces, and the sum that says what one crew lacks, are proved by 
 
 **Proved of phone numbers,** in src/privacy.stet: the compiler checks that just two functions can read one. They reveal a number only to its owner, to engineers and admins, and to anyone who's been let in and asks about a crew that its owner accepted. While its owner is disabled or waiting, they reveal it to nobody. That no reply shows whether a number is set is only tested, and so is the privacy of email addresses.
 
-**Checked on every change, and not proved:** only an admin sets someone else's name, and nobody changes the record of which crews someone else's edit moved.
+**Checked on every change, and not proved:** only an admin sets someone else's name.
 
-**Also only tested:** that queries answer those who may ask and refuse the rest, forecasts, proposed crews and the list of ready ones, the warnings of a late or out-of-turn crew, the date or first day that a refusal names, which towns an engineer is told that their edit affected, when a site says that it starts, that a lost reply accepts nothing twice, and accounts.
+**Also only tested:** that queries answer those who may ask and refuse the rest, forecasts, proposed crews and the list of ready ones, the warnings of a late or out-of-turn crew, the date or first day that a refusal names, that an offer's last day stays as it was chosen, that long places and names can be read on a phone and in print, when a site says that it starts, that a lost reply accepts nothing twice, and accounts.
 
-src/model.tests compares the server with a plain model over drawn days of work. The tests include races, stale screens, lost replies, restarts, midnight and a phone's margins. test/large_province.py runs the built server with 50 towns and 500 sites, again with 500 sites that each lack something different, with 500 sites that have 20 ready crews a day for 50 days, with 500 whose first days are spread over those, with one crew of 12,000 parts, accepting 30 crews of 900 parts together, and moving 999 such crews. It fails if any change takes over a second, or if a board in either 50-day province does on each of five tries.
+src/model.tests compares the server with a plain model over drawn days of work. The tests include races, stale screens, lost replies, restarts, midnight and a phone's margins. test/large_province.py runs the built server with 50 towns and 500 sites, again with 500 sites that each lack something different, with 500 sites that have 20 ready crews a day for 50 days, with 500 whose first days are spread over those, with one crew of 12,000 parts, accepting 30 crews of 900 parts together, moving 999 such crews, and with 500 moved sites that each have 50 towns to ring. It fails if any change takes over a second, or if a board in either 50-day province does on each of five tries.
 
 ## The code
 - src/state.stet has the saved data, src/rules.stet and src/whole_crews.stet its rules, and src/access.stet who may see and do what.
 - src/planning.stet and src/tally.stet count crews, and know nothing of the store. src/schedule.stet counts the dates in order, for the board, the forecasts and the proposals. The rest of src/ has the queries and mutations, and src/province.tests has the scenes' helpers.
 - site/src/ is the page, and share/ is what both sides use. package.stet limits what each can access.
 
-The page uses Stet's look, icons, data tables, dialogs, toasts and menus. It leaves out the combobox, since there are few towns and kinds and a phone's own select suits them. It leaves out tabs, since the dates are cards that page by week and a town's screen is read and printed as one page, and tooltips, since a phone has no pointer to rest. The ready crews in "Accept ready crews" are a form's checkboxes and not a data table, since they all start ticked and have to stay in their order, with nothing to sort, search or page.
+The page uses Stet's look, icons, data tables, dialogs, toasts and menus. It leaves out the combobox, since there are few towns and kinds and a phone's own select suits them. It leaves out tabs, since the dates are cards that page by week and a town's screen is read and printed as one page, and tooltips, since a phone has no pointer to rest. The messages about whom to ring and what stays committed aren't toasts, since one has to outlast a reload and the other has to go with its screen. The ready crews in "Accept ready crews" are a form's checkboxes and not a data table, since they all start ticked and have to stay in their order, with nothing to sort, search or page.
 
 ## Putting it online
 Stet's pages are experimental.
