@@ -14,6 +14,7 @@ import ./province { Hall, digging_in }
 import ./sites
 import ./towns
 import ./reminders
+import ./phones
 
 // This finds each export by itself, and fails if it lets in a role that `set_up_users` says it
 // shouldn't. Everyone who has been let in shares one board.
@@ -70,6 +71,13 @@ fn set_up_users(name: Str) -> Customer {
   (coordinator, _) = invited(name, :coordinator, town_id)
   (engineer, _) = invited("engineer-{name}")
   do_some_work(engineer, Hall { id: town_id, client: coordinator })
+  for client in [coordinator, engineer] {
+    _ = client.send(Server.phones.set(Edit.of(none, "0917 555 0101")))
+
+    // so that it can be replayed
+    _ = client.send(Server.phones.set(Edit.of("0917 555 0101", none)))
+  }
+
   (leaver, leaver_id) = invited("left-{name}")
   move = Edit.of(Post { role: :engineer }, Post { role: :coordinator, town_id })
   _ = admin.send(Server.people.set_post(leaver_id, move))
