@@ -219,7 +219,8 @@ fn Desk.should_be_told(self) -> List<Text> {
 }
 
 // This knows nothing of what moves a crew. It only compares the towns' orders before and after.
-test "whatever happens, each engineer is told of just the orders that they changed" (seed: u64)
+// Each seed takes about five seconds.
+test "whatever happens, each engineer is told of just the orders that they changed"
     with scenarios, test_tabs {
   set_time_limit(5m)
   play(() => {
@@ -231,7 +232,7 @@ test "whatever happens, each engineer is told of just the orders that they chang
         client,
         tab: client.open_tab("/"),
       }),
-      rng: random.new(seed),
+      rng: random.new(u64(each(0..24))),
       province,
     }
 
