@@ -1,9 +1,10 @@
 // Scenes run the real main on a simulated network, disk and clock.
+import test_tabs { css }
 import server/members
 import server/scenarios
 import ../share/roles { Role }
 import ./account { signed_in }  // so that stet eval has it
-import ./province { digging_in }
+import ./province { Repairs, digging_in }
 import ./sites
 import ./towns
 
@@ -64,5 +65,20 @@ test "someone whose rank has no role can't post a site" with scenarios {
   scenarios.run(() => main_after_going_back(rank), settings: settings, () => {
     details = digging_in(signed_in("admin").send(Server.towns.add("Bato")), "Bridge")
     expect signed_in("ann").send(Server.sites.post(details)) fails e and e.kind is :forbidden
+  })
+}
+
+test "an address that's missing or forbidden says so, and leads back to the board"
+    with scenarios, test_tabs {
+  play(() => {
+    (address, reason) = each(
+      ("/sites/nowhere", "There's no such site."),
+      ("/towns/nowhere", "There's no such town."),
+      ("/people", "You don't have permission to do that."),
+    )
+    tab = Repairs().province.bato.client.open_tab(address)
+    expect tab.texts(css("h1")) == [reason]
+    tab.click("Go to the board")
+    expect tab.address() == "/" and tab.texts(css("h1")) == ["Repair board"]
   })
 }

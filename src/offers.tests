@@ -5,7 +5,7 @@ import ../share/days { march }
 import ../share/site_details { SiteDetails }
 import ./crews
 import ./main { play }
-import ./province { Hall, Province, is_in_view, recipe, tuesdays_crew }
+import ./province { Hall, Province, Repairs, is_in_view, recipe, tuesdays_crew }
 import ./rosters
 
 test "offers add up on each of their dates, for their own town alone" with scenarios {
@@ -215,6 +215,30 @@ test "another town's offers can be read, and have no buttons that work" with sce
     bato.offer(2, [(4, :laborer)])
     tab = viga.client.open_tab("/towns/{bato.id}")
     expect tab.is_disabled("Laborers on Tue, Mar 2: 4") and not tab.is_visible("Make an offer")
+  })
+}
+
+test "an admin offers a piece from a town's screen and not from the board, and an engineer can't"
+    with scenarios, test_tabs {
+  play(() => {
+    repairs = Repairs()
+    Province { admin, eva, viga, .. } = repairs.province
+    tab = admin.open_tab("/")
+    expect tab.texts(css(".top-piece p")) == ["1 excavator would complete 1 crew for Canal"]
+    expect not tab.is_visible("Offer 1 excavator")
+    expect not eva.open_tab("/towns/{viga.id}").is_visible("What the province needs most")
+
+    tab.visit("/towns/{viga.id}")
+    expect tab.is_visible("What the province needs most")
+    expect tab.texts(css(".piece-date, .piece button"))
+      == ["Mon, Mar 1", "Offer 1 excavator", "Tue, Mar 2", "Offer 1 excavator"]
+    tab.click(css(".piece:first-child button"))
+    tab.click("Offer")
+    expect viga.offers()
+        .filter(it => it.lot.kind is :excavator)
+        .map(it => (it.lot.date, it.offered))
+      == [(march(1), 1)]
+    expect repairs.ready(repairs.canal) == [1, 3, 4]
   })
 }
 

@@ -5,6 +5,7 @@ import ../share/roles { Role }
 import ./account { joined, mailed_code, signed_in }
 import ./main { play }
 import ./people
+import ./province { Repairs }
 import ./reset
 import ./towns
 
@@ -46,6 +47,35 @@ test "an admin invites a coordinator, makes them an engineer, and disables them"
     office.click("Manage ann@example.com")
     office.click("Disable")
     expect ann.send(Server.account.me()) fails e and e.kind is :signed_out
+  })
+}
+
+test "a withdrawn invitation leaves no trace, its link is dead, and its address is free"
+    with scenarios, test_tabs {
+  play(() => {
+    (office, since) = (Repairs().province.admin.open_tab("/towns"), checkpoint())
+    office.type("New town", "Baras")
+    office.click("Add town")
+    office.click("People")
+    office.click("Invite someone")
+    office.type("Their name", "Ann")
+    office.type("Their email", "ann@example.com")
+    office.type("Their town", "Baras")
+    office.click("Invite")
+    code = mailed_code("ann", since)
+    expect office.is_visible(css("td", text: "Ann Invited"))
+    office.click("Towns")
+    expect office.texts(css("td"))[..2] == ["Baras", "Ann"]
+
+    office.click("People")
+    office.click("Manage ann@example.com")
+    office.click("Withdraw invitation")
+    expect not office.screen().contains("Ann") and not office.screen().contains("ann@example.com")
+    office.click("Towns")
+    expect office.texts(css("td"))[..2] == ["Baras", "Nobody yet"]
+    expect anonymous().send(Server.reset.set_password(code, "a-password")) fails e
+      and e.kind is :invalid
+    expect invited("ann", :engineer).0.send(Server.account.me()).title == "Engineer"
   })
 }
 

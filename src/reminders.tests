@@ -1,13 +1,15 @@
 // An engineer whose edit changed orders is told which towns to ring, until they dismiss that.
+import calls { Edit }
 import random
 import test_tabs { BrowserTab, css }
-import server/scenarios { TestClient, kill, start, wait }
+import server/scenarios { TestClient, becomes_true, kill, start, wait }
 import ../share/kinds
 import ../share/site_details { SiteDetails }
 import ./main { play }
-import ./province { Province, is_in_view, recipe, tuesdays_crew }
+import ./province { Province, Repairs, is_in_view, recipe, tuesdays_crew }
 import ./rosters
 import ./crews
+import ./towns
 
 fn told(tab: BrowserTab) -> List<Text> {
   tab.texts(css("main p")).filter(it => it.contains("changed the orders"))
@@ -66,6 +68,26 @@ test "the message outlasts another edit and a restart, and once dismissed takes 
     expect told(tab).is_empty()
     save(tab, "Where to report", "Chapel")
     expect told(tab) == [to_ring("Bridge", "Bato and Viga")]
+  })
+}
+
+test "the message follows a town's new name, and outlasts the crew and the site's closing"
+    with scenarios, test_tabs {
+  play(() => {
+    repairs = Repairs()
+    Province { admin, eva, bato, .. } = repairs.province
+    _ = repairs.accept(repairs.bridge, 2)
+    tab = eva.open_tab("/sites/{repairs.bridge}")
+    save(tab, "Where to report", "School")
+    _ = admin.send(Server.towns.rename(bato.id, Edit.of("Bato", "Virac")))
+    message = to_ring("Bridge", "Viga and Virac")
+    expect becomes_true(15s, () => told(tab) == [message])
+    tab.click("Call off")
+    tab.click("Call it off")
+    tab.click("Close site")
+    expect tab.is_visible("Closed") and told(tab) == [message]
+    tab.click("Dismiss the message about Bridge")
+    expect told(tab).is_empty()
   })
 }
 

@@ -1,11 +1,11 @@
 import tasks
 import test_tabs { css }
-import server/scenarios
+import server/scenarios { becomes_true }
 import ../share/days { march }
 import ../share/kinds { Count }
 import ../share/site_details { CrewsADay }
 import ./main { play }
-import ./province { Bridge, Province, at, digging_in, wait_until }
+import ./province { Bridge, Province, Repairs, at, digging_in, wait_until }
 import ./rosters { working_province }
 
 test "sites are listed by priority, with closed ones last" with scenarios {
@@ -295,5 +295,70 @@ test "a site shows its week, and counts the crews that haven't been called off"
       and tab.texts(css(".site-day .badge")) == ["1 accepted", "1 ready"]
     tab.click("Sites")
     expect tab.texts(css(".work-progress")) == ["1 of 5", "1 of 1"]
+  })
+}
+
+test "a closed site's parts go to the next site, and it keeps its age when it's reopened"
+    with scenarios, test_tabs {
+  play(() => {
+    repairs = Repairs()
+    repairs.province.edit_site(repairs.canal, site => { site.priority = :urgent })
+    tab = repairs.province.eva.open_tab("/sites/{repairs.bridge}")
+    expect tab.is_visible("The next seven days")
+    tab.click("Close site")
+    expect not tab.is_visible("The next seven days") and repairs.ready(repairs.canal) == [1, 2, 3]
+    tab.click("Reopen site")
+    expect tab.is_visible("The next seven days") and tab.is_visible("Last crew Tue, Mar 2")
+    expect repairs.ready(repairs.bridge) == [1, 2] and repairs.ready(repairs.canal) == [3, 4, 5]
+  })
+}
+
+test "a closed site keeps the crew that has met, which can still be called off"
+    with scenarios, test_tabs {
+  play(() => {
+    repairs = Repairs()
+    Province { eva, bato, .. } = repairs.province
+    _ = repairs.accept(repairs.bridge, 1)
+    wait_until(1, at(8))
+    office = eva.open_tab("/sites/{repairs.bridge}")
+    office.click("Close site")
+    hall = bato.client.open_tab("/towns/{bato.id}")
+    expect hall.texts(css(".order h3")) == ["1 excavator and 1 laborer"]
+    expect not hall.is_visible("Called off. Don't send:")
+    expect repairs.ready(repairs.canal) == [2, 3, 4]
+
+    office.click("Call off")
+    expect office.has_text(css("dialog .warning"), "this crew may already be working")
+    office.click("Call it off")
+    expect office.is_visible("Closed") and office.is_visible("0 of 2")
+    expect becomes_true(15s, () => hall.is_visible("Called off. Don't send:"))
+    expect repairs.ready(repairs.canal) == [1, 2, 3, 4]
+  })
+}
+
+test "each of a site's fields is refused just past its limit, and saved at it"
+    with scenarios, test_tabs {
+  set_time_limit(120s)
+  play(() => {
+    Repairs { province, bridge, .. } = Repairs()
+    tab = province.eva.open_tab("/sites/{bridge}")
+    for (field, too_much, most, reason) in [
+      ("Crew-days of work in all", Text("1000"), Text("999"), "Enter a number from 1 to 999."),
+      ("Most crews on one day", "21", "20", "Enter a number from 1 to 20."),
+      ("Name", "n".repeat(81), "n".repeat(80), "Enter 1 to 80 characters."),
+      ("Work to do", "w".repeat(501), "w".repeat(500), "Keep this to 500 characters."),
+    ] {
+      before = province.site(bridge)
+      tab.click("Edit")
+      tab.type(field, too_much)
+      tab.click("Save")
+      expect tab.is_visible(reason) and province.site(bridge) == before
+      tab.type(field, most)
+      tab.click("Save")
+    }
+
+    saved = province.site(bridge).details
+    expect saved.crew_days == 999 and saved.crews_a_day == 20
+    expect saved.name == "n".repeat(80) and saved.work == "w".repeat(500)
   })
 }
