@@ -7,7 +7,7 @@ import ../share/days
 import ../share/kinds { Kind, Need }
 import ../share/site_details { Priority }
 import ./access { Viewer }
-import ./planning { Ask, Plan, Shortfall, Slot, crews_at }
+import ./planning { Plan, PlannedPiece, Shortfall, Slot, crews_at }
 import ./schedule { Schedule }
 import ./state { Site, State }
 import ./tally { Tally }
@@ -197,11 +197,7 @@ fn Outlook.new(db: State, viewer: Viewer, counted: Schedule, date: Date) -> Outl
 fn Outlook.totals(self) -> Day {
   Day {
     date: @date,
-    crews: Crews {
-      accepted: @accepted_at.size,
-      ready: @plan.ready.size,
-      short: @plan.waiting.size,
-    },
+    crews: Crews { accepted: @accepted_at.size, ready: @plan.ready.size, short: @plan.short.size },
   }
 }
 
@@ -255,7 +251,7 @@ fn Outlook.standing(
   crews = Crews {
     accepted: @accepted_at.count(id => id == site_id),
     ready: @plan.ready.count(slot => slot.site_id == site_id),
-    short: @plan.waiting.count(slot => slot.site_id == site_id),
+    short: @plan.short.count(slot => slot.site_id == site_id),
   }
 
   may_accept = not @is_past and db.crews_wanted(site_id, site, @date) > 0
@@ -286,12 +282,12 @@ fn Outlook.pieces(self, db: State, viewer: Viewer) -> List<Piece> {
 
   claim if succeeds { helps_first_short_crew(result, @plan) }
 
-  asks = @plan.asks()
-  pieces = asks.map(ask => @piece(db, viewer, ask))
+  ranked = @plan.pieces()
+  pieces = ranked.map(planned => @piece(db, viewer, planned))
   proof {
-    if @plan.waiting.first() is some(first)
-        and asks.find_where(ask => ask.completes.has(first)) is some(at) {
-      prove crews_at(asks[at].completes, first.site_id) > 0
+    if @plan.short.first() is some(first)
+        and ranked.find_where(planned => planned.completes.has(first)) is some(at) {
+      prove crews_at(ranked[at].completes, first.site_id) > 0
       prove pieces[at].is_next_in_line and promised(pieces[at].helps, first.site_id) > 0
     }
   }
@@ -299,27 +295,27 @@ fn Outlook.pieces(self, db: State, viewer: Viewer) -> List<Piece> {
   pieces
 }
 
-fn Outlook.piece(self, db: State, viewer: Viewer, ask: Ask) -> Piece {
+fn Outlook.piece(self, db: State, viewer: Viewer, planned: PlannedPiece) -> Piece {
   Piece {
     date: @date,
-    missing: ask.missing,
-    helps: helped_by(db, viewer, ask),
-    is_next_in_line: @plan.waiting.first() is some(first) and ask.completes.has(first),
+    missing: planned.missing,
+    helps: helped_by(db, viewer, planned),
+    is_next_in_line: @plan.short.first() is some(first) and planned.completes.has(first),
   }
 }
 
-fn helped_by(db: State, viewer: Viewer, ask: Ask) -> List<Help> {
+fn helped_by(db: State, viewer: Viewer, planned: PlannedPiece) -> List<Help> {
   claim if succeeds {
     every site_id: Text {
-      promised(result, site_id) == crews_at(ask.completes, site_id)
+      promised(result, site_id) == crews_at(planned.completes, site_id)
     }
   }
 
   var helps = Map<Text, Help>()
-  for done, Slot { site_id, priority, .. } in ask.completes {
+  for done, Slot { site_id, priority, .. } in planned.completes {
     invariant every id, help in helps { help.site_id == id }
     invariant every id: Text {
-      promised(helps.values(), id) == crews_at(ask.completes[..done], id)
+      promised(helps.values(), id) == crews_at(planned.completes[..done], id)
     }
 
     name = access.site(db, viewer, site_id).details.name

@@ -136,7 +136,7 @@ pub proof fn no_crews_before_first_day(db: State, now: Moment, standing: Standin
   has_a_plan(standing, db, now)
   prove every plan: Plan {
     if is_plan_for(plan, db, standing.date, now) {
-      crews_at(plan.ready, standing.site_id) + crews_at(plan.waiting, standing.site_id) == 0
+      crews_at(plan.ready, standing.site_id) + crews_at(plan.short, standing.site_id) == 0
     }
   } by {
     planning.ready_and_short_add_up(plan)
@@ -190,8 +190,7 @@ spec fn Board.shows(self, plan: Plan) -> Bool {
 }
 
 spec fn Standing.counts(self, plan: Plan) -> Bool {
-  @crews.ready == crews_at(plan.ready, @site_id)
-    and @crews.short == crews_at(plan.waiting, @site_id)
+  @crews.ready == crews_at(plan.ready, @site_id) and @crews.short == crews_at(plan.short, @site_id)
 }
 
 spec fn is_listed(site_id: Text, sites: [Standing]) -> Bool {
@@ -199,12 +198,12 @@ spec fn is_listed(site_id: Text, sites: [Standing]) -> Bool {
 }
 
 spec fn Piece.is_kept_by(self, plan: Plan) -> Bool {
-  any ask: Ask { plan.would_keep(ask) and @shows(ask) }
+  any planned: PlannedPiece { plan.would_keep(planned) and @shows(planned) }
 }
 
-spec fn Piece.shows(self, ask: Ask) -> Bool {
-  @missing == ask.missing and every site_id: Text {
-    promised(@helps, site_id) == crews_at(ask.completes, site_id)
+spec fn Piece.shows(self, planned: PlannedPiece) -> Bool {
+  @missing == planned.missing and every site_id: Text {
+    promised(@helps, site_id) == crews_at(planned.completes, site_id)
   }
 }
 
@@ -213,7 +212,7 @@ spec fn promised(helps: [Help], site_id: Text) -> Int {
 }
 
 spec fn helps_first_short_crew(pieces: [Piece], plan: Plan) -> Bool {
-  if plan.waiting.first() is some(first) {
+  if plan.short.first() is some(first) {
     any piece in pieces {
       piece.is_next_in_line and promised(piece.helps, first.site_id) > 0
     }
@@ -233,10 +232,10 @@ proof fn compare_boards(before: Board, old_plan: Plan, piece: Piece, after: Boar
   planning.ready_and_short_add_up(old_plan)
   planning.ready_and_short_add_up(new_plan)
   prove piece.is_kept_by(old_plan)
-  prove every ask: Ask {
-    if old_plan.would_keep(ask) and piece.shows(ask) { has_gained(before, after, piece.helps) }
+  prove every planned: PlannedPiece {
+    if old_plan.would_keep(planned) and piece.shows(planned) { has_gained(before, after, piece.helps) }
   } by {
-    planning.recount(old_plan, new_plan, ask)
+    planning.recount(old_plan, new_plan, planned)
   }
 }
 

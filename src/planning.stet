@@ -16,15 +16,16 @@ data Turn { slot: Slot, left: Tally, is_ready: Bool }
 // `idle` is what's left once the ready crews have their parts.
 pub type Plan {
   pub readonly ready: List<Slot>,
-  pub readonly waiting: List<Slot>,
+  pub readonly short: List<Slot>,
   pub readonly idle: Tally,
   turns: List<Turn>,
 }
   claim is_served_in_order(@turns, @idle)
-  claim @ready == slots_that(@turns, true) and @waiting == slots_that(@turns, false)
+  claim @ready == slots_that(@turns, true) and @short == slots_that(@turns, false)
 
 // If just `missing` were offered, these crews would be ready too, and no other crew would change.
-pub data Ask { missing: List<Need>, completes: List<Slot> }
+// The board sends it as a `board.Piece`, with its date and its sites' names.
+pub data PlannedPiece { missing: List<Need>, completes: List<Slot> }
 
 // What a site lacks for its next crew. `ahead` is the id of the first site that would get a crew
 // before it, if just that were offered.
@@ -76,8 +77,8 @@ pub fn count_ready(free: Tally, queue: [Slot], wanted: Map<Text, Wanted>) -> Map
 }
 
 pub fn plan(free: Tally, slots: [Slot]) -> Plan {
-  // Each wanted crew is either ready or waiting, and each machine or person is used once or idle.
-  claim is_permutation(result.ready + result.waiting, slots)
+  // Each wanted crew is either ready or short, and each machine or person is used once or idle.
+  claim is_permutation(result.ready + result.short, slots)
   claim every kind: Kind {
     used(result.ready, kind) + result.idle.count(kind) == free.count(kind)
   }
@@ -103,9 +104,9 @@ fn fill(free: Tally, queue: [Slot]) -> Plan {
     used(result.ready, kind) + result.idle.count(kind) == free.count(kind)
   }
 
-  // No crew is forgotten, or kept waiting while all of its parts are idle.
-  claim is_permutation(result.ready + result.waiting, queue)
-  claim every slot in result.waiting { not result.idle.covers(slot.needs) }
+  // No crew is forgotten, or left short while all of its parts are idle.
+  claim is_permutation(result.ready + result.short, queue)
+  claim every slot in result.short { not result.idle.covers(slot.needs) }
 
   // The turns record this queue and these offers, and agree with `ready`.
   claim every kind: Kind { result.free(kind) == free.count(kind) }
@@ -115,17 +116,17 @@ fn fill(free: Tally, queue: [Slot]) -> Plan {
     crews_at(result.ready, site_id) == ready_at(result.turns, site_id)
   }
 
-  var ready = List<Slot>(), waiting = List<Slot>(), idle = copy free, turns = List<Turn>()
+  var ready = List<Slot>(), short = List<Slot>(), idle = copy free, turns = List<Turn>()
   for done, slot in queue {
     invariant turns.size == done and every i in 0..done { turns[i].slot == queue[i] }
     invariant is_served_in_order(turns, idle)
-    invariant ready == slots_that(turns, true) and waiting == slots_that(turns, false)
-    invariant is_permutation(ready + waiting, queue[..done])
+    invariant ready == slots_that(turns, true) and short == slots_that(turns, false)
+    invariant is_permutation(ready + short, queue[..done])
     invariant every kind: Kind { taken(turns, kind) + idle.count(kind) == free.count(kind) }
     invariant every site_id: Text { crews_at(ready, site_id) == ready_at(turns, site_id) }
 
-    invariant every short in waiting {
-      any kind: Kind { needed(short.needs, kind) > idle.count(kind) }
+    invariant every crew in short {
+      any kind: Kind { needed(crew.needs, kind) > idle.count(kind) }
     }
 
     spec earlier = turns
@@ -135,13 +136,13 @@ fn fill(free: Tally, queue: [Slot]) -> Plan {
       idle = idle.without(slot.needs)
       ready.push(slot)
     } else {
-      waiting.push(slot)
+      short.push(slot)
     }
 
     proof serve_next(earlier, turns[done], idle)
   }
 
-  Plan { ready, waiting, idle, turns }
+  Plan { ready, short: short, idle, turns }
 }
 
 pub spec fn Plan.queue(self) -> [Slot] { @turns.map(turn => turn.slot) }
@@ -163,29 +164,31 @@ spec fn slots_that(turns: [Turn], are_ready: Bool) -> [Slot] {
 
 spec fn used(crews: [Slot], kind: Kind) -> Int { crews.sum(slot => needed(slot.needs, kind)) }
 
-// The ask that matters most comes first. Each is counted by itself, so two of them may rely on the
-// same idle parts.
-pub fn Plan.asks(self) -> List<Ask> {
-  // While any crew is short, some ask is for the first one, and no ask is for nothing.
-  claim if @waiting.first() is some(first) {
-    any ask in result { ask.completes.has(first) }
+// The piece that matters most comes first. Each is counted by itself, so two of them may rely on
+// the same idle parts.
+pub fn Plan.pieces(self) -> List<PlannedPiece> {
+  // While any crew is short, some piece is for the first one, and no piece is for nothing.
+  claim if @short.first() is some(first) {
+    any piece in result { piece.completes.has(first) }
   }
 
-  claim every ask in result { not ask.completes.is_empty() }
+  claim every piece in result { not piece.completes.is_empty() }
   claim every i in 1..result.size { not matters_more(result[i], result[i - 1]) }
   claim if @has_one_recipe_per_site() {
-    every ask in result { @would_keep(ask) }
+    every piece in result { @would_keep(piece) }
   }
 
-  asks = Kind.all.filter_map(kind => @ask_for(kind)) + @asks_for_several_kinds()
-  prove if @waiting.first() is some(first) {
-    any ask in asks { ask.completes.has(first) }
+  pieces = Kind.all.filter_map(kind => @piece_of(kind)) + @pieces_of_several_kinds()
+  prove if @short.first() is some(first) {
+    any piece in pieces { piece.completes.has(first) }
   }
 
-  asks.sorted_by(ask => (-ask.crews(:urgent), -ask.crews(:high), -ask.crews(:routine), ask.units()))
+  pieces.sorted_by(
+    piece => (-piece.crews(:urgent), -piece.crews(:high), -piece.crews(:routine), piece.units())
+  )
 }
 
-spec fn matters_more(a: Ask, b: Ask) -> Bool {
+spec fn matters_more(a: PlannedPiece, b: PlannedPiece) -> Bool {
   if extra(a, b, :urgent) != 0 { return extra(a, b, :urgent) > 0 }
   if extra(a, b, :high) != 0 { return extra(a, b, :high) > 0 }
   if extra(a, b, :routine) != 0 { return extra(a, b, :routine) > 0 }
@@ -193,18 +196,18 @@ spec fn matters_more(a: Ask, b: Ask) -> Bool {
 }
 
 // How many more crews of this priority `a` completes than `b`.
-spec fn extra(a: Ask, b: Ask, priority: Priority) -> Int {
+spec fn extra(a: PlannedPiece, b: PlannedPiece, priority: Priority) -> Int {
   a.completes.count(slot => slot.priority == priority)
     - b.completes.count(slot => slot.priority == priority)
 }
 
-// Finds the crews that only this kind holds up. A waiting crew that isn't one of them could still
-// take the offer, along with parts that later crews are counting on. So the ask stays too small for
-// any such crew, and within what one town can offer.
-fn Plan.ask_for(self, kind: Kind) -> Ask? {
-  claim if result is some(ask) { @would_keep(ask) and not ask.completes.is_empty() }
-  claim if @waiting.first() is some(first) and has_other_kinds(@idle, [first], kind) {
-    result is some(ask) and ask.completes.has(first)
+// Finds the crews that only this kind holds up. A short crew that isn't one of them could still
+// take the offer, along with parts that later crews are counting on. So the piece stays too small
+// for any such crew, and within what one town can offer.
+fn Plan.piece_of(self, kind: Kind) -> PlannedPiece? {
+  claim if result is some(piece) { @would_keep(piece) and not piece.completes.is_empty() }
+  claim if @short.first() is some(first) and has_other_kinds(@idle, [first], kind) {
+    result is some(piece) and piece.completes.has(first)
   }
 
   var completes = List<Slot>(), promised = Tally(), count = 0, limit = max_count
@@ -213,7 +216,7 @@ fn Plan.ask_for(self, kind: Kind) -> Ask? {
     invariant every other: Kind { promised.count(other) == used(completes, other) }
     invariant if are_all_ready(@turns[..done]) {
       completes.is_empty() and limit == max_count
-    } else if @waiting.first() is some(first) and has_other_kinds(@idle, [first], kind) {
+    } else if @short.first() is some(first) and has_other_kinds(@idle, [first], kind) {
       completes.has(first)
     }
 
@@ -231,24 +234,25 @@ fn Plan.ask_for(self, kind: Kind) -> Ask? {
   }
 
   if completes.is_empty() { return none }
-  Ask { missing: [Need { kind, count }], completes }
+  PlannedPiece { missing: [Need { kind, count }], completes }
 }
 
-// A site that lacks several kinds asks for all that its next crew needs, unless another is ahead.
-fn Plan.asks_for_several_kinds(self) -> List<Ask> {
-  claim every ask in result { not ask.completes.is_empty() }
-  claim if @waiting.first() is some(first) {
+// A site that lacks several kinds has a piece with all that its next crew needs, unless another is
+// ahead.
+fn Plan.pieces_of_several_kinds(self) -> List<PlannedPiece> {
+  claim every piece in result { not piece.completes.is_empty() }
+  claim if @short.first() is some(first) {
     (any kind: Kind { has_other_kinds(@idle, [first], kind) })
-      or any ask in result { ask.completes.has(first) }
+      or any piece in result { piece.completes.has(first) }
   }
 
   claim if @has_one_recipe_per_site() {
-    every ask in result { @would_keep(ask) }
+    every piece in result { @would_keep(piece) }
   }
 
   shortfalls = @shortfalls()
   proof {
-    if @waiting.first() is some(first) and shortfalls.get(first.site_id) is some(shortfall) {
+    if @short.first() is some(first) and shortfalls.get(first.site_id) is some(shortfall) {
       lacks_one_kind(@idle, first, shortfall.missing)
       prove shortfalls.values().has(shortfall)
     }
@@ -256,10 +260,10 @@ fn Plan.asks_for_several_kinds(self) -> List<Ask> {
 
   shortfalls.values()
     .filter(it => it.missing.size > 1 and it.ahead is none)
-    .map(it => Ask { missing: it.missing, completes: [it.slot] })
+    .map(it => PlannedPiece { missing: it.missing, completes: [it.slot] })
 }
 
-// A waiting crew, and what it lacks at its own turn. An offer that includes that completes it.
+// A short crew, and what it lacks at its own turn. An offer that includes that completes it.
 data Rival { site_id: Text, gap: Tally }
 
 // By site id, for each site that has a short crew. Only a site's first such crew can be ahead of
@@ -310,8 +314,8 @@ pub fn Plan.shortfalls(self) -> Map<Text, Shortfall> {
   shortfalls
 }
 
-fn Ask.crews(self, priority: Priority) -> Int {
+fn PlannedPiece.crews(self, priority: Priority) -> Int {
   @completes.count(slot => slot.priority == priority)
 }
 
-fn Ask.units(self) -> Int { @missing.sum(need => need.count) }
+fn PlannedPiece.units(self) -> Int { @missing.sum(need => need.count) }

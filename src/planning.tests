@@ -14,15 +14,15 @@ fn wanted(site_id: Str, priority: Priority, crews: Size, needs: [(Count, Kind)])
 
 fn site_ids(slots: [Slot]) -> Text { slots.map(slot => slot.site_id).join(" ") }
 
-fn asks_in_words(planned: Plan) -> List<Text> {
-  planned.asks().map(ask => "{kinds.describe(ask.missing)}: {site_ids(ask.completes)}")
+fn pieces_in_words(planned: Plan) -> List<Text> {
+  planned.pieces().map(piece => "{kinds.describe(piece.missing)}: {site_ids(piece.completes)}")
 }
 
 test "the scarcest part sets the number of crews" {
   digging = wanted("a", :high, 5, [(1, :excavator), (1, :operator), (4, :laborer)])
   planned = plan(tally_of([(3, :excavator), (2, :operator), (11, :laborer)]), digging)
   expect planned.ready.size == 2
-  expect asks_in_words(planned) == ["1 operator and 1 laborer: a"]
+  expect pieces_in_words(planned) == ["1 operator and 1 laborer: a"]
 }
 
 test "urgent sites go first, and equals take turns, oldest first" {
@@ -38,7 +38,7 @@ test "an urgent site that can't have a whole crew holds nothing back from the ot
     + wanted("b", :routine, 1, [(4, :laborer)])
   planned = plan(tally_of([(5, :laborer)]), slots)
   expect site_ids(planned.ready) == "b"
-  expect asks_in_words(planned) == ["1 excavator and 3 laborers: a"]
+  expect pieces_in_words(planned) == ["1 excavator and 3 laborers: a"]
 }
 
 test "a piece matters by how urgent its crews are, then how many, then how small it is" {
@@ -47,7 +47,7 @@ test "a piece matters by how urgent its crews are, then how many, then how small
     + wanted("c", :high, 1, [(1, :mason)])
     + wanted("d", :high, 2, [(2, :welder)])
     + wanted("e", :urgent, 1, [(1, :boom_truck), (9, :lineman)])
-  expect asks_in_words(plan(tally_of([(1, :welder)]), slots)) == [
+  expect pieces_in_words(plan(tally_of([(1, :welder)]), slots)) == [
     "1 boom truck and 9 linemen: e",
     "3 welders: d d",
     "1 mason: c",
@@ -56,31 +56,31 @@ test "a piece matters by how urgent its crews are, then how many, then how small
   ]
 }
 
-test "one idle machine isn't promised to two crews that an ask would complete" {
+test "one idle machine isn't promised to two crews that a piece would complete" {
   needs: List<(Count, Kind)> = [(1, :excavator), (1, :operator)]
   slots = wanted("a", :high, 1, needs) + wanted("b", :high, 1, needs)
-  expect asks_in_words(plan(tally_of([(1, :excavator)]), slots)) == ["1 operator: a"]
+  expect pieces_in_words(plan(tally_of([(1, :excavator)]), slots)) == ["1 operator: a"]
 }
 
-test "an ask stops one short of what an earlier crew would take" {
+test "a piece stops one short of what an earlier crew would take" {
   slots = wanted("a", :urgent, 1, [(3, :excavator), (4, :laborer)])
     + wanted("b", :high, 1, [(4, :laborer)])
     + wanted("c", :high, 1, [(3, :excavator)])
     + wanted("d", :routine, 5, [(1, :excavator)])
-  expect asks_in_words(plan(tally_of([(4, :laborer)]), slots))
+  expect pieces_in_words(plan(tally_of([(4, :laborer)]), slots))
     == ["3 excavators and 4 laborers: a", "2 excavators: d d"]
 }
 
-test "an ask doesn't give a site's second crew the parts of a ready one" {
+test "a piece doesn't give a site's second crew the parts of a ready one" {
   slots = wanted("a", :urgent, 2, [(1, :excavator), (1, :operator)])
     + wanted("b", :high, 1, [(1, :operator)])
     + wanted("c", :routine, 1, [(1, :excavator)])
-  expect asks_in_words(plan(tally_of([(2, :operator)]), slots)) == ["1 excavator: a"]
+  expect pieces_in_words(plan(tally_of([(2, :operator)]), slots)) == ["1 excavator: a"]
 }
 
 test "with no sites, nothing is ready or missing" {
   planned = plan(tally_of([(4, :laborer)]), [])
-  expect planned.ready.is_empty() and planned.asks().is_empty()
+  expect planned.ready.is_empty() and planned.pieces().is_empty()
 }
 
 // Few kinds and small numbers make the sites compete.
@@ -101,7 +101,7 @@ fn slots_of(sites: [DrawnSite]) -> List<Slot> {
   slots
 }
 
-test "each ask is just enough for its crews and the ready ones" (
+test "each piece is just enough for its crews and the ready ones" (
   sites: List<DrawnSite>,
   trucks: Stock,
   loaders: Stock,
@@ -109,12 +109,12 @@ test "each ask is just enough for its crews and the ready ones" (
 ) {
   free = tally_of([(trucks, :dump_truck), (loaders, :loader), (laborers, :laborer)])
   planned = plan(free, slots_of(sites))
-  expect planned.asks().is_empty() == planned.waiting.is_empty()
-  for ask in planned.asks() {
-    parts = (planned.ready + ask.completes).flat_map(slot => slot.needs)
+  expect planned.pieces().is_empty() == planned.short.is_empty()
+  for piece in planned.pieces() {
+    parts = (planned.ready + piece.completes).flat_map(slot => slot.needs)
     for kind in Kind.all {
       total = parts.filter(part => part.kind == kind).sum(part => part.count)
-      expect (ask.missing.first_where(it => it.kind == kind)?.count else 0)
+      expect (piece.missing.first_where(it => it.kind == kind)?.count else 0)
         == max(0, total - free.count(kind))
     }
   }
@@ -178,23 +178,23 @@ fn DrawnDate.after_offer(self, offered: [Need]) -> Plan {
 
 fn sites_of(crews: [Slot]) -> List<Text> { crews.map(slot => slot.site_id).sorted() }
 
-test "offering an ask adds just the crews that it promised, and takes none away" (seed: u64) {
+test "offering a piece adds just the crews that it promised, and takes none away" (seed: u64) {
   for date in drawn_dates(seed) {
     planned = plan(date.free, date.slots)
-    for ask in planned.asks() {
-      expect not ask.completes.is_empty()
-      expect sites_of(date.after_offer(ask.missing).ready)
-        == sites_of(planned.ready + ask.completes)
+    for piece in planned.pieces() {
+      expect not piece.completes.is_empty()
+      expect sites_of(date.after_offer(piece.missing).ready)
+        == sites_of(planned.ready + piece.completes)
     }
   }
 }
 
-test "no ask has a unit to spare" (seed: u64) {
+test "no piece has a unit to spare" (seed: u64) {
   for date in drawn_dates(seed) {
     planned = plan(date.free, date.slots)
-    for ask in planned.asks() {
-      parts = (planned.ready + ask.completes).flat_map(slot => slot.needs)
-      for Need { kind, count } in ask.missing {
+    for piece in planned.pieces() {
+      parts = (planned.ready + piece.completes).flat_map(slot => slot.needs)
+      for Need { kind, count } in piece.missing {
         expect parts.filter(part => part.kind == kind).sum(part => part.count)
           == date.free.count(kind) + count
       }
@@ -202,13 +202,13 @@ test "no ask has a unit to spare" (seed: u64) {
   }
 }
 
-test "no ask is listed twice, and one is for the first short crew" (seed: u64) {
+test "no piece is listed twice, and one is for the first short crew" (seed: u64) {
   for date in drawn_dates(seed) {
     planned = plan(date.free, date.slots)
-    asks = planned.asks()
-    expect Set.of(asks.map(ask => ask.missing)).size == asks.size
-    if planned.waiting.first() is some(first) {
-      expect asks.count(ask => ask.completes.has(first)) == 1
+    pieces = planned.pieces()
+    expect Set.of(pieces.map(piece => piece.missing)).size == pieces.size
+    if planned.short.first() is some(first) {
+      expect pieces.count(piece => piece.completes.has(first)) == 1
     }
   }
 }
@@ -217,7 +217,7 @@ test "the site that's ahead is the first to gain when a site's gap is offered" (
   for date in drawn_dates(seed) {
     planned = plan(date.free, date.slots)
     shortfalls = planned.shortfalls()
-    expect Set.of(shortfalls.keys()) == Set.of(sites_of(planned.waiting))
+    expect Set.of(shortfalls.keys()) == Set.of(sites_of(planned.short))
     for site_id, Shortfall { slot, missing, ahead } in shortfalls {
       expect slot.site_id == site_id and missing == planned.idle.lacks(slot.needs)
       gained = date.after_offer(missing).ready.filter(crew => not planned.ready.has(crew))
@@ -226,42 +226,42 @@ test "the site that's ahead is the first to gain when a site's gap is offered" (
   }
 }
 
-// The asks that the idle parts alone suggest, whether or not they'd come true.
-fn hopeful_asks(planned: Plan) -> List<Ask> {
-  var asks = List<Ask>(), seen = Set<Text>()
+// The pieces that the idle parts alone suggest, whether or not they'd come true.
+fn hopeful_pieces(planned: Plan) -> List<PlannedPiece> {
+  var pieces = List<PlannedPiece>(), seen = Set<Text>()
   for kind in contested {
-    completes = plan(planned.idle.plus([Need { kind, count: 999 }]), planned.waiting).ready
+    completes = plan(planned.idle.plus([Need { kind, count: 999 }]), planned.short).ready
     if completes.is_empty() { continue }
-    asks.push(Ask {
+    pieces.push(PlannedPiece {
       missing: planned.idle.lacks(completes.flat_map(slot => slot.needs)),
       completes,
     })
   }
 
-  for slot in planned.waiting {
+  for slot in planned.short {
     missing = planned.idle.lacks(slot.needs)
     if missing.size > 1 and not seen.has(slot.site_id) {
-      asks.push(Ask { missing, completes: [slot] })
+      pieces.push(PlannedPiece { missing, completes: [slot] })
     }
 
     seen.add(slot.site_id)
   }
 
-  asks
+  pieces
 }
 
-test "every ask that would come true is listed, and the rest only shrink or go" (seed: u64) {
+test "every piece that would come true is listed, and the rest only shrink or go" (seed: u64) {
   for date in drawn_dates(seed) {
     planned = plan(date.free, date.slots)
-    (hopeful, listed) = (hopeful_asks(planned), planned.asks())
-    for ask in hopeful {
+    (hopeful, listed) = (hopeful_pieces(planned), planned.pieces())
+    for piece in hopeful {
       comes_true =
-        sites_of(date.after_offer(ask.missing).ready) == sites_of(planned.ready + ask.completes)
-      expect listed.has(ask) == comes_true
+        sites_of(date.after_offer(piece.missing).ready) == sites_of(planned.ready + piece.completes)
+      expect listed.has(piece) == comes_true
     }
 
-    for ask in listed.filter(it => not hopeful.has(it)) {
-      expect ask.missing is [need]
+    for piece in listed.filter(it => not hopeful.has(it)) {
+      expect piece.missing is [need]
         and hopeful.any(
           it => it.missing is [larger] and larger.kind == need.kind and larger.count > need.count
         )

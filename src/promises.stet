@@ -1,61 +1,61 @@
-// The proof that offering an ask gives the crews that it promised. It follows a fresh count turn by
-// turn, and shows that it differs from the old one by the promised crews alone.
+// The proof that offering a piece gives the crews that it promised. It follows a fresh count turn
+// by turn, and shows that it differs from the old one by the promised crews alone.
 part of planning
 
-// For any listed ask, this compares the plans before and after it's offered.
-pub proof fn promises_are_kept(free: Tally, slots: [Slot], ask: Ask) {
+// For any listed piece, this compares the plans before and after it's offered.
+pub proof fn promises_are_kept(free: Tally, slots: [Slot], piece: PlannedPiece) {
   require has_one_recipe_each(slots)
-  require plan(free, slots) returns _ and free.plus(ask.missing) returns _
-  require plan(free.plus(ask.missing), slots) returns _
+  require plan(free, slots) returns _ and free.plus(piece.missing) returns _
+  require plan(free.plus(piece.missing), slots) returns _
 
   spec before = plan(free, slots)
-  spec after = plan(free.plus(ask.missing), slots)
+  spec after = plan(free.plus(piece.missing), slots)
 
-  require before.asks() returns _ and before.asks().has(ask)
+  require before.pieces() returns _ and before.pieces().has(piece)
 
   // Each site gains just the crews that it was promised, so none loses any.
   claim every site_id: Text {
     crews_at(after.ready, site_id)
-      == crews_at(before.ready, site_id) + crews_at(ask.completes, site_id)
+      == crews_at(before.ready, site_id) + crews_at(piece.completes, site_id)
   }
 
   // With one unit fewer, those crews couldn't all be made beside the ready ones.
   claim every kind: Kind {
-    needed(ask.missing, kind)
-      == max(0, used(before.ready, kind) + used(ask.completes, kind) - free.count(kind))
+    needed(piece.missing, kind)
+      == max(0, used(before.ready, kind) + used(piece.completes, kind) - free.count(kind))
   }
 
-  prove before.would_keep(ask)
-  prove is_recount(before, after, ask.missing)
-  prove differs_by(before, after, ask.completes, before.turns.size)
+  prove before.would_keep(piece)
+  prove is_recount(before, after, piece.missing)
+  prove differs_by(before, after, piece.completes, before.turns.size)
 }
 
 // The same for any two plans that serve the same crews, however each came by them.
-pub proof fn recount(before: Plan, after: Plan, ask: Ask) {
-  require before.would_keep(ask) and before.is_in_order() and after.is_in_order()
+pub proof fn recount(before: Plan, after: Plan, piece: PlannedPiece) {
+  require before.would_keep(piece) and before.is_in_order() and after.is_in_order()
   require every slot: Slot { after.queue().has(slot) == before.queue().has(slot) }
   require every kind: Kind {
-    after.free(kind) == before.free(kind) + needed(ask.missing, kind)
+    after.free(kind) == before.free(kind) + needed(piece.missing, kind)
   }
 
   claim every site_id: Text {
     crews_at(after.ready, site_id)
-      == crews_at(before.ready, site_id) + crews_at(ask.completes, site_id)
+      == crews_at(before.ready, site_id) + crews_at(piece.completes, site_id)
   }
 
   prove every slot in before.queue() { before.queue().has(slot) and after.queue().has(slot) }
   prove every slot in after.queue() { after.queue().has(slot) and before.queue().has(slot) }
 
   same_members_sorted(before.queue(), after.queue(), goes_before)
-  prove is_recount(before, after, ask.missing)
-  prove differs_by(before, after, ask.completes, before.turns.size)
+  prove is_recount(before, after, piece.missing)
+  prove differs_by(before, after, piece.completes, before.turns.size)
 }
 
 pub proof fn is_ready_or_short(planned: Plan, slot: Slot) {
   require planned.queue().has(slot)
-  claim crews_at(planned.ready, slot.site_id) + crews_at(planned.waiting, slot.site_id) > 0
+  claim crews_at(planned.ready, slot.site_id) + crews_at(planned.short, slot.site_id) > 0
 
-  prove planned.ready.has(slot) or planned.waiting.has(slot)
+  prove planned.ready.has(slot) or planned.short.has(slot)
 }
 
 // ## What the claims mean
@@ -129,7 +129,9 @@ spec fn Plan.is_exact(self, offer: [Need], crews: [Slot]) -> Bool {
   }
 }
 
-pub spec fn Plan.would_keep(self, ask: Ask) -> Bool { @is_exact(ask.missing, ask.completes) }
+pub spec fn Plan.would_keep(self, piece: PlannedPiece) -> Bool {
+  @is_exact(piece.missing, piece.completes)
+}
 
 // If no site is ahead, offering what's missing completes this crew. It doesn't say who is ahead.
 spec fn Plan.is_right(self, shortfall: Shortfall) -> Bool {
@@ -253,7 +255,7 @@ proof fn steps(before: Plan, offer: [Need], crews: [Slot], from: Int, to: Int) {
   }
 }
 
-// ## An ask for one kind
+// ## A piece of one kind
 
 // The crews lack just `least` of this kind, and any offer of it up to `most` would add just them.
 spec fn Plan.would_all_add(
@@ -332,7 +334,7 @@ proof fn take_in(planned: Plan, kind: Kind, least: Int, most: Int, crews: [Slot]
   }
 }
 
-// Each claim is for one way through the loop in `ask_for`.
+// Each claim is for one way through the loop in `piece_of`.
 proof fn next_turn_for_kind(
   planned: Plan,
   kind: Kind,
@@ -367,7 +369,7 @@ proof fn next_turn_for_kind(
   }
 }
 
-// ## An ask for one crew
+// ## A piece for one crew
 
 proof fn later_crew(planned: Plan, rivals: [Rival], first: Int, later: Int) {
   require 0 <= first < later < planned.turns.size
@@ -427,7 +429,7 @@ spec fn are_all_ready(turns: [Turn]) -> Bool {
 
 // No site is ahead of it.
 spec fn Plan.has_first_short_crew(self, shortfalls: Map<Text, Shortfall>) -> Bool {
-  if @waiting.first() is some(first) {
+  if @short.first() is some(first) {
     shortfalls.get(first.site_id) is some(shortfall)
       and shortfall.slot == first
       and shortfall.ahead is none
@@ -442,7 +444,7 @@ proof fn first_short_crew(planned: Plan, done: Int) {
   spec turn = planned.turns[done]
   spec is_first = are_all_ready(planned.turns[..done])
   claim are_all_ready(planned.turns[..done + 1]) == (is_first and turn.is_ready)
-  claim if is_first and not turn.is_ready { planned.waiting.first() == turn.slot }
+  claim if is_first and not turn.is_ready { planned.short.first() == turn.slot }
   claim every kind: Kind { needed(turn.slot.needs, kind) <= max_count }
 
   prove every kind: Kind { needed(turn.slot.needs, kind) <= max_count } by {

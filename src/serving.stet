@@ -93,7 +93,7 @@ proof fn turns_serve(planned: Plan, stock: [Int], done: Int) {
 
 pub proof fn ready_and_short_add_up(planned: Plan) {
   claim every site_id: Text {
-    crews_at(planned.ready, site_id) + crews_at(planned.waiting, site_id)
+    crews_at(planned.ready, site_id) + crews_at(planned.short, site_id)
       == crews_at(planned.queue(), site_id)
   }
 }
