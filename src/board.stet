@@ -7,7 +7,7 @@ import ../share/days
 import ../share/kinds { Kind, Need }
 import ../share/site_details { Priority }
 import ./access { Viewer }
-import ./planning { Plan, PlannedPiece, Shortfall, Slot, crews_at }
+import ./planning { Plan, PlannedPiece, Shortfall, Slot, count_at }
 import ./schedule { Schedule }
 import ./state { Site, State }
 import ./tally { Tally }
@@ -113,6 +113,7 @@ pub fn standing_on(
 }
 
 // For each of the next seven days, the piece that matters most, and the one that's next in line.
+// These aren't wanted crews, but open tabs call it by this name.
 export query most_wanted(user: User, now: Now, db: State) -> List<Piece> {
   claim if succeeds {
     every piece in result { piece.is_true_of(db, now) }
@@ -138,14 +139,14 @@ export query most_wanted(user: User, now: Now, db: State) -> List<Piece> {
     }
 
     pieces.append(
-      most_wanted_on(db, viewer, counted, Date.from_day_number(today.day_number() + ahead))
+      top_pieces_on(db, viewer, counted, Date.from_day_number(today.day_number() + ahead))
     )
   }
 
   pieces
 }
 
-fn most_wanted_on(db: State, viewer: Viewer, counted: Schedule, date: Date) -> List<Piece> {
+fn top_pieces_on(db: State, viewer: Viewer, counted: Schedule, date: Date) -> List<Piece> {
   proved require counted.is_true_of(db) and counted.reaches(db, date)
   claim if succeeds {
     every piece in result { piece.is_true_of(db, counted.now) }
@@ -254,7 +255,7 @@ fn Outlook.standing(
     short: @plan.short.count(slot => slot.site_id == site_id),
   }
 
-  may_accept = not @is_past and db.crews_wanted(site_id, site, @date) > 0
+  may_accept = not @is_past and db.crews_that_fit(site_id, site, @date) > 0
   Standing {
     site_id,
     date: @date,
@@ -287,7 +288,7 @@ fn Outlook.pieces(self, db: State, viewer: Viewer) -> List<Piece> {
   proof {
     if @plan.short.first() is some(first)
         and ranked.find_where(planned => planned.completes.has(first)) is some(at) {
-      prove crews_at(ranked[at].completes, first.site_id) > 0
+      prove count_at(ranked[at].completes, first.site_id) > 0
       prove pieces[at].is_next_in_line and promised(pieces[at].helps, first.site_id) > 0
     }
   }
@@ -307,7 +308,7 @@ fn Outlook.piece(self, db: State, viewer: Viewer, planned: PlannedPiece) -> Piec
 fn helped_by(db: State, viewer: Viewer, planned: PlannedPiece) -> List<Help> {
   claim if succeeds {
     every site_id: Text {
-      promised(result, site_id) == crews_at(planned.completes, site_id)
+      promised(result, site_id) == count_at(planned.completes, site_id)
     }
   }
 
@@ -315,7 +316,7 @@ fn helped_by(db: State, viewer: Viewer, planned: PlannedPiece) -> List<Help> {
   for done, Slot { site_id, priority, .. } in planned.completes {
     invariant every id, help in helps { help.site_id == id }
     invariant every id: Text {
-      promised(helps.values(), id) == crews_at(planned.completes[..done], id)
+      promised(helps.values(), id) == count_at(planned.completes[..done], id)
     }
 
     name = access.site(db, viewer, site_id).details.name

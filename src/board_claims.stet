@@ -92,13 +92,13 @@ pub proof fn ready_crews_have_work(db: State, now: Moment, site_id: Text, shown:
     standing.site_id == site_id and standing.is_on_a_board(db, now)
   }
 
-  claim ready_in_time(shown, db, now) <= max(0, schedule.work_left(site_id, db))
+  claim total_in_time(shown, db, now) <= max(0, schedule.work_left(site_id, db))
 
   if shown.last() is some(last) {
     has_a_queue(last, db, now)
     prove every queue: List<Slot> {
       if schedule.is_queue_of(queue, db) {
-        ready_in_time(shown, db, now) <= max(0, schedule.work_left(site_id, db))
+        total_in_time(shown, db, now) <= max(0, schedule.work_left(site_id, db))
       }
     } by {
       prove every standing in shown { standing.is_counted(queue, db, now) } by {
@@ -136,7 +136,7 @@ pub proof fn no_crews_before_first_day(db: State, now: Moment, standing: Standin
   has_a_plan(standing, db, now)
   prove every plan: Plan {
     if is_plan_for(plan, db, standing.date, now) {
-      crews_at(plan.ready, standing.site_id) + crews_at(plan.short, standing.site_id) == 0
+      count_at(plan.ready, standing.site_id) + count_at(plan.short, standing.site_id) == 0
     }
   } by {
     planning.ready_and_short_add_up(plan)
@@ -144,7 +144,7 @@ pub proof fn no_crews_before_first_day(db: State, now: Moment, standing: Standin
   }
 }
 
-spec fn ready_in_time(shown: [Standing], db: State, now: Moment) -> Int {
+spec fn total_in_time(shown: [Standing], db: State, now: Moment) -> Int {
   shown.sum(it => schedule.in_time(it.crews.ready, it.site_id, db, it.date, now))
 }
 
@@ -190,7 +190,7 @@ spec fn Board.shows(self, plan: Plan) -> Bool {
 }
 
 spec fn Standing.counts(self, plan: Plan) -> Bool {
-  @crews.ready == crews_at(plan.ready, @site_id) and @crews.short == crews_at(plan.short, @site_id)
+  @crews.ready == count_at(plan.ready, @site_id) and @crews.short == count_at(plan.short, @site_id)
 }
 
 spec fn is_listed(site_id: Text, sites: [Standing]) -> Bool {
@@ -203,7 +203,7 @@ spec fn Piece.is_kept_by(self, plan: Plan) -> Bool {
 
 spec fn Piece.shows(self, planned: PlannedPiece) -> Bool {
   @missing == planned.missing and every site_id: Text {
-    promised(@helps, site_id) == crews_at(planned.completes, site_id)
+    promised(@helps, site_id) == count_at(planned.completes, site_id)
   }
 }
 
@@ -242,7 +242,7 @@ proof fn compare_boards(before: Board, old_plan: Plan, piece: Piece, after: Boar
 // ## Adding up the boards
 
 spec fn Standing.is_counted(self, queue: [Slot], db: State, now: Moment) -> Bool {
-  @crews.ready == crews_at(schedule.ready(@date, queue, db, now), @site_id)
+  @crews.ready == count_at(schedule.ready(@date, queue, db, now), @site_id)
 }
 
 proof fn has_a_plan(standing: Standing, db: State, now: Moment) {
@@ -281,8 +281,8 @@ proof fn add_up_boards(shown: [Standing], queue: [Slot], db: State, now: Moment,
   }
 
   spec last = shown[shown.size - 1]
-  claim ready_in_time(shown, db, now)
-    <= crews_at(schedule.ready_before(last.date, queue, db, now), site_id)
+  claim total_in_time(shown, db, now)
+    <= count_at(schedule.ready_before(last.date, queue, db, now), site_id)
       + schedule.in_time(last.crews.ready, site_id, db, last.date, now)
 
   if shown.size > 1 {

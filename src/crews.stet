@@ -15,12 +15,12 @@ import ./rosters { Share }
 import ./state { Commitment, Crew, Lot, LotKey, Offer, PartKey, Site, State }
 import ./tally { needed }
 
-// The crew that an engineer saw was wanted. `number` is 1 for the site's first of the day, so two
+// The crew that an engineer chose to accept. `number` is 1 for the site's first of the day, so two
 // engineers who both accept that one don't send two.
 pub data Request { site_id: Text, date: Date, needs: Recipe, number: Int }
 
 pub fn Request.new(db: State, site_id: Str, site: Site, date: Date) -> Request {
-  Request { site_id, date, needs: site.details.needs, number: db.crews_at(site_id, date) + 1 }
+  Request { site_id, date, needs: site.details.needs, number: db.crews_accepted(site_id, date) + 1 }
 }
 
 // What one town gives to a crew, of one kind.
@@ -37,7 +37,7 @@ export mutation accept(
   claim succeeds
     == (roles.with_rank(user.role) is :engineer | :admin
       and seen.value.date >= days.today(old tx.now)
-      and is_wanted(old db, seen.value)
+      and fits_its_site(old db, seen.value)
       and is_whole(seen.value.needs, parts)
       and are_free(old db, seen.value.date, parts))
 
@@ -72,7 +72,7 @@ export mutation accept(
     Request(db, site_id, site, date),
     message: "Another engineer has just changed this site or its crews. Nothing was committed.",
   )
-  if db.crews_wanted(site_id, site, date) == 0 {
+  if db.crews_that_fit(site_id, site, date) == 0 {
     fail calls.invalid("{site.details.name} doesn't need another crew on {days.name(date)}.")
   }
 
@@ -153,7 +153,7 @@ fn first_stale_date(db: State, site_id: Text, picks: [Pick]) -> Date? {
   }
 
   for pick in picks {
-    if pick.beside != db.crew_ids_at(site_id, pick.date) { return pick.date }
+    if pick.beside != db.accepted_crew_ids(site_id, pick.date) { return pick.date }
   }
 
   none
@@ -338,14 +338,14 @@ export mutation call_off(user: User, edit db: State, edit tx: Tx, id: Text) {
 
 // ## What the claims mean
 
-// The site is open, has started by then, still asks for this crew, and has both room and work for
+// The site is open, has started by then, still has these needs, and has both room and work for
 // it.
-spec fn is_wanted(db: State, request: Request) -> Bool {
+spec fn fits_its_site(db: State, request: Request) -> Bool {
   db.sites.row(request.site_id) is some(site)
     and site.is_open
     and not db.is_before_first_day(request.site_id, request.date)
     and request.needs == site.details.needs
-    and request.number == db.crews_at(request.site_id, request.date) + 1
+    and request.number == db.crews_accepted(request.site_id, request.date) + 1
     and request.number <= site.details.crews_a_day
     and db.crew_days_accepted(request.site_id) < site.details.crew_days
 }

@@ -31,13 +31,13 @@ export query at_site(user: User, now: Now, db: State, site_id: Text) -> Prospect
   (site, counted) = (access.site(db, viewer, site_id), Schedule(db, viewer, now))
   Prospects {
     forecast: if site.is_open { forecast(db, viewer, counted, site_id, site) } else { none },
-    ready: counted.ready_at(site_id),
+    ready: counted.ready_dates(site_id),
     first_in_time: counted.first_in_time(site),
   }
 }
 
 fn forecast(db: State, viewer: Viewer, counted: Schedule, site_id: Str, site: Site) -> Forecast {
-  ready = counted.ready_in_time(site_id, site)
+  ready = counted.ready_dates_in_time(site_id, site)
   gap = site.details.crew_days - db.crew_days_accepted(site_id) - ready.size
   if gap > 0 { return :gap(gap) }
   latest = [ready.last(), access.last_crew_date(db, viewer, site_id)].filter_map(date => date)

@@ -85,7 +85,7 @@ fn is_too_early(site: SiteDetails, day: Int) -> Bool {
   site.first_day is some(first) and march(day) < first
 }
 
-fn Model.wanted(self, site: Int, day: Int) -> Int {
+fn Model.crews_that_fit(self, site: Int, day: Int) -> Int {
   ModelSite { details, is_open, .. } = @sites[site]
   if day < @today or not is_open or is_too_early(details, day) { return 0 }
   max(0, min(details.crews_a_day - @accepted(site, day), details.crew_days - @crews_for(site).size))
@@ -102,9 +102,9 @@ fn Model.work_used(self, halls: [Hall], site: Int, day: Int) -> Int {
   used
 }
 
-fn Model.still_wanted(self, halls: [Hall], site: Int, day: Int) -> Int {
+fn Model.wanted(self, halls: [Hall], site: Int, day: Int) -> Int {
   work = @sites[site].details.crew_days - @crews_for(site).size - @work_used(halls, site, day)
-  max(0, min(@wanted(site, day), work))
+  max(0, min(@crews_that_fit(site, day), work))
 }
 
 fn Model.may_edit(self, site: Int, edited: SiteDetails) -> Bool {
@@ -129,7 +129,7 @@ fn Model.serve(self, halls: [Hall], day: Int) -> (List<Crews>, Map<Kind, Int>) {
   var counts = List.filled_by(@sites.size, site => Crews {
     accepted: @accepted(site, day),
     ready: 0,
-    short: @still_wanted(halls, site, day),
+    short: @wanted(halls, site, day),
   })
 
   for priority in [Priority.urgent, :high, :routine] {
@@ -280,7 +280,7 @@ fn Trial.accept(edit self, site: Int) {
   (saved, day) = (copy @model.sites[site], @draw_day())
   needs = saved.details.needs
   parts = if @rng.below(3) == 0 { @draw_parts(needs) } else { @proposed_parts(saved, day) }
-  is_valid = @model.wanted(site, day) > 0
+  is_valid = @model.crews_that_fit(site, day) > 0
     and needs.all(need => need.count == @halls().sum(hall => given(parts, hall.id, need.kind)))
     and parts.all(it => given(parts, it.town_id, it.kind) <= @model.free(day, it.town_id, it.kind))
   call = @province.accepting(saved.id, day, parts, number: @model.accepted(site, day) + 1)
@@ -445,14 +445,14 @@ fn Trial.check_board(self, day: Int) {
     expect (standing?.crews else Crews { accepted: 0, ready: 0, short: 0 }) == counts[site]
     expect (standing?.missing else [])
       == gaps.map(it => Need { kind: it.kind, count: it.count - idle[it.kind] })
-    is_wanted = @model.wanted(site, day) > 0
+    one_fits = @model.crews_that_fit(site, day) > 0
     are_free = details.needs.all(
       need => need.count <= @halls().sum(hall => @model.free(day, hall.id, need.kind))
     )
     expect (standing?.is_finished_earlier else false)
-      == (is_wanted and @model.still_wanted(@halls(), site, day) == 0)
+      == (one_fits and @model.wanted(@halls(), site, day) == 0)
     expect (standing?.can_go_first else false)
-      == (is_wanted and counts[site].ready == 0 and are_free)
+      == (one_fits and counts[site].ready == 0 and are_free)
     if day < @model.today { continue }
     on_screen = @province.eva.send(Server.board.site_week(id))[day - @model.today]
     if standing is some(on_board) { expect on_screen == on_board }

@@ -53,13 +53,13 @@ pub fn in_order(slots: [Slot]) -> List<Slot> {
 pub fn count_ready(free: Tally, queue: [Slot], wanted: Map<Text, Wanted>) -> Map<Text, Int> {
   spec stock = Kind.all.map(kind => Int(free.count(kind)))
   claim every site_id: Text {
-    (result.get(site_id) else 0) == crews_at(served(stock, among(queue, wanted)), site_id)
+    (result.get(site_id) else 0) == count_at(served(stock, among(queue, wanted)), site_id)
   }
 
   var ready = Map<Text, Int>(), idle = copy free
   for done, slot in queue {
     invariant every site_id: Text {
-      (ready.get(site_id) else 0) == crews_at(served(stock, among(queue[..done], wanted)), site_id)
+      (ready.get(site_id) else 0) == count_at(served(stock, among(queue[..done], wanted)), site_id)
     }
 
     invariant every kind: Kind {
@@ -113,7 +113,7 @@ fn fill(free: Tally, queue: [Slot]) -> Plan {
   claim result.queue() == queue and result.turns.size == queue.size
   claim every i in 0..queue.size { result.turns[i].slot == queue[i] }
   claim every site_id: Text {
-    crews_at(result.ready, site_id) == ready_at(result.turns, site_id)
+    count_at(result.ready, site_id) == ready_turns_at(result.turns, site_id)
   }
 
   var ready = List<Slot>(), short = List<Slot>(), idle = copy free, turns = List<Turn>()
@@ -123,7 +123,7 @@ fn fill(free: Tally, queue: [Slot]) -> Plan {
     invariant ready == slots_that(turns, true) and short == slots_that(turns, false)
     invariant is_permutation(ready + short, queue[..done])
     invariant every kind: Kind { taken(turns, kind) + idle.count(kind) == free.count(kind) }
-    invariant every site_id: Text { crews_at(ready, site_id) == ready_at(turns, site_id) }
+    invariant every site_id: Text { count_at(ready, site_id) == ready_turns_at(turns, site_id) }
 
     invariant every crew in short {
       any kind: Kind { needed(crew.needs, kind) > idle.count(kind) }
@@ -223,12 +223,15 @@ fn Plan.piece_of(self, kind: Kind) -> PlannedPiece? {
     proof first_short_crew(self, done)
     proof next_turn_for_kind(self, kind, count, limit, completes, done)
     if turn.is_ready { continue }
-    wanted = promised.plus(turn.slot.needs)
-    prove every other: Kind { wanted.count(other) == used(completes + [turn.slot], other) }
-    if @idle.lacks_only(kind, wanted) is some(enough) and enough <= limit {
+    together = promised.plus(turn.slot.needs)
+    prove every other: Kind {
+      together.count(other) == used(completes + [turn.slot], other)
+    }
+
+    if @idle.lacks_only(kind, together) is some(enough) and enough <= limit {
       completes.push(turn.slot)
-      (promised, count) = (wanted, enough)
-    } else if turn.left.lacks_only(kind, wanted) is some(too_many) {
+      (promised, count) = (together, enough)
+    } else if turn.left.lacks_only(kind, together) is some(too_many) {
       limit = min(limit, too_many - 1)
     }
   }

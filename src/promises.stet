@@ -15,8 +15,8 @@ pub proof fn promises_are_kept(free: Tally, slots: [Slot], piece: PlannedPiece) 
 
   // Each site gains just the crews that it was promised, so none loses any.
   claim every site_id: Text {
-    crews_at(after.ready, site_id)
-      == crews_at(before.ready, site_id) + crews_at(piece.completes, site_id)
+    count_at(after.ready, site_id)
+      == count_at(before.ready, site_id) + count_at(piece.completes, site_id)
   }
 
   // With one unit fewer, those crews couldn't all be made beside the ready ones.
@@ -39,8 +39,8 @@ pub proof fn recount(before: Plan, after: Plan, piece: PlannedPiece) {
   }
 
   claim every site_id: Text {
-    crews_at(after.ready, site_id)
-      == crews_at(before.ready, site_id) + crews_at(piece.completes, site_id)
+    count_at(after.ready, site_id)
+      == count_at(before.ready, site_id) + count_at(piece.completes, site_id)
   }
 
   prove every slot in before.queue() { before.queue().has(slot) and after.queue().has(slot) }
@@ -53,18 +53,18 @@ pub proof fn recount(before: Plan, after: Plan, piece: PlannedPiece) {
 
 pub proof fn is_ready_or_short(planned: Plan, slot: Slot) {
   require planned.queue().has(slot)
-  claim crews_at(planned.ready, slot.site_id) + crews_at(planned.short, slot.site_id) > 0
+  claim count_at(planned.ready, slot.site_id) + count_at(planned.short, slot.site_id) > 0
 
   prove planned.ready.has(slot) or planned.short.has(slot)
 }
 
 // ## What the claims mean
 
-pub spec fn crews_at(crews: [Slot], site_id: Text) -> Int {
+pub spec fn count_at(crews: [Slot], site_id: Text) -> Int {
   crews.count(slot => slot.site_id == site_id)
 }
 
-spec fn ready_at(turns: [Turn], site_id: Text) -> Int {
+spec fn ready_turns_at(turns: [Turn], site_id: Text) -> Int {
   turns.count(turn => turn.is_ready and turn.slot.site_id == site_id)
 }
 
@@ -109,8 +109,8 @@ spec fn differs_by(before: Plan, after: Plan, crews: [Slot], done: Int) -> Bool 
     taken(after.turns[..done], kind) == taken(before.turns[..done], kind) + used(crews, kind)
   })
     and (every site_id: Text {
-      ready_at(after.turns[..done], site_id)
-        == ready_at(before.turns[..done], site_id) + crews_at(crews, site_id)
+      ready_turns_at(after.turns[..done], site_id)
+        == ready_turns_at(before.turns[..done], site_id) + count_at(crews, site_id)
     })
 }
 
@@ -346,21 +346,25 @@ proof fn next_turn_for_kind(
   require 0 <= done < planned.turns.size and planned.would_all_add(kind, least, most, crews, done)
 
   spec turn = planned.turns[done]
-  spec wanted = crews + [turn.slot]
-  spec enough = gap(planned.idle, wanted, kind)
-  spec safe = min(most, gap(turn.left, wanted, kind) - 1)
-  spec is_rival = not turn.is_ready and has_other_kinds(turn.left, wanted, kind)
-  spec fits = not turn.is_ready and has_other_kinds(planned.idle, wanted, kind) and enough <= most
-  claim if fits { planned.would_all_add(kind, enough, most, wanted, done + 1) }
+  spec together = crews + [turn.slot]
+  spec enough = gap(planned.idle, together, kind)
+  spec safe = min(most, gap(turn.left, together, kind) - 1)
+  spec is_rival = not turn.is_ready and has_other_kinds(turn.left, together, kind)
+  spec can_join =
+    not turn.is_ready and has_other_kinds(planned.idle, together, kind) and enough <= most
+  claim if can_join {
+    planned.would_all_add(kind, enough, most, together, done + 1)
+  }
+
   claim if is_rival { planned.would_all_add(kind, least, safe, crews, done + 1) }
   claim if not is_rival { planned.would_all_add(kind, least, most, crews, done + 1) }
 
-  if fits { take_in(planned, kind, least, most, crews, done) }
+  if can_join { take_in(planned, kind, least, most, crews, done) }
   if is_rival {
     at_turn(planned, done)
     prove every other: Kind {
       used(crews, other) >= 0
-        and used(wanted, other) == used(crews, other) + needed(turn.slot.needs, other)
+        and used(together, other) == used(crews, other) + needed(turn.slot.needs, other)
     }
 
     pass_over(planned, kind, least, most, safe, crews, done)

@@ -41,7 +41,7 @@ pub data ReadyCrews { needs: Recipe, crews: List<Pick> }
 // A site's earliest ready crews that aren't late. Each is proposed from what those above it leave.
 export query ready_at(user: User, now: Now, db: State, site_id: Text) -> ReadyCrews {
   (site, viewer) = (access.site_to_manage(db, user, site_id), access.viewer(user))
-  var dates = Schedule(db, viewer, now).ready_in_time(site_id, site)
+  var dates = Schedule(db, viewer, now).ready_dates_in_time(site_id, site)
   dates.truncate(max_together)
   var listed = List<Pick>(), taken = Map<Lot, Int>()
   for date in dates {
@@ -54,7 +54,7 @@ export query ready_at(user: User, now: Now, db: State, site_id: Text) -> ReadyCr
     }
 
     shares = rosters.shares_in(db, viewer, parts)
-    listed.push(Pick { date, beside: db.crew_ids_at(site_id, date), shares })
+    listed.push(Pick { date, beside: db.accepted_crew_ids(site_id, date), shares })
   }
 
   ReadyCrews { needs: site.details.needs, crews: listed }

@@ -50,7 +50,7 @@ test "each town sees where its own people report, soonest first" with scenarios,
   })
 }
 
-test "a town sees what's committed, can't withdraw it, and sees what's wanted"
+test "a town sees what's committed, can't withdraw it, and sees what's missing"
     with scenarios, test_tabs {
   play(() => {
     bato = working_province().0.bato

@@ -127,12 +127,12 @@ pub State is saved_state.Stored {
     kept_parts = tx.keeps_rule("a crew's parts change only by being freed", only_freed)
     proved require kept_parts
 
-    are_wanted = crews.all_changes(before.crews, (_, old_crew, new_crew) => {
-      old_crew is not none or (new_crew is some(crew) and after.is_wanted(crew))
+    new_crews_fit = crews.all_changes(before.crews, (_, old_crew, new_crew) => {
+      old_crew is not none or (new_crew is some(crew) and after.fits_its_site(crew))
     })
 
-    kept_wanted = tx.keeps_rule("a new crew is one that its site wants", are_wanted)
-    proved require kept_wanted
+    kept_new_crews = tx.keeps_rule("a new crew fits its site", new_crews_fit)
+    proved require kept_new_crews
 
     none_removed = sites.all_changes(before.sites, (_, _, site) => site is not none)
       and towns.all_changes(before.towns, (_, _, town) => town is not none)
@@ -223,12 +223,12 @@ spec fn is_told_of_moves(user_id: Text, before: State, after: State) -> Bool {
 }
 
 // The crew has already been saved, so the counts include it.
-fn State.is_wanted(self, crew: Crew) -> Bool {
+fn State.fits_its_site(self, crew: Crew) -> Bool {
   site = @sites.get(crew.site_id) else return false
   site.is_open
     and not is_too_early(crew, site.details)
     and crew.needs == site.details.needs
-    and @crews_at(crew.site_id, crew.date) <= site.details.crews_a_day
+    and @crews_accepted(crew.site_id, crew.date) <= site.details.crews_a_day
     and @crew_days_accepted(crew.site_id) <= site.details.crew_days
 }
 
@@ -238,7 +238,7 @@ fn is_too_early(crew: Crew, site: SiteDetails) -> Bool {
 
 fn State.still_fits(self, crew: Crew, earlier: SiteDetails, site: SiteDetails) -> Bool {
   site.crew_days >= min(earlier.crew_days, @crew_days_accepted(crew.site_id))
-    and site.crews_a_day >= min(earlier.crews_a_day, @crews_at(crew.site_id, crew.date))
+    and site.crews_a_day >= min(earlier.crews_a_day, @crews_accepted(crew.site_id, crew.date))
     and (is_too_early(crew, earlier) or not is_too_early(crew, site))
 }
 

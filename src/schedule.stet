@@ -5,7 +5,7 @@ import time { Date }
 import ../share/days
 import ../share/kinds { Kind }
 import ./access { Viewer }
-import ./planning { Slot, Wanted, crews_at }
+import ./planning { Slot, Wanted, count_at }
 import ./state { Site, State }
 import ./tally { Tally }
 
@@ -104,7 +104,8 @@ pub fn free_on(db: State, viewer: Viewer, date: Date) -> Tally {
 
 pub fn Schedule.today(self) -> Date { days.today(@now) }
 
-// The crews that are wanted on a date, which mustn't be after the schedule's end.
+// The crews that are wanted on a date: those that fit their sites, less any whose work an earlier
+// ready crew would do. The date mustn't be after the schedule's end.
 pub fn Schedule.wanted_on(self, db: State, date: Date) -> List<Slot> {
   proved require @is_true_of(db) and @reaches(db, date)
   claim result == wanted(date, @queue, db, @now)
@@ -135,7 +136,7 @@ fn Schedule.numbers_on(self, db: State, date: Date) -> Map<Text, Wanted> {
 
     if not site.details.has_started(date) { continue }
     proof adds_up(self, db, date, id, site)
-    accepted = db.crews_at(id, date)
+    accepted = db.crews_accepted(id, date)
     work = site.details.crew_days - db.crew_days_accepted(id) - @work_used(id, site, date)
     numbers[id] = Wanted { first: accepted + 1, last: accepted + work }
   }
@@ -150,16 +151,16 @@ fn Schedule.numbers_on(self, db: State, date: Date) -> Map<Text, Wanted> {
 }
 
 // The date of each of a site's ready crews, earliest first.
-pub fn Schedule.ready_at(self, site_id: Str) -> List<Date> {
+pub fn Schedule.ready_dates(self, site_id: Str) -> List<Date> {
   var dates = List<Date>()
   for ahead, ready in @ready { dates.grow_by(ready.get(site_id) else 0, @date(ahead)) }
   dates
 }
 
 // The same, without the late ones.
-pub fn Schedule.ready_in_time(self, site_id: Str, site: Site) -> List<Date> {
+pub fn Schedule.ready_dates_in_time(self, site_id: Str, site: Site) -> List<Date> {
   first = @first_in_time(site)
-  @ready_at(site_id).filter(date => date >= first)
+  @ready_dates(site_id).filter(date => date >= first)
 }
 
 // The first date on which a crew at this site wouldn't be late.

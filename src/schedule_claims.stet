@@ -30,7 +30,7 @@ spec fn has_work(slot: Slot, db: State, date: Date, earlier: [Slot]) -> Bool {
   not db.is_before_first_day(slot.site_id, date)
     and 0
       < slot.number - db.accepted_on(slot.site_id, date)
-      <= work_left(slot.site_id, db) - crews_at(earlier, slot.site_id)
+      <= work_left(slot.site_id, db) - count_at(earlier, slot.site_id)
 }
 
 pub spec fn is_late(site_id: Text, db: State, date: Date, now: Moment) -> Bool {
@@ -95,7 +95,7 @@ pub spec fn Schedule.is_true_of(self, db: State) -> Bool {
 }
 
 spec fn are_counts_of(counts: Map<Text, Int>, crews: [Slot]) -> Bool {
-  every id: Text { (counts.get(id) else 0) == crews_at(crews, id) }
+  every id: Text { (counts.get(id) else 0) == count_at(crews, id) }
 }
 
 spec fn Schedule.days_to(self, date: Date) -> Int { date.day_number() - @today().day_number() }
@@ -119,7 +119,7 @@ spec fn total(counts: [Map<Text, Int>], site_id: Text, from: Int, to: Int) -> In
 proof fn adds_up(counted: Schedule, db: State, date: Date, id: Text, site: Site) {
   require counted.is_true_of(db) and counted.reaches(db, date) and db.sites.row(id) == site
   decreases counted.days_to(date)
-  claim crews_at(ready_before(date, counted.queue, db, counted.now), id) == total(
+  claim count_at(ready_before(date, counted.queue, db, counted.now), id) == total(
     counted.ready,
     id,
     counted.late_days(site),
@@ -145,9 +145,9 @@ pub spec fn in_time(crews: Int, site_id: Text, db: State, date: Date, now: Momen
 
 proof fn next_day(date: Date, next: Date, queue: [Slot], db: State, now: Moment, id: Text) {
   require date >= days.today(now) and next.day_number() == date.day_number() + 1
-  claim crews_at(ready_before(next, queue, db, now), id)
-    == crews_at(ready_before(date, queue, db, now), id)
-      + in_time(crews_at(ready(date, queue, db, now), id), id, db, date, now)
+  claim count_at(ready_before(next, queue, db, now), id)
+    == count_at(ready_before(date, queue, db, now), id)
+      + in_time(count_at(ready(date, queue, db, now), id), id, db, date, now)
 
   spec crews = ready(date, queue, db, now)
   spec kept = crews.filter(slot => not is_late(slot.site_id, db, date, now))
@@ -157,8 +157,8 @@ proof fn next_day(date: Date, next: Date, queue: [Slot], db: State, now: Moment,
 }
 
 proof fn leave_out_late(crews: [Slot], db: State, date: Date, now: Moment, id: Text) {
-  claim crews_at(crews.filter(slot => not is_late(slot.site_id, db, date, now)), id)
-    == in_time(crews_at(crews, id), id, db, date, now)
+  claim count_at(crews.filter(slot => not is_late(slot.site_id, db, date, now)), id)
+    == in_time(count_at(crews, id), id, db, date, now)
 }
 
 proof fn wanted_is_in_order(date: Date, queue: [Slot], db: State, now: Moment) {
@@ -180,8 +180,8 @@ pub proof fn stays_within_work(date: Date, queue: [Slot], db: State, now: Moment
   require is_queue_of(queue, db)
   decreases max(0, date.day_number() - days.today(now).day_number())
 
-  spec used = crews_at(ready_before(date, queue, db, now), id)
-  claim used + crews_at(ready(date, queue, db, now), id) <= max(0, work_left(id, db))
+  spec used = count_at(ready_before(date, queue, db, now), id)
+  claim used + count_at(ready(date, queue, db, now), id) <= max(0, work_left(id, db))
 
   fits_one_day(date, queue, db, now, id)
   if date > days.today(now) {
@@ -198,8 +198,8 @@ pub proof fn stays_within_work(date: Date, queue: [Slot], db: State, now: Moment
 pub proof fn fits_one_day(date: Date, queue: [Slot], db: State, now: Moment, id: Text) {
   require is_queue_of(queue, db)
 
-  spec work = work_left(id, db) - crews_at(ready_before(date, queue, db, now), id)
-  claim crews_at(ready(date, queue, db, now), id) <= max(0, min(work, room_left(id, db, date)))
+  spec work = work_left(id, db) - count_at(ready_before(date, queue, db, now), id)
+  claim count_at(ready(date, queue, db, now), id) <= max(0, min(work, room_left(id, db, date)))
 
   spec slots = wanted(date, queue, db, now)
   spec accepted = db.accepted_on(id, date)
@@ -223,9 +223,9 @@ pub proof fn counts_later(
 ) {
   require date < later
   decreases later.day_number() - date.day_number()
-  claim crews_at(ready_before(date, queue, db, now), id)
-      + in_time(crews_at(ready(date, queue, db, now), id), id, db, date, now)
-    <= crews_at(ready_before(later, queue, db, now), id)
+  claim count_at(ready_before(date, queue, db, now), id)
+      + in_time(count_at(ready(date, queue, db, now), id), id, db, date, now)
+    <= count_at(ready_before(later, queue, db, now), id)
 
   spec last = Date.from_day_number(later.day_number() - 1)
   if date < days.today(now) {
@@ -240,10 +240,10 @@ pub proof fn counts_later(
 
 pub proof fn none_too_early(slots: [Slot], db: State, date: Date, now: Moment, id: Text) {
   require are_wanted(slots, db, date, now) and db.is_before_first_day(id, date)
-  claim crews_at(slots, id) == 0
+  claim count_at(slots, id) == 0
 
   prove every queue: List<Slot> {
-    if is_queue_of(queue, db) { crews_at(wanted(date, queue, db, now), id) == 0 }
+    if is_queue_of(queue, db) { count_at(wanted(date, queue, db, now), id) == 0 }
   } by {
     wanted_is_in_order(date, queue, db, now)
   }

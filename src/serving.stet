@@ -6,10 +6,10 @@ part of planning
 pub spec fn served(stock: [Int], queue: [Slot]) -> [Slot] {
   last = queue.last() else return []
   earlier = served(stock, queue[..queue.size - 1])
-  if fits(last, earlier, stock) { earlier + [last] } else { earlier }
+  if has_its_parts(last, earlier, stock) { earlier + [last] } else { earlier }
 }
 
-spec fn fits(slot: Slot, earlier: [Slot], stock: [Int]) -> Bool {
+spec fn has_its_parts(slot: Slot, earlier: [Slot], stock: [Int]) -> Bool {
   every kind: Kind {
     used(earlier, kind) + needed(slot.needs, kind) <= (stock.get(Int(kind)) else 0)
   }
@@ -22,7 +22,7 @@ pub spec fn among(queue: [Slot], wanted: Map<Text, Wanted>) -> [Slot] {
 proof fn serve_one(stock: [Int], queue: [Slot], slot: Slot) {
   spec earlier = served(stock, queue)
   claim served(stock, queue + [slot])
-    == if fits(slot, earlier, stock) { earlier + [slot] } else { earlier }
+    == if has_its_parts(slot, earlier, stock) { earlier + [slot] } else { earlier }
 }
 
 proof fn next_wanted(
@@ -45,7 +45,7 @@ proof fn next_wanted(
 
   serve_one(stock, among(queue[..done], wanted), slot)
   prove every kind: Kind { stock.get(Int(kind)) == Int(free.count(kind)) }
-  prove fits(slot, earlier, stock) == idle.covers(slot.needs)
+  prove has_its_parts(slot, earlier, stock) == idle.covers(slot.needs)
   prove among(queue[..done + 1], wanted)
     == if slot.is_among(wanted) {
       among(queue[..done], wanted) + [slot]
@@ -84,7 +84,7 @@ proof fn turns_serve(planned: Plan, stock: [Int], done: Int) {
     spec earlier = slots_that(planned.turns[..done - 1], true)
     turns_serve(planned, stock, done - 1)
     at_turn(planned, done - 1)
-    prove turn.is_ready == fits(turn.slot, earlier, stock)
+    prove turn.is_ready == has_its_parts(turn.slot, earlier, stock)
     prove ready == if turn.is_ready { earlier + [turn.slot] } else { earlier }
     prove planned.queue()[..done] == planned.queue()[..done - 1] + [turn.slot]
     serve_one(stock, planned.queue()[..done - 1], turn.slot)
@@ -93,13 +93,13 @@ proof fn turns_serve(planned: Plan, stock: [Int], done: Int) {
 
 pub proof fn ready_and_short_add_up(planned: Plan) {
   claim every site_id: Text {
-    crews_at(planned.ready, site_id) + crews_at(planned.short, site_id)
-      == crews_at(planned.queue(), site_id)
+    count_at(planned.ready, site_id) + count_at(planned.short, site_id)
+      == count_at(planned.queue(), site_id)
   }
 }
 
 pub proof fn only_the_queue_is_served(stock: [Int], queue: [Slot], site_id: Text) {
-  claim crews_at(served(stock, queue), site_id) <= crews_at(queue, site_id)
+  claim count_at(served(stock, queue), site_id) <= count_at(queue, site_id)
 
   if queue.size > 0 {
     only_the_queue_is_served(stock, queue[..queue.size - 1], site_id)
@@ -113,7 +113,7 @@ pub proof fn one_crew_per_number(queue: [Slot], site_id: Text, after: Int, last:
   }
 
   require every slot in queue { slot.site_id != site_id or after < slot.number <= last }
-  claim crews_at(queue, site_id) <= max(0, last - after)
+  claim count_at(queue, site_id) <= max(0, last - after)
 
   if queue.last() is some(slot) {
     spec rest = queue[..queue.size - 1]

@@ -120,31 +120,31 @@ export mutation update(
 }
 
 // Only what's being lowered is checked, so a site that already has too many crews can be edited.
-fn check_crews_fit(db: State, id: Str, site: state.Site, wanted: SiteDetails, now: Moment) {
+fn check_crews_fit(db: State, id: Str, site: state.Site, edited: SiteDetails, now: Moment) {
   claim succeeds == every crew_id: Text {
     if db.crews.row(crew_id) is some(crew) and crew.site_id == id {
-      not crowds_out(db, crew, site, wanted, now)
+      not crowds_out(db, crew, site, edited, now)
     }
   }
 
-  SiteDetails { crew_days, crews_a_day, .. } = wanted
+  SiteDetails { crew_days, crews_a_day, .. } = edited
   lacks_work = crew_days < site.details.crew_days and crew_days < db.crew_days_accepted(id)
   lowers_room = crews_a_day < site.details.crews_a_day
   var first: time.Date? = none
   crews = db.crews.all_with_key(it => it.standing, id).to_map()
   for _, crew in crews {
     invariant (first is none) == every crew_id, other in crews {
-      _rest.has(crew_id) or not crowds_out(db, other, site, wanted, now)
+      _rest.has(crew_id) or not crowds_out(db, other, site, edited, now)
     }
 
     if not crew.is_to_come(site, now) { continue }
-    lacks_room = lowers_room and crews_a_day < db.crews_at(id, crew.date)
-    is_too_early = site.details.has_started(crew.date) and not wanted.has_started(crew.date)
+    lacks_room = lowers_room and crews_a_day < db.crews_accepted(id, crew.date)
+    is_too_early = site.details.has_started(crew.date) and not edited.has_started(crew.date)
     if lacks_work or lacks_room or is_too_early { first = min(first else crew.date, crew.date) }
   }
 
   date = first else return
-  if not wanted.has_started(date) {
+  if not edited.has_started(date) {
     fail calls.invalid(
       "A crew is due here on {days.name(date)}, before that first day. Call it off first."
     )
@@ -263,14 +263,14 @@ spec fn crowds_out(
   db: State,
   crew: Crew,
   site: state.Site,
-  wanted: SiteDetails,
+  edited: SiteDetails,
   now: Moment,
 ) -> Bool {
   in_all = db.crews.rows_with(it => it.standing, crew.site_id).size()
   that_day = db.crews.rows_with(it => it.standing_on, (crew.site_id, crew.date)).size()
   crew.is_to_come(site, now)
-    and (wanted.crew_days < min(site.details.crew_days, in_all)
-      or wanted.crews_a_day < min(site.details.crews_a_day, that_day)
+    and (edited.crew_days < min(site.details.crew_days, in_all)
+      or edited.crews_a_day < min(site.details.crews_a_day, that_day)
       or (crew.date >= (site.details.first_day else crew.date)
-        and crew.date < (wanted.first_day else crew.date)))
+        and crew.date < (edited.first_day else crew.date)))
 }

@@ -137,9 +137,9 @@ test "a site that an earlier release left with too many crews can have any edit 
   var db = State {}
   for id in 0..4 { db.crews.put("{id}", earlier_crew(site, 2)) }
   (crew_days, crews_a_day) = (each(1, 2, 3), each(1, 2, 3))
-  wanted = SiteDetails { ..site.details, crew_days, crews_a_day }
+  edited = SiteDetails { ..site.details, crew_days, crews_a_day }
   is_refused = {
-    check_crews_fit(db, "bridge", site, wanted, march(1).start_of_day())
+    check_crews_fit(db, "bridge", site, edited, march(1).start_of_day())
     false
   } catch _ {
     true

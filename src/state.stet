@@ -206,7 +206,7 @@ pub spec fn State.has_to_ring(self, key: (Text, Text), town_id: Text) -> Bool {
   @reminders.row(key) is some(reminder) and reminder.town_ids.has(town_id)
 }
 
-pub fn State.crews_at(self, site_id: Str, date: Date) -> Int {
+pub fn State.crews_accepted(self, site_id: Str, date: Date) -> Int {
   spec counted = @crews.rows_with(it => it.standing_on, (site_id, date))
   claim result == min(counted.size(), 1 << 50)  // The store counts no further.
   claim every id: Text {
@@ -216,7 +216,7 @@ pub fn State.crews_at(self, site_id: Str, date: Date) -> Int {
   @crews.count_by(it => it.standing_on, (site_id, date))
 }
 
-pub fn State.crew_ids_at(self, site_id: Str, date: Date) -> List<Text> {
+pub fn State.accepted_crew_ids(self, site_id: Str, date: Date) -> List<Text> {
   claim every id: Text { result.has(id) == @stands_on(id, site_id, date) }
 
   @crews.all_with_key(it => it.standing_on, (site_id, date)).keys()
@@ -230,7 +230,7 @@ pub fn State.crew_days_accepted(self, site_id: Str) -> Int {
   @crews.count_by(it => it.standing, site_id)
 }
 
-// What `crews_at` and `crew_days_accepted` give, for claims that can't call code.
+// What `crews_accepted` and `crew_days_accepted` give, for claims that can't call code.
 pub spec fn State.accepted_on(self, site_id: Str, date: Date) -> Int {
   min(@crews.rows_with(it => it.standing_on, (site_id, date)).size(), 1 << 50)
 }
@@ -252,10 +252,11 @@ pub spec fn State.is_before_first_day(self, site_id: Text, date: Date) -> Bool {
   @sites.row(site_id) is some(site) and site.details.first_day is some(first) and date < first
 }
 
-// How many more crews a site has both room and work for on a date. Ready crews reserve nothing.
-pub fn State.crews_wanted(self, site_id: Str, site: Site, date: Date) -> Size {
+// How many more crews could be accepted for a site on a date, since it has both room and work for
+// them. Ready crews reserve nothing.
+pub fn State.crews_that_fit(self, site_id: Str, site: Site, date: Date) -> Size {
   if not site.is_open or not site.details.has_started(date) { return 0 }
-  room = site.details.crews_a_day - @crews_at(site_id, date)
+  room = site.details.crews_a_day - @crews_accepted(site_id, date)
   work = site.details.crew_days - @crew_days_accepted(site_id)
   max(0, min(room, work))
 }

@@ -130,7 +130,7 @@ test "a past crew that has no meeting of its own can be given just the one that 
   expect rule == if hour == 7 { none } else { some("nothing changes once its date has passed") }
 }
 
-test "a new crew is one that its site wants" {
+test "a new crew fits its site" {
   var site = bridge()
   match each(0..5) {
     0 => site.is_open = false
@@ -146,7 +146,7 @@ test "a new crew is one that its site wants" {
     add_crew(edit db, "new", 2)
   })
 
-  expect rule == "a new crew is one that its site wants"
+  expect rule == "a new crew fits its site"
 }
 
 test "what a crew has can't be withdrawn, or marked as free" {

@@ -56,14 +56,14 @@ pub fn Tally.includes(self, other: Tally) -> Bool {
   Kind.all.all(kind => other.count(kind) <= @count(kind))
 }
 
-// How many of `kind` would have to be added to reach `wanted`, or none if another kind is short.
-pub fn Tally.lacks_only(self, kind: Kind, wanted: Tally) -> Int? {
+// How many of `kind` would have to be added to reach `target`, or none if another kind is short.
+pub fn Tally.lacks_only(self, kind: Kind, target: Tally) -> Int? {
   claim (result is none)
-    == (any other: Kind { other != kind and wanted.count(other) > @count(other) })
-  claim if result is some(count) { count == max(0, wanted.count(kind) - @count(kind)) }
+    == (any other: Kind { other != kind and target.count(other) > @count(other) })
+  claim if result is some(count) { count == max(0, target.count(kind) - @count(kind)) }
 
-  if Kind.all.any(other => other != kind and wanted.count(other) > @count(other)) { return none }
-  max(0, wanted.count(kind) - @count(kind))
+  if Kind.all.any(other => other != kind and target.count(other) > @count(other)) { return none }
+  max(0, target.count(kind) - @count(kind))
 }
 
 // What would have to be added to make this crew.

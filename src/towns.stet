@@ -80,9 +80,9 @@ export mutation rename(user: User, edit db: State, id: Text, name: Edit<TownName
 }
 
 fn check_name_is_free(db: State, id: Str, name: Str) {
-  wanted = as_it_reads(name)
+  reading = as_it_reads(name)
   for row in db.towns.all() {
-    if row.key() != id and as_it_reads(row.value().name) == wanted {
+    if row.key() != id and as_it_reads(row.value().name) == reading {
       fail calls.invalid("There's already a town with that name.", field: "name")
     }
   }

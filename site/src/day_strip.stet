@@ -25,11 +25,11 @@ pub view DayStrip(shown: Board, on.choose: Date) {
   </div>
 }
 
-// The bar's full width is all the crews that are wanted.
+// The bar's full width is all the accepted, ready and short crews.
 view CrewBar(crews: Crews) {
-  live wanted = max(1, crews.accepted + crews.ready + crews.short)
+  live in_all = max(1, crews.accepted + crews.ready + crews.short)
 
-  <svg class="bar" viewBox="0 0 {@wanted} 1" preserveAspectRatio="none" aria-hidden="true">
+  <svg class="bar" viewBox="0 0 {@in_all} 1" preserveAspectRatio="none" aria-hidden="true">
     <rect class="is-accepted" width={crews.accepted} height="1"/>
     <rect class="is-ready" x={crews.accepted} width={crews.ready} height="1"/>
   </svg>

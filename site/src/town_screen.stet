@@ -14,7 +14,7 @@ view TownScreen(id: Text, edit day: Date? = none) at "/towns/{id}" in Shell {
   live town = await Server.towns.one(id)
   live week = await Server.offers.week(id, @day)
   live crews = await Server.rosters.for_town(id)
-  live wanted = await Server.board.most_wanted()
+  live pieces = await Server.board.most_wanted()
 
   <title>{@town.name}</title>
   <header>
@@ -28,19 +28,19 @@ view TownScreen(id: Text, edit day: Date? = none) at "/towns/{id}" in Shell {
     <h2>"What {@town.name} can spare"</h2>
     <TownOffers town_id={id} shown={@week} on.choose={@day = value}/>
   </section>
-  if @week.may_change { <MostWanted town_id={id} wanted={@wanted}/> }
+  if @week.may_change { <TopPieces town_id={id} pieces={@pieces}/> }
 }
 
-view MostWanted(town_id: Str, wanted: [Piece]) {
+view TopPieces(town_id: Str, pieces: [Piece]) {
   var suggested: Suggestion? = none
 
   <section class="screen-only">
     <h2>"What the province needs most"</h2>
-    if wanted.is_empty() {
+    if pieces.is_empty() {
       <p class="empty">"No site is missing anything this week."</p>
     }
     <ul class="list">
-      for i, piece in wanted key i {
+      for i, piece in pieces key i {
         <PieceRow piece={piece} shows_date={true}>
           <OfferButtons piece={piece} on.offer={@suggested = value}/>
         </PieceRow>
