@@ -4,31 +4,7 @@ import ../share/days { march }
 import ../share/site_details { SiteDetails }
 import ./main { play }
 import ./province { Province, recipe }
-
-// On March 2 there's one crew for Bridge, which is urgent and wants two. Road wants the same parts,
-// and Canal wants masons whom nobody has offered.
-pub fn busy_province() -> Province {
-  province = Province()
-  masonry = recipe([(2, :mason), (7, :laborer)])
-  _ = province.post(SiteDetails {
-    ..province.digging("Canal"),
-    priority: :routine,
-    needs: masonry,
-    crew_days: 1,
-  })
-
-  _ = province.post(SiteDetails {
-    ..province.digging("Road"),
-    town_id: province.viga.id,
-    crews_a_day: 1,
-  })
-
-  _ = province.post(SiteDetails { ..province.digging("Bridge"), priority: :urgent })
-  province.bato.offer(2, [(3, :excavator), (3, :laborer)])
-  province.viga.offer(2, [(1, :operator), (7, :laborer)])
-  province.viga.offer(3, [(5, :operator)])
-  province
-}
+import ./starting_points { busy_province }
 
 test "offers combine across towns, and never across dates" with scenarios {
   play(() => {

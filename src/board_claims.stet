@@ -233,7 +233,9 @@ proof fn compare_boards(before: Board, old_plan: Plan, piece: Piece, after: Boar
   planning.ready_and_short_add_up(new_plan)
   prove piece.is_kept_by(old_plan)
   prove every planned: PlannedPiece {
-    if old_plan.would_keep(planned) and piece.shows(planned) { has_gained(before, after, piece.helps) }
+    if old_plan.would_keep(planned) and piece.shows(planned) {
+      has_gained(before, after, piece.helps)
+    }
   } by {
     planning.recount(old_plan, new_plan, planned)
   }

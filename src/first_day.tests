@@ -10,7 +10,8 @@ import ./board
 import ./crews
 import ./main { play }
 import ./sites
-import ./province { Province, Repairs, at, recipe, wait_until }
+import ./province { Province, at, recipe, wait_until }
+import ./starting_points { Repairs }
 
 fn date(text: Str) -> Date { Date.parse(text) else panic("there's no such date") }
 

@@ -4,8 +4,9 @@ import server/scenarios { becomes_true }
 import ./crews
 import ./main { play }
 import ./offers
-import ./province { Province, Repairs, at, wait_until }
+import ./province { Province, at, wait_until }
 import ./sites
+import ./starting_points { Repairs }
 
 // What a coordinator reads for Bridge and Canal, which is the same in the list and on their
 // screens.

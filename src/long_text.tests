@@ -6,11 +6,12 @@ import server/scenarios { TestClient, anonymous, checkpoint }
 import ./account { mailed_code, signed_in }
 import ./main { play }
 import ./people { Post }
-import ./province { Province, tuesdays_crew }
+import ./province { Province }
 import ./reset
 import ./phones
 import ./towns
 import ./crews
+import ./starting_points { tuesdays_crew }
 
 const map_link = "Waiting shed, https://maps.app.goo.gl/Xy12AbCdEfGh34567"
 
@@ -37,7 +38,7 @@ test "a map link and 80 letters are whole on a phone and in print, and so is the
     tab.resize(390, 800)
     tab.set_printing(each(false, true))
     for (was, place) in [("Plaza", Text(map_link)), (map_link, "W".repeat(80))] {
-      repairs.move_bridge(place)
+      repairs.province.move_meeting(repairs.bridge, place)
       for address in ["/towns/{bato.id}", "/sites/{repairs.bridge}", "/?day=2027-03-02"] {
         tab.visit(address)
         expect tab.texts(css(".place")) == ["{place}, Bato"]
@@ -76,7 +77,7 @@ test "with every text at its longest and unbroken, each screen that has an order
 
     admin.send(Server.crews.call_off(repairs.accept(repairs.bridge, 3)))
     _ = repairs.accept(repairs.bridge, 4)
-    repairs.move_bridge(unbroken(80, "B"))
+    repairs.province.move_meeting(repairs.bridge, unbroken(80, "B"))
     tab = each(bato.client, repairs.province.eva).open_tab("/")
     for address in ["/towns/{bato.id}", "/sites/{repairs.bridge}", "/?day=2027-03-04"] {
       tab.visit(address)

@@ -4,8 +4,9 @@ import server/members
 import server/scenarios
 import ../share/roles { Role }
 import ./account { signed_in }  // so that stet eval has it
-import ./province { Repairs, digging_in }
+import ./province { digging_in }
 import ./sites
+import ./starting_points { Repairs }
 import ./towns
 
 // Starts the server and runs a scene.

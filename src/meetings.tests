@@ -7,19 +7,20 @@ import zone
 import server/scenarios { becomes_true, kill, start, wait }
 import ../share/days
 import ./main { play }
-import ./province { Bridge, Province, at, wait_until }
-import ./rosters { Roster, working_province }
+import ./province { Province, at, wait_until }
+import ./rosters { Roster }
 import ./crews
 import ./sites
 import ./towns
 import ./reminders
+import ./starting_points { Bridge, working_province }
 
 test "a new meeting is marked on the crews still to come, and the rest keep theirs"
     with scenarios, test_tabs {
   play(() => {
     bridge = Bridge()
     wait_until(2, at(6, 59))
-    bridge.move_to("School", 8)
+    bridge.province.move_meeting(bridge.id, "School", hour: 8)
     hall = each(bridge.province.bato, bridge.province.viga)
     tab = hall.client.open_tab("/towns/{hall.id}")
     tab.set_printing(each(false, true))
@@ -37,7 +38,7 @@ test "a crew isn't moved once its time is reached, and closing goes by its own t
   play(() => {
     bridge = Bridge()
     wait_until(2, at(7))
-    bridge.move_to("School", 8)
+    bridge.province.move_meeting(bridge.id, "School", hour: 8)
     (plaza, school) = ("Plaza, Bato at 7", "School, Bato at 8, was Plaza, Bato at 7")
     expect bridge.meetings() == [plaza, plaza, school, school, plaza]
     for position in 2..=3 { bridge.call_off(position) }
@@ -84,7 +85,7 @@ test "a new crew is unmarked, other edits change no mark, and changing back is a
   play(() => {
     bridge = Bridge()
     wait_until(2, at(6, 59))
-    bridge.move_to("School", 8)
+    bridge.province.move_meeting(bridge.id, "School", hour: 8)
     _ = bridge.add_crew(5)
     (plaza, school) = ("Plaza, Bato at 7", "School, Bato at 8")
     moved = "{school}, was {plaza}"
@@ -95,7 +96,7 @@ test "a new crew is unmarked, other edits change no mark, and changing back is a
     })
 
     expect bridge.meetings() == [plaza, moved, moved, moved, plaza, school]
-    bridge.move_to("Plaza", 7)
+    bridge.province.move_meeting(bridge.id, "Plaza", hour: 7)
     back = "{plaza}, was {school}"
     expect bridge.meetings() == [plaza, back, back, back, plaza, back]
     kill()
@@ -107,7 +108,7 @@ test "a new crew is unmarked, other edits change no mark, and changing back is a
 test "renaming a town neither adds a mark nor clears one" with scenarios {
   play(() => {
     bridge = Bridge()
-    bridge.move_to("School", 8)
+    bridge.province.move_meeting(bridge.id, "School", hour: 8)
     _ = bridge.add_crew(5)
     Province { admin, bato, .. } = bridge.province
     before = bridge.meetings()
@@ -131,7 +132,7 @@ test "a new town is a change, a text gives both orders, and a crew that's off st
     }
 
     bridge.call_off(2)
-    bridge.move_to("Chapel", 7)
+    bridge.province.move_meeting(bridge.id, "Chapel", hour: 7)
     tab.reload()
     tab.click(css(".order:nth-child(2) button"))
     expect tab.copied() == "CALLED OFF: {order} Engineer: eva"
@@ -145,7 +146,7 @@ test "the lists of accepted crews give each one's own meeting, and its mark"
   play(() => {
     bridge = Bridge()
     wait_until(2, at(12))
-    bridge.move_to("School", 8)
+    bridge.province.move_meeting(bridge.id, "School", hour: 8)
     tab = bridge.province.eva.open_tab("/sites/{bridge.id}")
     (plaza, school) = ("Plaza, Bato", "School, Bato")
     expect tab.texts(css(".crew-list .place")) == [plaza, school, school, plaza, plaza]
@@ -241,7 +242,7 @@ test "accepting warns by the site's time, and calling off by the crew's own"
     bridge = Bridge()
     bridge.province.bato.offer(2, [(4, :laborer)])
     wait_until(2, at(7, 30))
-    bridge.move_to("Plaza", 8)
+    bridge.province.move_meeting(bridge.id, "Plaza", hour: 8)
     tab = bridge.province.eva.open_tab("/")
     tab.click("Call off")
     expect tab.is_visible(late_to_call_off)

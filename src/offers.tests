@@ -5,8 +5,9 @@ import ../share/days { march }
 import ../share/site_details { SiteDetails }
 import ./crews
 import ./main { play }
-import ./province { Hall, Province, Repairs, is_in_view, recipe, tuesdays_crew }
+import ./province { Hall, Province, is_in_view, recipe }
 import ./rosters
+import ./starting_points { Repairs, tuesdays_crew }
 
 test "offers add up on each of their dates, for their own town alone" with scenarios {
   play(() => {

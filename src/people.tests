@@ -5,8 +5,8 @@ import ../share/roles { Role }
 import ./account { joined, mailed_code, signed_in }
 import ./main { play }
 import ./people
-import ./province { Repairs }
 import ./reset
+import ./starting_points { Repairs }
 import ./towns
 
 // Returns someone whom the admin has invited, and their account's id.

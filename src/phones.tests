@@ -4,8 +4,9 @@ import server/two_worlds
 import ../share/roles { Role }
 import ./main { play, play_with_old_number }
 import ./people { Post, id_of }
-import ./province { Bridge, Province, Repairs, tuesdays_crew }
-import ./rosters { working_province }
+import ./province { Province }
+import ./rosters
+import ./starting_points { Bridge, Repairs, tuesdays_crew, working_province }
 
 test "a town can ring the engineer who accepted its crew, until they remove their number"
     with scenarios, test_tabs {

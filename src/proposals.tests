@@ -3,11 +3,12 @@ import test_tabs { css }
 import server/scenarios { becomes_true, wait }
 import ../share/days { march }
 import ../share/site_details { SiteDetails }
-import ./board { busy_province }
+import ./board
 import ./main { play }
 import ./offers
-import ./province { Province, Repairs, at, wait_until }
+import ./province { Province, at, wait_until }
 import ./sites
+import ./starting_points { Repairs, busy_province }
 
 fn source(town: Str, free: Int, kind: Kind) -> Source { Source { town_id: town, town, kind, free } }
 

@@ -6,9 +6,10 @@ import server/scenarios { TestClient, becomes_true, kill, start, wait }
 import ../share/kinds
 import ../share/site_details { SiteDetails }
 import ./main { play }
-import ./province { Province, Repairs, is_in_view, recipe, tuesdays_crew }
+import ./province { Province, is_in_view, recipe }
 import ./rosters
 import ./crews
+import ./starting_points { Repairs, tuesdays_crew }
 import ./towns
 
 fn told(tab: BrowserTab) -> List<Text> {
@@ -96,7 +97,7 @@ test "a dismissal that arrives after another move doesn't clear that one's messa
   play(() => {
     (repairs, _) = tuesdays_crew()
     eva = repairs.province.eva
-    repairs.move_bridge("School")
+    repairs.province.move_meeting(repairs.bridge, "School")
     dismissing = Server.reminders.dismiss(
       repairs.bridge,
       Seen.of(eva.send(Server.reminders.mine())[0].edit_id),
@@ -105,7 +106,7 @@ test "a dismissal that arrives after another move doesn't clear that one's messa
     tab.set_network(:late_request(1.5s))
     tab.click("Dismiss the message about Bridge")
     if each(true, false) { eva.send(dismissing) }  // from her other device
-    repairs.move_bridge("Chapel")
+    repairs.province.move_meeting(repairs.bridge, "Chapel")
     wait(5s)
     expect told(tab) == [to_ring("Bridge", "Bato and Viga")]
     expect tab.screen().contains("You've changed those orders again")
@@ -119,7 +120,7 @@ test "the message is brought into view however far a phone has scrolled, and isn
     tab = repairs.province.eva.open_tab("/sites/{repairs.bridge}/edit")
     tab.resize(390, 800)
     tab.focus("Save")
-    repairs.move_bridge("School")
+    repairs.province.move_meeting(repairs.bridge, "School")
     wait(3s)
     if each(false, true) {
       tab.focus("Save")

@@ -5,32 +5,7 @@ import ../share/site_details { SiteDetails }
 import ./main { play }
 import ./province { Province, recipe }
 import ./sites
-
-// Both towns send parts to Bridge on March 3, and Viga alone to Canal on March 2. This returns
-// Bridge's id too.
-pub fn working_province() -> (Province, Text) {
-  province = Province()
-  Province { bato, viga, .. } = province
-  bato.offer(3, [(1, :excavator), (5, :laborer)])
-  viga.offer(3, [(1, :operator), (1, :laborer)])
-  viga.offer(2, [(2, :mason)])
-  bridge = province.post(province.digging("Bridge"))
-  canal = province.post(SiteDetails {
-    ..province.digging("Canal"),
-    town_id: viga.id,
-    meeting_place: "Sluice",
-    needs: recipe([(2, :mason)]),
-    crew_days: 1,
-  })
-
-  _ = province.accept(
-    bridge,
-    3,
-    bato.parts([(1, :excavator), (3, :laborer)]) + viga.parts([(1, :operator), (1, :laborer)]),
-  )
-  _ = province.accept(canal, 2, viga.parts([(2, :mason)]))
-  (province, bridge)
-}
+import ./starting_points { working_province }
 
 test "each town sees where its own people report, soonest first" with scenarios, test_tabs {
   play(() => {

@@ -5,7 +5,8 @@ import ./board
 import ./crews
 import ./main { play }
 import ./offers
-import ./province { Province, Repairs, at, wait_until }
+import ./province { Province, at, wait_until }
+import ./starting_points { Repairs }
 
 test "a site's ready crews use up its work, and later dates go to the next site"
     with scenarios, test_tabs {

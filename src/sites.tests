@@ -5,8 +5,8 @@ import ../share/days { march }
 import ../share/kinds { Count }
 import ../share/site_details { CrewsADay }
 import ./main { play }
-import ./province { Bridge, Province, Repairs, at, digging_in, wait_until }
-import ./rosters { working_province }
+import ./province { Province, at, digging_in, wait_until }
+import ./starting_points { Bridge, Repairs, working_province }
 
 test "sites are listed by priority, with closed ones last" with scenarios {
   play(() => {
@@ -122,7 +122,7 @@ test "a crew that has met still takes up room beside one that's to come" with sc
   play(() => {
     bridge = Bridge()
     wait_until(2, at(12))
-    bridge.move_to("Plaza", 13)
+    bridge.province.move_meeting(bridge.id, "Plaza", hour: 13)
     _ = bridge.add_crew(2)
     expect bridge.resize(6, 1, 13) == too_little("room", "Tue, Mar 2")
   })

@@ -8,9 +8,10 @@ import ../share/site_details { SiteDetails }
 import ./crews { Pick }
 import ./main { play }
 import ./offers
-import ./province { Province, Repairs, at, recipe, wait_until }
+import ./province { Province, at, recipe, wait_until }
 import ./sites
 import ./proposals
+import ./starting_points { Repairs }
 
 // The call for Canal's crews on these days, from a list that was made when it had none.
 fn accepting(repairs: Repairs, on_days: [Int]) -> ExportCall<List<Text>> {

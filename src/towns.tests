@@ -3,7 +3,7 @@ import server/scenarios
 import ./account { signed_in }
 import ./main { play }
 import ./province { Province }
-import ./rosters { working_province }
+import ./starting_points { working_province }
 
 test "an admin adds towns, which are listed by name, each once" with scenarios, test_tabs {
   play(() => {
