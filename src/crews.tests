@@ -2,7 +2,7 @@ import tasks
 import server/scenarios { kill, start, wait }
 import ../share/site_details { SiteDetails }
 import ./main { play }
-import ./province { Hall, Province, recipe }
+import ./province { Province, recipe }
 import ./sites
 
 // On March 2 Bato has the machine and five laborers, and Viga has the operator.
@@ -11,8 +11,6 @@ fn offer_one_crew(province: Province) -> List<Part> {
   province.viga.offer(2, [(1, :operator)])
   province.bato.parts([(1, :excavator), (4, :laborer)]) + province.viga.parts([(1, :operator)])
 }
-
-fn committed(hall: Hall) -> Int { hall.offers().sum(offer => offer.committed) }
 
 test "a crew commits parts from two towns, once, even across a restart" with scenarios {
   play(() => {
@@ -24,7 +22,7 @@ test "a crew commits parts from two towns, once, even across a restart" with sce
     kill()
     start([])
     expect same_call.send(accepting) == id
-    expect committed(province.bato) == 5 and committed(province.viga) == 1
+    expect province.bato.committed() == 5 and province.viga.committed() == 1
   })
 }
 
@@ -35,7 +33,7 @@ test "if the last part is only free on another date, none is committed" with sce
     province.bato.offer(3, [(1, :excavator), (4, :laborer)])
     expect province.accept(province.post(province.digging("Bridge")), 3, parts) fails e
       and e.message == "Viga no longer has 1 operator free on Wed, Mar 3. Nothing was committed."
-    expect committed(province.bato) == 0 and committed(province.viga) == 0
+    expect province.bato.committed() == 0 and province.viga.committed() == 0
   })
 }
 
@@ -75,7 +73,7 @@ test "of two engineers and a withdrawal that race for one operator, just one win
       })
 
       expect replies.map(reply => reply.status()).sorted() == [200, 400, 400]
-      expect committed(province.bato) == if replies[2].status() == 200 { 0 } else { 5 }
+      expect province.bato.committed() == if replies[2].status() == 200 { 0 } else { 5 }
     })
   })
 }
@@ -120,7 +118,7 @@ test "a site isn't closed with a crew still to come, and gets none once it is" w
     province = Province()
     (bridge, parts) = (province.post(province.digging("Bridge")), offer_one_crew(province))
     crew = province.accept(bridge, 2, parts)
-    closing = Server.sites.set_open(Seen.of(province.site(bridge)), false)
+    closing = province.setting_open(bridge, false)
     expect province.eva.send(closing) fails e
       and e.message == "A crew is due here on Tue, Mar 2. Call it off first."
     province.eva.send(Server.crews.call_off(crew))
@@ -135,13 +133,13 @@ test "a site isn't closed on the morning that its crew is due, until the crew ha
     province = Province()
     bridge = province.post(province.digging("Bridge"))
     _ = province.accept(bridge, 2, offer_one_crew(province))
-    closing = Server.sites.set_open(Seen.of(province.site(bridge)), false)
+    closing = province.setting_open(bridge, false)
     wait(14h - 1m)  // It's now 6:59, and the crew reports at 7:00.
     expect province.eva.send(closing) fails e
       and e.message == "A crew is due here on Tue, Mar 2. Call it off first."
     wait(1m)
     province.eva.send(closing)
-    expect committed(province.bato) == 5
+    expect province.bato.committed() == 5
   })
 }
 
@@ -173,7 +171,7 @@ test "calling a crew off again doesn't free parts that another crew now has" wit
     province.eva.send(Server.crews.call_off(crew))
     _ = province.accept(province.post(province.digging("Road")), 2, parts)
     province.admin.send(Server.crews.call_off(crew))
-    expect committed(province.bato) == 5 and committed(province.viga) == 1
+    expect province.bato.committed() == 5 and province.viga.committed() == 1
   })
 }
 

@@ -1,6 +1,5 @@
 // Sites that can't be worked on until a later date.
-import calls { Seen }
-import tasks
+import calls
 import test_tabs { css }
 import time { Date }
 import server/scenarios { becomes_true, kill, start, wait }
@@ -10,14 +9,10 @@ import ./board
 import ./crews
 import ./main { play }
 import ./sites
-import ./province { Province, at, recipe, wait_until }
+import ./province { Province, at, race, recipe, wait_until }
 import ./starting_points { Repairs }
 
 fn date(text: Str) -> Date { Date.parse(text) else panic("there's no such date") }
-
-fn forecasts_of(repairs: Repairs) -> List<Text> {
-  repairs.province.bato.client.open_tab("/sites").texts(css(".forecast"))
-}
 
 fn asked_of_towns(repairs: Repairs) -> List<Text> {
   bato = repairs.province.bato
@@ -37,7 +32,7 @@ test "before a site's first day, its parts go to the next site" with scenarios, 
     repairs = Repairs()
     repairs.start_bridge(march(4))
     expect repairs.ready(repairs.canal) == [1, 2, 3] and repairs.ready(repairs.bridge) == [4, 5]
-    expect forecasts_of(repairs) == ["Last crew Fri, Mar 5", "Last crew Wed, Mar 3"]
+    expect repairs.forecasts() == ["Last crew Fri, Mar 5", "Last crew Wed, Mar 3"]
     expect repairs.province.eva.open_tab("/").texts(css(".site-card h3")) == ["Canal"]
     expect asked_of_towns(repairs).is_empty()
   })
@@ -81,7 +76,7 @@ test "a site that starts on the last date with offers is short after it" with sc
     repairs = Repairs()
     repairs.start_bridge(march(7))
     expect repairs.ready(repairs.bridge) == [7]
-    expect forecasts_of(repairs)[0] == "1 crew-day has no crew yet"
+    expect repairs.forecasts()[0] == "1 crew-day has no crew yet"
     expect bridge_lacks(repairs, march(8)) == "1 excavator and 2 laborers"
   })
 }
@@ -91,7 +86,7 @@ test "a site that starts after every offer is first listed on that day" with sce
     repairs = Repairs()
     first = date(each("2027-06-01", "9999-12-31"))
     repairs.start_bridge(first)
-    expect forecasts_of(repairs)[0] == "2 crew-days have no crew yet"
+    expect repairs.forecasts()[0] == "2 crew-days have no crew yet"
     expect bridge_lacks(repairs, first) == "1 excavator and 2 laborers"
     expect bridge_lacks(repairs, first.plus_days(-1) else never) is none
   })
@@ -101,10 +96,6 @@ test "a site that starts after every offer is first listed on that day" with sce
 
 fn too_early(first: Str, day: Str) -> Text {
   "Bridge starts {first}, so it can't have a crew on {day}. Nothing was committed."
-}
-
-fn committed(province: Province) -> Int {
-  (province.bato.offers() + province.viga.offers()).sum(offer => offer.committed)
 }
 
 test "a crew before the first day is refused with that day, whatever else has changed"
@@ -123,7 +114,7 @@ test "a crew before the first day is refused with that day, whatever else has ch
     reason = too_early("Thu, Mar 4", "Wed, Mar 3")
     expect province.eva.send(alone) fails e and e.message == reason
     expect province.eva.send(together) fails e and e.message == reason
-    expect repairs.accepted(bridge).is_empty() and committed(province) == 0
+    expect repairs.accepted(bridge).is_empty() and province.committed() == 0
   })
 }
 
@@ -159,7 +150,7 @@ test "an open list is refused once a ticked date is before the first day"
     wait(5s)
     tab.click("Commit 2 crews")
     expect tab.is_visible(too_early("Tue, Mar 2", "Mon, Mar 1"))
-    expect repairs.accepted(bridge).is_empty() and committed(province) == 0
+    expect repairs.accepted(bridge).is_empty() and province.committed() == 0
     tab.click(css(".ready-crew:nth-child(1) input"))
     tab.click("Commit 1 crew")
     expect repairs.accepted(bridge) == [2]
@@ -176,7 +167,7 @@ test "an open dialog for one crew is refused too" with scenarios, test_tabs {
     wait(5s)
     tab.click("Commit all parts")
     expect tab.is_visible(too_early("Thu, Mar 4", "Mon, Mar 1"))
-    expect committed(repairs.province) == 0
+    expect repairs.province.committed() == 0
   })
 }
 
@@ -228,14 +219,8 @@ test "of a first day and an earlier crew that race, just one wins" with scenario
       Repairs { province, bridge, .. } = repairs
       accepting = province.accepting(bridge, 2, repairs.pick(2).parts())
       delaying = province.editing(bridge, site => { site.first_day = march(4) })
-      replies = tasks.map_index(2, i => if i == 0 {
-        province.eva.post_call(accepting)
-      } else {
-        province.admin.post_call(delaying)
-      })
-
-      expect replies.map(reply => reply.status()).sorted() == [200, 400]
-      expect repairs.accepted(bridge).is_empty() == (replies[1].status() == 200)
+      is_delayed = not race((province.eva, accepting), (province.admin, delaying))
+      expect repairs.accepted(bridge).is_empty() == is_delayed
     })
   })
 }
@@ -308,9 +293,9 @@ test "a closed site doesn't say when it starts, until it's reopened" with scenar
     repairs = Repairs()
     Repairs { province, bridge, .. } = repairs
     repairs.start_bridge(march(4))
-    province.eva.send(Server.sites.set_open(Seen.of(province.site(bridge)), false))
+    province.close(bridge)
     expect starts_of(repairs).is_empty()
-    province.eva.send(Server.sites.set_open(Seen.of(province.site(bridge)), true))
+    province.reopen(bridge)
     expect starts_of(repairs) == ["Starts Thu, Mar 4"]
   })
 }

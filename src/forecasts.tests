@@ -1,38 +1,23 @@
-import calls { Seen }
+import calls
 import test_tabs { css }
 import server/scenarios { becomes_true }
 import ./crews
 import ./main { play }
 import ./offers
 import ./province { Province, at, wait_until }
-import ./sites
 import ./starting_points { Repairs }
-
-// What a coordinator reads for Bridge and Canal, which is the same in the list and on their
-// screens.
-fn forecasts_of(repairs: Repairs) -> List<Text> {
-  tab = repairs.province.bato.client.open_tab("/sites")
-  listed = tab.texts(css(".forecast"))
-  for i, id in [repairs.bridge, repairs.canal] {
-    tab.visit("/sites/{id}")
-    expect tab.texts(css(".forecast")) == [listed[i]]
-  }
-
-  tab.close()
-  listed
-}
 
 test "a forecast gives the last crew's date, or else the gap" with scenarios, test_tabs {
   play(() => {
     repairs = Repairs()
     Province { bato, viga, .. } = repairs.province
-    expect forecasts_of(repairs) == ["Last crew Tue, Mar 2", "Last crew Fri, Mar 5"]
+    expect repairs.forecasts() == ["Last crew Tue, Mar 2", "Last crew Fri, Mar 5"]
     _ = bato.client.send(Server.offers.withdraw_onward(bato.lot(4, :excavator)))
-    expect forecasts_of(repairs) == ["Last crew Tue, Mar 2", "2 crew-days have no crew yet"]
+    expect repairs.forecasts() == ["Last crew Tue, Mar 2", "2 crew-days have no crew yet"]
     viga.offer(2, [(1, :excavator)])
-    expect forecasts_of(repairs)[1] == "1 crew-day has no crew yet"
+    expect repairs.forecasts()[1] == "1 crew-day has no crew yet"
     viga.offer(4, [(1, :excavator)])
-    expect forecasts_of(repairs)[1] == "Last crew Thu, Mar 4"
+    expect repairs.forecasts()[1] == "Last crew Thu, Mar 4"
   })
 }
 
@@ -44,7 +29,7 @@ test "a forecast leaves out late crews, on a screen that's already open too"
     tab = repairs.province.eva.open_tab("/sites")
     late: List<Text> = ["Last crew Wed, Mar 3", "Last crew Sat, Mar 6"]
     expect becomes_true(65s, () => tab.texts(css(".forecast")) == late)
-    expect forecasts_of(repairs) == late
+    expect repairs.forecasts() == late
   })
 }
 
@@ -53,13 +38,13 @@ test "a forecast counts accepted crews, even past ones, unless they're called of
   play(() => {
     repairs = Repairs()
     friday = repairs.accept(repairs.bridge, 5)
-    expect forecasts_of(repairs) == ["Last crew Fri, Mar 5", "Last crew Thu, Mar 4"]
+    expect repairs.forecasts() == ["Last crew Fri, Mar 5", "Last crew Thu, Mar 4"]
     repairs.province.eva.send(Server.crews.call_off(friday))
     _ = repairs.accept(repairs.bridge, 1)
-    expect forecasts_of(repairs) == ["Last crew Tue, Mar 2", "Last crew Fri, Mar 5"]
+    expect repairs.forecasts() == ["Last crew Tue, Mar 2", "Last crew Fri, Mar 5"]
     _ = repairs.accept(repairs.bridge, 2)
     wait_until(4, at(6))
-    expect forecasts_of(repairs) == ["Last crew Tue, Mar 2", "Last crew Sat, Mar 6"]
+    expect repairs.forecasts() == ["Last crew Tue, Mar 2", "Last crew Sat, Mar 6"]
   })
 }
 
@@ -68,14 +53,14 @@ test "a forecast reaches the last date that can be offered" with scenarios, test
     repairs = Repairs()
     repairs.province.viga.offer_through(61, [(1, :excavator), (2, :laborer)])
     repairs.province.edit_site(repairs.canal, site => { site.crew_days = 61 })
-    expect forecasts_of(repairs)[1] == "Last crew Fri, Apr 30"
+    expect repairs.forecasts()[1] == "Last crew Fri, Apr 30"
   })
 }
 
 test "a closed site has no forecast" with scenarios, test_tabs {
   play(() => {
     Repairs { province, bridge, .. } = Repairs()
-    province.eva.send(Server.sites.set_open(Seen.of(province.site(bridge)), false))
+    province.close(bridge)
     tab = province.eva.open_tab("/sites")
     expect tab.texts(css(".forecast")) == ["Last crew Wed, Mar 3"]
     tab.visit("/sites/{bridge}")

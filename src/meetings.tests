@@ -1,5 +1,5 @@
 // What becomes of a site's crews when its meeting is changed, or its time is reached.
-import calls { Edit, Seen }
+import calls { Edit }
 import random
 import test_tabs { css }
 import time
@@ -10,7 +10,6 @@ import ./main { play }
 import ./province { Province, at, wait_until }
 import ./rosters { Roster }
 import ./crews
-import ./sites
 import ./towns
 import ./reminders
 import ./starting_points { Bridge, working_province }
@@ -43,7 +42,7 @@ test "a crew isn't moved once its time is reached, and closing goes by its own t
     expect bridge.meetings() == [plaza, plaza, school, school, plaza]
     for position in 2..=3 { bridge.call_off(position) }
     wait_until(2, at(7, 30))
-    bridge.province.eva.send(Server.sites.set_open(Seen.of(bridge.province.site(bridge.id)), false))
+    bridge.province.close(bridge.id)
   })
 }
 

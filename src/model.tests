@@ -334,7 +334,7 @@ fn Trial.call_off(edit self) {
 
 fn Trial.set_open(edit self, site: Int) {
   is_open = @rng.below(2) == 0
-  call = Server.sites.set_open(Seen.of(@province.site(@model.sites[site].id)), is_open)
+  call = @province.setting_open(@model.sites[site].id, is_open)
   is_allowed = is_open or not @model.crews_for(site).any(crew => crew.is_to_come(@model.today))
   if attempt(@province.eva, call, is_allowed) { @model.sites[site].is_open = is_open }
 }

@@ -1,14 +1,15 @@
 // A small province for the scenes to share, and what people do in it. starting_points.tests has
 // versions of it with sites and offers.
 import calls { Edit, ExportCall, Seen }
+import tasks
 import test_tabs { BrowserTab, css }
 import time
-import server/scenarios { TestClient, move_clock, wait }
+import server/scenarios { TestClient, wait }
 import ../share/days { march }
 import ../share/kinds { Count, Kind, Need, Recipe }
 import ../share/site_details { Line, SiteDetails }
 import ./account { signed_in }
-import ./crews { Part, Pick, Request }
+import ./crews { Part, Request }
 import ./offers
 import ./people { invited }
 import ./rosters { Share }
@@ -77,6 +78,14 @@ pub fn Province.move_meeting(self, site_id: Str, place: Line, hour: Int? = none)
   })
 }
 
+// The call that closes or reopens the site as it is now.
+pub fn Province.setting_open(self, site_id: Str, is_open: Bool) -> ExportCall<()> {
+  Server.sites.set_open(Seen.of(@site(site_id)), is_open)
+}
+
+pub fn Province.close(self, site_id: Str) { @eva.send(@setting_open(site_id, false)) }
+pub fn Province.reopen(self, site_id: Str) { @eva.send(@setting_open(site_id, true)) }
+
 pub fn at(hour: Int, minute: Int = 0) -> time.TimeOfDay {
   time.TimeOfDay.of(hour, minute, 0) else panic("there's no such time")
 }
@@ -104,6 +113,10 @@ pub fn Hall.offers(self) -> List<offers.Offer> {
   @client.send(Server.offers.week(@id, none)).offers
 }
 
+// How many machines and people crews have, over the next seven days.
+pub fn Hall.committed(self) -> Int { @offers().sum(offer => offer.committed) }
+pub fn Province.committed(self) -> Int { @bato.committed() + @viga.committed() }
+
 pub fn Hall.parts(self, given: [(Count, Kind)]) -> List<Part> {
   given.map(((count, kind)) => Part { town_id: @id, kind, count })
 }
@@ -126,6 +139,22 @@ pub fn Province.accepting(
 
 pub fn Province.accept(self, site_id: Str, day: Int, parts: [Part], number: Int = 1) -> Text {
   @eva.send(@accepting(site_id, day, parts, number))
+}
+
+// Sends two calls at once, of which one has to succeed and the other be refused. Returns whether
+// the first one won.
+pub fn race<A: Owned, B: Owned>(
+  first: (TestClient, ExportCall<A>),
+  second: (TestClient, ExportCall<B>),
+) -> Bool {
+  statuses = tasks.map_index(2, i => if i == 0 {
+    first.0.post_call(first.1).status()
+  } else {
+    second.0.post_call(second.1).status()
+  })
+
+  expect statuses.sorted() == [200, 400]
+  statuses[0] == 200
 }
 
 // On a phone, it's between the bars at the top and the bottom.

@@ -1,11 +1,10 @@
-import tasks
 import test_tabs { css }
 import server/scenarios { becomes_true }
 import ../share/days { march }
 import ../share/kinds { Count }
 import ../share/site_details { CrewsADay }
 import ./main { play }
-import ./province { Province, at, digging_in, wait_until }
+import ./province { Province, at, digging_in, race, wait_until }
 import ./starting_points { Bridge, Repairs, working_province }
 
 test "sites are listed by priority, with closed ones last" with scenarios {
@@ -14,7 +13,7 @@ test "sites are listed by priority, with closed ones last" with scenarios {
     bridge = province.post(SiteDetails { ..province.digging("Bridge"), priority: :urgent })
     _ = province.post(SiteDetails { ..province.digging("Canal"), priority: :routine })
     _ = province.post(province.digging("Road"))
-    province.eva.send(Server.sites.set_open(Seen.of(province.site(bridge)), false))
+    province.close(bridge)
     names = province.viga.client.send(Server.sites.list()).map(it => it.site.details.name)
     expect names == ["Road", "Canal", "Bridge"]
   })
@@ -155,13 +154,7 @@ test "of a lowering and a crew that race for the last crew-day, just one wins" w
       province.bato.offer(5, [(4, :laborer)])
       accepting = province.accepting(id, 5, province.bato.parts([(4, :laborer)]))
       lowering = province.editing(id, site => { site.crew_days = 4 })
-      replies = tasks.map_index(2, i => if i == 0 {
-        province.eva.post_call(accepting)
-      } else {
-        province.admin.post_call(lowering)
-      })
-
-      expect replies.map(reply => reply.status()).sorted() == [200, 400]
+      _ = race((province.eva, accepting), (province.admin, lowering))
     })
   })
 }

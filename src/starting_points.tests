@@ -1,6 +1,7 @@
 // The provinces that scenes start from. Each is the one in province.tests, with some sites and
 // offers.
 import calls { Seen }
+import test_tabs { css }
 import time
 import server/scenarios { move_clock }
 import ../share/days { march }
@@ -10,7 +11,6 @@ import ./crews { Pick }
 import ./proposals
 import ./province { Province, recipe }
 import ./rosters { Share }
-import ./sites
 
 // ## Two sites that share an excavator all week
 
@@ -42,7 +42,7 @@ pub fn Repairs.new() -> Repairs {
 pub fn tuesdays_crew() -> (Repairs, Text) {
   repairs = Repairs()
   province = repairs.province
-  province.eva.send(Server.sites.set_open(Seen.of(province.site(repairs.canal)), false))
+  province.close(repairs.canal)
   province.move_meeting(repairs.bridge, "Plaza")
   (copy repairs, repairs.accept(repairs.bridge, 2))
 }
@@ -55,6 +55,20 @@ pub fn Repairs.start_bridge(self, first_day: time.Date?) {
 pub fn Repairs.ready(self, site_id: Str) -> List<Int> {
   week = @province.eva.send(Server.board.site_week(site_id))
   week.flat_map(it => List.filled(it.crews.ready, Int(it.date.day)))
+}
+
+// What a coordinator reads for Bridge and Canal, which is the same in the list and on their
+// screens.
+pub fn Repairs.forecasts(self) -> List<Text> {
+  tab = @province.bato.client.open_tab("/sites")
+  listed = tab.texts(css(".forecast"))
+  for i, id in [@bridge, @canal] {
+    tab.visit("/sites/{id}")
+    expect tab.texts(css(".forecast")) == [listed[i]]
+  }
+
+  tab.close()
+  listed
 }
 
 // A crew with Bato's excavator, and a laborer from each town.

@@ -1,6 +1,5 @@
 // Accepting several of a site's crews at once.
 import calls { ExportCall, Seen }
-import tasks
 import test_tabs { BrowserTab, css }
 import server/scenarios { becomes_true, kill, start, wait }
 import ../share/days { march }
@@ -8,8 +7,7 @@ import ../share/site_details { SiteDetails }
 import ./crews { Pick }
 import ./main { play }
 import ./offers
-import ./province { Province, at, recipe, wait_until }
-import ./sites
+import ./province { Province, at, race, recipe, wait_until }
 import ./proposals
 import ./starting_points { Repairs }
 
@@ -17,10 +15,6 @@ import ./starting_points { Repairs }
 fn accepting(repairs: Repairs, on_days: [Int]) -> ExportCall<List<Text>> {
   picks = on_days.map(day => repairs.pick(day))
   Server.crews.accept_together(repairs.canal, recipe([(1, :excavator), (2, :laborer)]), picks)
-}
-
-fn committed(province: Province) -> Int {
-  (province.bato.offers() + province.viga.offers()).sum(offer => offer.committed)
 }
 
 test "crews are accepted together once, even across a restart, and are called off one by one"
@@ -33,9 +27,9 @@ test "crews are accepted together once, even across a restart, and are called of
     kill()
     start([])
     expect same_call.send(call) == ids
-    expect repairs.accepted(repairs.canal) == [3, 5] and committed(repairs.province) == 6
+    expect repairs.accepted(repairs.canal) == [3, 5] and repairs.province.committed() == 6
     eva.send(Server.crews.call_off(ids[0]))
-    expect repairs.accepted(repairs.canal) == [5] and committed(repairs.province) == 3
+    expect repairs.accepted(repairs.canal) == [5] and repairs.province.committed() == 3
   })
 }
 
@@ -61,7 +55,7 @@ test "if one can't be accepted none is, and the refusal names the first such dat
         "Canal doesn't need another crew on Thu, Mar 4."
       }
       :closed => {
-        eva.send(Server.sites.set_open(Seen.of(repairs.province.site(repairs.canal)), false))
+        repairs.province.close(repairs.canal)
         "Canal doesn't need another crew on Wed, Mar 3."
       }
       :other_needs => {
@@ -71,7 +65,7 @@ test "if one can't be accepted none is, and the refusal names the first such dat
     }
 
     expect eva.send(call) fails e and e.message == reason
-    expect repairs.accepted(repairs.canal).is_empty() and committed(repairs.province) == 0
+    expect repairs.accepted(repairs.canal).is_empty() and repairs.province.committed() == 0
   })
 }
 
@@ -116,7 +110,7 @@ test "a date that can't be accepted is named before one whose crews have only ch
     _ = repairs.accept(repairs.canal, 3)
     expect repairs.province.eva.send(accepting(repairs, [3, 4, 4, 4])) fails e
       and e.message == "Bato no longer has 1 excavator free on Thu, Mar 4. Nothing was committed."
-    expect committed(repairs.province) == 3
+    expect repairs.province.committed() == 3
   })
 }
 
@@ -124,10 +118,8 @@ test "of two engineers who confirm the same list, just one does" with scenarios 
   play(() => {
     simulate(only: [], () => {
       repairs = roomy_repairs()
-      (engineers, call) =
-        ([repairs.province.eva, repairs.province.admin], accepting(repairs, [3, 4]))
-      replies = tasks.map_index(2, i => engineers[i].post_call(call))
-      expect replies.map(reply => reply.status()).sorted() == [200, 400]
+      call = accepting(repairs, [3, 4])
+      _ = race((repairs.province.eva, call), (repairs.province.admin, call))
       expect repairs.accepted(repairs.canal) == [3, 4]
     })
   })
@@ -139,14 +131,8 @@ test "a withdrawal that races with them either stops them all, or is refused" wi
       repairs = Repairs()
       Province { eva, bato, .. } = repairs.province
       withdrawing = Server.offers.withdraw(bato.lot(5, :excavator), Seen.of(1), 1)
-      replies = tasks.map_index(2, i => if i == 0 {
-        eva.post_call(accepting(repairs, [3, 4, 5]))
-      } else {
-        bato.client.post_call(withdrawing)
-      })
-
-      expect replies.map(reply => reply.status()).sorted() == [200, 400]
-      expect committed(repairs.province) == if replies[0].status() == 200 { 9 } else { 0 }
+      are_accepted = race((eva, accepting(repairs, [3, 4, 5])), (bato.client, withdrawing))
+      expect repairs.province.committed() == if are_accepted { 9 } else { 0 }
     })
   })
 }
@@ -218,7 +204,7 @@ test "the list stays as it was, and a part that has gone isn't taken from anothe
     expect tab.is_visible(
       "Bato no longer has 1 excavator free on Thu, Mar 4. Nothing was committed."
     )
-    expect rows(tab) == listed and committed(repairs.province) == 0
+    expect rows(tab) == listed and repairs.province.committed() == 0
     toggle(tab, 2)
     tab.click("Commit 2 crews")
     expect repairs.accepted(repairs.canal) == [3, 5]
