@@ -2,12 +2,9 @@
 import calls { Edit }
 import test_tabs { BrowserTab, css }
 import server/scenarios
-import server/scenarios { TestClient, anonymous, checkpoint }
-import ./account { mailed_code, signed_in }
 import ./main { play }
-import ./people { Post }
+import ./people { invited }
 import ./province { Province }
-import ./reset
 import ./phones
 import ./towns
 import ./crews
@@ -52,20 +49,13 @@ test "a map link and 80 letters are whole on a phone and in print, and so is the
 // W is the widest letter.
 fn unbroken(size: Int, last: Str = "W") -> Text { "W".repeat(size - 1) + last }
 
-fn engineer_named(admin: TestClient, name: Text) -> TestClient {
-  since = checkpoint()
-  admin.send(Server.people.invite(name, "will@example.com", Post { role: :engineer }))
-  anonymous().send(Server.reset.set_password(mailed_code("will", since), "a-password"))
-  signed_in("will")
-}
-
 test "with every text at its longest and unbroken, each screen that has an order still fits"
     with scenarios, test_tabs {
   set_time_limit(5m)
   play(() => {
     var repairs = tuesdays_crew().0
     Province { admin, bato, viga, .. } = copy repairs.province
-    repairs.province.eva = engineer_named(admin, unbroken(100))
+    repairs.province.eva = invited("will", full_name: unbroken(100)).0
     _ = repairs.province.eva.send(Server.phones.set(Edit.of(none, "(+63) 917 - 555 - 01 01 ")))
     _ = admin.send(Server.towns.rename(bato.id, Edit.of("Bato", unbroken(40, "B"))))
     _ = admin.send(Server.towns.rename(viga.id, Edit.of("Viga", unbroken(40, "V"))))

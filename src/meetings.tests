@@ -4,15 +4,14 @@ import random
 import test_tabs { css }
 import time
 import zone
-import server/scenarios { becomes_true, kill, start, wait }
+import server/scenarios { kill, start, wait }
 import ../share/days
 import ./main { play }
 import ./province { Province, at, wait_until }
 import ./rosters { Roster }
 import ./crews
 import ./towns
-import ./reminders
-import ./starting_points { Bridge, working_province }
+import ./starting_points { Bridge }
 
 test "a new meeting is marked on the crews still to come, and the rest keep theirs"
     with scenarios, test_tabs {
@@ -154,47 +153,6 @@ test "the lists of accepted crews give each one's own meeting, and its mark"
       expect tab.texts(css(".crew-list .change"))
         == List.filled(2, "Changed Was 7:00 AM at Plaza, Bato")
     }
-  })
-}
-
-test "an engineer is told whose orders their edit changed, even if its reply is lost"
-    with scenarios, test_tabs {
-  play(() => {
-    bridge = Bridge()
-    wait_until(2, at(6, 59))
-    tab = bridge.province.eva.open_tab("/sites/{bridge.id}/edit")
-    tab.type("Where to report", "School")
-    tab.type("When to report", "08:00")
-    tab.set_network(each(:ok, :lost_reply(1)))
-    tab.click("Save")
-    told = "Bridge: Your edit changed the orders for Bato and Viga. The board won't ring anyone, so tell them."
-    expect becomes_true(15s, () => tab.is_visible(told))
-
-    tab.click("Edit")
-    tab.type("Name", "Span")
-    tab.type("Priority", "Urgent")
-    tab.click("Save")
-    expect tab.texts(css("h1")) == ["Span"]
-    expect tab.texts(css(".alert p")) == [told.replace("Bridge", "Span")]
-  })
-}
-
-test "each engineer is told only of the crews that their own edit moved" with scenarios {
-  play(() => {
-    (province, bridge) = working_province()
-    Province { eva, admin, viga, .. } = province
-    viga.offer(4, [(1, :excavator), (1, :operator), (4, :laborer)])
-    _ = province.accept(bridge, 4, viga.parts([(1, :excavator), (1, :operator), (4, :laborer)]))
-    _ = admin.send(province.editing(bridge, site => { site.meeting_place = "Pier" }))
-    wait_until(3, at(7))
-
-    // Bato's crew has met by now, though it says just what these edits make the other say.
-    for place in ["Bato chapel", "Pier"] {
-      province.edit_site(bridge, site => { site.meeting_place = place })
-    }
-
-    expect eva.send(Server.reminders.mine()).map(it => it.towns) == [["Viga"]]
-    expect admin.send(Server.reminders.mine()).map(it => it.towns) == [["Bato", "Viga"]]
   })
 }
 

@@ -9,10 +9,20 @@ import ./reset
 import ./starting_points { Repairs }
 import ./towns
 
-// Returns someone whom the admin has invited, and their account's id.
-pub fn invited(name: Str, role: Role = :engineer, town_id: Text? = none) -> (TestClient, Text) {
+// Returns someone whom the admin has invited, and their account's id. `name` begins their address,
+// and is what the board calls them unless there's a `full_name`.
+pub fn invited(
+  name: Str,
+  role: Role = :engineer,
+  town_id: Text? = none,
+  full_name: Text? = none,
+) -> (TestClient, Text) {
   (admin, since) = (signed_in("admin"), checkpoint())
-  admin.send(Server.people.invite(name, "{name}@example.com", Post { role, town_id }))
+  admin.send(Server.people.invite(full_name else name, "{name}@example.com", Post {
+    role,
+    town_id,
+  }))
+
   anonymous().send(Server.reset.set_password(mailed_code(name, since), "a-password"))
   (signed_in(name), id_of(admin, name))
 }

@@ -6,10 +6,10 @@ import server/scenarios { TestClient, becomes_true, kill, start, wait }
 import ../share/kinds
 import ../share/site_details { SiteDetails }
 import ./main { play }
-import ./province { Province, is_in_view, recipe }
+import ./province { Province, at, is_in_view, recipe, wait_until }
 import ./rosters
 import ./crews
-import ./starting_points { Repairs, tuesdays_crew }
+import ./starting_points { Bridge, Repairs, tuesdays_crew, working_province }
 import ./towns
 
 fn told(tab: BrowserTab) -> List<Text> {
@@ -18,6 +18,46 @@ fn told(tab: BrowserTab) -> List<Text> {
 
 fn to_ring(site: Str, towns: Str) -> Text {
   "{site}: Your edit changed the orders for {towns}. The board won't ring anyone, so tell them."
+}
+
+test "an engineer is told whose orders their edit changed, even if its reply is lost"
+    with scenarios, test_tabs {
+  play(() => {
+    bridge = Bridge()
+    wait_until(2, at(6, 59))
+    tab = bridge.province.eva.open_tab("/sites/{bridge.id}/edit")
+    tab.type("Where to report", "School")
+    tab.type("When to report", "08:00")
+    tab.set_network(each(:ok, :lost_reply(1)))
+    tab.click("Save")
+    expect becomes_true(15s, () => tab.is_visible(to_ring("Bridge", "Bato and Viga")))
+
+    tab.click("Edit")
+    tab.type("Name", "Span")
+    tab.type("Priority", "Urgent")
+    tab.click("Save")
+    expect tab.texts(css("h1")) == ["Span"]
+    expect tab.texts(css(".alert p")) == [to_ring("Span", "Bato and Viga")]
+  })
+}
+
+test "each engineer is told only of the crews that their own edit moved" with scenarios {
+  play(() => {
+    (province, bridge) = working_province()
+    Province { eva, admin, viga, .. } = province
+    viga.offer(4, [(1, :excavator), (1, :operator), (4, :laborer)])
+    _ = province.accept(bridge, 4, viga.parts([(1, :excavator), (1, :operator), (4, :laborer)]))
+    _ = admin.send(province.editing(bridge, site => { site.meeting_place = "Pier" }))
+    wait_until(3, at(7))
+
+    // Bato's crew has met by now, though it says just what these edits make the other say.
+    for place in ["Bato chapel", "Pier"] {
+      province.edit_site(bridge, site => { site.meeting_place = place })
+    }
+
+    expect eva.send(Server.reminders.mine()).map(it => it.towns) == [["Viga"]]
+    expect admin.send(Server.reminders.mine()).map(it => it.towns) == [["Bato", "Viga"]]
+  })
 }
 
 type Leaving = by_a_link | by_reloading | by_closing

@@ -32,6 +32,11 @@ fn add_crew(edit db: State, id: Str, day: Int, count: Count = 4, from_day: Int? 
   db.put_offer(lot, Offer { offered: 8, committed: db.offer(lot).committed + count })
 }
 
+fn bridge() -> Site {
+  details = SiteDetails { ..digging_in("bato", "Bridge"), needs: recipe([(4, :laborer)]) }
+  Site { details, posted_by: "eva" }
+}
+
 fn laborers(day: Int) -> Lot { Lot { date: march(day), town_id: "bato", kind: :laborer } }
 
 // Returns the name of the rule that stops `user_id` from making this edit on March 2, if one does.
@@ -48,6 +53,10 @@ fn is_allowed(user_id: Str, role: Int = 0, make_edit: fn(edit State)) -> Bool {
 
 fn stops_an_admin(make_edit: fn(edit State)) -> Text? {
   broken_rule(starting_state(), "ann", Role.admin.rank(), make_edit)
+}
+
+fn stops_an_engineer(before: State, make_edit: fn(edit State)) -> Text? {
+  broken_rule(before, "eva", Role.engineer.rank(), make_edit)
 }
 
 test "only an admin sets someone else's name" {
@@ -79,11 +88,6 @@ test "only an admin changes towns and their coordinators" {
   is_admin = role is :admin
   expect is_allowed("ann", role.rank(), db => db.towns.put("1", Town { name: "Bato" })) == is_admin
   expect is_allowed("ann", role.rank(), db => db.coordinators.put("ann", "viga")) == is_admin
-}
-
-fn bridge() -> Site {
-  details = SiteDetails { ..digging_in("bato", "Bridge"), needs: recipe([(4, :laborer)]) }
-  Site { details, posted_by: "eva" }
 }
 
 test "only an engineer changes sites and crews" {
@@ -121,7 +125,7 @@ test "a past crew that has no meeting of its own can be given just the one that 
   var before = starting_state()
   _ = before.crews.update("1", crew => { crew.meeting = none })
   hour = each(7, 8)
-  rule = broken_rule(before, "eva", Role.engineer.rank(), db => {
+  rule = stops_an_engineer(before, db => {
     _ = db.crews.update("1", crew => {
       crew.meeting = Meeting { ..bridge().meeting(), time: at(hour) }
     })
@@ -223,10 +227,6 @@ fn set_meeting(edit db: State, id: Str, meeting: Meeting?, was: Meeting? = none)
   })
 }
 
-fn stops_an_engineer(before: State, make_edit: fn(edit State)) -> Text? {
-  broken_rule(before, "eva", Role.engineer.rank(), make_edit)
-}
-
 test "a crew is marked just when its meeting changes" {
   rule = "a crew is marked just when its meeting changes"
   (first, second, third) = (meeting_at(9), meeting_at(10), meeting_at(11))
@@ -300,10 +300,9 @@ test "sites and towns are never removed" {
 test "a site isn't closed with a crew after today, unless that was called off" {
   var before = starting_state()
   closed = Site { ..bridge(), is_open: false }
-  expect broken_rule(before, "eva", Role.engineer.rank(), db => db.sites.put("bridge", closed))
-    is none
+  expect stops_an_engineer(before, db => db.sites.put("bridge", closed)) is none
   add_crew(edit before, "due", 3)
-  expect broken_rule(before, "eva", Role.engineer.rank(), db => db.sites.put("bridge", closed))
+  expect stops_an_engineer(before, db => db.sites.put("bridge", closed))
     == "a site with a crew to come isn't closed"
 }
 
@@ -316,7 +315,7 @@ test "a site isn't closed before today's crew has reported" {
   before.sites.put("bridge", site)
   _ = before.crews.update("2", crew => { crew.meeting = own })
   closed = Site { ..site, is_open: false }
-  expect broken_rule(before, "eva", Role.engineer.rank(), db => db.sites.put("bridge", closed))
+  expect stops_an_engineer(before, db => db.sites.put("bridge", closed))
     == if hour == 9 { some("a site with a crew to come isn't closed") } else { none }
 }
 
