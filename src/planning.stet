@@ -1,5 +1,6 @@
 // How many whole crews one date's offers would make, and what's missing for more. Nothing here
 // reads the store or commits anything.
+part planning_claims
 part promises
 part serving
 
@@ -145,25 +146,6 @@ fn fill(free: Tally, queue: [Slot]) -> Plan {
   Plan { ready, short: short, idle, turns }
 }
 
-pub spec fn Plan.queue(self) -> [Slot] { @turns.map(turn => turn.slot) }
-pub spec fn Plan.is_in_order(self) -> Bool { is_in_order(@queue()) }
-pub spec fn is_in_order(queue: [Slot]) -> Bool { queue.strictly_sorted(goes_before) }
-
-pub spec fn has_no_repeats(slots: [Slot]) -> Bool {
-  slots.all_distinct(slot => (slot.site_id, slot.number))
-}
-
-spec fn goes_before(a: Slot, b: Slot) -> Bool {
-  if a.priority != b.priority { return a.priority is :urgent or b.priority is :routine }
-  if a.number != b.number { a.number < b.number } else { a.site_id < b.site_id }
-}
-
-spec fn slots_that(turns: [Turn], are_ready: Bool) -> [Slot] {
-  turns.filter(turn => turn.is_ready == are_ready).map(turn => turn.slot)
-}
-
-spec fn used(crews: [Slot], kind: Kind) -> Int { crews.sum(slot => needed(slot.needs, kind)) }
-
 // The piece that matters most comes first. Each is counted by itself, so two of them may rely on
 // the same idle parts.
 pub fn Plan.pieces(self) -> List<PlannedPiece> {
@@ -186,19 +168,6 @@ pub fn Plan.pieces(self) -> List<PlannedPiece> {
   pieces.sorted_by(
     piece => (-piece.crews(:urgent), -piece.crews(:high), -piece.crews(:routine), piece.units())
   )
-}
-
-spec fn matters_more(a: PlannedPiece, b: PlannedPiece) -> Bool {
-  if extra(a, b, :urgent) != 0 { return extra(a, b, :urgent) > 0 }
-  if extra(a, b, :high) != 0 { return extra(a, b, :high) > 0 }
-  if extra(a, b, :routine) != 0 { return extra(a, b, :routine) > 0 }
-  a.missing.sum(need => need.count) < b.missing.sum(need => need.count)
-}
-
-// How many more crews of this priority `a` completes than `b`.
-spec fn extra(a: PlannedPiece, b: PlannedPiece, priority: Priority) -> Int {
-  a.completes.count(slot => slot.priority == priority)
-    - b.completes.count(slot => slot.priority == priority)
 }
 
 // Finds the crews that only this kind holds up. A short crew that isn't one of them could still

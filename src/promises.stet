@@ -51,51 +51,7 @@ pub proof fn recount(before: Plan, after: Plan, piece: PlannedPiece) {
   prove differs_by(before, after, piece.completes, before.turns.size)
 }
 
-pub proof fn is_ready_or_short(planned: Plan, slot: Slot) {
-  require planned.queue().has(slot)
-  claim count_at(planned.ready, slot.site_id) + count_at(planned.short, slot.site_id) > 0
-
-  prove planned.ready.has(slot) or planned.short.has(slot)
-}
-
-// ## What the claims mean
-
-pub spec fn count_at(crews: [Slot], site_id: Text) -> Int {
-  crews.count(slot => slot.site_id == site_id)
-}
-
-spec fn ready_turns_at(turns: [Turn], site_id: Text) -> Int {
-  turns.count(turn => turn.is_ready and turn.slot.site_id == site_id)
-}
-
-spec fn taken(turns: [Turn], kind: Kind) -> Int {
-  turns.sum(turn => if turn.is_ready { needed(turn.slot.needs, kind) } else { 0 })
-}
-
-pub spec fn Plan.free(self, kind: Kind) -> Int { taken(@turns, kind) + @idle.count(kind) }
-
-// At each turn, what's left is idle or goes to that crew or a later one, and decides if it's ready.
-spec fn is_served_in_order(turns: [Turn], idle: Tally) -> Bool {
-  every i in 0..turns.size {
-    turns[i].is_ready == turns[i].left.covers(turns[i].slot.needs) and every kind: Kind {
-      turns[i].left.count(kind) == idle.count(kind) + taken(turns[i..], kind)
-    }
-  }
-}
-
-pub spec fn has_one_recipe_each(slots: [Slot]) -> Bool {
-  every a in slots {
-    every b in slots { a.site_id != b.site_id or a.needs == b.needs }
-  }
-}
-
-pub spec fn Plan.has_one_recipe_per_site(self) -> Bool {
-  every a in @turns {
-    every b in @turns {
-      a.slot.site_id != b.slot.site_id or a.slot.needs == b.slot.needs
-    }
-  }
-}
+// ## What it means to keep a promise
 
 // `after` serves the same crews in the same order, with `offer` added.
 spec fn is_recount(before: Plan, after: Plan, offer: [Need]) -> Bool {
@@ -157,31 +113,6 @@ spec fn stands_for(rivals: [Rival], turn: Turn) -> Bool {
 }
 
 // ## One turn at a time
-
-proof fn serve_next(turns: [Turn], turn: Turn, idle: Tally) {
-  require is_served_in_order(turns, turn.left)
-    and turn.is_ready == turn.left.covers(turn.slot.needs)
-  require every kind: Kind {
-    turn.left.count(kind) == idle.count(kind) + taken([turn], kind)
-  }
-
-  claim is_served_in_order(turns + [turn], idle)
-}
-
-proof fn at_turn(planned: Plan, done: Int) {
-  require 0 <= done < planned.turns.size
-
-  spec turn = planned.turns[done]
-  claim turn.is_ready
-    == (every kind: Kind { needed(turn.slot.needs, kind) <= turn.left.count(kind) })
-  claim every kind: Kind {
-    turn.left.count(kind) == planned.free(kind) - taken(planned.turns[..done], kind)
-  }
-
-  claim every kind: Kind {
-    turn.left.count(kind) >= planned.idle.count(kind) + taken([turn], kind)
-  }
-}
 
 proof fn recount_step(before: Plan, after: Plan, offer: [Need], crews: [Slot], done: Int) {
   require 0 <= done < before.turns.size

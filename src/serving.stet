@@ -91,49 +91,10 @@ proof fn turns_serve(planned: Plan, stock: [Int], done: Int) {
   }
 }
 
-pub proof fn ready_and_short_add_up(planned: Plan) {
-  claim every site_id: Text {
-    count_at(planned.ready, site_id) + count_at(planned.short, site_id)
-      == count_at(planned.queue(), site_id)
-  }
-}
-
 pub proof fn only_the_queue_is_served(stock: [Int], queue: [Slot], site_id: Text) {
   claim count_at(served(stock, queue), site_id) <= count_at(queue, site_id)
 
   if queue.size > 0 {
     only_the_queue_is_served(stock, queue[..queue.size - 1], site_id)
   }
-}
-
-pub proof fn one_crew_per_number(queue: [Slot], site_id: Text, after: Int, last: Int) {
-  require is_in_order(queue)
-  require every a in queue {
-    every b in queue { a.site_id != b.site_id or a.priority == b.priority }
-  }
-
-  require every slot in queue { slot.site_id != site_id or after < slot.number <= last }
-  claim count_at(queue, site_id) <= max(0, last - after)
-
-  if queue.last() is some(slot) {
-    spec rest = queue[..queue.size - 1]
-    prove every other in rest { goes_before(other, slot) }
-    one_crew_per_number(
-      rest,
-      site_id,
-      after,
-      if slot.site_id == site_id { slot.number - 1 } else { last },
-    )
-  }
-}
-
-pub proof fn same_order(queue: [Slot], other: [Slot]) {
-  require is_in_order(queue) and is_in_order(other)
-  require every slot: Slot { queue.has(slot) == other.has(slot) }
-  claim queue == other
-
-  prove every slot in queue { queue.has(slot) and other.has(slot) }
-  prove every slot in other { other.has(slot) and queue.has(slot) }
-
-  same_members_sorted(queue, other, goes_before)
 }
