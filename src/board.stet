@@ -225,7 +225,8 @@ fn Outlook.standings(self, db: State, viewer: Viewer) -> List<Standing> {
   prove every slot in @plan.queue() {
     if is_listed(slot.site_id, standings) { is_listed(slot.site_id, busy) }
   } by {
-    planning.is_ready_or_short(@plan, slot)
+    planning.ready_and_short_add_up(@plan)
+    prove count_at(@plan.queue(), slot.site_id) > 0
     prove every it in standings {
       it.site_id != slot.site_id or it.crews.ready + it.crews.short > 0
     }

@@ -115,13 +115,6 @@ pub proof fn ready_and_short_add_up(planned: Plan) {
   }
 }
 
-pub proof fn is_ready_or_short(planned: Plan, slot: Slot) {
-  require planned.queue().has(slot)
-  claim count_at(planned.ready, slot.site_id) + count_at(planned.short, slot.site_id) > 0
-
-  prove planned.ready.has(slot) or planned.short.has(slot)
-}
-
 pub proof fn one_crew_per_number(queue: [Slot], site_id: Text, after: Int, last: Int) {
   require is_in_order(queue)
   require every a in queue {

@@ -2,7 +2,28 @@
 // by turn, and shows that it differs from the old one by the promised crews alone.
 part of planning
 
-// For any listed piece, this compares the plans before and after it's offered.
+// If two plans serve the same crews and one has the piece too, each site gains just the crews that
+// it was promised. `a_piece_comes_true`, in board_claims.stet, carries this on to two boards.
+pub proof fn recount(before: Plan, after: Plan, piece: PlannedPiece) {
+  require before.would_keep(piece) and before.is_in_order() and after.is_in_order()
+  require every slot: Slot { after.queue().has(slot) == before.queue().has(slot) }
+  require every kind: Kind {
+    after.free(kind) == before.free(kind) + needed(piece.missing, kind)
+  }
+
+  claim every site_id: Text {
+    count_at(after.ready, site_id)
+      == count_at(before.ready, site_id) + count_at(piece.completes, site_id)
+  }
+
+  same_order(before.queue(), after.queue())
+  prove is_recount(before, after, piece.missing)
+  prove differs_by(before, after, piece.completes, before.turns.size)
+}
+
+// This adds two things to `recount`, though no other proof uses it. It calls `plan` itself, on
+// crews in any order and even with repeats. And it says outright that a piece has no unit to spare,
+// which `a_piece_comes_true` doesn't.
 pub proof fn promises_are_kept(free: Tally, slots: [Slot], piece: PlannedPiece) {
   require has_one_recipe_each(slots)
   require plan(free, slots) returns _ and free.plus(piece.missing) returns _
@@ -26,27 +47,6 @@ pub proof fn promises_are_kept(free: Tally, slots: [Slot], piece: PlannedPiece) 
   }
 
   prove before.would_keep(piece)
-  prove is_recount(before, after, piece.missing)
-  prove differs_by(before, after, piece.completes, before.turns.size)
-}
-
-// The same for any two plans that serve the same crews, however each came by them.
-pub proof fn recount(before: Plan, after: Plan, piece: PlannedPiece) {
-  require before.would_keep(piece) and before.is_in_order() and after.is_in_order()
-  require every slot: Slot { after.queue().has(slot) == before.queue().has(slot) }
-  require every kind: Kind {
-    after.free(kind) == before.free(kind) + needed(piece.missing, kind)
-  }
-
-  claim every site_id: Text {
-    count_at(after.ready, site_id)
-      == count_at(before.ready, site_id) + count_at(piece.completes, site_id)
-  }
-
-  prove every slot in before.queue() { before.queue().has(slot) and after.queue().has(slot) }
-  prove every slot in after.queue() { after.queue().has(slot) and before.queue().has(slot) }
-
-  same_members_sorted(before.queue(), after.queue(), goes_before)
   prove is_recount(before, after, piece.missing)
   prove differs_by(before, after, piece.completes, before.turns.size)
 }
