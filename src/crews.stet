@@ -1,5 +1,6 @@
 // Accepting a crew, which commits all of its parts, and calling one off, which frees them. Each
 // mutation is one transaction, so a refusal partway through saves nothing.
+part crew_claims
 part pick_claims
 
 import calls { Seen }
@@ -333,96 +334,5 @@ export mutation call_off(user: User, edit db: State, edit tx: Tx, id: Text) {
     })
 
     db.commitments.put(key, Commitment { ..part, is_released: true })
-  }
-}
-
-// ## What the claims mean
-
-// The site is open, has started by then, still has these needs, and has both room and work for
-// it.
-spec fn fits_its_site(db: State, request: Request) -> Bool {
-  db.sites.row(request.site_id) is some(site)
-    and site.is_open
-    and not db.is_before_first_day(request.site_id, request.date)
-    and request.needs == site.details.needs
-    and request.number == db.crews_accepted(request.site_id, request.date) + 1
-    and request.number <= site.details.crews_a_day
-    and db.crew_days_accepted(request.site_id) < site.details.crew_days
-}
-
-spec fn is_whole(needs: [Need], parts: [Part]) -> Bool {
-  every kind: Kind {
-    units(parts, kind) == needs.sum(need => if need.kind == kind { need.count } else { 0 })
-  }
-}
-
-// Parts that name the same lot count together.
-spec fn are_free(db: State, date: Date, parts: [Part]) -> Bool {
-  every key: LotKey {
-    db.committed(key) + drawn(parts, date, key) <= db.offered(key)
-  }
-}
-
-// The only new commitments are these parts, in order, under this crew and on its date.
-spec fn has_saved(before: State, after: State, id: Text, date: Date, parts: [Part]) -> Bool {
-  every key: PartKey {
-    if key.0 == id and parts.get(key.1) is some(part) {
-      before.commitments.row(key) is none
-        and after.commitments.row(key) == Commitment {
-          lot: Lot { date, town_id: part.town_id, kind: part.kind },
-          count: part.count,
-        }
-    } else {
-      after.commitments.row(key) == before.commitments.row(key)
-    }
-  }
-}
-
-spec fn has_counted(before: State, after: State, id: Text, parts: [Part]) -> Bool {
-  every crew_id: Text {
-    every kind: Kind {
-      after.units_in(crew_id, kind)
-        == before.units_in(crew_id, kind) + if crew_id == id { units(parts, kind) } else { 0 }
-    }
-  }
-}
-
-spec fn has_taken(before: State, after: State, date: Date, parts: [Part]) -> Bool {
-  every key: LotKey {
-    after.offered(key) == before.offered(key)
-      and after.committed(key) == before.committed(key) + drawn(parts, date, key)
-  }
-}
-
-spec fn units(parts: [Part], kind: Kind) -> Int {
-  parts.sum(part => if part.kind == kind { part.count } else { 0 })
-}
-
-spec fn drawn(parts: [Part], date: Date, key: LotKey) -> Int {
-  parts.sum(
-    part => if key.0 == date.day_number() and key.1 == part.town_id and key.2 == part.kind.name {
-      part.count
-    } else {
-      0
-    }
-  )
-}
-
-proof fn next_part(parts: [Part], done: Int, date: Date) {
-  require 0 <= done < parts.size
-
-  spec part = parts[done]
-  claim every kind: Kind {
-    units(parts[..done + 1], kind)
-      == units(parts[..done], kind) + if part.kind == kind { part.count } else { 0 }
-  }
-
-  claim every key: LotKey {
-    drawn(parts[..done + 1], date, key)
-      == drawn(parts[..done], date, key) + drawn([part], date, key)
-  }
-
-  claim every key: LotKey {
-    drawn(parts[..done + 1], date, key) <= drawn(parts, date, key)
   }
 }

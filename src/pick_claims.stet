@@ -16,13 +16,6 @@ spec fn are_acceptable(db: State, site_id: Text, site: Site, picks: [Pick], toda
     and every key: LotKey { db.committed(key) + drawn_by(picks, key) <= db.offered(key) }
 }
 
-spec fn has_one_more_at_most(before: State, after: State, site_id: Text, date: Date) -> Bool {
-  after.accepted_in_all(site_id) <= before.accepted_in_all(site_id) + 1 and every other: Date {
-    after.accepted_on(site_id, other)
-      <= before.accepted_on(site_id, other) + if other == date { 1 } else { 0 }
-  }
-}
-
 // These picks have been accepted, and the site has the room and the work for them.
 spec fn have_fitted(db: State, site_id: Text, site: Site, picks: [Pick], today: Date) -> Bool {
   every pick in picks {
@@ -31,14 +24,6 @@ spec fn have_fitted(db: State, site_id: Text, site: Site, picks: [Pick], today: 
       and not db.is_before_first_day(site_id, pick.date)
       and db.accepted_on(site_id, pick.date) <= site.details.crews_a_day
       and db.accepted_in_all(site_id) <= site.details.crew_days
-  }
-}
-
-// No offer is added, and none before this date is changed.
-spec fn changes_only_offers_from(first: Date, before: State, after: State) -> Bool {
-  every key: LotKey {
-    after.offers.row(key) == before.offers.row(key)
-      or (before.offers.row(key) is not none and key.0 >= first.day_number())
   }
 }
 
@@ -58,16 +43,6 @@ spec fn picked_on(picks: [Pick], date: Date) -> Int { picks.count(pick => pick.d
 
 spec fn drawn_by(picks: [Pick], key: LotKey) -> Int {
   picks.sum(pick => drawn(parts_in(pick), pick.date, key))
-}
-
-// What each offer has committed has grown by as much as the parts that take from it.
-spec fn has_matching_totals(before: State, after: State) -> Bool {
-  every key: LotKey {
-    after.commitments.sum_change(
-      before.commitments,
-      part => if part.lot.key() == key and not part.is_released { part.count } else { 0 },
-    ) == after.committed(key) - before.committed(key)
-  }
 }
 
 // `ids` are new crews for the first of these picks, with just their parts. Nothing else has changed
@@ -98,22 +73,6 @@ spec fn has_accepted(
     and (every key: PartKey {
       ids.has(key.0) or after.commitments.row(key) == before.commitments.row(key)
     })
-}
-
-spec fn has_parts(before: State, after: State, id: Text, date: Date, parts: [Part]) -> Bool {
-  every key: PartKey {
-    if key.0 == id {
-      if parts.get(key.1) is some(part) {
-        before.commitments.row(key) is none
-          and after.commitments.row(key) == Commitment {
-            lot: Lot { date, town_id: part.town_id, kind: part.kind },
-            count: part.count,
-          }
-      } else {
-        after.commitments.row(key) == before.commitments.row(key)
-      }
-    }
-  }
 }
 
 spec fn parts_in(pick: Pick) -> [Part] {
