@@ -155,7 +155,7 @@ pub State is saved_state.Stored {
     })
 
     kept_fit = tx.keeps_rule(
-      "lowering a site's work or room leaves enough for its crews to come",
+      "an edit leaves a site the work, room and first day for its crews to come",
       none_crowded_out,
     )
     proved require kept_fit

@@ -119,7 +119,9 @@ export mutation update(
   edited.details
 }
 
-// Only what's being lowered is checked, so a site that already has too many crews can be edited.
+// Refuses an edit that puts the first day after a crew to come, or leaves it too little work or
+// room, and names the earliest such crew's date. Only what the edit makes worse is checked, so a
+// site that already has too many crews can be edited.
 fn check_crews_fit(db: State, id: Str, site: state.Site, edited: SiteDetails, now: Moment) {
   claim succeeds == every crew_id: Text {
     if db.crews.row(crew_id) is some(crew) and crew.site_id == id {
@@ -130,28 +132,29 @@ fn check_crews_fit(db: State, id: Str, site: state.Site, edited: SiteDetails, no
   SiteDetails { crew_days, crews_a_day, .. } = edited
   lacks_work = crew_days < site.details.crew_days and crew_days < db.crew_days_accepted(id)
   lowers_room = crews_a_day < site.details.crews_a_day
-  var first: time.Date? = none
-  crews = db.crews.all_with_key(it => it.standing, id).to_map()
-  for _, crew in crews {
-    invariant (first is none) == every crew_id, other in crews {
-      _rest.has(crew_id) or not crowds_out(db, other, site, edited, now)
-    }
+  crews = db.crews.all_with_key(it => it.standing, id).values().sorted_by(crew => crew.date)
+  for done, crew in crews {
+    invariant every earlier in crews[..done] { not crowds_out(db, earlier, site, edited, now) }
 
     if not crew.is_to_come(site, now) { continue }
-    lacks_room = lowers_room and crews_a_day < db.crews_accepted(id, crew.date)
-    is_too_early = site.details.has_started(crew.date) and not edited.has_started(crew.date)
-    if lacks_work or lacks_room or is_too_early { first = min(first else crew.date, crew.date) }
+    date = crew.date
+    lacks_room = lowers_room and crews_a_day < db.crews_accepted(id, date)
+    was_too_early = not site.details.has_started(date)
+    if was_too_early and not (lacks_work or lacks_room) { continue }
+    if not edited.has_started(date) { fail before_first_day(date) }
+    if lacks_work { fail not_enough("work", date) }
+    if lacks_room { fail not_enough("room", date) }
   }
+}
 
-  date = first else return
-  if not edited.has_started(date) {
-    fail calls.invalid(
-      "A crew is due here on {days.name(date)}, before that first day. Call it off first."
-    )
-  }
+fn before_first_day(date: time.Date) -> calls.CallError {
+  calls.invalid(
+    "A crew is due here on {days.name(date)}, before that first day. Call it off first."
+  )
+}
 
-  lack = if lacks_work { "work" } else { "room" }
-  fail calls.invalid(
+fn not_enough(lack: Str, date: time.Date) -> calls.CallError {
+  calls.invalid(
     "That leaves too little {lack} for the crews due on {days.name(date)}. Call one off first."
   )
 }

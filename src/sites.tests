@@ -147,6 +147,20 @@ test "a site that an earlier release left with too many crews can have any edit 
   expect is_refused == (crew_days == 1 or crews_a_day == 1)
 }
 
+test "on one date, a refusal gives the first day before the work, and the work before the room" {
+  var site = state.Site { details: digging_in("bato", "Bridge"), posted_by: "eva" }, db = State {}
+  for id in 0..2 { db.crews.put("{id}", earlier_crew(site, 2)) }
+  site.details.first_day = each(none, some(march(3)))
+  (first_day, crew_days, reason) = each(
+    (4, 1, Text("A crew is due here on Tue, Mar 2, before that first day. Call it off first.")),
+    (2, 1, too_little("work", "Tue, Mar 2")),
+    (2, 5, too_little("room", "Tue, Mar 2")),
+  )
+  edited = SiteDetails { ..site.details, first_day: march(first_day), crew_days, crews_a_day: 1 }
+  expect check_crews_fit(db, "bridge", site, edited, march(1).start_of_day()) fails e
+    and e.message == reason
+}
+
 test "of a lowering and a crew that race for the last crew-day, just one wins" with scenarios {
   play(() => {
     simulate(only: [], () => {

@@ -327,7 +327,7 @@ test "lowering a site's work or room leaves enough for its crews to come" {
   (crew_days, crews_a_day, is_enough) = each((3, 2, true), (2, 2, false), (3, 1, false))
   lowered.details.crew_days = crew_days
   lowered.details.crews_a_day = crews_a_day
-  rule = "lowering a site's work or room leaves enough for its crews to come"
+  rule = "an edit leaves a site the work, room and first day for its crews to come"
   expect stops_an_engineer(before, db => db.sites.put("bridge", lowered))
     == if is_enough or hour == 8 { none } else { some(rule) }
 }
@@ -337,7 +337,7 @@ test "a later first day leaves no crew to come before it" {
   (hour, first_day) = (each(8, 9), each(2, 3))
   set_meeting(edit before, "2", meeting_at(hour))
   later.details.first_day = march(first_day)
-  rule = "lowering a site's work or room leaves enough for its crews to come"
+  rule = "an edit leaves a site the work, room and first day for its crews to come"
   expect stops_an_engineer(before, db => db.sites.put("bridge", later))
     == if first_day == 2 or hour == 8 { none } else { some(rule) }
 }
