@@ -1,4 +1,6 @@
 // Posting, editing and closing repair sites.
+part site_claims
+
 import calls { Edit, Seen }
 import time
 import server/backend { Now, Tx, User }
@@ -55,52 +57,12 @@ export mutation update(
   id: Text,
   change: Edit<SiteDetails>,
 ) -> SiteDetails {
-  // A new meeting goes to just this site's crews to come, and any other edit changes no crew.
-  claim if succeeds and (old db).sites.row(id) is some(earlier) and db.sites.row(id) is some(site) {
-    every crew_id: Text {
-      if (old db).crews.row(crew_id) is some(crew) {
-        if crew.site_id != id or site.meeting() == earlier.meeting() {
-          db.crews.row(crew_id) == crew
-        } else {
-          db.crews.row(crew_id)?.meeting
-            == if crew.is_to_come(earlier, now) { site.meeting() } else { crew.meeting_at(earlier) }
-        }
-      }
-    }
-  }
-
+  claim if succeeds { saves_just_the_details(old db, db, id, result) }
+  claim if succeeds { moves_just_the_crews_to_come(old db, db, id, now) }
   claim if succeeds { has_same_counts(old db, db, id) }
-  claim if succeeds and (old db).sites.row(id) is some(earlier) {
-    db.sites.row(id) == state.Site { ..earlier, details: result } and every crew_id: Text {
-      if db.crews.row(crew_id) is some(crew) and crew.site_id == id {
-        not crowds_out(db, crew, earlier, result, now)
-      }
-    }
-  }
-
-  // No town is left to report to a site before anyone can work there.
-  claim if succeeds and db.sites.row(id) is some(site) {
-    every crew_id: Text {
-      if db.crews.row(crew_id) is some(crew) and crew.site_id == id and crew.is_to_come(site, now) {
-        (old db).is_before_first_day(id, crew.date) or not db.is_before_first_day(id, crew.date)
-      }
-    }
-  }
-
-  // Its engineer has to ring the towns that they already had to, and just those whose orders
-  // changed.
-  claim if succeeds and (old db).sites.row(id) is some(earlier) {
-    every key: (Text, Text) {
-      every town_id: Text {
-        db.has_to_ring(key, town_id)
-          == ((old db).has_to_ring(key, town_id)
-            or (key == (user.id, id) and any crew_id: Text {
-              has_moved(old db, db, crew_id, earlier) and db.sends_to(town_id, crew_id)
-            }))
-      }
-    }
-  }
-
+  claim if succeeds { crowds_no_crew_out(old db, db, id, result, now) }
+  claim if succeeds { leaves_no_crew_too_early(old db, db, id, now) }
+  claim if succeeds { adds_just_the_moved_towns(old db, db, user.id, id) }
   claim if succeeds and (old db).has_whole_crews() { db.has_whole_crews() } by {
     state.moved_crews_stay_whole(old db, db)
   }
@@ -241,39 +203,4 @@ fn check_town(db: State, details: SiteDetails) {
   if not db.towns.has(details.town_id) {
     fail calls.invalid("Choose the town that the site is in.")
   }
-}
-
-// ## What the claims mean
-
-spec fn has_moved(before: State, after: State, crew_id: Text, site: state.Site) -> Bool {
-  before.crews.row(crew_id) is some(crew)
-    and after.crews.row(crew_id) is some(later)
-    and later.meeting_at(site) != crew.meeting_at(site)
-}
-
-spec fn has_same_counts(before: State, after: State, site_id: Str) -> Bool {
-  after.crews.rows_with(it => it.standing, site_id).size()
-      == before.crews.rows_with(it => it.standing, site_id).size()
-    and every date: time.Date {
-      after.crews.rows_with(it => it.standing_on, (site_id, date)).size()
-        == before.crews.rows_with(it => it.standing_on, (site_id, date)).size()
-    }
-}
-
-// This crew is to come, and no longer fits once the edit lowers the site's work or room, or puts
-// its first day later.
-spec fn crowds_out(
-  db: State,
-  crew: Crew,
-  site: state.Site,
-  edited: SiteDetails,
-  now: Moment,
-) -> Bool {
-  in_all = db.crews.rows_with(it => it.standing, crew.site_id).size()
-  that_day = db.crews.rows_with(it => it.standing_on, (crew.site_id, crew.date)).size()
-  crew.is_to_come(site, now)
-    and (edited.crew_days < min(site.details.crew_days, in_all)
-      or edited.crews_a_day < min(site.details.crews_a_day, that_day)
-      or (crew.date >= (site.details.first_day else crew.date)
-        and crew.date < (edited.first_day else crew.date)))
 }
