@@ -3,18 +3,19 @@
 import calls { Seen }
 import server/backend { User }
 import ./access
-import ./state { Commitment, State }
+import ./state { Commitment, Reminder, ReminderKey, State }
 import ./towns
 
-pub data Reminder { key site_id: Text, site: Text, towns: List<Text>, edit_id: Text }
+// A saved Reminder as the page gets it, with names in place of ids.
+pub data ListedReminder { key site_id: Text, site: Text, towns: List<Text>, edit_id: Text }
 
 // The oldest site comes first.
-export query mine(user: User, db: State) -> List<Reminder> {
+export query mine(user: User, db: State) -> List<ListedReminder> {
   viewer = access.viewer(user)
   saved = access.reminders(db, viewer)
   if saved.is_empty() { return [] }  // Every screen asks, and most people have none.
   all_towns = towns.list(user, db)
-  saved.map(((site_id, reminder)) => Reminder {
+  saved.map(((site_id, reminder)) => ListedReminder {
     site_id,
     site: access.site(db, viewer, site_id).details.name,
     towns: all_towns.filter(town => reminder.town_ids.has(town.id)).map(town => town.name),
@@ -26,7 +27,7 @@ export query mine(user: User, db: State) -> List<Reminder> {
 export mutation dismiss(user: User, edit db: State, site_id: Text, seen: Seen<Text>) {
   // It clears just that reminder, and only if no later edit has added to it.
   claim if succeeds {
-    every other: (Text, Text) {
+    every other: ReminderKey {
       db.reminders.row(other)
         == if other == (user.id, site_id) { none } else { (old db).reminders.row(other) }
     }
@@ -46,7 +47,7 @@ export mutation dismiss(user: User, edit db: State, site_id: Text, seen: Seen<Te
 }
 
 // Adds the towns of the crews that an edit has moved to any that its engineer already has to ring.
-pub fn raise(edit db: State, key: (Text, Text), crew_ids: [Text], edit_id: Text) {
+pub fn raise(edit db: State, key: ReminderKey, crew_ids: [Text], edit_id: Text) {
   claim identical(db, State { ..old db, reminders: db.reminders })
   claim db.reminders.differs_only_at((old db).reminders, key)
   claim db.reminders.row(key)?.edit_id == edit_id
@@ -65,7 +66,7 @@ pub fn raise(edit db: State, key: (Text, Text), crew_ids: [Text], edit_id: Text)
     add_senders(edit town_ids, db.parts_of(crew_id))
   }
 
-  db.reminders.put(key, state.Reminder { town_ids, edit_id })
+  db.reminders.put(key, Reminder { town_ids, edit_id })
 }
 
 fn add_senders(edit town_ids: Set<Text>, parts: [Commitment]) {

@@ -37,7 +37,7 @@ spec fn moves_just_the_crews_to_come(before: State, after: State, id: Text, now:
 // Its engineer has to ring the towns that they already had to, and just those whose orders changed.
 spec fn adds_just_the_moved_towns(before: State, after: State, user_id: Text, id: Text) -> Bool {
   if before.sites.row(id) is some(earlier) {
-    every key: (Text, Text) {
+    every key: ReminderKey {
       every town_id: Text {
         after.has_to_ring(key, town_id)
           == (before.has_to_ring(key, town_id)

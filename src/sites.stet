@@ -9,7 +9,7 @@ import ../share/site_details { SiteDetails }
 import ./access { Viewer }
 import ./account
 import ./reminders
-import ./state { Crew, Meeting, State }
+import ./state { Crew, Meeting, ReminderKey, State }
 
 // A site as someone saw it when they decided to close or reopen it.
 pub data Site { id: Text, details: SiteDetails, is_open: Bool }

@@ -105,6 +105,9 @@ pub type PartKey = (Text, Int)
 // The towns whose orders an engineer has changed at one site, and the latest edit that changed any.
 pub data Reminder { town_ids: Set<Text>, edit_id: Text }
 
+// A reminder's key: the id of the user who has to ring, and the site's id.
+pub type ReminderKey = (Text, Text)
+
 pub type State {
   // By user id. Show these to others, and not email addresses.
   pub names: store.Table<Text, UserName> = store.Table(),
@@ -115,11 +118,13 @@ pub type State {
   pub sites: store.Table<Text, Site> = store.Table(),  // by id, which is the order of posting
   pub offers: store.Table<LotKey, Offer> = store.Table(),
   pub crews: store.Table<Text, Crew, store.InMemory, CrewIndexes> = store.Table(),  // by id
-  pub commitments: store.Table<(Text, Int), Commitment> = store.Table(),  // under their crew's id
-  // By user id and site id. A row stays until its user dismisses it.
-  pub reminders: store.Table<(Text, Text), Reminder> = store.Table(),
+  pub commitments: store.Table<PartKey, Commitment> = store.Table(),  // under their crew's id
+  // A row stays until its user dismisses it.
+  pub reminders: store.Table<ReminderKey, Reminder> = store.Table(),
 }
 
+// An earlier release's table `last_moved` fed its message about whom to ring, which `reminders` has
+// replaced. It has to stay listed here, so that data which still has that table opens.
 pub State is store.Tables { removed = ["last_moved"] }
 
 // A lot of which nothing is offered has no row.
@@ -201,8 +206,7 @@ pub spec fn State.sends_to(self, town_id: Text, crew_id: Str) -> Bool {
   any part in @saved_parts(crew_id) { part.lot.town_id == town_id }
 }
 
-// `key` is a user's id and a site's.
-pub spec fn State.has_to_ring(self, key: (Text, Text), town_id: Text) -> Bool {
+pub spec fn State.has_to_ring(self, key: ReminderKey, town_id: Text) -> Bool {
   @reminders.row(key) is some(reminder) and reminder.town_ids.has(town_id)
 }
 

@@ -72,7 +72,7 @@ test "nobody sets someone else's phone number" {
 }
 
 test "nobody changes someone else's reminder" {
-  key: (Text, Text) = ("eva", "bridge")
+  key: ReminderKey = ("eva", "bridge")
   reminder = Reminder { town_ids: Set.of(["bato"]), edit_id: "1" }
   rule = "nobody changes someone else's reminder"
   expect is_allowed("eva", db => db.reminders.put(key, reminder))

@@ -9,7 +9,7 @@ import widgets/dialog
 import widgets/toasts
 import ../../share/kinds
 import ../../src/account { Me }
-import ../../src/reminders { Reminder }
+import ../../src/reminders { ListedReminder }
 import ./sign_in { SignInAgain }
 
 // Goes around every screen.
@@ -64,7 +64,7 @@ pub view Shell(children: view()) in Layout {
   </div>
 }
 
-view TownsToRing(reminder: Reminder) {
+view TownsToRing(reminder: ListedReminder) {
   // allow(unchecked-edit): Only their own edits change it, and each brings it into view again.
   <LastingWarning
     about={reminder.site}
