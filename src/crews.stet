@@ -143,6 +143,24 @@ export mutation accept_together(
 
   // This comes last, so that a date which can't be accepted is the one that a refusal names.
   if stale is some(date) { fail changed("crews", site, date) }
+
+  // The store's rules go row by row, and need these two facts about each one that has changed.
+  prove every key: PartKey {
+    db.commitments.row(key) == (old db).commitments.row(key)
+      or ((old db).commitments.row(key) is none and (old db).crews.row(key.0) is none)
+  }
+
+  prove every id: Text {
+    if (old db).crews.row(id) is none and db.crews.row(id) is some(crew) {
+      crew.site_id == site_id
+        and crew.needs == needs
+        and site.is_open
+        and not db.is_before_first_day(site_id, crew.date)
+        and db.accepted_on(site_id, crew.date) <= site.details.crews_a_day
+        and db.accepted_in_all(site_id) <= site.details.crew_days
+    }
+  }
+
   ids
 }
 
