@@ -3,7 +3,8 @@ import editing { Draft }
 import widgets/toasts
 import ../../src/account
 import ../../src/phones { PhoneNumber }
-import ./layout { Field, Shell }
+import ./form_controls { Field }
+import ./layout { Shell }
 
 view AccountScreen() at "/account" in Shell {
   live me = await Server.account.me()

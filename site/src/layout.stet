@@ -1,16 +1,14 @@
-// What the screens share.
+// The frames around the screens.
 import avatar { Avatar }
-import calls { Seen }
 import drafts
 import icons { Icon }
-import page
 import router
 import widgets/dialog
 import widgets/toasts
-import ../../share/kinds
 import ../../src/account { Me }
-import ../../src/reminders { ListedReminder }
+import ../../src/reminders
 import ./sign_in { SignInAgain }
+import ./towns_to_ring { TownsToRing }
 
 // Goes around every screen.
 pub view Layout(children: view()) {
@@ -64,36 +62,6 @@ pub view Shell(children: view()) in Layout {
   </div>
 }
 
-view TownsToRing(reminder: ListedReminder) {
-  // allow(unchecked-edit): Only their own edits change it, and each brings it into view again.
-  <LastingWarning
-    about={reminder.site}
-    on.dismiss={await Server.reminders.dismiss(reminder.site_id, Seen.of(reminder.edit_id))}
-  >
-    <a href="/sites/{reminder.site_id}">{reminder.site}</a>
-    ": Your edit changed the orders for {kinds.in_words(reminder.towns)}. The board won't ring anyone, so tell them."
-  </LastingWarning>
-}
-
-// Something that the user still has to do, which stays until they dismiss it.
-pub view LastingWarning(about: Str, children: view(), on.dismiss) {
-  var id = page.uuid()
-
-  // It may appear in a part of the screen that they've scrolled past.
-  task show { Window.scroll_into_view("warning-{@id}") }
-
-  <div id="warning-{@id}" class="alert warning lasting screen-only" role="alert">
-    <p>children()</p>
-    <button
-      class="small"
-      aria-label="Dismiss the message about {about}"
-      on.click={await on.dismiss()}
-    >
-      "Dismiss"
-    </button>
-  </div>
-}
-
 view Navigation(me: Me) {
   live section = router.segments().first() else ""
   live is_at_home = me.town_id is some(id) and router.segments().get(1) == id
@@ -125,24 +93,4 @@ view NavLink(icon: icons.Drawing, label: Str, is_current: Bool, ...a) {
   <a aria-current={if is_current { "page" }} ...>
     <Icon name={icon}/>{label}
   </a>
-}
-
-// An input and its label. If what's typed is refused, Stet puts the reason after the label, inside
-// the div.
-pub view Field(label: Str, ...input) {<div><label>{label} <input .../></label></div>}
-
-// The end of a form. Cancel resets it, so that a kept draft doesn't come back.
-pub view FormButtons(submit: Str, on.cancel) {
-  <footer>
-    <button class="primary">{submit}</button>
-    <button
-      type="button"
-      on.click={
-        form.reset()
-        on.cancel()
-      }
-    >
-      "Cancel"
-    </button>
-  </footer>
 }

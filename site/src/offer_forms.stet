@@ -7,7 +7,7 @@ import ../../share/days
 import ../../share/kinds { Kind }
 import ../../src/board { Piece }
 import ../../src/offers { Lot, Offer }
-import ./layout { Field, FormButtons }
+import ./form_controls { Field, FormButtons }
 
 // What the form for an offer starts with.
 pub data Suggestion { date: Date, kind: Kind = :laborer, count: Int = 1 }

@@ -4,7 +4,7 @@ import widgets/dialog { Dialog }
 import ../../share/roles { Role }
 import ../../src/people { Person }
 import ../../src/towns { Town }
-import ./layout { Field, FormButtons }
+import ./form_controls { Field, FormButtons, TownOptions }
 
 pub view InviteDialog(all_towns: [Town], on.close) {
   var needs_town = true
@@ -72,9 +72,4 @@ pub view PostDialog(person: Person, all_towns: [Town], on.close) {
       <FormButtons submit="Save" on.cancel={on.close()}/>
     </form>
   </Dialog>
-}
-
-pub view TownOptions(all_towns: [Town]) {
-  <option value="">"Choose a town"</option>
-  for town in all_towns { <option value={town.id}>{town.name}</option> }
 }

@@ -1,7 +1,8 @@
 // A form that asks for a link by email, and the form that a reset link or an invitation opens.
 import router
 import ../../src/reset
-import ./layout { Field, VisitorLayout }
+import ./form_controls { Field }
+import ./layout { VisitorLayout }
 
 view ForgotPassword() at "/forgot-password" in VisitorLayout {
   var is_sent = false

@@ -8,9 +8,9 @@ import ../../share/kinds { Kind, Need }
 import ../../share/site_details { Priority, SiteDetails }
 import ../../src/sites
 import ../../src/towns { Town }
-import ./layout { Field, FormButtons, Shell }
+import ./form_controls { Field, FormButtons, TownOptions }
+import ./layout { Shell }
 import ./parts { KindIcon }
-import ./people_forms { TownOptions }
 
 const usual_start = time.TimeOfDay { hour: 7, minute: 0, second: 0, ms: 0 }
 

@@ -7,7 +7,7 @@ import extra/data_table
 import ../../share/days
 import ../../share/kinds { Kind }
 import ../../src/offers { Lot, Offer, Week }
-import ./layout { LastingWarning }
+import ./lasting_warning { LastingWarning }
 import ./offer_forms { OfferDialog, Suggestion, WithdrawDialog }
 import ./parts { KindIcon }
 import ./week { WeekPicker }

@@ -5,7 +5,8 @@ import extra/data_table { DataTable }
 import widgets/dialog { Dialog }
 import ../../src/account
 import ../../src/towns { Town, TownSummary }
-import ./layout { Field, FormButtons, Shell }
+import ./form_controls { Field, FormButtons }
+import ./layout { Shell }
 import ./parts { ContactLine }
 
 data TownRow { summary: TownSummary }
