@@ -8,7 +8,7 @@ import ../../share/kinds { Count, Need }
 import ../../src/board { Standing }
 import ../../src/crews { Part }
 import ../../src/proposals { Proposal, Source }
-import ./parts { KindIcon }
+import ./kind_icons { KindIcon }
 
 pub view AcceptButton(standing: Standing, ...button) {
   live is_ready = standing.crews.ready > 0

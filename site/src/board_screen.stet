@@ -11,8 +11,8 @@ import ./day_strip { DayStrip }
 import ./first_run { FirstRun }
 import ./layout { Shell }
 import ./offer_forms { OfferButtons, OfferDialog, Suggestion }
-import ./parts { PriorityBadge }
 import ./pieces { PieceRow, TopPiece }
+import ./site_status { PriorityBadge }
 import ./standing { CrewBadges, CrewLines }
 import ./supply { SupplyTable }
 import ./week { WeekPicker }

@@ -6,7 +6,7 @@ import ../../share/days
 import ../../share/kinds
 import ../../src/crews
 import ../../src/rosters { Roster }
-import ./parts { ChangeMark }
+import ./change_mark { ChangeMark }
 
 pub view CrewList(accepted: [Roster]) {
   <ul class="crew-list">

@@ -5,7 +5,8 @@ import widgets/toasts
 import ../../share/days
 import ../../share/kinds
 import ../../src/rosters { Roster, Share }
-import ./parts { ChangeMark, ContactLine, what_it_was }
+import ./change_mark { ChangeMark, what_it_was }
+import ./contact_line { ContactLine }
 
 pub view Orders(town_id: Str, crews: [Roster]) {
   <section class="stack">

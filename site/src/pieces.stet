@@ -3,7 +3,7 @@ import icons { Icon }
 import ../../share/days
 import ../../share/kinds
 import ../../src/board { Piece }
-import ./parts { KindIcon }
+import ./kind_icons { KindIcon }
 
 // As in "would complete 3 crews for Bridge (2) and Road".
 fn effect(piece: Piece) -> Text {

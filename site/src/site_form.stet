@@ -9,8 +9,8 @@ import ../../share/site_details { Priority, SiteDetails }
 import ../../src/sites
 import ../../src/towns { Town }
 import ./form_controls { Field, FormButtons, TownOptions }
+import ./kind_icons { KindIcon }
 import ./layout { Shell }
-import ./parts { KindIcon }
 
 const usual_start = time.TimeOfDay { hour: 7, minute: 0, second: 0, ms: 0 }
 

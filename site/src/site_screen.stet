@@ -11,8 +11,9 @@ import ../../src/sites { Site }
 import ./accepting { AcceptButton, AcceptDialog }
 import ./accepting_together { AcceptTogether }
 import ./crew_list { CrewList }
+import ./kind_icons { NeedList }
 import ./layout { Shell }
-import ./parts { NeedList, PriorityBadge, StartBadge, WorkProgress, when_it_ends }
+import ./site_status { PriorityBadge, StartBadge, WorkProgress, when_it_ends }
 import ./standing { CrewBadges, Verdict }
 
 view SiteScreen(id: Text) at "/sites/{id}" in Shell {

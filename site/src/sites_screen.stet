@@ -9,7 +9,7 @@ import ../../src/board
 import ../../src/forecasts { Forecast }
 import ../../src/sites { ListedSite }
 import ./layout { Shell }
-import ./parts { PriorityBadge, StartBadge, WorkProgress, when_it_ends }
+import ./site_status { PriorityBadge, StartBadge, WorkProgress, when_it_ends }
 
 data SiteRow {
   id: Text,

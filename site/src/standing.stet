@@ -1,7 +1,8 @@
 // How a site stands on a date: its crews so far, and what one more lacks.
 import ../../share/kinds { Need }
 import ../../src/board { Crews, Standing }
-import ./parts { KindIcon, when_it_starts }
+import ./kind_icons { KindIcon }
+import ./site_status { when_it_starts }
 
 pub view CrewBadges(crews: Crews) {
   if crews.accepted > 0 {

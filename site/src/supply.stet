@@ -2,7 +2,7 @@
 import fields
 import extra/data_table
 import ../../src/board { Supply }
-import ./parts { KindIcon }
+import ./kind_icons { KindIcon }
 
 data SupplyRow { supply: Supply }
 

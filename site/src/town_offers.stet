@@ -7,9 +7,9 @@ import extra/data_table
 import ../../share/days
 import ../../share/kinds { Kind }
 import ../../src/offers { Lot, Offer, Week }
+import ./kind_icons { KindIcon }
 import ./lasting_warning { LastingWarning }
 import ./offer_forms { OfferDialog, Suggestion, WithdrawDialog }
-import ./parts { KindIcon }
 import ./week { WeekPicker }
 
 data KindRow { kind: Kind }

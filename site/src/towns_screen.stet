@@ -5,9 +5,9 @@ import extra/data_table { DataTable }
 import widgets/dialog { Dialog }
 import ../../src/account
 import ../../src/towns { Town, TownSummary }
+import ./contact_line { ContactLine }
 import ./form_controls { Field, FormButtons }
 import ./layout { Shell }
-import ./parts { ContactLine }
 
 data TownRow { summary: TownSummary }
 
