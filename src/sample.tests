@@ -21,3 +21,19 @@ test "an admin loads the sample, once, and an engineer can't" with scenarios, te
       and e.message == "The sample can only be loaded before any town is added."
   })
 }
+
+test "README.md's example ends with the order that it describes" with scenarios, test_tabs {
+  play(() => {
+    tab = signed_in("admin").open_tab("/")
+    tab.click("Load a sample province")
+    tab.click("Load it")
+    tab.click(css(".day", showing: "Tue, Mar 2"))
+    tab.click("Accept a crew for Landslide at Km 31 on Tue, Mar 2")
+    tab.click("Commit all parts")
+    tab.click("Towns")
+    tab.click("Baras")
+    expect tab.texts(css(".when, .order h3, .place"))
+      == ["Tue, Mar 2 6:30 AM", "4 laborers", "Km 30 waiting shed, Baras"]
+    expect tab.is_visible("With 1 excavator from Bato; 1 operator from San Miguel")
+  })
+}
