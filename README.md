@@ -39,7 +39,7 @@ These are in src/rules.stet.
 - An engineer or an admin can call off any crew whose date hasn't passed, and that changes no other crew.
 - A new meeting goes to just that site's crews that are still to come, and adds just their towns to those that its engineer has to ring.
 - An offer adds just what was offered. From an up-to-date screen, a town can withdraw whatever is uncommitted on a date that hasn't passed, and nothing more.
-- Withdrawing from a day on takes all that's free of that kind, and the server answers with just the dates and counts that stay committed.
+- Withdrawing from a day on takes all that's free of that kind, up to 60 days ahead, and the server answers with just the dates and counts that stay committed.
 
 ### Proved of what the server shows
 - Each date's uncommitted offers go to its crews in the order of serving that NOTES.md gives. Nothing is counted twice, and no crew is short while all of its parts are idle.
@@ -47,7 +47,7 @@ These are in src/rules.stet.
 - If just a listed piece is offered, each site gains exactly the ready crews that were promised on that date, and the piece has no unit to spare. Offers for later dates change none of that date's ready or short counts. Both hold while nothing else changes, no day ends and no meeting time is reached.
 - While any crew is short, the board has a piece for the first one's site.
 - A town's orders have each crew that it's in from today on, once, with the right date, meeting, parts and mark. Their sorting, the other towns' names, the engineer to ring and the query that passes them on are only tested.
-- A phone number can be read only by its owner, by engineers and admins, and by someone who has been let in and asks about a crew that its owner accepted. Nobody can read it while its owner is disabled or waiting.
+- Just two functions can read a phone number. They give it only to its owner, to engineers and admins, and to someone who has been let in and asks about a crew that its owner accepted. While its owner is disabled or waiting, they give it to nobody. That no other reply gives it away is only tested.
 
 ### Only tested
 Whatever isn't listed above should be taken as only tested. These matter most:
